@@ -1,0 +1,88 @@
+// The helpers that the adviser knows, and which of them hold space. Only this module can change
+// that, so it's where the budget and the pins are enforced.
+
+import ./units { Cost, Id, Space, Total }
+
+// An index, a summary or anything else that can be built to make requests cheaper.
+pub data Helper { name: Text, size: Space, build_cost: Cost }
+
+// A helper is pending from when its build is recommended until it's finished or canceled.
+pub type Status = absent | pending | built
+
+pub data Entry { helper: Helper, status: Status = :absent, is_pinned: Bool = false }
+
+// A helper is held if it counts against the budget.
+pub fn Entry.is_held(self) -> Bool { @status != :absent }
+
+pub fn Entry.can_be_dropped(self) -> Bool { @status == :built and not @is_pinned }
+
+pub spec fn Entry.space_held(self) -> Int {
+  if @status == :absent { 0 } else { @helper.size }
+}
+
+pub type Refusal =
+  | unknown_helper(Text)
+  | name_taken(Text)
+  | wrong_status(Text, Status)
+  | pinned(Text)
+  | over_budget(Space)
+
+pub Refusal is Shown {
+  fn text(self) -> Text {
+    match self {
+      :unknown_helper(name) => "there's no helper called {name}"
+      :name_taken(name) => "there's already a helper called {name}"
+      :wrong_status(name, status) => "that can't be done while {name} is {status.name}"
+      :pinned(name) => "{name} is pinned"
+      :over_budget(excess) => "that would exceed the space budget by {excess}"
+    }
+  }
+}
+
+pub type Catalog {
+  pub readonly budget: Space,
+  pub readonly used: Space = 0,
+  pub readonly entries: List<Entry> = [],
+  ids: Map<Text, Id> = Map(),
+}
+  claim @used == @entries.sum(entry => entry.space_held())
+  claim @used <= @budget
+  claim every name, id in @ids { id < @entries.size and @entries[id].helper.name == name }
+
+pub fn Catalog.new(budget: Space) -> Catalog { Catalog { budget } }
+
+pub fn Catalog.free(self) -> Space { @budget - @used }
+
+pub fn Catalog.id_of(self, name: Str) -> Id {
+  @ids.get(name) else fail Refusal.unknown_helper(name)
+}
+
+pub fn Catalog.add(edit self, take helper: Helper) {
+  if @ids.has(helper.name) { fail Refusal.name_taken(helper.name) }
+  @ids[helper.name] = @entries.size
+  @entries.push(Entry { helper })
+}
+
+pub fn Catalog.set_pinned(edit self, id: Id, is_pinned: Bool) { @entries[id].is_pinned = is_pinned }
+
+// Sets space aside for a helper, which becomes pending.
+pub fn Catalog.reserve(edit self, id: Id) {
+  require @entries[id].status == :absent, @entries[id].helper.size <= @free()
+
+  @used += @entries[id].helper.size
+  @entries[id].status = :pending
+}
+
+pub fn Catalog.finish(edit self, id: Id) {
+  require @entries[id].status == :pending
+
+  @entries[id].status = :built
+}
+
+// Frees the space of a helper that's dropped, or whose build is canceled.
+pub fn Catalog.release(edit self, id: Id) {
+  require @entries[id].status == :pending or @entries[id].can_be_dropped()
+
+  @used -= @entries[id].helper.size
+  @entries[id].status = :absent
+}
