@@ -1,0 +1,85 @@
+// The running totals for requests of one shape: the same plans, ranked in the same order.
+//
+// Whichever helpers are present, all such requests pick the same plan. So their savings can be
+// added up with no loss, and the requests themselves needn't be kept.
+
+import ./lineup { Lineup }
+import ./units { Cost, Id, Total }
+
+// The helpers that each of a request's plans needs, best plan first.
+pub type Shape = List<List<Id>>
+
+// One plan's totals.
+pub data Line {
+  helpers: List<Id>,
+
+  // What the plan saves over using no helpers.
+  saving: Total = 0,
+
+  // The part of that which the helpers of the time didn't save, and no build has been credited
+  // with.
+  missed: Total = 0,
+}
+
+// All that the requests could have saved, and all the credit that was ever given for them.
+spec data History { possible: Int, credited: Int }
+
+pub type Tally {
+  pub readonly lines: List<Line>,
+  history: ProofOnly<History> = proof_only(History { possible: 0, credited: 0 }),
+}
+  // The credit given so far is within what could have been saved, and so is any that's still to
+  // give.
+  claim @history.credited <= @history.possible
+  claim every line in @lines { 0 <= line.missed <= @history.possible - @history.credited }
+
+pub fn Tally.new(shape: Shape) -> Tally {
+  claim every line in result.lines { line.missed == 0 }
+
+  Tally { lines: shape.map(helpers => Line { helpers }) }
+}
+
+// The position of the best plan that these helpers allow.
+pub fn Tally.best_plan(self, lineup: Lineup) -> Int? {
+  @lines.find_where(line => lineup.has_all(line.helpers))
+}
+
+pub fn Tally.saving(self, lineup: Lineup) -> Total {
+  if @best_plan(lineup) is some(at) { @lines[at].saving } else { 0 }
+}
+
+pub fn Tally.missed(self, lineup: Lineup) -> Total {
+  if @best_plan(lineup) is some(at) { @lines[at].missed } else { 0 }
+}
+
+// Adds a request, given what each plan would save it.
+pub fn Tally.record(edit self, savings: [Cost], held: Lineup) {
+  require savings.size == @lines.size
+
+  // A request adds no more to a plan's credit than that plan would have saved it.
+  claim @lines.size == savings.size
+  claim every at, line in @lines { line.missed <= (old @lines)[at].missed + savings[at] }
+
+  saved = if @best_plan(held) is some(best) { savings[best] } else { 0 }
+  for at, edit line in @lines {
+    line.saving += savings[at]
+    line.missed += max(savings[at] - saved, 0)
+  }
+
+  @history =
+    proof_only(History { ..@history, possible: @history.possible + (savings.max() else 0) })
+}
+
+// Gives the missed savings of the best plan in a new lineup as credit, and returns the amount.
+// Every other plan keeps only what it would save on top of that, which is how duplicates are
+// discounted.
+pub fn Tally.give_credit(edit self, lineup: Lineup) -> Total {
+  claim result == (old self).missed(lineup)
+  claim @lines.size == old @lines.size
+  claim every at, line in @lines { line.missed == max((old @lines)[at].missed - result, 0) }
+
+  credit = @missed(lineup)
+  for edit line in @lines { line.missed = max(line.missed - credit, 0) }
+  @history = proof_only(History { ..@history, credited: @history.credited + credit })
+  credit
+}
