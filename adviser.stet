@@ -4,6 +4,7 @@
 pub module
 
 import ./core/catalog { Catalog }
+import ./core/ledger { Ledger, Offer }
 import ./core/units { Id }
 
 pub type Cost = units.Cost
@@ -14,9 +15,26 @@ pub type Status = catalog.Status
 pub type Entry = catalog.Entry
 pub type Refusal = catalog.Refusal
 
-pub type Adviser { catalog: Catalog }
+// One way to serve a request, and what it would cost if all of these helpers were built.
+pub data Plan { helpers: List<Text>, cost: Cost }
 
-pub fn Adviser.new(budget: Space) -> Adviser { Adviser { catalog: Catalog.new(budget) } }
+// The extra work that a helper takes, or would take, to stay up to date.
+pub data Upkeep { helper: Text, cost: Cost }
+
+// Give the plans and the upkeep for helpers that are built as well as for those that aren't.
+pub data Request {
+  // What the request costs with no helpers at all.
+  cost: Cost,
+
+  plans: List<Plan> = [],
+  upkeep: List<Upkeep> = [],
+}
+
+pub type Adviser { catalog: Catalog, ledger: Ledger }
+
+pub fn Adviser.new(budget: Space) -> Adviser {
+  Adviser { catalog: Catalog.new(budget), ledger: Ledger.new() }
+}
 
 pub fn Adviser.budget(self) -> Space { @catalog.budget }
 
@@ -40,6 +58,30 @@ pub fn Adviser.add(edit self, take helper: Helper) fails Refusal {
   claim if fails { identical(self, old self) }
 
   @catalog.add(helper)
+  @ledger.open_account()
+}
+
+// Adds a request to the evidence.
+pub fn Adviser.record(edit self, request: Request) fails Refusal {
+  claim if fails { identical(self, old self) }
+
+  offers = request.plans.filter_map(plan => {
+    helpers = @catalog.ids_of(plan.helpers)
+    if plan.cost >= request.cost { return none }
+    Offer { helpers, saving: request.cost - plan.cost }
+  })
+
+  charges = request.upkeep.map(upkeep => (@catalog.id_of(upkeep.helper), upkeep.cost))
+
+  // Every name is known, so nothing below can fail.
+  @ledger.record(offers, @catalog.held)
+  for (id, cost) in charges { @ledger.charge(id, cost) }
+}
+
+// The savings that a build of these helpers would be credited with now, before upkeep.
+pub fn Adviser.missed_savings(self, names: [Text]) -> Total fails Refusal {
+  ids = @catalog.absent_among(@catalog.ids_of(names))
+  @ledger.missed_by(ids, @catalog.held.plus(ids))
 }
 
 // Reports that an absent helper exists, though the adviser didn't ask for it.
@@ -51,6 +93,7 @@ pub fn Adviser.adopt(edit self, name: Str) fails Refusal {
   if excess > 0 { fail :over_budget(excess) }
   @catalog.reserve(id)
   @catalog.finish(id)
+  @ledger.give_credit([id], @catalog.held)
 }
 
 // Drops a built helper by the caller's own choice.

@@ -1,6 +1,7 @@
 // The helpers that the adviser knows, and which of them hold space. Only this module can change
 // that, so it's where the budget and the pins are enforced.
 
+import ./lineup { Lineup }
 import ./units { Cost, Id, Space, Total }
 
 // An index, a summary or anything else that can be built to make requests cheaper.
@@ -43,10 +44,13 @@ pub type Catalog {
   pub readonly budget: Space,
   pub readonly used: Space = 0,
   pub readonly entries: List<Entry> = [],
+  pub readonly held: Lineup = Lineup { is_present: [] },
   ids: Map<Text, Id> = Map(),
 }
   claim @used == @entries.sum(entry => entry.space_held())
   claim @used <= @budget
+  claim @held.is_present.size == @entries.size
+  claim every id, entry in @entries { @held.is_present[id] == entry.is_held() }
   claim every name, id in @ids { id < @entries.size and @entries[id].helper.name == name }
 
 pub fn Catalog.new(budget: Space) -> Catalog { Catalog { budget } }
@@ -57,10 +61,21 @@ pub fn Catalog.id_of(self, name: Str) -> Id {
   @ids.get(name) else fail Refusal.unknown_helper(name)
 }
 
+// The ids of these helpers, sorted and without repeats.
+pub fn Catalog.ids_of(self, names: [Text]) -> List<Id> {
+  var ids = names.map(name => @id_of(name))
+  ids.sort()
+  ids.dedup()
+  ids
+}
+
+pub fn Catalog.absent_among(self, ids: [Id]) -> List<Id> { ids.filter(id => not @held.has(id)) }
+
 pub fn Catalog.add(edit self, take helper: Helper) {
   if @ids.has(helper.name) { fail Refusal.name_taken(helper.name) }
   @ids[helper.name] = @entries.size
   @entries.push(Entry { helper })
+  @held.is_present.push(false)
 }
 
 pub fn Catalog.set_pinned(edit self, id: Id, is_pinned: Bool) { @entries[id].is_pinned = is_pinned }
@@ -71,6 +86,7 @@ pub fn Catalog.reserve(edit self, id: Id) {
 
   @used += @entries[id].helper.size
   @entries[id].status = :pending
+  @held.is_present[id] = true
 }
 
 pub fn Catalog.finish(edit self, id: Id) {
@@ -85,4 +101,5 @@ pub fn Catalog.release(edit self, id: Id) {
 
   @used -= @entries[id].helper.size
   @entries[id].status = :absent
+  @held.is_present[id] = false
 }

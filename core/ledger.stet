@@ -1,0 +1,74 @@
+// The evidence from the workload: what helpers would save, and what they'd cost to keep up.
+
+import ./lineup { Lineup }
+import ./tally { Shape, Tally }
+import ./units { Cost, Id, Total }
+
+// What one of a request's plans would save it.
+pub data Offer { helpers: List<Id>, saving: Cost }
+
+// The evidence about one helper.
+data Account {
+  upkeep: Total = 0,
+
+  // The positions of the tallies that name the helper, in rising order.
+  mentions: List<Int> = [],
+}
+
+pub type Ledger { tallies: Map<Shape, Tally> = Map(), accounts: List<Account> = [] }
+
+pub fn Ledger.new() -> Ledger { Ledger {} }
+
+// Opens the account of the helper with the next id.
+pub fn Ledger.open_account(edit self) { @accounts.push(Account {}) }
+
+// Records one request. Each offer's helpers have to be sorted, so that equal shapes look alike.
+pub fn Ledger.record(edit self, take offers: List<Offer>, held: Lineup) {
+  if offers.is_empty() { return }
+  offers.sort_by(offer => (-offer.saving, offer.helpers[..]))
+  shape: Shape = offers.map(offer => offer.helpers)
+  position = @tallies.position(shape) else @open_tally(shape)
+  @tallies.value_at(position).record(offers.map(offer => offer.saving), held)
+}
+
+fn Ledger.open_tally(edit self, shape: Shape) -> Int {
+  position = @tallies.position_or_insert(shape, Tally.new(shape))
+  @index_tally(position)
+  position
+}
+
+fn Ledger.index_tally(edit self, position: Int) {
+  for helpers in @tallies.key_at(position) {
+    for id in helpers {
+      edit mentions = @accounts[id].mentions
+      if mentions.last() != position { mentions.push(position) }
+    }
+  }
+}
+
+pub fn Ledger.charge(edit self, id: Id, upkeep: Cost) { @accounts[id].upkeep += upkeep }
+
+pub fn Ledger.upkeep(self, ids: [Id]) -> Total { ids.sum(id => @accounts[id].upkeep) }
+
+// The missed savings that a lineup would bring, and wouldn't without these of its helpers.
+pub fn Ledger.missed_by(self, ids: [Id], lineup: Lineup) -> Total {
+  rest = lineup.minus(ids)
+  @sum_tallies(ids, tally => tally.missed(lineup) - tally.missed(rest))
+}
+
+// Uses up the missed savings of helpers that have just joined the lineup.
+pub fn Ledger.give_credit(edit self, ids: [Id], lineup: Lineup) {
+  for position in @mentions(ids) { _ = @tallies.value_at(position).give_credit(lineup) }
+}
+
+// Adds up an amount over the tallies that name any of these helpers.
+fn Ledger.sum_tallies(self, ids: [Id], amount: fn(Tally) -> Total) -> Total {
+  @mentions(ids).sum(position => amount(@tallies.value_at(position)))
+}
+
+fn Ledger.mentions(self, ids: [Id]) -> List<Int> {
+  var positions = ids.flat_map(id => @accounts[id].mentions)
+  positions.sort()
+  positions.dedup()
+  positions
+}

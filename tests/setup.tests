@@ -1,0 +1,21 @@
+// Short ways to write advisers and requests in tests.
+
+import adviser { Adviser, Helper, Plan, Request }
+
+// Each helper is given as its name, its size and its build cost.
+pub fn adviser_with(budget: Int, helpers: [(Str, Int, Int)]) -> Adviser {
+  var shop = Adviser.new(budget)
+  for (name, size, build_cost) in helpers { shop.add(Helper { name, size, build_cost }) }
+  shop
+}
+
+// Each plan is given as its helpers' names, with spaces between them, and what it saves.
+pub fn query(plans: [(Str, Int)]) -> Request {
+  cost = Int.max_value()
+  Request {
+    cost,
+    plans: plans.map(((helpers, saving)) => Plan { helpers: names(helpers), cost: cost - saving }),
+  }
+}
+
+fn names(text: Str) -> List<Text> { text.words().map(word => copy word) }
