@@ -5,6 +5,7 @@ pub module
 
 import ./core/catalog { Catalog }
 import ./core/ledger { Ledger, Offer }
+import ./core/planner { Candidate, Planner }
 import ./core/units { Id }
 
 pub type Cost = units.Cost
@@ -28,6 +29,19 @@ pub data Request {
 
   plans: List<Plan> = [],
   upkeep: List<Upkeep> = [],
+}
+
+// Helpers to build, and the evidence that repays their cost.
+pub data Build { helpers: List<Text>, savings: Total, upkeep: Total, build_cost: Total }
+
+pub type Advice = | build(Build)
+
+pub Advice is Shown {
+  fn text(self) -> Text {
+    match self {
+      :build(build) => "build {build.helpers.join(" + ")}"
+    }
+  }
 }
 
 pub type Adviser { catalog: Catalog, ledger: Ledger }
@@ -80,8 +94,40 @@ pub fn Adviser.record(edit self, request: Request) fails Refusal {
 
 // The savings that a build of these helpers would be credited with now, before upkeep.
 pub fn Adviser.missed_savings(self, names: [Text]) -> Total fails Refusal {
-  ids = @catalog.absent_among(@catalog.ids_of(names))
+  ids = @catalog.held.missing(@catalog.ids_of(names))
   @ledger.missed_by(ids, @catalog.held.plus(ids))
+}
+
+// Returns what to do now, in order. The adviser takes it that its advice is followed, so the
+// helpers to build become pending. Call `finish_build` or `cancel_build` for each of them.
+pub fn Adviser.advise(edit self) -> List<Advice> {
+  var advice = List<Advice>()
+  while @planner().best_build() is some(candidate) { advice.push(@start_build(candidate)) }
+  advice
+}
+
+fn Adviser.planner(self) -> Planner { Planner { catalog: @catalog, ledger: @ledger } }
+
+fn Adviser.start_build(edit self, candidate: Candidate) -> Advice {
+  Candidate { helpers, savings, upkeep, build_cost } = candidate
+  for id in helpers { @catalog.reserve(id) }
+  @ledger.give_credit(helpers, @catalog.held)
+  :build(Build { helpers: helpers.map(id => @catalog.name_of(id)), savings, upkeep, build_cost })
+}
+
+// Reports that a pending helper is ready.
+pub fn Adviser.finish_build(edit self, name: Str) fails Refusal {
+  claim if fails { identical(self, old self) }
+
+  @catalog.finish(@id_with_status(name, :pending))
+}
+
+// Reports that a pending helper won't be built, which frees its space. Its credit stays spent, so a
+// build that keeps failing is only recommended again on new evidence.
+pub fn Adviser.cancel_build(edit self, name: Str) fails Refusal {
+  claim if fails { identical(self, old self) }
+
+  @catalog.release(@id_with_status(name, :pending))
 }
 
 // Reports that an absent helper exists, though the adviser didn't ask for it.

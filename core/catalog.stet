@@ -69,7 +69,13 @@ pub fn Catalog.ids_of(self, names: [Text]) -> List<Id> {
   ids
 }
 
-pub fn Catalog.absent_among(self, ids: [Id]) -> List<Id> { ids.filter(id => not @held.has(id)) }
+pub fn Catalog.name_of(self, id: Id) -> Text { @entries[id].helper.name }
+
+pub fn Catalog.size_of(self, ids: [Id]) -> Total { ids.sum(id => Total(@entries[id].helper.size)) }
+
+pub fn Catalog.build_cost_of(self, ids: [Id]) -> Total {
+  ids.sum(id => Total(@entries[id].helper.build_cost))
+}
 
 pub fn Catalog.add(edit self, take helper: Helper) {
   if @ids.has(helper.name) { fail Refusal.name_taken(helper.name) }

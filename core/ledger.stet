@@ -56,6 +56,18 @@ pub fn Ledger.missed_by(self, ids: [Id], lineup: Lineup) -> Total {
   @sum_tallies(ids, tally => tally.missed(lineup) - tally.missed(rest))
 }
 
+// Each set of helpers that a plan lacks, and has missed savings for lack of.
+pub fn Ledger.missing_sets(self, held: Lineup) -> Set<List<Id>> {
+  var sets = Set<List<Id>>()
+  for _, tally in @tallies {
+    for line in tally.lines {
+      if line.missed > 0 { sets.put(held.missing(line.helpers)) }
+    }
+  }
+
+  sets
+}
+
 // Uses up the missed savings of helpers that have just joined the lineup.
 pub fn Ledger.give_credit(edit self, ids: [Id], lineup: Lineup) {
   for position in @mentions(ids) { _ = @tallies.value_at(position).give_credit(lineup) }

@@ -8,6 +8,8 @@ pub fn Lineup.has(self, id: Id) -> Bool { @is_present[id] }
 
 pub fn Lineup.has_all(self, ids: [Id]) -> Bool { ids.all(id => @has(id)) }
 
+pub fn Lineup.missing(self, ids: [Id]) -> List<Id> { ids.filter(id => not @has(id)) }
+
 pub fn Lineup.plus(take self, ids: [Id]) -> Lineup {
   for id in ids { @is_present[id] = true }
   self

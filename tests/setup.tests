@@ -1,6 +1,6 @@
 // Short ways to write advisers and requests in tests.
 
-import adviser { Adviser, Helper, Plan, Request }
+import adviser { Adviser, Helper, Plan, Request, Upkeep }
 
 // Each helper is given as its name, its size and its build cost.
 pub fn adviser_with(budget: Int, helpers: [(Str, Int, Int)]) -> Adviser {
@@ -19,3 +19,10 @@ pub fn query(plans: [(Str, Int)]) -> Request {
 }
 
 fn names(text: Str) -> List<Text> { text.words().map(word => copy word) }
+
+pub fn write(helper: Str, upkeep: Int) -> Request {
+  Request { cost: 0, upkeep: [Upkeep { helper, cost: upkeep }] }
+}
+
+// Asks for advice, and returns it as one line. The builds are left pending.
+pub fn advice(edit shop: Adviser) -> Text { shop.advise().map(step => "{step}").join(", ") }

@@ -1,0 +1,82 @@
+// When builds are recommended, with room to spare or nothing to drop.
+
+import adviser { Build }
+import ./setup { advice, adviser_with, query, write }
+
+test "a build is recommended once, as soon as savings less upkeep cover its cost" {
+  var shop = adviser_with(10, [("a", 4, 100)])
+  shop.record(write("a", 20))
+  shop.record(query([("a", 119)]))
+  expect advice(edit shop) == ""
+  shop.record(query([("a", 1)]))
+  expect shop.advise()
+    == [:build(Build { helpers: ["a"], savings: 120, upkeep: 20, build_cost: 100 })]
+  expect shop.status("a") == :pending and shop.space_used() == 4
+
+  shop.record(query([("a", 500)]))
+  expect advice(edit shop) == ""
+  shop.finish_build("a")
+  expect shop.status("a") == :built and shop.space_used() == 4
+  expect shop.cancel_build("a") fails :wrong_status("a", :built)
+}
+
+test "a canceled build has to be earned again" {
+  var shop = adviser_with(10, [("a", 4, 100)])
+  shop.record(query([("a", 500)]))
+  expect advice(edit shop) == "build a"
+  shop.cancel_build("a")
+  expect shop.space_used() == 0 and advice(edit shop) == ""
+  expect shop.finish_build("a") fails :wrong_status("a", :absent)
+  shop.record(query([("a", 100)]))
+  expect advice(edit shop) == "build a"
+}
+
+test "neither a pin nor a free build stands in for evidence" {
+  var shop = adviser_with(10, [("pinned", 1, 100), ("free", 0, 0)])
+  shop.pin("pinned")
+  shop.record(query([("free", 5)]))
+  shop.record(write("free", 5))
+  expect advice(edit shop) == ""
+}
+
+test "partners are built together, once they repay both costs" {
+  var shop = adviser_with(10, [("a", 5, 10), ("b", 5, 100)])
+  shop.record(query([("a b", 109)]))
+  expect advice(edit shop) == ""
+  shop.record(query([("b a", 1)]))
+  expect advice(edit shop) == "build a + b"
+}
+
+test "neither partner is built if they don't both fit" {
+  var shop = adviser_with(9, [("a", 5, 10), ("b", 5, 10)])
+  shop.record(query([("a b", 1000)]))
+  expect advice(edit shop) == ""
+}
+
+test "of equal duplicates only the smaller is built, and without delay" {
+  var shop = adviser_with(10, [("large", 3, 100), ("small", 2, 100)])
+  shop.record(query([("large", 100), ("small", 100)]))
+  expect advice(edit shop) == "build small"
+  shop.record(query([("large", 9099), ("small", 9000)]))
+  expect advice(edit shop) == ""
+}
+
+test "a general helper that's always second best still gathers savings" {
+  var shop = adviser_with(10, [("a", 1, 100), ("b", 1, 100), ("general", 1, 100)])
+  shop.record(query([("a", 60), ("general", 50)]))
+  shop.record(query([("b", 60), ("general", 50)]))
+  expect advice(edit shop) == "build general"
+}
+
+test "a poor helper isn't built on the savings of good ones" {
+  var shop = adviser_with(10, [("a", 1, 100), ("b", 1, 100), ("poor", 1, 100)])
+  for plan in [("a", 900), ("b", 800), ("a b poor", 99)] { shop.record(query([plan])) }
+  expect advice(edit shop) == "build a, build b"
+}
+
+test "the largest sizes and build costs add up exactly" {
+  most = Int.max_value()
+  var shop = adviser_with(most, [("a", most, most), ("b", most, most), ("c", 0, most)])
+  for _ in 0..2 { shop.record(query([("a b", most), ("a c", most)])) }
+  expect advice(edit shop) == "build a + c"
+}
