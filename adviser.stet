@@ -34,12 +34,15 @@ pub data Request {
 // Helpers to build, and the evidence that repays their cost.
 pub data Build { helpers: List<Text>, savings: Total, upkeep: Total, build_cost: Total }
 
-pub type Advice = | build(Build)
+pub type DropReason = | for_space
+
+pub type Advice = build(Build) | drop(Text, DropReason)
 
 pub Advice is Shown {
   fn text(self) -> Text {
     match self {
       :build(build) => "build {build.helpers.join(" + ")}"
+      :drop(name, :for_space) => "drop {name} for space"
     }
   }
 }
@@ -98,15 +101,24 @@ pub fn Adviser.missed_savings(self, names: [Text]) -> Total fails Refusal {
   @ledger.missed_by(ids, @catalog.held.plus(ids))
 }
 
-// Returns what to do now, in order. The adviser takes it that its advice is followed, so the
-// helpers to build become pending. Call `finish_build` or `cancel_build` for each of them.
+// Returns what to do now, in order. The adviser takes it that its advice is followed: the helpers
+// to drop become absent, and those to build become pending until `finish_build` or `cancel_build`.
 pub fn Adviser.advise(edit self) -> List<Advice> {
   var advice = List<Advice>()
-  while @planner().best_build() is some(candidate) { advice.push(@start_build(candidate)) }
+  while @planner().best_proposal() is some(proposal) {
+    for id in proposal.victims { advice.push(@drop_helper(id, :for_space)) }
+    advice.push(@start_build(proposal.candidate))
+  }
+
   advice
 }
 
 fn Adviser.planner(self) -> Planner { Planner { catalog: @catalog, ledger: @ledger } }
+
+fn Adviser.drop_helper(edit self, id: Id, reason: DropReason) -> Advice {
+  @catalog.release(id)
+  :drop(@catalog.name_of(id), reason)
+}
 
 fn Adviser.start_build(edit self, candidate: Candidate) -> Advice {
   Candidate { helpers, savings, upkeep, build_cost } = candidate

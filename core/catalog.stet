@@ -77,6 +77,15 @@ pub fn Catalog.build_cost_of(self, ids: [Id]) -> Total {
   ids.sum(id => Total(@entries[id].helper.build_cost))
 }
 
+pub fn Catalog.droppable(self) -> List<Id> {
+  var ids = List<Id>()
+  for id, entry in @entries {
+    if entry.can_be_dropped() { ids.push(id) }
+  }
+
+  ids
+}
+
 pub fn Catalog.add(edit self, take helper: Helper) {
   if @ids.has(helper.name) { fail Refusal.name_taken(helper.name) }
   @ids[helper.name] = @entries.size

@@ -56,6 +56,13 @@ pub fn Ledger.missed_by(self, ids: [Id], lineup: Lineup) -> Total {
   @sum_tallies(ids, tally => tally.missed(lineup) - tally.missed(rest))
 }
 
+// What a lineup would lose without these of its helpers: the savings that nothing else in it could
+// bring, less their upkeep.
+pub fn Ledger.worth(self, ids: [Id], lineup: Lineup) -> Total {
+  rest = lineup.minus(ids)
+  @sum_tallies(ids, tally => tally.saving(lineup) - tally.saving(rest)) - @upkeep(ids)
+}
+
 // Each set of helpers that a plan lacks, and has missed savings for lack of.
 pub fn Ledger.missing_sets(self, held: Lineup) -> Set<List<Id>> {
   var sets = Set<List<Id>>()

@@ -14,13 +14,73 @@ fn Candidate.surplus(self) -> Total { @savings - @upkeep - @build_cost }
 
 fn Candidate.pays(self) -> Bool { @savings > @upkeep and @surplus() >= 0 }
 
-// The build that gains the most, if any repays its cost and fits.
-pub fn Planner.best_build(self) -> Candidate? {
+// A build, and the helpers to drop to make room for it.
+pub data Proposal { candidate: Candidate, victims: List<Id>, loss: Total }
+
+fn Proposal.gain(self) -> Total { @candidate.surplus() - @loss }
+
+// The build that gains the most, if any repays its cost and is worth the space.
+pub fn Planner.best_proposal(self) -> Proposal? {
+  var best: Proposal? = none
   for candidate in @paying_candidates() {
-    if @catalog.size_of(candidate.helpers) <= @catalog.free() { return candidate }
+    // A build gains no more than its surplus, so none of the rest can do better.
+    if best is some(leader) and leader.gain() >= candidate.surplus() { break }
+    proposal = @propose(candidate.helpers) else continue
+    if best is some(leader) and leader.gain() >= proposal.gain() { continue }
+    best = proposal
   }
 
-  none
+  best
+}
+
+fn Planner.propose(self, helpers: [Id]) -> Proposal? {
+  // Victims are valued as if the build were done, so one that it replaces is cheap to drop.
+  lineup = @catalog.held.plus(helpers)
+  shortfall = @catalog.size_of(helpers) - @catalog.free()
+  victims = try @choose_victims(@catalog.droppable(), shortfall, lineup)
+  loss = max(@ledger.worth(victims, lineup), 0)
+
+  // Some of the build's savings may have depended on a victim.
+  candidate = try @justify(helpers, lineup.minus(victims))
+
+  // A tie goes to what's already built.
+  if loss > 0 and loss >= candidate.surplus() { return none }
+  Proposal { candidate, victims, loss }
+}
+
+// Picks weak helpers whose space makes up a shortfall, or returns none if all of them wouldn't.
+fn Planner.choose_victims(self, eligible: [Id], shortfall: Total, lineup: Lineup) -> List<Id>? {
+  if @catalog.size_of(eligible) < shortfall { return none }
+
+  // Each pick changes what the others are worth: of two duplicates, only the first is cheap to
+  // drop.
+  var victims = List<Id>(), needed = shortfall
+  while needed > 0 {
+    victim = @weakest(eligible, needed, lineup.minus(victims))
+    victims.push(victim)
+    needed -= @catalog.size_of([victim])
+  }
+
+  // A later pick may have been large enough that an earlier one can stay.
+  for at in reverse 0..victims.size {
+    size = @catalog.size_of([victims[at]])
+    if needed + size <= 0 {
+      _ = victims.remove(at)
+      needed += size
+    }
+  }
+
+  victims
+}
+
+// The helper that's worth the least for each unit of needed space that it would free.
+fn Planner.weakest(self, eligible: [Id], needed: Total, lineup: Lineup) -> Id {
+  remaining = eligible.filter(id => lineup.has(id) and @catalog.size_of([id]) > 0)
+  weakest = remaining.min_by(id => {
+    F64(@ledger.worth([id], lineup)) / F64(min(@catalog.size_of([id]), needed))
+  })
+
+  weakest else panic("the eligible helpers hold enough space")
 }
 
 // The sets of helpers that would repay their cost if space were free, largest surplus first.

@@ -26,3 +26,12 @@ pub fn write(helper: Str, upkeep: Int) -> Request {
 
 // Asks for advice, and returns it as one line. The builds are left pending.
 pub fn advice(edit shop: Adviser) -> Text { shop.advise().map(step => "{step}").join(", ") }
+
+// Adds and adopts helpers. Each is given as its name, its size and what it has saved.
+pub fn install(edit shop: Adviser, helpers: [(Str, Int, Int)]) {
+  for (name, size, saving) in helpers {
+    shop.add(Helper { name, size, build_cost: 100 })
+    shop.adopt(name)
+    shop.record(query([(name, saving)]))
+  }
+}

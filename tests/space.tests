@@ -1,0 +1,85 @@
+// Which helpers are dropped when space runs out.
+
+import ./setup { advice, adviser_with, install, query, write }
+
+test "a build has to repay its own cost and outweigh its victim" {
+  var shop = adviser_with(10, [("new", 5, 100)])
+  install(edit shop, [("strong", 5, 900), ("weak", 5, 300)])
+  shop.record(query([("new", 400)]))
+  expect advice(edit shop) == ""
+  shop.record(query([("new", 1)]))
+  expect advice(edit shop) == "drop weak for space, build new"
+  expect shop.status("weak") == :absent and shop.space_used() == 10
+}
+
+test "a pinned helper stays, however weak" {
+  var shop = adviser_with(10, [("new", 5, 100), ("huge", 6, 100)])
+  install(edit shop, [("strong", 5, 900), ("weak", 5, 0)])
+  shop.pin("weak")
+  shop.record(query([("huge", 1_000_000)]))
+  expect advice(edit shop) == ""
+  shop.record(query([("new", 2000)]))
+  expect advice(edit shop) == "drop strong for space, build new"
+}
+
+test "a pending helper keeps its space until it's finished" {
+  var shop = adviser_with(5, [("a", 5, 100), ("b", 5, 100)])
+  shop.record(query([("a", 100)]))
+  expect advice(edit shop) == "build a"
+  shop.record(query([("b", 9000)]))
+  expect advice(edit shop) == ""
+  shop.finish_build("a")
+  expect advice(edit shop) == "drop a for space, build b"
+}
+
+test "a better helper replaces the one that it duplicates" {
+  var shop = adviser_with(10, [("wide", 5, 100)])
+  install(edit shop, [("narrow", 5, 0), ("other", 5, 10)])
+  shop.record(query([("narrow", 9000), ("wide", 9100)]))
+  expect advice(edit shop) == "drop narrow for space, build wide"
+}
+
+test "two duplicates aren't both taken to be spare" {
+  var shop = adviser_with(15, [("new", 10, 100)])
+  install(edit shop, [("a", 5, 0), ("twin", 5, 0), ("other", 5, 50)])
+  shop.record(query([("a", 9000), ("twin", 9000)]))
+  shop.record(query([("new", 500)]))
+  expect advice(edit shop) == "drop a for space, drop other for space, build new"
+}
+
+test "once one partner goes, the other is the cheapest to drop" {
+  var shop = adviser_with(15, [("new", 10, 100)])
+  install(edit shop, [("a", 5, 0), ("other", 5, 301), ("partner", 5, 10)])
+  shop.record(query([("a partner", 300)]))
+  shop.record(query([("new", 500)]))
+  expect advice(edit shop) == "drop a for space, drop partner for space, build new"
+}
+
+test "a helper isn't built in place of the partner that it needs" {
+  var shop = adviser_with(5, [("new", 5, 100)])
+  install(edit shop, [("partner", 5, 0)])
+  shop.record(query([("new partner", 150)]))
+  shop.record(write("partner", each(0, 99)))
+  expect advice(edit shop) == ""
+}
+
+test "nothing is dropped whose space isn't needed" {
+  var shop = adviser_with(11, [("new", 10, 100)])
+  install(edit shop, [("weightless", 0, 0), ("tiny", 1, 0), ("large", 10, 50)])
+  shop.record(query([("new", 500)]))
+  expect advice(edit shop) == "drop large for space, build new"
+}
+
+test "a small need doesn't cost a large helper" {
+  var shop = adviser_with(101, [("new", 1, 100)])
+  install(edit shop, [("large", 100, 100), ("small", 1, 5)])
+  shop.record(query([("new", 500)]))
+  expect advice(edit shop) == "drop small for space, build new"
+}
+
+test "an alternative that fits beats a slightly better one that needs a drop" {
+  var shop = adviser_with(10, [("large", 10, 100), ("small", 5, 100)])
+  install(edit shop, [("other", 5, 300)])
+  shop.record(query([("large", 1100), ("small", 1000)]))
+  expect advice(edit shop) == "build small"
+}
