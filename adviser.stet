@@ -47,10 +47,20 @@ pub Advice is Shown {
   }
 }
 
-pub type Adviser { catalog: Catalog, ledger: Ledger }
+// How many requests it takes for evidence to count half as much.
+pub type HalfLife = Int where it >= 1
 
-pub fn Adviser.new(budget: Space) -> Adviser {
-  Adviser { catalog: Catalog.new(budget), ledger: Ledger.new() }
+pub type Adviser {
+  catalog: Catalog,
+  ledger: Ledger,
+  half_life: HalfLife,
+  requests_since_fade: Int = 0,
+}
+
+// A helper is only built if it would repay its cost within about two half-lives. So choose one that
+// spans a whole cycle of the workload, such as a day's requests.
+pub fn Adviser.new(budget: Space, half_life: HalfLife) -> Adviser {
+  Adviser { catalog: Catalog.new(budget), ledger: Ledger.new(), half_life }
 }
 
 pub fn Adviser.budget(self) -> Space { @catalog.budget }
@@ -91,8 +101,19 @@ pub fn Adviser.record(edit self, request: Request) fails Refusal {
   charges = request.upkeep.map(upkeep => (@catalog.id_of(upkeep.helper), upkeep.cost))
 
   // Every name is known, so nothing below can fail.
+  @count_request()
   @ledger.record(offers, @catalog.held)
   for (id, cost) in charges { @ledger.charge(id, cost) }
+}
+
+// This comes before a request is recorded, so that the next advice sees all of its savings.
+fn Adviser.count_request(edit self) {
+  if @requests_since_fade == @half_life {
+    @ledger.fade()
+    @requests_since_fade = 0
+  }
+
+  @requests_since_fade += 1
 }
 
 // The savings that a build of these helpers would be credited with now, before upkeep.

@@ -48,6 +48,19 @@ fn Ledger.index_tally(edit self, position: Int) {
 
 pub fn Ledger.charge(edit self, id: Id, upkeep: Cost) { @accounts[id].upkeep += upkeep }
 
+// Halves all the evidence, and forgets the shapes that have none left.
+pub fn Ledger.fade(edit self) {
+  for position in 0..@tallies.size { @tallies.value_at(position).fade() }
+  @tallies.retain((_, tally) => not tally.has_faded_away())
+
+  for edit account in @accounts {
+    account.upkeep /= 2
+    account.mentions.clear()
+  }
+
+  for position in 0..@tallies.size { @index_tally(position) }
+}
+
 pub fn Ledger.upkeep(self, ids: [Id]) -> Total { ids.sum(id => @accounts[id].upkeep) }
 
 // The missed savings that a lineup would bring, and wouldn't without these of its helpers.

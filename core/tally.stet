@@ -83,3 +83,13 @@ pub fn Tally.give_credit(edit self, lineup: Lineup) -> Total {
   @history = proof_only(History { ..@history, credited: @history.credited + credit })
   credit
 }
+
+// Halves the evidence.
+pub fn Tally.fade(edit self) {
+  for edit line in @lines {
+    line.saving /= 2
+    line.missed /= 2
+  }
+}
+
+pub fn Tally.has_faded_away(self) -> Bool { @lines.all(line => line.saving == 0) }

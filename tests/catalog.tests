@@ -1,13 +1,9 @@
 // Adding, adopting, pinning and discarding helpers.
 
 import adviser { Adviser, Helper, Refusal }
+import ./setup { adviser_with }
 
-fn with_two_helpers(budget: Int) -> Adviser {
-  var shop = Adviser.new(budget)
-  shop.add(Helper { name: "a", size: 6, build_cost: 100 })
-  shop.add(Helper { name: "b", size: 4, build_cost: 100 })
-  shop
-}
+fn with_two_helpers(budget: Int) -> Adviser { adviser_with(budget, [("a", 6, 100), ("b", 4, 100)]) }
 
 test "a helper is known by one name, and starts out absent" {
   var shop = with_two_helpers(10)

@@ -3,8 +3,12 @@
 import adviser { Adviser, Helper, Plan, Request, Upkeep }
 
 // Each helper is given as its name, its size and its build cost.
-pub fn adviser_with(budget: Int, helpers: [(Str, Int, Int)]) -> Adviser {
-  var shop = Adviser.new(budget)
+pub fn adviser_with(
+  budget: Int,
+  helpers: [(Str, Int, Int)],
+  half_life: Int = 1_000_000,
+) -> Adviser {
+  var shop = Adviser.new(budget, half_life)
   for (name, size, build_cost) in helpers { shop.add(Helper { name, size, build_cost }) }
   shop
 }

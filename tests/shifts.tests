@@ -1,0 +1,49 @@
+// How advice follows a workload that changes.
+
+import adviser { Adviser, Request }
+import ./setup { advice, adviser_with, query }
+
+// Repeats some requests, follows the advice after each one, and returns all of that advice.
+fn run(edit shop: Adviser, rounds: Int, requests: [Request]) -> Text {
+  var steps = List<Text>()
+  for _ in 0..rounds {
+    for request in requests {
+      shop.record(request)
+      for step in shop.advise() {
+        steps.push("{step}")
+        :build(build) = step else continue
+        for name in build.helpers { shop.finish_build(name) }
+      }
+    }
+  }
+
+  steps.join(", ")
+}
+
+test "evidence halves after each half-life" {
+  var shop = adviser_with(1, [("a", 1, 1000)], half_life: 2)
+  var seen = List<i128>()
+  for saving in [80, 0, 0, 0, 7] {
+    shop.record(query([("a", saving)]))
+    seen.push(shop.missed_savings(["a"]))
+  }
+
+  expect seen == [80, 80, 40, 40, 27]
+}
+
+test "however long a helper has served, it soon gives way when the workload moves on" {
+  var shop = adviser_with(1, [("a", 1, 100), ("b", 1, 100)], half_life: 20)
+  expect run(edit shop, 2000, [query([("a", 50)])]) == "build a"
+  expect run(edit shop, 20, [query([("b", 60)])]) == "drop a for space, build b"
+}
+
+test "two close rivals don't keep replacing each other" {
+  var shop = adviser_with(1, [("a", 1, 100), ("b", 1, 100)], half_life: each(7, 20))
+  expect run(edit shop, 1000, [query([("a", 50)]), query([("b", 51)])]) == "build a"
+}
+
+test "a trickle of savings never adds up to a build" {
+  var shop = adviser_with(1, [("a", 1, 100)], half_life: 20)
+  for _ in 0..1000 { shop.record(query([("a", 2)])) }
+  expect advice(edit shop) == ""
+}
