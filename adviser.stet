@@ -34,7 +34,7 @@ pub data Request {
 // Helpers to build, and the evidence that repays their cost.
 pub data Build { helpers: List<Text>, savings: Total, upkeep: Total, build_cost: Total }
 
-pub type DropReason = | for_space
+pub type DropReason = for_space | for_upkeep
 
 pub type Advice = build(Build) | drop(Text, DropReason)
 
@@ -43,6 +43,7 @@ pub Advice is Shown {
     match self {
       :build(build) => "build {build.helpers.join(" + ")}"
       :drop(name, :for_space) => "drop {name} for space"
+      :drop(name, :for_upkeep) => "drop {name} for upkeep"
     }
   }
 }
@@ -126,12 +127,16 @@ pub fn Adviser.missed_savings(self, names: [Text]) -> Total fails Refusal {
 // to drop become absent, and those to build become pending until `finish_build` or `cancel_build`.
 pub fn Adviser.advise(edit self) -> List<Advice> {
   var advice = List<Advice>()
-  while @planner().best_proposal() is some(proposal) {
-    for id in proposal.victims { advice.push(@drop_helper(id, :for_space)) }
-    advice.push(@start_build(proposal.candidate))
+  loop {
+    if @planner().best_proposal() is some(proposal) {
+      for id in proposal.victims { advice.push(@drop_helper(id, :for_space)) }
+      advice.push(@start_build(proposal.candidate))
+    } else if @planner().worst_burden() is some(id) {
+      advice.push(@drop_helper(id, :for_upkeep))
+    } else {
+      return advice
+    }
   }
-
-  advice
 }
 
 fn Adviser.planner(self) -> Planner { Planner { catalog: @catalog, ledger: @ledger } }
@@ -152,7 +157,12 @@ fn Adviser.start_build(edit self, candidate: Candidate) -> Advice {
 pub fn Adviser.finish_build(edit self, name: Str) fails Refusal {
   claim if fails { identical(self, old self) }
 
-  @catalog.finish(@id_with_status(name, :pending))
+  @mark_built(@id_with_status(name, :pending))
+}
+
+fn Adviser.mark_built(edit self, id: Id) {
+  @ledger.note_built(id)
+  @catalog.finish(id)
 }
 
 // Reports that a pending helper won't be built, which frees its space. Its credit stays spent, so a
@@ -171,8 +181,8 @@ pub fn Adviser.adopt(edit self, name: Str) fails Refusal {
   excess = @catalog.entries[id].helper.size - @catalog.free()
   if excess > 0 { fail :over_budget(excess) }
   @catalog.reserve(id)
-  @catalog.finish(id)
   @ledger.give_credit([id], @catalog.held)
+  @mark_built(id)
 }
 
 // Drops a built helper by the caller's own choice.

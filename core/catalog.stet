@@ -77,6 +77,10 @@ pub fn Catalog.build_cost_of(self, ids: [Id]) -> Total {
   ids.sum(id => Total(@entries[id].helper.build_cost))
 }
 
+pub fn Catalog.built(self) -> Lineup {
+  Lineup { is_present: @entries.map(entry => entry.status == :built) }
+}
+
 pub fn Catalog.droppable(self) -> List<Id> {
   var ids = List<Id>()
   for id, entry in @entries {

@@ -11,6 +11,9 @@ pub data Offer { helpers: List<Id>, saving: Cost }
 data Account {
   upkeep: Total = 0,
 
+  // This doesn't fade, so that even a slow drain on a built helper is noticed in the end.
+  upkeep_since_built: Total = 0,
+
   // The positions of the tallies that name the helper, in rising order.
   mentions: List<Int> = [],
 }
@@ -46,7 +49,14 @@ fn Ledger.index_tally(edit self, position: Int) {
   }
 }
 
-pub fn Ledger.charge(edit self, id: Id, upkeep: Cost) { @accounts[id].upkeep += upkeep }
+pub fn Ledger.charge(edit self, id: Id, upkeep: Cost) {
+  @accounts[id].upkeep += upkeep
+  @accounts[id].upkeep_since_built += upkeep
+}
+
+pub fn Ledger.note_built(edit self, id: Id) { @accounts[id].upkeep_since_built = 0 }
+
+pub fn Ledger.upkeep_since_built(self, id: Id) -> Total { @accounts[id].upkeep_since_built }
 
 // Halves all the evidence, and forgets the shapes that have none left.
 pub fn Ledger.fade(edit self) {

@@ -21,11 +21,12 @@ fn Proposal.gain(self) -> Total { @candidate.surplus() - @loss }
 
 // The build that gains the most, if any repays its cost and is worth the space.
 pub fn Planner.best_proposal(self) -> Proposal? {
+  burdens = @burdens()
   var best: Proposal? = none
   for candidate in @paying_candidates() {
     // A build gains no more than its surplus, so none of the rest can do better.
     if best is some(leader) and leader.gain() >= candidate.surplus() { break }
-    proposal = @propose(candidate.helpers) else continue
+    proposal = @propose(candidate.helpers, burdens) else continue
     if best is some(leader) and leader.gain() >= proposal.gain() { continue }
     best = proposal
   }
@@ -33,15 +34,16 @@ pub fn Planner.best_proposal(self) -> Proposal? {
   best
 }
 
-fn Planner.propose(self, helpers: [Id]) -> Proposal? {
+fn Planner.propose(self, helpers: [Id], burdens: [Id]) -> Proposal? {
   // Victims are valued as if the build were done, so one that it replaces is cheap to drop.
   lineup = @catalog.held.plus(helpers)
   shortfall = @catalog.size_of(helpers) - @catalog.free()
   victims = try @choose_victims(@catalog.droppable(), shortfall, lineup)
   loss = max(@ledger.worth(victims, lineup), 0)
 
-  // Some of the build's savings may have depended on a victim.
-  candidate = try @justify(helpers, lineup.minus(victims))
+  // The build can't count on a victim, or on a burden that it wouldn't rescue.
+  doomed = burdens.filter(id => @ledger.worth([id], lineup) < 0)
+  candidate = try @justify(helpers, lineup.minus(victims).minus(doomed))
 
   // A tie goes to what's already built.
   if loss > 0 and loss >= candidate.surplus() { return none }
@@ -107,4 +109,22 @@ fn Planner.appraise(self, helpers: [Id], lineup: Lineup) -> Candidate {
     upkeep: @ledger.upkeep(helpers),
     build_cost: @catalog.build_cost_of(helpers),
   }
+}
+
+// The helper whose upkeep exceeds its savings by the most, if any is worth dropping for that.
+pub fn Planner.worst_burden(self) -> Id? {
+  @burdens().min_by(id => @ledger.worth([id], @catalog.held))
+}
+
+fn Planner.burdens(self) -> List<Id> {
+  built = @catalog.built()
+  @catalog.droppable().filter(id => @is_burden(id, built))
+}
+
+fn Planner.is_burden(self, id: Id, built: Lineup) -> Bool {
+  // Until its upkeep has cost as much as a rebuild would, keeping it is the cheaper mistake.
+  if @ledger.upkeep_since_built(id) < @catalog.build_cost_of([id]) { return false }
+
+  // It may be standing in for a pending duplicate, or waiting for a pending partner.
+  @ledger.worth([id], built) < 0 and @ledger.worth([id], @catalog.held) < 0
 }

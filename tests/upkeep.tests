@@ -1,0 +1,62 @@
+// When a helper is dropped because it costs more than it saves.
+
+import ./setup { advice, adviser_with, install, query, write }
+
+test "a helper is dropped once its upkeep exceeds its savings, unless it's pinned" {
+  var shop = adviser_with(10, [])
+  install(edit shop, [("a", 1, 500)])
+  shop.record(write("a", 500))
+  expect advice(edit shop) == ""
+  shop.record(write("a", 1))
+  shop.pin("a")
+  expect advice(edit shop) == ""
+  shop.unpin("a")
+  expect advice(edit shop) == "drop a for upkeep"
+}
+
+test "an idle helper stays until its upkeep since it was built has cost as much as a rebuild" {
+  var shop = adviser_with(10, [("a", 1, 100)], half_life: 5)
+  shop.record(write("a", 1000))
+  shop.adopt("a")
+  for _ in 0..99 { shop.record(write("a", 1)) }
+  expect advice(edit shop) == ""
+  shop.record(write("a", 1))
+  expect advice(edit shop) == "drop a for upkeep"
+}
+
+test "of two built duplicates, only the one with more upkeep is dropped" {
+  var shop = adviser_with(10, [])
+  install(edit shop, [("a", 1, 0), ("twin", 1, 0)])
+  shop.record(query([("a", 9000), ("twin", 9000)]))
+  shop.record(write("a", 200))
+  shop.record(write("twin", 300))
+  expect advice(edit shop) == "drop twin for upkeep"
+}
+
+test "a helper stays until its replacement is ready" {
+  var shop = adviser_with(10, [("wide", 1, 100)])
+  install(edit shop, [("narrow", 1, 0)])
+  shop.record(query([("narrow", 9000), ("wide", 9500)]))
+  shop.record(write("narrow", 200))
+  expect advice(edit shop) == "build wide"
+  shop.finish_build("wide")
+  expect advice(edit shop) == "drop narrow for upkeep"
+}
+
+test "a helper stays while its partner is being built" {
+  var shop = adviser_with(10, [("partner", 1, 100)])
+  install(edit shop, [("a", 1, 0)])
+  shop.record(query([("a partner", 9000)]))
+  shop.record(write("a", 200))
+  expect advice(edit shop) == "build partner"
+  shop.cancel_build("partner")
+  expect advice(edit shop) == "drop a for upkeep"
+}
+
+test "nothing is built that needs a helper which is about to be dropped" {
+  var shop = adviser_with(10, [("partner", 1, 100)])
+  install(edit shop, [("a", 1, 0)])
+  shop.record(query([("a partner", 150)]))
+  shop.record(write("a", 9000))
+  expect advice(edit shop) == "drop a for upkeep"
+}
