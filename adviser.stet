@@ -129,7 +129,7 @@ pub fn Adviser.advise(edit self) -> List<Advice> {
   var advice = List<Advice>()
   loop {
     if @planner().best_proposal() is some(proposal) {
-      for id in proposal.victims { advice.push(@drop_helper(id, :for_space)) }
+      advice += @drop_for_space(proposal.victims)
       advice.push(@start_build(proposal.candidate))
     } else if @planner().worst_burden() is some(id) {
       advice.push(@drop_helper(id, :for_upkeep))
@@ -140,6 +140,12 @@ pub fn Adviser.advise(edit self) -> List<Advice> {
 }
 
 fn Adviser.planner(self) -> Planner { Planner { catalog: @catalog, ledger: @ledger } }
+
+fn Adviser.drop_for_space(edit self, victims: [Id]) -> List<Advice> {
+  var drops = List<Advice>()
+  for id in victims { drops.push(@drop_helper(id, :for_space)) }
+  drops
+}
 
 fn Adviser.drop_helper(edit self, id: Id, reason: DropReason) -> Advice {
   @catalog.release(id)
@@ -205,6 +211,36 @@ pub fn Adviser.unpin(edit self, name: Str) fails Refusal {
   claim if fails { identical(self, old self) }
 
   @catalog.set_pinned(@catalog.id_of(name), false)
+}
+
+// Changes the budget, and returns the drops that it takes to fit. It's refused if the pinned and
+// pending helpers alone wouldn't.
+pub fn Adviser.set_budget(edit self, budget: Space) -> List<Advice> fails Refusal {
+  claim if fails { identical(self, old self) } else { @budget() == budget }
+
+  drops = @make_room(@catalog.used - budget, @catalog.droppable())
+  @catalog.set_budget(budget)
+  drops
+}
+
+// Corrects the size and the build cost of the helper with this name, and returns the drops of other
+// helpers that it takes to fit. It's refused if there aren't enough that can be dropped.
+pub fn Adviser.revise(edit self, helper: Helper) -> List<Advice> fails Refusal {
+  claim if fails { identical(self, old self) }
+
+  id = @catalog.id_of(helper.name)
+  growth = @catalog.entries[id].growth_to(helper.size)
+  others = @catalog.droppable().filter(other => other != id)
+  drops = if growth > @catalog.free() { @make_room(growth - @catalog.free(), others) } else { [] }
+  @catalog.revise(id, helper.size, helper.build_cost)
+  drops
+}
+
+fn Adviser.make_room(edit self, shortfall: Int, eligible: [Id]) -> List<Advice> {
+  victims = @planner().choose_victims(eligible, shortfall, @catalog.held)
+    else fail Refusal.over_budget(Int(shortfall - @catalog.size_of(eligible)))
+
+  @drop_for_space(victims)
 }
 
 fn Adviser.id_with_status(self, name: Str, expected: Status) -> Id {

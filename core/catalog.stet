@@ -17,6 +17,11 @@ pub fn Entry.is_held(self) -> Bool { @status != :absent }
 
 pub fn Entry.can_be_dropped(self) -> Bool { @status == :built and not @is_pinned }
 
+// How much more of the budget the helper would take at a new size.
+pub fn Entry.growth_to(self, size: Space) -> Int {
+  if @is_held() { size - @helper.size } else { 0 }
+}
+
 pub spec fn Entry.space_held(self) -> Int {
   if @status == :absent { 0 } else { @helper.size }
 }
@@ -98,6 +103,20 @@ pub fn Catalog.add(edit self, take helper: Helper) {
 }
 
 pub fn Catalog.set_pinned(edit self, id: Id, is_pinned: Bool) { @entries[id].is_pinned = is_pinned }
+
+pub fn Catalog.set_budget(edit self, budget: Space) {
+  require @used <= budget
+
+  @budget = budget
+}
+
+pub fn Catalog.revise(edit self, id: Id, size: Space, build_cost: Cost) {
+  require @entries[id].growth_to(size) <= @free()
+
+  @used += @entries[id].growth_to(size)
+  @entries[id].helper.size = size
+  @entries[id].helper.build_cost = build_cost
+}
 
 // Sets space aside for a helper, which becomes pending.
 pub fn Catalog.reserve(edit self, id: Id) {

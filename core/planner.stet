@@ -51,7 +51,7 @@ fn Planner.propose(self, helpers: [Id], burdens: [Id]) -> Proposal? {
 }
 
 // Picks weak helpers whose space makes up a shortfall, or returns none if all of them wouldn't.
-fn Planner.choose_victims(self, eligible: [Id], shortfall: Total, lineup: Lineup) -> List<Id>? {
+pub fn Planner.choose_victims(self, eligible: [Id], shortfall: Total, lineup: Lineup) -> List<Id>? {
   if @catalog.size_of(eligible) < shortfall { return none }
 
   // Each pick changes what the others are worth: of two duplicates, only the first is cheap to
