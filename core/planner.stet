@@ -42,8 +42,10 @@ fn Planner.propose(self, helpers: [Id], burdens: [Id]) -> Proposal? {
   loss = max(@ledger.worth(victims, lineup), 0)
 
   // The build can't count on a victim, or on a burden that it wouldn't rescue.
-  doomed = burdens.filter(id => @ledger.worth([id], lineup) < 0)
-  candidate = try @justify(helpers, lineup.minus(victims).minus(doomed))
+  after = lineup.minus(victims)
+  candidate = try @justify(helpers, after)
+  doomed = burdens.filter(id => after.has(id) and @ledger.worth([id], after) < 0)
+  if doomed.size > 0 and @justify(helpers, after.minus(doomed)) is none { return none }
 
   // A tie goes to what's already built.
   if loss > 0 and loss >= candidate.surplus() { return none }

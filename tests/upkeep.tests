@@ -60,3 +60,11 @@ test "nothing is built that needs a helper which is about to be dropped" {
   shop.record(write("a", 9000))
   expect advice(edit shop) == "drop a for upkeep"
 }
+
+test "a build that pays without a doomed partner reports all the credit that it uses up" {
+  var shop = adviser_with(10, [("partner", 1, 100)])
+  install(edit shop, [("a", 1, 0)])
+  shop.record(query([("a partner", 150), ("partner", 120)]))
+  shop.record(write("a", 9000))
+  expect shop.advise() is [:build(build), :drop("a", :for_upkeep)] and build.savings == 150
+}

@@ -1,0 +1,221 @@
+// Audits random sessions against a slow model, which keeps every request and its credit separately.
+
+import adviser { Advice, Adviser, Build, Helper, Plan, Request, Upkeep }
+import random { Rng }
+
+const names: List<Text> = ["a", "b", "c", "d", "e", "f"]
+const steps_per_session = 200
+
+// Costs are multiples of this, and a session fades at most 40 times, so halving never rounds.
+const unit = 1 << 40
+type HalfLife = Int where 5 <= it <= steps_per_session
+
+data PastRequest {
+  request: Request,
+
+  // Its cost with the helpers of the time, less the credit that it has been given since.
+  unpaid: Int,
+
+  fades: Int = 0,
+}
+
+data Model {
+  budget: Int,
+  half_life: Int,
+  helpers: Map<Text, Helper> = Map(),
+  held: Set<Text> = Set(),
+  pending: Set<Text> = Set(),
+  pinned: Set<Text> = Set(),
+  past: List<PastRequest> = [],
+}
+
+fn cost_with(request: Request, present: Set<Text>) -> Int {
+  var cheapest = request.cost
+  for plan in request.plans {
+    if plan.helpers.all(name => present.has(name)) { cheapest = min(cheapest, plan.cost) }
+  }
+
+  cheapest
+}
+
+fn Model.used(self) -> Int { @held.keys().sum(name => @helpers[name].size) }
+
+fn Model.record(edit self, request: Request) {
+  if @past.size % @half_life == 0 {
+    for edit past in @past { past.fades += 1 }
+  }
+
+  @past.push(PastRequest { request, unpaid: cost_with(request, @held) })
+}
+
+fn Model.upkeep(self, helpers: [Text]) -> Int {
+  @past.sum(past => {
+    past.request.upkeep.sum(due => if helpers.has(due.helper) { due.cost } else { 0 }) >> past.fades
+  })
+}
+
+fn Model.missed(self, helpers: [Text]) -> Int {
+  present = @held.union(Set.of(helpers))
+  @past.sum(past => max(past.unpaid - cost_with(past.request, present), 0) >> past.fades)
+}
+
+fn Model.workload_cost(self, present: Set<Text>) -> Int {
+  @past.sum(past => cost_with(past.request, present) >> past.fades) + @upkeep(present.keys())
+}
+
+// A request's credit only ever brings `unpaid` down to the cost of one of its plans.
+fn Model.hold(edit self, helpers: [Text]) {
+  @held.extend(helpers)
+  for edit past in @past {
+    past.unpaid = min(past.unpaid, cost_with(past.request, @held))
+  }
+}
+
+fn Model.release(edit self, name: Str) {
+  expect not @pinned.has(name) and not @pending.has(name)
+  expect @held.swap_remove(name)
+}
+
+fn Model.audit_build(edit self, build: Build, victims: [Text]) {
+  expect build.helpers.all(name => not @held.has(name))
+  expect build.savings == @missed(build.helpers)
+  expect build.upkeep == @upkeep(build.helpers)
+  expect build.build_cost == build.helpers.sum(name => @helpers[name].build_cost)
+  expect build.savings - build.upkeep >= build.build_cost
+
+  cost_before = @workload_cost(@held.union(Set.of(victims)))
+  @hold(build.helpers)
+  @pending.extend(build.helpers)
+  expect @workload_cost(@held) + build.build_cost <= cost_before
+  expect @used() <= @budget
+  @expect_needed(victims)
+}
+
+fn Model.expect_needed(self, victims: [Text]) {
+  expect victims.all(name => @used() + @helpers[name].size > @budget)
+}
+
+fn Model.audit(edit self, advice: [Advice]) {
+  var victims = List<Text>()
+  for step in advice {
+    match step {
+      :build(build) => @audit_build(build, replace(edit victims, []))
+      :drop(name, :for_space) => {
+        @release(name)
+        victims.push(name)
+      }
+      :drop(name, :for_upkeep) => {
+        cost_before = @workload_cost(@held)
+        @release(name)
+        expect @workload_cost(@held) < cost_before
+      }
+    }
+  }
+
+  @expect_needed(victims)
+}
+
+// An adviser that never advised anything would pass the rest of the audit.
+fn Model.expect_nothing_overdue(self) {
+  for name, helper in @helpers {
+    if @held.has(name) or @used() + helper.size > @budget { continue }
+    expect @missed([name]) - @upkeep([name]) < max(helper.build_cost, 1)
+  }
+}
+
+fn Model.expect_same_state(self, shop: Adviser) {
+  expect shop.space_used() == @used() and @used() <= @budget
+  for name in names {
+    expect (shop.status(name) != :absent) == @held.has(name)
+    expect (shop.status(name) == :pending) == @pending.has(name)
+  }
+}
+
+fn random_name(edit rng: Rng) -> Text { names[rng.below(names.size)] }
+
+fn random_helper(edit rng: Rng, name: Str) -> Helper {
+  Helper { name, size: rng.below(6), build_cost: rng.below(20) * unit }
+}
+
+fn random_request(edit rng: Rng) -> Request {
+  plans = List.filled_by(rng.below(4), _ => {
+    helpers = List.filled_by(rng.below(4), _ => random_name(edit rng))
+    Plan { helpers, cost: rng.below(20) * unit }
+  })
+
+  upkeep = List.filled_by(rng.below(3), _ => {
+    Upkeep { helper: random_name(edit rng), cost: rng.below(6) * unit }
+  })
+
+  Request { cost: rng.below(40) * unit, plans, upkeep }
+}
+
+// A call that's refused fails before it reaches the model.
+fn take_random_step(edit rng: Rng, edit shop: Adviser, edit model: Model) {
+  name = random_name(edit rng)
+  match rng.below(30) {
+    0 => {
+      shop.pin(name)
+      model.pinned.add(name)
+    }
+    1 | 2 => {
+      shop.unpin(name)
+      model.pinned.swap_remove(name)
+    }
+    3 => {
+      shop.adopt(name)
+      model.hold([name])
+    }
+    4 => {
+      shop.discard(name)
+      model.release(name)
+    }
+    5 => {
+      shop.cancel_build(name)
+      model.pending.swap_remove(name)
+      model.held.swap_remove(name)
+    }
+    6 => {
+      budget = rng.below(16)
+      drops = shop.set_budget(budget)
+      model.budget = budget
+      model.audit(drops)
+    }
+    7 => {
+      helper = random_helper(edit rng, name)
+      drops = shop.revise(helper)
+      model.helpers[name] = helper
+      model.audit(drops)
+    }
+    8..=14 => {
+      shop.finish_build(name)
+      model.pending.swap_remove(name)
+    }
+    15..=17 => {
+      model.audit(shop.advise())
+      model.expect_nothing_overdue()
+      expect shop.advise() == []
+      expect shop.missed_savings([name]) == model.missed([name])
+    }
+    else => {
+      request = random_request(edit rng)
+      shop.record(request)
+      model.record(request)
+    }
+  }
+}
+
+test "all advice stands up to an audit" (seed: u32, half_life: HalfLife) {
+  var rng = random.new(seed)
+  var shop = Adviser.new(8, half_life)
+  var model = Model { budget: 8, half_life }
+  for name in names {
+    model.helpers[name] = random_helper(edit rng, name)
+    shop.add(model.helpers[name])
+  }
+
+  for _ in 0..steps_per_session {
+    take_random_step(edit rng, edit shop, edit model) catch adviser.Refusal(_) {}
+    model.expect_same_state(shop)
+  }
+}
