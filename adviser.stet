@@ -127,16 +127,27 @@ pub fn Adviser.missed_savings(self, names: [Text]) -> Total fails Refusal {
 // to drop become absent, and those to build become pending until `finish_build` or `cancel_build`.
 pub fn Adviser.advise(edit self) -> List<Advice> {
   var advice = List<Advice>()
+
+  // A build or a drop changes what the other helpers are worth, so go on until nothing is left.
   loop {
-    if @planner().best_proposal() is some(proposal) {
-      advice += @drop_for_space(proposal.victims)
-      advice.push(@start_build(proposal.candidate))
-    } else if @planner().worst_burden() is some(id) {
-      advice.push(@drop_helper(id, :for_upkeep))
-    } else {
-      return advice
+    steps = @start_builds()
+    if steps.is_empty() {
+      burden = @planner().worst_burden() else return advice
+      advice.push(@drop_helper(burden, :for_upkeep))
     }
+
+    advice += steps
   }
+}
+
+fn Adviser.start_builds(edit self) -> List<Advice> {
+  var steps = List<Advice>(), prospects = @planner().prospects()
+  while @planner().best_proposal(edit prospects) is some(proposal) {
+    steps += @drop_for_space(proposal.victims)
+    steps.push(@start_build(proposal.candidate))
+  }
+
+  steps
 }
 
 fn Adviser.planner(self) -> Planner { Planner { catalog: @catalog, ledger: @ledger } }
@@ -237,7 +248,7 @@ pub fn Adviser.revise(edit self, helper: Helper) -> List<Advice> fails Refusal {
 }
 
 fn Adviser.make_room(edit self, shortfall: Int, eligible: [Id]) -> List<Advice> {
-  victims = @planner().choose_victims(eligible, shortfall, @catalog.held)
+  victims = @planner().valuation().choose_victims(@catalog, @ledger, eligible, shortfall)
     else fail Refusal.over_budget(Int(shortfall - @catalog.size_of(eligible)))
 
   @drop_for_space(victims)

@@ -18,7 +18,7 @@ data Account {
   mentions: List<Int> = [],
 }
 
-pub type Ledger { tallies: Map<Shape, Tally> = Map(), accounts: List<Account> = [] }
+pub type Ledger { pub readonly tallies: Map<Shape, Tally> = Map(), accounts: List<Account> = [] }
 
 pub fn Ledger.new() -> Ledger { Ledger {} }
 
@@ -103,9 +103,15 @@ pub fn Ledger.give_credit(edit self, ids: [Id], lineup: Lineup) {
   for position in @mentions(ids) { _ = @tallies.value_at(position).give_credit(lineup) }
 }
 
-// Adds up an amount over the tallies that name any of these helpers.
 fn Ledger.sum_tallies(self, ids: [Id], amount: fn(Tally) -> Total) -> Total {
-  @mentions(ids).sum(position => amount(@tallies.value_at(position)))
+  var total: Total = 0
+  @each_tally(ids, tally => { total += amount(tally) })
+  total
+}
+
+// Visits each tally that names any of these helpers, once.
+pub fn Ledger.each_tally(self, ids: [Id], visit: fn(Tally)) {
+  for position in @mentions(ids) { visit(@tallies.value_at(position)) }
 }
 
 fn Ledger.mentions(self, ids: [Id]) -> List<Int> {

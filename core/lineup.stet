@@ -10,12 +10,12 @@ pub fn Lineup.has_all(self, ids: [Id]) -> Bool { ids.all(id => @has(id)) }
 
 pub fn Lineup.missing(self, ids: [Id]) -> List<Id> { ids.filter(id => not @has(id)) }
 
-pub fn Lineup.plus(take self, ids: [Id]) -> Lineup {
-  for id in ids { @is_present[id] = true }
-  self
-}
+pub fn Lineup.plus(self, ids: [Id]) -> Lineup { @changed(ids, true) }
 
-pub fn Lineup.minus(take self, ids: [Id]) -> Lineup {
-  for id in ids { @is_present[id] = false }
-  self
+pub fn Lineup.minus(self, ids: [Id]) -> Lineup { @changed(ids, false) }
+
+fn Lineup.changed(self, ids: [Id], is_present: Bool) -> Lineup {
+  var lineup = copy self
+  for id in ids { lineup.is_present[id] = is_present }
+  lineup
 }

@@ -4,6 +4,7 @@ import ./catalog { Catalog }
 import ./ledger { Ledger }
 import ./lineup { Lineup }
 import ./units { Id, Total }
+import ./valuation { Valuation }
 
 pub data Planner { catalog: read Catalog, ledger: read Ledger }
 
@@ -19,26 +20,55 @@ pub data Proposal { candidate: Candidate, victims: List<Id>, loss: Total }
 
 fn Proposal.gain(self) -> Total { @candidate.surplus() - @loss }
 
-// The build that gains the most, if any repays its cost and is worth the space.
-pub fn Planner.best_proposal(self) -> Proposal? {
-  burdens = @burdens()
-  var best: Proposal? = none
-  for candidate in @paying_candidates() {
-    // A build gains no more than its surplus, so none of the rest can do better.
-    if best is some(leader) and leader.gain() >= candidate.surplus() { break }
-    proposal = @propose(candidate.helpers, burdens) else continue
-    if best is some(leader) and leader.gain() >= proposal.gain() { continue }
-    best = proposal
-  }
+// A set of helpers that's waiting to be considered, and what it was last estimated to gain.
+pub data Prospect { helpers: List<Id>, gain: Total, size: Total }
 
-  best
+fn comes_before(a: Prospect, b: Prospect) -> Bool {
+  (-a.gain, a.size, a.helpers[..]) < (-b.gain, b.size, b.helpers[..])
 }
 
-fn Planner.propose(self, helpers: [Id], burdens: [Id]) -> Proposal? {
+// The sets of helpers that would repay their cost if space were free.
+pub fn Planner.prospects(self) -> Heap<Prospect> {
+  var prospects = Heap<Prospect>()
+  for helpers in @ledger.missing_sets(@catalog.held) {
+    candidate = @justify(helpers, @catalog.held.plus(helpers)) else continue
+    prospects.push(@prospect(helpers, candidate.surplus()), comes_before)
+  }
+
+  prospects
+}
+
+fn Planner.prospect(self, helpers: [Id], gain: Total) -> Prospect {
+  Prospect { helpers, gain, size: @catalog.size_of(helpers) }
+}
+
+// Takes out the prospect that gains the most, if any still repays its cost and is worth the space.
+// Estimates go stale as builds start, so the leader is appraised afresh, and has to stay ahead.
+pub fn Planner.best_proposal(self, edit prospects: Heap<Prospect>) -> Proposal? {
+  if prospects.size == 0 { return none }
+  valuation = @valuation()
+  burdens = @burdens()
+  while prospects.pop(comes_before) is some(stale) {
+    helpers = @catalog.held.missing(stale.helpers)
+    proposal = @propose(helpers, valuation, burdens) else continue
+    fresh = @prospect(helpers, proposal.gain())
+    is_overtaken = prospects.peek() is some(rival) and comes_before(rival, fresh)
+    if not is_overtaken { return proposal }
+    prospects.push(fresh, comes_before)
+  }
+
+  none
+}
+
+pub fn Planner.valuation(self) -> Valuation { Valuation.new(@ledger, @catalog.held) }
+
+fn Planner.propose(self, helpers: [Id], current: Valuation, burdens: [Id]) -> Proposal? {
   // Victims are valued as if the build were done, so one that it replaces is cheap to drop.
-  lineup = @catalog.held.plus(helpers)
+  var valuation = copy current
+  valuation.set_present(@ledger, helpers, true)
   shortfall = @catalog.size_of(helpers) - @catalog.free()
-  victims = try @choose_victims(@catalog.droppable(), shortfall, lineup)
+  victims = try valuation.choose_victims(@catalog, @ledger, @catalog.droppable(), shortfall)
+  lineup = @catalog.held.plus(helpers)
   loss = max(@ledger.worth(victims, lineup), 0)
 
   // The build can't count on a victim, or on a burden that it wouldn't rescue.
@@ -50,49 +80,6 @@ fn Planner.propose(self, helpers: [Id], burdens: [Id]) -> Proposal? {
   // A tie goes to what's already built.
   if loss > 0 and loss >= candidate.surplus() { return none }
   Proposal { candidate, victims, loss }
-}
-
-// Picks weak helpers whose space makes up a shortfall, or returns none if all of them wouldn't.
-pub fn Planner.choose_victims(self, eligible: [Id], shortfall: Total, lineup: Lineup) -> List<Id>? {
-  if @catalog.size_of(eligible) < shortfall { return none }
-
-  // Each pick changes what the others are worth: of two duplicates, only the first is cheap to
-  // drop.
-  var victims = List<Id>(), needed = shortfall
-  while needed > 0 {
-    victim = @weakest(eligible, needed, lineup.minus(victims))
-    victims.push(victim)
-    needed -= @catalog.size_of([victim])
-  }
-
-  // A later pick may have been large enough that an earlier one can stay.
-  for at in reverse 0..victims.size {
-    size = @catalog.size_of([victims[at]])
-    if needed + size <= 0 {
-      _ = victims.remove(at)
-      needed += size
-    }
-  }
-
-  victims
-}
-
-// The helper that's worth the least for each unit of needed space that it would free.
-fn Planner.weakest(self, eligible: [Id], needed: Total, lineup: Lineup) -> Id {
-  remaining = eligible.filter(id => lineup.has(id) and @catalog.size_of([id]) > 0)
-  weakest = remaining.min_by(id => {
-    F64(@ledger.worth([id], lineup)) / F64(min(@catalog.size_of([id]), needed))
-  })
-
-  weakest else panic("the eligible helpers hold enough space")
-}
-
-// The sets of helpers that would repay their cost if space were free, largest surplus first.
-fn Planner.paying_candidates(self) -> List<Candidate> {
-  sets = @ledger.missing_sets(@catalog.held)
-  var paying = sets.filter_map(helpers => @justify(helpers, @catalog.held.plus(helpers)))
-  paying.sort_by(candidate => (-candidate.surplus(), @catalog.size_of(candidate.helpers)))
-  paying
 }
 
 // The case for building helpers as part of a lineup, if it repays their cost. Each of them has to

@@ -1,0 +1,76 @@
+// What each helper in a lineup is worth, and so which of them to drop when space is short.
+
+import ./catalog { Catalog }
+import ./ledger { Ledger }
+import ./lineup { Lineup }
+import ./tally { Tally }
+import ./units { Id, Total }
+
+// For each helper, `savings` has what nothing else in the lineup could bring.
+pub type Valuation { pub readonly lineup: Lineup, savings: List<Total> }
+
+pub fn Valuation.new(ledger: Ledger, take lineup: Lineup) -> Valuation {
+  var savings = List.filled(lineup.is_present.size, Total(0))
+  for _, tally in ledger.tallies { add_shares(edit savings, tally, lineup, sign: 1) }
+  Valuation { lineup, savings }
+}
+
+// Only the helpers of a tally's best plan make any difference to it.
+fn add_shares(edit savings: List<Total>, tally: Tally, lineup: Lineup, sign: Int) {
+  best = tally.lines[tally.best_plan(lineup) else return]
+  for id in best.helpers {
+    savings[id] += sign * (best.saving - tally.saving_without(id, lineup))
+  }
+}
+
+// Adds or removes helpers, and revisits only the tallies that name them.
+pub fn Valuation.set_present(edit self, ledger: Ledger, ids: [Id], is_present: Bool) {
+  next = if is_present { @lineup.plus(ids) } else { @lineup.minus(ids) }
+  ledger.each_tally(ids, tally => {
+    add_shares(edit @savings, tally, @lineup, sign: -1)
+    add_shares(edit @savings, tally, next, sign: 1)
+  })
+
+  @lineup = next
+}
+
+// Picks weak helpers whose space makes up a shortfall, or returns none if all of them wouldn't.
+pub fn Valuation.choose_victims(
+  take self,
+  catalog: Catalog,
+  ledger: Ledger,
+  eligible: [Id],
+  shortfall: Total,
+) -> List<Id>? {
+  if catalog.size_of(eligible) < shortfall { return none }
+
+  var victims = List<Id>(), needed = shortfall
+  while needed > 0 {
+    // Each pick changes what the others are worth: of two duplicates, only one is cheap to drop.
+    if victims.last() is some(previous) { @set_present(ledger, [previous], false) }
+    victim = @weakest(catalog, ledger, eligible, needed)
+    victims.push(victim)
+    needed -= catalog.size_of([victim])
+  }
+
+  // A later pick may have been large enough that an earlier one can stay.
+  for at in reverse 0..victims.size {
+    size = catalog.size_of([victims[at]])
+    if needed + size <= 0 {
+      _ = victims.remove(at)
+      needed += size
+    }
+  }
+
+  victims
+}
+
+// The helper that's worth the least for each unit of needed space that it would free.
+fn Valuation.weakest(self, catalog: Catalog, ledger: Ledger, eligible: [Id], needed: Total) -> Id {
+  remaining = eligible.filter(id => @lineup.has(id) and catalog.size_of([id]) > 0)
+  weakest = remaining.min_by(id => {
+    F64(@savings[id] - ledger.upkeep([id])) / F64(min(catalog.size_of([id]), needed))
+  })
+
+  weakest else panic("the eligible helpers hold enough space")
+}
