@@ -6,6 +6,7 @@ pub module
 import ./core/catalog { Catalog }
 import ./core/ledger { Ledger, Offer }
 import ./core/planner { Candidate, Planner }
+import ./core/teams
 import ./core/units { Id }
 
 pub type Cost = units.Cost
@@ -130,18 +131,31 @@ pub fn Adviser.advise(edit self) -> List<Advice> {
 
   // A build or a drop changes what the other helpers are worth, so go on until nothing is left.
   loop {
-    steps = @start_builds()
-    if steps.is_empty() {
-      burden = @planner().worst_burden() else return advice
-      advice.push(@drop_helper(burden, :for_upkeep))
-    }
-
+    steps = @take_next_steps()
+    if steps.is_empty() { return advice }
     advice += steps
   }
 }
 
-fn Adviser.start_builds(edit self) -> List<Advice> {
-  var steps = List<Advice>(), prospects = @planner().prospects()
+// Builds come before drops for upkeep, since a new partner may make a helper worth keeping.
+fn Adviser.take_next_steps(edit self) -> List<Advice> {
+  sets = @ledger.missing_sets(@catalog.held)
+  paying = @planner().paying(sets)
+  var steps = @start_builds(paying)
+  if steps.is_empty() {
+    paying_teams = @planner().paying(teams.form(@planner(), sets, paying))
+    steps = @start_builds(paying_teams)
+  }
+
+  if steps.is_empty() and @planner().worst_burden() is some(id) {
+    steps.push(@drop_helper(id, :for_upkeep))
+  }
+
+  steps
+}
+
+fn Adviser.start_builds(edit self, candidates: [Candidate]) -> List<Advice> {
+  var steps = List<Advice>(), prospects = @planner().prospects(candidates)
   while @planner().best_proposal(edit prospects) is some(proposal) {
     steps += @drop_for_space(proposal.victims)
     steps.push(@start_build(proposal.candidate))

@@ -11,9 +11,9 @@ pub data Planner { catalog: read Catalog, ledger: read Ledger }
 // The case for building a set of absent helpers.
 pub data Candidate { helpers: List<Id>, savings: Total, upkeep: Total, build_cost: Total }
 
-fn Candidate.surplus(self) -> Total { @savings - @upkeep - @build_cost }
+pub fn Candidate.surplus(self) -> Total { @savings - @upkeep - @build_cost }
 
-fn Candidate.pays(self) -> Bool { @savings > @upkeep and @surplus() >= 0 }
+pub fn Candidate.pays(self) -> Bool { @savings > @upkeep and @surplus() >= 0 }
 
 // A build, and the helpers to drop to make room for it.
 pub data Proposal { candidate: Candidate, victims: List<Id>, loss: Total }
@@ -28,11 +28,14 @@ fn comes_before(a: Prospect, b: Prospect) -> Bool {
 }
 
 // The sets of helpers that would repay their cost if space were free.
-pub fn Planner.prospects(self) -> Heap<Prospect> {
+pub fn Planner.paying(self, sets: Set<List<Id>>) -> List<Candidate> {
+  sets.filter_map(helpers => @justify(helpers, @catalog.held.plus(helpers)))
+}
+
+pub fn Planner.prospects(self, candidates: [Candidate]) -> Heap<Prospect> {
   var prospects = Heap<Prospect>()
-  for helpers in @ledger.missing_sets(@catalog.held) {
-    candidate = @justify(helpers, @catalog.held.plus(helpers)) else continue
-    prospects.push(@prospect(helpers, candidate.surplus()), comes_before)
+  for candidate in candidates {
+    prospects.push(@prospect(candidate.helpers, candidate.surplus()), comes_before)
   }
 
   prospects
@@ -91,7 +94,7 @@ fn Planner.justify(self, helpers: [Id], lineup: Lineup) -> Candidate? {
   candidate
 }
 
-fn Planner.appraise(self, helpers: [Id], lineup: Lineup) -> Candidate {
+pub fn Planner.appraise(self, helpers: [Id], lineup: Lineup) -> Candidate {
   Candidate {
     helpers,
     savings: @ledger.missed_by(helpers, lineup),

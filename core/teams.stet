@@ -1,0 +1,53 @@
+// Finds sets of helpers that are worth building together, though no single plan names them all.
+
+import ./planner { Candidate, Planner }
+import ./units { Id, Total }
+
+// `sets` has what each plan lacks, and `paying` has those of them that repay their cost.
+pub fn form(planner: Planner, sets: Set<List<Id>>, paying: [Candidate]) -> Set<List<Id>> {
+  Set.of(around_hubs(planner, sets, paying) + for_gaps(planner, paying))
+}
+
+// A costly helper may have several partners, of which none would repay it alone.
+fn around_hubs(planner: Planner, sets: Set<List<Id>>, paying: [Candidate]) -> List<List<Id>> {
+  already_paying = Set.of(paying.flat_map(candidate => candidate.helpers))
+  var sets_by_hub = Map<Id, List<List<Id>>>()
+  for helpers in sets {
+    for id in helpers {
+      if not already_paying.has(id) { sets_by_hub.get_or_insert(id, []).push(helpers) }
+    }
+  }
+
+  room = planner.catalog.free() + planner.catalog.size_of(planner.catalog.droppable())
+  sets_by_hub.map((hub, recruits) => grow(planner, [hub], recruits, room))
+}
+
+// Several small helpers may outweigh a large one that's built, though none of them does alone.
+fn for_gaps(planner: Planner, paying: [Candidate]) -> List<List<Id>> {
+  catalog = planner.catalog
+  densest_first =
+    paying.sorted_by(each => F64(catalog.size_of(each.helpers)) / F64(each.surplus() + 1))
+  recruits = densest_first.map(candidate => candidate.helpers)
+  gaps = Set.of(catalog.droppable().map(id => catalog.free() + catalog.entries[id].helper.size))
+  gaps.map(room => grow(planner, [], recruits, room))
+}
+
+// Adds each set of recruits in turn, if it fits and adds at least its cost to the team.
+fn grow(planner: Planner, take team: List<Id>, recruits: [List<Id>], room: Total) -> List<Id> {
+  var lineup = planner.catalog.held.plus(team), spare = room - planner.catalog.size_of(team)
+  for helpers in recruits {
+    newcomers = lineup.missing(helpers)
+    size = planner.catalog.size_of(newcomers)
+    if size > spare or not planner.appraise(newcomers, lineup.plus(newcomers)).pays() { continue }
+    lineup = lineup.plus(newcomers)
+    spare -= size
+    team += newcomers
+  }
+
+  // An early member may have been made redundant by a later one.
+  for id in team {
+    if not planner.appraise([id], lineup).pays() { lineup = lineup.minus([id]) }
+  }
+
+  team.filter(id => lineup.has(id)).sorted()
+}
