@@ -147,8 +147,8 @@ fn Adviser.take_next_steps(edit self) -> List<Advice> {
     steps = @start_builds(paying_teams)
   }
 
-  if steps.is_empty() and @planner().worst_burden() is some(id) {
-    steps.push(@drop_helper(id, :for_upkeep))
+  if steps.is_empty() and @planner().worst_burden() is some(burden) {
+    steps = @drop_helpers(burden, :for_upkeep)
   }
 
   steps
@@ -157,7 +157,7 @@ fn Adviser.take_next_steps(edit self) -> List<Advice> {
 fn Adviser.start_builds(edit self, candidates: [Candidate]) -> List<Advice> {
   var steps = List<Advice>(), prospects = @planner().prospects(candidates)
   while @planner().best_proposal(edit prospects) is some(proposal) {
-    steps += @drop_for_space(proposal.victims)
+    steps += @drop_helpers(proposal.victims, :for_space)
     steps.push(@start_build(proposal.candidate))
   }
 
@@ -166,15 +166,14 @@ fn Adviser.start_builds(edit self, candidates: [Candidate]) -> List<Advice> {
 
 fn Adviser.planner(self) -> Planner { Planner { catalog: @catalog, ledger: @ledger } }
 
-fn Adviser.drop_for_space(edit self, victims: [Id]) -> List<Advice> {
+fn Adviser.drop_helpers(edit self, ids: [Id], reason: DropReason) -> List<Advice> {
   var drops = List<Advice>()
-  for id in victims { drops.push(@drop_helper(id, :for_space)) }
-  drops
-}
+  for id in ids {
+    @catalog.release(id)
+    drops.push(:drop(@catalog.name_of(id), reason))
+  }
 
-fn Adviser.drop_helper(edit self, id: Id, reason: DropReason) -> Advice {
-  @catalog.release(id)
-  :drop(@catalog.name_of(id), reason)
+  drops
 }
 
 fn Adviser.start_build(edit self, candidate: Candidate) -> Advice {
@@ -265,7 +264,7 @@ fn Adviser.make_room(edit self, shortfall: Int, eligible: [Id]) -> List<Advice> 
   victims = @planner().valuation().choose_victims(@catalog, @ledger, eligible, shortfall)
     else fail Refusal.over_budget(Int(shortfall - @catalog.size_of(eligible)))
 
-  @drop_for_space(victims)
+  @drop_helpers(victims, :for_space)
 }
 
 fn Adviser.id_with_status(self, name: Str, expected: Status) -> Id {

@@ -50,7 +50,7 @@ fn Planner.prospect(self, helpers: [Id], gain: Total) -> Prospect {
 pub fn Planner.best_proposal(self, edit prospects: Heap<Prospect>) -> Proposal? {
   if prospects.size == 0 { return none }
   valuation = @valuation()
-  burdens = @burdens()
+  burdens = @burdens(valuation)
   while prospects.pop(comes_before) is some(stale) {
     helpers = @catalog.held.missing(stale.helpers)
     proposal = @propose(helpers, valuation, burdens) else continue
@@ -65,7 +65,7 @@ pub fn Planner.best_proposal(self, edit prospects: Heap<Prospect>) -> Proposal? 
 
 pub fn Planner.valuation(self) -> Valuation { Valuation.new(@ledger, @catalog.held) }
 
-fn Planner.propose(self, helpers: [Id], current: Valuation, burdens: [Id]) -> Proposal? {
+fn Planner.propose(self, helpers: [Id], current: Valuation, burdens: [List<Id>]) -> Proposal? {
   // Victims are valued as if the build were done, so one that it replaces is cheap to drop.
   var valuation = copy current
   valuation.set_present(@ledger, helpers, true)
@@ -77,7 +77,7 @@ fn Planner.propose(self, helpers: [Id], current: Valuation, burdens: [Id]) -> Pr
   // The build can't count on a victim, or on a burden that it wouldn't rescue.
   after = lineup.minus(victims)
   candidate = try @justify(helpers, after)
-  doomed = burdens.filter(id => after.has(id) and @ledger.worth([id], after) < 0)
+  doomed = burdens.flat_map(group => if @ledger.worth(group, after) < 0 { group } else { [] })
   if doomed.size > 0 and @justify(helpers, after.minus(doomed)) is none { return none }
 
   // A tie goes to what's already built.
@@ -103,20 +103,30 @@ pub fn Planner.appraise(self, helpers: [Id], lineup: Lineup) -> Candidate {
   }
 }
 
-// The helper whose upkeep exceeds its savings by the most, if any is worth dropping for that.
-pub fn Planner.worst_burden(self) -> Id? {
-  @burdens().min_by(id => @ledger.worth([id], @catalog.held))
+// The helpers whose upkeep exceeds their savings by the most, if any are worth dropping for that.
+pub fn Planner.worst_burden(self) -> List<Id>? {
+  burdens = @burdens(@valuation())
+  burdens.min_by(group => @ledger.worth(group, @catalog.held))
 }
 
-fn Planner.burdens(self) -> List<Id> {
+// A burden is one helper, or partners that each seem to earn their keep from the same savings.
+fn Planner.burdens(self, valuation: Valuation) -> List<List<Id>> {
   built = @catalog.built()
-  @catalog.droppable().filter(id => @is_burden(id, built))
+  droppable = @catalog.droppable()
+  groups = droppable.map(id => {
+    var group: List<Id> = [id]
+    if valuation.worth(@ledger, id) >= 0 { group += valuation.dependents(@ledger, id, droppable) }
+    group
+  })
+
+  groups.filter(group => @is_burden(group, built))
 }
 
-fn Planner.is_burden(self, id: Id, built: Lineup) -> Bool {
+fn Planner.is_burden(self, group: [Id], built: Lineup) -> Bool {
   // Until its upkeep has cost as much as a rebuild would, keeping it is the cheaper mistake.
-  if @ledger.upkeep_since_built(id) < @catalog.build_cost_of([id]) { return false }
+  upkeep_paid = group.sum(id => @ledger.upkeep_since_built(id))
+  if upkeep_paid < @catalog.build_cost_of(group) { return false }
 
   // It may be standing in for a pending duplicate, or waiting for a pending partner.
-  @ledger.worth([id], built) < 0 and @ledger.worth([id], @catalog.held) < 0
+  @ledger.worth(group, built) < 0 and @ledger.worth(group, @catalog.held) < 0
 }

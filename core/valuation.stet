@@ -34,6 +34,17 @@ pub fn Valuation.set_present(edit self, ledger: Ledger, ids: [Id], is_present: B
   @lineup = next
 }
 
+pub fn Valuation.worth(self, ledger: Ledger, id: Id) -> Total { @savings[id] - ledger.upkeep([id]) }
+
+// Those of the eligible helpers that only repay their upkeep thanks to this one.
+pub fn Valuation.dependents(self, ledger: Ledger, id: Id, eligible: [Id]) -> List<Id> {
+  var without = copy self
+  without.set_present(ledger, [id], false)
+  eligible.filter(
+    other => other != id and without.worth(ledger, other) < 0 <= @worth(ledger, other)
+  )
+}
+
 // Picks weak helpers whose space makes up a shortfall, or returns none if all of them wouldn't.
 pub fn Valuation.choose_victims(
   take self,
@@ -69,7 +80,7 @@ pub fn Valuation.choose_victims(
 fn Valuation.weakest(self, catalog: Catalog, ledger: Ledger, eligible: [Id], needed: Total) -> Id {
   remaining = eligible.filter(id => @lineup.has(id) and catalog.size_of([id]) > 0)
   weakest = remaining.min_by(id => {
-    F64(@savings[id] - ledger.upkeep([id])) / F64(min(catalog.size_of([id]), needed))
+    F64(@worth(ledger, id)) / F64(min(catalog.size_of([id]), needed))
   })
 
   weakest else panic("the eligible helpers hold enough space")

@@ -96,8 +96,9 @@ fn Model.expect_needed(self, victims: [Text]) {
 }
 
 fn Model.audit(edit self, advice: [Advice]) {
-  var victims = List<Text>()
+  var victims = List<Text>(), burden = Set<Text>()
   for step in advice {
+    expect burden.is_empty() or step is :drop(_, :for_upkeep)
     match step {
       :build(build) => @audit_build(build, replace(edit victims, []))
       :drop(name, :for_space) => {
@@ -105,13 +106,15 @@ fn Model.audit(edit self, advice: [Advice]) {
         victims.push(name)
       }
       :drop(name, :for_upkeep) => {
-        cost_before = @workload_cost(@held)
+        // Partners go one after another, and the cost has to have fallen by the last of them.
         @release(name)
-        expect @workload_cost(@held) < cost_before
+        burden.add(name)
+        if @workload_cost(@held) < @workload_cost(@held.union(burden)) { burden.clear() }
       }
     }
   }
 
+  expect burden.is_empty()
   @expect_needed(victims)
 }
 

@@ -68,3 +68,13 @@ test "a build that pays without a doomed partner reports all the credit that it 
   shop.record(write("a", 9000))
   expect shop.advise() is [:build(build), :drop("a", :for_upkeep)] and build.savings == 150
 }
+
+test "partners are dropped together once their joint upkeep exceeds their joint savings" {
+  var shop = adviser_with(10, [])
+  install(edit shop, [("a", 1, 0), ("partner", 1, 0), ("other", 1, 1)])
+  shop.record(query([("a partner", 1000)]))
+  for name in ["a", "partner"] { shop.record(write(name, 500)) }
+  expect advice(edit shop) == ""
+  shop.record(write("a", 1))
+  expect advice(edit shop) == "drop a for upkeep, drop partner for upkeep"
+}
