@@ -58,6 +58,7 @@ pub type Adviser {
   half_life: HalfLife,
   requests_since_fade: Int = 0,
 }
+  claim every method except [unpin] { keeps_pinned((old self).helpers(), @helpers()) }
 
 // A helper is only built if it would repay its cost within about two half-lives. So choose one that
 // spans a whole cycle of the workload, such as a day's requests.
@@ -127,6 +128,9 @@ pub fn Adviser.missed_savings(self, names: [Text]) -> Total fails Refusal {
 // Returns what to do now, in order. The adviser takes it that its advice is followed: the helpers
 // to drop become absent, and those to build become pending until `finish_build` or `cancel_build`.
 pub fn Adviser.advise(edit self) -> List<Advice> {
+  claim builds_are_repaid(result)
+  claim spares_pinned(result, (old self).helpers())
+
   var advice = List<Advice>()
 
   // A build or a drop changes what the other helpers are worth, so go on until nothing is left.
@@ -139,6 +143,9 @@ pub fn Adviser.advise(edit self) -> List<Advice> {
 
 // Builds come before drops for upkeep, since a new partner may make a helper worth keeping.
 fn Adviser.take_next_steps(edit self) -> List<Advice> {
+  claim builds_are_repaid(result)
+  claim spares_pinned(result, (old self).helpers())
+
   sets = @ledger.missing_sets(@catalog.held)
   paying = @planner().paying(sets)
   var steps = @start_builds(paying)
@@ -155,6 +162,9 @@ fn Adviser.take_next_steps(edit self) -> List<Advice> {
 }
 
 fn Adviser.start_builds(edit self, candidates: [Candidate]) -> List<Advice> {
+  claim builds_are_repaid(result)
+  claim spares_pinned(result, (old self).helpers())
+
   var steps = List<Advice>(), prospects = @planner().prospects(candidates)
   while @planner().best_proposal(edit prospects) is some(proposal) {
     steps += @drop_helpers(proposal.victims, :for_space)
@@ -167,6 +177,10 @@ fn Adviser.start_builds(edit self, candidates: [Candidate]) -> List<Advice> {
 fn Adviser.planner(self) -> Planner { Planner { catalog: @catalog, ledger: @ledger } }
 
 fn Adviser.drop_helpers(edit self, ids: [Id], reason: DropReason) -> List<Advice> {
+  proved require @catalog.can_drop_all(ids)
+  claim every step in result { step is :drop(_, _) }
+  claim spares_pinned(result, (old self).helpers())
+
   var drops = List<Advice>()
   for id in ids {
     @catalog.release(id)
@@ -227,6 +241,9 @@ pub fn Adviser.discard(edit self, name: Str) fails Refusal {
 // Keeps a helper from being dropped. One that's absent still has to earn its build.
 pub fn Adviser.pin(edit self, name: Str) fails Refusal {
   claim if fails { identical(self, old self) }
+  claim if succeeds {
+    @helpers().any(entry => entry.helper.name == name and entry.is_pinned)
+  }
 
   @catalog.set_pinned(@catalog.id_of(name), true)
 }
@@ -241,6 +258,7 @@ pub fn Adviser.unpin(edit self, name: Str) fails Refusal {
 // pending helpers alone wouldn't.
 pub fn Adviser.set_budget(edit self, budget: Space) -> List<Advice> fails Refusal {
   claim if fails { identical(self, old self) } else { @budget() == budget }
+  claim if succeeds { spares_pinned(result, (old self).helpers()) }
 
   drops = @make_room(@catalog.used - budget, @catalog.droppable())
   @catalog.set_budget(budget)
@@ -251,6 +269,7 @@ pub fn Adviser.set_budget(edit self, budget: Space) -> List<Advice> fails Refusa
 // helpers that it takes to fit. It's refused if there aren't enough that can be dropped.
 pub fn Adviser.revise(edit self, helper: Helper) -> List<Advice> fails Refusal {
   claim if fails { identical(self, old self) }
+  claim if succeeds { spares_pinned(result, (old self).helpers()) }
 
   id = @catalog.id_of(helper.name)
   growth = @catalog.entries[id].growth_to(helper.size)
@@ -261,6 +280,8 @@ pub fn Adviser.revise(edit self, helper: Helper) -> List<Advice> fails Refusal {
 }
 
 fn Adviser.make_room(edit self, shortfall: Int, eligible: [Id]) -> List<Advice> {
+  proved require @catalog.can_drop_all(eligible)
+
   victims = @planner().valuation().choose_victims(@catalog, @ledger, eligible, shortfall)
     else fail Refusal.over_budget(Int(shortfall - @catalog.size_of(eligible)))
 
@@ -272,4 +293,31 @@ fn Adviser.id_with_status(self, name: Str, expected: Status) -> Id {
   status = @catalog.entries[id].status
   if status != expected { fail Refusal.wrong_status(name, status) }
   id
+}
+
+// The claims above are written in these terms.
+
+// Every pinned helper is still pinned, and is still built if it was.
+spec fn keeps_pinned(before: [Entry], after: [Entry]) -> Bool {
+  after.size >= before.size and every id, entry in before {
+    if entry.is_pinned {
+      after[id].helper.name == entry.helper.name
+        and after[id].is_pinned
+        and (entry.status != :built or after[id].status == :built)
+    }
+  }
+}
+
+spec fn builds_are_repaid(advice: [Advice]) -> Bool {
+  every step in advice {
+    if step is :build(build) { build.savings - build.upkeep >= build.build_cost }
+  }
+}
+
+spec fn spares_pinned(advice: [Advice], entries: [Entry]) -> Bool {
+  every step in advice {
+    if step is :drop(name, _) {
+      every entry in entries { not (entry.is_pinned and entry.helper.name == name) }
+    }
+  }
 }

@@ -56,6 +56,7 @@ pub type Catalog {
   claim @used <= @budget
   claim @held.is_present.size == @entries.size
   claim every id, entry in @entries { @held.is_present[id] == entry.is_held() }
+  claim every id, entry in @entries { @ids.get(entry.helper.name) == id }
   claim every name, id in @ids { id < @entries.size and @entries[id].helper.name == name }
 
 pub fn Catalog.new(budget: Space) -> Catalog { Catalog { budget } }
@@ -86,7 +87,13 @@ pub fn Catalog.built(self) -> Lineup {
   Lineup { is_present: @entries.map(entry => entry.status == :built) }
 }
 
+pub spec fn Catalog.can_drop_all(self, ids: [Id]) -> Bool {
+  every id in ids { id < @entries.size and @entries[id].can_be_dropped() }
+}
+
 pub fn Catalog.droppable(self) -> List<Id> {
+  claim @can_drop_all(result)
+
   var ids = List<Id>()
   for id, entry in @entries {
     if entry.can_be_dropped() { ids.push(id) }

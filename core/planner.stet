@@ -20,6 +20,15 @@ pub data Proposal { candidate: Candidate, victims: List<Id>, loss: Total }
 
 fn Proposal.gain(self) -> Total { @candidate.surplus() - @loss }
 
+// The figures are those of the ledger and the catalog, with the victims gone, and cover the cost.
+spec fn Planner.is_repaid(self, proposal: Proposal) -> Bool {
+  Candidate { helpers, savings, upkeep, build_cost } = proposal.candidate
+  savings == @ledger.missed_by(helpers, @catalog.held.plus(helpers).minus(proposal.victims))
+    and upkeep == @ledger.upkeep(helpers)
+    and build_cost == @catalog.build_cost_of(helpers)
+    and savings - upkeep >= build_cost
+}
+
 // A set of helpers that's waiting to be considered, and what it was last estimated to gain.
 pub data Prospect { helpers: List<Id>, gain: Total, size: Total }
 
@@ -48,6 +57,10 @@ fn Planner.prospect(self, helpers: [Id], gain: Total) -> Prospect {
 // Takes out the prospect that gains the most, if any still repays its cost and is worth the space.
 // Estimates go stale as builds start, so the leader is appraised afresh, and has to stay ahead.
 pub fn Planner.best_proposal(self, edit prospects: Heap<Prospect>) -> Proposal? {
+  claim if result is some(proposal) {
+    @is_repaid(proposal) and @catalog.can_drop_all(proposal.victims)
+  }
+
   if prospects.size == 0 { return none }
   valuation = @valuation()
   burdens = @burdens(valuation)
@@ -66,6 +79,10 @@ pub fn Planner.best_proposal(self, edit prospects: Heap<Prospect>) -> Proposal? 
 pub fn Planner.valuation(self) -> Valuation { Valuation.new(@ledger, @catalog.held) }
 
 fn Planner.propose(self, helpers: [Id], current: Valuation, burdens: [List<Id>]) -> Proposal? {
+  claim if result is some(proposal) {
+    @is_repaid(proposal) and @catalog.can_drop_all(proposal.victims)
+  }
+
   // Victims are valued as if the build were done, so one that it replaces is cheap to drop.
   var valuation = copy current
   valuation.set_present(@ledger, helpers, true)
@@ -105,20 +122,19 @@ pub fn Planner.appraise(self, helpers: [Id], lineup: Lineup) -> Candidate {
 
 // The helpers whose upkeep exceeds their savings by the most, if any are worth dropping for that.
 pub fn Planner.worst_burden(self) -> List<Id>? {
+  claim if result is some(group) { @catalog.can_drop_all(group) }
+
   burdens = @burdens(@valuation())
   burdens.min_by(group => @ledger.worth(group, @catalog.held))
 }
 
 // A burden is one helper, or partners that each seem to earn their keep from the same savings.
 fn Planner.burdens(self, valuation: Valuation) -> List<List<Id>> {
+  claim every group in result { @catalog.can_drop_all(group) }
+
   built = @catalog.built()
   droppable = @catalog.droppable()
-  groups = droppable.map(id => {
-    var group: List<Id> = [id]
-    if valuation.worth(@ledger, id) >= 0 { group += valuation.dependents(@ledger, id, droppable) }
-    group
-  })
-
+  groups = droppable.map(id => valuation.with_dependents(@ledger, id, droppable))
   groups.filter(group => @is_burden(group, built))
 }
 

@@ -36,13 +36,15 @@ pub fn Valuation.set_present(edit self, ledger: Ledger, ids: [Id], is_present: B
 
 pub fn Valuation.worth(self, ledger: Ledger, id: Id) -> Total { @savings[id] - ledger.upkeep([id]) }
 
-// Those of the eligible helpers that only repay their upkeep thanks to this one.
-pub fn Valuation.dependents(self, ledger: Ledger, id: Id, eligible: [Id]) -> List<Id> {
+// A helper, and those of the eligible ones that only repay their upkeep thanks to it. One that
+// doesn't repay its own upkeep stands alone.
+pub fn Valuation.with_dependents(self, ledger: Ledger, id: Id, eligible: [Id]) -> List<Id> {
+  claim every member in result { member == id or eligible.has(member) }
+
+  if @worth(ledger, id) < 0 { return [id] }
   var without = copy self
   without.set_present(ledger, [id], false)
-  eligible.filter(
-    other => other != id and without.worth(ledger, other) < 0 <= @worth(ledger, other)
-  )
+  eligible.filter(other => other == id or without.worth(ledger, other) < 0 <= @worth(ledger, other))
 }
 
 // Picks weak helpers whose space makes up a shortfall, or returns none if all of them wouldn't.
@@ -53,6 +55,10 @@ pub fn Valuation.choose_victims(
   eligible: [Id],
   shortfall: Total,
 ) -> List<Id>? {
+  claim if result is some(victims) {
+    every id in victims { eligible.has(id) }
+  }
+
   if catalog.size_of(eligible) < shortfall { return none }
 
   var victims = List<Id>(), needed = shortfall
