@@ -165,8 +165,9 @@ fn Adviser.start_builds(edit self, candidates: [Candidate]) -> List<Advice> {
   claim builds_are_repaid(result)
   claim spares_pinned(result, (old self).helpers())
 
-  var steps = List<Advice>(), prospects = @planner().prospects(candidates)
-  while @planner().best_proposal(edit prospects) is some(proposal) {
+  if candidates.is_empty() { return [] }
+  var steps = List<Advice>(), round = @planner().start_round(candidates)
+  while @planner().best_proposal(edit round) is some(proposal) {
     steps += @drop_helpers(proposal.victims, :for_space)
     steps.push(@start_build(proposal.candidate))
   }

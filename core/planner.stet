@@ -30,7 +30,7 @@ spec fn Planner.is_repaid(self, proposal: Proposal) -> Bool {
 }
 
 // A set of helpers that's waiting to be considered, and what it was last estimated to gain.
-pub data Prospect { helpers: List<Id>, gain: Total, size: Total }
+data Prospect { helpers: List<Id>, gain: Total, size: Total }
 
 fn comes_before(a: Prospect, b: Prospect) -> Bool {
   (-a.gain, a.size, a.helpers[..]) < (-b.gain, b.size, b.helpers[..])
@@ -41,13 +41,18 @@ pub fn Planner.paying(self, sets: Set<List<Id>>) -> List<Candidate> {
   sets.filter_map(helpers => @justify(helpers, @catalog.held.plus(helpers)))
 }
 
-pub fn Planner.prospects(self, candidates: [Candidate]) -> Heap<Prospect> {
+// What's kept from one build to the next while a list of candidates is worked through.
+pub type Round { prospects: Heap<Prospect>, valuation: Valuation, burdens: List<List<Id>> }
+
+pub fn Planner.start_round(self, candidates: [Candidate]) -> Round {
   var prospects = Heap<Prospect>()
   for candidate in candidates {
     prospects.push(@prospect(candidate.helpers, candidate.surplus()), comes_before)
   }
 
-  prospects
+  valuation = @valuation()
+  burdens = @burdens(valuation)
+  Round { prospects, valuation, burdens }
 }
 
 fn Planner.prospect(self, helpers: [Id], gain: Total) -> Prospect {
@@ -56,21 +61,25 @@ fn Planner.prospect(self, helpers: [Id], gain: Total) -> Prospect {
 
 // Takes out the prospect that gains the most, if any still repays its cost and is worth the space.
 // Estimates go stale as builds start, so the leader is appraised afresh, and has to stay ahead.
-pub fn Planner.best_proposal(self, edit prospects: Heap<Prospect>) -> Proposal? {
+// The caller has to carry out each proposal before it asks for the next.
+pub fn Planner.best_proposal(self, edit round: Round) -> Proposal? {
   claim if result is some(proposal) {
     @is_repaid(proposal) and @catalog.can_drop_all(proposal.victims)
   }
 
-  if prospects.size == 0 { return none }
-  valuation = @valuation()
-  burdens = @burdens(valuation)
-  while prospects.pop(comes_before) is some(stale) {
+  droppable = @catalog.droppable()
+  while round.prospects.pop(comes_before) is some(stale) {
     helpers = @catalog.held.missing(stale.helpers)
-    proposal = @propose(helpers, valuation, burdens) else continue
+    proposal = @propose(helpers, droppable, round) else continue
     fresh = @prospect(helpers, proposal.gain())
-    is_overtaken = prospects.peek() is some(rival) and comes_before(rival, fresh)
-    if not is_overtaken { return proposal }
-    prospects.push(fresh, comes_before)
+    if round.prospects.peek() is some(rival) and comes_before(rival, fresh) {
+      round.prospects.push(fresh, comes_before)
+      continue
+    }
+
+    round.valuation.set_present(@ledger, proposal.victims, false)
+    round.valuation.set_present(@ledger, helpers, true)
+    return proposal
   }
 
   none
@@ -78,23 +87,27 @@ pub fn Planner.best_proposal(self, edit prospects: Heap<Prospect>) -> Proposal? 
 
 pub fn Planner.valuation(self) -> Valuation { Valuation.new(@ledger, @catalog.held) }
 
-fn Planner.propose(self, helpers: [Id], current: Valuation, burdens: [List<Id>]) -> Proposal? {
+fn Planner.propose(self, helpers: [Id], droppable: [Id], round: Round) -> Proposal? {
+  proved require @catalog.can_drop_all(droppable)
   claim if result is some(proposal) {
     @is_repaid(proposal) and @catalog.can_drop_all(proposal.victims)
   }
 
+  // This is much cheaper than choosing victims, and rules out the duplicates of earlier builds.
+  lineup = @catalog.held.plus(helpers)
+  if not @appraise(helpers, lineup).pays() { return none }
+
   // Victims are valued as if the build were done, so one that it replaces is cheap to drop.
-  var valuation = copy current
+  var valuation = copy round.valuation
   valuation.set_present(@ledger, helpers, true)
   shortfall = @catalog.size_of(helpers) - @catalog.free()
-  victims = try valuation.choose_victims(@catalog, @ledger, @catalog.droppable(), shortfall)
-  lineup = @catalog.held.plus(helpers)
+  victims = try valuation.choose_victims(@catalog, @ledger, droppable, shortfall)
   loss = max(@ledger.worth(victims, lineup), 0)
 
   // The build can't count on a victim, or on a burden that it wouldn't rescue.
   after = lineup.minus(victims)
   candidate = try @justify(helpers, after)
-  doomed = burdens.flat_map(group => if @ledger.worth(group, after) < 0 { group } else { [] })
+  doomed = round.burdens.flat_map(group => if @ledger.worth(group, after) < 0 { group } else { [] })
   if doomed.size > 0 and @justify(helpers, after.minus(doomed)) is none { return none }
 
   // A tie goes to what's already built.
