@@ -16,3 +16,21 @@
 4. A request is never credited with more than it could have saved, however many builds draw on it.
 5. I only lose helpers to a build that's worth more than they are, and that needs their space.
 6. A call that's refused changes nothing.
+
+## Other rules
+- Advice counts as followed once it's returned. A pending helper is never dropped for another.
+- A build needs some net savings, even if it's free. Savings that equal its cost are enough, but a
+  tie with the helpers that it would displace goes to them.
+- The build that gains the most goes first, and the smaller one if two gain the same.
+- Credit is never given back, so a canceled build or a dropped helper has to be earned again.
+  Adopting a helper uses up its missed savings, as a build does.
+- A pending build can be canceled even if it's pinned, since there's nothing to drop yet.
+- Savings that a pending helper will bring don't count as missed.
+- A helper is only dropped for upkeep once its upkeep since it was built has reached its build cost,
+  and not while it stands in for a pending duplicate or waits for a pending partner.
+- An idle helper with no upkeep stays until its space is needed.
+- A plan that's no cheaper than using no helpers is ignored. A name repeated in a plan counts once,
+  and one repeated in a request's upkeep is charged each time.
+- `adopt` never drops anything, and is refused if the helper doesn't fit. `set_budget` and `revise`
+  are refused if dropping every other built, unpinned helper wouldn't be enough.
+- Halving evidence rounds down.
