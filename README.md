@@ -74,7 +74,8 @@ times as many of both, `advise` took about 40 s. So on a large workload, call it
 - Built and pending helpers never take more space than the budget. That the planner frees enough
   space first is checked on every call, and tested.
 - No advice drops a pinned helper, and a built, pinned helper stays built until you unpin it.
-- Every recommended build's credited savings, less its upkeep, cover its build cost.
+- The savings that a recommended build reports, less its upkeep, cover its build cost. That those
+  figures are right for the workload is only tested.
 - Requests with the same plans in the same ranking share a tally. All the credit ever given from a
   tally is within what its requests could have saved, and each request adds no more to a plan than
   that plan would have saved it.
