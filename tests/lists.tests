@@ -1,0 +1,97 @@
+// Each helper that a list builds has to repay its cost beside the rest of that list.
+
+import adviser { Advice, Adviser, Build, Helper, Request, Upkeep }
+import ./setup { advice, adviser_with, install, query }
+
+// `wide` helps two kinds of request, and each kind has a narrow helper that does better.
+fn wide_and_narrow(budget: Int = 100, narrow_cost: Int = 100) -> Adviser {
+  helpers = [("wide", 10, 100), ("a", 10, narrow_cost), ("b", 10, narrow_cost)]
+  adviser_with(budget, helpers, half_life: 1000)
+}
+
+fn record_both_kinds(edit shop: Adviser) {
+  for narrow in ["a", "b"] { shop.record(query([("wide", 600), (narrow, 900)])) }
+}
+
+fn build_of(name: Str, savings: Int, build_cost: Int = 100) -> Advice {
+  :build(Build { helpers: [name], savings, upkeep: 0, build_cost })
+}
+
+test "a helper that the rest of the list makes useless is left out" {
+  var shop = wide_and_narrow()
+  record_both_kinds(edit shop)
+  expect shop.advise() == [build_of("a", 900), build_of("b", 900)]
+  expect shop.status("wide") == :absent and shop.missed_savings(["wide"]) == 0
+  expect shop.space_used() == 20 and shop.advise() == []
+}
+
+test "a helper that adds less than its cost is left out, and keeps its missed savings" {
+  var shop = wide_and_narrow()
+  record_both_kinds(edit shop)
+  shop.record(query([("wide", 99)]))
+  expect advice(edit shop) == "build a, build b"
+  expect shop.missed_savings(["wide"]) == 99
+
+  shop.record(query([("wide", 1)]))
+  expect shop.advise() == [build_of("wide", 100)]
+}
+
+test "a helper that adds exactly its cost is built" {
+  var shop = wide_and_narrow()
+  record_both_kinds(edit shop)
+  shop.record(query([("wide", 100)]))
+  expect shop.advise() == [build_of("wide", 1300), build_of("a", 300), build_of("b", 300)]
+}
+
+test "what a helper adds has to cover its upkeep too" {
+  var shop = wide_and_narrow()
+  record_both_kinds(edit shop)
+  shop.record(Request { ..query([("wide", 100)]), upkeep: [Upkeep { helper: "wide", cost: 1 }] })
+  expect advice(edit shop) == "build a, build b"
+}
+
+test "even a free helper has to add something" {
+  var shop = wide_and_narrow()
+  _ = shop.revise(Helper { name: "wide", size: 10, build_cost: 0 })
+  record_both_kinds(edit shop)
+  expect advice(edit shop) == "build a, build b"
+}
+
+test "nothing is dropped to make room for a helper that's left out" {
+  var shop = wide_and_narrow(budget: 30)
+  shop.add(Helper { name: "old", size: 10, build_cost: 100 })
+  shop.adopt("old")
+  record_both_kinds(edit shop)
+  shop.record(query([("old", 50)]))
+  expect advice(edit shop) == "build a, build b"
+  expect shop.status("old") == :built
+}
+
+test "advice from an earlier call isn't taken back" {
+  var shop = wide_and_narrow(narrow_cost: 400)
+  record_both_kinds(edit shop)
+  expect advice(edit shop) == "build wide"
+  record_both_kinds(edit shop)
+  expect shop.advise() == [build_of("a", 600, build_cost: 400), build_of("b", 600, build_cost: 400)]
+  expect shop.status("wide") == :pending
+}
+
+test "a drop stays in the list if a build that remains needs the space" {
+  helpers = [("a", 1, 90), ("b", 2, 50), ("c", 5, 60), ("d", 5, 60)]
+  var shop = adviser_with(9, helpers, half_life: 1000)
+  shop.adopt("d")
+  shop.record(query([("a", 1000), ("b c", 500)]))
+  shop.record(query([("a c", 200), ("d", 800)]))
+  upkeep = Upkeep { helper: "a", cost: 200 }
+  shop.record(Request { ..query([("c", 900), ("b", 100)]), upkeep: [upkeep] })
+  expect advice(edit shop) == "build a, drop d for space, build c"
+  expect shop.status("b") == :absent and shop.space_used() == 6
+  expect shop.advise() == []
+}
+
+test "a helper isn't built if the list goes on to drop the partner that it needs" {
+  var shop = adviser_with(10, [("a", 0, 100), ("b", 5, 100), ("c", 5, 100)])
+  install(edit shop, [("partner", 10, 1000)])
+  for plan in [("a partner", 150), ("b", 800), ("c", 800)] { shop.record(query([plan])) }
+  expect advice(edit shop) == "drop partner for space, build b + c"
+}
