@@ -129,6 +129,7 @@ pub fn Adviser.missed_savings(self, names: [Text]) -> Total fails Refusal {
 // to drop become absent, and those to build become pending until `finish_build` or `cancel_build`.
 pub fn Adviser.advise(edit self) -> List<Advice> {
   claim builds_are_repaid(result)
+  claim @every_helper_repays(result)
   claim spares_pinned(result, (old self).helpers())
 
   var advice = List<Advice>()
@@ -312,6 +313,19 @@ spec fn keeps_pinned(before: [Entry], after: [Entry]) -> Bool {
 spec fn builds_are_repaid(advice: [Advice]) -> Bool {
   every step in advice {
     if step is :build(build) { build.savings - build.upkeep >= build.build_cost }
+  }
+}
+
+// Each helper that the advice builds saves something that the other built and pending helpers
+// wouldn't, and that saving, less its upkeep, covers its build cost.
+spec fn Adviser.every_helper_repays(self, advice: [Advice]) -> Bool {
+  every step in advice {
+    every id, entry in @helpers() {
+      if step is :build(build) and build.helpers.has(entry.helper.name) {
+        net_saving = @ledger.worth([id], @catalog.held)
+        net_saving + @ledger.upkeep([id]) > 0 and net_saving >= entry.helper.build_cost
+      }
+    }
   }
 }
 

@@ -116,6 +116,19 @@ fn Model.audit(edit self, advice: [Advice]) {
 
   expect burden.is_empty()
   @expect_needed(victims)
+
+  for step in advice {
+    :build(build) = step else continue
+    for name in build.helpers { @expect_worth_building(name) }
+  }
+}
+
+// Once the whole list has been followed, I'd be no better off if this helper hadn't been in it.
+fn Model.expect_worth_building(self, name: Str) {
+  others = @held.difference(Set.of([copy name]))
+  net_saving = @workload_cost(others) - @workload_cost(@held)
+  expect net_saving + @upkeep([name]) > 0
+  expect net_saving >= @helpers[name].build_cost
 }
 
 // An adviser that never advised anything would pass the rest of the audit.
@@ -151,6 +164,13 @@ fn random_request(edit rng: Rng) -> Request {
   })
 
   Request { cost: rng.below(40) * unit, plans, upkeep }
+}
+
+fn audit_advice(edit shop: Adviser, edit model: Model) {
+  model.audit(shop.advise())
+  model.expect_nothing_overdue()
+  expect shop.advise() == []
+  for name in names { expect shop.missed_savings([name]) == model.missed([name]) }
 }
 
 // A call that's refused fails before it reaches the model.
@@ -194,12 +214,7 @@ fn take_random_step(edit rng: Rng, edit shop: Adviser, edit model: Model) {
       shop.finish_build(name)
       model.pending.swap_remove(name)
     }
-    15..=17 => {
-      model.audit(shop.advise())
-      model.expect_nothing_overdue()
-      expect shop.advise() == []
-      expect shop.missed_savings([name]) == model.missed([name])
-    }
+    15..=17 => audit_advice(edit shop, edit model)
     else => {
       request = random_request(edit rng)
       shop.record(request)
@@ -208,17 +223,42 @@ fn take_random_step(edit rng: Rng, edit shop: Adviser, edit model: Model) {
   }
 }
 
-test "all advice stands up to an audit" (seed: u32, half_life: HalfLife) {
-  var rng = random.new(seed)
-  var shop = Adviser.new(8, half_life)
-  var model = Model { budget: 8, half_life }
+fn random_start(edit rng: Rng, budget: Int, half_life: Int) -> (Adviser, Model) {
+  var shop = Adviser.new(budget, half_life)
+  var model = Model { budget, half_life }
   for name in names {
     model.helpers[name] = random_helper(edit rng, name)
     shop.add(model.helpers[name])
   }
 
+  (shop, model)
+}
+
+test "all advice stands up to an audit" (seed: u32, half_life: HalfLife) {
+  var rng = random.new(seed)
+  var (shop, model) = random_start(edit rng, 8, half_life)
   for _ in 0..steps_per_session {
     take_random_step(edit rng, edit shop, edit model) catch adviser.Refusal(_) {}
     model.expect_same_state(shop)
   }
+}
+
+// A session asks so often that its lists are short. Here the evidence piles up first, so that the
+// builds of one list compete for the same requests and the same space.
+test "long lists stand up to an audit" {
+  var rng = random.new(each(0..2000))
+  var (shop, model) = random_start(edit rng, budget: 10 + rng.below(10), half_life: 10)
+  for name in names[..rng.below(3)] {
+    shop.adopt(name)
+    model.hold([name])
+  }
+
+  for _ in 0..4 + rng.below(20) {
+    request = random_request(edit rng)
+    shop.record(request)
+    model.record(request)
+  }
+
+  audit_advice(edit shop, edit model)
+  model.expect_same_state(shop)
 }
