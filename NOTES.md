@@ -1,6 +1,11 @@
 # Notes
 
 ## Open questions
+- **Do partners have to repay their costs together once the whole list is followed?** Here they do
+  so at their own place in the list, and at its end each is judged alone, as the ticket words it. So
+  two partners that cost 100 each are still built if later builds leave them 150 to save.
+- **When does a build "need" the space of a helper that's dropped?** Here, at its own place in the
+  list. A later drop may free enough that the earlier victim would have fitted after all.
 - **When is credit "given"?** Here, when a build is recommended. Until then, two helpers that
   duplicate each other both show the savings that they missed. The first to be built is credited
   with them, and the other keeps only what it would save on top. Splitting each saving as it comes
@@ -14,14 +19,20 @@
 2. A helper that I pinned is never dropped.
 3. I'm only told to build when the savings credited to the build, less its upkeep, cover its cost.
 4. A request is never credited with more than it could have saved, however many builds draw on it.
-5. I only lose helpers to a build that's worth more than they are, and that needs their space.
+5. I only lose helpers to a build that's in the list, is worth more than they are, and needs their
+   space.
 6. A call that's refused changes nothing.
+7. I'm never told to build a helper that the rest of the same list leaves unable to repay its cost.
 
 ## Other rules
-- Advice counts as followed once it's returned. A pending helper is never dropped for another.
+- Advice counts as followed once it's returned, and isn't taken back, even if a later list makes it
+  useless. A pending helper is never dropped for another. Asking again at once returns nothing.
 - A build needs some net savings, even if it's free. Savings that equal its cost are enough, but a
-  tie with the helpers that it would displace goes to them.
-- The build that gains the most goes first, and the smaller one if two gain the same.
+  tie with the helpers that it would displace goes to them. At the end of the list, a free helper
+  only has to save something, and as much as its upkeep.
+- The build that gains the most goes first, and the smaller one if two gain the same. But a helper
+  that failed to repay its cost in a draft of the list waits until nothing else can be built.
+- A helper that fails even after waiting stays out until another request is recorded.
 - Credit is never given back, so a canceled build or a dropped helper has to be earned again.
   Adopting a helper uses up its missed savings, as a build does.
 - A pending build can be canceled even if it's pinned, since there's nothing to drop yet.

@@ -61,6 +61,9 @@ A call that can't be done fails with a `Refusal`, such as `:unknown_helper(name)
   Each has to add at least its own cost.
 - **Duplicates** all show the savings that they missed, until one is built. That one is given the
   credit, and the others keep only what they'd save on top of it.
+- **A list is judged as a whole.** Once it has been followed, each helper that it builds saves
+  something that the other built and pending helpers wouldn't, and enough to cover its upkeep and
+  its build cost. One that wouldn't is left out: it's given no credit, and nothing is dropped for it.
 - **When space is short,** a build has to repay its own cost and outweigh what it displaces. A built
   helper is worth what nothing else could save, less its upkeep.
 - **When upkeep exceeds savings,** a helper is dropped even if there's room for it.
@@ -76,6 +79,9 @@ times as many of both, `advise` took about 40 s. So on a large workload, call it
 - No advice drops a pinned helper, and a built, pinned helper stays built until you unpin it.
 - The savings that a recommended build reports, less its upkeep, cover its build cost. That those
   figures are right for the workload is only tested.
+- Once a list has been followed, each helper that it builds repays its cost beside the other built
+  and pending helpers. That's checked on every call, by the adviser's own figures, and a list that
+  fails is drafted again. That those figures are right, and that this ends, is only tested.
 - Requests with the same plans in the same ranking share a tally. All the credit ever given from a
   tally is within what its requests could have saved, and each request adds no more to a plan than
   that plan would have saved it.
@@ -85,5 +91,10 @@ times as many of both, `advise` took about 40 s. So on a large workload, call it
 
 Sorting requests into tallies, and adding the tallies up for a build, are tested against a model
 that keeps every request and its credit separately (tests/audit.tests). That also tests that a drop
-for space was needed, that a build outweighs what it displaces, and that no single helper that pays
-and fits is overlooked. Which sets and victims are chosen is tested by examples.
+for space was needed by a build in the list, that a build outweighs what it displaces, that a helper
+which is left out keeps its missed savings, and that asking again at once returns nothing. Which
+sets and victims are chosen is tested by examples.
+
+The audit also tests that no single helper that pays and fits is overlooked. That has a rare
+exception, which its draws don't reach: a helper is withheld if each draft that builds it goes on
+to make it useless.

@@ -57,6 +57,10 @@ pub type Adviser {
   ledger: Ledger,
   half_life: HalfLife,
   requests_since_fade: Int = 0,
+
+  // Helpers that a draft left unrepaid even when they waited for the other builds. They stay out
+  // until there's new evidence, or asking again at once might advise what was just withheld.
+  left_out: Set<Id> = Set(),
 }
   claim every method except [unpin] { keeps_pinned((old self).helpers(), @helpers()) }
 
@@ -105,6 +109,7 @@ pub fn Adviser.record(edit self, request: Request) fails Refusal {
 
   // Every name is known, so nothing below can fail.
   @count_request()
+  @left_out.clear()
   @ledger.record(offers, @catalog.held)
   for (id, cost) in charges { @ledger.charge(id, cost) }
 }
@@ -132,34 +137,71 @@ pub fn Adviser.advise(edit self) -> List<Advice> {
   claim @every_helper_repays(result)
   claim spares_pinned(result, (old self).helpers())
 
+  // A later step can undo the case for an earlier build, so each list is tried on a copy. A helper
+  // that fails there may still be worth building in a different list, so it first only has to wait.
+  var waiting = copy @left_out
+  loop {
+    var trial = copy self
+    advice = trial.draft_list(waiting)
+    unrepaid = trial.unrepaid_helpers(advice)
+    if unrepaid.is_empty() {
+      self = trial
+      return advice
+    }
+
+    // One of the two sets grows each time, and what's left out isn't built, so this ends.
+    if unrepaid.all(id => waiting.has(id)) { @left_out.add(unrepaid[0]) }
+    waiting.extend(unrepaid)
+  }
+}
+
+// The helpers that a list built, and that don't repay their cost now that it has been followed.
+fn Adviser.unrepaid_helpers(self, advice: [Advice]) -> List<Id> {
+  claim if result.is_empty() { @every_helper_repays(advice) }
+
+  names = advice.flat_map(step => if step is :build(build) { build.helpers } else { [] })
+  built = names.map(name => @catalog.id_of(name) catch _ { panic("advice names known helpers") })
+  built.filter(id => not @planner().earns_its_place(id))
+}
+
+fn Adviser.draft_list(edit self, waiting: Set<Id>) -> List<Advice> {
+  claim builds_are_repaid(result)
+  claim spares_pinned(result, (old self).helpers())
+
   var advice = List<Advice>()
 
   // A build or a drop changes what the other helpers are worth, so go on until nothing is left.
   loop {
-    steps = @take_next_steps()
+    steps = @take_next_steps(waiting)
     if steps.is_empty() { return advice }
     advice += steps
   }
 }
 
 // Builds come before drops for upkeep, since a new partner may make a helper worth keeping.
-fn Adviser.take_next_steps(edit self) -> List<Advice> {
+fn Adviser.take_next_steps(edit self, waiting: Set<Id>) -> List<Advice> {
   claim builds_are_repaid(result)
   claim spares_pinned(result, (old self).helpers())
 
-  sets = @ledger.missing_sets(@catalog.held)
-  paying = @planner().paying(sets)
-  var steps = @start_builds(paying)
-  if steps.is_empty() {
-    paying_teams = @planner().paying(teams.form(@planner(), sets, paying))
-    steps = @start_builds(paying_teams)
-  }
-
+  var steps = @start_builds_without(waiting)
+  if steps.is_empty() and waiting != @left_out { steps = @start_builds_without(@left_out) }
   if steps.is_empty() and @planner().worst_burden() is some(burden) {
     steps = @drop_helpers(burden, :for_upkeep)
   }
 
   steps
+}
+
+fn Adviser.start_builds_without(edit self, excluded: Set<Id>) -> List<Advice> {
+  claim builds_are_repaid(result)
+  claim spares_pinned(result, (old self).helpers())
+
+  var sets = @ledger.missing_sets(@catalog.held)
+  sets.retain(helpers => not helpers.any(id => excluded.has(id)))
+  paying = @planner().paying(sets)
+  steps = @start_builds(paying)
+  if not steps.is_empty() { return steps }
+  @start_builds(@planner().paying(teams.form(@planner(), sets, paying)))
 }
 
 fn Adviser.start_builds(edit self, candidates: [Candidate]) -> List<Advice> {

@@ -133,6 +133,13 @@ pub fn Planner.appraise(self, helpers: [Id], lineup: Lineup) -> Candidate {
   }
 }
 
+// Whether a held helper saves something that the others wouldn't, and enough to cover its upkeep
+// and its build. This goes by what it saves, since its missed savings have been given as credit.
+pub fn Planner.earns_its_place(self, id: Id) -> Bool {
+  worth = @ledger.worth([id], @catalog.held)
+  worth + @ledger.upkeep([id]) > 0 and worth >= @catalog.build_cost_of([id])
+}
+
 // The helpers whose upkeep exceeds their savings by the most, if any are worth dropping for that.
 pub fn Planner.worst_burden(self) -> List<Id>? {
   claim if result is some(group) { @catalog.can_drop_all(group) }

@@ -1,7 +1,7 @@
 // Each helper that a list builds has to repay its cost beside the rest of that list.
 
 import adviser { Advice, Adviser, Build, Helper, Request, Upkeep }
-import ./setup { advice, adviser_with, install, query }
+import ./setup { advice, adviser_with, install, query, write }
 
 // `wide` helps two kinds of request, and each kind has a narrow helper that does better.
 fn wide_and_narrow(budget: Int = 100, narrow_cost: Int = 100) -> Adviser {
@@ -94,4 +94,44 @@ test "a helper isn't built if the list goes on to drop the partner that it needs
   install(edit shop, [("partner", 10, 1000)])
   for plan in [("a partner", 150), ("b", 800), ("c", 800)] { shop.record(query([plan])) }
   expect advice(edit shop) == "drop partner for space, build b + c"
+}
+
+test "of two helpers that only make each other useless, one is still built" {
+  var shop = wide_and_narrow()
+  for name in ["twin", "c", "d"] { shop.add(Helper { name, size: 10, build_cost: 100 }) }
+  record_both_kinds(edit shop)
+  for narrow in ["c", "d"] { shop.record(query([("twin", 600), (narrow, 900)])) }
+  shop.record(query([("wide", 150), ("twin", 150)]))
+  expect advice(edit shop) == "build a, build b, build c, build d, build wide"
+  expect shop.advise() == []
+}
+
+test "a free helper that adds just its upkeep is built" {
+  var shop = wide_and_narrow()
+  _ = shop.revise(Helper { name: "wide", size: 10, build_cost: 0 })
+  record_both_kinds(edit shop)
+  shop.record(query([("wide", 5)]))
+  shop.record(write("wide", 5))
+  expect advice(edit shop) == "build wide, build a, build b"
+}
+
+test "a helper isn't built for a lead that has faded away" {
+  var shop = adviser_with(10, [("a", 1, 0), ("b", 1, 100)], half_life: 2)
+  install(edit shop, [("old", 1, 0)])
+  shop.record(query([("a", 11), ("b", 10), ("old", 9)]))
+  shop.record(query([]))
+  shop.adopt("b")
+  expect shop.missed_savings(["a"]) == 1 and advice(edit shop) == ""
+}
+
+// Building `good` takes away the partner of `best`, which then replaces `good`, in every draft.
+test "a helper that fails in every list stays out until the next request" {
+  var shop = adviser_with(10, [("best", 6, 100), ("good", 4, 70), ("fair", 5, 190)])
+  install(edit shop, [("partner", 5, 0), ("idle", 2, 0)])
+  shop.record(query([("best partner", 1000)]))
+  shop.record(query([("best", 1000), ("good", 500), ("fair", 300), ("partner", 100)]))
+  expect advice(edit shop) == "drop partner for space, build fair"
+  expect advice(edit shop) == ""
+  shop.record(query([]))
+  expect advice(edit shop) == "drop idle for space, build good"
 }
