@@ -31,7 +31,8 @@
   tie with the helpers that it would displace goes to them. At the end of the list, a free helper
   only has to save something, and as much as its upkeep.
 - The build that gains the most goes first, and the smaller one if two gain the same. But a helper
-  that failed to repay its cost in a draft of the list waits until nothing else can be built.
+  that failed to repay its cost in a draft of the list waits until nothing else can be built, and so
+  does any that wouldn't pay beside the rest of that draft.
 - A helper that fails even after waiting stays out until another request is recorded.
 - Credit is never given back, so a canceled build or a dropped helper has to be earned again.
   Adopting a helper uses up its missed savings, as a build does.

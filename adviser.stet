@@ -152,6 +152,9 @@ pub fn Adviser.advise(edit self) -> List<Advice> {
     // One of the two sets grows each time, and what's left out isn't built, so this ends.
     if unrepaid.all(id => waiting.has(id)) { @left_out.add(unrepaid[0]) }
     waiting.extend(unrepaid)
+
+    // Otherwise each of their duplicates would take their place in turn, and cost another draft.
+    waiting.extend(@planner().outdone_by(trial.catalog.held.minus(unrepaid)))
   }
 }
 

@@ -41,6 +41,14 @@ pub fn Planner.paying(self, sets: Set<List<Id>>) -> List<Candidate> {
   sets.filter_map(helpers => @justify(helpers, @catalog.held.plus(helpers)))
 }
 
+// The helpers that would repay their cost now, but not as additions to this other lineup.
+pub fn Planner.outdone_by(self, lineup: Lineup) -> List<Id> {
+  @paying(@ledger.missing_sets(@catalog.held)).flat_map(candidate => {
+    additions = lineup.missing(candidate.helpers)
+    if @appraise(additions, lineup.plus(additions)).pays() { [] } else { additions }
+  })
+}
+
 // What's kept from one build to the next while a list of candidates is worked through.
 pub type Round { prospects: Heap<Prospect>, valuation: Valuation, burdens: List<List<Id>> }
 

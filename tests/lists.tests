@@ -135,3 +135,15 @@ test "a helper that fails in every list stays out until the next request" {
   shop.record(query([]))
   expect advice(edit shop) == "drop idle for space, build good"
 }
+
+test "a useless helper's duplicates don't take its place" {
+  var shop = wide_and_narrow()
+  shop.add(Helper { name: "twin", size: 10, build_cost: 700 })
+
+  // `twin` gains more than either narrow helper, and would leave neither of them worth building.
+  for narrow in ["a", "b"] {
+    shop.record(query([("wide", 600), ("twin", 890), (narrow, 900)]))
+  }
+
+  expect advice(edit shop) == "build a, build b"
+}
