@@ -33,7 +33,8 @@
 - The build that gains the most goes first, and the smaller one if two gain the same. But a helper
   that failed to repay its cost in a draft of the list waits until nothing else can be built, and so
   does any that wouldn't pay beside the rest of that draft.
-- A helper that fails even after waiting stays out until another request is recorded.
+- If a helper fails even after waiting, the next build in the draft that needs a drop is left out,
+  or else the helper itself is. Either stays out until another request is recorded.
 - Credit is never given back, so a canceled build or a dropped helper has to be earned again.
   Adopting a helper uses up its missed savings, as a build does.
 - A pending build can be canceled even if it's pinned, since there's nothing to drop yet.

@@ -95,6 +95,6 @@ for space was needed by a build in the list, that a build outweighs what it disp
 which is left out keeps its missed savings, and that asking again at once returns nothing. Which
 sets and victims are chosen is tested by examples.
 
-The audit also tests that no single helper that pays and fits is overlooked. That has a rare
-exception, which its draws don't reach: a helper is withheld if each draft that builds it goes on
-to make it useless.
+The audit also tests that no single helper that pays and fits is overlooked. That has rare
+exceptions, which its draws don't reach, where every draft that builds the helper goes on to make it
+useless. For example, building it may get its partner dropped for upkeep.

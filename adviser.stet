@@ -58,7 +58,7 @@ pub type Adviser {
   half_life: HalfLife,
   requests_since_fade: Int = 0,
 
-  // Helpers that a draft left unrepaid even when they waited for the other builds. They stay out
+  // Helpers that had to be left out to get a list that repays all of its builds. They stay out
   // until there's new evidence, or asking again at once might advise what was just withheld.
   left_out: Set<Id> = Set(),
 }
@@ -150,7 +150,8 @@ pub fn Adviser.advise(edit self) -> List<Advice> {
     }
 
     // One of the two sets grows each time, and what's left out isn't built, so this ends.
-    if unrepaid.all(id => waiting.has(id)) { @left_out.add(unrepaid[0]) }
+    if unrepaid.all(id => waiting.has(id)) { @left_out.add(@culprit(advice, unrepaid[0])) }
+    waiting.add_all(@left_out)
     waiting.extend(unrepaid)
 
     // Otherwise each of their duplicates would take their place in turn, and cost another draft.
@@ -163,8 +164,27 @@ fn Adviser.unrepaid_helpers(self, advice: [Advice]) -> List<Id> {
   claim if result.is_empty() { @every_helper_repays(advice) }
 
   names = advice.flat_map(step => if step is :build(build) { build.helpers } else { [] })
-  built = names.map(name => @catalog.id_of(name) catch _ { panic("advice names known helpers") })
-  built.filter(id => not @planner().earns_its_place(id))
+  names.map(name => @advised_id(name)).filter(id => not @planner().earns_its_place(id))
+}
+
+// Chooses what to leave out when a helper fails even after waiting. If the list went on to make
+// room for another build, that one goes, so that a helper which pays and fits isn't lost to it.
+fn Adviser.culprit(self, advice: [Advice], unrepaid: Id) -> Id {
+  name = @catalog.name_of(unrepaid)
+  var is_built = false, has_made_room = false
+  for step in advice {
+    match step {
+      :drop(_, reason) => has_made_room = is_built and reason == :for_space
+      :build(build) if has_made_room => return @advised_id(build.helpers[0])
+      :build(build) => is_built = is_built or build.helpers.has(name)
+    }
+  }
+
+  unrepaid
+}
+
+fn Adviser.advised_id(self, name: Str) -> Id {
+  @catalog.id_of(name) catch _ { panic("advice only names known helpers") }
 }
 
 fn Adviser.draft_list(edit self, waiting: Set<Id>) -> List<Advice> {

@@ -124,16 +124,26 @@ test "a helper isn't built for a lead that has faded away" {
   expect shop.missed_savings(["a"]) == 1 and advice(edit shop) == ""
 }
 
-// Building `good` takes away the partner of `best`, which then replaces `good`, in every draft.
-test "a helper that fails in every list stays out until the next request" {
-  var shop = adviser_with(10, [("best", 6, 100), ("good", 4, 70), ("fair", 5, 190)])
-  install(edit shop, [("partner", 5, 0), ("idle", 2, 0)])
-  shop.record(query([("best partner", 1000)]))
-  shop.record(query([("best", 1000), ("good", 500), ("fair", 300), ("partner", 100)]))
-  expect advice(edit shop) == "drop partner for space, build fair"
+// `rival` only pays with `a`, and it needs the space of `partner`, without which `a` doesn't pay.
+test "a build that would ruin the helper it depends on stays out until the next request" {
+  var shop = adviser_with(10, [("a", 0, 100), ("rival", 10, 100)])
+  install(edit shop, [("partner", 10, 0)])
+  for plan in [("a partner", 100), ("rival", 60), ("a rival", 60)] { shop.record(query([plan])) }
+  shop.record(write("partner", 90))
+  expect advice(edit shop) == "build a"
   expect advice(edit shop) == ""
   shop.record(query([]))
-  expect advice(edit shop) == "drop idle for space, build good"
+  expect advice(edit shop) == "drop partner for space, build rival"
+}
+
+// Only with `a` does `partner` seem to earn its keep, and so get judged together with `other`.
+test "a helper isn't built if that would get its partner dropped for upkeep" {
+  var shop = adviser_with(10, [("a", 1, 50), ("partner", 1, 200), ("other", 1, 10)])
+  for name in ["partner", "other"] { shop.adopt(name) }
+  for plan in [("partner other", 100), ("a partner", 60)] { shop.record(query([plan])) }
+  shop.record(write("partner", 150))
+  shop.record(write("other", 95))
+  expect advice(edit shop) == "" and shop.missed_savings(["a"]) == 60
 }
 
 test "a useless helper's duplicates don't take its place" {
