@@ -69,8 +69,9 @@ A call that can't be done fails with a `Refusal`, such as `:unknown_helper(name)
 - **When upkeep exceeds savings,** a helper is dropped even if there's room for it.
 
 The search is greedy, so it can miss the best combination. In bench/main.stet, with 1,000 helpers
-and 10,000 kinds of request, `record` takes 0.5 µs, `advise` 0.3 s, and the program 14 MB. With ten
+and 10,000 kinds of request, `record` takes 0.5 µs, `advise` 0.3 s, and the program 21 MB. With ten
 times as many of both, `advise` took about 40 s. So on a large workload, call it only now and then.
+It works on a copy of the evidence, and repeats its search if the list has a useless build in it.
 
 ## What's proved
 
