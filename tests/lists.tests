@@ -1,4 +1,4 @@
-// Each helper that a list builds has to repay its cost beside the rest of that list.
+// Each build, and each of its helpers, has to repay its cost beside the rest of its list.
 
 import adviser { Advice, Adviser, Build, Helper, Request, Upkeep }
 import ./setup { advice, adviser_with, install, query, write }
@@ -155,5 +155,40 @@ test "a useless helper's duplicates don't take its place" {
     shop.record(query([("wide", 600), ("twin", 890), (narrow, 900)]))
   }
 
+  expect advice(edit shop) == "build a, build b"
+}
+
+// `p` and `q` only work together. Narrow helpers outdo them on all but one kind of request.
+fn partners_left_with(saving: Int) -> Adviser {
+  helpers = [("p", 10, 100), ("q", 10, 100), ("a", 10, 100), ("b", 10, 100)]
+  var shop = adviser_with(100, helpers, half_life: 1000)
+  for narrow in ["a", "b"] { shop.record(query([("p q", 600), (narrow, 900)])) }
+  shop.record(query([("p q", saving)]))
+  shop
+}
+
+test "partners that the rest of the list leaves short of their joint cost are left out" {
+  var shop = partners_left_with(199)
+  expect shop.advise() == [build_of("a", 900), build_of("b", 900)]
+  expect shop.status("p") == :absent and shop.status("q") == :absent
+  expect shop.missed_savings(["p", "q"]) == 199 and shop.advise() == []
+}
+
+test "partners that add exactly their joint cost are built" {
+  var shop = partners_left_with(200)
+  partners = Build { helpers: ["p", "q"], savings: 1400, upkeep: 0, build_cost: 200 }
+  expect shop.advise() == [:build(partners), build_of("a", 300), build_of("b", 300)]
+  expect shop.advise() == []
+}
+
+test "what partners add has to cover their joint upkeep too" {
+  var shop = partners_left_with(201)
+  for name in ["p", "q"] { shop.record(write(name, 1)) }
+  expect advice(edit shop) == "build a, build b"
+}
+
+test "nothing is dropped to make room for partners that are left out" {
+  var shop = partners_left_with(199)
+  install(edit shop, [("old", 70, 50)])
   expect advice(edit shop) == "build a, build b"
 }
