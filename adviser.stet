@@ -135,6 +135,7 @@ pub fn Adviser.missed_savings(self, names: [Text]) -> Total fails Refusal {
 pub fn Adviser.advise(edit self) -> List<Advice> {
   claim builds_are_repaid(result)
   claim @every_helper_repays(result)
+  claim @every_build_repays(result)
   claim spares_pinned(result, (old self).helpers())
 
   // A later step can undo the case for an earlier build, so each list is tried on a copy. A helper
@@ -185,6 +186,10 @@ fn Adviser.culprit(self, advice: [Advice], unrepaid: Id) -> Id {
 
 fn Adviser.advised_id(self, name: Str) -> Id {
   @catalog.id_of(name) catch _ { panic("advice only names known helpers") }
+}
+
+fn Adviser.advised_ids(self, build: Build) -> List<Id> {
+  build.helpers.map(name => @advised_id(name))
 }
 
 fn Adviser.draft_list(edit self, waiting: Set<Id>) -> List<Advice> {
@@ -390,6 +395,17 @@ spec fn Adviser.every_helper_repays(self, advice: [Advice]) -> Bool {
         net_saving = @ledger.worth([id], @catalog.held)
         net_saving + @ledger.upkeep([id]) > 0 and net_saving >= entry.helper.build_cost
       }
+    }
+  }
+}
+
+// What each build saves that the other built and pending helpers wouldn't, less the upkeep of its
+// helpers, covers their build costs together.
+spec fn Adviser.every_build_repays(self, advice: [Advice]) -> Bool {
+  every step in advice {
+    if step is :build(build) {
+      ids = @advised_ids(build)
+      @ledger.worth(ids, @catalog.held) >= @catalog.build_cost_of(ids)
     }
   }
 }

@@ -119,16 +119,16 @@ fn Model.audit(edit self, advice: [Advice]) {
 
   for step in advice {
     :build(build) = step else continue
-    for name in build.helpers { @expect_worth_building(name) }
+    @expect_worth_building(build.helpers)
+    for name in build.helpers { @expect_worth_building([name]) }
   }
 }
 
-// Once the whole list has been followed, I'd be no better off if this helper hadn't been in it.
-fn Model.expect_worth_building(self, name: Str) {
-  others = @held.difference(Set.of([copy name]))
-  net_saving = @workload_cost(others) - @workload_cost(@held)
-  expect net_saving + @upkeep([name]) > 0
-  expect net_saving >= @helpers[name].build_cost
+// Once the whole list has been followed, I'd be no better off if these helpers hadn't been in it.
+fn Model.expect_worth_building(self, helpers: [Text]) {
+  net_saving = @workload_cost(@held.difference(Set.of(helpers))) - @workload_cost(@held)
+  expect net_saving + @upkeep(helpers) > 0
+  expect net_saving >= helpers.sum(name => @helpers[name].build_cost)
 }
 
 // An adviser that never advised anything would pass the rest of the audit.
