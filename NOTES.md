@@ -1,9 +1,6 @@
 # Notes
 
 ## Open questions
-- **Do partners have to repay their costs together once the whole list is followed?** Here they do
-  so at their own place in the list, and at its end each is judged alone, as the ticket words it. So
-  two partners that cost 100 each are still built if later builds leave them 150 to save.
 - **When does a build "need" the space of a helper that's dropped?** Here, at its own place in the
   list. A later drop may free enough that the earlier victim would have fitted after all.
 - **When is credit "given"?** Here, when a build is recommended. Until then, two helpers that
@@ -22,7 +19,8 @@
 5. I only lose helpers to a build that's in the list, is worth more than they are, and needs their
    space.
 6. A call that's refused changes nothing.
-7. I'm never told to build a helper that the rest of the same list leaves unable to repay its cost.
+7. Every build in a list repays its whole cost beside the rest of that list, and each of its helpers
+   repays its own.
 
 ## Other rules
 - Advice counts as followed once it's returned, and isn't taken back, even if a later list makes it
@@ -32,7 +30,7 @@
   only has to save something, and as much as its upkeep.
 - The build that gains the most goes first, and the smaller one if two gain the same. But a helper
   that failed to repay its cost in a draft of the list waits until nothing else can be built, and so
-  does any that wouldn't pay beside the rest of that draft.
+  does any that wouldn't pay beside the rest of that draft. Partners that only fail together all wait.
 - If a helper fails even after waiting, the next build in the draft that needs a drop is left out,
   or else the helper itself is. Either stays out until another request is recorded.
 - Credit is never given back, so a canceled build or a dropped helper has to be earned again.

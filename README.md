@@ -63,7 +63,8 @@ A call that can't be done fails with a `Refusal`, such as `:unknown_helper(name)
   credit, and the others keep only what they'd save on top of it.
 - **A list is judged as a whole.** Once it has been followed, each helper that it builds saves
   something that the other built and pending helpers wouldn't, and enough to cover its upkeep and
-  its build cost. One that wouldn't is left out: it's given no credit, and nothing is dropped for it.
+  its build cost. A build of several helpers also covers their upkeep and their costs together. One
+  that wouldn't is left out: it's given no credit, and nothing is dropped for it.
 - **When space is short,** a build has to repay its own cost and outweigh what it displaces. A built
   helper is worth what nothing else could save, less its upkeep.
 - **When upkeep exceeds savings,** a helper is dropped even if there's room for it.
@@ -80,9 +81,10 @@ It works on a copy of the evidence, and repeats its search if the list has a use
 - No advice drops a pinned helper, and a built, pinned helper stays built until you unpin it.
 - The savings that a recommended build reports, less its upkeep, cover its build cost. That those
   figures are right for the workload is only tested.
-- Once a list has been followed, each helper that it builds repays its cost beside the other built
-  and pending helpers. That's checked on every call, by the adviser's own figures, and a list that
-  fails is drafted again. That those figures are right, and that this ends, is only tested.
+- Once a list has been followed, each build repays its whole cost beside the other built and pending
+  helpers, and each of its helpers repays its own. That's checked on every call, by the adviser's own
+  figures, and a list that fails is drafted again. That those figures are right, and that this ends,
+  is only tested.
 - Requests with the same plans in the same ranking share a tally. All the credit ever given from a
   tally is within what its requests could have saved, and each request adds no more to a plan than
   that plan would have saved it.

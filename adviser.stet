@@ -162,10 +162,11 @@ pub fn Adviser.advise(edit self) -> List<Advice> {
 
 // The helpers that a list built, and that don't repay their cost now that it has been followed.
 fn Adviser.unrepaid_helpers(self, advice: [Advice]) -> List<Id> {
-  claim if result.is_empty() { @every_helper_repays(advice) }
+  claim if result.is_empty() { @every_helper_repays(advice) and @every_build_repays(advice) }
 
-  names = advice.flat_map(step => if step is :build(build) { build.helpers } else { [] })
-  names.map(name => @advised_id(name)).filter(id => not @planner().earns_its_place(id))
+  advice.flat_map(step => {
+    if step is :build(build) { @planner().unrepaid_among(@advised_ids(build)) } else { [] }
+  })
 }
 
 // Chooses what to leave out when a helper fails even after waiting. If the list went on to make

@@ -141,9 +141,17 @@ pub fn Planner.appraise(self, helpers: [Id], lineup: Lineup) -> Candidate {
   }
 }
 
+// Those of a build's helpers that don't repay their own cost, or else all of them if they don't
+// repay their costs together. Partners can each seem to, from the same savings.
+pub fn Planner.unrepaid_among(self, helpers: [Id]) -> List<Id> {
+  failures = helpers.filter(id => not @earns_its_place(id))
+  if not failures.is_empty() { return failures }
+  if @ledger.worth(helpers, @catalog.held) < @catalog.build_cost_of(helpers) { helpers } else { [] }
+}
+
 // Whether a held helper saves something that the others wouldn't, and enough to cover its upkeep
 // and its build. This goes by what it saves, since its missed savings have been given as credit.
-pub fn Planner.earns_its_place(self, id: Id) -> Bool {
+fn Planner.earns_its_place(self, id: Id) -> Bool {
   worth = @ledger.worth([id], @catalog.held)
   worth + @ledger.upkeep([id]) > 0 and worth >= @catalog.build_cost_of([id])
 }
