@@ -1,7 +1,7 @@
 // Each build, and each of its helpers, has to repay its cost beside the rest of its list.
 
-import adviser { Advice, Adviser, Build, Helper, Request, Upkeep }
-import ./setup { advice, adviser_with, install, query, write }
+import adviser { Adviser, Build, Helper, Request, Upkeep }
+import ./setup { advice, adviser_with, build_of, install, query, write }
 
 // `wide` helps two kinds of request, and each kind has a narrow helper that does better.
 fn wide_and_narrow(budget: Int = 100, narrow_cost: Int = 100) -> Adviser {
@@ -11,10 +11,6 @@ fn wide_and_narrow(budget: Int = 100, narrow_cost: Int = 100) -> Adviser {
 
 fn record_both_kinds(edit shop: Adviser) {
   for narrow in ["a", "b"] { shop.record(query([("wide", 600), (narrow, 900)])) }
-}
-
-fn build_of(name: Str, savings: Int, build_cost: Int = 100) -> Advice {
-  :build(Build { helpers: [name], savings, upkeep: 0, build_cost })
 }
 
 test "a helper that the rest of the list makes useless is left out" {

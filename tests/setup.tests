@@ -1,6 +1,6 @@
 // Short ways to write advisers and requests in tests.
 
-import adviser { Adviser, Helper, Plan, Request, Upkeep }
+import adviser { Advice, Adviser, Build, Helper, Plan, Request, Upkeep }
 
 // Each helper is given as its name, its size and its build cost.
 pub fn adviser_with(
@@ -26,6 +26,10 @@ fn names(text: Str) -> List<Text> { text.words().map(word => copy word) }
 
 pub fn write(helper: Str, upkeep: Int) -> Request {
   Request { cost: 0, upkeep: [Upkeep { helper, cost: upkeep }] }
+}
+
+pub fn build_of(name: Str, savings: Int, build_cost: Int = 100) -> Advice {
+  :build(Build { helpers: [name], savings, upkeep: 0, build_cost })
 }
 
 // Asks for advice, and returns it as one line. The builds are left pending.
