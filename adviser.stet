@@ -136,6 +136,8 @@ pub fn Adviser.advise(edit self) -> List<Advice> {
   claim builds_are_repaid(result)
   claim @every_helper_repays(result)
   claim @every_build_repays(result)
+  claim @has_no_room_for_victims(result)
+  claim builds_nothing_it_drops(result)
   claim spares_pinned(result, (old self).helpers())
 
   // A later step can undo the case for an earlier build, so each list is tried on a copy. A helper
@@ -407,6 +409,25 @@ spec fn Adviser.every_build_repays(self, advice: [Advice]) -> Bool {
     if step is :build(build) {
       ids = @advised_ids(build)
       @ledger.worth(ids, @catalog.held) >= @catalog.build_cost_of(ids)
+    }
+  }
+}
+
+// No helper that the advice drops for space would fit in the space that's left.
+spec fn Adviser.has_no_room_for_victims(self, advice: [Advice]) -> Bool {
+  every step in advice {
+    every entry in @helpers() {
+      if step is :drop(name, :for_space) and entry.helper.name == name {
+        @space_used() + entry.helper.size > @budget()
+      }
+    }
+  }
+}
+
+spec fn builds_nothing_it_drops(advice: [Advice]) -> Bool {
+  every step in advice {
+    every other in advice {
+      if step is :drop(name, _) and other is :build(build) { not build.helpers.has(name) }
     }
   }
 }

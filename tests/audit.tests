@@ -117,10 +117,20 @@ fn Model.audit(edit self, advice: [Advice]) {
   expect burden.is_empty()
   @expect_needed(victims)
 
-  for step in advice {
-    :build(build) = step else continue
-    @expect_worth_building(build.helpers)
-    for name in build.helpers { @expect_worth_building([name]) }
+  for step in advice { @audit_in_hindsight(step) }
+}
+
+// Judges a step again, now that its whole list has been followed.
+fn Model.audit_in_hindsight(self, step: Advice) {
+  match step {
+    :build(build) => {
+      @expect_worth_building(build.helpers)
+      for name in build.helpers { @expect_worth_building([name]) }
+    }
+    :drop(name, reason) => {
+      expect not @held.has(name)
+      if reason == :for_space { @expect_needed([name]) }
+    }
   }
 }
 
@@ -243,6 +253,17 @@ test "all advice stands up to an audit" (seed: u32, half_life: HalfLife) {
   }
 }
 
+fn audit_one_list(edit rng: Rng, edit shop: Adviser, edit model: Model, requests: Int) {
+  for _ in 0..requests {
+    request = random_request(edit rng)
+    shop.record(request)
+    model.record(request)
+  }
+
+  audit_advice(edit shop, edit model)
+  model.expect_same_state(shop)
+}
+
 // A session asks so often that its lists are short. Here the evidence piles up first, so that the
 // builds of one list compete for the same requests and the same space.
 test "long lists stand up to an audit" {
@@ -253,12 +274,19 @@ test "long lists stand up to an audit" {
     model.hold([name])
   }
 
-  for _ in 0..4 + rng.below(20) {
-    request = random_request(edit rng)
-    shop.record(request)
-    model.record(request)
+  audit_one_list(edit rng, edit shop, edit model, requests: 4 + rng.below(20))
+}
+
+// Here the budget starts out full, so nearly every build needs a drop.
+test "crowded lists stand up to an audit" {
+  var rng = random.new(each(0..3000))
+  var (shop, model) = random_start(edit rng, budget: 20, half_life: 10)
+  for name in names[..2 + rng.below(3)] {
+    shop.adopt(name)
+    model.hold([name])
   }
 
-  audit_advice(edit shop, edit model)
-  model.expect_same_state(shop)
+  model.budget = model.used()
+  expect shop.set_budget(model.budget) == []
+  audit_one_list(edit rng, edit shop, edit model, requests: 10 + rng.below(30))
 }
