@@ -1,28 +1,26 @@
 # Notes
 
 ## Open questions
-- **When does a build "need" the space of a helper that's dropped?** Here, at its own place in the
-  list. A later drop may free enough that the earlier victim would have fitted after all.
-- **When is credit "given"?** Here, when a build is recommended. Until then, two helpers that
-  duplicate each other both show the savings that they missed. The first to be built is credited
-  with them, and the other keeps only what it would save on top. Splitting each saving as it comes
-  in would make ten equal alternatives wait ten times as long as one.
-- **Is a "build" one helper?** Here it's a set of helpers, whose savings cover their costs together.
-- **Does pinning a helper ask for it to be built?** Here it doesn't, since a build needs evidence.
-- **How fast should the past be forgotten?** The spec doesn't say, so the caller gives a half-life.
+None.
 
 ## Rules that must always hold
 1. My built and pending helpers never take more space than my budget.
 2. A helper that I pinned is never dropped.
 3. I'm only told to build when the savings credited to the build, less its upkeep, cover its cost.
 4. A request is never credited with more than it could have saved, however many builds draw on it.
-5. I only lose helpers to a build that's in the list, is worth more than they are, and needs their
-   space.
+5. I only lose helpers for space to builds that are in the same list, and are worth more than they
+   are. I never lose one for space if there's room for it once the whole list has been followed.
 6. A call that's refused changes nothing.
 7. Every build in a list repays its whole cost beside the rest of that list, and each of its helpers
    repays its own.
+8. No list tells me both to drop a helper and to build it.
 
 ## Other rules
+- Credit is given when a build is recommended. Until then, duplicates all show the savings that they
+  missed.
+- A build is a set of helpers, whose savings cover their costs together.
+- Pinning a helper doesn't ask for it to be built, since a build needs evidence.
+- The caller says how fast the past is forgotten, by giving a half-life.
 - Advice counts as followed once it's returned, and isn't taken back, even if a later list makes it
   useless. A pending helper is never dropped for another. Asking again at once returns nothing.
 - A build needs some net savings, even if it's free. Savings that equal its cost are enough, but a
@@ -33,6 +31,12 @@
   does any that wouldn't pay beside the rest of that draft. Partners that only fail together all wait.
 - If a helper fails even after waiting, the next build in the draft that needs a drop is left out,
   or else the helper itself is. Either stays out until another request is recorded.
+- When a helper is spared, the list's other drops move to its start, and its builds are credited
+  with what they save after those. A build fails, as above, if it no longer pays at its place. So
+  does the last one to need a drop, if the builds no longer outweigh the drops for space, or if
+  sparing keeps leading to another needless drop.
+- A helper that's spared is still dropped for upkeep if it's a burden. One that's only a burden
+  without a spared partner stays too if it fits, and is otherwise dropped for space.
 - Credit is never given back, so a canceled build or a dropped helper has to be earned again.
   Adopting a helper uses up its missed savings, as a build does.
 - A pending build can be canceled even if it's pinned, since there's nothing to drop yet.

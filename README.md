@@ -67,12 +67,16 @@ A call that can't be done fails with a `Refusal`, such as `:unknown_helper(name)
   that wouldn't is left out: it's given no credit, and nothing is dropped for it.
 - **When space is short,** a build has to repay its own cost and outweigh what it displaces. A built
   helper is worth what nothing else could save, less its upkeep.
+- **A drop is judged by the whole list too.** A helper that there's room for in the end is spared,
+  and stays built with its evidence. Those that are worth the most are spared first. No list drops a
+  helper and builds it again. Follow a list in order, and you never go over the budget.
 - **When upkeep exceeds savings,** a helper is dropped even if there's room for it.
 
 The search is greedy, so it can miss the best combination. In bench/main.stet, with 1,000 helpers
 and 10,000 kinds of request, `record` takes 0.5 µs, `advise` 0.3 s, and the program 21 MB. With ten
 times as many of both, `advise` took about 40 s. So on a large workload, call it only now and then.
-It works on a copy of the evidence, and repeats its search if the list has a useless build in it.
+It works on a copy of the evidence, and searches again if the list has a useless build or a needless
+drop in it.
 
 ## What's proved
 
@@ -85,6 +89,9 @@ It works on a copy of the evidence, and repeats its search if the list has a use
   helpers, and each of its helpers repays its own. That's checked on every call, by the adviser's own
   figures, and a list that fails is drafted again. That those figures are right, and that this ends,
   is only tested.
+- Once a list from `advise` has been followed, no helper that it dropped for space fits in the space
+  that's left, and it has built no helper that it dropped. That's checked on every call too, and a
+  list that fails is rewritten. That this ends is only tested.
 - Requests with the same plans in the same ranking share a tally. All the credit ever given from a
   tally is within what its requests could have saved, and each request adds no more to a plan than
   that plan would have saved it.
@@ -93,11 +100,12 @@ It works on a copy of the evidence, and repeats its search if the list has a use
 ## What's only tested
 
 Sorting requests into tallies, and adding the tallies up for a build, are tested against a model
-that keeps every request and its credit separately (tests/audit.tests). That also tests that a drop
-for space was needed by a build in the list, that a build outweighs what it displaces, that a helper
-which is left out keeps its missed savings, and that asking again at once returns nothing. Which
-sets and victims are chosen is tested by examples.
+that keeps every request and its credit separately (tests/audit.tests). That also tests that
+`set_budget` and `revise` drop nothing that there's room for, that a list's builds outweigh what
+they displace, that a helper which is left out keeps its missed savings, and that asking again at
+once returns nothing. Which sets and victims are chosen is tested by examples.
 
 The audit also tests that no single helper that pays and fits is overlooked. That has rare
 exceptions, which its draws don't reach, where every draft that builds the helper goes on to make it
-useless. For example, building it may get its partner dropped for upkeep.
+useless, or has drops that can't be settled. For example, building it may get its partner dropped
+for upkeep.

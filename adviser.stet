@@ -5,7 +5,9 @@ pub module
 
 import ./core/catalog { Catalog }
 import ./core/ledger { Ledger, Offer }
+import ./core/lineup { Lineup }
 import ./core/planner { Candidate, Planner }
+import ./core/sparing
 import ./core/teams
 import ./core/units { Id }
 
@@ -145,21 +147,60 @@ pub fn Adviser.advise(edit self) -> List<Advice> {
   var waiting = copy @left_out
   loop {
     var trial = copy self
-    advice = trial.draft_list(waiting)
-    unrepaid = trial.unrepaid_helpers(advice)
-    if unrepaid.is_empty() {
-      self = trial
-      return advice
+    var advice = trial.draft_list(waiting)
+    @review(edit trial, edit advice, waiting) catch rejection {
+      blamed = rejection.helpers
+
+      // One of the two sets grows each time, and what's left out isn't built, so this ends.
+      if blamed.all(id => waiting.has(id)) { @left_out.add(@culprit(advice, blamed[0])) }
+      waiting.add_all(@left_out)
+      waiting.extend(blamed)
+
+      // Otherwise each of their duplicates would take their place in turn, and cost another draft.
+      waiting.extend(@planner().outdone_by(trial.catalog.held.minus(blamed)))
+      continue
     }
 
-    // One of the two sets grows each time, and what's left out isn't built, so this ends.
-    if unrepaid.all(id => waiting.has(id)) { @left_out.add(@culprit(advice, unrepaid[0])) }
-    waiting.add_all(@left_out)
-    waiting.extend(unrepaid)
-
-    // Otherwise each of their duplicates would take their place in turn, and cost another draft.
-    waiting.extend(@planner().outdone_by(trial.catalog.held.minus(unrepaid)))
+    self = trial
+    return advice
   }
+}
+
+// A draft won't do, and these helpers that it builds are to blame.
+type Rejection { helpers: List<Id> }
+
+// Rewrites a draft until it has no needless drop, and fails if its builds don't stand up. `trial`
+// is this adviser once the draft has been followed.
+fn Adviser.review(self, edit trial: Adviser, edit advice: List<Advice>, waiting: Set<Id>) {
+  var earlier = List<List<Advice>>()
+  loop {
+    unrepaid = trial.unrepaid_helpers(advice)
+    if not unrepaid.is_empty() { fail Rejection { helpers: unrepaid } }
+    if not trial.has_needless_drop(advice) { break }
+
+    // What's spared may call for more steps, and those could undo the rewriting.
+    if earlier.has(advice) { fail Rejection { helpers: @last_to_make_room(earlier[0]) } }
+    earlier.push(advice)
+
+    victims = @drops_in(advice, :for_space)
+    lineup = sparing.choose_lineup(trial.planner(), victims, @drops_in(advice, :for_upkeep))
+    trial = copy self
+    kept = trial.move_to(lineup, advice)
+    added = trial.draft_list(waiting)
+    advice = kept.map(step => trial.with_true_reason(step)) + added
+  }
+
+  // In the draft, each build outweighed its own victims, but they may be different ones now.
+  if earlier.first() is some(draft) and not @outweighs_victims(advice, trial.catalog.held) {
+    fail Rejection { helpers: @last_to_make_room(draft) }
+  }
+}
+
+// Whether the builds of a list that ends in this lineup gain more than its drops for space lose.
+fn Adviser.outweighs_victims(self, advice: [Advice], lineup: Lineup) -> Bool {
+  helpers = @builds_in(advice).join([])
+  loss = @ledger.worth(@drops_in(advice, :for_space), @catalog.held)
+  loss <= 0 or loss < @ledger.worth(helpers, lineup) - @catalog.build_cost_of(helpers)
 }
 
 // The helpers that a list built, and that don't repay their cost now that it has been followed.
@@ -169,6 +210,66 @@ fn Adviser.unrepaid_helpers(self, advice: [Advice]) -> List<Id> {
   advice.flat_map(step => {
     if step is :build(build) { @planner().unrepaid_among(@advised_ids(build)) } else { [] }
   })
+}
+
+// Whether a list that has been followed dropped a helper that it built again, or has room for.
+fn Adviser.has_needless_drop(self, advice: [Advice]) -> Bool {
+  claim result or (@has_no_room_for_victims(advice) and builds_nothing_it_drops(advice))
+
+  advice.any(step => {
+    :drop(name, reason) = step else return false
+    fits = @catalog.entries[@advised_id(name)].helper.size <= @catalog.free()
+    (reason == :for_space and fits)
+      or advice.any(other => other is :build(build) and build.helpers.has(name))
+  })
+}
+
+// A helper that was dropped for upkeep may earn its keep beside those that have been spared since.
+// Then it's only dropped for its space.
+fn Adviser.with_true_reason(self, step: Advice) -> Advice {
+  :drop(name, :for_upkeep) = step else return step
+  if @planner().would_be_burden(@advised_id(name)) { step } else { :drop(name, :for_space) }
+}
+
+// Takes those of a draft's steps that lead to a lineup. The drops all come first, since an early
+// build may now need the space of a late one. Each build is appraised afresh, and has to pay.
+fn Adviser.move_to(edit self, lineup: Lineup, draft: [Advice]) -> List<Advice> {
+  claim if succeeds {
+    builds_are_repaid(result) and spares_pinned(result, (old self).helpers())
+  }
+
+  burdens = @drops_in(draft, :for_upkeep)
+  var advice = @drop_helpers(lineup.plus(burdens).missing(@catalog.droppable()), :for_space)
+  advice += @drop_helpers(lineup.missing(@catalog.droppable()), :for_upkeep)
+
+  for drafted in @builds_in(draft) {
+    helpers = @catalog.held.missing(drafted).filter(id => lineup.has(id))
+    if helpers.is_empty() { continue }
+    candidate = @planner().justify(helpers, @catalog.held.plus(helpers))
+      else fail Rejection { helpers }
+    advice.push(@start_build(candidate))
+  }
+
+  advice
+}
+
+fn Adviser.drops_in(self, advice: [Advice], reason: DropReason) -> List<Id> {
+  advice.filter_map(step => {
+    if step is :drop(name, given) and given == reason { @advised_id(name) } else { none }
+  })
+}
+
+fn Adviser.builds_in(self, advice: [Advice]) -> List<List<Id>> {
+  advice.filter_map(step => if step is :build(build) { @advised_ids(build) } else { none })
+}
+
+// The helpers of the last build that comes straight after a drop.
+fn Adviser.last_to_make_room(self, advice: [Advice]) -> List<Id> {
+  for at in reverse 1..advice.size {
+    if advice[at - 1] is :drop(_, _) and advice[at] is :build(build) { return @advised_ids(build) }
+  }
+
+  panic("a drop is only needless if a build follows it")
 }
 
 // Chooses what to leave out when a helper fails even after waiting. If the list went on to make

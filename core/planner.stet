@@ -125,7 +125,7 @@ fn Planner.propose(self, helpers: [Id], droppable: [Id], round: Round) -> Propos
 
 // The case for building helpers as part of a lineup, if it repays their cost. Each of them has to
 // add at least its own cost too, or a poor helper could be built on the savings of a good one.
-fn Planner.justify(self, helpers: [Id], lineup: Lineup) -> Candidate? {
+pub fn Planner.justify(self, helpers: [Id], lineup: Lineup) -> Candidate? {
   candidate = @appraise(helpers, lineup)
   if not candidate.pays() { return none }
   if helpers.size > 1 and not helpers.all(id => @appraise([id], lineup).pays()) { return none }
@@ -171,14 +171,19 @@ fn Planner.burdens(self, valuation: Valuation) -> List<List<Id>> {
   built = @catalog.built()
   droppable = @catalog.droppable()
   groups = droppable.map(id => valuation.with_dependents(@ledger, id, droppable))
-  groups.filter(group => @is_burden(group, built))
+  groups.filter(group => @is_burden(group, built, @catalog.held))
 }
 
-fn Planner.is_burden(self, group: [Id], built: Lineup) -> Bool {
+// Whether a helper that has been dropped would be a burden if it were still built.
+pub fn Planner.would_be_burden(self, id: Id) -> Bool {
+  @is_burden([id], @catalog.built().plus([id]), @catalog.held.plus([id]))
+}
+
+fn Planner.is_burden(self, group: [Id], built: Lineup, held: Lineup) -> Bool {
   // Until its upkeep has cost as much as a rebuild would, keeping it is the cheaper mistake.
   upkeep_paid = group.sum(id => @ledger.upkeep_since_built(id))
   if upkeep_paid < @catalog.build_cost_of(group) { return false }
 
   // It may be standing in for a pending duplicate, or waiting for a pending partner.
-  @ledger.worth(group, built) < 0 and @ledger.worth(group, @catalog.held) < 0
+  @ledger.worth(group, built) < 0 and @ledger.worth(group, held) < 0
 }

@@ -96,8 +96,28 @@ fn Model.expect_needed(self, victims: [Text]) {
 }
 
 fn Model.audit(edit self, advice: [Advice]) {
+  cost_before = @workload_cost(@held)
+
+  // The drops that open a list may make room for any of its builds, so they're judged at its end.
+  first_build = advice.find_where(step => step is :build(_)) else 0
+  var unexplained = Set<Text>()
+  for drops in advice[..first_build].chunks_by(step => step is :drop(_, :for_upkeep)) {
+    unexplained.add_all(@follow(drops))
+  }
+
+  expect @follow(advice[first_build..]).is_empty()
+  for name in unexplained { expect @is_better_without(Set.of([copy name])) }
+  for step in advice { @audit_in_hindsight(step) }
+
+  build_costs =
+    advice.filter_map(step => if step is :build(build) { build.build_cost } else { none })
+  expect build_costs.is_empty() or @workload_cost(@held) + build_costs.sum() <= cost_before
+}
+
+// Takes steps in turn, and returns any drops for upkeep at their end that haven't lowered the cost.
+fn Model.follow(edit self, steps: [Advice]) -> Set<Text> {
   var victims = List<Text>(), burden = Set<Text>()
-  for step in advice {
+  for step in steps {
     expect burden.is_empty() or step is :drop(_, :for_upkeep)
     match step {
       :build(build) => @audit_build(build, replace(edit victims, []))
@@ -109,15 +129,16 @@ fn Model.audit(edit self, advice: [Advice]) {
         // Partners go one after another, and the cost has to have fallen by the last of them.
         @release(name)
         burden.add(name)
-        if @workload_cost(@held) < @workload_cost(@held.union(burden)) { burden.clear() }
+        if @is_better_without(burden) { burden.clear() }
       }
     }
   }
 
-  expect burden.is_empty()
-  @expect_needed(victims)
+  burden
+}
 
-  for step in advice { @audit_in_hindsight(step) }
+fn Model.is_better_without(self, dropped: Set<Text>) -> Bool {
+  @workload_cost(@held) < @workload_cost(@held.union(dropped))
 }
 
 // Judges a step again, now that its whole list has been followed.

@@ -2,7 +2,7 @@
 // stays.
 
 import adviser { Advice, Adviser, Helper }
-import ./setup { advice, adviser_with, build_of, install, query }
+import ./setup { advice, adviser_with, build_of, install, query, write }
 
 // `x` goes first and can make do with the space of `small`, but `y` then needs that of `big`.
 fn small_and_big(
@@ -89,4 +89,53 @@ test "a helper isn't dropped and built again, even if another has to go in its p
   for plan in [("x", 900), ("small z", 400)] { shop.record(query([plan])) }
   expect advice(edit shop) == "drop other for space, build x, build z"
   expect shop.status("small") == :built and shop.advise() == []
+}
+
+// `a` and `b` only work together. `a` is the cheaper to drop, and `b` is a burden without it.
+fn partners_and_rival(a_cost: Int, rival_saving: Int) -> Adviser {
+  var shop = adviser_with(8, [("a", 4, a_cost), ("b", 4, 100), ("rival", 4, 100)])
+  for name in ["a", "b"] { shop.adopt(name) }
+  for plan in [("a b", 500), ("rival", rival_saving)] { shop.record(query([plan])) }
+  shop.record(write("a", 150))
+  shop.record(write("b", 100))
+  shop
+}
+
+test "a build still has to outweigh a helper that's dropped in place of one that's spared" {
+  var shop = partners_and_rival(a_cost: 1000, rival_saving: 500)
+  expect advice(edit shop) == "" and shop.missed_savings(["rival"]) == 500
+  shop.record(query([("rival", 1)]))
+  expect advice(edit shop) == "drop b for space, build rival"
+  expect shop.advise() == []
+}
+
+test "a helper that there's room for is still dropped if it's a burden" {
+  var shop = partners_and_rival(a_cost: 100, rival_saving: 900)
+  expect advice(edit shop) == "drop b for upkeep, build rival, drop a for upkeep"
+  expect shop.advise() == []
+}
+
+test "a helper stays if a drop for upkeep leaves room for it" {
+  var shop = adviser_with(4, [("costly", 2, 1000), ("x", 2, 100)])
+  shop.adopt("costly")
+  install(edit shop, [("burden", 2, 0)])
+  for request in [write("costly", 200), write("burden", 100), query([("x", 900)])] {
+    shop.record(request)
+  }
+
+  expect advice(edit shop) == "drop burden for upkeep, build x"
+  expect shop.advise() == []
+}
+
+// Dropping `p` for upkeep makes room for `idle`, but then it pays to drop `idle` and rebuild `p`.
+test "a build whose victims can't be settled stays out until the next request" {
+  var shop = adviser_with(4, [("x", 2, 100)])
+  install(edit shop, [("idle", 2, 0), ("p", 2, 0), ("q", 0, 0)])
+  for plan in [("x", 900), ("p q", 100), ("p q x", 500)] { shop.record(query([plan])) }
+  shop.record(write("p", 300))
+  shop.record(write("q", 500))
+  expect advice(edit shop) == "drop q for upkeep, drop p for upkeep"
+  expect shop.advise() == []
+  shop.record(query([]))
+  expect advice(edit shop) == "build x"
 }
