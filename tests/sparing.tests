@@ -139,3 +139,42 @@ test "a build whose victims can't be settled stays out until the next request" {
   shop.record(query([]))
   expect advice(edit shop) == "build x"
 }
+
+// `spare` and `other` have the same size. `spare` is worth nothing until `big` is gone.
+fn spare_and_other(spare_saving: Int, other_saving: Int) -> Adviser {
+  var shop = adviser_with(12, [("x", 9, 100)])
+  install(edit shop, [("spare", 2, 0), ("other", 2, other_saving), ("big", 8, 500)])
+  shop.record(query([("spare", spare_saving), ("big", spare_saving)]))
+  shop
+}
+
+test "what a helper is worth once the others are gone decides whether it's the one to stay" {
+  spare_saving = each(5, 25, 500)
+  other_saving = each(10, 50)
+  loser = if spare_saving < other_saving { "spare" } else { "other" }
+  drops: List<Advice> = [:drop(loser, :for_space), :drop("big", :for_space)]
+
+  var shrinking = spare_and_other(spare_saving, other_saving)
+  expect shrinking.set_budget(3) == drops
+
+  var shop = spare_and_other(spare_saving, other_saving)
+  shop.record(query([("x", 9000)]))
+  expect shop.advise() == drops + [build_of("x", 9000)]
+  expect shop.advise() == []
+}
+
+test "a helper that a later build needs isn't spared at the cost of one that's worth more" {
+  var shop = adviser_with(12, [("x", 4, 100), ("y", 5, 100), ("z", 1, 100)])
+  install(edit shop, [("small", 2, 100), ("other", 2, 600), ("big", 8, 5000)])
+  for plan in [("x", 9000), ("y", 8000), ("small z", 400)] { shop.record(query([plan])) }
+  expect advice(edit shop) == "drop small for space, drop big for space, build x, build y"
+  expect shop.advise() == []
+}
+
+test "what a helper is worth beside a spared partner counts toward its staying" {
+  var shop = adviser_with(14, [("x", 5, 100), ("y", 6, 100)])
+  install(edit shop, [("a", 2, 0), ("partner", 1, 0), ("other", 2, 10), ("big", 9, 5000)])
+  for plan in [("a partner", 300), ("x", 9000), ("y", 8000)] { shop.record(query([plan])) }
+  expect advice(edit shop) == "drop other for space, drop big for space, build x, build y"
+  expect shop.advise() == []
+}
