@@ -1,7 +1,9 @@
 # Notes
 
 ## Open questions
-None.
+- **Which two helpers of the same size are compared, when only one can stay?** Here, one that's
+  spared and one that's still dropped, by what each would be worth beside the rest. A helper that was
+  never picked to be dropped isn't given up for a victim that a later step makes worth more.
 
 ## Rules that must always hold
 1. My built and pending helpers never take more space than my budget.

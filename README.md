@@ -68,8 +68,9 @@ A call that can't be done fails with a `Refusal`, such as `:unknown_helper(name)
 - **When space is short,** a build has to repay its own cost and outweigh what it displaces. A built
   helper is worth what nothing else could save, less its upkeep.
 - **A drop is judged by the whole list too.** A helper that there's room for in the end is spared,
-  and stays built with its evidence. Those that are worth the most are spared first. No list drops a
-  helper and builds it again. Follow a list in order, and you never go over the budget.
+  and stays built with its evidence. If only one of two of the same size can be spared, it's the one
+  that's worth more. No list drops a helper and builds it again. Follow a list in order, and you
+  never go over the budget.
 - **When upkeep exceeds savings,** a helper is dropped even if there's room for it.
 
 The search is greedy, so it can miss the best combination. In bench/main.stet, with 1,000 helpers
@@ -103,7 +104,7 @@ Sorting requests into tallies, and adding the tallies up for a build, are tested
 that keeps every request and its credit separately (tests/audit.tests). That also tests that
 `set_budget` and `revise` drop nothing that there's room for, that a list's builds outweigh what
 they displace, that a helper which is left out keeps its missed savings, and that asking again at
-once returns nothing. Which sets and victims are chosen is tested by examples.
+once returns nothing. Which sets and victims are chosen, and which are spared, is tested by examples.
 
 The audit also tests that no single helper that pays and fits is overlooked. That has rare
 exceptions, which its draws don't reach, where every draft that builds the helper goes on to make it

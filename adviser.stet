@@ -183,7 +183,8 @@ fn Adviser.review(self, edit trial: Adviser, edit advice: List<Advice>, waiting:
     earlier.push(advice)
 
     victims = @drops_in(advice, :for_space)
-    lineup = sparing.choose_lineup(trial.planner(), victims, @drops_in(advice, :for_upkeep))
+    burdens = @drops_in(advice, :for_upkeep)
+    lineup = sparing.choose_lineup(trial.catalog, trial.ledger, victims, burdens)
     trial = copy self
     kept = trial.move_to(lineup, advice)
     added = trial.draft_list(waiting)

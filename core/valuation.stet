@@ -3,6 +3,7 @@
 import ./catalog { Catalog }
 import ./ledger { Ledger }
 import ./lineup { Lineup }
+import ./sparing
 import ./tally { Tally }
 import ./units { Id, Total }
 
@@ -71,15 +72,17 @@ pub fn Valuation.choose_victims(
   }
 
   // A later pick may have been large enough that an earlier one can stay.
-  for at in reverse 0..victims.size {
-    size = catalog.size_of([victims[at]])
+  var spared = List<Id>()
+  for victim in reverse victims {
+    size = catalog.size_of([victim])
     if needed + size <= 0 {
-      _ = victims.remove(at)
+      spared.push(victim)
       needed += size
     }
   }
 
-  victims
+  if spared.is_empty() { return victims }
+  sparing.trade_up(catalog, ledger, victims, @lineup.minus(victims).plus(spared)).missing(victims)
 }
 
 // The helper that's worth the least for each unit of needed space that it would free.
