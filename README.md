@@ -77,7 +77,7 @@ The search is greedy, so it can miss the best combination. In bench/main.stet, w
 and 10,000 kinds of request, `record` takes 0.5 µs, `advise` 0.3 s, and the program 21 MB. With ten
 times as many of both, `advise` took about 40 s. So on a large workload, call it only now and then.
 It works on a copy of the evidence, and searches again if the list has a useless build or a needless
-drop in it.
+drop in it. With 1,000 helpers and a full budget, a list of 300 steps takes 1 to 2.5 s.
 
 ## What's proved
 
