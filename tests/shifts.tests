@@ -1,7 +1,7 @@
 // How advice follows a workload that changes.
 
 import adviser { Adviser, Request }
-import ./setup { advice, adviser_with, query }
+import ./setup { advice, adviser_with, query, write }
 
 // Repeats some requests, follows the advice after each one, and returns all of that advice.
 fn run(edit shop: Adviser, rounds: Int, requests: [Request]) -> Text {
@@ -29,6 +29,30 @@ test "evidence halves after each half-life" {
   }
 
   expect seen == [80, 80, 40, 40, 27]
+}
+
+test "halving rounds down, for savings and for upkeep" {
+  var shop = adviser_with(1, [("a", 1, 100)], half_life: 2)
+  for request in [query([("a", 221)]), write("a", 21), query([])] { shop.record(request) }
+  expect shop.advise() is [:build(build)] and build.savings == 110 and build.upkeep == 10
+}
+
+test "a strong plan keeps its evidence when a weak one for the same request has faded away" {
+  var shop = adviser_with(2, [("strong", 1, 100), ("weak", 1, 100)], half_life: 1)
+  for request in [query([("strong", 800), ("weak", 1)]), query([])] { shop.record(request) }
+  expect shop.missed_savings(["weak"]) == 0 and shop.missed_savings(["strong"]) == 400
+  expect advice(edit shop) == "build strong"
+}
+
+test "a helper keeps its evidence when another kind of request is forgotten" {
+  upkeep = each(0, 40)
+  var shop = adviser_with(2, [("faint", 1, 100), ("a", 1, 100)], half_life: 3)
+  for request in [query([("faint", 1)]), query([("a", 800)]), write("a", upkeep), query([])] {
+    shop.record(request)
+  }
+
+  expect shop.missed_savings(["faint"]) == 0
+  expect shop.advise() is [:build(build)] and build.savings == 400 and build.upkeep == upkeep / 2
 }
 
 test "however long a helper has served, it soon gives way when the workload moves on" {
