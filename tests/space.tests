@@ -83,3 +83,26 @@ test "an alternative that fits beats a slightly better one that needs a drop" {
   shop.record(query([("large", 1100), ("small", 1000)]))
   expect advice(edit shop) == "build small"
 }
+
+test "once one build has displaced a duplicate, the next doesn't take its twin to be spare" {
+  var shop = adviser_with(15, [("x", 5, 100), ("y", 5, 100)])
+  install(edit shop, [("a", 5, 0), ("twin", 5, 0), ("other", 5, 50)])
+  shop.record(query([("a", 300), ("twin", 300)]))
+  for plan in [("x", 900), ("y", 800)] { shop.record(query([plan])) }
+  expect advice(edit shop) == "drop a for space, build x, drop other for space, build y"
+}
+
+test "once one build has displaced a partner, the next drops the other" {
+  var shop = adviser_with(15, [("x", 5, 100), ("y", 5, 100)])
+  install(edit shop, [("a", 5, 0), ("partner", 5, 100), ("other", 5, 350)])
+  for plan in [("a partner", 300), ("x", 900), ("y", 800)] { shop.record(query([plan])) }
+  expect advice(edit shop) == "drop a for space, build x, drop partner for space, build y"
+}
+
+test "once one build has made a helper useless, the next drops that one" {
+  var shop = adviser_with(15, [("wide", 5, 100), ("y", 5, 100)])
+  install(edit shop, [("narrow", 5, 0), ("other", 5, 50)])
+  shop.record(query([("narrow", 300), ("wide", 1200)]))
+  shop.record(query([("y", 800)]))
+  expect advice(edit shop) == "build wide, drop narrow for space, build y"
+}
