@@ -255,9 +255,14 @@ fn Adviser.move_to(edit self, lineup: Lineup, draft: [Advice]) -> List<Advice> {
 }
 
 fn Adviser.drops_in(self, advice: [Advice], reason: DropReason) -> List<Id> {
-  advice.filter_map(step => {
-    if step is :drop(name, given) and given == reason { @advised_id(name) } else { none }
-  })
+  claim result.all_distinct(id => id)
+
+  var ids = List<Id>()
+  for step in advice {
+    if step is :drop(name, given) and given == reason { ids.push_unique(@advised_id(name)) }
+  }
+
+  ids
 }
 
 fn Adviser.builds_in(self, advice: [Advice]) -> List<List<Id>> {

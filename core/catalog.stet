@@ -77,7 +77,22 @@ pub fn Catalog.ids_of(self, names: [Text]) -> List<Id> {
 
 pub fn Catalog.name_of(self, id: Id) -> Text { @entries[id].helper.name }
 
-pub fn Catalog.size_of(self, ids: [Id]) -> Total { ids.sum(id => Total(@entries[id].helper.size)) }
+pub fn Catalog.size_of(self, ids: [Id]) -> Total {
+  claim result == @space_of(ids)
+
+  ids.sum(id => Total(@entries[id].helper.size))
+}
+
+pub spec fn Catalog.size_at(self, id: Int) -> Int { @entries.get(id)?.helper.size else 0 }
+
+pub spec fn Catalog.space_of(self, ids: [Id]) -> Int { ids.sum(id => @size_at(id)) }
+
+// Dropping these helpers would make up the shortfall, and wouldn't if any one of them stayed.
+pub spec fn Catalog.just_covers(self, victims: [Id], shortfall: Int) -> Bool {
+  victims.all_distinct(id => id)
+    and @space_of(victims) >= shortfall
+    and every id in victims { @space_of(victims) - @size_at(id) < shortfall }
+}
 
 pub fn Catalog.build_cost_of(self, ids: [Id]) -> Total {
   ids.sum(id => Total(@entries[id].helper.build_cost))

@@ -6,15 +6,30 @@ pub data Lineup { is_present: List<Bool> }
 
 pub fn Lineup.has(self, id: Id) -> Bool { @is_present[id] }
 
+// `has` for claims, which may ask about any number.
+pub spec fn Lineup.holds(self, id: Int) -> Bool { 0 <= id < @is_present.size and @is_present[id] }
+
 pub fn Lineup.has_all(self, ids: [Id]) -> Bool { ids.all(id => @has(id)) }
 
-pub fn Lineup.missing(self, ids: [Id]) -> List<Id> { ids.filter(id => not @has(id)) }
+pub fn Lineup.missing(self, ids: [Id]) -> List<Id> {
+  claim result == @lacking(ids)
+
+  ids.filter(id => not @has(id))
+}
+
+pub spec fn Lineup.lacking(self, ids: [Id]) -> [Id] { ids.filter(id => not @holds(id)) }
 
 pub fn Lineup.plus(self, ids: [Id]) -> Lineup { @changed(ids, true) }
 
 pub fn Lineup.minus(self, ids: [Id]) -> Lineup { @changed(ids, false) }
 
 fn Lineup.changed(self, ids: [Id], is_present: Bool) -> Lineup {
+  claim result.is_present.size == @is_present.size
+  claim every id in ids { id < @is_present.size }
+  claim every id, was_present in @is_present {
+    result.is_present[id] == if ids.has(id) { is_present } else { was_present }
+  }
+
   var lineup = copy self
   for id in ids { lineup.is_present[id] = is_present }
   lineup

@@ -26,6 +26,8 @@ fn add_shares(edit savings: List<Total>, tally: Tally, lineup: Lineup, sign: Int
 
 // Adds or removes helpers, and revisits only the tallies that name them.
 pub fn Valuation.set_present(edit self, ledger: Ledger, ids: [Id], is_present: Bool) {
+  claim @lineup == if is_present { (old @lineup).plus(ids) } else { (old @lineup).minus(ids) }
+
   next = if is_present { @lineup.plus(ids) } else { @lineup.minus(ids) }
   ledger.each_tally(ids, tally => {
     add_shares(edit @savings, tally, @lineup, sign: -1)
@@ -60,10 +62,16 @@ pub fn Valuation.choose_victims(
     every id in victims { eligible.has(id) }
   }
 
+  claim if result is some(victims) { catalog.just_covers(victims, shortfall) }
+  claim (result is none) == (catalog.space_of(eligible) < shortfall)
+
   if catalog.size_of(eligible) < shortfall { return none }
 
   var victims = List<Id>(), needed = shortfall
   while needed > 0 {
+    invariant needed == shortfall - catalog.space_of(victims) and victims.all_distinct(id => id)
+    invariant every at in 0..victims.size - 1 { not @lineup.holds(victims[at]) }
+
     // Each pick changes what the others are worth: of two duplicates, only one is cheap to drop.
     if victims.last() is some(previous) { @set_present(ledger, [previous], false) }
     victim = @weakest(catalog, ledger, eligible, needed)
@@ -73,7 +81,13 @@ pub fn Valuation.choose_victims(
 
   // A later pick may have been large enough that an earlier one can stay.
   var spared = List<Id>()
-  for victim in reverse victims {
+  for at, victim in reverse victims {
+    invariant needed <= 0
+    invariant every id in spared { victims[at..].has(id) }
+    invariant needed
+      == shortfall - victims.sum(id => if spared.has(id) { 0 } else { catalog.size_at(id) })
+    invariant every id in victims[at..] { spared.has(id) or needed + catalog.size_at(id) > 0 }
+
     size = catalog.size_of([victim])
     if needed + size <= 0 {
       spared.push(victim)
@@ -82,11 +96,16 @@ pub fn Valuation.choose_victims(
   }
 
   if spared.is_empty() { return victims }
-  sparing.trade_up(catalog, ledger, victims, @lineup.minus(victims).plus(spared)).missing(victims)
+  lineup = @lineup.minus(victims).plus(spared)
+  prove every id in victims { lineup.holds(id) == spared.has(id) }
+  prove needed == shortfall - sparing.space_freed(catalog, victims, lineup)
+  sparing.trade_up(catalog, ledger, victims, lineup).missing(victims)
 }
 
 // The helper that's worth the least for each unit of needed space that it would free.
 fn Valuation.weakest(self, catalog: Catalog, ledger: Ledger, eligible: [Id], needed: Total) -> Id {
+  claim eligible.has(result) and @lineup.holds(result)
+
   remaining = eligible.filter(id => @lineup.has(id) and catalog.size_of([id]) > 0)
   weakest = remaining.min_by(id => {
     F64(@worth(ledger, id)) / F64(min(catalog.size_of([id]), needed))
