@@ -360,7 +360,14 @@ fn Adviser.planner(self) -> Planner { Planner { catalog: @catalog, ledger: @ledg
 
 fn Adviser.drop_helpers(edit self, ids: [Id], reason: DropReason) -> List<Advice> {
   proved require @catalog.can_drop_all(ids)
-  claim every step in result { step is :drop(_, _) }
+  claim result.size == ids.size
+  claim every at, step in result { step == :drop(@catalog.name_of(ids[at]), reason) }
+  claim @catalog.used == old @catalog.used - (old @catalog).space_of(ids)
+  claim @catalog.entries.size == old @catalog.entries.size
+  claim every id, entry in old @catalog.entries {
+    @catalog.entries[id] == if ids.has(id) { Entry { ..entry, status: :absent } } else { entry }
+  }
+
   claim spares_pinned(result, (old self).helpers())
 
   var drops = List<Advice>()
@@ -440,7 +447,10 @@ pub fn Adviser.unpin(edit self, name: Str) fails Refusal {
 // pending helpers alone wouldn't.
 pub fn Adviser.set_budget(edit self, budget: Space) -> List<Advice> fails Refusal {
   claim if fails { identical(self, old self) } else { @budget() == budget }
+  claim fails == ((old self).space_fixed() > budget)
   claim if succeeds { spares_pinned(result, (old self).helpers()) }
+  claim if succeeds { @has_no_room_for_victims(result) }
+  claim if succeeds { reports_drops(result, (old self).helpers(), @helpers()) }
 
   drops = @make_room(@catalog.used - budget, @catalog.droppable())
   @catalog.set_budget(budget)
@@ -451,7 +461,18 @@ pub fn Adviser.set_budget(edit self, budget: Space) -> List<Advice> fails Refusa
 // helpers that it takes to fit. It's refused if there aren't enough that can be dropped.
 pub fn Adviser.revise(edit self, helper: Helper) -> List<Advice> fails Refusal {
   claim if fails { identical(self, old self) }
+  claim every entry in (old self).helpers() {
+    if entry.helper.name == helper.name {
+      others = (old self).space_fixed() - entry.space_fixed()
+      fails == (entry.is_held() and others + helper.size > @budget())
+    }
+  }
+
   claim if succeeds { spares_pinned(result, (old self).helpers()) }
+  claim if succeeds { @has_no_room_for_victims(result) }
+  claim if succeeds { reports_drops(result, (old self).helpers(), @helpers()) }
+  claim if succeeds { @helpers().any(entry => entry.helper == helper) }
+  claim if succeeds { not result.has(:drop(helper.name, :for_space)) }
 
   id = @catalog.id_of(helper.name)
   growth = @catalog.entries[id].growth_to(helper.size)
@@ -529,6 +550,19 @@ spec fn Adviser.has_no_room_for_victims(self, advice: [Advice]) -> Bool {
       }
     }
   }
+}
+
+// The space that pinned and pending helpers take.
+spec fn Adviser.space_fixed(self) -> Int { @helpers().sum(entry => entry.space_fixed()) }
+
+// The advice only drops helpers for space. Those are now absent, and the others are as they were.
+spec fn reports_drops(advice: [Advice], before: [Entry], after: [Entry]) -> Bool {
+  after.size == before.size
+    and (every step in advice { step is :drop(_, :for_space) })
+    and every id, entry in before {
+      after[id].status
+        == if advice.has(:drop(entry.helper.name, :for_space)) { :absent } else { entry.status }
+    }
 }
 
 spec fn builds_nothing_it_drops(advice: [Advice]) -> Bool {

@@ -1,5 +1,6 @@
 // The helpers that the adviser knows, and which of them hold space. Only this module can change
-// that, so it's where the budget and the pins are enforced.
+// that, so it's where the budget and the pins are enforced. Callers have to prove that they keep to
+// the budget, and it's checked at run time too, since an importer may build without proofs.
 
 import ./lineup { Lineup }
 import ./units { Cost, Id, Space, Total }
@@ -24,6 +25,11 @@ pub fn Entry.growth_to(self, size: Space) -> Int {
 
 pub spec fn Entry.space_held(self) -> Int {
   if @status == :absent { 0 } else { @helper.size }
+}
+
+// The space that no drop could free.
+pub spec fn Entry.space_fixed(self) -> Int {
+  if @status == :pending or @is_pinned { @space_held() } else { 0 }
 }
 
 pub type Refusal =
@@ -107,10 +113,16 @@ pub spec fn Catalog.can_drop_all(self, ids: [Id]) -> Bool {
 }
 
 pub fn Catalog.droppable(self) -> List<Id> {
-  claim @can_drop_all(result)
+  claim @can_drop_all(result) and result.all_distinct(id => id)
+  claim @space_of(result) == @used - @entries.sum(entry => entry.space_fixed())
 
   var ids = List<Id>()
   for id, entry in @entries {
+    invariant every earlier in ids { earlier < id }
+    invariant @space_of(ids)
+      == @entries[..id].sum(each => each.space_held())
+        - @entries[..id].sum(each => each.space_fixed())
+
     if entry.can_be_dropped() { ids.push(id) }
   }
 
@@ -128,12 +140,14 @@ pub fn Catalog.set_pinned(edit self, id: Id, is_pinned: Bool) { @entries[id].is_
 
 pub fn Catalog.set_budget(edit self, budget: Space) {
   require @used <= budget
+  proved require @used <= budget
 
   @budget = budget
 }
 
 pub fn Catalog.revise(edit self, id: Id, size: Space, build_cost: Cost) {
   require @entries[id].growth_to(size) <= @free()
+  proved require id < @entries.size and @entries[id].growth_to(size) <= @free()
 
   @used += @entries[id].growth_to(size)
   @entries[id].helper.size = size
