@@ -3,8 +3,11 @@
 
 pub module
 
+part proofs/adviser
+
 import ./core/catalog { Catalog }
 import ./core/ledger { Ledger, Offer }
+import ./core/lemmas
 import ./core/lineup { Lineup }
 import ./core/planner { Candidate, Planner }
 import ./core/sparing
@@ -172,8 +175,20 @@ type Rejection { helpers: List<Id> }
 // Rewrites a draft until it has no needless drop, and fails if its builds don't stand up. `trial`
 // is this adviser once the draft has been followed.
 fn Adviser.review(self, edit trial: Adviser, edit advice: List<Advice>, waiting: Set<Id>) {
+  proved require @leads_to(advice, trial)
+  claim if succeeds { @leads_to(advice, trial) }
+  claim if succeeds {
+    trial.every_helper_repays(advice) and trial.every_build_repays(advice)
+  }
+
+  claim if succeeds {
+    trial.has_no_room_for_victims(advice) and builds_nothing_it_drops(advice)
+  }
+
   var earlier = List<List<Advice>>()
   loop {
+    invariant @leads_to(advice, trial)
+
     unrepaid = trial.unrepaid_helpers(advice)
     if not unrepaid.is_empty() { fail Rejection { helpers: unrepaid } }
     if not trial.has_needless_drop(advice) { break }
@@ -185,10 +200,15 @@ fn Adviser.review(self, edit trial: Adviser, edit advice: List<Advice>, waiting:
     victims = @drops_in(advice, :for_space)
     burdens = @drops_in(advice, :for_upkeep)
     lineup = sparing.choose_lineup(trial.catalog, trial.ledger, victims, burdens)
+    prove @catalog.space_in(lineup) == trial.catalog.space_in(lineup)
     trial = copy self
     kept = trial.move_to(lineup, advice)
+    spec moved = trial
     added = trial.draft_list(waiting)
-    advice = kept.map(step => trial.with_true_reason(step)) + added
+    reworded = kept.map(step => trial.with_true_reason(step))
+    prove @leads_to(reworded, moved)
+    proof joined(self, reworded, moved, added, trial)
+    advice = reworded + added
   }
 
   // In the draft, each build outweighed its own victims, but they may be different ones now.
@@ -235,19 +255,25 @@ fn Adviser.with_true_reason(self, step: Advice) -> Advice {
 // Takes those of a draft's steps that lead to a lineup. The drops all come first, since an early
 // build may now need the space of a late one. Each build is appraised afresh, and has to pay.
 fn Adviser.move_to(edit self, lineup: Lineup, draft: [Advice]) -> List<Advice> {
-  claim if succeeds {
-    builds_are_repaid(result) and spares_pinned(result, (old self).helpers())
-  }
+  proved require @catalog.can_reach(lineup) and every step in draft { @may_advise(step) }
+  claim (old @catalog).may_become(@catalog)
+  claim if succeeds { (old self).leads_to(result, self) }
 
   burdens = @drops_in(draft, :for_upkeep)
   var advice = @drop_helpers(lineup.plus(burdens).missing(@catalog.droppable()), :for_space)
   advice += @drop_helpers(lineup.missing(@catalog.droppable()), :for_upkeep)
 
+  prove every step in draft { step is :drop(_, _) or @may_advise(step) }
   for drafted in @builds_in(draft) {
+    invariant lineup.includes(@catalog.held)
+    invariant (old self).leads_to(advice, self)
+
     helpers = @catalog.held.missing(drafted).filter(id => lineup.has(id))
     if helpers.is_empty() { continue }
     candidate = @planner().justify(helpers, @catalog.held.plus(helpers))
       else fail Rejection { helpers }
+    prove @catalog.space_in(lineup) == (old @catalog).space_in(lineup)
+    proof lemmas.room_for_the_rest(@catalog, lineup, helpers)
     advice.push(@start_build(candidate))
   }
 
@@ -256,6 +282,7 @@ fn Adviser.move_to(edit self, lineup: Lineup, draft: [Advice]) -> List<Advice> {
 
 fn Adviser.drops_in(self, advice: [Advice], reason: DropReason) -> List<Id> {
   claim result.all_distinct(id => id)
+  claim if every step in advice { @may_advise(step) } { @catalog.can_drop_all(result) }
 
   var ids = List<Id>()
   for step in advice {
@@ -266,6 +293,10 @@ fn Adviser.drops_in(self, advice: [Advice], reason: DropReason) -> List<Id> {
 }
 
 fn Adviser.builds_in(self, advice: [Advice]) -> List<List<Id>> {
+  claim if every step in advice { step is :drop(_, _) or @may_advise(step) } {
+    every ids in result { ids.all_distinct(id => id) }
+  }
+
   advice.filter_map(step => if step is :build(build) { @advised_ids(build) } else { none })
 }
 
@@ -303,8 +334,7 @@ fn Adviser.advised_ids(self, build: Build) -> List<Id> {
 }
 
 fn Adviser.draft_list(edit self, waiting: Set<Id>) -> List<Advice> {
-  claim builds_are_repaid(result)
-  claim spares_pinned(result, (old self).helpers())
+  claim (old self).leads_to(result, self)
 
   var advice = List<Advice>()
 
@@ -318,8 +348,7 @@ fn Adviser.draft_list(edit self, waiting: Set<Id>) -> List<Advice> {
 
 // Builds come before drops for upkeep, since a new partner may make a helper worth keeping.
 fn Adviser.take_next_steps(edit self, waiting: Set<Id>) -> List<Advice> {
-  claim builds_are_repaid(result)
-  claim spares_pinned(result, (old self).helpers())
+  claim (old self).leads_to(result, self)
 
   var steps = @start_builds_without(waiting)
   if steps.is_empty() and waiting != @left_out { steps = @start_builds_without(@left_out) }
@@ -331,8 +360,7 @@ fn Adviser.take_next_steps(edit self, waiting: Set<Id>) -> List<Advice> {
 }
 
 fn Adviser.start_builds_without(edit self, excluded: Set<Id>) -> List<Advice> {
-  claim builds_are_repaid(result)
-  claim spares_pinned(result, (old self).helpers())
+  claim (old self).leads_to(result, self)
 
   var sets = @ledger.missing_sets(@catalog.held)
   sets.retain(helpers => not helpers.any(id => excluded.has(id)))
@@ -343,12 +371,14 @@ fn Adviser.start_builds_without(edit self, excluded: Set<Id>) -> List<Advice> {
 }
 
 fn Adviser.start_builds(edit self, candidates: [Candidate]) -> List<Advice> {
-  claim builds_are_repaid(result)
-  claim spares_pinned(result, (old self).helpers())
+  claim (old self).leads_to(result, self)
 
   if candidates.is_empty() { return [] }
   var steps = List<Advice>(), round = @planner().start_round(candidates)
   while @planner().best_proposal(edit round) is some(proposal) {
+    invariant round.lineup() == @catalog.held
+    invariant (old self).leads_to(steps, self)
+
     steps += @drop_helpers(proposal.victims, :for_space)
     steps.push(@start_build(proposal.candidate))
   }
@@ -368,7 +398,8 @@ fn Adviser.drop_helpers(edit self, ids: [Id], reason: DropReason) -> List<Advice
     @catalog.entries[id] == if ids.has(id) { Entry { ..entry, status: :absent } } else { entry }
   }
 
-  claim spares_pinned(result, (old self).helpers())
+  claim (old self).leads_to(result, self)
+  claim (old @catalog.held).becomes(@catalog.held, ids, [])
 
   var drops = List<Advice>()
   for id in ids {
@@ -380,8 +411,19 @@ fn Adviser.drop_helpers(edit self, ids: [Id], reason: DropReason) -> List<Advice
 }
 
 fn Adviser.start_build(edit self, candidate: Candidate) -> Advice {
+  proved require @catalog.space_of(candidate.helpers) <= @catalog.free()
+  proved require candidate.savings - candidate.upkeep >= candidate.build_cost
+  claim (old self).leads_to([result], self)
+  claim (old @catalog.held).becomes(@catalog.held, [], candidate.helpers)
+
   Candidate { helpers, savings, upkeep, build_cost } = candidate
-  for id in helpers { @catalog.reserve(id) }
+  for at, id in helpers {
+    invariant (old @catalog).space_of(helpers[at..]) <= @catalog.free()
+    invariant helpers[..at].all_distinct(each => each)
+
+    @catalog.reserve(id)
+  }
+
   @ledger.give_credit(helpers, @catalog.held)
   :build(Build { helpers: helpers.map(id => @catalog.name_of(id)), savings, upkeep, build_cost })
 }

@@ -93,6 +93,28 @@ pub spec fn Catalog.size_at(self, id: Int) -> Int { @entries.get(id)?.helper.siz
 
 pub spec fn Catalog.space_of(self, ids: [Id]) -> Int { ids.sum(id => @size_at(id)) }
 
+pub spec fn Catalog.space_in(self, lineup: Lineup) -> Int {
+  range_list(0, @entries.size).sum(id => if lineup.holds(id) { @size_at(id) } else { 0 })
+}
+
+// What advice may change: absent helpers become pending, and droppable ones are dropped.
+pub spec fn Catalog.may_become(self, later: Catalog) -> Bool {
+  later.budget == @budget and later.entries.size == @entries.size and every id, entry in @entries {
+    later.entries[id].helper == entry.helper
+      and later.entries[id].is_pinned == entry.is_pinned
+      and (later.entries[id].status == entry.status
+        or (later.entries[id].status != :built
+          and (entry.status == :absent or entry.can_be_dropped())))
+  }
+}
+
+// The lineup fits the budget, and has every helper that can't be dropped.
+pub spec fn Catalog.can_reach(self, lineup: Lineup) -> Bool {
+  @space_in(lineup) <= @budget and every id, entry in @entries {
+    lineup.holds(id) or entry.status == :absent or entry.can_be_dropped()
+  }
+}
+
 // Dropping these helpers would make up the shortfall, and wouldn't if any one of them stayed.
 pub spec fn Catalog.just_covers(self, victims: [Id], shortfall: Int) -> Bool {
   victims.all_distinct(id => id)
@@ -114,6 +136,7 @@ pub spec fn Catalog.can_drop_all(self, ids: [Id]) -> Bool {
 
 pub fn Catalog.droppable(self) -> List<Id> {
   claim @can_drop_all(result) and result.all_distinct(id => id)
+  claim every id, entry in @entries { not entry.can_be_dropped() or result.has(id) }
   claim @space_of(result) == @used - @entries.sum(entry => entry.space_fixed())
 
   var ids = List<Id>()
@@ -157,6 +180,7 @@ pub fn Catalog.revise(edit self, id: Id, size: Space, build_cost: Cost) {
 // Sets space aside for a helper, which becomes pending.
 pub fn Catalog.reserve(edit self, id: Id) {
   require @entries[id].status == :absent, @entries[id].helper.size <= @free()
+  proved require @size_at(id) <= @free()
 
   @used += @entries[id].helper.size
   @entries[id].status = :pending

@@ -9,6 +9,17 @@ pub fn Lineup.has(self, id: Id) -> Bool { @is_present[id] }
 // `has` for claims, which may ask about any number.
 pub spec fn Lineup.holds(self, id: Int) -> Bool { 0 <= id < @is_present.size and @is_present[id] }
 
+pub spec fn Lineup.includes(self, other: Lineup) -> Bool {
+  every id, is_present in other.is_present { not is_present or @holds(id) }
+}
+
+// The later lineup is this one, without some helpers and then with others.
+pub spec fn Lineup.becomes(self, later: Lineup, removed: [Id], added: [Id]) -> Bool {
+  later.is_present.size == @is_present.size and every id, was_present in @is_present {
+    later.is_present[id] == (added.has(id) or (was_present and not removed.has(id)))
+  }
+}
+
 pub fn Lineup.has_all(self, ids: [Id]) -> Bool { ids.all(id => @has(id)) }
 
 pub fn Lineup.missing(self, ids: [Id]) -> List<Id> {

@@ -29,6 +29,12 @@ spec fn Planner.is_repaid(self, proposal: Proposal) -> Bool {
     and savings - upkeep >= build_cost
 }
 
+// The victims may be dropped, they free enough space for the build, and each of them is needed.
+spec fn Planner.makes_room(self, proposal: Proposal) -> Bool {
+  shortfall = @catalog.space_of(proposal.candidate.helpers) - @catalog.free()
+  @catalog.can_drop_all(proposal.victims) and @catalog.just_covers(proposal.victims, shortfall)
+}
+
 // A set of helpers that's waiting to be considered, and what it was last estimated to gain.
 data Prospect { helpers: List<Id>, gain: Total, size: Total }
 
@@ -52,7 +58,12 @@ pub fn Planner.outdone_by(self, lineup: Lineup) -> List<Id> {
 // What's kept from one build to the next while a list of candidates is worked through.
 pub type Round { prospects: Heap<Prospect>, valuation: Valuation, burdens: List<List<Id>> }
 
+// The helpers that the round takes to be held when it values victims.
+pub spec fn Round.lineup(self) -> Lineup { @valuation.lineup }
+
 pub fn Planner.start_round(self, candidates: [Candidate]) -> Round {
+  claim result.lineup() == @catalog.held
+
   var prospects = Heap<Prospect>()
   for candidate in candidates {
     prospects.push(@prospect(candidate.helpers, candidate.surplus()), comes_before)
@@ -71,8 +82,11 @@ fn Planner.prospect(self, helpers: [Id], gain: Total) -> Prospect {
 // Estimates go stale as builds start, so the leader is appraised afresh, and has to stay ahead.
 // The caller has to carry out each proposal before it asks for the next.
 pub fn Planner.best_proposal(self, edit round: Round) -> Proposal? {
+  proved require round.lineup() == @catalog.held
   claim if result is some(proposal) {
-    @is_repaid(proposal) and @catalog.can_drop_all(proposal.victims)
+    @is_repaid(proposal)
+      and @makes_room(proposal)
+      and @catalog.held.becomes(round.lineup(), proposal.victims, proposal.candidate.helpers)
   }
 
   droppable = @catalog.droppable()
@@ -97,9 +111,7 @@ pub fn Planner.valuation(self) -> Valuation { Valuation.new(@ledger, @catalog.he
 
 fn Planner.propose(self, helpers: [Id], droppable: [Id], round: Round) -> Proposal? {
   proved require @catalog.can_drop_all(droppable)
-  claim if result is some(proposal) {
-    @is_repaid(proposal) and @catalog.can_drop_all(proposal.victims)
-  }
+  claim if result is some(proposal) { @is_repaid(proposal) and @makes_room(proposal) }
 
   // This is much cheaper than choosing victims, and rules out the duplicates of earlier builds.
   lineup = @catalog.held.plus(helpers)

@@ -2,21 +2,35 @@
 
 import ./catalog { Catalog }
 import ./ledger { Ledger }
+import ./lemmas
 import ./lineup { Lineup }
 import ./units { Id, Total }
 
 // The helpers to end up with, given the catalog that's left once a list has been followed.
 pub fn choose_lineup(catalog: Catalog, ledger: Ledger, victims: [Id], burdens: [Id]) -> Lineup {
   proved require victims.all_distinct(id => id)
+  claim catalog.space_in(result) <= catalog.budget
+  claim every id, entry in catalog.entries {
+    result.holds(id) or not entry.is_held() or victims.has(id)
+  }
 
   var lineup = catalog.held, room = Total(catalog.free())
+  proof lemmas.held_space_is_used(catalog)
 
   // A burden may only have been one for lack of a victim, so it comes back to be judged again.
   for dropped in [victims, burdens] {
+    invariant room >= 0 and catalog.space_in(lineup) + room == catalog.budget
+    invariant lineup.includes(catalog.held)
+
     loop {
+      invariant room >= 0 and catalog.space_in(lineup) + room == catalog.budget
+      invariant lineup.includes(catalog.held)
+
       fitting = lineup.missing(dropped).filter(id => catalog.size_of([id]) <= room)
       best = best_addition(ledger, fitting, lineup) else break
+      spec before = lineup
       lineup = lineup.plus([best])
+      proof lemmas.one_more_helper(catalog, before, best, lineup)
       room -= catalog.size_of([best])
     }
   }
@@ -70,6 +84,11 @@ pub spec fn space_freed(catalog: Catalog, victims: [Id], lineup: Lineup) -> Int 
 // doesn't.
 pub spec fn frees_alike(catalog: Catalog, victims: [Id], before: Lineup, after: Lineup) -> Bool {
   space_freed(catalog, victims, after) == space_freed(catalog, victims, before)
+    and catalog.space_in(after) == catalog.space_in(before)
+    and after.is_present.size == before.is_present.size
+    and (every id, was_present in before.is_present {
+      victims.has(id) or after.holds(id) == was_present
+    })
     and every id in victims {
       after.holds(id) or any other in victims {
         not before.holds(other) and catalog.size_at(other) == catalog.size_at(id)
@@ -79,7 +98,11 @@ pub spec fn frees_alike(catalog: Catalog, victims: [Id], before: Lineup, after: 
 
 proof fn sparing_one(catalog: Catalog, victims: [Id], spared: Id, before: Lineup, after: Lineup) {
   require victims.all_distinct(id => id), victims.has(spared), not before.holds(spared)
-  require every id in victims { after.holds(id) == (id == spared or before.holds(id)) }
+  require before.becomes(after, [], [spared]), after.holds(spared)
+  claim catalog.space_in(after) == catalog.space_in(before) + catalog.size_at(spared) by {
+    lemmas.one_more_helper(catalog, before, spared, after)
+  }
+
   claim space_freed(catalog, victims, after)
     == space_freed(catalog, victims, before) - catalog.size_at(spared)
 }

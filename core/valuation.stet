@@ -26,7 +26,8 @@ fn add_shares(edit savings: List<Total>, tally: Tally, lineup: Lineup, sign: Int
 
 // Adds or removes helpers, and revisits only the tallies that name them.
 pub fn Valuation.set_present(edit self, ledger: Ledger, ids: [Id], is_present: Bool) {
-  claim @lineup == if is_present { (old @lineup).plus(ids) } else { (old @lineup).minus(ids) }
+  claim if is_present { (old @lineup).becomes(@lineup, [], ids) }
+  claim if not is_present { (old @lineup).becomes(@lineup, ids, []) }
 
   next = if is_present { @lineup.plus(ids) } else { @lineup.minus(ids) }
   ledger.each_tally(ids, tally => {

@@ -1,0 +1,45 @@
+// Facts about space and about sums, for the proofs in other modules.
+
+import ./catalog { Catalog }
+import ./lineup { Lineup }
+import ./units { Id }
+
+pub proof fn held_space_is_used(catalog: Catalog) {
+  claim catalog.space_in(catalog.held) == catalog.used
+}
+
+pub proof fn one_more_helper(catalog: Catalog, before: Lineup, id: Id, after: Lineup) {
+  require before.becomes(after, [], [id]), after.holds(id), not before.holds(id)
+  claim catalog.space_in(after) == catalog.space_in(before) + catalog.size_at(id)
+}
+
+// If a lineup that has all the held helpers fits, then there's room for any of its others.
+pub proof fn room_for_the_rest(catalog: Catalog, lineup: Lineup, ids: [Id]) {
+  require catalog.space_in(lineup) <= catalog.budget, lineup.includes(catalog.held)
+  require ids.all_distinct(id => id)
+  require every id in ids { lineup.holds(id) and not catalog.held.holds(id) }
+  claim catalog.space_of(ids) <= catalog.free()
+
+  held_space_is_used(catalog)
+  sum_by_position(ids, catalog.entries.size, id => catalog.size_at(id))
+}
+
+// A sum over some positions, with no repeats, is a sum over all of them that skips the others.
+pub proof fn sum_by_position(chosen: [Int], size: Int, amount: fn(Int) -> Int) {
+  require chosen.all_distinct(at => at), every at in chosen { 0 <= at < size or amount(at) == 0 }
+  claim chosen.sum(amount)
+    == range_list(0, size).sum(at => if chosen.has(at) { amount(at) } else { 0 })
+
+  if chosen.last() is some(last) {
+    rest = chosen[..chosen.size - 1]
+    sum_by_position(rest, size, amount)
+    if 0 <= last < size {
+      sum_differs_at(
+        range_list(0, size),
+        last,
+        at => if chosen.has(at) { amount(at) } else { 0 },
+        at => if rest.has(at) { amount(at) } else { 0 },
+      )
+    }
+  }
+}
