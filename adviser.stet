@@ -565,8 +565,8 @@ spec fn Adviser.every_helper_repays(self, advice: [Advice]) -> Bool {
   every step in advice {
     every id, entry in @helpers() {
       if step is :build(build) and build.helpers.has(entry.helper.name) {
-        net_saving = @ledger.worth([id], @catalog.held)
-        net_saving + @ledger.upkeep([id]) > 0 and net_saving >= entry.helper.build_cost
+        net_saving = @ledger.worth_of([id], @catalog.held)
+        net_saving + @ledger.upkeep_at(id) > 0 and net_saving >= entry.helper.build_cost
       }
     }
   }
@@ -578,7 +578,7 @@ spec fn Adviser.every_build_repays(self, advice: [Advice]) -> Bool {
   every step in advice {
     if step is :build(build) {
       ids = @advised_ids(build)
-      @ledger.worth(ids, @catalog.held) >= @catalog.build_cost_of(ids)
+      @ledger.worth_of(ids, @catalog.held) >= @catalog.cost_of(ids)
     }
   }
 }

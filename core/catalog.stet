@@ -123,7 +123,13 @@ pub spec fn Catalog.just_covers(self, victims: [Id], shortfall: Int) -> Bool {
 }
 
 pub fn Catalog.build_cost_of(self, ids: [Id]) -> Total {
+  claim result == @cost_of(ids)
+
   ids.sum(id => Total(@entries[id].helper.build_cost))
+}
+
+pub spec fn Catalog.cost_of(self, ids: [Id]) -> Int {
+  ids.sum(id => @entries.get(id)?.helper.build_cost else 0)
 }
 
 pub fn Catalog.built(self) -> Lineup {

@@ -1,5 +1,8 @@
 // The evidence from the workload: what helpers would save, and what they'd cost to keep up.
 
+part proofs/ledger
+
+import ./lemmas
 import ./lineup { Lineup }
 import ./tally { Shape, Tally }
 import ./units { Cost, Id, Total }
@@ -19,6 +22,36 @@ data Account {
 }
 
 pub type Ledger { pub readonly tallies: Map<Shape, Tally> = Map(), accounts: List<Account> = [] }
+  claim every entry in @tallies.entry_list() { entry.value.has_shape(entry.key) }
+  claim is_index(@accounts, @tallies.entry_list().map(entry => entry.key))
+
+spec fn names(shape: Shape, id: Id) -> Bool { shape.any(helpers => helpers.has(id)) }
+
+// Each helper in these shapes has an account, which mentions just the shapes that name it.
+spec fn is_index(accounts: [Account], shapes: [Shape]) -> Bool {
+  (every shape in shapes { shape.all(helpers => helpers.all(id => id < accounts.size)) })
+    and every id, account in accounts {
+      (every position in account.mentions { 0 <= position < shapes.size })
+        and every position, shape in shapes { account.mentions.has(position) == names(shape, id) }
+    }
+}
+
+// What a lineup would have saved, over every tally.
+pub spec fn Ledger.saving_with(self, lineup: Lineup) -> Int {
+  @tallies.entry_list().sum(entry => entry.value.saving_with(lineup))
+}
+
+pub spec fn Ledger.missed_with(self, lineup: Lineup) -> Int {
+  @tallies.entry_list().sum(entry => entry.value.missed_with(lineup))
+}
+
+pub spec fn Ledger.upkeep_at(self, id: Int) -> Int { @accounts.get(id)?.upkeep else 0 }
+
+pub spec fn Ledger.upkeep_of(self, ids: [Id]) -> Int { ids.sum(id => @upkeep_at(id)) }
+
+pub spec fn Ledger.worth_of(self, ids: [Id], lineup: Lineup) -> Int {
+  @saving_with(lineup) - @saving_with(lineup.without(ids)) - @upkeep_of(ids)
+}
 
 pub fn Ledger.new() -> Ledger { Ledger {} }
 
@@ -35,15 +68,29 @@ pub fn Ledger.record(edit self, take offers: List<Offer>, held: Lineup) {
 }
 
 fn Ledger.open_tally(edit self, shape: Shape) -> Int {
+  proved require not @tallies.has(shape)
+
   position = @tallies.position_or_insert(shape, Tally.new(shape))
-  @index_tally(position)
+  index_shape(edit @accounts, shape, position)
   position
 }
 
-fn Ledger.index_tally(edit self, position: Int) {
-  for helpers in @tallies.key_at(position) {
-    for id in helpers {
-      edit mentions = @accounts[id].mentions
+fn index_shape(edit accounts: List<Account>, shape: Shape, position: Int) {
+  claim shape.all(helpers => helpers.all(id => id < accounts.size))
+  claim adds_mentions(old accounts, accounts, position, id => names(shape, id))
+
+  for plan, helpers in shape {
+    invariant adds_mentions(old accounts, accounts, position, id => names(shape[..plan], id))
+
+    for at, id in helpers {
+      invariant adds_mentions(
+        old accounts,
+        accounts,
+        position,
+        each => names(shape[..plan], each) or helpers[..at].has(each),
+      )
+
+      edit mentions = accounts[id].mentions
       if mentions.last() != position { mentions.push(position) }
     }
   }
@@ -60,6 +107,16 @@ pub fn Ledger.upkeep_since_built(self, id: Id) -> Total { @accounts[id].upkeep_s
 
 // Halves all the evidence, and forgets the shapes that have none left.
 pub fn Ledger.fade(edit self) {
+  claim every id: Id { @upkeep_at(id) == (old self).upkeep_at(id) / 2 }
+  claim every shape, tally in @tallies {
+    (old @tallies).get(shape) is some(whole) and tally.is_half_of(whole)
+  }
+
+  // Nothing is forgotten that halving would have left.
+  claim every shape, tally in old @tallies {
+    @tallies.has(shape) or every line in tally.lines { line.saving <= 1 and line.missed <= 1 }
+  }
+
   for position in 0..@tallies.size { @tallies.value_at(position).fade() }
   @tallies.retain((_, tally) => not tally.has_faded_away())
 
@@ -68,13 +125,25 @@ pub fn Ledger.fade(edit self) {
     account.mentions.clear()
   }
 
-  for position in 0..@tallies.size { @index_tally(position) }
+  for position in 0..@tallies.size {
+    invariant is_index(@accounts, @tallies.entry_list().map(entry => entry.key)[..position])
+
+    index_shape(edit @accounts, @tallies.key_at(position), position)
+  }
 }
 
-pub fn Ledger.upkeep(self, ids: [Id]) -> Total { ids.sum(id => @accounts[id].upkeep) }
+pub fn Ledger.upkeep(self, ids: [Id]) -> Total {
+  claim result == @upkeep_of(ids)
+
+  ids.sum(id => @accounts[id].upkeep)
+}
 
 // The missed savings that a lineup would bring, and wouldn't without these of its helpers.
 pub fn Ledger.missed_by(self, ids: [Id], lineup: Lineup) -> Total {
+  claim result == @missed_with(lineup) - @missed_with(lineup.without(ids)) by {
+    only_mentions_count(self, @mentions(ids), ids, lineup)
+  }
+
   rest = lineup.minus(ids)
   @sum_tallies(ids, tally => tally.missed(lineup) - tally.missed(rest))
 }
@@ -82,8 +151,18 @@ pub fn Ledger.missed_by(self, ids: [Id], lineup: Lineup) -> Total {
 // What a lineup would lose without these of its helpers: the savings that nothing else in it could
 // bring, less their upkeep.
 pub fn Ledger.worth(self, ids: [Id], lineup: Lineup) -> Total {
+  claim result == @worth_of(ids, lineup)
+
+  @saved_by(ids, lineup) - @upkeep(ids)
+}
+
+fn Ledger.saved_by(self, ids: [Id], lineup: Lineup) -> Total {
+  claim result == @saving_with(lineup) - @saving_with(lineup.without(ids)) by {
+    only_mentions_count(self, @mentions(ids), ids, lineup)
+  }
+
   rest = lineup.minus(ids)
-  @sum_tallies(ids, tally => tally.saving(lineup) - tally.saving(rest)) - @upkeep(ids)
+  @sum_tallies(ids, tally => tally.saving(lineup) - tally.saving(rest))
 }
 
 // Each set of helpers that a plan lacks, and has missed savings for lack of.
@@ -115,6 +194,8 @@ pub fn Ledger.each_tally(self, ids: [Id], visit: fn(Tally)) {
 }
 
 fn Ledger.mentions(self, ids: [Id]) -> List<Int> {
+  claim @lists_mentions(result, ids)
+
   var positions = ids.flat_map(id => @accounts[id].mentions)
   positions.sort()
   positions.dedup()

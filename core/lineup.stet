@@ -20,7 +20,15 @@ pub spec fn Lineup.becomes(self, later: Lineup, removed: [Id], added: [Id]) -> B
   }
 }
 
-pub fn Lineup.has_all(self, ids: [Id]) -> Bool { ids.all(id => @has(id)) }
+pub fn Lineup.has_all(self, ids: [Id]) -> Bool {
+  claim result == @holds_all(ids)
+
+  ids.all(id => @has(id))
+}
+
+pub spec fn Lineup.holds_all(self, ids: [Id]) -> Bool {
+  every id in ids { @holds(id) }
+}
 
 pub fn Lineup.missing(self, ids: [Id]) -> List<Id> {
   claim result == @lacking(ids)
@@ -32,7 +40,20 @@ pub spec fn Lineup.lacking(self, ids: [Id]) -> [Id] { ids.filter(id => not @hold
 
 pub fn Lineup.plus(self, ids: [Id]) -> Lineup { @changed(ids, true) }
 
-pub fn Lineup.minus(self, ids: [Id]) -> Lineup { @changed(ids, false) }
+pub fn Lineup.minus(self, ids: [Id]) -> Lineup {
+  claim result == @without(ids)
+
+  @changed(ids, false)
+}
+
+pub spec fn Lineup.without(self, ids: [Id]) -> Lineup {
+  claim @becomes(result, ids, [])
+
+  Lineup {
+    is_present: range_list(0, @is_present.size)
+      .map(at => @holds(at) and not ids.any(id => id == at)),
+  }
+}
 
 fn Lineup.changed(self, ids: [Id], is_present: Bool) -> Lineup {
   claim result.is_present.size == @is_present.size

@@ -23,9 +23,10 @@ fn Proposal.gain(self) -> Total { @candidate.surplus() - @loss }
 // The figures are those of the ledger and the catalog, with the victims gone, and cover the cost.
 spec fn Planner.is_repaid(self, proposal: Proposal) -> Bool {
   Candidate { helpers, savings, upkeep, build_cost } = proposal.candidate
-  savings == @ledger.missed_by(helpers, @catalog.held.plus(helpers).minus(proposal.victims))
-    and upkeep == @ledger.upkeep(helpers)
-    and build_cost == @catalog.build_cost_of(helpers)
+  lineup = @catalog.held.plus(helpers).without(proposal.victims)
+  savings == @ledger.missed_with(lineup) - @ledger.missed_with(lineup.without(helpers))
+    and upkeep == @ledger.upkeep_of(helpers)
+    and build_cost == @catalog.cost_of(helpers)
     and savings - upkeep >= build_cost
 }
 
@@ -156,6 +157,11 @@ pub fn Planner.appraise(self, helpers: [Id], lineup: Lineup) -> Candidate {
 // Those of a build's helpers that don't repay their own cost, or else all of them if they don't
 // repay their costs together. Partners can each seem to, from the same savings.
 pub fn Planner.unrepaid_among(self, helpers: [Id]) -> List<Id> {
+  claim if result.is_empty() {
+    @ledger.worth_of(helpers, @catalog.held) >= @catalog.cost_of(helpers)
+  }
+
+  prove if helpers.is_empty() { @catalog.held.without(helpers) == @catalog.held }
   failures = helpers.filter(id => not @earns_its_place(id))
   if not failures.is_empty() { return failures }
   if @ledger.worth(helpers, @catalog.held) < @catalog.build_cost_of(helpers) { helpers } else { [] }
@@ -164,6 +170,11 @@ pub fn Planner.unrepaid_among(self, helpers: [Id]) -> List<Id> {
 // Whether a held helper saves something that the others wouldn't, and enough to cover its upkeep
 // and its build. This goes by what it saves, since its missed savings have been given as credit.
 fn Planner.earns_its_place(self, id: Id) -> Bool {
+  spec net_saving = @ledger.worth_of([id], @catalog.held)
+  claim if result {
+    net_saving + @ledger.upkeep_at(id) > 0 and net_saving >= @catalog.entries[id].helper.build_cost
+  }
+
   worth = @ledger.worth([id], @catalog.held)
   worth + @ledger.upkeep([id]) > 0 and worth >= @catalog.build_cost_of([id])
 }

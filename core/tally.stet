@@ -32,19 +32,41 @@ pub type Tally {
   // give.
   claim @history.credited <= @history.possible
   claim every line in @lines { 0 <= line.missed <= @history.possible - @history.credited }
+  claim every line in @lines { line.missed <= line.saving }
+
+pub spec fn Tally.has_shape(self, shape: Shape) -> Bool {
+  @lines.size == shape.size and every at, line in @lines { line.helpers == shape[at] }
+}
+
+pub spec fn Tally.best_line(self, lineup: Lineup) -> Int? {
+  @lines.find_where(line => lineup.holds_all(line.helpers))
+}
+
+pub spec fn Tally.saving_with(self, lineup: Lineup) -> Int {
+  if @best_line(lineup) is some(at) { @lines[at].saving } else { 0 }
+}
+
+pub spec fn Tally.missed_with(self, lineup: Lineup) -> Int {
+  if @best_line(lineup) is some(at) { @lines[at].missed } else { 0 }
+}
 
 pub fn Tally.new(shape: Shape) -> Tally {
-  claim every line in result.lines { line.missed == 0 }
+  claim result.has_shape(shape)
+  claim every line in result.lines { line.missed == 0 and line.saving == 0 }
 
   Tally { lines: shape.map(helpers => Line { helpers }) }
 }
 
 // The position of the best plan that these helpers allow.
 pub fn Tally.best_plan(self, lineup: Lineup) -> Int? {
+  claim result == @best_line(lineup)
+
   @lines.find_where(line => lineup.has_all(line.helpers))
 }
 
 pub fn Tally.saving(self, lineup: Lineup) -> Total {
+  claim result == @saving_with(lineup)
+
   if @best_plan(lineup) is some(at) { @lines[at].saving } else { 0 }
 }
 
@@ -54,6 +76,8 @@ pub fn Tally.saving_without(self, id: Id, lineup: Lineup) -> Total {
 }
 
 pub fn Tally.missed(self, lineup: Lineup) -> Total {
+  claim result == @missed_with(lineup)
+
   if @best_plan(lineup) is some(at) { @lines[at].missed } else { 0 }
 }
 
@@ -64,6 +88,8 @@ pub fn Tally.record(edit self, savings: [Cost], held: Lineup) {
   // A request adds no more to a plan's credit than that plan would have saved it.
   claim @lines.size == savings.size
   claim every at, line in @lines { line.missed <= (old @lines)[at].missed + savings[at] }
+  claim every at, line in @lines { line.saving == (old @lines)[at].saving + savings[at] }
+  claim every at, line in @lines { line.helpers == (old @lines)[at].helpers }
 
   saved = if @best_plan(held) is some(best) { savings[best] } else { 0 }
   for at, edit line in @lines {
@@ -79,9 +105,10 @@ pub fn Tally.record(edit self, savings: [Cost], held: Lineup) {
 // Every other plan keeps only what it would save on top of that, which is how duplicates are
 // discounted.
 pub fn Tally.give_credit(edit self, lineup: Lineup) -> Total {
-  claim result == (old self).missed(lineup)
+  claim result == (old self).missed_with(lineup)
   claim @lines.size == old @lines.size
   claim every at, line in @lines { line.missed == max((old @lines)[at].missed - result, 0) }
+  claim every at, line in @lines { line == Line { ..(old @lines)[at], missed: line.missed } }
 
   credit = @missed(lineup)
   for edit line in @lines { line.missed = max(line.missed - credit, 0) }
@@ -91,9 +118,19 @@ pub fn Tally.give_credit(edit self, lineup: Lineup) -> Total {
 
 // Halves the evidence.
 pub fn Tally.fade(edit self) {
+  claim @is_half_of(old self)
+
   for edit line in @lines {
     line.saving /= 2
     line.missed /= 2
+  }
+}
+
+pub spec fn Tally.is_half_of(self, whole: Tally) -> Bool {
+  @lines.size == whole.lines.size and every at, line in whole.lines {
+    @lines[at].helpers == line.helpers
+      and @lines[at].saving == line.saving / 2
+      and @lines[at].missed == line.missed / 2
   }
 }
 
