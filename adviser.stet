@@ -68,6 +68,10 @@ pub type Adviser {
   left_out: Set<Id> = Set(),
 }
   claim every method except [unpin] { keeps_pinned((old self).helpers(), @helpers()) }
+  // Only a request adds to the credit that there is to give, so none is ever given back.
+  claim every pub method except [record] { @uncredited() <= (old self).uncredited() }
+  // Nothing that the built and pending helpers save is left for a build to be credited with.
+  claim @ledger.is_settled(@catalog.held)
 
 // A helper is only built if it would repay its cost within about two half-lives. So choose one that
 // spans a whole cycle of the workload, such as a day's requests.
@@ -104,11 +108,20 @@ pub fn Adviser.add(edit self, take helper: Helper) fails Refusal {
 pub fn Adviser.record(edit self, request: Request) fails Refusal {
   claim if fails { identical(self, old self) }
 
+  // A request adds no more credit to give than one of its plans would have saved it.
+  spec before = (old self).uncredited()
+  claim @uncredited() <= before
+    or any plan in request.plans { @uncredited() <= before + request.cost - plan.cost }
+
   offers = request.plans.filter_map(plan => {
     helpers = @catalog.ids_of(plan.helpers)
     if plan.cost >= request.cost { return none }
     Offer { helpers, saving: request.cost - plan.cost }
   })
+
+  prove every offer in offers {
+    request.plans.any(plan => offer.saving == request.cost - plan.cost)
+  }
 
   charges = request.upkeep.map(upkeep => (@catalog.id_of(upkeep.helper), upkeep.cost))
 
@@ -121,6 +134,8 @@ pub fn Adviser.record(edit self, request: Request) fails Refusal {
 
 // This comes before a request is recorded, so that the next advice sees all of its savings.
 fn Adviser.count_request(edit self) {
+  claim @uncredited() <= (old self).uncredited()
+
   if @requests_since_fade == @half_life {
     @ledger.fade()
     @requests_since_fade = 0
@@ -139,6 +154,7 @@ pub fn Adviser.missed_savings(self, names: [Text]) -> Total fails Refusal {
 // to drop become absent, and those to build become pending until `finish_build` or `cancel_build`.
 pub fn Adviser.advise(edit self) -> List<Advice> {
   claim builds_are_repaid(result)
+  claim savings_reported(result) == (old self).uncredited() - @uncredited()
   claim @every_helper_repays(result)
   claim @every_build_repays(result)
   claim @has_no_room_for_victims(result)
@@ -412,7 +428,7 @@ fn Adviser.drop_helpers(edit self, ids: [Id], reason: DropReason) -> List<Advice
 
 fn Adviser.start_build(edit self, candidate: Candidate) -> Advice {
   proved require @catalog.space_of(candidate.helpers) <= @catalog.free()
-  proved require candidate.savings - candidate.upkeep >= candidate.build_cost
+  proved require candidate.is_earned(@catalog, @ledger, [])
   claim (old self).leads_to([result], self)
   claim (old @catalog.held).becomes(@catalog.held, [], candidate.helpers)
 
@@ -424,6 +440,8 @@ fn Adviser.start_build(edit self, candidate: Candidate) -> Advice {
     @catalog.reserve(id)
   }
 
+  prove @catalog.held == (old @catalog.held).without([]).joined_by(helpers)
+  proof ledger.settled_misses_nothing(@ledger, old @catalog.held, @catalog.held.without(helpers))
   @ledger.give_credit(helpers, @catalog.held)
   :build(Build { helpers: helpers.map(id => @catalog.name_of(id)), savings, upkeep, build_cost })
 }
@@ -456,6 +474,7 @@ pub fn Adviser.adopt(edit self, name: Str) fails Refusal {
   excess = @catalog.entries[id].helper.size - @catalog.free()
   if excess > 0 { fail :over_budget(excess) }
   @catalog.reserve(id)
+  proof ledger.settled_misses_nothing(@ledger, old @catalog.held, @catalog.held.without([id]))
   @ledger.give_credit([id], @catalog.held)
   @mark_built(id)
 }
@@ -551,6 +570,13 @@ spec fn keeps_pinned(before: [Entry], after: [Entry]) -> Bool {
         and (entry.status != :built or after[id].status == :built)
     }
   }
+}
+
+// The missed savings that are left to give as credit, whatever is built.
+spec fn Adviser.uncredited(self) -> Int { @ledger.uncredited() }
+
+spec fn savings_reported(advice: [Advice]) -> Int {
+  advice.sum(step => if step is :build(build) { build.savings } else { 0 })
 }
 
 spec fn builds_are_repaid(advice: [Advice]) -> Bool {

@@ -24,6 +24,7 @@ data Account {
 pub type Ledger { pub readonly tallies: Map<Shape, Tally> = Map(), accounts: List<Account> = [] }
   claim every entry in @tallies.entry_list() { entry.value.has_shape(entry.key) }
   claim is_index(@accounts, @tallies.entry_list().map(entry => entry.key))
+  claim every account in @accounts { account.upkeep >= 0 }
 
 spec fn names(shape: Shape, id: Id) -> Bool { shape.any(helpers => helpers.has(id)) }
 
@@ -42,7 +43,21 @@ pub spec fn Ledger.saving_with(self, lineup: Lineup) -> Int {
 }
 
 pub spec fn Ledger.missed_with(self, lineup: Lineup) -> Int {
+  claim result >= 0
+
   @tallies.entry_list().sum(entry => entry.value.missed_with(lineup))
+}
+
+pub spec fn Ledger.uncredited(self) -> Int { uncredited_in(@tallies) }
+
+spec fn uncredited_in(tallies: Map<Shape, Tally>) -> Int {
+  claim result >= 0
+
+  tallies.entry_list().sum(entry => entry.value.uncredited())
+}
+
+pub spec fn Ledger.is_settled(self, held: Lineup) -> Bool {
+  every entry in @tallies.entry_list() { entry.value.is_settled(held) }
 }
 
 pub spec fn Ledger.upkeep_at(self, id: Int) -> Int { @accounts.get(id)?.upkeep else 0 }
@@ -60,6 +75,11 @@ pub fn Ledger.open_account(edit self) { @accounts.push(Account {}) }
 
 // Records one request. Each offer's helpers have to be sorted, so that equal shapes look alike.
 pub fn Ledger.record(edit self, take offers: List<Offer>, held: Lineup) {
+  claim if (old self).is_settled(held) { @is_settled(held) }
+  spec before = (old self).uncredited()
+  claim @uncredited() == before
+    or any offer in old offers { @uncredited() <= before + offer.saving }
+
   if offers.is_empty() { return }
   offers.sort_by(offer => (-offer.saving, offer.helpers[..]))
   shape: Shape = offers.map(offer => offer.helpers)
@@ -107,18 +127,15 @@ pub fn Ledger.upkeep_since_built(self, id: Id) -> Total { @accounts[id].upkeep_s
 
 // Halves all the evidence, and forgets the shapes that have none left.
 pub fn Ledger.fade(edit self) {
+  claim @uncredited() <= (old self).uncredited()
+  claim every held: Lineup {
+    if (old self).is_settled(held) { @is_settled(held) }
+  }
+
   claim every id: Id { @upkeep_at(id) == (old self).upkeep_at(id) / 2 }
-  claim every shape, tally in @tallies {
-    (old @tallies).get(shape) is some(whole) and tally.is_half_of(whole)
-  }
+  claim are_halved(old @tallies, @tallies)
 
-  // Nothing is forgotten that halving would have left.
-  claim every shape, tally in old @tallies {
-    @tallies.has(shape) or every line in tally.lines { line.saving <= 1 and line.missed <= 1 }
-  }
-
-  for position in 0..@tallies.size { @tallies.value_at(position).fade() }
-  @tallies.retain((_, tally) => not tally.has_faded_away())
+  fade_tallies(edit @tallies)
 
   for edit account in @accounts {
     account.upkeep /= 2
@@ -132,8 +149,35 @@ pub fn Ledger.fade(edit self) {
   }
 }
 
+fn fade_tallies(edit tallies: Map<Shape, Tally>) {
+  claim are_halved(old tallies, tallies)
+  claim uncredited_in(tallies) <= uncredited_in(old tallies)
+
+  for position in 0..tallies.size {
+    invariant uncredited_in(tallies) <= uncredited_in(old tallies)
+
+    tallies.value_at(position).fade()
+  }
+
+  proof filter_sum(
+    tallies.entry_list(),
+    entry => not entry.value.has_faded_away(),
+    entry => entry.value.uncredited(),
+  )
+  tallies.retain((_, tally) => not tally.has_faded_away())
+}
+
+// Each tally is half of what it was, and none is forgotten that halving would have left anything
+// of.
+spec fn are_halved(before: Map<Shape, Tally>, after: Map<Shape, Tally>) -> Bool {
+  (every shape, tally in after { before.get(shape) is some(whole) and tally.is_half_of(whole) })
+    and every shape, tally in before {
+      after.has(shape) or every line in tally.lines { line.saving <= 1 and line.missed <= 1 }
+    }
+}
+
 pub fn Ledger.upkeep(self, ids: [Id]) -> Total {
-  claim result == @upkeep_of(ids)
+  claim result == @upkeep_of(ids) and result >= 0
 
   ids.sum(id => @accounts[id].upkeep)
 }
@@ -179,7 +223,30 @@ pub fn Ledger.missing_sets(self, held: Lineup) -> Set<List<Id>> {
 
 // Uses up the missed savings of helpers that have just joined the lineup.
 pub fn Ledger.give_credit(edit self, ids: [Id], lineup: Lineup) {
-  for position in @mentions(ids) { _ = @tallies.value_at(position).give_credit(lineup) }
+  proved require @is_settled(lineup.without(ids))
+  claim @is_settled(lineup)
+  claim @uncredited() == (old self).uncredited() - (old self).missed_with(lineup)
+
+  positions = @mentions(ids)
+  spec rest = lineup.without(ids)
+  proof only_mentions_count(self, positions, ids, lineup)
+  proof settled_misses_nothing(self, rest, rest)
+  for done, position in positions {
+    invariant @tallies.size == old @tallies.size
+    invariant every at, entry in @tallies.entry_list() {
+      if positions[done..].has(at) {
+        identical(entry, (old @tallies).entry_list()[at])
+      } else {
+        entry.value.is_settled(lineup)
+      }
+    }
+
+    invariant @uncredited()
+      == (old self).uncredited()
+        - positions[..done].sum(at => (old self).missed_gap(at, lineup, rest))
+
+    _ = @tallies.value_at(position).give_credit(lineup)
+  }
 }
 
 fn Ledger.sum_tallies(self, ids: [Id], amount: fn(Tally) -> Total) -> Total {

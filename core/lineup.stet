@@ -38,7 +38,19 @@ pub fn Lineup.missing(self, ids: [Id]) -> List<Id> {
 
 pub spec fn Lineup.lacking(self, ids: [Id]) -> [Id] { ids.filter(id => not @holds(id)) }
 
-pub fn Lineup.plus(self, ids: [Id]) -> Lineup { @changed(ids, true) }
+pub fn Lineup.plus(self, ids: [Id]) -> Lineup {
+  claim result == @joined_by(ids)
+
+  @changed(ids, true)
+}
+
+pub spec fn Lineup.joined_by(self, ids: [Id]) -> Lineup {
+  claim @becomes(result, [], ids)
+
+  Lineup {
+    is_present: range_list(0, @is_present.size).map(at => @holds(at) or ids.any(id => id == at)),
+  }
+}
 
 pub fn Lineup.minus(self, ids: [Id]) -> Lineup {
   claim result == @without(ids)

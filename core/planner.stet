@@ -21,13 +21,13 @@ pub data Proposal { candidate: Candidate, victims: List<Id>, loss: Total }
 fn Proposal.gain(self) -> Total { @candidate.surplus() - @loss }
 
 // The figures are those of the ledger and the catalog, with the victims gone, and cover the cost.
-spec fn Planner.is_repaid(self, proposal: Proposal) -> Bool {
-  Candidate { helpers, savings, upkeep, build_cost } = proposal.candidate
-  lineup = @catalog.held.plus(helpers).without(proposal.victims)
-  savings == @ledger.missed_with(lineup) - @ledger.missed_with(lineup.without(helpers))
-    and upkeep == @ledger.upkeep_of(helpers)
-    and build_cost == @catalog.cost_of(helpers)
-    and savings - upkeep >= build_cost
+pub spec fn Candidate.is_earned(self, catalog: Catalog, ledger: Ledger, victims: [Id]) -> Bool {
+  lineup = catalog.held.without(victims).joined_by(@helpers)
+  @savings == ledger.missed_with(lineup) - ledger.missed_with(lineup.without(@helpers))
+    and @upkeep == ledger.upkeep_of(@helpers)
+    and @build_cost == catalog.cost_of(@helpers)
+    and @savings - @upkeep >= @build_cost
+    and @savings > 0
 }
 
 // The victims may be dropped, they free enough space for the build, and each of them is needed.
@@ -85,7 +85,7 @@ fn Planner.prospect(self, helpers: [Id], gain: Total) -> Prospect {
 pub fn Planner.best_proposal(self, edit round: Round) -> Proposal? {
   proved require round.lineup() == @catalog.held
   claim if result is some(proposal) {
-    @is_repaid(proposal)
+    proposal.candidate.is_earned(@catalog, @ledger, proposal.victims)
       and @makes_room(proposal)
       and @catalog.held.becomes(round.lineup(), proposal.victims, proposal.candidate.helpers)
   }
@@ -112,7 +112,10 @@ pub fn Planner.valuation(self) -> Valuation { Valuation.new(@ledger, @catalog.he
 
 fn Planner.propose(self, helpers: [Id], droppable: [Id], round: Round) -> Proposal? {
   proved require @catalog.can_drop_all(droppable)
-  claim if result is some(proposal) { @is_repaid(proposal) and @makes_room(proposal) }
+  proved require every id in helpers { not @catalog.held.holds(id) }
+  claim if result is some(proposal) {
+    proposal.candidate.is_earned(@catalog, @ledger, proposal.victims) and @makes_room(proposal)
+  }
 
   // This is much cheaper than choosing victims, and rules out the duplicates of earlier builds.
   lineup = @catalog.held.plus(helpers)
@@ -127,6 +130,7 @@ fn Planner.propose(self, helpers: [Id], droppable: [Id], round: Round) -> Propos
 
   // The build can't count on a victim, or on a burden that it wouldn't rescue.
   after = lineup.minus(victims)
+  prove after == @catalog.held.without(victims).joined_by(helpers)
   candidate = try @justify(helpers, after)
   doomed = round.burdens.flat_map(group => if @ledger.worth(group, after) < 0 { group } else { [] })
   if doomed.size > 0 and @justify(helpers, after.minus(doomed)) is none { return none }

@@ -33,9 +33,24 @@ pub type Tally {
   claim @history.credited <= @history.possible
   claim every line in @lines { 0 <= line.missed <= @history.possible - @history.credited }
   claim every line in @lines { line.missed <= line.saving }
+  claim every at, line in @lines {
+    every better in 0..at { line.missed <= @lines[better].missed }
+  }
 
 pub spec fn Tally.has_shape(self, shape: Shape) -> Bool {
   @lines.size == shape.size and every at, line in @lines { line.helpers == shape[at] }
+}
+
+// The most credit that's left to give, whatever is built.
+pub spec fn Tally.uncredited(self) -> Int {
+  claim result >= 0
+
+  @lines.first()?.missed else 0
+}
+
+// No plan that these helpers allow has any credit left to give.
+pub spec fn Tally.is_settled(self, held: Lineup) -> Bool {
+  every line in @lines { line.missed == 0 or not held.holds_all(line.helpers) }
 }
 
 pub spec fn Tally.best_line(self, lineup: Lineup) -> Int? {
@@ -81,9 +96,15 @@ pub fn Tally.missed(self, lineup: Lineup) -> Total {
   if @best_plan(lineup) is some(at) { @lines[at].missed } else { 0 }
 }
 
-// Adds a request, given what each plan would save it.
+// Adds a request, given what each plan would save it, best plan first.
 pub fn Tally.record(edit self, savings: [Cost], held: Lineup) {
   require savings.size == @lines.size
+  proved require every at, saving in savings {
+    every better in 0..at { saving <= savings[better] }
+  }
+
+  claim if (old self).is_settled(held) { @is_settled(held) }
+  claim @history.possible == old @history.possible + (savings.first() else 0)
 
   // A request adds no more to a plan's credit than that plan would have saved it.
   claim @lines.size == savings.size
@@ -106,6 +127,8 @@ pub fn Tally.record(edit self, savings: [Cost], held: Lineup) {
 // discounted.
 pub fn Tally.give_credit(edit self, lineup: Lineup) -> Total {
   claim result == (old self).missed_with(lineup)
+  claim @history.credited == old @history.credited + result
+  claim @uncredited() == (old self).uncredited() - result and @is_settled(lineup)
   claim @lines.size == old @lines.size
   claim every at, line in @lines { line.missed == max((old @lines)[at].missed - result, 0) }
   claim every at, line in @lines { line == Line { ..(old @lines)[at], missed: line.missed } }

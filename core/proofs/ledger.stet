@@ -66,3 +66,8 @@ spec fn adds_mentions(
       }
   }
 }
+
+pub proof fn settled_misses_nothing(ledger: Ledger, held: Lineup, fewer: Lineup) {
+  require ledger.is_settled(held), held.includes(fewer)
+  claim ledger.is_settled(fewer) and ledger.missed_with(fewer) == 0
+}
