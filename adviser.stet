@@ -9,7 +9,7 @@ import ./core/catalog { Catalog }
 import ./core/ledger { Ledger, Offer }
 import ./core/lemmas
 import ./core/lineup { Lineup }
-import ./core/planner { Candidate, Planner }
+import ./core/planner { Candidate, Planner, Proposal }
 import ./core/sparing
 import ./core/teams
 import ./core/units { Id }
@@ -155,6 +155,10 @@ pub fn Adviser.missed_savings(self, names: [Text]) -> Total fails Refusal {
 pub fn Adviser.advise(edit self) -> List<Advice> {
   claim builds_are_repaid(result)
   claim savings_reported(result) == (old self).uncredited() - @uncredited()
+  claim every step in result {
+    if step is :build(build) { (old self).has_true_costs(build) }
+  }
+
   claim @every_helper_repays(result)
   claim @every_build_repays(result)
   claim @has_no_room_for_victims(result)
@@ -290,7 +294,10 @@ fn Adviser.move_to(edit self, lineup: Lineup, draft: [Advice]) -> List<Advice> {
       else fail Rejection { helpers }
     prove @catalog.space_in(lineup) == (old @catalog).space_in(lineup)
     proof lemmas.room_for_the_rest(@catalog, lineup, helpers)
-    advice.push(@start_build(candidate))
+    spec before = self
+    build = @start_build(candidate)
+    proof joined(old self, advice, before, [build], self)
+    advice.push(build)
   }
 
   advice
@@ -346,6 +353,8 @@ fn Adviser.advised_id(self, name: Str) -> Id {
 }
 
 fn Adviser.advised_ids(self, build: Build) -> List<Id> {
+  claim result == @catalog.ids_named(build.helpers)
+
   build.helpers.map(name => @advised_id(name))
 }
 
@@ -356,7 +365,11 @@ fn Adviser.draft_list(edit self, waiting: Set<Id>) -> List<Advice> {
 
   // A build or a drop changes what the other helpers are worth, so go on until nothing is left.
   loop {
+    invariant (old self).leads_to(advice, self)
+
+    spec before = self
     steps = @take_next_steps(waiting)
+    proof joined(old self, advice, before, steps, self)
     if steps.is_empty() { return advice }
     advice += steps
   }
@@ -377,6 +390,7 @@ fn Adviser.take_next_steps(edit self, waiting: Set<Id>) -> List<Advice> {
 
 fn Adviser.start_builds_without(edit self, excluded: Set<Id>) -> List<Advice> {
   claim (old self).leads_to(result, self)
+  claim if result.is_empty() { identical(self, old self) }
 
   var sets = @ledger.missing_sets(@catalog.held)
   sets.retain(helpers => not helpers.any(id => excluded.has(id)))
@@ -388,6 +402,7 @@ fn Adviser.start_builds_without(edit self, excluded: Set<Id>) -> List<Advice> {
 
 fn Adviser.start_builds(edit self, candidates: [Candidate]) -> List<Advice> {
   claim (old self).leads_to(result, self)
+  claim if result.is_empty() { identical(self, old self) }
 
   if candidates.is_empty() { return [] }
   var steps = List<Advice>(), round = @planner().start_round(candidates)
@@ -395,11 +410,26 @@ fn Adviser.start_builds(edit self, candidates: [Candidate]) -> List<Advice> {
     invariant round.lineup() == @catalog.held
     invariant (old self).leads_to(steps, self)
 
-    steps += @drop_helpers(proposal.victims, :for_space)
-    steps.push(@start_build(proposal.candidate))
+    spec before = self
+    next = @carry_out(proposal)
+    proof joined(old self, steps, before, next, self)
+    steps += next
   }
 
   steps
+}
+
+fn Adviser.carry_out(edit self, proposal: Proposal) -> List<Advice> {
+  proved require proposal.is_sound(@catalog, @ledger)
+  claim (old self).leads_to(result, self) and not result.is_empty()
+  claim (old @catalog.held).becomes(@catalog.held, proposal.victims, proposal.candidate.helpers)
+
+  drops = @drop_helpers(proposal.victims, :for_space)
+  spec emptied = self
+  prove @catalog.held.without([]) == (old @catalog.held).without(proposal.victims)
+  build = @start_build(proposal.candidate)
+  proof joined(old self, drops, emptied, [build], self)
+  drops + [build]
 }
 
 fn Adviser.planner(self) -> Planner { Planner { catalog: @catalog, ledger: @ledger } }
@@ -443,7 +473,9 @@ fn Adviser.start_build(edit self, candidate: Candidate) -> Advice {
   prove @catalog.held == (old @catalog.held).without([]).joined_by(helpers)
   proof ledger.settled_misses_nothing(@ledger, old @catalog.held, @catalog.held.without(helpers))
   @ledger.give_credit(helpers, @catalog.held)
-  :build(Build { helpers: helpers.map(id => @catalog.name_of(id)), savings, upkeep, build_cost })
+  names = helpers.map(id => @catalog.name_of(id))
+  prove (old @catalog).ids_named(names) == helpers
+  :build(Build { helpers: names, savings, upkeep, build_cost })
 }
 
 // Reports that a pending helper is ready.
@@ -579,6 +611,11 @@ spec fn savings_reported(advice: [Advice]) -> Int {
   advice.sum(step => if step is :build(build) { build.savings } else { 0 })
 }
 
+spec fn Adviser.has_true_costs(self, build: Build) -> Bool {
+  ids = @catalog.ids_named(build.helpers)
+  build.upkeep == @ledger.upkeep_of(ids) and build.build_cost == @catalog.cost_of(ids)
+}
+
 spec fn builds_are_repaid(advice: [Advice]) -> Bool {
   every step in advice {
     if step is :build(build) { build.savings - build.upkeep >= build.build_cost }
@@ -603,7 +640,7 @@ spec fn Adviser.every_helper_repays(self, advice: [Advice]) -> Bool {
 spec fn Adviser.every_build_repays(self, advice: [Advice]) -> Bool {
   every step in advice {
     if step is :build(build) {
-      ids = @advised_ids(build)
+      ids = @catalog.ids_named(build.helpers)
       @ledger.worth_of(ids, @catalog.held) >= @catalog.cost_of(ids)
     }
   }

@@ -73,6 +73,11 @@ pub fn Catalog.id_of(self, name: Str) -> Id {
   @ids.get(name) else fail Refusal.unknown_helper(name)
 }
 
+// `id_of` for claims. An unknown name gets an id that no helper has.
+pub spec fn Catalog.ids_named(self, names: [Text]) -> [Id] {
+  names.map(name => @ids.get(name) else @entries.size)
+}
+
 // The ids of these helpers, sorted and without repeats.
 pub fn Catalog.ids_of(self, names: [Text]) -> List<Id> {
   var ids = names.map(name => @id_of(name))
@@ -206,4 +211,9 @@ pub fn Catalog.release(edit self, id: Id) {
   @used -= @entries[id].helper.size
   @entries[id].status = :absent
   @held.is_present[id] = false
+}
+
+pub proof fn same_ids(catalog: Catalog, later: Catalog, names: [Text]) {
+  require catalog.may_become(later)
+  claim later.ids_named(names) == catalog.ids_named(names)
 }

@@ -30,10 +30,11 @@ pub spec fn Candidate.is_earned(self, catalog: Catalog, ledger: Ledger, victims:
     and @savings > 0
 }
 
-// The victims may be dropped, they free enough space for the build, and each of them is needed.
-spec fn Planner.makes_room(self, proposal: Proposal) -> Bool {
-  shortfall = @catalog.space_of(proposal.candidate.helpers) - @catalog.free()
-  @catalog.can_drop_all(proposal.victims) and @catalog.just_covers(proposal.victims, shortfall)
+// The build is earned, and its victims may be dropped and free just enough space for it.
+pub spec fn Proposal.is_sound(self, catalog: Catalog, ledger: Ledger) -> Bool {
+  @candidate.is_earned(catalog, ledger, @victims)
+    and catalog.can_drop_all(@victims)
+    and catalog.just_covers(@victims, catalog.space_of(@candidate.helpers) - catalog.free())
 }
 
 // A set of helpers that's waiting to be considered, and what it was last estimated to gain.
@@ -85,8 +86,7 @@ fn Planner.prospect(self, helpers: [Id], gain: Total) -> Prospect {
 pub fn Planner.best_proposal(self, edit round: Round) -> Proposal? {
   proved require round.lineup() == @catalog.held
   claim if result is some(proposal) {
-    proposal.candidate.is_earned(@catalog, @ledger, proposal.victims)
-      and @makes_room(proposal)
+    proposal.is_sound(@catalog, @ledger)
       and @catalog.held.becomes(round.lineup(), proposal.victims, proposal.candidate.helpers)
   }
 
@@ -113,9 +113,7 @@ pub fn Planner.valuation(self) -> Valuation { Valuation.new(@ledger, @catalog.he
 fn Planner.propose(self, helpers: [Id], droppable: [Id], round: Round) -> Proposal? {
   proved require @catalog.can_drop_all(droppable)
   proved require every id in helpers { not @catalog.held.holds(id) }
-  claim if result is some(proposal) {
-    proposal.candidate.is_earned(@catalog, @ledger, proposal.victims) and @makes_room(proposal)
-  }
+  claim if result is some(proposal) { proposal.is_sound(@catalog, @ledger) }
 
   // This is much cheaper than choosing victims, and rules out the duplicates of earlier builds.
   lineup = @catalog.held.plus(helpers)
