@@ -195,7 +195,7 @@ type Rejection { helpers: List<Id> }
 // Rewrites a draft until it has no needless drop, and fails if its builds don't stand up. `trial`
 // is this adviser once the draft has been followed.
 fn Adviser.review(self, edit trial: Adviser, edit advice: List<Advice>, waiting: Set<Id>) {
-  proved require @leads_to(advice, trial)
+  proved require @leads_to(advice, trial) and is_draft(advice)
   claim if succeeds { @leads_to(advice, trial) }
   claim if succeeds {
     trial.every_helper_repays(advice) and trial.every_build_repays(advice)
@@ -208,6 +208,11 @@ fn Adviser.review(self, edit trial: Adviser, edit advice: List<Advice>, waiting:
   var earlier = List<List<Advice>>()
   loop {
     invariant @leads_to(advice, trial)
+    invariant if earlier.first() is some(draft) {
+      has_drop_before_build(draft)
+    } else {
+      is_draft(advice)
+    }
 
     unrepaid = trial.unrepaid_helpers(advice)
     if not unrepaid.is_empty() { fail Rejection { helpers: unrepaid } }
@@ -256,6 +261,7 @@ fn Adviser.unrepaid_helpers(self, advice: [Advice]) -> List<Id> {
 // Whether a list that has been followed dropped a helper that it built again, or has room for.
 fn Adviser.has_needless_drop(self, advice: [Advice]) -> Bool {
   claim result or (@has_no_room_for_victims(advice) and builds_nothing_it_drops(advice))
+  claim if result { has_victims(advice) or not builds_nothing_it_drops(advice) }
 
   advice.any(step => {
     :drop(name, reason) = step else return false
@@ -325,7 +331,12 @@ fn Adviser.builds_in(self, advice: [Advice]) -> List<List<Id>> {
 
 // The helpers of the last build that comes straight after a drop.
 fn Adviser.last_to_make_room(self, advice: [Advice]) -> List<Id> {
+  proved require has_drop_before_build(advice)
+  claim never panics except [Adviser.advised_id]
+
   for at in reverse 1..advice.size {
+    invariant has_drop_before_build(advice[..at])
+
     if advice[at - 1] is :drop(_, _) and advice[at] is :build(build) { return @advised_ids(build) }
   }
 
@@ -359,13 +370,13 @@ fn Adviser.advised_ids(self, build: Build) -> List<Id> {
 }
 
 fn Adviser.draft_list(edit self, waiting: Set<Id>) -> List<Advice> {
-  claim (old self).leads_to(result, self)
+  claim (old self).leads_to(result, self) and is_draft(result)
 
   var advice = List<Advice>()
 
   // A build or a drop changes what the other helpers are worth, so go on until nothing is left.
   loop {
-    invariant (old self).leads_to(advice, self)
+    invariant (old self).leads_to(advice, self) and is_draft(advice)
 
     spec before = self
     steps = @take_next_steps(waiting)
@@ -377,7 +388,7 @@ fn Adviser.draft_list(edit self, waiting: Set<Id>) -> List<Advice> {
 
 // Builds come before drops for upkeep, since a new partner may make a helper worth keeping.
 fn Adviser.take_next_steps(edit self, waiting: Set<Id>) -> List<Advice> {
-  claim (old self).leads_to(result, self)
+  claim (old self).leads_to(result, self) and is_draft(result)
 
   var steps = @start_builds_without(waiting)
   if steps.is_empty() and waiting != @left_out { steps = @start_builds_without(@left_out) }
@@ -389,7 +400,7 @@ fn Adviser.take_next_steps(edit self, waiting: Set<Id>) -> List<Advice> {
 }
 
 fn Adviser.start_builds_without(edit self, excluded: Set<Id>) -> List<Advice> {
-  claim (old self).leads_to(result, self)
+  claim (old self).leads_to(result, self) and is_draft(result)
   claim if result.is_empty() { identical(self, old self) }
 
   var sets = @ledger.missing_sets(@catalog.held)
@@ -401,14 +412,14 @@ fn Adviser.start_builds_without(edit self, excluded: Set<Id>) -> List<Advice> {
 }
 
 fn Adviser.start_builds(edit self, candidates: [Candidate]) -> List<Advice> {
-  claim (old self).leads_to(result, self)
+  claim (old self).leads_to(result, self) and is_draft(result)
   claim if result.is_empty() { identical(self, old self) }
 
   if candidates.is_empty() { return [] }
   var steps = List<Advice>(), round = @planner().start_round(candidates)
   while @planner().best_proposal(edit round) is some(proposal) {
     invariant round.lineup() == @catalog.held
-    invariant (old self).leads_to(steps, self)
+    invariant (old self).leads_to(steps, self) and is_draft(steps)
 
     spec before = self
     next = @carry_out(proposal)
@@ -421,7 +432,7 @@ fn Adviser.start_builds(edit self, candidates: [Candidate]) -> List<Advice> {
 
 fn Adviser.carry_out(edit self, proposal: Proposal) -> List<Advice> {
   proved require proposal.is_sound(@catalog, @ledger)
-  claim (old self).leads_to(result, self) and not result.is_empty()
+  claim (old self).leads_to(result, self) and is_draft(result) and not result.is_empty()
   claim (old @catalog.held).becomes(@catalog.held, proposal.victims, proposal.candidate.helpers)
 
   drops = @drop_helpers(proposal.victims, :for_space)
@@ -429,6 +440,7 @@ fn Adviser.carry_out(edit self, proposal: Proposal) -> List<Advice> {
   prove @catalog.held.without([]) == (old @catalog.held).without(proposal.victims)
   build = @start_build(proposal.candidate)
   proof joined(old self, drops, emptied, [build], self)
+  proof drafts_joined(drops, [build])
   drops + [build]
 }
 
@@ -459,7 +471,7 @@ fn Adviser.drop_helpers(edit self, ids: [Id], reason: DropReason) -> List<Advice
 fn Adviser.start_build(edit self, candidate: Candidate) -> Advice {
   proved require @catalog.space_of(candidate.helpers) <= @catalog.free()
   proved require candidate.is_earned(@catalog, @ledger, [])
-  claim (old self).leads_to([result], self)
+  claim result is :build(_) and (old self).leads_to([result], self)
   claim (old @catalog.held).becomes(@catalog.held, [], candidate.helpers)
 
   Candidate { helpers, savings, upkeep, build_cost } = candidate
@@ -576,7 +588,7 @@ pub fn Adviser.revise(edit self, helper: Helper) -> List<Advice> fails Refusal {
 }
 
 fn Adviser.make_room(edit self, shortfall: Int, eligible: [Id]) -> List<Advice> {
-  proved require @catalog.can_drop_all(eligible)
+  proved require @catalog.can_drop_all(eligible) and eligible.all_distinct(id => id)
 
   victims = @planner().valuation().choose_victims(@catalog, @ledger, eligible, shortfall)
     else fail Refusal.over_budget(Int(shortfall - @catalog.size_of(eligible)))

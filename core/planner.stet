@@ -111,7 +111,8 @@ pub fn Planner.best_proposal(self, edit round: Round) -> Proposal? {
 pub fn Planner.valuation(self) -> Valuation { Valuation.new(@ledger, @catalog.held) }
 
 fn Planner.propose(self, helpers: [Id], droppable: [Id], round: Round) -> Proposal? {
-  proved require @catalog.can_drop_all(droppable)
+  proved require @catalog.can_drop_all(droppable) and droppable.all_distinct(id => id)
+  proved require round.lineup() == @catalog.held
   proved require every id in helpers { not @catalog.held.holds(id) }
   claim if result is some(proposal) { proposal.is_sound(@catalog, @ledger) }
 

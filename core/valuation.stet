@@ -59,6 +59,7 @@ pub fn Valuation.choose_victims(
   eligible: [Id],
   shortfall: Total,
 ) -> List<Id>? {
+  proved require eligible.all_distinct(id => id) and @lineup.holds_all(eligible)
   claim if result is some(victims) {
     every id in victims { eligible.has(id) }
   }
@@ -72,6 +73,9 @@ pub fn Valuation.choose_victims(
   while needed > 0 {
     invariant needed == shortfall - catalog.space_of(victims) and victims.all_distinct(id => id)
     invariant every at in 0..victims.size - 1 { not @lineup.holds(victims[at]) }
+    invariant every id in eligible { victims.has(id) or @lineup.holds(id) }
+    invariant catalog.space_of(victims)
+      == eligible.sum(id => if victims.has(id) { catalog.size_at(id) } else { 0 })
 
     // Each pick changes what the others are worth: of two duplicates, only one is cheap to drop.
     if victims.last() is some(previous) { @set_present(ledger, [previous], false) }
@@ -105,6 +109,7 @@ pub fn Valuation.choose_victims(
 
 // The helper that's worth the least for each unit of needed space that it would free.
 fn Valuation.weakest(self, catalog: Catalog, ledger: Ledger, eligible: [Id], needed: Total) -> Id {
+  proved require any id in eligible { @lineup.holds(id) and catalog.size_at(id) > 0 }
   claim eligible.has(result) and @lineup.holds(result)
 
   remaining = eligible.filter(id => @lineup.has(id) and catalog.size_of([id]) > 0)
@@ -112,5 +117,7 @@ fn Valuation.weakest(self, catalog: Catalog, ledger: Ledger, eligible: [Id], nee
     F64(@worth(ledger, id)) / F64(min(catalog.size_of([id]), needed))
   })
 
+  // The callers' proofs rule out the panic.
+  prove weakest is not none
   weakest else panic("the eligible helpers hold enough space")
 }

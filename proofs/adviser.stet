@@ -7,7 +7,7 @@ spec fn Adviser.leads_to(self, advice: [Advice], later: Adviser) -> Bool {
   @catalog.may_become(later.catalog)
     and (every id: Id { later.ledger.upkeep_at(id) == @ledger.upkeep_at(id) })
     and savings_reported(advice) == @uncredited() - later.uncredited()
-    and every step in advice { @may_advise(step) }
+    and every step in advice { @may_advise(step) and later.has_started(step) }
 }
 
 spec fn Adviser.may_advise(self, step: Advice) -> Bool {
@@ -16,8 +16,8 @@ spec fn Adviser.may_advise(self, step: Advice) -> Bool {
       and @has_true_costs(build)
       and build.savings - build.upkeep >= build.build_cost
       and build.helpers.all_distinct(name => name)
-    :drop(name, _) => every entry in @catalog.entries {
-      entry.helper.name != name or entry.can_be_dropped()
+    :drop(name, _) => any entry in @catalog.entries {
+      entry.helper.name == name and entry.can_be_dropped()
     }
   }
 }
@@ -25,7 +25,9 @@ spec fn Adviser.may_advise(self, step: Advice) -> Bool {
 proof fn joined(start: Adviser, first: [Advice], middle: Adviser, second: [Advice], end: Adviser) {
   require start.leads_to(first, middle), middle.leads_to(second, end)
   claim start.leads_to(first + second, end)
+  claim if is_draft(first) and is_draft(second) { is_draft(first + second) }
 
+  drafts_joined(first, second)
   prove every step in second { start.may_advise(step) } by {
     advisable_earlier(start, first, middle, step)
   }
@@ -38,4 +40,36 @@ proof fn advisable_earlier(start: Adviser, advice: [Advice], later: Adviser, ste
   if step is :build(build) {
     catalog.same_ids(start.catalog, later.catalog, build.helpers)
   }
+}
+
+spec fn Adviser.has_started(self, step: Advice) -> Bool {
+  every entry in @catalog.entries {
+    if step is :build(build) and build.helpers.has(entry.helper.name) { entry.status == :pending }
+  }
+}
+
+spec fn has_drop_before_build(advice: [Advice]) -> Bool {
+  any at, step in advice {
+    step is :build(_) and any earlier in 0..at { advice[earlier] is :drop(_, _) }
+  }
+}
+
+spec fn has_victims(advice: [Advice]) -> Bool { advice.any(step => step is :drop(_, :for_space)) }
+
+// Unless some build comes after a drop, the advice has no drop that could be needless.
+spec fn is_draft(advice: [Advice]) -> Bool {
+  has_drop_before_build(advice) or (not has_victims(advice) and builds_nothing_it_drops(advice))
+}
+
+proof fn drafts_joined(first: [Advice], second: [Advice]) {
+  claim if has_drop_before_build(first) or has_drop_before_build(second) {
+    has_drop_before_build(first + second)
+  }
+
+  claim if first.any(step => step is :drop(_, _)) and second.any(step => step is :build(_)) {
+    has_drop_before_build(first + second)
+  }
+
+  prove every at, step in first { (first + second)[at] == step }
+  prove every at, step in second { (first + second)[first.size + at] == step }
 }
