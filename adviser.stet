@@ -552,6 +552,7 @@ pub fn Adviser.unpin(edit self, name: Str) fails Refusal {
 // pending helpers alone wouldn't.
 pub fn Adviser.set_budget(edit self, budget: Space) -> List<Advice> fails Refusal {
   claim if fails { identical(self, old self) } else { @budget() == budget }
+  claim terminates
   claim fails == ((old self).space_fixed() > budget)
   claim if succeeds { spares_pinned(result, (old self).helpers()) }
   claim if succeeds { @has_no_room_for_victims(result) }
@@ -566,6 +567,7 @@ pub fn Adviser.set_budget(edit self, budget: Space) -> List<Advice> fails Refusa
 // helpers that it takes to fit. It's refused if there aren't enough that can be dropped.
 pub fn Adviser.revise(edit self, helper: Helper) -> List<Advice> fails Refusal {
   claim if fails { identical(self, old self) }
+  claim terminates
   claim every entry in (old self).helpers() {
     if entry.helper.name == helper.name {
       others = (old self).space_fixed() - entry.space_fixed()

@@ -42,6 +42,14 @@ pub spec fn Ledger.saving_with(self, lineup: Lineup) -> Int {
   @tallies.entry_list().sum(entry => entry.value.saving_with(lineup))
 }
 
+// What the plans that a lineup doesn't use would have saved.
+pub spec fn Ledger.unsaved_with(self, lineup: Lineup) -> Int {
+  claim result >= 0
+
+  @tallies.entry_list().sum(entry => entry.value.lines.sum(line => line.saving))
+    - @saving_with(lineup)
+}
+
 pub spec fn Ledger.missed_with(self, lineup: Lineup) -> Int {
   claim result >= 0
 

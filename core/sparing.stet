@@ -42,15 +42,18 @@ pub fn choose_lineup(catalog: Catalog, ledger: Ledger, victims: [Id], burdens: [
 pub fn trade_up(catalog: Catalog, ledger: Ledger, victims: [Id], take lineup: Lineup) -> Lineup {
   proved require victims.all_distinct(id => id)
   claim frees_alike(catalog, victims, old lineup, result)
+  claim terminates
 
-  // Each swap makes the whole lineup worth more, so this ends.
   loop {
+    decreases regret(ledger, victims, lineup)
     invariant frees_alike(catalog, victims, old lineup, lineup)
 
+    spec first_regret = regret(ledger, victims, lineup)
     var has_traded = false
     staying = victims.filter(id => lineup.has(id))
     for at, spared in staying {
       invariant frees_alike(catalog, victims, old lineup, lineup)
+      invariant regret(ledger, victims, lineup) <= first_regret - if has_traded { 1 } else { 0 }
       invariant every later in at..staying.size { lineup.holds(staying[later]) }
 
       rest = lineup.minus([spared])
@@ -59,8 +62,10 @@ pub fn trade_up(catalog: Catalog, ledger: Ledger, victims: [Id], take lineup: Li
       best = best_addition(ledger, rivals, rest) else continue
       if ledger.worth([best], rest.plus([best])) > ledger.worth([spared], lineup) {
         proof sparing_one(catalog, victims, spared, rest, lineup)
+        proof worth_lowers_regret(ledger, victims, spared, rest, lineup)
         lineup = rest.plus([best])
         proof sparing_one(catalog, victims, best, rest, lineup)
+        proof worth_lowers_regret(ledger, victims, best, rest, lineup)
         has_traded = true
       }
     }
@@ -105,4 +110,27 @@ proof fn sparing_one(catalog: Catalog, victims: [Id], spared: Id, before: Lineup
 
   claim space_freed(catalog, victims, after)
     == space_freed(catalog, victims, before) - catalog.size_at(spared)
+}
+
+// The savings that a lineup goes without, and the upkeep of the victims that it spares.
+spec fn regret(ledger: Ledger, victims: [Id], lineup: Lineup) -> Int {
+  claim result >= 0
+
+  ledger.unsaved_with(lineup)
+    + victims.sum(id => if lineup.holds(id) { ledger.upkeep_at(id) } else { 0 })
+}
+
+proof fn worth_lowers_regret(
+  ledger: Ledger,
+  victims: [Id],
+  spared: Id,
+  before: Lineup,
+  after: Lineup,
+) {
+  require victims.all_distinct(id => id), victims.has(spared), not before.holds(spared)
+  require before.becomes(after, [], [spared]), after.holds(spared)
+  claim regret(ledger, victims, after)
+    == regret(ledger, victims, before) - ledger.worth_of([spared], after)
+
+  prove after.without([spared]) == before
 }

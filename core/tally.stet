@@ -58,6 +58,8 @@ pub spec fn Tally.best_line(self, lineup: Lineup) -> Int? {
 }
 
 pub spec fn Tally.saving_with(self, lineup: Lineup) -> Int {
+  claim result <= @lines.sum(line => line.saving)
+
   if @best_line(lineup) is some(at) { @lines[at].saving } else { 0 }
 }
 

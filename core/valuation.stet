@@ -65,12 +65,14 @@ pub fn Valuation.choose_victims(
   }
 
   claim if result is some(victims) { catalog.just_covers(victims, shortfall) }
+  claim terminates
   claim (result is none) == (catalog.space_of(eligible) < shortfall)
 
   if catalog.size_of(eligible) < shortfall { return none }
 
   var victims = List<Id>(), needed = shortfall
   while needed > 0 {
+    decreases needed
     invariant needed == shortfall - catalog.space_of(victims) and victims.all_distinct(id => id)
     invariant every at in 0..victims.size - 1 { not @lineup.holds(victims[at]) }
     invariant every id in eligible { victims.has(id) or @lineup.holds(id) }
@@ -110,7 +112,7 @@ pub fn Valuation.choose_victims(
 // The helper that's worth the least for each unit of needed space that it would free.
 fn Valuation.weakest(self, catalog: Catalog, ledger: Ledger, eligible: [Id], needed: Total) -> Id {
   proved require any id in eligible { @lineup.holds(id) and catalog.size_at(id) > 0 }
-  claim eligible.has(result) and @lineup.holds(result)
+  claim eligible.has(result) and @lineup.holds(result) and catalog.size_at(result) > 0
 
   remaining = eligible.filter(id => @lineup.has(id) and catalog.size_of([id]) > 0)
   weakest = remaining.min_by(id => {
