@@ -370,18 +370,21 @@ fn Adviser.advised_ids(self, build: Build) -> List<Id> {
 }
 
 fn Adviser.draft_list(edit self, waiting: Set<Id>) -> List<Advice> {
+  claim terminates
   claim (old self).leads_to(result, self) and is_draft(result)
 
   var advice = List<Advice>()
 
   // A build or a drop changes what the other helpers are worth, so go on until nothing is left.
   loop {
+    decreases @steps_left()
     invariant (old self).leads_to(advice, self) and is_draft(advice)
 
     spec before = self
     steps = @take_next_steps(waiting)
     proof joined(old self, advice, before, steps, self)
     if steps.is_empty() { return advice }
+    proof steps_run_out(before, steps, self)
     advice += steps
   }
 }
@@ -418,6 +421,7 @@ fn Adviser.start_builds(edit self, candidates: [Candidate]) -> List<Advice> {
   if candidates.is_empty() { return [] }
   var steps = List<Advice>(), round = @planner().start_round(candidates)
   while @planner().best_proposal(edit round) is some(proposal) {
+    decreases @uncredited()
     invariant round.lineup() == @catalog.held
     invariant (old self).leads_to(steps, self) and is_draft(steps)
 
@@ -433,6 +437,7 @@ fn Adviser.start_builds(edit self, candidates: [Candidate]) -> List<Advice> {
 fn Adviser.carry_out(edit self, proposal: Proposal) -> List<Advice> {
   proved require proposal.is_sound(@catalog, @ledger)
   claim (old self).leads_to(result, self) and is_draft(result) and not result.is_empty()
+  claim @uncredited() < (old self).uncredited()
   claim (old @catalog.held).becomes(@catalog.held, proposal.victims, proposal.candidate.helpers)
 
   drops = @drop_helpers(proposal.victims, :for_space)

@@ -38,7 +38,14 @@ pub spec fn Proposal.is_sound(self, catalog: Catalog, ledger: Ledger) -> Bool {
 }
 
 // A set of helpers that's waiting to be considered, and what it was last estimated to gain.
-data Prospect { helpers: List<Id>, gain: Total, size: Total }
+data Prospect {
+  helpers: List<Id>,
+  gain: Total,
+  size: Total,
+
+  // The turn of its round in which it was appraised, or 0 if that was without its victims.
+  turn: Int,
+}
 
 fn comes_before(a: Prospect, b: Prospect) -> Bool {
   (-a.gain, a.size, a.helpers[..]) < (-b.gain, b.size, b.helpers[..])
@@ -58,7 +65,12 @@ pub fn Planner.outdone_by(self, lineup: Lineup) -> List<Id> {
 }
 
 // What's kept from one build to the next while a list of candidates is worked through.
-pub type Round { prospects: Heap<Prospect>, valuation: Valuation, burdens: List<List<Id>> }
+pub type Round {
+  prospects: Heap<Prospect>,
+  valuation: Valuation,
+  burdens: List<List<Id>>,
+  turn: Int = 0,
+}
 
 // The helpers that the round takes to be held when it values victims.
 pub spec fn Round.lineup(self) -> Lineup { @valuation.lineup }
@@ -68,7 +80,7 @@ pub fn Planner.start_round(self, candidates: [Candidate]) -> Round {
 
   var prospects = Heap<Prospect>()
   for candidate in candidates {
-    prospects.push(@prospect(candidate.helpers, candidate.surplus()), comes_before)
+    prospects.push(@prospect(candidate.helpers, candidate.surplus(), turn: 0), comes_before)
   }
 
   valuation = @valuation()
@@ -76,8 +88,8 @@ pub fn Planner.start_round(self, candidates: [Candidate]) -> Round {
   Round { prospects, valuation, burdens }
 }
 
-fn Planner.prospect(self, helpers: [Id], gain: Total) -> Prospect {
-  Prospect { helpers, gain, size: @catalog.size_of(helpers) }
+fn Planner.prospect(self, helpers: [Id], gain: Total, turn: Int) -> Prospect {
+  Prospect { helpers, gain, size: @catalog.size_of(helpers), turn }
 }
 
 // Takes out the prospect that gains the most, if any still repays its cost and is worth the space.
@@ -85,17 +97,23 @@ fn Planner.prospect(self, helpers: [Id], gain: Total) -> Prospect {
 // The caller has to carry out each proposal before it asks for the next.
 pub fn Planner.best_proposal(self, edit round: Round) -> Proposal? {
   proved require round.lineup() == @catalog.held
+  claim terminates
   claim if result is some(proposal) {
     proposal.is_sound(@catalog, @ledger)
       and @catalog.held.becomes(round.lineup(), proposal.victims, proposal.candidate.helpers)
   }
 
   droppable = @catalog.droppable()
-  while round.prospects.pop(comes_before) is some(stale) {
-    helpers = @catalog.held.missing(stale.helpers)
+  round.turn += 1
+  while round.prospects.pop(comes_before) is some(leader) {
+    // A prospect is put back at most once in each turn.
+    decreases round.prospects.items().sum(each => if each.turn == round.turn { 1 } else { 2 })
+
+    helpers = @catalog.held.missing(leader.helpers)
     proposal = @propose(helpers, droppable, round) else continue
-    fresh = @prospect(helpers, proposal.gain())
-    if round.prospects.peek() is some(rival) and comes_before(rival, fresh) {
+    fresh = @prospect(helpers, proposal.gain(), round.turn)
+    was_stale = leader.turn != round.turn
+    if was_stale and round.prospects.peek() is some(rival) and comes_before(rival, fresh) {
       round.prospects.push(fresh, comes_before)
       continue
     }

@@ -7,7 +7,7 @@ spec fn Adviser.leads_to(self, advice: [Advice], later: Adviser) -> Bool {
   @catalog.may_become(later.catalog)
     and (every id: Id { later.ledger.upkeep_at(id) == @ledger.upkeep_at(id) })
     and savings_reported(advice) == @uncredited() - later.uncredited()
-    and every step in advice { @may_advise(step) and later.has_started(step) }
+    and every step in advice { @may_advise(step) and later.has_taken(step) }
 }
 
 spec fn Adviser.may_advise(self, step: Advice) -> Bool {
@@ -42,9 +42,12 @@ proof fn advisable_earlier(start: Adviser, advice: [Advice], later: Adviser, ste
   }
 }
 
-spec fn Adviser.has_started(self, step: Advice) -> Bool {
+spec fn Adviser.has_taken(self, step: Advice) -> Bool {
   every entry in @catalog.entries {
-    if step is :build(build) and build.helpers.has(entry.helper.name) { entry.status == :pending }
+    match step {
+      :build(build) => not build.helpers.has(entry.helper.name) or entry.status == :pending
+      :drop(name, _) => entry.helper.name != name or entry.status != :built
+    }
   }
 }
 
@@ -72,4 +75,23 @@ proof fn drafts_joined(first: [Advice], second: [Advice]) {
 
   prove every at, step in first { (first + second)[at] == step }
   prove every at, step in second { (first + second)[first.size + at] == step }
+}
+
+// A limit on the length of a list, since each build uses up some credit.
+spec fn Adviser.steps_left(self) -> Int {
+  @uncredited() + @catalog.entries.count(entry => entry.status == :built)
+}
+
+proof fn steps_run_out(start: Adviser, advice: [Advice], end: Adviser) {
+  require start.leads_to(advice, end), advice.size > 0
+  claim end.steps_left() < start.steps_left()
+
+  prove start.may_advise(advice[0]) and end.has_taken(advice[0])
+  prove savings_reported(advice) >= if advice[0] is :build(_) { 1 } else { 0 }
+  prove end.catalog.entries.count(entry => entry.status == :built)
+    <= start.catalog.entries.count(entry => entry.status == :built)
+  prove if advice[0] is :drop(_, _) {
+    end.catalog.entries.count(entry => entry.status == :built)
+      < start.catalog.entries.count(entry => entry.status == :built)
+  }
 }
