@@ -36,7 +36,8 @@
 - When a helper is spared, the list's other drops move to its start, and its builds are credited
   with what they save after those. A build fails, as above, if it no longer pays at its place. So
   does the last one to need a drop, if the builds no longer outweigh the drops for space, or if
-  sparing keeps leading to another needless drop.
+  sparing keeps leading to another needless drop: the same list comes back, or it has been rewritten
+  more times than there are helpers.
 - A helper that's spared is still dropped for upkeep if it's a burden. One that's only a burden
   without a spared partner stays too if it fits, and is otherwise dropped for space.
 - Credit is never given back, so a canceled build or a dropped helper has to be earned again.

@@ -164,23 +164,41 @@ pub fn Adviser.advise(edit self) -> List<Advice> {
   claim @has_no_room_for_victims(result)
   claim builds_nothing_it_drops(result)
   claim spares_pinned(result, (old self).helpers())
+  claim terminates
 
   // A later step can undo the case for an earlier build, so each list is tried on a copy. A helper
   // that fails there may still be worth building in a different list, so it first only has to wait.
   var waiting = copy @left_out
   loop {
+    // What's left out isn't built, and so isn't blamed. That makes one of the sets grow each time.
+    decreases (@count_outside(@left_out), @count_outside(waiting))
+    invariant every id in @left_out { waiting.has(id) }
+
     var trial = copy self
     var advice = trial.draft_list(waiting)
     @review(edit trial, edit advice, waiting) catch rejection {
       blamed = rejection.helpers
+      spec were_waiting = waiting
+      spec were_left_out = @left_out
 
-      // One of the two sets grows each time, and what's left out isn't built, so this ends.
-      if blamed.all(id => waiting.has(id)) { @left_out.add(@culprit(advice, blamed[0])) }
+      if blamed.all(id => waiting.has(id)) {
+        culprit = @culprit(advice, blamed[0])
+        @left_out.add(culprit)
+        proof fewer_outside(self, were_left_out, culprit, @left_out)
+      }
+
       waiting.add_all(@left_out)
       waiting.extend(blamed)
 
       // Otherwise each of their duplicates would take their place in turn, and cost another draft.
       waiting.extend(@planner().outdone_by(trial.catalog.held.minus(blamed)))
+      proof if blamed.first_where(id => not were_waiting.has(id)) is some(id) {
+        fewer_outside(self, were_waiting, id, waiting)
+      }
+
+      prove @count_outside(@left_out) < @count_outside(were_left_out)
+        or (identical(@left_out, were_left_out)
+          and @count_outside(waiting) < @count_outside(were_waiting))
       continue
     }
 
@@ -196,6 +214,12 @@ type Rejection { helpers: List<Id> }
 // is this adviser once the draft has been followed.
 fn Adviser.review(self, edit trial: Adviser, edit advice: List<Advice>, waiting: Set<Id>) {
   proved require @leads_to(advice, trial) and is_draft(advice)
+  proved require every id in @left_out { waiting.has(id) }
+  claim terminates
+  claim if fails rejection {
+    @may_build(rejection.helpers) and every step in advice { @may_advise(step) }
+  }
+
   claim if succeeds { @leads_to(advice, trial) }
   claim if succeeds {
     trial.every_helper_repays(advice) and trial.every_build_repays(advice)
@@ -207,9 +231,10 @@ fn Adviser.review(self, edit trial: Adviser, edit advice: List<Advice>, waiting:
 
   var earlier = List<List<Advice>>()
   loop {
+    decreases @catalog.entries.size + 1 - earlier.size
     invariant @leads_to(advice, trial)
     invariant if earlier.first() is some(draft) {
-      has_drop_before_build(draft)
+      has_drop_before_build(draft) and every step in draft { @may_advise(step) }
     } else {
       is_draft(advice)
     }
@@ -219,7 +244,8 @@ fn Adviser.review(self, edit trial: Adviser, edit advice: List<Advice>, waiting:
     if not trial.has_needless_drop(advice) { break }
 
     // What's spared may call for more steps, and those could undo the rewriting.
-    if earlier.has(advice) { fail Rejection { helpers: @last_to_make_room(earlier[0]) } }
+    is_unsettled = earlier.has(advice) or earlier.size > @catalog.entries.size
+    if is_unsettled { fail Rejection { helpers: @last_to_make_room(earlier[0]) } }
     earlier.push(advice)
 
     victims = @drops_in(advice, :for_space)
@@ -252,6 +278,11 @@ fn Adviser.outweighs_victims(self, advice: [Advice], lineup: Lineup) -> Bool {
 // The helpers that a list built, and that don't repay their cost now that it has been followed.
 fn Adviser.unrepaid_helpers(self, advice: [Advice]) -> List<Id> {
   claim if result.is_empty() { @every_helper_repays(advice) and @every_build_repays(advice) }
+  claim every id in result {
+    any step in advice {
+      step is :build(build) and @catalog.ids_named(build.helpers).has(id)
+    }
+  }
 
   advice.flat_map(step => {
     if step is :build(build) { @planner().unrepaid_among(@advised_ids(build)) } else { [] }
@@ -284,6 +315,7 @@ fn Adviser.move_to(edit self, lineup: Lineup, draft: [Advice]) -> List<Advice> {
   proved require @catalog.can_reach(lineup) and every step in draft { @may_advise(step) }
   claim (old @catalog).may_become(@catalog)
   claim if succeeds { (old self).leads_to(result, self) }
+  claim if fails rejection { (old self).may_build(rejection.helpers) }
 
   burdens = @drops_in(draft, :for_upkeep)
   var advice = @drop_helpers(lineup.plus(burdens).missing(@catalog.droppable()), :for_space)
@@ -296,6 +328,7 @@ fn Adviser.move_to(edit self, lineup: Lineup, draft: [Advice]) -> List<Advice> {
 
     helpers = @catalog.held.missing(drafted).filter(id => lineup.has(id))
     if helpers.is_empty() { continue }
+    prove @catalog.held.lacking(drafted).all_distinct(id => id)
     candidate = @planner().justify(helpers, @catalog.held.plus(helpers))
       else fail Rejection { helpers }
     prove @catalog.space_in(lineup) == (old @catalog).space_in(lineup)
@@ -323,7 +356,7 @@ fn Adviser.drops_in(self, advice: [Advice], reason: DropReason) -> List<Id> {
 
 fn Adviser.builds_in(self, advice: [Advice]) -> List<List<Id>> {
   claim if every step in advice { step is :drop(_, _) or @may_advise(step) } {
-    every ids in result { ids.all_distinct(id => id) }
+    every ids in result { ids.all_distinct(id => id) and @may_build(ids) }
   }
 
   advice.filter_map(step => if step is :build(build) { @advised_ids(build) } else { none })
@@ -333,6 +366,9 @@ fn Adviser.builds_in(self, advice: [Advice]) -> List<List<Id>> {
 fn Adviser.last_to_make_room(self, advice: [Advice]) -> List<Id> {
   proved require has_drop_before_build(advice)
   claim never panics except [Adviser.advised_id]
+  claim any step in advice {
+    step is :build(build) and result == @catalog.ids_named(build.helpers)
+  }
 
   for at in reverse 1..advice.size {
     invariant has_drop_before_build(advice[..at])
@@ -346,6 +382,9 @@ fn Adviser.last_to_make_room(self, advice: [Advice]) -> List<Id> {
 // Chooses what to leave out when a helper fails even after waiting. If the list went on to make
 // room for another build, that one goes, so that a helper which pays and fits isn't lost to it.
 fn Adviser.culprit(self, advice: [Advice], unrepaid: Id) -> Id {
+  proved require @may_build([unrepaid]) and every step in advice { @may_advise(step) }
+  claim @may_build([result])
+
   name = @catalog.name_of(unrepaid)
   var is_built = false, has_made_room = false
   for step in advice {
@@ -370,6 +409,7 @@ fn Adviser.advised_ids(self, build: Build) -> List<Id> {
 }
 
 fn Adviser.draft_list(edit self, waiting: Set<Id>) -> List<Advice> {
+  proved require every id in @left_out { waiting.has(id) }
   claim terminates
   claim (old self).leads_to(result, self) and is_draft(result)
 
@@ -391,7 +431,9 @@ fn Adviser.draft_list(edit self, waiting: Set<Id>) -> List<Advice> {
 
 // Builds come before drops for upkeep, since a new partner may make a helper worth keeping.
 fn Adviser.take_next_steps(edit self, waiting: Set<Id>) -> List<Advice> {
+  proved require every id in @left_out { waiting.has(id) }
   claim (old self).leads_to(result, self) and is_draft(result)
+  claim terminates
 
   var steps = @start_builds_without(waiting)
   if steps.is_empty() and waiting != @left_out { steps = @start_builds_without(@left_out) }
@@ -403,11 +445,13 @@ fn Adviser.take_next_steps(edit self, waiting: Set<Id>) -> List<Advice> {
 }
 
 fn Adviser.start_builds_without(edit self, excluded: Set<Id>) -> List<Advice> {
+  proved require every id in @left_out { excluded.has(id) }
   claim (old self).leads_to(result, self) and is_draft(result)
   claim if result.is_empty() { identical(self, old self) }
 
   var sets = @ledger.missing_sets(@catalog.held)
   sets.retain(helpers => not helpers.any(id => excluded.has(id)))
+  prove every helpers in sets { not helpers.any(id => @left_out.has(id)) }
   paying = @planner().paying(sets)
   steps = @start_builds(paying)
   if not steps.is_empty() { return steps }
@@ -415,6 +459,10 @@ fn Adviser.start_builds_without(edit self, excluded: Set<Id>) -> List<Advice> {
 }
 
 fn Adviser.start_builds(edit self, candidates: [Candidate]) -> List<Advice> {
+  proved require every candidate in candidates {
+    not candidate.helpers.any(id => @left_out.has(id))
+  }
+
   claim (old self).leads_to(result, self) and is_draft(result)
   claim if result.is_empty() { identical(self, old self) }
 
@@ -422,7 +470,7 @@ fn Adviser.start_builds(edit self, candidates: [Candidate]) -> List<Advice> {
   var steps = List<Advice>(), round = @planner().start_round(candidates)
   while @planner().best_proposal(edit round) is some(proposal) {
     decreases @uncredited()
-    invariant round.lineup() == @catalog.held
+    invariant round.lineup() == @catalog.held and round.avoids(@left_out)
     invariant (old self).leads_to(steps, self) and is_draft(steps)
 
     spec before = self
@@ -436,6 +484,7 @@ fn Adviser.start_builds(edit self, candidates: [Candidate]) -> List<Advice> {
 
 fn Adviser.carry_out(edit self, proposal: Proposal) -> List<Advice> {
   proved require proposal.is_sound(@catalog, @ledger)
+  proved require not proposal.candidate.helpers.any(id => @left_out.has(id))
   claim (old self).leads_to(result, self) and is_draft(result) and not result.is_empty()
   claim @uncredited() < (old self).uncredited()
   claim (old @catalog.held).becomes(@catalog.held, proposal.victims, proposal.candidate.helpers)
@@ -476,6 +525,7 @@ fn Adviser.drop_helpers(edit self, ids: [Id], reason: DropReason) -> List<Advice
 fn Adviser.start_build(edit self, candidate: Candidate) -> Advice {
   proved require @catalog.space_of(candidate.helpers) <= @catalog.free()
   proved require candidate.is_earned(@catalog, @ledger, [])
+  proved require not candidate.helpers.any(id => @left_out.has(id))
   claim result is :build(_) and (old self).leads_to([result], self)
   claim (old @catalog.held).becomes(@catalog.held, [], candidate.helpers)
 

@@ -28,6 +28,7 @@ pub spec fn Candidate.is_earned(self, catalog: Catalog, ledger: Ledger, victims:
     and @build_cost == catalog.cost_of(@helpers)
     and @savings - @upkeep >= @build_cost
     and @savings > 0
+    and @helpers.size > 0
 }
 
 // The build is earned, and its victims may be dropped and free just enough space for it.
@@ -53,6 +54,8 @@ fn comes_before(a: Prospect, b: Prospect) -> Bool {
 
 // The sets of helpers that would repay their cost if space were free.
 pub fn Planner.paying(self, sets: Set<List<Id>>) -> List<Candidate> {
+  claim every candidate in result { sets.has(candidate.helpers) }
+
   sets.filter_map(helpers => @justify(helpers, @catalog.held.plus(helpers)))
 }
 
@@ -75,8 +78,15 @@ pub type Round {
 // The helpers that the round takes to be held when it values victims.
 pub spec fn Round.lineup(self) -> Lineup { @valuation.lineup }
 
+pub spec fn Round.avoids(self, excluded: Set<Id>) -> Bool {
+  every prospect in @prospects.items() { not prospect.helpers.any(id => excluded.has(id)) }
+}
+
 pub fn Planner.start_round(self, candidates: [Candidate]) -> Round {
   claim result.lineup() == @catalog.held
+  claim every excluded: Set<Id> {
+    result.avoids(excluded) or candidates.any(each => each.helpers.any(id => excluded.has(id)))
+  }
 
   var prospects = Heap<Prospect>()
   for candidate in candidates {
@@ -98,6 +108,12 @@ fn Planner.prospect(self, helpers: [Id], gain: Total, turn: Int) -> Prospect {
 pub fn Planner.best_proposal(self, edit round: Round) -> Proposal? {
   proved require round.lineup() == @catalog.held
   claim terminates
+  claim every excluded: Set<Id> {
+    if (old round).avoids(excluded) and result is some(proposal) {
+      round.avoids(excluded) and not proposal.candidate.helpers.any(id => excluded.has(id))
+    }
+  }
+
   claim if result is some(proposal) {
     proposal.is_sound(@catalog, @ledger)
       and @catalog.held.becomes(round.lineup(), proposal.victims, proposal.candidate.helpers)
@@ -108,6 +124,7 @@ pub fn Planner.best_proposal(self, edit round: Round) -> Proposal? {
   while round.prospects.pop(comes_before) is some(leader) {
     // A prospect is put back at most once in each turn.
     decreases round.prospects.items().sum(each => if each.turn == round.turn { 1 } else { 2 })
+    invariant every excluded: Set<Id> { round.avoids(excluded) or not (old round).avoids(excluded) }
 
     helpers = @catalog.held.missing(leader.helpers)
     proposal = @propose(helpers, droppable, round) else continue
@@ -133,6 +150,7 @@ fn Planner.propose(self, helpers: [Id], droppable: [Id], round: Round) -> Propos
   proved require round.lineup() == @catalog.held
   proved require every id in helpers { not @catalog.held.holds(id) }
   claim if result is some(proposal) { proposal.is_sound(@catalog, @ledger) }
+  claim if result is some(proposal) { proposal.candidate.helpers == helpers }
 
   // This is much cheaper than choosing victims, and rules out the duplicates of earlier builds.
   lineup = @catalog.held.plus(helpers)

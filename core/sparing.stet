@@ -23,6 +23,7 @@ pub fn choose_lineup(catalog: Catalog, ledger: Ledger, victims: [Id], burdens: [
     invariant lineup.includes(catalog.held)
 
     loop {
+      decreases lineup.is_present.count(is_present => not is_present)
       invariant room >= 0 and catalog.space_in(lineup) + room == catalog.budget
       invariant lineup.includes(catalog.held)
 
@@ -30,6 +31,7 @@ pub fn choose_lineup(catalog: Catalog, ledger: Ledger, victims: [Id], burdens: [
       best = best_addition(ledger, fitting, lineup) else break
       spec before = lineup
       lineup = lineup.plus([best])
+      prove lineup.is_present == before.is_present.with_item_at(best, true)
       proof lemmas.one_more_helper(catalog, before, best, lineup)
       room -= catalog.size_of([best])
     }

@@ -5,15 +5,29 @@ import ./units { Id, Total }
 
 // `sets` has what each plan lacks, and `paying` has those of them that repay their cost.
 pub fn form(planner: Planner, sets: Set<List<Id>>, paying: [Candidate]) -> Set<List<Id>> {
+  claim every team in result {
+    every id in team {
+      sets.any(helpers => helpers.has(id)) or paying.any(each => each.helpers.has(id))
+    }
+  }
+
   Set.of(around_hubs(planner, sets, paying) + for_gaps(planner, paying))
 }
 
 // A costly helper may have several partners, of which none would repay it alone.
 fn around_hubs(planner: Planner, sets: Set<List<Id>>, paying: [Candidate]) -> List<List<Id>> {
+  claim every team in result {
+    every id in team { sets.any(helpers => helpers.has(id)) }
+  }
+
   already_paying = Set.of(paying.flat_map(candidate => candidate.helpers))
   var sets_by_hub = Map<Id, List<List<Id>>>()
   for helpers in sets {
+    invariant are_from(sets, sets_by_hub)
+
     for id in helpers {
+      invariant are_from(sets, sets_by_hub)
+
       if not already_paying.has(id) { sets_by_hub.get_or_insert(id, []).push(helpers) }
     }
   }
@@ -22,8 +36,18 @@ fn around_hubs(planner: Planner, sets: Set<List<Id>>, paying: [Candidate]) -> Li
   sets_by_hub.map((hub, recruits) => grow(planner, [hub], recruits, room))
 }
 
+spec fn are_from(sets: Set<List<Id>>, sets_by_hub: Map<Id, List<List<Id>>>) -> Bool {
+  every hub, recruits in sets_by_hub {
+    sets.any(helpers => helpers.has(hub)) and every helpers in recruits { sets.has(helpers) }
+  }
+}
+
 // Several small helpers may outweigh a large one that's built, though none of them does alone.
 fn for_gaps(planner: Planner, paying: [Candidate]) -> List<List<Id>> {
+  claim every team in result {
+    every id in team { paying.any(each => each.helpers.has(id)) }
+  }
+
   catalog = planner.catalog
   densest_first =
     paying.sorted_by(each => F64(catalog.size_of(each.helpers)) / F64(each.surplus() + 1))
@@ -34,6 +58,10 @@ fn for_gaps(planner: Planner, paying: [Candidate]) -> List<List<Id>> {
 
 // Adds each set of recruits in turn, if it fits and adds at least its cost to the team.
 fn grow(planner: Planner, take team: List<Id>, recruits: [List<Id>], room: Total) -> List<Id> {
+  claim every id in result {
+    (old team).has(id) or recruits.any(helpers => helpers.has(id))
+  }
+
   var lineup = planner.catalog.held.plus(team), spare = room - planner.catalog.size_of(team)
   for helpers in recruits {
     newcomers = lineup.missing(helpers)

@@ -5,6 +5,7 @@ part of adviser
 // Following the advice takes this adviser to the later one, by steps that it may take.
 spec fn Adviser.leads_to(self, advice: [Advice], later: Adviser) -> Bool {
   @catalog.may_become(later.catalog)
+    and identical(later.left_out, @left_out)
     and (every id: Id { later.ledger.upkeep_at(id) == @ledger.upkeep_at(id) })
     and savings_reported(advice) == @uncredited() - later.uncredited()
     and every step in advice { @may_advise(step) and later.has_taken(step) }
@@ -14,12 +15,23 @@ spec fn Adviser.may_advise(self, step: Advice) -> Bool {
   match step {
     :build(build) => build.savings > 0
       and @has_true_costs(build)
+      and @may_build(@catalog.ids_named(build.helpers))
       and build.savings - build.upkeep >= build.build_cost
       and build.helpers.all_distinct(name => name)
     :drop(name, _) => any entry in @catalog.entries {
       entry.helper.name == name and entry.can_be_dropped()
     }
   }
+}
+
+spec fn Adviser.may_build(self, ids: [Id]) -> Bool {
+  ids.size > 0 and every id in ids { id < @catalog.entries.size and not @left_out.has(id) }
+}
+
+spec fn Adviser.count_outside(self, ids: Set<Id>) -> Int {
+  claim result >= 0
+
+  range_list(0, @catalog.entries.size).sum(id => if ids.has(id) { 0 } else { 1 })
 }
 
 proof fn joined(start: Adviser, first: [Advice], middle: Adviser, second: [Advice], end: Adviser) {
@@ -93,5 +105,13 @@ proof fn steps_run_out(start: Adviser, advice: [Advice], end: Adviser) {
   prove if advice[0] is :drop(_, _) {
     end.catalog.entries.count(entry => entry.status == :built)
       < start.catalog.entries.count(entry => entry.status == :built)
+  }
+}
+
+proof fn fewer_outside(adviser: Adviser, before: Set<Id>, added: Id, after: Set<Id>) {
+  require every id in before { after.has(id) }
+  claim adviser.count_outside(after) <= adviser.count_outside(before)
+  claim if added < adviser.catalog.entries.size and after.has(added) and not before.has(added) {
+    adviser.count_outside(after) < adviser.count_outside(before)
   }
 }
