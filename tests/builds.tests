@@ -1,7 +1,7 @@
 // When builds are recommended, with room to spare or nothing to drop.
 
 import adviser { Build }
-import ./setup { advice, adviser_with, query, write }
+import ./setup { advice, adviser_with, query, spend_credit, write }
 
 test "a build is recommended once, as soon as savings less upkeep cover its cost" {
   var shop = adviser_with(10, [("a", 4, 100)])
@@ -79,4 +79,11 @@ test "the largest sizes and build costs add up exactly" {
   var shop = adviser_with(most, [("a", most, most), ("b", most, most), ("c", 0, most)])
   for _ in 0..2 { shop.record(query([("a b", most), ("a c", most)])) }
   expect advice(edit shop) == "build a + c"
+}
+
+test "a helper whose credit is spent isn't built again on the savings of good ones" {
+  var shop = adviser_with(10, [("a", 1, 100), ("b", 1, 100), ("spent", 1, 100)])
+  spend_credit(edit shop, "spent")
+  for plan in [("a", 900), ("b", 800), ("a b spent", 99)] { shop.record(query([plan])) }
+  expect advice(edit shop) == "build a, build b"
 }

@@ -43,3 +43,10 @@ pub fn install(edit shop: Adviser, helpers: [(Str, Int, Int)]) {
     shop.record(query([(name, saving)]))
   }
 }
+
+// Leaves a helper absent, with savings that would repay it but have already been given as credit.
+pub fn spend_credit(edit shop: Adviser, name: Str) {
+  shop.record(query([(name, 500)]))
+  expect advice(edit shop) == "build {name}"
+  shop.cancel_build(name)
+}

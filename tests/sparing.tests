@@ -128,16 +128,31 @@ test "a helper stays if a drop for upkeep leaves room for it" {
 }
 
 // Dropping `p` for upkeep makes room for `idle`, but then it pays to drop `idle` and rebuild `p`.
-test "a build whose victims can't be settled stays out until the next request" {
-  var shop = adviser_with(4, [("x", 2, 100)])
+fn unsettled_victims(budget: Int) -> Adviser {
+  var shop = adviser_with(budget, [("x", 2, 100)])
   install(edit shop, [("idle", 2, 0), ("p", 2, 0), ("q", 0, 0)])
   for plan in [("x", 900), ("p q", 100), ("p q x", 500)] { shop.record(query([plan])) }
   shop.record(write("p", 300))
   shop.record(write("q", 500))
+  shop
+}
+
+test "a build whose victims can't be settled stays out until the next request" {
+  var shop = unsettled_victims(budget: 4)
   expect advice(edit shop) == "drop q for upkeep, drop p for upkeep"
   expect shop.advise() == []
   shop.record(query([]))
   expect advice(edit shop) == "build x"
+}
+
+// Here the list settles once the rebuild of `p` is left out.
+test "a build whose victims can't be settled doesn't hold up an earlier one" {
+  var shop = unsettled_victims(budget: 14)
+  install(edit shop, [("stale", 10, 5000)])
+  shop.add(Helper { name: "fresh", size: 10, build_cost: 100 })
+  shop.record(query([("fresh", 90_000)]))
+  expect advice(edit shop)
+    == "drop stale for space, drop p for upkeep, build fresh, build x, drop q for upkeep"
 }
 
 // `spare` and `other` have the same size. `spare` is worth nothing until `big` is gone.
@@ -177,4 +192,21 @@ test "what a helper is worth beside a spared partner counts toward its staying" 
   for plan in [("a partner", 300), ("x", 9000), ("y", 8000)] { shop.record(query([plan])) }
   expect advice(edit shop) == "drop other for space, drop big for space, build x, build y"
   expect shop.advise() == []
+}
+
+test "of two helpers of different sizes that each fit, the one that's worth more is spared" {
+  var shop = adviser_with(13, [("x", 5, 100), ("y", 5, 100)])
+  install(edit shop, [("small", 2, 100), ("other", 3, 400), ("big", 8, 5000)])
+  drops: List<Advice> = [:drop("small", :for_space), :drop("big", :for_space)]
+
+  var shrinking = copy shop
+  expect shrinking.set_budget(3) == drops
+
+  for plan in [("x", 9000), ("y", 8000)] { shop.record(query([plan])) }
+  expect shop.advise() == drops + [build_of("x", 9000), build_of("y", 8000)]
+}
+
+test "two helpers that tie aren't swapped back and forth" {
+  var shop = spare_and_other(spare_saving: 10, other_saving: 10)
+  expect shop.set_budget(3) == [:drop("spare", :for_space), :drop("big", :for_space)]
 }

@@ -25,3 +25,9 @@ test "small helpers together replace a large one that outweighs each of them" {
   shop.record(query([("c", 1)]))
   expect advice(edit shop) == "drop large for space, build a + c"
 }
+
+test "a team takes only as many partners as fit beside the helper that they need" {
+  var shop = adviser_with(3, [("hub", 1, 100), ("a", 1, 10), ("b", 1, 10), ("c", 1, 10)])
+  for plan in [("hub a", 60), ("hub b", 60), ("hub c", 60)] { shop.record(query([plan])) }
+  expect advice(edit shop) == "build hub + a + b"
+}

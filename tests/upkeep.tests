@@ -1,6 +1,6 @@
 // When a helper is dropped because it costs more than it saves.
 
-import ./setup { advice, adviser_with, install, query, write }
+import ./setup { advice, adviser_with, install, query, spend_credit, write }
 
 test "a helper is dropped once its upkeep exceeds its savings, unless it's pinned" {
   var shop = adviser_with(10, [])
@@ -77,4 +77,30 @@ test "partners are dropped together once their joint upkeep exceeds their joint 
   expect advice(edit shop) == ""
   shop.record(write("a", 1))
   expect advice(edit shop) == "drop a for upkeep, drop partner for upkeep"
+}
+
+test "partners that each just break even are dropped, and an idle helper isn't" {
+  var shop = adviser_with(10, [("idle", 1, 0)])
+  shop.adopt("idle")
+  install(edit shop, [("a", 1, 0), ("partner", 1, 0)])
+  shop.record(query([("a partner", 1000)]))
+  for name in ["a", "partner"] { shop.record(write(name, 1000)) }
+  expect advice(edit shop) == "drop a for upkeep, drop partner for upkeep"
+}
+
+test "a helper that just breaks even stays until its replacement is ready" {
+  var shop = adviser_with(10, [("wide", 1, 100)])
+  install(edit shop, [("narrow", 1, 0)])
+  shop.record(query([("narrow", 200), ("wide", 900)]))
+  shop.record(write("narrow", 200))
+  expect advice(edit shop) == "build wide"
+}
+
+test "a helper can't earn its build again from a partner that's about to be dropped" {
+  var shop = adviser_with(10, [("spent", 1, 100)])
+  spend_credit(edit shop, "spent")
+  install(edit shop, [("a", 1, 0)])
+  shop.record(query([("a spent", 150)]))
+  shop.record(write("a", 9000))
+  expect advice(edit shop) == "drop a for upkeep"
 }
