@@ -163,6 +163,7 @@ pub fn Adviser.advise(edit self) -> List<Advice> {
   claim @every_build_repays(result)
   claim @has_no_room_for_victims(result)
   claim builds_nothing_it_drops(result)
+  claim reports_changes(result, (old self).helpers(), @helpers())
   claim spares_pinned(result, (old self).helpers())
   claim terminates
 
@@ -257,6 +258,8 @@ fn Adviser.review(self, edit trial: Adviser, edit advice: List<Advice>, waiting:
     spec moved = trial
     added = trial.draft_list(waiting)
     reworded = kept.map(step => trial.with_true_reason(step))
+    prove every entry in @helpers() { status_after(reworded, entry) == status_after(kept, entry) }
+    prove savings_reported(reworded) == savings_reported(kept)
     prove @leads_to(reworded, moved)
     proof joined(self, reworded, moved, added, trial)
     advice = reworded + added
@@ -305,6 +308,8 @@ fn Adviser.has_needless_drop(self, advice: [Advice]) -> Bool {
 // A helper that was dropped for upkeep may earn its keep beside those that have been spared since.
 // Then it's only dropped for its space.
 fn Adviser.with_true_reason(self, step: Advice) -> Advice {
+  claim result == step or (step is :drop(dropped, _) and result == :drop(dropped, :for_space))
+
   :drop(name, :for_upkeep) = step else return step
   if @planner().would_be_burden(@advised_id(name)) { step } else { :drop(name, :for_space) }
 }
@@ -366,8 +371,12 @@ fn Adviser.builds_in(self, advice: [Advice]) -> List<List<Id>> {
 fn Adviser.last_to_make_room(self, advice: [Advice]) -> List<Id> {
   proved require has_drop_before_build(advice)
   claim never panics except [Adviser.advised_id]
-  claim any step in advice {
-    step is :build(build) and result == @catalog.ids_named(build.helpers)
+  claim any at, step in advice {
+    step is :build(build)
+      and result == @catalog.ids_named(build.helpers)
+      and every later in at + 1..advice.size {
+        not (advice[later - 1] is :drop(_, _) and advice[later] is :build(_))
+      }
   }
 
   for at in reverse 1..advice.size {
@@ -533,6 +542,9 @@ fn Adviser.start_build(edit self, candidate: Candidate) -> Advice {
   for at, id in helpers {
     invariant (old @catalog).space_of(helpers[at..]) <= @catalog.free()
     invariant helpers[..at].all_distinct(each => each)
+    invariant every each, entry in old @catalog.entries {
+      @catalog.entries[each].status == if helpers[..at].has(each) { :pending } else { entry.status }
+    }
 
     @catalog.reserve(id)
   }
@@ -542,6 +554,7 @@ fn Adviser.start_build(edit self, candidate: Candidate) -> Advice {
   @ledger.give_credit(helpers, @catalog.held)
   names = helpers.map(id => @catalog.name_of(id))
   prove (old @catalog).ids_named(names) == helpers
+  prove every id, entry in old @catalog.entries { names.has(entry.helper.name) == helpers.has(id) }
   :build(Build { helpers: names, savings, upkeep, build_cost })
 }
 
@@ -729,14 +742,23 @@ spec fn Adviser.has_no_room_for_victims(self, advice: [Advice]) -> Bool {
 // The space that pinned and pending helpers take.
 spec fn Adviser.space_fixed(self) -> Int { @helpers().sum(entry => entry.space_fixed()) }
 
-// The advice only drops helpers for space. Those are now absent, and the others are as they were.
-spec fn reports_drops(advice: [Advice], before: [Entry], after: [Entry]) -> Bool {
+// What the advice builds is now pending, what it drops is absent, and the rest are as they were.
+spec fn reports_changes(advice: [Advice], before: [Entry], after: [Entry]) -> Bool {
   after.size == before.size
-    and (every step in advice { step is :drop(_, :for_space) })
-    and every id, entry in before {
-      after[id].status
-        == if advice.has(:drop(entry.helper.name, :for_space)) { :absent } else { entry.status }
-    }
+    and every id, entry in before { after[id].status == status_after(advice, entry) }
+}
+
+spec fn status_after(advice: [Advice], entry: Entry) -> Status {
+  if advice.any(step => step is :build(build) and build.helpers.has(entry.helper.name)) {
+    return :pending
+  }
+
+  if advice.any(step => step is :drop(name, _) and name == entry.helper.name) { return :absent }
+  entry.status
+}
+
+spec fn reports_drops(advice: [Advice], before: [Entry], after: [Entry]) -> Bool {
+  reports_changes(advice, before, after) and every step in advice { step is :drop(_, :for_space) }
 }
 
 spec fn builds_nothing_it_drops(advice: [Advice]) -> Bool {

@@ -5,10 +5,11 @@ part of adviser
 // Following the advice takes this adviser to the later one, by steps that it may take.
 spec fn Adviser.leads_to(self, advice: [Advice], later: Adviser) -> Bool {
   @catalog.may_become(later.catalog)
+    and reports_changes(advice, @helpers(), later.helpers())
     and identical(later.left_out, @left_out)
     and (every id: Id { later.ledger.upkeep_at(id) == @ledger.upkeep_at(id) })
     and savings_reported(advice) == @uncredited() - later.uncredited()
-    and every step in advice { @may_advise(step) and later.has_taken(step) }
+    and every step in advice { @may_advise(step) }
 }
 
 spec fn Adviser.may_advise(self, step: Advice) -> Bool {
@@ -54,15 +55,6 @@ proof fn advisable_earlier(start: Adviser, advice: [Advice], later: Adviser, ste
   }
 }
 
-spec fn Adviser.has_taken(self, step: Advice) -> Bool {
-  every entry in @catalog.entries {
-    match step {
-      :build(build) => not build.helpers.has(entry.helper.name) or entry.status == :pending
-      :drop(name, _) => entry.helper.name != name or entry.status != :built
-    }
-  }
-}
-
 spec fn has_drop_before_build(advice: [Advice]) -> Bool {
   any at, step in advice {
     step is :build(_) and any earlier in 0..at { advice[earlier] is :drop(_, _) }
@@ -98,7 +90,7 @@ proof fn steps_run_out(start: Adviser, advice: [Advice], end: Adviser) {
   require start.leads_to(advice, end), advice.size > 0
   claim end.steps_left() < start.steps_left()
 
-  prove start.may_advise(advice[0]) and end.has_taken(advice[0])
+  prove start.may_advise(advice[0])
   prove savings_reported(advice) >= if advice[0] is :build(_) { 1 } else { 0 }
   prove end.catalog.entries.count(entry => entry.status == :built)
     <= start.catalog.entries.count(entry => entry.status == :built)
