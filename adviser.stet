@@ -68,6 +68,7 @@ pub type Adviser {
   left_out: Set<Id> = Set(),
 }
   claim every method except [unpin] { keeps_pinned((old self).helpers(), @helpers()) }
+  claim every pub method except [set_budget] { @budget() == (old self).budget() }
   // Only a request adds to the credit that there is to give, so none is ever given back.
   claim every pub method except [record] { @uncredited() <= (old self).uncredited() }
   // Nothing that the built and pending helpers save is left for a build to be credited with.
@@ -99,6 +100,10 @@ pub fn Adviser.status(self, name: Str) -> Status fails Refusal {
 // Makes a helper known, so that requests can name it. It starts out absent.
 pub fn Adviser.add(edit self, take helper: Helper) fails Refusal {
   claim if fails { identical(self, old self) }
+  claim fails == (old self).helpers().any(entry => entry.helper.name == old helper.name)
+  claim if succeeds {
+    @helpers() == (old self).helpers() + [Entry { helper: old helper }]
+  }
 
   @catalog.add(helper)
   @ledger.open_account()
@@ -561,6 +566,9 @@ fn Adviser.start_build(edit self, candidate: Candidate) -> Advice {
 // Reports that a pending helper is ready.
 pub fn Adviser.finish_build(edit self, name: Str) fails Refusal {
   claim if fails { identical(self, old self) }
+  claim succeeds
+    == (old self).helpers().any(entry => entry.helper.name == name and entry.status == :pending)
+  claim if succeeds { sets_status(name, :built, (old self).helpers(), @helpers()) }
 
   @mark_built(@id_with_status(name, :pending))
 }
@@ -574,6 +582,9 @@ fn Adviser.mark_built(edit self, id: Id) {
 // build that keeps failing is only recommended again on new evidence.
 pub fn Adviser.cancel_build(edit self, name: Str) fails Refusal {
   claim if fails { identical(self, old self) }
+  claim succeeds
+    == (old self).helpers().any(entry => entry.helper.name == name and entry.status == :pending)
+  claim if succeeds { sets_status(name, :absent, (old self).helpers(), @helpers()) }
 
   @catalog.release(@id_with_status(name, :pending))
 }
@@ -581,6 +592,12 @@ pub fn Adviser.cancel_build(edit self, name: Str) fails Refusal {
 // Reports that an absent helper exists, though the adviser didn't ask for it.
 pub fn Adviser.adopt(edit self, name: Str) fails Refusal {
   claim if fails { identical(self, old self) }
+  claim succeeds == (old self).helpers().any(
+    entry => entry.helper.name == name
+      and entry.status == :absent
+      and (old self).space_used() + entry.helper.size <= @budget()
+  )
+  claim if succeeds { sets_status(name, :built, (old self).helpers(), @helpers()) }
 
   id = @id_with_status(name, :absent)
   excess = @catalog.entries[id].helper.size - @catalog.free()
@@ -594,6 +611,9 @@ pub fn Adviser.adopt(edit self, name: Str) fails Refusal {
 // Drops a built helper by the caller's own choice.
 pub fn Adviser.discard(edit self, name: Str) fails Refusal {
   claim if fails { identical(self, old self) }
+  claim succeeds == (old self).helpers()
+    .any(entry => entry.helper.name == name and entry.status == :built and not entry.is_pinned)
+  claim if succeeds { sets_status(name, :absent, (old self).helpers(), @helpers()) }
 
   id = @id_with_status(name, :built)
   if @catalog.entries[id].is_pinned { fail :pinned(name) }
@@ -755,6 +775,12 @@ spec fn status_after(advice: [Advice], entry: Entry) -> Status {
 
   if advice.any(step => step is :drop(name, _) and name == entry.helper.name) { return :absent }
   entry.status
+}
+
+spec fn sets_status(name: Str, status: Status, before: [Entry], after: [Entry]) -> Bool {
+  after.size == before.size and every id, entry in before {
+    after[id] == if entry.helper.name == name { Entry { ..entry, status } } else { entry }
+  }
 }
 
 spec fn reports_drops(advice: [Advice], before: [Entry], after: [Entry]) -> Bool {
