@@ -192,12 +192,12 @@ pub fn Ledger.upkeep(self, ids: [Id]) -> Total {
 
 // The missed savings that a lineup would bring, and wouldn't without these of its helpers.
 pub fn Ledger.missed_by(self, ids: [Id], lineup: Lineup) -> Total {
-  claim result == @missed_with(lineup) - @missed_with(lineup.without(ids)) by {
-    only_mentions_count(self, @mentions(ids), ids, lineup)
-  }
+  claim result == @missed_with(lineup) - @missed_with(lineup.without(ids))
 
   rest = lineup.minus(ids)
-  @sum_tallies(ids, tally => tally.missed(lineup) - tally.missed(rest))
+  positions = @mentions(ids)
+  proof only_mentions_count(self, positions, ids, lineup)
+  @sum_tallies(positions, tally => tally.missed(lineup) - tally.missed(rest))
 }
 
 // What a lineup would lose without these of its helpers: the savings that nothing else in it could
@@ -209,12 +209,12 @@ pub fn Ledger.worth(self, ids: [Id], lineup: Lineup) -> Total {
 }
 
 fn Ledger.saved_by(self, ids: [Id], lineup: Lineup) -> Total {
-  claim result == @saving_with(lineup) - @saving_with(lineup.without(ids)) by {
-    only_mentions_count(self, @mentions(ids), ids, lineup)
-  }
+  claim result == @saving_with(lineup) - @saving_with(lineup.without(ids))
 
   rest = lineup.minus(ids)
-  @sum_tallies(ids, tally => tally.saving(lineup) - tally.saving(rest))
+  positions = @mentions(ids)
+  proof only_mentions_count(self, positions, ids, lineup)
+  @sum_tallies(positions, tally => tally.saving(lineup) - tally.saving(rest))
 }
 
 // Each set of helpers that a plan lacks, and has missed savings for lack of.
@@ -257,10 +257,8 @@ pub fn Ledger.give_credit(edit self, ids: [Id], lineup: Lineup) {
   }
 }
 
-fn Ledger.sum_tallies(self, ids: [Id], amount: fn(Tally) -> Total) -> Total {
-  var total: Total = 0
-  @each_tally(ids, tally => { total += amount(tally) })
-  total
+fn Ledger.sum_tallies(self, positions: [Int], amount: fn(Tally) -> Total) -> Total {
+  positions.sum(position => amount(@tallies.value_at(position)))
 }
 
 // Visits each tally that names any of these helpers, once.
