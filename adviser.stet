@@ -178,6 +178,8 @@ pub fn Adviser.advise(edit self) -> List<Advice> {
   loop {
     // What's left out isn't built, and so isn't blamed. That makes one of the sets grow each time.
     decreases (@count_outside(@left_out), @count_outside(waiting))
+
+    // This is how a draft knows not to build what's left out.
     invariant every id in @left_out { waiting.has(id) }
 
     var trial = copy self
@@ -432,7 +434,6 @@ fn Adviser.draft_list(edit self, waiting: Set<Id>) -> List<Advice> {
   // A build or a drop changes what the other helpers are worth, so go on until nothing is left.
   loop {
     decreases @steps_left()
-    invariant (old self).leads_to(advice, self) and is_draft(advice)
 
     spec before = self
     steps = @take_next_steps(waiting)
@@ -485,7 +486,6 @@ fn Adviser.start_builds(edit self, candidates: [Candidate]) -> List<Advice> {
   while @planner().best_proposal(edit round) is some(proposal) {
     decreases @uncredited()
     invariant round.lineup() == @catalog.held and round.avoids(@left_out)
-    invariant (old self).leads_to(steps, self) and is_draft(steps)
 
     spec before = self
     next = @carry_out(proposal)
@@ -508,7 +508,6 @@ fn Adviser.carry_out(edit self, proposal: Proposal) -> List<Advice> {
   prove @catalog.held.without([]) == (old @catalog.held).without(proposal.victims)
   build = @start_build(proposal.candidate)
   proof joined(old self, drops, emptied, [build], self)
-  proof drafts_joined(drops, [build])
   drops + [build]
 }
 

@@ -108,8 +108,6 @@ fn index_shape(edit accounts: List<Account>, shape: Shape, position: Int) {
   claim adds_mentions(old accounts, accounts, position, id => names(shape, id))
 
   for plan, helpers in shape {
-    invariant adds_mentions(old accounts, accounts, position, id => names(shape[..plan], id))
-
     for at, id in helpers {
       invariant adds_mentions(
         old accounts,
@@ -167,11 +165,6 @@ fn fade_tallies(edit tallies: Map<Shape, Tally>) {
     tallies.value_at(position).fade()
   }
 
-  proof filter_sum(
-    tallies.entry_list(),
-    entry => not entry.value.has_faded_away(),
-    entry => entry.value.uncredited(),
-  )
   tallies.retain((_, tally) => not tally.has_faded_away())
 }
 

@@ -20,7 +20,6 @@ pub proof fn room_for_the_rest(catalog: Catalog, lineup: Lineup, ids: [Id]) {
   require every id in ids { lineup.holds(id) and not catalog.held.holds(id) }
   claim catalog.space_of(ids) <= catalog.free()
 
-  held_space_is_used(catalog)
   sum_by_position(ids, catalog.entries.size, id => catalog.size_at(id))
 }
 

@@ -200,7 +200,6 @@ pub fn Planner.unrepaid_among(self, helpers: [Id]) -> List<Id> {
     @ledger.worth_of(helpers, @catalog.held) >= @catalog.cost_of(helpers)
   }
 
-  prove if helpers.is_empty() { @catalog.held.without(helpers) == @catalog.held }
   failures = helpers.filter(id => not @earns_its_place(id))
   if not failures.is_empty() { return failures }
   if @ledger.worth(helpers, @catalog.held) < @catalog.build_cost_of(helpers) { helpers } else { [] }

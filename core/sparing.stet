@@ -25,7 +25,6 @@ pub fn choose_lineup(catalog: Catalog, ledger: Ledger, victims: [Id], burdens: [
     loop {
       decreases lineup.is_present.count(is_present => not is_present)
       invariant room >= 0 and catalog.space_in(lineup) + room == catalog.budget
-      invariant lineup.includes(catalog.held)
 
       fitting = lineup.missing(dropped).filter(id => catalog.size_of([id]) <= room)
       best = best_addition(ledger, fitting, lineup) else break
@@ -63,11 +62,13 @@ pub fn trade_up(catalog: Catalog, ledger: Ledger, victims: [Id], take lineup: Li
       rivals = lineup.missing(victims).filter(id => catalog.size_of([id]) == size)
       best = best_addition(ledger, rivals, rest) else continue
       if ledger.worth([best], rest.plus([best])) > ledger.worth([spared], lineup) {
+        spec before = lineup
         proof sparing_one(catalog, victims, spared, rest, lineup)
         proof worth_lowers_regret(ledger, victims, spared, rest, lineup)
         lineup = rest.plus([best])
         proof sparing_one(catalog, victims, best, rest, lineup)
         proof worth_lowers_regret(ledger, victims, best, rest, lineup)
+        prove frees_alike(catalog, victims, before, lineup)
         has_traded = true
       }
     }

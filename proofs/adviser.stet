@@ -76,9 +76,6 @@ proof fn drafts_joined(first: [Advice], second: [Advice]) {
   claim if first.any(step => step is :drop(_, _)) and second.any(step => step is :build(_)) {
     has_drop_before_build(first + second)
   }
-
-  prove every at, step in first { (first + second)[at] == step }
-  prove every at, step in second { (first + second)[first.size + at] == step }
 }
 
 // A limit on the length of a list, since each build uses up some credit.
@@ -90,14 +87,7 @@ proof fn steps_run_out(start: Adviser, advice: [Advice], end: Adviser) {
   require start.leads_to(advice, end), advice.size > 0
   claim end.steps_left() < start.steps_left()
 
-  prove start.may_advise(advice[0])
   prove savings_reported(advice) >= if advice[0] is :build(_) { 1 } else { 0 }
-  prove end.catalog.entries.count(entry => entry.status == :built)
-    <= start.catalog.entries.count(entry => entry.status == :built)
-  prove if advice[0] is :drop(_, _) {
-    end.catalog.entries.count(entry => entry.status == :built)
-      < start.catalog.entries.count(entry => entry.status == :built)
-  }
 }
 
 proof fn fewer_outside(adviser: Adviser, before: Set<Id>, added: Id, after: Set<Id>) {
