@@ -77,6 +77,8 @@ pub type Adviser {
 // A helper is only built if it would repay its cost within about two half-lives. So choose one that
 // spans a whole cycle of the workload, such as a day's requests.
 pub fn Adviser.new(budget: Space, half_life: HalfLife) -> Adviser {
+  claim result.budget() == budget and result.uncredited() == 0
+
   Adviser { catalog: Catalog.new(budget), ledger: Ledger.new(), half_life }
 }
 
@@ -251,7 +253,8 @@ fn Adviser.review(self, edit trial: Adviser, edit advice: List<Advice>, waiting:
     if not unrepaid.is_empty() { fail Rejection { helpers: unrepaid } }
     if not trial.has_needless_drop(advice) { break }
 
-    // What's spared may call for more steps, and those could undo the rewriting.
+    // What's spared may call for more steps, and those could undo the rewriting. There are too many
+    // possible lists to count on one coming back, so the rewrites are limited too.
     is_unsettled = earlier.has(advice) or earlier.size > @catalog.entries.size
     if is_unsettled { fail Rejection { helpers: @last_to_make_room(earlier[0]) } }
     earlier.push(advice)
@@ -631,6 +634,10 @@ pub fn Adviser.pin(edit self, name: Str) fails Refusal {
 
 pub fn Adviser.unpin(edit self, name: Str) fails Refusal {
   claim if fails { identical(self, old self) }
+  claim @helpers().size == (old self).helpers().size
+  claim every id, entry in (old self).helpers() {
+    @helpers()[id] == Entry { ..entry, is_pinned: entry.is_pinned and entry.helper.name != name }
+  }
 
   @catalog.set_pinned(@catalog.id_of(name), false)
 }

@@ -42,7 +42,7 @@ pub spec fn Ledger.saving_with(self, lineup: Lineup) -> Int {
   @tallies.entry_list().sum(entry => entry.value.saving_with(lineup))
 }
 
-// What the plans that a lineup doesn't use would have saved.
+// All the plans' savings, less those of the plans that a lineup uses.
 pub spec fn Ledger.unsaved_with(self, lineup: Lineup) -> Int {
   claim result >= 0
 
