@@ -81,30 +81,51 @@ drop in it. With 1,000 helpers and a full budget, a list of 300 steps takes 1 to
 
 ## What's proved
 
-- Built and pending helpers never take more space than the budget. That the planner frees enough
-  space first is checked on every call, and tested.
+These cover every call that returns or is refused.
+
+**Space and pins**
+- Built and pending helpers never take more space than the budget. The drops always free enough space
+  before a build, a smaller budget or a larger size takes effect.
 - No advice drops a pinned helper, and a built, pinned helper stays built until you unpin it.
-- The savings that a recommended build reports, less its upkeep, cover its build cost. That those
-  figures are right for the workload is only tested.
-- Once a list has been followed, each build repays its whole cost beside the other built and pending
-  helpers, and each of its helpers repays its own. That's checked on every call, by the adviser's own
-  figures, and a list that fails is drafted again. That those figures are right, and that this ends,
-  is only tested.
-- Once a list from `advise` has been followed, no helper that it dropped for space fits in the space
-  that's left, and it has built no helper that it dropped. That's checked on every call too, and a
-  list that fails is rewritten. That this ends is only tested.
-- Requests with the same plans in the same ranking share a tally. All the credit ever given from a
-  tally is within what its requests could have saved, and each request adds no more to a plan than
-  that plan would have saved it.
-- A call that's refused changes nothing.
+- `set_budget` and `revise` drop nothing that there's room for afterward. Given a known helper,
+  they're refused only if the pinned and pending helpers leave too little room.
+- A list names exactly the helpers whose status it changed.
+
+**Credit.** Requests with the same plans in the same ranking share a tally, so these are about totals.
+- The savings that a build reports, less its helpers' recorded upkeep, cover their build costs. The
+  savings that a list reports add up to exactly the credit that it uses up.
+- Only a request adds credit to give, and no more than its best plan would have saved it. All the
+  credit ever given from a tally is within what its requests could have saved.
+- Fading halves savings and upkeep, rounding down, and only forgets a tally that has nothing left.
+
+**Calls**
+- A call that's refused changes nothing. `add`, `finish_build`, `cancel_build`, `adopt` and `discard`
+  are accepted whenever the helper's name, status, pin and size allow, and change no other helper.
+- `advise`, `set_budget` and `revise` never loop forever. That says nothing of how long they take.
+
+## What's checked at run time
+
+`advise` checks each list for these, and drafts or rewrites it until it passes. It's proved that a
+list which passes keeps them, by the totals over every tally.
+- Once the list has been followed, each build repays its whole cost beside the other built and
+  pending helpers, and each of its helpers repays its own.
+- No helper that it dropped for space fits in the space that's left, and it has built no helper that
+  it dropped.
+
+It isn't proved that a call never panics. The proofs rule out a lack of room for a build, of a victim
+to pick, or of a build to blame for a needless drop. Indexes, overflow, the names in a list, and a
+helper's status as it's built or dropped are checked as the code runs.
 
 ## What's only tested
 
-Sorting requests into tallies, and adding the tallies up for a build, are tested against a model
-that keeps every request and its credit separately (tests/audit.tests). That also tests that
-`set_budget` and `revise` drop nothing that there's room for, that a list's builds outweigh what
-they displace, that a helper which is left out keeps its missed savings, and that asking again at
-once returns nothing. Which sets and victims are chosen, and which are spared, is tested by examples.
+An adviser that recorded nothing or advised nothing would meet the proofs. So random sessions are
+audited against a model that keeps every request and its credit separately (tests/audit.tests). That
+tests that savings and upkeep are recorded in full and fade on time, that each single request's credit
+is within what it could have saved, that a list stays within the budget at each step in the order
+given, that its builds outweigh what they displace, that a helper which is left out keeps its missed
+savings, and that asking again at once returns nothing. A second model has costs that are small enough
+to round and fade away (core/ledger.tests). Which sets and victims are chosen, which are spared, and
+when a helper is dropped for upkeep, are tested by examples.
 
 The audit also tests that no single helper that pays and fits is overlooked. That has rare
 exceptions, which its draws don't reach, where every draft that builds the helper goes on to make it
