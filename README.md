@@ -89,7 +89,7 @@ These cover every call that returns or is refused.
 - No advice drops a pinned helper, and a built, pinned helper stays built until you unpin it.
 - `set_budget` and `revise` drop nothing that there's room for afterward. Given a known helper,
   they're refused only if the pinned and pending helpers leave too little room.
-- A list names exactly the helpers whose status it changed.
+- What a list builds is pending, what it drops is absent, and no other helper's status changes.
 
 **Credit.** Requests with the same plans in the same ranking share a tally, so these are about totals.
 - The savings that a build reports, less its helpers' recorded upkeep, cover their build costs. The
