@@ -81,7 +81,8 @@ drop in it. With 1,000 helpers and a full budget, a list of 300 steps takes 1 to
 
 ## What's proved
 
-These cover every call that returns or is refused.
+These cover every call that returns or is refused. A program that imports the package proves some of
+them again, which adds about 20 s to its first `stet prove`.
 
 **Space and pins**
 - Built and pending helpers never take more space than the budget. The drops always free enough space
