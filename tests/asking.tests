@@ -19,3 +19,21 @@ test "a build that was left out is advised as soon as the budget has room for it
   expect shop.set_budget(20) == []
   expect advice(edit shop) == "build rival"
 }
+
+test "after any change, it takes no further request to get the advice that's due" {
+  var shop = with_rival_left_out()
+  match each(0..8) {
+    0 => shop.finish_build("a")
+    1 => shop.cancel_build("a")
+    2 => shop.adopt("absent")
+    3 => shop.discard(each("idle", "partner"))
+    4 => shop.pin("idle")
+    5 => shop.unpin("absent")
+    6 => _ = shop.set_budget(each(11, 20))
+    else => _ = shop.revise(Helper { name: "rival", size: each(0, 10), build_cost: 50 })
+  }
+
+  var prompted = copy shop
+  prompted.record(query([]))
+  expect shop.advise() == prompted.advise()
+}
