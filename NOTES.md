@@ -32,7 +32,7 @@
   that failed to repay its cost in a draft of the list waits until nothing else can be built, and so
   does any that wouldn't pay beside the rest of that draft. Partners that only fail together all wait.
 - If a helper fails even after waiting, the next build in the draft that needs a drop is left out,
-  or else the helper itself is. Either stays out until another request is recorded.
+  or else the helper itself is. Either stays out until some other call is accepted.
 - When a helper is spared, the list's other drops move to its start, and its builds are credited
   with what they save after those. A build fails, as above, if it no longer pays at its place. So
   does the last one to need a drop, if the builds no longer outweigh the drops for space, or if

@@ -63,10 +63,14 @@ pub type Adviser {
   half_life: HalfLife,
   requests_since_fade: Int = 0,
 
-  // Helpers that had to be left out to get a list that repays all of its builds. They stay out
-  // until there's new evidence, or asking again at once might advise what was just withheld.
+  // Nothing has changed since the last advice. Searching again might advise what it withheld.
+  is_advised: Bool = false,
+
+  // Helpers that had to be left out of the latest list, for it to repay all of its builds.
   left_out: Set<Id> = Set(),
 }
+  // Any change calls for a fresh search.
+  claim every pub method except [advise] { identical(self, old self) or not @is_advised }
   claim every method except [unpin] { keeps_pinned((old self).helpers(), @helpers()) }
   claim every pub method except [set_budget] { @budget() == (old self).budget() }
   // Only a request adds to the credit that there is to give, so none is ever given back.
@@ -109,6 +113,7 @@ pub fn Adviser.add(edit self, take helper: Helper) fails Refusal {
 
   @catalog.add(helper)
   @ledger.open_account()
+  @is_advised = false
 }
 
 // Adds a request to the evidence.
@@ -134,7 +139,7 @@ pub fn Adviser.record(edit self, request: Request) fails Refusal {
 
   // Every name is known, so nothing below can fail.
   @count_request()
-  @left_out.clear()
+  @is_advised = false
   @ledger.record(offers, @catalog.held)
   for (id, cost) in charges { @ledger.charge(id, cost) }
 }
@@ -173,6 +178,10 @@ pub fn Adviser.advise(edit self) -> List<Advice> {
   claim reports_changes(result, (old self).helpers(), @helpers())
   claim spares_pinned(result, (old self).helpers())
   claim terminates
+
+  if @is_advised { return [] }
+  @is_advised = true
+  @left_out.clear()
 
   // A later step can undo the case for an earlier build, so each list is tried on a copy. A helper
   // that fails there may still be worth building in a different list, so it first only has to wait.
@@ -578,6 +587,7 @@ pub fn Adviser.finish_build(edit self, name: Str) fails Refusal {
 fn Adviser.mark_built(edit self, id: Id) {
   @ledger.note_built(id)
   @catalog.finish(id)
+  @is_advised = false
 }
 
 // Reports that a pending helper won't be built, which frees its space. Its credit stays spent, so a
@@ -589,6 +599,7 @@ pub fn Adviser.cancel_build(edit self, name: Str) fails Refusal {
   claim if succeeds { sets_status(name, :absent, (old self).helpers(), @helpers()) }
 
   @catalog.release(@id_with_status(name, :pending))
+  @is_advised = false
 }
 
 // Reports that an absent helper exists, though the adviser didn't ask for it.
@@ -620,6 +631,7 @@ pub fn Adviser.discard(edit self, name: Str) fails Refusal {
   id = @id_with_status(name, :built)
   if @catalog.entries[id].is_pinned { fail :pinned(name) }
   @catalog.release(id)
+  @is_advised = false
 }
 
 // Keeps a helper from being dropped. One that's absent still has to earn its build.
@@ -630,6 +642,7 @@ pub fn Adviser.pin(edit self, name: Str) fails Refusal {
   }
 
   @catalog.set_pinned(@catalog.id_of(name), true)
+  @is_advised = false
 }
 
 pub fn Adviser.unpin(edit self, name: Str) fails Refusal {
@@ -640,6 +653,7 @@ pub fn Adviser.unpin(edit self, name: Str) fails Refusal {
   }
 
   @catalog.set_pinned(@catalog.id_of(name), false)
+  @is_advised = false
 }
 
 // Changes the budget, and returns the drops that it takes to fit. It's refused if the pinned and
@@ -654,6 +668,7 @@ pub fn Adviser.set_budget(edit self, budget: Space) -> List<Advice> fails Refusa
 
   drops = @make_room(@catalog.used - budget, @catalog.droppable())
   @catalog.set_budget(budget)
+  @is_advised = false
   drops
 }
 
@@ -680,6 +695,7 @@ pub fn Adviser.revise(edit self, helper: Helper) -> List<Advice> fails Refusal {
   others = @catalog.droppable().filter(other => other != id)
   drops = if growth > @catalog.free() { @make_room(growth - @catalog.free(), others) } else { [] }
   @catalog.revise(id, helper.size, helper.build_cost)
+  @is_advised = false
   drops
 }
 
