@@ -88,6 +88,26 @@ test "partners that each just break even are dropped, and an idle helper isn't" 
   expect advice(edit shop) == "drop a for upkeep, drop partner for upkeep"
 }
 
+test "a partner with no upkeep isn't dropped for the upkeep of the others" {
+  var shop = adviser_with(10, [])
+  install(edit shop, [("hub", 1, 0), ("a", 1, 0), ("b", 1, 0)])
+  shop.record(query([("hub a b", 1000)]))
+  for name in ["a", "b"] { shop.record(write(name, 600)) }
+  expect advice(edit shop) == "drop a for upkeep, drop b for upkeep"
+}
+
+test "partners stay until the upkeep of each has cost as much as its own rebuild" {
+  var shop = adviser_with(10, [])
+  install(edit shop, [("a", 1, 0), ("partner", 1, 0)])
+  for request in [query([("a partner", 1000)]), write("a", 99), write("partner", 950)] {
+    shop.record(request)
+  }
+
+  expect advice(edit shop) == ""
+  shop.record(write("a", 1))
+  expect advice(edit shop) == "drop a for upkeep, drop partner for upkeep"
+}
+
 test "a helper that just breaks even stays until its replacement is ready" {
   var shop = adviser_with(10, [("wide", 1, 100)])
   install(edit shop, [("narrow", 1, 0)])
