@@ -27,6 +27,7 @@ data Model {
   pending: Set<Text> = Set(),
   pinned: Set<Text> = Set(),
   past: List<PastRequest> = [],
+  upkeep_since_built: Map<Text, Int> = Map(),
 }
 
 fn cost_with(request: Request, present: Set<Text>) -> Int {
@@ -46,6 +47,10 @@ fn Model.record(edit self, request: Request) {
   }
 
   @past.push(PastRequest { request, unpaid: cost_with(request, @held) })
+  for due in request.upkeep {
+    is_built = @held.has(due.helper) and not @pending.has(due.helper)
+    if is_built { @upkeep_since_built[due.helper] += due.cost }
+  }
 }
 
 fn Model.upkeep(self, helpers: [Text]) -> Int {
@@ -66,6 +71,7 @@ fn Model.workload_cost(self, present: Set<Text>) -> Int {
 // A request's credit only ever brings `unpaid` down to the cost of one of its plans.
 fn Model.hold(edit self, helpers: [Text]) {
   @held.extend(helpers)
+  for name in helpers { @upkeep_since_built[name] = 0 }
   for edit past in @past {
     past.unpaid = min(past.unpaid, cost_with(past.request, @held))
   }
@@ -126,6 +132,8 @@ fn Model.follow(edit self, steps: [Advice]) -> Set<Text> {
         victims.push(name)
       }
       :drop(name, :for_upkeep) => {
+        expect @upkeep_since_built[name] >= @helpers[name].build_cost
+
         // Partners go one after another, and the cost has to have fallen by the last of them.
         @release(name)
         burden.add(name)
