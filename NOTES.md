@@ -44,8 +44,8 @@
   Adopting a helper uses up its missed savings, as a build does.
 - A pending build can be canceled even if it's pinned, since there's nothing to drop yet.
 - Savings that a pending helper will bring don't count as missed.
-- A helper is only dropped for upkeep once its upkeep since it was built has reached its build cost,
-  and not while it stands in for a pending duplicate or waits for a pending partner.
+- A helper is only dropped for upkeep once its own upkeep since it was built has reached its build
+  cost, and not while it stands in for a pending duplicate or waits for a pending partner.
 - An idle helper with no upkeep stays until its space is needed.
 - A plan that's no cheaper than using no helpers is ignored. A name repeated in a plan counts once,
   and one repeated in a request's upkeep is charged each time.

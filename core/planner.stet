@@ -230,8 +230,8 @@ fn Planner.burdens(self, valuation: Valuation) -> List<List<Id>> {
   claim every group in result { @catalog.can_drop_all(group) }
 
   built = @catalog.built()
-  droppable = @catalog.droppable()
-  groups = droppable.map(id => valuation.with_dependents(@ledger, id, droppable))
+  eligible = @catalog.droppable().filter(id => @has_cost_a_rebuild(id))
+  groups = eligible.map(id => valuation.with_dependents(@ledger, id, eligible))
   groups.filter(group => @is_burden(group, built, @catalog.held))
 }
 
@@ -241,10 +241,13 @@ pub fn Planner.would_be_burden(self, id: Id) -> Bool {
 }
 
 fn Planner.is_burden(self, group: [Id], built: Lineup, held: Lineup) -> Bool {
-  // Until its upkeep has cost as much as a rebuild would, keeping it is the cheaper mistake.
-  upkeep_paid = group.sum(id => @ledger.upkeep_since_built(id))
-  if upkeep_paid < @catalog.build_cost_of(group) { return false }
+  if not group.all(id => @has_cost_a_rebuild(id)) { return false }
 
   // It may be standing in for a pending duplicate, or waiting for a pending partner.
   @ledger.worth(group, built) < 0 and @ledger.worth(group, held) < 0
+}
+
+// Until a helper's upkeep has cost as much as a rebuild would, keeping it is the cheaper mistake.
+fn Planner.has_cost_a_rebuild(self, id: Id) -> Bool {
+  @ledger.upkeep_since_built(id) >= @catalog.build_cost_of([id])
 }

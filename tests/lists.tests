@@ -132,14 +132,14 @@ test "a build that would ruin the helper it depends on stays out until the next 
   expect advice(edit shop) == "drop partner for space, build rival"
 }
 
-// Only with `a` does `partner` seem to earn its keep, and so get judged together with `other`.
-test "a helper isn't built if that would get its partner dropped for upkeep" {
+// With `a`, `partner` earns its keep, though `partner` and `other` still lose money together.
+test "building a helper doesn't get its partner dropped early for upkeep" {
   var shop = adviser_with(10, [("a", 1, 50), ("partner", 1, 200), ("other", 1, 10)])
   for name in ["partner", "other"] { shop.adopt(name) }
   for plan in [("partner other", 100), ("a partner", 60)] { shop.record(query([plan])) }
   shop.record(write("partner", 150))
   shop.record(write("other", 95))
-  expect advice(edit shop) == "" and shop.missed_savings(["a"]) == 60
+  expect shop.advise() == [build_of("a", 60, build_cost: 50)]
 }
 
 test "a useless helper's duplicates don't take its place" {
