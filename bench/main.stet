@@ -1,32 +1,18 @@
 // Times the adviser on a large workload that keeps shifting, with far too little space for it.
 
-import adviser { Adviser, Helper, Plan, Request, Upkeep }
-import random { Rng }
+import adviser { Adviser }
+import random
+import ./workload
 
-const tables = 100
-const helpers_per_table = 10
 const kinds_of_request = 10_000
 const requests = 1_000_000
 const requests_per_advice = 10_000
 
-fn random_request(edit rng: Rng) -> Request {
-  first = rng.below(tables) * helpers_per_table
-  plans = List.filled_by(4, _ => {
-    helpers = List.filled_by(1 + rng.below(3), _ => "{first + rng.below(helpers_per_table)}")
-    Plan { helpers, cost: rng.below(1000) }
-  })
-
-  upkeep = Upkeep { helper: "{first + rng.below(helpers_per_table)}", cost: rng.below(100) }
-  Request { cost: 1000, plans, upkeep: [upkeep] }
-}
-
 fn main() {
   var rng = random.new(1), shop = Adviser.new(budget: 10_000, half_life: 100_000)
-  for number in 0..tables * helpers_per_table {
-    shop.add(Helper { name: "{number}", size: 1 + rng.below(100), build_cost: rng.below(50_000) })
-  }
+  workload.add_helpers(edit rng, edit shop, most_cost: 50_000)
 
-  kinds = List.filled_by(kinds_of_request, _ => random_request(edit rng))
+  kinds = List.filled_by(kinds_of_request, _ => workload.random_request(edit rng, most_upkeep: 100))
   started = Clock.monotonic()
   var advising = 0s, builds = 0
   for count in 1..=requests {

@@ -109,6 +109,16 @@ test "a build still has to outweigh a helper that's dropped in place of one that
   expect shop.advise() == []
 }
 
+test "a build that can't outweigh its victim doesn't take an unrelated one down with it" {
+  var shop = partners_and_rival(a_cost: 1000, rival_saving: 250)
+  shop.record(write("a", 340))
+  expect shop.set_budget(28) == []
+  install(edit shop, [("stale", 20, 5000)])
+  shop.add(Helper { name: "fresh", size: 20, build_cost: 100 })
+  shop.record(query([("fresh", 5200)]))
+  expect shop.advise().has(build_of("fresh", 5200))
+}
+
 test "a helper that there's room for is still dropped if it's a burden" {
   var shop = partners_and_rival(a_cost: 100, rival_saving: 900)
   expect advice(edit shop) == "drop b for upkeep, build rival, drop a for upkeep"

@@ -1,0 +1,22 @@
+// Times one long list of advice, with a full budget and much evidence that's new. The argument is
+// the most upkeep that a request charges: 100 is light, and 2000 makes many helpers a burden.
+
+import adviser { Adviser }
+import random
+import ./workload
+
+fn main() {
+  most_upkeep = Env.args().first()?.to_int() else 100
+  var rng = random.new(0), shop = Adviser.new(budget: 20_000, half_life: 1_000_000)
+  workload.add_helpers(edit rng, edit shop, most_cost: 500)
+  for _ in 0..2 * workload.helpers {
+    // One that's built already, or doesn't fit, is passed over.
+    shop.adopt("{rng.below(workload.helpers)}") catch _ {}
+  }
+
+  for _ in 0..10_000 { shop.record(workload.random_request(edit rng, most_upkeep)) }
+
+  asked = Clock.monotonic()
+  advice = shop.advise()
+  Console.print("{advice.size} steps advised in {Clock.monotonic() - asked}")
+}
