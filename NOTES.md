@@ -28,18 +28,16 @@
 - A build needs some net savings, even if it's free. Savings that equal its cost are enough, but a
   tie with the helpers that it would displace goes to them. At the end of the list, a free helper
   only has to save something, and as much as its upkeep.
-- The build that gains the most goes first, and the smaller one if two gain the same. But a helper
-  that failed to repay its cost in a draft of the list waits until nothing else can be built, and so
-  does any that wouldn't pay beside the rest of that draft. Partners that only fail together all wait.
-- If a helper fails even after waiting, the next build in the draft that needs a drop is left out,
-  or else the helper itself is. Either stays out until some other call is accepted.
-- When a helper is spared, the list's other drops move to its start, and its builds are credited
-  with what they save after those. A build fails, as above, if it no longer pays at its place. So
-  does the last one to need a drop, if the builds no longer outweigh the drops for space, or if
-  sparing keeps leading to another needless drop: the same list comes back, or it has been rewritten
-  more times than there are helpers.
-- A helper that's spared is still dropped for upkeep if it's a burden. One that's only a burden
-  without a spared partner stays too if it fits, and is otherwise dropped for space.
+- The build that gains the most goes first, and the smaller one if two gain the same.
+- A draft's faults are corrected one at a time. Of the builds and helpers that don't repay their
+  cost, the one that falls the furthest short is left out first.
+- A corrected list starts with its drops, and its builds are credited with what they save after
+  those. Builds that no longer pay at their place are tried as one build at the end.
+- The search goes on from a corrected list, up to six times in a call. What it adds is kept unless
+  the list would then save less.
+- A build that was left out is tried again by itself, if it fits or if the list builds nothing else.
+- In a corrected list, a burden that there's room for is dropped for upkeep, and a helper that
+  wouldn't be a burden is dropped for space.
 - Credit is never given back, so a canceled build or a dropped helper has to be earned again.
   Adopting a helper uses up its missed savings, as a build does.
 - A pending build can be canceled even if it's pinned, since there's nothing to drop yet.

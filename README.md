@@ -106,15 +106,15 @@ them again, which adds about 20 s to its first `stet prove`.
 
 ## What's checked at run time
 
-`advise` checks each list for these, and drafts or rewrites it until it passes. It's proved that a
+`advise` checks each list for these, and corrects it until it passes. It's proved that a
 list which passes keeps them, by the totals over every tally.
 - Once the list has been followed, each build repays its whole cost beside the other built and
   pending helpers, and each of its helpers repays its own.
 - No helper that it dropped for space fits in the space that's left, and it has built no helper that
   it dropped.
 
-It isn't proved that a call never panics. The proofs rule out a lack of room for a build, of a victim
-to pick, or of a build to blame for a needless drop. Indexes, overflow, the names in a list, and a
+It isn't proved that a call never panics. The proofs rule out a lack of room for a build, or of a victim
+to pick. Indexes, overflow, the names in a list, and a
 helper's status as it's built or dropped are checked as the code runs.
 
 ## What's only tested

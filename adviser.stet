@@ -6,6 +6,7 @@ pub module
 part proofs/adviser
 
 import ./core/catalog { Catalog }
+import ./core/hindsight
 import ./core/ledger { Ledger, Offer }
 import ./core/lemmas
 import ./core/lineup { Lineup }
@@ -65,9 +66,6 @@ pub type Adviser {
 
   // Nothing has changed since the last advice. Searching again might advise what it withheld.
   is_advised: Bool = false,
-
-  // Helpers that had to be left out of the latest list, for it to repay all of its builds.
-  left_out: Set<Id> = Set(),
 }
   // Any change calls for a fresh search.
   claim every pub method except [advise] { identical(self, old self) or not @is_advised }
@@ -180,114 +178,157 @@ pub fn Adviser.advise(edit self) -> List<Advice> {
   claim terminates
 
   if @is_advised { return [] }
+  Draft { advice, outcome } = @best_draft()
+  self = outcome
   @is_advised = true
-  @left_out.clear()
+  advice
+}
 
-  // A later step can undo the case for an earlier build, so each list is tried on a copy. A helper
-  // that fails there may still be worth building in a different list, so it first only has to wait.
-  var waiting = copy @left_out
-  loop {
-    // What's left out isn't built, and so isn't blamed. That makes one of the sets grow each time.
-    decreases (@count_outside(@left_out), @count_outside(waiting))
+// A list of advice, and the adviser that's left once it has been followed.
+data Draft { advice: List<Advice>, outcome: Adviser }
 
-    // This is how a draft knows not to build what's left out.
-    invariant every id in @left_out { waiting.has(id) }
+// A search can take seconds. Any draft that has been corrected will do, so whatever is left after
+// this many searches waits for the next call.
+const max_searches = 6
 
-    var trial = copy self
-    var advice = trial.draft_list(waiting)
-    @review(edit trial, edit advice, waiting) catch rejection {
-      blamed = rejection.helpers
-      spec were_waiting = waiting
-      spec were_left_out = @left_out
+// A later step can undo the case for an earlier one, so what a search finds has to be corrected.
+// That may free space, or spare a partner, and so make another search worthwhile.
+fn Adviser.best_draft(self) -> Draft {
+  claim @may_return(result)
+  claim terminates
 
-      if blamed.all(id => waiting.has(id)) {
-        culprit = @culprit(advice, blamed[0])
-        @left_out.add(culprit)
-        proof fewer_outside(self, were_left_out, culprit, @left_out)
-      }
+  var draft = Draft { advice: [], outcome: self }, left_out = Set<Id>()
+  for _ in 0..max_searches {
+    invariant @may_return(draft)
 
-      waiting.add_all(@left_out)
-      waiting.extend(blamed)
+    var outcome = copy draft.outcome
+    steps = outcome.search(left_out)
+    found = copy draft.advice + steps
+    @extend(edit draft, steps, outcome, edit left_out)
+    @reconsider(edit draft, edit left_out)
+    if draft.advice == found { break }
+  }
 
-      // Otherwise each of their duplicates would take their place in turn, and cost another draft.
-      waiting.extend(@planner().outdone_by(trial.catalog.held.minus(blamed)))
-      proof if blamed.first_where(id => not were_waiting.has(id)) is some(id) {
-        fewer_outside(self, were_waiting, id, waiting)
-      }
+  draft
+}
 
-      prove @count_outside(@left_out) < @count_outside(were_left_out)
-        or (identical(@left_out, were_left_out)
-          and @count_outside(waiting) < @count_outside(were_waiting))
-      continue
-    }
+// Tries each build that was left out again, by itself, since what ruined it may have gone too. One
+// that needs a drop is only tried if nothing else is built, as the next call might then be the
+// same.
+fn Adviser.reconsider(self, edit draft: Draft, edit left_out: Set<Id>) {
+  proved require @may_return(draft)
+  claim @may_return(draft)
+  claim terminates
 
-    self = trial
-    return advice
+  if left_out.is_empty() { return }
+  var sets = draft.outcome.ledger.missing_sets(draft.outcome.catalog.held)
+  sets.retain(helpers => helpers.any(id => left_out.has(id)))
+  for candidate in draft.outcome.planner().paying(sets).sorted_by(each => -each.surplus()) {
+    invariant @may_return(draft)
+
+    needs_drop = @catalog.size_of(candidate.helpers) > draft.outcome.catalog.free()
+    if needs_drop and draft.advice.any(step => step is :build(_)) { continue }
+    var outcome = copy draft.outcome
+    steps = outcome.start_builds([candidate])
+    @extend(edit draft, steps, outcome, edit left_out)
   }
 }
 
-// A draft won't do, and these helpers that it builds are to blame.
-type Rejection { helpers: List<Id> }
-
-// Rewrites a draft until it has no needless drop, and fails if its builds don't stand up. `trial`
-// is this adviser once the draft has been followed.
-fn Adviser.review(self, edit trial: Adviser, edit advice: List<Advice>, waiting: Set<Id>) {
-  proved require @leads_to(advice, trial) and is_draft(advice)
-  proved require every id in @left_out { waiting.has(id) }
+// Adds steps that lead on from a draft and corrects it, unless that would leave it worse.
+fn Adviser.extend(
+  self,
+  edit draft: Draft,
+  steps: [Advice],
+  take outcome: Adviser,
+  edit left_out: Set<Id>,
+) {
+  proved require @may_return(draft) and draft.outcome.leads_to(steps, outcome)
+  claim @may_return(draft)
   claim terminates
-  claim if fails rejection {
-    @may_build(rejection.helpers) and every step in advice { @may_advise(step) }
-  }
 
-  claim if succeeds { @leads_to(advice, trial) }
-  claim if succeeds {
-    trial.every_helper_repays(advice) and trial.every_build_repays(advice)
-  }
+  if steps.is_empty() { return }
+  proof joined(self, draft.advice, draft.outcome, steps, outcome)
+  already_left_out = left_out.size
+  corrected = @corrected(Draft { advice: draft.advice + steps, outcome }, edit left_out)
+  if corrected is some(longer) and longer.net_savings() >= draft.net_savings() { draft = longer }
 
-  claim if succeeds {
-    trial.has_no_room_for_victims(advice) and builds_nothing_it_drops(advice)
+  // If no helper was at fault, the next search would only find the same builds, and lose them
+  // again.
+  if left_out.size == already_left_out {
+    left_out.extend(draft.outcome.catalog.held.missing(@builds_in(steps).join([])))
   }
+}
 
-  var earlier = List<List<Advice>>()
-  loop {
-    decreases @catalog.entries.size + 1 - earlier.size
-    invariant @leads_to(advice, trial)
-    invariant if earlier.first() is some(draft) {
-      has_drop_before_build(draft) and every step in draft { @may_advise(step) }
-    } else {
-      is_draft(advice)
+// What the helpers that a draft ends up with would have saved, less their upkeep and its builds.
+fn Draft.net_savings(self) -> Total {
+  held = @outcome.catalog.held
+  build_costs = @advice.sum(step => if step is :build(build) { build.build_cost } else { Total(0) })
+  @outcome.ledger.worth(held.members(), held) - build_costs
+}
+
+// Mends a draft's faults one at a time, and notes the helpers that it leaves out for them.
+fn Adviser.corrected(self, take draft: Draft, edit left_out: Set<Id>) -> Draft? {
+  proved require @leads_to(draft.advice, draft.outcome)
+  claim if result is some(sound) { @may_return(sound) }
+  claim terminates
+
+  // Nearly every correction takes a helper out of the list, so this many is ample.
+  for count in 0..=2 * @catalog.entries.size {
+    invariant @leads_to(draft.advice, draft.outcome)
+
+    lineup = @correction(draft) else {
+      // Each build outweighed its own victims, but they may be different ones now.
+      if count > 0 and not @outweighs_victims(draft.advice, draft.outcome.catalog.held) {
+        return none
+      }
+
+      return draft
     }
 
-    unrepaid = trial.unrepaid_helpers(advice)
-    if not unrepaid.is_empty() { fail Rejection { helpers: unrepaid } }
-    if not trial.has_needless_drop(advice) { break }
-
-    // What's spared may call for more steps, and those could undo the rewriting. There are too many
-    // possible lists to count on one coming back, so the rewrites are limited too.
-    is_unsettled = earlier.has(advice) or earlier.size > @catalog.entries.size
-    if is_unsettled { fail Rejection { helpers: @last_to_make_room(earlier[0]) } }
-    earlier.push(advice)
-
-    victims = @drops_in(advice, :for_space)
-    burdens = @drops_in(advice, :for_upkeep)
-    lineup = sparing.choose_lineup(trial.catalog, trial.ledger, victims, burdens)
-    prove @catalog.space_in(lineup) == trial.catalog.space_in(lineup)
-    trial = copy self
-    kept = trial.move_to(lineup, advice)
-    spec moved = trial
-    added = trial.draft_list(waiting)
-    reworded = kept.map(step => trial.with_true_reason(step))
-    prove every entry in @helpers() { status_after(reworded, entry) == status_after(kept, entry) }
-    prove savings_reported(reworded) == savings_reported(kept)
-    prove @leads_to(reworded, moved)
-    proof joined(self, reworded, moved, added, trial)
-    advice = reworded + added
+    left_out.extend(lineup.missing(@builds_in(draft.advice).join([])))
+    draft = @rewritten(draft.advice, lineup)
   }
 
-  // In the draft, each build outweighed its own victims, but they may be different ones now.
-  if earlier.first() is some(draft) and not @outweighs_victims(advice, trial.catalog.held) {
-    fail Rejection { helpers: @last_to_make_room(draft) }
+  none
+}
+
+// If a draft has a fault, returns the helpers that it should end up with instead.
+fn Adviser.correction(self, draft: Draft) -> Lineup? {
+  proved require @leads_to(draft.advice, draft.outcome)
+  claim if result is some(lineup) { @catalog.can_reach(lineup) } else { @may_return(draft) }
+  claim terminates
+
+  planner = draft.outcome.planner()
+  held = planner.catalog.held
+  victims = @drops_in(draft.advice, :for_space)
+  proof lemmas.held_space_is_used(planner.catalog)
+  prove every lineup: Lineup {
+    @catalog.space_in(lineup) == planner.catalog.space_in(lineup)
   }
+
+  // A helper that's dropped and built again should just stay.
+  if rebuilds_a_drop(draft.advice) {
+    return sparing.choose_lineup(planner.catalog, planner.ledger, victims)
+  }
+
+  prove every names: List<Text> {
+    planner.catalog.ids_named(names) == @catalog.ids_named(names)
+  } by {
+    catalog.same_ids(@catalog, planner.catalog, names)
+  }
+
+  if hindsight.unrepaid(planner, @builds_in(draft.advice)) is some(ids) {
+    proof lemmas.fewer_helpers(planner.catalog, held, ids)
+    return held.minus(ids)
+  }
+
+  proof all_repaid(draft.outcome, draft.advice)
+  if draft.outcome.has_room_for_a_victim(draft.advice) {
+    useful = victims.filter(id => not planner.would_be_burden(id))
+    return sparing.choose_lineup(planner.catalog, planner.ledger, useful)
+  }
+
+  none
 }
 
 // Whether the builds of a list that ends in this lineup gain more than its drops for space lose.
@@ -297,64 +338,66 @@ fn Adviser.outweighs_victims(self, advice: [Advice], lineup: Lineup) -> Bool {
   loss <= 0 or loss < @ledger.worth(helpers, lineup) - @catalog.build_cost_of(helpers)
 }
 
-// The helpers that a list built, and that don't repay their cost now that it has been followed.
-fn Adviser.unrepaid_helpers(self, advice: [Advice]) -> List<Id> {
-  claim if result.is_empty() { @every_helper_repays(advice) and @every_build_repays(advice) }
-  claim every id in result {
-    any step in advice {
-      step is :build(build) and @catalog.ids_named(build.helpers).has(id)
-    }
-  }
-
-  advice.flat_map(step => {
-    if step is :build(build) { @planner().unrepaid_among(@advised_ids(build)) } else { [] }
-  })
-}
-
-// Whether a list that has been followed dropped a helper that it built again, or has room for.
-fn Adviser.has_needless_drop(self, advice: [Advice]) -> Bool {
-  claim result or (@has_no_room_for_victims(advice) and builds_nothing_it_drops(advice))
-  claim if result { has_victims(advice) or not builds_nothing_it_drops(advice) }
+fn rebuilds_a_drop(advice: [Advice]) -> Bool {
+  claim result or builds_nothing_it_drops(advice)
 
   advice.any(step => {
-    :drop(name, reason) = step else return false
-    fits = @catalog.entries[@advised_id(name)].helper.size <= @catalog.free()
-    (reason == :for_space and fits)
-      or advice.any(other => other is :build(build) and build.helpers.has(name))
+    :drop(name, _) = step else return false
+    advice.any(other => other is :build(build) and build.helpers.has(name))
   })
 }
 
-// A helper that was dropped for upkeep may earn its keep beside those that have been spared since.
-// Then it's only dropped for its space.
-fn Adviser.with_true_reason(self, step: Advice) -> Advice {
-  claim result == step or (step is :drop(dropped, _) and result == :drop(dropped, :for_space))
+fn Adviser.has_room_for_a_victim(self, advice: [Advice]) -> Bool {
+  claim result or @has_no_room_for_victims(advice)
 
-  :drop(name, :for_upkeep) = step else return step
-  if @planner().would_be_burden(@advised_id(name)) { step } else { :drop(name, :for_space) }
+  advice.any(step => step is :drop(name, :for_space) and @has_room_for(name))
+}
+
+fn Adviser.has_room_for(self, name: Str) -> Bool {
+  @catalog.entries[@advised_id(name)].helper.size <= @catalog.free()
+}
+
+fn Adviser.rewritten(self, advice: [Advice], lineup: Lineup) -> Draft {
+  proved require @catalog.can_reach(lineup) and every step in advice { @may_advise(step) }
+  claim @leads_to(result.advice, result.outcome)
+
+  var outcome = copy self
+  kept = outcome.move_to(lineup, advice)
+  reworded = kept.map(step => outcome.with_true_reason(step))
+  prove every entry in @helpers() { status_after(reworded, entry) == status_after(kept, entry) }
+  prove savings_reported(reworded) == savings_reported(kept)
+  Draft { advice: reworded, outcome }
+}
+
+// A helper that would earn its keep beside those that are left is only dropped for its space, and a
+// burden that there's room for is only dropped for its upkeep.
+fn Adviser.with_true_reason(self, step: Advice) -> Advice {
+  claim result == step
+    or (step is :drop(dropped, _) and result is :drop(name, _) and name == dropped)
+
+  :drop(name, _) = step else return step
+  if not @planner().would_be_burden(@advised_id(name)) { return :drop(name, :for_space) }
+  if @has_room_for(name) { :drop(name, :for_upkeep) } else { step }
 }
 
 // Takes those of a draft's steps that lead to a lineup. The drops all come first, since an early
-// build may now need the space of a late one. Each build is appraised afresh, and has to pay.
+// build may now need the space of a late one. Each build is appraised afresh. Those that no longer
+// pay at their place may need each other, so they're tried once more as one build at the end.
 fn Adviser.move_to(edit self, lineup: Lineup, draft: [Advice]) -> List<Advice> {
   proved require @catalog.can_reach(lineup) and every step in draft { @may_advise(step) }
-  claim (old @catalog).may_become(@catalog)
-  claim if succeeds { (old self).leads_to(result, self) }
-  claim if fails rejection { (old self).may_build(rejection.helpers) }
+  claim (old self).leads_to(result, self)
 
   burdens = @drops_in(draft, :for_upkeep)
   var advice = @drop_helpers(lineup.plus(burdens).missing(@catalog.droppable()), :for_space)
   advice += @drop_helpers(lineup.missing(@catalog.droppable()), :for_upkeep)
 
-  prove every step in draft { step is :drop(_, _) or @may_advise(step) }
-  for drafted in @builds_in(draft) {
+  for drafted in @builds_in(draft) + [lineup.members()] {
     invariant lineup.includes(@catalog.held)
     invariant (old self).leads_to(advice, self)
 
     helpers = @catalog.held.missing(drafted).filter(id => lineup.has(id))
-    if helpers.is_empty() { continue }
     prove @catalog.held.lacking(drafted).all_distinct(id => id)
-    candidate = @planner().justify(helpers, @catalog.held.plus(helpers))
-      else fail Rejection { helpers }
+    candidate = @planner().justify(helpers, @catalog.held.plus(helpers)) else continue
     prove @catalog.space_in(lineup) == (old @catalog).space_in(lineup)
     proof lemmas.room_for_the_rest(@catalog, lineup, helpers)
     spec before = self
@@ -379,51 +422,23 @@ fn Adviser.drops_in(self, advice: [Advice], reason: DropReason) -> List<Id> {
 }
 
 fn Adviser.builds_in(self, advice: [Advice]) -> List<List<Id>> {
-  claim if every step in advice { step is :drop(_, _) or @may_advise(step) } {
-    every ids in result { ids.all_distinct(id => id) and @may_build(ids) }
+  claim every ids in result {
+    advice.any(step => step is :build(build) and ids == @catalog.ids_named(build.helpers))
+  }
+
+  claim every step in advice {
+    if step is :build(build) { result.has(@catalog.ids_named(build.helpers)) }
+  }
+
+  claim if advice.all(step => if step is :build(build) {
+    build.helpers.all_distinct(name => name)
+  } else {
+    true
+  }) {
+    every ids in result { ids.all_distinct(id => id) }
   }
 
   advice.filter_map(step => if step is :build(build) { @advised_ids(build) } else { none })
-}
-
-// The helpers of the last build that comes straight after a drop.
-fn Adviser.last_to_make_room(self, advice: [Advice]) -> List<Id> {
-  proved require has_drop_before_build(advice)
-  claim never panics except [Adviser.advised_id]
-  claim any at, step in advice {
-    step is :build(build)
-      and result == @catalog.ids_named(build.helpers)
-      and every later in at + 1..advice.size {
-        not (advice[later - 1] is :drop(_, _) and advice[later] is :build(_))
-      }
-  }
-
-  for at in reverse 1..advice.size {
-    invariant has_drop_before_build(advice[..at])
-
-    if advice[at - 1] is :drop(_, _) and advice[at] is :build(build) { return @advised_ids(build) }
-  }
-
-  panic("a drop is only needless if a build follows it")
-}
-
-// Chooses what to leave out when a helper fails even after waiting. If the list went on to make
-// room for another build, that one goes, so that a helper which pays and fits isn't lost to it.
-fn Adviser.culprit(self, advice: [Advice], unrepaid: Id) -> Id {
-  proved require @may_build([unrepaid]) and every step in advice { @may_advise(step) }
-  claim @may_build([result])
-
-  name = @catalog.name_of(unrepaid)
-  var is_built = false, has_made_room = false
-  for step in advice {
-    match step {
-      :drop(_, reason) => has_made_room = is_built and reason == :for_space
-      :build(build) if has_made_room => return @advised_id(build.helpers[0])
-      :build(build) => is_built = is_built or build.helpers.has(name)
-    }
-  }
-
-  unrepaid
 }
 
 fn Adviser.advised_id(self, name: Str) -> Id {
@@ -436,10 +451,9 @@ fn Adviser.advised_ids(self, build: Build) -> List<Id> {
   build.helpers.map(name => @advised_id(name))
 }
 
-fn Adviser.draft_list(edit self, waiting: Set<Id>) -> List<Advice> {
-  proved require every id in @left_out { waiting.has(id) }
+fn Adviser.search(edit self, left_out: Set<Id>) -> List<Advice> {
   claim terminates
-  claim (old self).leads_to(result, self) and is_draft(result)
+  claim (old self).leads_to(result, self)
 
   var advice = List<Advice>()
 
@@ -448,7 +462,7 @@ fn Adviser.draft_list(edit self, waiting: Set<Id>) -> List<Advice> {
     decreases @steps_left()
 
     spec before = self
-    steps = @take_next_steps(waiting)
+    steps = @take_next_steps(left_out)
     proof joined(old self, advice, before, steps, self)
     if steps.is_empty() { return advice }
     proof steps_run_out(before, steps, self)
@@ -457,13 +471,11 @@ fn Adviser.draft_list(edit self, waiting: Set<Id>) -> List<Advice> {
 }
 
 // Builds come before drops for upkeep, since a new partner may make a helper worth keeping.
-fn Adviser.take_next_steps(edit self, waiting: Set<Id>) -> List<Advice> {
-  proved require every id in @left_out { waiting.has(id) }
-  claim (old self).leads_to(result, self) and is_draft(result)
+fn Adviser.take_next_steps(edit self, left_out: Set<Id>) -> List<Advice> {
+  claim (old self).leads_to(result, self)
   claim terminates
 
-  var steps = @start_builds_without(waiting)
-  if steps.is_empty() and waiting != @left_out { steps = @start_builds_without(@left_out) }
+  var steps = @start_builds_without(left_out)
   if steps.is_empty() and @planner().worst_burden() is some(burden) {
     steps = @drop_helpers(burden, :for_upkeep)
   }
@@ -472,13 +484,11 @@ fn Adviser.take_next_steps(edit self, waiting: Set<Id>) -> List<Advice> {
 }
 
 fn Adviser.start_builds_without(edit self, excluded: Set<Id>) -> List<Advice> {
-  proved require every id in @left_out { excluded.has(id) }
-  claim (old self).leads_to(result, self) and is_draft(result)
+  claim (old self).leads_to(result, self)
   claim if result.is_empty() { identical(self, old self) }
 
   var sets = @ledger.missing_sets(@catalog.held)
   sets.retain(helpers => not helpers.any(id => excluded.has(id)))
-  prove every helpers in sets { not helpers.any(id => @left_out.has(id)) }
   paying = @planner().paying(sets)
   steps = @start_builds(paying)
   if not steps.is_empty() { return steps }
@@ -486,18 +496,14 @@ fn Adviser.start_builds_without(edit self, excluded: Set<Id>) -> List<Advice> {
 }
 
 fn Adviser.start_builds(edit self, candidates: [Candidate]) -> List<Advice> {
-  proved require every candidate in candidates {
-    not candidate.helpers.any(id => @left_out.has(id))
-  }
-
-  claim (old self).leads_to(result, self) and is_draft(result)
+  claim (old self).leads_to(result, self)
   claim if result.is_empty() { identical(self, old self) }
 
   if candidates.is_empty() { return [] }
   var steps = List<Advice>(), round = @planner().start_round(candidates)
   while @planner().best_proposal(edit round) is some(proposal) {
     decreases @uncredited()
-    invariant round.lineup() == @catalog.held and round.avoids(@left_out)
+    invariant round.lineup() == @catalog.held
 
     spec before = self
     next = @carry_out(proposal)
@@ -510,8 +516,7 @@ fn Adviser.start_builds(edit self, candidates: [Candidate]) -> List<Advice> {
 
 fn Adviser.carry_out(edit self, proposal: Proposal) -> List<Advice> {
   proved require proposal.is_sound(@catalog, @ledger)
-  proved require not proposal.candidate.helpers.any(id => @left_out.has(id))
-  claim (old self).leads_to(result, self) and is_draft(result) and not result.is_empty()
+  claim (old self).leads_to(result, self) and not result.is_empty()
   claim @uncredited() < (old self).uncredited()
   claim (old @catalog.held).becomes(@catalog.held, proposal.victims, proposal.candidate.helpers)
 
@@ -550,14 +555,13 @@ fn Adviser.drop_helpers(edit self, ids: [Id], reason: DropReason) -> List<Advice
 fn Adviser.start_build(edit self, candidate: Candidate) -> Advice {
   proved require @catalog.space_of(candidate.helpers) <= @catalog.free()
   proved require candidate.is_earned(@catalog, @ledger, [])
-  proved require not candidate.helpers.any(id => @left_out.has(id))
   claim result is :build(_) and (old self).leads_to([result], self)
   claim (old @catalog.held).becomes(@catalog.held, [], candidate.helpers)
 
   Candidate { helpers, savings, upkeep, build_cost } = candidate
   for at, id in helpers {
     invariant (old @catalog).space_of(helpers[at..]) <= @catalog.free()
-    invariant helpers[..at].all_distinct(each => each)
+    invariant helpers[..at].all_distinct(each => each) and (old self).may_build(helpers[..at])
     invariant every each, entry in old @catalog.entries {
       @catalog.entries[each].status == if helpers[..at].has(each) { :pending } else { entry.status }
     }

@@ -201,7 +201,7 @@ pub fn Ledger.worth(self, ids: [Id], lineup: Lineup) -> Total {
   @saved_by(ids, lineup) - @upkeep(ids)
 }
 
-fn Ledger.saved_by(self, ids: [Id], lineup: Lineup) -> Total {
+pub fn Ledger.saved_by(self, ids: [Id], lineup: Lineup) -> Total {
   claim result == @saving_with(lineup) - @saving_with(lineup.without(ids))
 
   rest = lineup.minus(ids)

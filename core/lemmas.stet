@@ -13,6 +13,10 @@ pub proof fn one_more_helper(catalog: Catalog, before: Lineup, id: Id, after: Li
   claim catalog.space_in(after) == catalog.space_in(before) + catalog.size_at(id)
 }
 
+pub proof fn fewer_helpers(catalog: Catalog, lineup: Lineup, ids: [Id]) {
+  claim catalog.space_in(lineup.without(ids)) <= catalog.space_in(lineup)
+}
+
 // If a lineup that has all the held helpers fits, then there's room for any of its others.
 pub proof fn room_for_the_rest(catalog: Catalog, lineup: Lineup, ids: [Id]) {
   require catalog.space_in(lineup) <= catalog.budget, lineup.includes(catalog.held)

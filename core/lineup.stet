@@ -30,6 +30,12 @@ pub spec fn Lineup.holds_all(self, ids: [Id]) -> Bool {
   every id in ids { @holds(id) }
 }
 
+pub fn Lineup.members(self) -> List<Id> {
+  claim result.all_distinct(id => id)
+
+  List<Id>.filled_by(@is_present.size, id => id).filter(id => @has(id))
+}
+
 pub fn Lineup.missing(self, ids: [Id]) -> List<Id> {
   claim result == @lacking(ids)
 

@@ -59,14 +59,6 @@ pub fn Planner.paying(self, sets: Set<List<Id>>) -> List<Candidate> {
   sets.filter_map(helpers => @justify(helpers, @catalog.held.plus(helpers)))
 }
 
-// The helpers that would repay their cost now, but not as additions to this other lineup.
-pub fn Planner.outdone_by(self, lineup: Lineup) -> List<Id> {
-  @paying(@ledger.missing_sets(@catalog.held)).flat_map(candidate => {
-    additions = lineup.missing(candidate.helpers)
-    if @appraise(additions, lineup.plus(additions)).pays() { [] } else { additions }
-  })
-}
-
 // What's kept from one build to the next while a list of candidates is worked through.
 pub type Round {
   prospects: Heap<Prospect>,
@@ -78,15 +70,8 @@ pub type Round {
 // The helpers that the round takes to be held when it values victims.
 pub spec fn Round.lineup(self) -> Lineup { @valuation.lineup }
 
-pub spec fn Round.avoids(self, excluded: Set<Id>) -> Bool {
-  every prospect in @prospects.items() { not prospect.helpers.any(id => excluded.has(id)) }
-}
-
 pub fn Planner.start_round(self, candidates: [Candidate]) -> Round {
   claim result.lineup() == @catalog.held
-  claim every excluded: Set<Id> {
-    result.avoids(excluded) or candidates.any(each => each.helpers.any(id => excluded.has(id)))
-  }
 
   var prospects = Heap<Prospect>()
   for candidate in candidates {
@@ -108,12 +93,6 @@ fn Planner.prospect(self, helpers: [Id], gain: Total, turn: Int) -> Prospect {
 pub fn Planner.best_proposal(self, edit round: Round) -> Proposal? {
   proved require round.lineup() == @catalog.held
   claim terminates
-  claim every excluded: Set<Id> {
-    if (old round).avoids(excluded) and result is some(proposal) {
-      round.avoids(excluded) and not proposal.candidate.helpers.any(id => excluded.has(id))
-    }
-  }
-
   claim if result is some(proposal) {
     proposal.is_sound(@catalog, @ledger)
       and @catalog.held.becomes(round.lineup(), proposal.victims, proposal.candidate.helpers)
@@ -124,7 +103,6 @@ pub fn Planner.best_proposal(self, edit round: Round) -> Proposal? {
   while round.prospects.pop(comes_before) is some(leader) {
     // A prospect is put back at most once in each turn.
     decreases round.prospects.items().sum(each => if each.turn == round.turn { 1 } else { 2 })
-    invariant every excluded: Set<Id> { round.avoids(excluded) or not (old round).avoids(excluded) }
 
     helpers = @catalog.held.missing(leader.helpers)
     proposal = @propose(helpers, droppable, round) else continue
@@ -191,30 +169,6 @@ pub fn Planner.appraise(self, helpers: [Id], lineup: Lineup) -> Candidate {
     upkeep: @ledger.upkeep(helpers),
     build_cost: @catalog.build_cost_of(helpers),
   }
-}
-
-// Those of a build's helpers that don't repay their own cost, or else all of them if they don't
-// repay their costs together. Partners can each seem to, from the same savings.
-pub fn Planner.unrepaid_among(self, helpers: [Id]) -> List<Id> {
-  claim if result.is_empty() {
-    @ledger.worth_of(helpers, @catalog.held) >= @catalog.cost_of(helpers)
-  }
-
-  failures = helpers.filter(id => not @earns_its_place(id))
-  if not failures.is_empty() { return failures }
-  if @ledger.worth(helpers, @catalog.held) < @catalog.build_cost_of(helpers) { helpers } else { [] }
-}
-
-// Whether a held helper saves something that the others wouldn't, and enough to cover its upkeep
-// and its build. This goes by what it saves, since its missed savings have been given as credit.
-fn Planner.earns_its_place(self, id: Id) -> Bool {
-  spec net_saving = @ledger.worth_of([id], @catalog.held)
-  claim if result {
-    net_saving + @ledger.upkeep_at(id) > 0 and net_saving >= @catalog.entries[id].helper.build_cost
-  }
-
-  worth = @ledger.worth([id], @catalog.held)
-  worth + @ledger.upkeep([id]) > 0 and worth >= @catalog.build_cost_of([id])
 }
 
 // The helpers whose upkeep exceeds their savings by the most, if any are worth dropping for that.

@@ -7,7 +7,7 @@ import ./lineup { Lineup }
 import ./units { Id, Total }
 
 // The helpers to end up with, given the catalog that's left once a list has been followed.
-pub fn choose_lineup(catalog: Catalog, ledger: Ledger, victims: [Id], burdens: [Id]) -> Lineup {
+pub fn choose_lineup(catalog: Catalog, ledger: Ledger, victims: [Id]) -> Lineup {
   proved require victims.all_distinct(id => id)
   claim catalog.space_in(result) <= catalog.budget
   claim every id, entry in catalog.entries {
@@ -17,23 +17,18 @@ pub fn choose_lineup(catalog: Catalog, ledger: Ledger, victims: [Id], burdens: [
   var lineup = catalog.held, room = Total(catalog.free())
   proof lemmas.held_space_is_used(catalog)
 
-  // A burden may only have been one for lack of a victim, so it comes back to be judged again.
-  for dropped in [victims, burdens] {
+  loop {
+    decreases lineup.is_present.count(is_present => not is_present)
     invariant room >= 0 and catalog.space_in(lineup) + room == catalog.budget
     invariant lineup.includes(catalog.held)
 
-    loop {
-      decreases lineup.is_present.count(is_present => not is_present)
-      invariant room >= 0 and catalog.space_in(lineup) + room == catalog.budget
-
-      fitting = lineup.missing(dropped).filter(id => catalog.size_of([id]) <= room)
-      best = best_addition(ledger, fitting, lineup) else break
-      spec before = lineup
-      lineup = lineup.plus([best])
-      prove lineup.is_present == before.is_present.with_item_at(best, true)
-      proof lemmas.one_more_helper(catalog, before, best, lineup)
-      room -= catalog.size_of([best])
-    }
+    fitting = lineup.missing(victims).filter(id => catalog.size_of([id]) <= room)
+    best = best_addition(ledger, fitting, lineup) else break
+    spec before = lineup
+    lineup = lineup.plus([best])
+    prove lineup.is_present == before.is_present.with_item_at(best, true)
+    proof lemmas.one_more_helper(catalog, before, best, lineup)
+    room -= catalog.size_of([best])
   }
 
   trade_up(catalog, ledger, victims, lineup)

@@ -6,10 +6,18 @@ part of adviser
 spec fn Adviser.leads_to(self, advice: [Advice], later: Adviser) -> Bool {
   @catalog.may_become(later.catalog)
     and reports_changes(advice, @helpers(), later.helpers())
-    and identical(later.left_out, @left_out)
     and (every id: Id { later.ledger.upkeep_at(id) == @ledger.upkeep_at(id) })
     and savings_reported(advice) == @uncredited() - later.uncredited()
     and every step in advice { @may_advise(step) }
+}
+
+// The draft leads on from this adviser, and has no fault left.
+spec fn Adviser.may_return(self, draft: Draft) -> Bool {
+  @leads_to(draft.advice, draft.outcome)
+    and draft.outcome.every_helper_repays(draft.advice)
+    and draft.outcome.every_build_repays(draft.advice)
+    and draft.outcome.has_no_room_for_victims(draft.advice)
+    and builds_nothing_it_drops(draft.advice)
 }
 
 spec fn Adviser.may_advise(self, step: Advice) -> Bool {
@@ -26,21 +34,15 @@ spec fn Adviser.may_advise(self, step: Advice) -> Bool {
 }
 
 spec fn Adviser.may_build(self, ids: [Id]) -> Bool {
-  ids.size > 0 and every id in ids { id < @catalog.entries.size and not @left_out.has(id) }
-}
-
-spec fn Adviser.count_outside(self, ids: Set<Id>) -> Int {
-  claim result >= 0
-
-  range_list(0, @catalog.entries.size).sum(id => if ids.has(id) { 0 } else { 1 })
+  every id in ids {
+    @catalog.entries.get(id) is some(entry) and (entry.status == :absent or entry.can_be_dropped())
+  }
 }
 
 proof fn joined(start: Adviser, first: [Advice], middle: Adviser, second: [Advice], end: Adviser) {
   require start.leads_to(first, middle), middle.leads_to(second, end)
   claim start.leads_to(first + second, end)
-  claim if is_draft(first) and is_draft(second) { is_draft(first + second) }
 
-  drafts_joined(first, second)
   prove every step in second { start.may_advise(step) } by {
     advisable_earlier(start, first, middle, step)
   }
@@ -52,29 +54,6 @@ proof fn advisable_earlier(start: Adviser, advice: [Advice], later: Adviser, ste
 
   if step is :build(build) {
     catalog.same_ids(start.catalog, later.catalog, build.helpers)
-  }
-}
-
-spec fn has_drop_before_build(advice: [Advice]) -> Bool {
-  any at, step in advice {
-    step is :build(_) and any earlier in 0..at { advice[earlier] is :drop(_, _) }
-  }
-}
-
-spec fn has_victims(advice: [Advice]) -> Bool { advice.any(step => step is :drop(_, :for_space)) }
-
-// Unless some build comes after a drop, the advice has no drop that could be needless.
-spec fn is_draft(advice: [Advice]) -> Bool {
-  has_drop_before_build(advice) or (not has_victims(advice) and builds_nothing_it_drops(advice))
-}
-
-proof fn drafts_joined(first: [Advice], second: [Advice]) {
-  claim if has_drop_before_build(first) or has_drop_before_build(second) {
-    has_drop_before_build(first + second)
-  }
-
-  claim if first.any(step => step is :drop(_, _)) and second.any(step => step is :build(_)) {
-    has_drop_before_build(first + second)
   }
 }
 
@@ -90,10 +69,14 @@ proof fn steps_run_out(start: Adviser, advice: [Advice], end: Adviser) {
   prove savings_reported(advice) >= if advice[0] is :build(_) { 1 } else { 0 }
 }
 
-proof fn fewer_outside(adviser: Adviser, before: Set<Id>, added: Id, after: Set<Id>) {
-  require every id in before { after.has(id) }
-  claim adviser.count_outside(after) <= adviser.count_outside(before)
-  claim if added < adviser.catalog.entries.size and after.has(added) and not before.has(added) {
-    adviser.count_outside(after) < adviser.count_outside(before)
+proof fn all_repaid(adviser: Adviser, advice: [Advice]) {
+  require every step in advice {
+    if step is :build(build) {
+      ids = adviser.catalog.ids_named(build.helpers)
+      hindsight.is_repaid(adviser.planner(), ids)
+        and every id in ids { hindsight.is_repaid(adviser.planner(), [id]) }
+    }
   }
+
+  claim adviser.every_helper_repays(advice) and adviser.every_build_repays(advice)
 }

@@ -80,7 +80,7 @@ test "a drop stays in the list if a build that remains needs the space" {
   shop.record(query([("a c", 200), ("d", 800)]))
   upkeep = Upkeep { helper: "a", cost: 200 }
   shop.record(Request { ..query([("c", 900), ("b", 100)]), upkeep: [upkeep] })
-  expect advice(edit shop) == "build a, drop d for space, build c"
+  expect advice(edit shop) == "drop d for space, build a, build c"
   expect shop.status("b") == :absent and shop.space_used() == 6
   expect shop.advise() == []
 }
@@ -98,7 +98,7 @@ test "of two helpers that only make each other useless, one is still built" {
   record_both_kinds(edit shop)
   for narrow in ["c", "d"] { shop.record(query([("twin", 600), (narrow, 900)])) }
   shop.record(query([("wide", 150), ("twin", 150)]))
-  expect advice(edit shop) == "build a, build b, build c, build d, build wide"
+  expect advice(edit shop) == "build twin, build a, build b, build c, build d"
   expect shop.advise() == []
 }
 

@@ -103,7 +103,9 @@ fn partners_and_rival(a_cost: Int, rival_saving: Int) -> Adviser {
 
 test "a build still has to outweigh a helper that's dropped in place of one that's spared" {
   var shop = partners_and_rival(a_cost: 1000, rival_saving: 500)
-  expect advice(edit shop) == "" and shop.missed_savings(["rival"]) == 500
+  var tied = copy shop
+  expect advice(edit tied) == "drop a for space, build rival"
+
   shop.record(query([("rival", 1)]))
   expect advice(edit shop) == "drop b for space, build rival"
   expect shop.advise() == []
@@ -121,7 +123,7 @@ test "a build that can't outweigh its victim doesn't take an unrelated one down 
 
 test "a helper that there's room for is still dropped if it's a burden" {
   var shop = partners_and_rival(a_cost: 100, rival_saving: 900)
-  expect advice(edit shop) == "drop b for upkeep, build rival, drop a for upkeep"
+  expect advice(edit shop) == "drop a for upkeep, drop b for upkeep, build rival"
   expect shop.advise() == []
 }
 
@@ -147,22 +149,21 @@ fn unsettled_victims(budget: Int) -> Adviser {
   shop
 }
 
-test "a build whose victims can't be settled stays out until the next request" {
+test "a build that pays and fits is advised, though its victims are hard to settle" {
   var shop = unsettled_victims(budget: 4)
-  expect advice(edit shop) == "drop q for upkeep, drop p for upkeep"
+  expect advice(edit shop) == "drop p for upkeep, drop q for upkeep, build x"
   expect shop.advise() == []
   shop.record(query([]))
-  expect advice(edit shop) == "build x"
+  expect shop.advise() == []
 }
 
-// Here the list settles once the rebuild of `p` is left out.
-test "a build whose victims can't be settled doesn't hold up an earlier one" {
+test "a build whose victims are hard to settle doesn't hold up an earlier one" {
   var shop = unsettled_victims(budget: 14)
   install(edit shop, [("stale", 10, 5000)])
   shop.add(Helper { name: "fresh", size: 10, build_cost: 100 })
   shop.record(query([("fresh", 90_000)]))
   expect advice(edit shop)
-    == "drop stale for space, drop p for upkeep, build fresh, build x, drop q for upkeep"
+    == "drop stale for space, drop p for upkeep, drop q for upkeep, build fresh, build x"
 }
 
 // `spare` and `other` have the same size. `spare` is worth nothing until `big` is gone.
