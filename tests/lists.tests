@@ -63,6 +63,35 @@ test "nothing is dropped to make room for a helper that's left out" {
   expect shop.status("old") == :built
 }
 
+// `wide` needs the space of `old`, and the narrow helpers then take most of its savings.
+fn wide_against_old(wide_saving: Int) -> Adviser {
+  var shop = adviser_with(12, [("wide", 10, 100), ("a", 1, 100), ("b", 1, 100)])
+  install(edit shop, [("old", 10, 350)])
+  record_both_kinds(edit shop)
+  shop.record(query([("wide", wide_saving)]))
+  shop
+}
+
+test "a helper isn't dropped for a build that the rest of the list leaves worth no more" {
+  saving = each(100, 450)
+  var shop = wide_against_old(saving)
+  expect shop.advise() == [build_of("a", 900), build_of("b", 900)]
+  expect shop.status("old") == :built and shop.missed_savings(["wide"]) == saving
+}
+
+test "a helper is dropped for a build that's still worth more at the end of the list" {
+  var shop = wide_against_old(451)
+  expect advice(edit shop) == "drop old for space, build wide, build a, build b"
+}
+
+test "a build has to outweigh all its victims at the end, even if they only work together" {
+  var shop = wide_against_old(450)
+  shop.discard("old")
+  install(edit shop, [("p", 3, 0), ("q", 3, 0), ("other", 4, 150)])
+  shop.record(query([("p q", 200)]))
+  expect advice(edit shop) == "build a, build b"
+}
+
 test "advice from an earlier call isn't taken back" {
   var shop = wide_and_narrow(narrow_cost: 400)
   record_both_kinds(edit shop)

@@ -111,6 +111,13 @@ test "a build still has to outweigh a helper that's dropped in place of one that
   expect shop.advise() == []
 }
 
+test "a build can't outweigh its victim with the gains of an unrelated one" {
+  var shop = partners_and_rival(a_cost: 1000, rival_saving: 120)
+  shop.add(Helper { name: "unrelated", size: 0, build_cost: 100 })
+  for request in [write("a", 340), query([("unrelated", 9000)])] { shop.record(request) }
+  expect advice(edit shop) == "build unrelated"
+}
+
 test "a build that can't outweigh its victim doesn't take an unrelated one down with it" {
   var shop = partners_and_rival(a_cost: 1000, rival_saving: 250)
   shop.record(write("a", 340))
