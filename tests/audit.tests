@@ -39,7 +39,11 @@ fn cost_with(request: Request, present: Set<Text>) -> Int {
   cheapest
 }
 
-fn Model.used(self) -> Int { @held.keys().sum(name => @helpers[name].size) }
+fn Model.size_of(self, present: Set<Text>) -> Int {
+  present.keys().sum(name => @helpers[name].size)
+}
+
+fn Model.used(self) -> Int { @size_of(@held) }
 
 fn Model.record(edit self, request: Request) {
   if @past.size % @half_life == 0 {
@@ -113,7 +117,8 @@ fn Model.audit(edit self, advice: [Advice]) {
 
   expect @follow(advice[first_build..]).is_empty()
   for name in unexplained { expect @is_better_without(Set.of([copy name])) }
-  for step in advice { @audit_in_hindsight(step) }
+  dropped = advice.filter_map(step => if step is :drop(name, _) { copy name } else { none })
+  for step in advice { @audit_in_hindsight(step, dropped) }
 
   build_costs =
     advice.filter_map(step => if step is :build(build) { build.build_cost } else { none })
@@ -150,11 +155,12 @@ fn Model.is_better_without(self, dropped: Set<Text>) -> Bool {
 }
 
 // Judges a step again, now that its whole list has been followed.
-fn Model.audit_in_hindsight(self, step: Advice) {
+fn Model.audit_in_hindsight(self, step: Advice, dropped: [Text]) {
   match step {
     :build(build) => {
       @expect_worth_building(build.helpers)
       for name in build.helpers { @expect_worth_building([name]) }
+      for name in dropped { @expect_outweighed(name, build) }
     }
     :drop(name, reason) => {
       expect not @held.has(name)
@@ -168,6 +174,13 @@ fn Model.expect_worth_building(self, helpers: [Text]) {
   net_saving = @workload_cost(@held.difference(Set.of(helpers))) - @workload_cost(@held)
   expect net_saving + @upkeep(helpers) > 0
   expect net_saving >= helpers.sum(name => @helpers[name].build_cost)
+}
+
+// If skipping the build would have left room for a dropped helper, that would have been no better.
+fn Model.expect_outweighed(self, dropped: Str, build: Build) {
+  instead = @held.difference(Set.of(build.helpers)).union(Set.of([copy dropped]))
+  if @size_of(instead) > @budget { return }
+  expect @workload_cost(@held) + build.build_cost <= @workload_cost(instead)
 }
 
 // An adviser that never advised anything would pass the rest of the audit.
