@@ -31,6 +31,8 @@
 - The build that gains the most goes first, and the smaller one if two gain the same.
 - A draft's faults are corrected one at a time. Of the builds and helpers that don't repay their
   cost, the one that falls the furthest short is left out first.
+- At the end of a list, each build is weighed against any of the list's dropped helpers that could
+  have its space, whichever build they were dropped for. The weakest build is weighed first.
 - A corrected list starts with its drops, and its builds are credited with what they save after
   those. Builds that no longer pay at their place are tried as one build at the end.
 - The search goes on from a corrected list, up to six times in a call. What it adds is kept unless

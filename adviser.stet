@@ -273,18 +273,10 @@ fn Adviser.corrected(self, take draft: Draft, edit left_out: Set<Id>) -> Draft? 
   claim terminates
 
   // Nearly every correction takes a helper out of the list, so this many is ample.
-  for count in 0..=2 * @catalog.entries.size {
+  for _ in 0..=2 * @catalog.entries.size {
     invariant @leads_to(draft.advice, draft.outcome)
 
-    lineup = @correction(draft) else {
-      // Each build outweighed its own victims, but they may be different ones now.
-      if count > 0 and not @outweighs_victims(draft.advice, draft.outcome.catalog.held) {
-        return none
-      }
-
-      return draft
-    }
-
+    lineup = @correction(draft) else return draft
     left_out.extend(lineup.missing(@builds_in(draft.advice).join([])))
     draft = @rewritten(draft.advice, lineup)
   }
@@ -300,7 +292,9 @@ fn Adviser.correction(self, draft: Draft) -> Lineup? {
 
   planner = draft.outcome.planner()
   held = planner.catalog.held
+  builds = @builds_in(draft.advice)
   victims = @drops_in(draft.advice, :for_space)
+  dropped = victims + @drops_in(draft.advice, :for_upkeep)
   proof lemmas.held_space_is_used(planner.catalog)
   prove every lineup: Lineup {
     @catalog.space_in(lineup) == planner.catalog.space_in(lineup)
@@ -317,7 +311,7 @@ fn Adviser.correction(self, draft: Draft) -> Lineup? {
     catalog.same_ids(@catalog, planner.catalog, names)
   }
 
-  if hindsight.unrepaid(planner, @builds_in(draft.advice)) is some(ids) {
+  if hindsight.unrepaid(planner, builds) is some(ids) {
     proof lemmas.fewer_helpers(planner.catalog, held, ids)
     return held.minus(ids)
   }
@@ -328,14 +322,7 @@ fn Adviser.correction(self, draft: Draft) -> Lineup? {
     return sparing.choose_lineup(planner.catalog, planner.ledger, useful)
   }
 
-  none
-}
-
-// Whether the builds of a list that ends in this lineup gain more than its drops for space lose.
-fn Adviser.outweighs_victims(self, advice: [Advice], lineup: Lineup) -> Bool {
-  helpers = @builds_in(advice).join([])
-  loss = @ledger.worth(@drops_in(advice, :for_space), @catalog.held)
-  loss <= 0 or loss < @ledger.worth(helpers, lineup) - @catalog.build_cost_of(helpers)
+  hindsight.outweighed(planner, builds, dropped)
 }
 
 fn rebuilds_a_drop(advice: [Advice]) -> Bool {

@@ -1,5 +1,7 @@
 // Finds the faults in a list of advice. The planner is the one that's left once it's been followed.
 
+import ./lemmas
+import ./lineup { Lineup }
 import ./planner { Planner }
 import ./units { Id, Total }
 
@@ -47,4 +49,50 @@ fn repays(planner: Planner, ids: [Id]) -> Bool {
 // This goes by what the helpers save, since their missed savings have been given as credit.
 fn gain(planner: Planner, ids: [Id]) -> Total {
   planner.ledger.worth(ids, planner.catalog.held) - planner.catalog.build_cost_of(ids)
+}
+
+// Finds the weakest build that doesn't outweigh the dropped helpers which could have its space, and
+// returns the lineup that has them in its place.
+pub fn outweighed(planner: Planner, builds: [List<Id>], dropped: [Id]) -> Lineup? {
+  proved require every helpers in builds {
+    helpers.all_distinct(id => id) and planner.catalog.held.holds_all(helpers)
+  }
+
+  claim if result is some(lineup) {
+    planner.catalog.space_in(lineup) <= planner.catalog.budget
+      and builds.any(helpers => lineup.includes(planner.catalog.held.without(helpers)))
+  }
+
+  Planner { catalog, ledger } = planner
+  sets = ledger.sets_among(dropped, catalog.held)
+  for helpers in builds.sorted_by(helpers => gain(planner, helpers)) {
+    rest = catalog.held.minus(helpers)
+    victims = best_victims(planner, sets, rest, room: catalog.free() + catalog.size_of(helpers))
+    lead = gain(planner, helpers) - ledger.worth_beside(victims, rest)
+
+    // A tie goes to the victims, unless the build saves all that they do.
+    if lead < 0 or (lead == 0 and ledger.worth_beside(victims, catalog.held) > 0) {
+      proof lemmas.exchanged(catalog, helpers, victims)
+      return rest.plus(victims)
+    }
+  }
+
+  none
+}
+
+// Fills the room beside a lineup with those of the sets that add something, the best first.
+fn best_victims(planner: Planner, sets: [List<Id>], lineup: Lineup, room: Total) -> List<Id> {
+  claim result.is_empty() or planner.catalog.space_of(result) <= room
+
+  Planner { catalog, ledger } = planner
+  fitting = sets.filter(set => catalog.size_of(set) <= room)
+  var victims = List<Id>(), worth = Total(0)
+  for (_, set) in fitting.map(set => (-ledger.worth_beside(set, lineup), set)).sorted() {
+    more = victims + set.filter(id => not victims.has(id))
+    if catalog.size_of(more) > room { continue }
+    more_worth = ledger.worth_beside(more, lineup)
+    if more_worth > worth { (victims, worth) = (more, more_worth) }
+  }
+
+  victims
 }

@@ -201,6 +201,11 @@ pub fn Ledger.worth(self, ids: [Id], lineup: Lineup) -> Total {
   @saved_by(ids, lineup) - @upkeep(ids)
 }
 
+// What these helpers would be worth as additions to a lineup.
+pub fn Ledger.worth_beside(self, ids: [Id], lineup: Lineup) -> Total {
+  @worth(ids, lineup.plus(ids))
+}
+
 pub fn Ledger.saved_by(self, ids: [Id], lineup: Lineup) -> Total {
   claim result == @saving_with(lineup) - @saving_with(lineup.without(ids))
 
@@ -220,6 +225,19 @@ pub fn Ledger.missing_sets(self, held: Lineup) -> Set<List<Id>> {
   }
 
   sets
+}
+
+// Each of these absent helpers, and each set of them that's all that some plan lacks.
+pub fn Ledger.sets_among(self, absent: [Id], held: Lineup) -> List<List<Id>> {
+  var sets = Set<List<Id>>.of(absent.map(id => [id]))
+  @each_tally(absent, tally => {
+    for line in tally.lines {
+      lacking = held.missing(line.helpers)
+      if lacking.size > 1 and lacking.all(id => absent.has(id)) { sets.put(lacking) }
+    }
+  })
+
+  sets.keys()
 }
 
 // Uses up the missed savings of helpers that have just joined the lineup.

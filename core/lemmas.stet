@@ -17,6 +17,29 @@ pub proof fn fewer_helpers(catalog: Catalog, lineup: Lineup, ids: [Id]) {
   claim catalog.space_in(lineup.without(ids)) <= catalog.space_in(lineup)
 }
 
+proof fn more_helpers(catalog: Catalog, lineup: Lineup, ids: [Id]) {
+  claim catalog.space_in(lineup.joined_by(ids)) <= catalog.space_in(lineup) + catalog.space_of(ids)
+
+  if ids.last() is some(last) {
+    earlier = ids[..ids.size - 1]
+    more_helpers(catalog, lineup, earlier)
+    (before, after) = (lineup.joined_by(earlier), lineup.joined_by(ids))
+    if after.holds(last) and not before.holds(last) {
+      one_more_helper(catalog, before, last, after)
+    }
+  }
+}
+
+pub proof fn exchanged(catalog: Catalog, removed: [Id], added: [Id]) {
+  require removed.all_distinct(id => id), catalog.held.holds_all(removed)
+  claim catalog.space_in(catalog.held.without(removed).joined_by(added))
+    <= catalog.used - catalog.space_of(removed) + catalog.space_of(added)
+
+  sum_by_position(removed, catalog.entries.size, id => catalog.size_at(id))
+  prove catalog.space_in(catalog.held.without(removed)) == catalog.used - catalog.space_of(removed)
+  more_helpers(catalog, catalog.held.without(removed), added)
+}
+
 // If a lineup that has all the held helpers fits, then there's room for any of its others.
 pub proof fn room_for_the_rest(catalog: Catalog, lineup: Lineup, ids: [Id]) {
   require catalog.space_in(lineup) <= catalog.budget, lineup.includes(catalog.held)
