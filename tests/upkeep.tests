@@ -108,6 +108,25 @@ test "partners stay until the upkeep of each has cost as much as its own rebuild
   expect advice(edit shop) == "drop a for upkeep, drop partner for upkeep"
 }
 
+test "a helper that would pay alone isn't dropped along with its partners" {
+  var shop = adviser_with(10, [])
+  install(edit shop, [("a", 1, 0), ("b", 1, 0), ("c", 1, 0)])
+  shop.record(query([("a b c", 1000)]))
+  shop.record(query([("b", 150), ("c", 160)]))
+  for (name, upkeep) in [("a", 1000), ("b", 100), ("c", 100)] { shop.record(write(name, upkeep)) }
+  expect advice(edit shop) == "drop a for upkeep, drop b for upkeep"
+}
+
+test "helpers aren't dropped as the duplicates of others that go too" {
+  keepers = each("p", "p q")
+  var shop = adviser_with(10, [])
+  install(edit shop, [("p", 1, 0), ("q", 1, 0), ("a", 1, 0), ("b", 1, 0)])
+  shop.record(query([(keepers, 1000), ("a b", 1000)]))
+  for (name, upkeep) in [("p", 700), ("a", 600), ("b", 600)] { shop.record(write(name, upkeep)) }
+  if keepers == "p q" { shop.record(write("q", 100)) }
+  expect advice(edit shop) == "drop a for upkeep, drop b for upkeep"
+}
+
 test "a helper that just breaks even stays until its replacement is ready" {
   var shop = adviser_with(10, [("wide", 1, 100)])
   install(edit shop, [("narrow", 1, 0)])
