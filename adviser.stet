@@ -172,6 +172,7 @@ pub fn Adviser.advise(edit self) -> List<Advice> {
   claim @every_helper_repays(result)
   claim @every_build_repays(result)
   claim @has_no_room_for_victims(result)
+  claim @has_room_only_for_burdens(result)
   claim builds_nothing_it_drops(result)
   claim reports_changes(result, (old self).helpers(), @helpers())
   claim spares_pinned(result, (old self).helpers())
@@ -767,6 +768,19 @@ spec fn Adviser.has_no_room_for_victims(self, advice: [Advice]) -> Bool {
     every entry in @helpers() {
       if step is :drop(name, :for_space) and entry.helper.name == name {
         @space_used() + entry.helper.size > @budget()
+      }
+    }
+  }
+}
+
+// Any helper that the advice drops, and that would fit in the space that's left, would cost more in
+// upkeep than it saved beside the built and pending helpers.
+spec fn Adviser.has_room_only_for_burdens(self, advice: [Advice]) -> Bool {
+  every step in advice {
+    every id, entry in @helpers() {
+      if step is :drop(name, _) and entry.helper.name == name {
+        @space_used() + entry.helper.size > @budget()
+          or @ledger.worth_of([id], @catalog.held.joined_by([id])) < 0
       }
     }
   }
