@@ -16,6 +16,7 @@
 7. Every build in a list repays its whole cost beside the rest of that list, and each of its helpers
    repays its own.
 8. No list tells me both to drop a helper and to build it.
+9. I never lose a helper for upkeep if it would fit and earn its keep once the list has been followed.
 
 ## Other rules
 - Credit is given when a build is recommended. Until then, duplicates all show the savings that they

@@ -319,8 +319,13 @@ fn Adviser.correction(self, draft: Draft) -> Lineup? {
 
   proof all_repaid(draft.outcome, draft.advice)
   if draft.outcome.has_room_for_a_victim(draft.advice) {
-    useful = victims.filter(id => not planner.would_be_burden(id))
+    useful = victims.filter(id => not planner.would_be_burden([id]))
     return sparing.choose_lineup(planner.catalog, planner.ledger, useful)
+  }
+
+  if hindsight.worth_sparing(planner, dropped) is some(ids) {
+    proof lemmas.more_helpers(planner.catalog, held, ids)
+    return held.plus(ids)
   }
 
   hindsight.outweighed(planner, builds, dropped)
@@ -364,7 +369,7 @@ fn Adviser.with_true_reason(self, step: Advice) -> Advice {
     or (step is :drop(dropped, _) and result is :drop(name, _) and name == dropped)
 
   :drop(name, _) = step else return step
-  if not @planner().would_be_burden(@advised_id(name)) { return :drop(name, :for_space) }
+  if not @planner().would_be_burden([@advised_id(name)]) { return :drop(name, :for_space) }
   if @has_room_for(name) { :drop(name, :for_upkeep) } else { step }
 }
 
@@ -399,6 +404,10 @@ fn Adviser.move_to(edit self, lineup: Lineup, draft: [Advice]) -> List<Advice> {
 
 fn Adviser.drops_in(self, advice: [Advice], reason: DropReason) -> List<Id> {
   claim result.all_distinct(id => id)
+  claim every id, entry in @helpers() {
+    result.has(id) == advice.has(:drop(entry.helper.name, reason))
+  }
+
   claim if every step in advice { @may_advise(step) } { @catalog.can_drop_all(result) }
 
   var ids = List<Id>()

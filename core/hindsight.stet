@@ -51,6 +51,23 @@ fn gain(planner: Planner, ids: [Id]) -> Total {
   planner.ledger.worth(ids, planner.catalog.held) - planner.catalog.build_cost_of(ids)
 }
 
+// The dropped helper, or partners, that it's best to spare, of those that fit and are no burden.
+pub fn worth_sparing(planner: Planner, dropped: [Id]) -> List<Id>? {
+  claim if result is some(ids) {
+    planner.catalog.space_of(ids) <= planner.catalog.free()
+  } else {
+    every id in dropped {
+      planner.catalog.size_at(id) > planner.catalog.free()
+        or planner.ledger.worth_of([id], planner.catalog.held.joined_by([id])) < 0
+    }
+  }
+
+  Planner { catalog, ledger } = planner
+  var sets = ledger.sets_among(dropped, catalog.held)
+  sets.retain(ids => catalog.size_of(ids) <= catalog.free() and not planner.would_be_burden(ids))
+  sets.max_by(ids => ledger.worth_beside(ids, catalog.held))
+}
+
 // Finds the weakest build that doesn't outweigh the dropped helpers which could have its space, and
 // returns the lineup that has them in its place.
 pub fn outweighed(planner: Planner, builds: [List<Id>], dropped: [Id]) -> Lineup? {

@@ -229,15 +229,18 @@ pub fn Ledger.missing_sets(self, held: Lineup) -> Set<List<Id>> {
 
 // Each of these absent helpers, and each set of them that's all that some plan lacks.
 pub fn Ledger.sets_among(self, absent: [Id], held: Lineup) -> List<List<Id>> {
-  var sets = Set<List<Id>>.of(absent.map(id => [id]))
+  claim every id in absent { result.has([id]) }
+
+  singles: List<List<Id>> = absent.map(id => [id])
+  var partners = Set<List<Id>>()
   @each_tally(absent, tally => {
     for line in tally.lines {
       lacking = held.missing(line.helpers)
-      if lacking.size > 1 and lacking.all(id => absent.has(id)) { sets.put(lacking) }
+      if lacking.size > 1 and lacking.all(id => absent.has(id)) { partners.put(lacking) }
     }
   })
 
-  sets.keys()
+  singles + partners.keys()
 }
 
 // Uses up the missed savings of helpers that have just joined the lineup.

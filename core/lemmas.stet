@@ -17,7 +17,7 @@ pub proof fn fewer_helpers(catalog: Catalog, lineup: Lineup, ids: [Id]) {
   claim catalog.space_in(lineup.without(ids)) <= catalog.space_in(lineup)
 }
 
-proof fn more_helpers(catalog: Catalog, lineup: Lineup, ids: [Id]) {
+pub proof fn more_helpers(catalog: Catalog, lineup: Lineup, ids: [Id]) {
   claim catalog.space_in(lineup.joined_by(ids)) <= catalog.space_in(lineup) + catalog.space_of(ids)
 
   if ids.last() is some(last) {

@@ -189,9 +189,11 @@ fn Planner.burdens(self, valuation: Valuation) -> List<List<Id>> {
   groups.filter(group => @is_burden(group, built, @catalog.held))
 }
 
-// Whether a helper that has been dropped would be a burden if it were still built.
-pub fn Planner.would_be_burden(self, id: Id) -> Bool {
-  @is_burden([id], @catalog.built().plus([id]), @catalog.held.plus([id]))
+// Whether helpers that have been dropped would be a burden if they were still built.
+pub fn Planner.would_be_burden(self, ids: [Id]) -> Bool {
+  claim if result { @ledger.worth_of(ids, @catalog.held.joined_by(ids)) < 0 }
+
+  @is_burden(ids, @catalog.built().plus(ids), @catalog.held.plus(ids))
 }
 
 fn Planner.is_burden(self, group: [Id], built: Lineup, held: Lineup) -> Bool {

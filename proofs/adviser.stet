@@ -17,6 +17,7 @@ spec fn Adviser.may_return(self, draft: Draft) -> Bool {
     and draft.outcome.every_helper_repays(draft.advice)
     and draft.outcome.every_build_repays(draft.advice)
     and draft.outcome.has_no_room_for_victims(draft.advice)
+    and draft.outcome.has_room_only_for_burdens(draft.advice)
     and builds_nothing_it_drops(draft.advice)
 }
 
