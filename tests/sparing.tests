@@ -196,6 +196,28 @@ test "what a helper is worth once the others are gone decides whether it's the o
   expect shop.advise() == []
 }
 
+test "a helper that was never picked gives way to a victim of its size that's worth more" {
+  drops: List<Advice> = [:drop("other", :for_space), :drop("big", :for_space)]
+  var shop = spare_and_other(spare_saving: 9000, other_saving: 2500)
+
+  var shrinking = copy shop
+  expect shrinking.set_budget(2) == drops
+
+  var growing = copy shop
+  install(edit growing, [("log", 0, 0)])
+  expect growing.revise(Helper { name: "log", size: 10, build_cost: 100 }) == drops
+
+  _ = shop.revise(Helper { name: "x", size: 10, build_cost: 100 })
+  shop.record(query([("x", 90_000)]))
+  expect shop.advise() == drops + [build_of("x", 90_000)]
+}
+
+test "the weaker of two helpers is dropped, even if a float can't tell them apart" {
+  var shop = adviser_with(2, [])
+  install(edit shop, [("strong", 1, (1 << 60) + 1), ("weak", 1, 1 << 60)])
+  expect shop.set_budget(1) == [:drop("weak", :for_space)]
+}
+
 test "a helper that a later build needs isn't spared at the cost of one that's worth more" {
   var shop = adviser_with(12, [("x", 4, 100), ("y", 5, 100), ("z", 1, 100)])
   install(edit shop, [("small", 2, 100), ("other", 2, 600), ("big", 8, 5000)])
