@@ -28,6 +28,9 @@ data Model {
   pinned: Set<Text> = Set(),
   past: List<PastRequest> = [],
   upkeep_since_built: Map<Text, Int> = Map(),
+
+  // `revise` only drops other helpers.
+  being_revised: Text? = none,
 }
 
 fn cost_with(request: Request, present: Set<Text>) -> Int {
@@ -164,7 +167,10 @@ fn Model.audit_in_hindsight(self, step: Advice, dropped: [Text]) {
     }
     :drop(name, reason) => {
       expect not @held.has(name)
-      if reason == :for_space { @expect_needed([name]) }
+      if reason == :for_space {
+        @expect_needed([name])
+        @expect_weakest_of_its_size(name)
+      }
     }
   }
 }
@@ -174,6 +180,14 @@ fn Model.expect_worth_building(self, helpers: [Text]) {
   net_saving = @workload_cost(@held.difference(Set.of(helpers))) - @workload_cost(@held)
   expect net_saving + @upkeep(helpers) > 0
   expect net_saving >= helpers.sum(name => @helpers[name].build_cost)
+}
+
+fn Model.expect_weakest_of_its_size(self, victim: Str) {
+  for name in @held.difference(@pending).difference(@pinned) {
+    if @helpers[name].size != @helpers[victim].size or @being_revised == name { continue }
+    instead = @held.difference(Set.of([copy name])).union(Set.of([copy victim]))
+    expect @workload_cost(@held) <= @workload_cost(instead)
+  }
 }
 
 // If skipping the build would have left room for a dropped helper, that would have been no better.
@@ -260,7 +274,9 @@ fn take_random_step(edit rng: Rng, edit shop: Adviser, edit model: Model) {
       helper = random_helper(edit rng, name)
       drops = shop.revise(helper)
       model.helpers[name] = helper
+      model.being_revised = name
       model.audit(drops)
+      model.being_revised = none
     }
     8..=14 => {
       shop.finish_build(name)
