@@ -1,9 +1,7 @@
 # Notes
 
 ## Open questions
-- **Which two helpers of the same size are compared, when only one can stay?** Here, one that's
-  spared and one that's still dropped, by what each would be worth beside the rest. A helper that was
-  never picked to be dropped isn't given up for a victim that a later step makes worth more.
+None.
 
 ## Rules that must always hold
 1. My built and pending helpers never take more space than my budget.
@@ -34,6 +32,8 @@
   cost, the one that falls the furthest short is left out first.
 - At the end of a list, each build is weighed against any of the list's dropped helpers that could
   have its space, whichever build they were dropped for. The weakest build is weighed first.
+- A helper that's dropped for space is compared with every other of its size that could be dropped,
+  by what each would be worth beside the rest in the end. The one that's worth more stays.
 - A corrected list starts with its drops, and its builds are credited with what they save after
   those. Builds that no longer pay at their place are tried as one build at the end.
 - The search goes on from a corrected list, up to six times in a call. What it adds is kept unless

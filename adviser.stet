@@ -291,42 +291,44 @@ fn Adviser.correction(self, draft: Draft) -> Lineup? {
   claim if result is some(lineup) { @catalog.can_reach(lineup) } else { @may_return(draft) }
   claim terminates
 
-  planner = draft.outcome.planner()
-  held = planner.catalog.held
-  builds = @builds_in(draft.advice)
-  victims = @drops_in(draft.advice, :for_space)
-  dropped = victims + @drops_in(draft.advice, :for_upkeep)
-  proof lemmas.held_space_is_used(planner.catalog)
+  Draft { advice, outcome } = draft
+  planner = outcome.planner()
+  held = outcome.catalog.held
+  proof lemmas.held_space_is_used(outcome.catalog)
   prove every lineup: Lineup {
-    @catalog.space_in(lineup) == planner.catalog.space_in(lineup)
+    @catalog.space_in(lineup) == outcome.catalog.space_in(lineup)
   }
 
-  // A helper that's dropped and built again should just stay.
-  if rebuilds_a_drop(draft.advice) {
-    return sparing.choose_lineup(planner.catalog, planner.ledger, victims)
-  }
+  // In a rewritten list, such a helper just stays.
+  if rebuilds_a_drop(advice) { return held }
 
   prove every names: List<Text> {
-    planner.catalog.ids_named(names) == @catalog.ids_named(names)
+    outcome.catalog.ids_named(names) == @catalog.ids_named(names)
   } by {
-    catalog.same_ids(@catalog, planner.catalog, names)
+    catalog.same_ids(@catalog, outcome.catalog, names)
   }
 
+  builds = @builds_in(advice)
   if hindsight.unrepaid(planner, builds) is some(ids) {
-    proof lemmas.fewer_helpers(planner.catalog, held, ids)
+    proof lemmas.fewer_helpers(outcome.catalog, held, ids)
     return held.minus(ids)
   }
 
-  proof all_repaid(draft.outcome, draft.advice)
-  if draft.outcome.has_room_for_a_victim(draft.advice) {
-    useful = victims.filter(id => not planner.would_be_burden([id]))
-    return sparing.choose_lineup(planner.catalog, planner.ledger, useful)
-  }
-
+  proof all_repaid(outcome, advice)
+  burdens = @drops_in(advice, :for_upkeep)
+  dropped = @drops_in(advice, :for_space) + burdens
+  if dropped.is_empty() { return none }
   if hindsight.worth_sparing(planner, dropped) is some(ids) {
-    proof lemmas.more_helpers(planner.catalog, held, ids)
+    proof lemmas.more_helpers(outcome.catalog, held, ids)
     return held.plus(ids)
   }
+
+  // Any victim that still fits is a burden, and a rewritten list gives that as its reason.
+  if outcome.has_room_for_a_victim(advice) { return held }
+
+  eligible = @catalog.droppable().filter(id => not burdens.has(id))
+  traded = sparing.trade_up(outcome.catalog, outcome.ledger, eligible, planner.valuation())
+  if traded != held { return traded }
 
   hindsight.outweighed(planner, builds, dropped)
 }
@@ -703,7 +705,7 @@ pub fn Adviser.revise(edit self, helper: Helper) -> List<Advice> fails Refusal {
 fn Adviser.make_room(edit self, shortfall: Int, eligible: [Id]) -> List<Advice> {
   proved require @catalog.can_drop_all(eligible) and eligible.all_distinct(id => id)
 
-  victims = @planner().valuation().choose_victims(@catalog, @ledger, eligible, shortfall)
+  victims = @planner().victims_for(shortfall, eligible)
     else fail Refusal.over_budget(Int(shortfall - @catalog.size_of(eligible)))
 
   @drop_helpers(victims, :for_space)

@@ -4,76 +4,55 @@ import ./catalog { Catalog }
 import ./ledger { Ledger }
 import ./lemmas
 import ./lineup { Lineup }
-import ./units { Id, Total }
+import ./units { Id }
+import ./valuation { Valuation }
 
-// The helpers to end up with, given the catalog that's left once a list has been followed.
-pub fn choose_lineup(catalog: Catalog, ledger: Ledger, victims: [Id]) -> Lineup {
-  proved require victims.all_distinct(id => id)
-  claim catalog.space_in(result) <= catalog.budget
-  claim every id, entry in catalog.entries {
-    result.holds(id) or not entry.is_held() or victims.has(id)
-  }
-
-  var lineup = catalog.held, room = Total(catalog.free())
-  proof lemmas.held_space_is_used(catalog)
-
-  loop {
-    decreases lineup.is_present.count(is_present => not is_present)
-    invariant room >= 0 and catalog.space_in(lineup) + room == catalog.budget
-    invariant lineup.includes(catalog.held)
-
-    fitting = lineup.missing(victims).filter(id => catalog.size_of([id]) <= room)
-    best = best_addition(ledger, fitting, lineup) else break
-    spec before = lineup
-    lineup = lineup.plus([best])
-    prove lineup.is_present == before.is_present.with_item_at(best, true)
-    proof lemmas.one_more_helper(catalog, before, best, lineup)
-    room -= catalog.size_of([best])
-  }
-
-  trade_up(catalog, ledger, victims, lineup)
-}
-
-// Swaps each victim that a lineup spares for any other of the same size that would be worth more.
-pub fn trade_up(catalog: Catalog, ledger: Ledger, victims: [Id], take lineup: Lineup) -> Lineup {
-  proved require victims.all_distinct(id => id)
-  claim frees_alike(catalog, victims, old lineup, result)
+// Swaps each eligible helper that a lineup lacks for the weakest one of its size that's there, if
+// it would be worth more.
+pub fn trade_up(
+  catalog: Catalog,
+  ledger: Ledger,
+  eligible: [Id],
+  take valuation: Valuation,
+) -> Lineup {
+  proved require eligible.all_distinct(id => id)
+  claim frees_alike(catalog, eligible, old valuation.lineup, result)
   claim terminates
 
   loop {
-    decreases regret(ledger, victims, lineup)
-    invariant frees_alike(catalog, victims, old lineup, lineup)
+    decreases regret(ledger, eligible, valuation.lineup)
+    invariant frees_alike(catalog, eligible, old valuation.lineup, valuation.lineup)
 
-    spec first_regret = regret(ledger, victims, lineup)
+    spec first_regret = regret(ledger, eligible, valuation.lineup)
     var has_traded = false
-    staying = victims.filter(id => lineup.has(id))
-    for at, spared in staying {
-      invariant frees_alike(catalog, victims, old lineup, lineup)
-      invariant regret(ledger, victims, lineup) <= first_regret - if has_traded { 1 } else { 0 }
-      invariant every later in at..staying.size { lineup.holds(staying[later]) }
+    victims = valuation.lineup.missing(eligible)
+    for at, victim in victims {
+      invariant frees_alike(catalog, eligible, old valuation.lineup, valuation.lineup)
+      invariant regret(ledger, eligible, valuation.lineup)
+        <= first_regret - if has_traded { 1 } else { 0 }
+      invariant every later in at..victims.size { not valuation.lineup.holds(victims[later]) }
 
-      rest = lineup.minus([spared])
-      size = catalog.size_of([spared])
-      rivals = lineup.missing(victims).filter(id => catalog.size_of([id]) == size)
-      best = best_addition(ledger, rivals, rest) else continue
-      if ledger.worth([best], rest.plus([best])) > ledger.worth([spared], lineup) {
-        spec before = lineup
-        proof sparing_one(catalog, victims, spared, rest, lineup)
-        proof worth_lowers_regret(ledger, victims, spared, rest, lineup)
-        lineup = rest.plus([best])
-        proof sparing_one(catalog, victims, best, rest, lineup)
-        proof worth_lowers_regret(ledger, victims, best, rest, lineup)
-        prove frees_alike(catalog, victims, before, lineup)
-        has_traded = true
-      }
+      size = catalog.size_of([victim])
+      rivals = eligible.filter(id => valuation.lineup.has(id) and catalog.size_of([id]) == size)
+
+      spec before = valuation.lineup
+      valuation.set_present(ledger, [victim], true)
+      spec both = valuation.lineup
+      rival = rivals.min_by(id => valuation.worth(ledger, id)) else victim
+      is_better = ledger.worth([victim], valuation.lineup) > ledger.worth([rival], valuation.lineup)
+      loser = if is_better { rival } else { victim }
+      valuation.set_present(ledger, [loser], false)
+      has_traded = has_traded or is_better
+
+      proof sparing_one(catalog, eligible, victim, before, both)
+      proof worth_lowers_regret(ledger, eligible, victim, before, both)
+      proof sparing_one(catalog, eligible, loser, valuation.lineup, both)
+      proof worth_lowers_regret(ledger, eligible, loser, valuation.lineup, both)
+      prove frees_alike(catalog, eligible, before, valuation.lineup)
     }
 
-    if not has_traded { return lineup }
+    if not has_traded { return valuation.lineup }
   }
-}
-
-fn best_addition(ledger: Ledger, ids: [Id], lineup: Lineup) -> Id? {
-  ids.max_by(id => ledger.worth([id], lineup.plus([id])))
 }
 
 // The space of the victims that a lineup doesn't spare.

@@ -11,6 +11,8 @@ import ./units { Id, Total }
 pub type Valuation { pub readonly lineup: Lineup, savings: List<Total> }
 
 pub fn Valuation.new(ledger: Ledger, take lineup: Lineup) -> Valuation {
+  claim result.lineup == old lineup
+
   var savings = List.filled(lineup.is_present.size, Total(0))
   for _, tally in ledger.tallies { add_shares(edit savings, tally, lineup, sign: 1) }
   Valuation { lineup, savings }
@@ -103,10 +105,11 @@ pub fn Valuation.choose_victims(
   }
 
   if spared.is_empty() { return victims }
-  lineup = @lineup.minus(victims).plus(spared)
-  prove every id in victims { lineup.holds(id) == spared.has(id) }
-  prove needed == shortfall - sparing.space_freed(catalog, victims, lineup)
-  sparing.trade_up(catalog, ledger, victims, lineup).missing(victims)
+  @set_present(ledger, victims, false)
+  @set_present(ledger, spared, true)
+  prove every id in victims { @lineup.holds(id) == spared.has(id) }
+  prove needed == shortfall - sparing.space_freed(catalog, victims, @lineup)
+  sparing.trade_up(catalog, ledger, victims, self).missing(victims)
 }
 
 // The helper that's worth the least for each unit of needed space that it would free.

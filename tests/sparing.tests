@@ -93,7 +93,7 @@ test "a helper isn't dropped and built again, even if another has to go in its p
 
 // `a` and `b` only work together. `a` is the cheaper to drop, and `b` is a burden without it.
 fn partners_and_rival(a_cost: Int, rival_saving: Int) -> Adviser {
-  var shop = adviser_with(8, [("a", 4, a_cost), ("b", 4, 100), ("rival", 4, 100)])
+  var shop = adviser_with(9, [("a", 4, a_cost), ("b", 5, 100), ("rival", 4, 100)])
   for name in ["a", "b"] { shop.adopt(name) }
   for plan in [("a b", 500), ("rival", rival_saving)] { shop.record(query([plan])) }
   shop.record(write("a", 150))
@@ -121,7 +121,7 @@ test "a build can't outweigh its victim with the gains of an unrelated one" {
 test "a build that can't outweigh its victim doesn't take an unrelated one down with it" {
   var shop = partners_and_rival(a_cost: 1000, rival_saving: 250)
   shop.record(write("a", 340))
-  expect shop.set_budget(28) == []
+  expect shop.set_budget(29) == []
   install(edit shop, [("stale", 20, 5000)])
   shop.add(Helper { name: "fresh", size: 20, build_cost: 100 })
   shop.record(query([("fresh", 5200)]))
