@@ -31,3 +31,9 @@ test "a team takes only as many partners as fit beside the helper that they need
   for plan in [("hub a", 60), ("hub b", 60), ("hub c", 60)] { shop.record(query([plan])) }
   expect advice(edit shop) == "build hub + a + b"
 }
+
+test "a partner that could never fit doesn't keep the others from teaming up" {
+  var shop = adviser_with(10, [("hub", 1, 100), ("a", 1, 10), ("b", 1, 10), ("huge", 10, 10)])
+  for plan in [("hub a", 100), ("hub b", 100), ("hub huge", 200)] { shop.record(query([plan])) }
+  expect advice(edit shop) == "build hub + a + b"
+}
