@@ -34,3 +34,16 @@ test "a build that outweighs its own victim is advised, whatever else is in the 
   shop.record(query([("fresh", 1_000_101)]))
   expect shop.advise().has(build_of("fresh", 1_000_101))
 }
+
+test "a plan that could never fit makes no difference to the advice" {
+  var rng = random.new(each(0..500))
+  var shop = adviser_with(10, [("huge", 11, 100), ("hub", 1, rng.below(1000))])
+  for name in names {
+    shop.add(Helper { name, size: rng.below(4), build_cost: rng.below(100) })
+    shop.record(query([("hub {name}", rng.below(300)), (name, rng.below(100))]))
+  }
+
+  var tempted = copy shop
+  tempted.record(query([(each("huge", "huge hub", "huge a", "huge hub a"), 9000)]))
+  expect tempted.advise() == shop.advise()
+}
