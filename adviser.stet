@@ -488,6 +488,10 @@ fn Adviser.start_builds_without(edit self, excluded: Set<Id>) -> List<Advice> {
 
   var sets = @ledger.missing_sets(@catalog.held)
   sets.retain(helpers => not helpers.any(id => excluded.has(id)))
+
+  // A set that can't fit mustn't count as paying, or no team would be formed around its helpers.
+  room = @catalog.most_room()
+  sets.retain(helpers => @catalog.size_of(helpers) <= room)
   paying = @planner().paying(sets)
   steps = @start_builds(paying)
   if not steps.is_empty() { return steps }

@@ -163,6 +163,9 @@ pub fn Catalog.droppable(self) -> List<Id> {
   ids
 }
 
+// The most space that a build could have, if every helper that can be dropped were.
+pub fn Catalog.most_room(self) -> Total { @free() + @size_of(@droppable()) }
+
 pub fn Catalog.add(edit self, take helper: Helper) {
   if @ids.has(helper.name) { fail Refusal.name_taken(helper.name) }
   @ids[helper.name] = @entries.size

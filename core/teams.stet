@@ -32,7 +32,7 @@ fn around_hubs(planner: Planner, sets: Set<List<Id>>, paying: [Candidate]) -> Li
     }
   }
 
-  room = planner.catalog.free() + planner.catalog.size_of(planner.catalog.droppable())
+  room = planner.catalog.most_room()
   sets_by_hub.map((hub, recruits) => grow(planner, [hub], recruits, room))
 }
 
