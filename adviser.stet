@@ -98,6 +98,11 @@ pub fn Adviser.space_used(self) -> Space {
 pub fn Adviser.helpers(self) -> [Entry] { @catalog.entries }
 
 pub fn Adviser.status(self, name: Str) -> Status fails Refusal {
+  claim succeeds == @knows(name)
+  claim if succeeds {
+    @helpers().any(entry => entry.helper.name == name and entry.status == result)
+  }
+
   @catalog.entries[@catalog.id_of(name)].status
 }
 
@@ -117,6 +122,10 @@ pub fn Adviser.add(edit self, take helper: Helper) fails Refusal {
 // Adds a request to the evidence.
 pub fn Adviser.record(edit self, request: Request) fails Refusal {
   claim if fails { identical(self, old self) }
+  claim succeeds
+    == (request.plans.all(plan => plan.helpers.all(name => @knows(name)))
+      and request.upkeep.all(upkeep => @knows(upkeep.helper)))
+  claim @helpers() == (old self).helpers()
 
   // A request adds no more credit to give than one of its plans would have saved it.
   spec before = (old self).uncredited()
@@ -175,7 +184,12 @@ pub fn Adviser.advise(edit self) -> List<Advice> {
   claim @has_room_only_for_burdens(result)
   claim builds_nothing_it_drops(result)
   claim reports_changes(result, (old self).helpers(), @helpers())
-  claim spares_pinned(result, (old self).helpers())
+  claim drops_only_built_and_unpinned(result, (old self).helpers())
+  claim every id, entry in (old self).helpers() {
+    @helpers()[id] == Entry { ..entry, status: @helpers()[id].status }
+  }
+
+  claim @is_advised and (result.is_empty() or not old @is_advised)
   claim terminates
 
   if @is_advised { return [] }
@@ -644,8 +658,10 @@ pub fn Adviser.discard(edit self, name: Str) fails Refusal {
 // Keeps a helper from being dropped. One that's absent still has to earn its build.
 pub fn Adviser.pin(edit self, name: Str) fails Refusal {
   claim if fails { identical(self, old self) }
-  claim if succeeds {
-    @helpers().any(entry => entry.helper.name == name and entry.is_pinned)
+  claim succeeds == (old self).knows(name)
+  claim @helpers().size == (old self).helpers().size
+  claim every id, entry in (old self).helpers() {
+    @helpers()[id] == Entry { ..entry, is_pinned: entry.is_pinned or entry.helper.name == name }
   }
 
   @catalog.set_pinned(@catalog.id_of(name), true)
@@ -654,6 +670,7 @@ pub fn Adviser.pin(edit self, name: Str) fails Refusal {
 
 pub fn Adviser.unpin(edit self, name: Str) fails Refusal {
   claim if fails { identical(self, old self) }
+  claim succeeds == (old self).knows(name)
   claim @helpers().size == (old self).helpers().size
   claim every id, entry in (old self).helpers() {
     @helpers()[id] == Entry { ..entry, is_pinned: entry.is_pinned and entry.helper.name != name }
@@ -669,7 +686,7 @@ pub fn Adviser.set_budget(edit self, budget: Space) -> List<Advice> fails Refusa
   claim if fails { identical(self, old self) } else { @budget() == budget }
   claim terminates
   claim fails == ((old self).space_fixed() > budget)
-  claim if succeeds { spares_pinned(result, (old self).helpers()) }
+  claim if succeeds { drops_only_built_and_unpinned(result, (old self).helpers()) }
   claim if succeeds { @has_no_room_for_victims(result) }
   claim if succeeds { reports_drops(result, (old self).helpers(), @helpers()) }
 
@@ -691,7 +708,7 @@ pub fn Adviser.revise(edit self, helper: Helper) -> List<Advice> fails Refusal {
     }
   }
 
-  claim if succeeds { spares_pinned(result, (old self).helpers()) }
+  claim if succeeds { drops_only_built_and_unpinned(result, (old self).helpers()) }
   claim if succeeds { @has_no_room_for_victims(result) }
   claim if succeeds { reports_drops(result, (old self).helpers(), @helpers()) }
   claim if succeeds { @helpers().any(entry => entry.helper == helper) }
@@ -723,6 +740,10 @@ fn Adviser.id_with_status(self, name: Str, expected: Status) -> Id {
 }
 
 // The claims above are written in these terms.
+
+spec fn Adviser.knows(self, name: Str) -> Bool {
+  @helpers().any(entry => entry.helper.name == name)
+}
 
 // Every pinned helper is still pinned, and is still built if it was.
 spec fn keeps_pinned(before: [Entry], after: [Entry]) -> Bool {
@@ -837,10 +858,12 @@ spec fn builds_nothing_it_drops(advice: [Advice]) -> Bool {
   }
 }
 
-spec fn spares_pinned(advice: [Advice], entries: [Entry]) -> Bool {
+spec fn drops_only_built_and_unpinned(advice: [Advice], entries: [Entry]) -> Bool {
   every step in advice {
     if step is :drop(name, _) {
-      every entry in entries { not (entry.is_pinned and entry.helper.name == name) }
+      entries.any(entry => entry.helper.name == name) and every entry in entries {
+        if entry.helper.name == name { entry.status == :built and not entry.is_pinned }
+      }
     }
   }
 }
