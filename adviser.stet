@@ -178,6 +178,7 @@ pub fn Adviser.advise(edit self) -> List<Advice> {
     if step is :build(build) { (old self).has_true_costs(build) }
   }
 
+  claim (old self).fits_at_each_step(result)
   claim @every_helper_repays(result)
   claim @every_build_repays(result)
   claim @has_no_room_for_victims(result)
@@ -375,6 +376,8 @@ fn Adviser.rewritten(self, advice: [Advice], lineup: Lineup) -> Draft {
   reworded = kept.map(step => outcome.with_true_reason(step))
   prove every entry in @helpers() { status_after(reworded, entry) == status_after(kept, entry) }
   prove savings_reported(reworded) == savings_reported(kept)
+  prove every at, step in kept { @growth(reworded[at]) == @growth(step) }
+  proof same_space_taken(self, kept, reworded)
   Draft { advice: reworded, outcome }
 }
 
@@ -578,6 +581,7 @@ fn Adviser.start_build(edit self, candidate: Candidate) -> Advice {
   Candidate { helpers, savings, upkeep, build_cost } = candidate
   for at, id in helpers {
     invariant (old @catalog).space_of(helpers[at..]) <= @catalog.free()
+    invariant @catalog.used == old @catalog.used + (old @catalog).space_of(helpers[..at])
     invariant helpers[..at].all_distinct(each => each) and (old self).may_build(helpers[..at])
     invariant every each, entry in old @catalog.entries {
       @catalog.entries[each].status == if helpers[..at].has(each) { :pending } else { entry.status }
@@ -795,6 +799,20 @@ spec fn Adviser.every_build_repays(self, advice: [Advice]) -> Bool {
       ids = @catalog.ids_named(build.helpers)
       @ledger.worth_of(ids, @catalog.held) >= @catalog.cost_of(ids)
     }
+  }
+}
+
+// Someone who follows the advice in order is never over the budget.
+spec fn Adviser.fits_at_each_step(self, advice: [Advice]) -> Bool {
+  every done in 0..=advice.size { @catalog.used + @space_taken(advice[..done]) <= @budget() }
+}
+
+spec fn Adviser.space_taken(self, advice: [Advice]) -> Int { advice.sum(step => @growth(step)) }
+
+spec fn Adviser.growth(self, step: Advice) -> Int {
+  match step {
+    :build(build) => @catalog.space_of(@catalog.ids_named(build.helpers))
+    :drop(name, _) => -@catalog.space_of(@catalog.ids_named([name]))
   }
 }
 

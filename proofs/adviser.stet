@@ -6,6 +6,8 @@ part of adviser
 spec fn Adviser.leads_to(self, advice: [Advice], later: Adviser) -> Bool {
   @catalog.may_become(later.catalog)
     and reports_changes(advice, @helpers(), later.helpers())
+    and @fits_at_each_step(advice)
+    and later.catalog.used == @catalog.used + @space_taken(advice)
     and (every id: Id { later.ledger.upkeep_at(id) == @ledger.upkeep_at(id) })
     and savings_reported(advice) == @uncredited() - later.uncredited()
     and every step in advice { @may_advise(step) }
@@ -44,8 +46,48 @@ proof fn joined(start: Adviser, first: [Advice], middle: Adviser, second: [Advic
   require start.leads_to(first, middle), middle.leads_to(second, end)
   claim start.leads_to(first + second, end)
 
+  fits_joined(start, first, middle, second)
   prove every step in second { start.may_advise(step) } by {
     advisable_earlier(start, first, middle, step)
+  }
+}
+
+proof fn fits_joined(start: Adviser, first: [Advice], middle: Adviser, second: [Advice]) {
+  require start.catalog.may_become(middle.catalog)
+  require middle.catalog.used == start.catalog.used + start.space_taken(first)
+  require start.fits_at_each_step(first), middle.fits_at_each_step(second)
+  claim start.fits_at_each_step(first + second)
+  claim start.space_taken(first + second) == start.space_taken(first) + middle.space_taken(second)
+
+  prove every step in second { start.growth(step) == middle.growth(step) } by {
+    same_growth(start, middle, step)
+  }
+
+  prove every done in first.size..=first.size + second.size {
+    (first + second)[..done] == first + second[..done - first.size]
+      and start.space_taken(second[..done - first.size])
+        == middle.space_taken(second[..done - first.size])
+  }
+}
+
+proof fn same_growth(start: Adviser, later: Adviser, step: Advice) {
+  require start.catalog.may_become(later.catalog)
+  claim start.growth(step) == later.growth(step)
+
+  match step {
+    :build(build) => catalog.same_ids(start.catalog, later.catalog, build.helpers)
+    :drop(name, _) => catalog.same_ids(start.catalog, later.catalog, [name])
+  }
+}
+
+proof fn same_space_taken(adviser: Adviser, advice: [Advice], reworded: [Advice]) {
+  require reworded.size == advice.size, adviser.fits_at_each_step(advice)
+  require every at, step in advice { adviser.growth(reworded[at]) == adviser.growth(step) }
+  claim adviser.fits_at_each_step(reworded)
+  claim adviser.space_taken(reworded) == adviser.space_taken(advice)
+
+  prove every done in 0..=advice.size {
+    adviser.space_taken(reworded[..done]) == adviser.space_taken(advice[..done])
   }
 }
 
