@@ -215,8 +215,6 @@ fn Adviser.best_draft(self) -> Draft {
 
   var draft = Draft { advice: [], outcome: self }, left_out = Set<Id>()
   for _ in 0..max_searches {
-    invariant @may_return(draft)
-
     var outcome = copy draft.outcome
     steps = outcome.search(left_out)
     found = copy draft.advice + steps
@@ -229,8 +227,7 @@ fn Adviser.best_draft(self) -> Draft {
 }
 
 // Tries each build that was left out again, by itself, since what ruined it may have gone too. One
-// that needs a drop is only tried if nothing else is built, as the next call might then be the
-// same.
+// that needs a drop can wait for the next call, unless that would start from the same helpers.
 fn Adviser.reconsider(self, edit draft: Draft, edit left_out: Set<Id>) {
   proved require @may_return(draft)
   claim @may_return(draft)
@@ -240,8 +237,6 @@ fn Adviser.reconsider(self, edit draft: Draft, edit left_out: Set<Id>) {
   var sets = draft.outcome.ledger.missing_sets(draft.outcome.catalog.held)
   sets.retain(helpers => helpers.any(id => left_out.has(id)))
   for candidate in draft.outcome.planner().paying(sets).sorted_by(each => -each.surplus()) {
-    invariant @may_return(draft)
-
     needs_drop = @catalog.size_of(candidate.helpers) > draft.outcome.catalog.free()
     if needs_drop and draft.advice.any(step => step is :build(_)) { continue }
     var outcome = copy draft.outcome
@@ -268,8 +263,7 @@ fn Adviser.extend(
   corrected = @corrected(Draft { advice: draft.advice + steps, outcome }, edit left_out)
   if corrected is some(longer) and longer.net_savings() >= draft.net_savings() { draft = longer }
 
-  // If no helper was at fault, the next search would only find the same builds, and lose them
-  // again.
+  // If no helper was at fault, the next search would only find and lose the same builds.
   if left_out.size == already_left_out {
     left_out.extend(draft.outcome.catalog.held.missing(@builds_in(steps).join([])))
   }
@@ -290,8 +284,6 @@ fn Adviser.corrected(self, take draft: Draft, edit left_out: Set<Id>) -> Draft? 
 
   // Nearly every correction takes a helper out of the list, so this many is ample.
   for _ in 0..=2 * @catalog.entries.size {
-    invariant @leads_to(draft.advice, draft.outcome)
-
     lineup = @correction(draft) else return draft
     left_out.extend(lineup.missing(@builds_in(draft.advice).join([])))
     draft = @rewritten(draft.advice, lineup)
@@ -376,7 +368,6 @@ fn Adviser.rewritten(self, advice: [Advice], lineup: Lineup) -> Draft {
   reworded = kept.map(step => outcome.with_true_reason(step))
   prove every entry in @helpers() { status_after(reworded, entry) == status_after(kept, entry) }
   prove savings_reported(reworded) == savings_reported(kept)
-  prove every at, step in kept { @growth(reworded[at]) == @growth(step) }
   proof same_space_taken(self, kept, reworded)
   Draft { advice: reworded, outcome }
 }
@@ -412,6 +403,9 @@ fn Adviser.move_to(edit self, lineup: Lineup, draft: [Advice]) -> List<Advice> {
     candidate = @planner().justify(helpers, @catalog.held.plus(helpers)) else continue
     prove @catalog.space_in(lineup) == (old @catalog).space_in(lineup)
     proof lemmas.room_for_the_rest(@catalog, lineup, helpers)
+
+    // The drops have all been made, so the build is appraised with no victims.
+    prove @catalog.held.without([]) == @catalog.held
     spec before = self
     build = @start_build(candidate)
     proof joined(old self, advice, before, [build], self)
@@ -446,11 +440,7 @@ fn Adviser.builds_in(self, advice: [Advice]) -> List<List<Id>> {
     if step is :build(build) { result.has(@catalog.ids_named(build.helpers)) }
   }
 
-  claim if advice.all(step => if step is :build(build) {
-    build.helpers.all_distinct(name => name)
-  } else {
-    true
-  }) {
+  claim if every step in advice { step is :drop(_, _) or @may_advise(step) } {
     every ids in result { ids.all_distinct(id => id) }
   }
 
@@ -523,7 +513,6 @@ fn Adviser.start_builds(edit self, candidates: [Candidate]) -> List<Advice> {
   var steps = List<Advice>(), round = @planner().start_round(candidates)
   while @planner().best_proposal(edit round) is some(proposal) {
     decreases @uncredited()
-    invariant round.lineup() == @catalog.held
 
     spec before = self
     next = @carry_out(proposal)

@@ -27,7 +27,6 @@ pub fn trade_up(
     var has_traded = false
     victims = valuation.lineup.missing(eligible)
     for at, victim in victims {
-      invariant frees_alike(catalog, eligible, old valuation.lineup, valuation.lineup)
       invariant regret(ledger, eligible, valuation.lineup)
         <= first_regret - if has_traded { 1 } else { 0 }
       invariant every later in at..victims.size { not valuation.lineup.holds(victims[later]) }
@@ -44,10 +43,10 @@ pub fn trade_up(
       valuation.set_present(ledger, [loser], false)
       has_traded = has_traded or is_better
 
+      // The victim and the loser have the same size, and the loser is worth no more.
       proof sparing_one(catalog, eligible, victim, before, both)
-      proof worth_lowers_regret(ledger, eligible, victim, before, both)
       proof sparing_one(catalog, eligible, loser, valuation.lineup, both)
-      proof worth_lowers_regret(ledger, eligible, loser, valuation.lineup, both)
+      proof worth_lowers_regret(ledger, eligible, victim, before, both)
       prove frees_alike(catalog, eligible, before, valuation.lineup)
     }
 

@@ -47,9 +47,7 @@ proof fn joined(start: Adviser, first: [Advice], middle: Adviser, second: [Advic
   claim start.leads_to(first + second, end)
 
   fits_joined(start, first, middle, second)
-  prove every step in second { start.may_advise(step) } by {
-    advisable_earlier(start, first, middle, step)
-  }
+  prove every step in second { start.may_advise(step) }
 }
 
 proof fn fits_joined(start: Adviser, first: [Advice], middle: Adviser, second: [Advice]) {
@@ -61,12 +59,6 @@ proof fn fits_joined(start: Adviser, first: [Advice], middle: Adviser, second: [
 
   prove every step in second { start.growth(step) == middle.growth(step) } by {
     same_growth(start, middle, step)
-  }
-
-  prove every done in first.size..=first.size + second.size {
-    (first + second)[..done] == first + second[..done - first.size]
-      and start.space_taken(second[..done - first.size])
-        == middle.space_taken(second[..done - first.size])
   }
 }
 
@@ -85,19 +77,6 @@ proof fn same_space_taken(adviser: Adviser, advice: [Advice], reworded: [Advice]
   require every at, step in advice { adviser.growth(reworded[at]) == adviser.growth(step) }
   claim adviser.fits_at_each_step(reworded)
   claim adviser.space_taken(reworded) == adviser.space_taken(advice)
-
-  prove every done in 0..=advice.size {
-    adviser.space_taken(reworded[..done]) == adviser.space_taken(advice[..done])
-  }
-}
-
-proof fn advisable_earlier(start: Adviser, advice: [Advice], later: Adviser, step: Advice) {
-  require start.leads_to(advice, later), later.may_advise(step)
-  claim start.may_advise(step)
-
-  if step is :build(build) {
-    catalog.same_ids(start.catalog, later.catalog, build.helpers)
-  }
 }
 
 // A limit on the length of a list, since each build uses up some credit.
