@@ -118,6 +118,18 @@ test "a build can't outweigh its victim with the gains of an unrelated one" {
   expect advice(edit shop) == "build unrelated"
 }
 
+// Neither rival needs the space of `b` by itself, so only the list's total shows the loss.
+test "sparing a helper doesn't make a list that leaves me worse off" {
+  var shop = partners_and_rival(a_cost: 1000, rival_saving: 130)
+  _ = shop.revise(Helper { name: "rival", size: 2, build_cost: 100 })
+  shop.add(Helper { name: "second", size: 2, build_cost: 100 })
+  for request in [write("a", 340), query([("second", 120)])] { shop.record(request) }
+  expect advice(edit shop) == "drop a for space, build rival, build second"
+
+  shop.record(query([]))
+  expect advice(edit shop) == "drop b for upkeep"
+}
+
 test "a build that can't outweigh its victim doesn't take an unrelated one down with it" {
   var shop = partners_and_rival(a_cost: 1000, rival_saving: 250)
   shop.record(write("a", 340))
