@@ -1,6 +1,7 @@
 #!/bin/sh
-# A long list with many faults in its first draft takes seconds, and still has its hundreds of steps.
+# A list with hundreds of steps takes seconds, whether upkeep is light or outweighs every saving.
 set -e
 stet build bench/long_list.stet -o tmp/long_list
-timeout 120 tmp/long_list 2000 | grep -E '^[2-9][0-9][0-9] steps'
-timeout 40 tmp/long_list 4000 | grep -E '^[2-9][0-9][0-9] steps'
+for most_upkeep in 100 1000 2000 4000 20000; do
+  timeout 40 tmp/long_list "$most_upkeep" | grep -E '^[2-9][0-9][0-9] steps'
+done
