@@ -399,6 +399,7 @@ fn Adviser.move_to(edit self, lineup: Lineup, draft: [Advice]) -> List<Advice> {
     invariant (old self).leads_to(advice, self)
 
     helpers = @catalog.held.missing(drafted).filter(id => lineup.has(id))
+    prove drafted.all_distinct(id => id)  // This steadies the next step.
     prove @catalog.held.lacking(drafted).all_distinct(id => id)
     candidate = @planner().justify(helpers, @catalog.held.plus(helpers)) else continue
     prove @catalog.space_in(lineup) == (old @catalog).space_in(lineup)
@@ -481,12 +482,9 @@ fn Adviser.take_next_steps(edit self, left_out: Set<Id>) -> List<Advice> {
   claim (old self).leads_to(result, self)
   claim terminates
 
-  var steps = @start_builds_without(left_out)
-  if steps.is_empty() and @planner().worst_burden() is some(burden) {
-    steps = @drop_helpers(burden, :for_upkeep)
-  }
-
-  steps
+  steps = @start_builds_without(left_out)
+  if not steps.is_empty() { return steps }
+  @drop_helpers(@planner().worst_burdens(), :for_upkeep)
 }
 
 fn Adviser.start_builds_without(edit self, excluded: Set<Id>) -> List<Advice> {

@@ -192,12 +192,23 @@ pub fn Planner.appraise(self, helpers: [Id], lineup: Lineup) -> Candidate {
   }
 }
 
-// The helpers whose upkeep exceeds their savings by the most, if any are worth dropping for that.
-pub fn Planner.worst_burden(self) -> List<Id>? {
-  claim if result is some(group) { @catalog.can_drop_all(group) }
+// The helpers to drop for upkeep next, the worst first. Each drop changes what the helpers for the
+// same requests are worth, so those are left to be judged again.
+pub fn Planner.worst_burdens(self) -> List<Id> {
+  claim @catalog.can_drop_all(result)
 
-  burdens = @burdens(@valuation())
-  burdens.min_by(group => @ledger.worth(group, @catalog.held))
+  var worst = List<Id>(), affected = Set<Id>()
+  for group in @burdens(@valuation()).sorted_by(group => @ledger.worth(group, @catalog.held)) {
+    if not group.any(id => affected.has(id)) { worst += group }
+
+    // A burden that's passed over goes before any lesser one that it affects.
+    affected.extend(group)
+    @ledger.each_tally(group, tally => {
+      for line in tally.lines { affected.extend(line.helpers) }
+    })
+  }
+
+  worst
 }
 
 // A burden is one helper, or partners that each seem to earn their keep from the same savings.
