@@ -1,7 +1,17 @@
 # Notes
 
 ## Open questions
-None.
+- **Should a rebuild have to repay the upkeep of the helper's earlier life?** Here it does, since a
+  build is charged all recorded upkeep but is only credited with savings that were missed. Take a
+  helper that costs 100, and saves 100 for 50 of upkeep on each request, with a half-life of 1,000.
+  It's built after 2 requests, but after long service and a drop, its rebuild takes 973. Charging
+  only the upkeep since the drop would end that wait, but would loosen rule 3.
+- **Should a duplicate with less upkeep replace a built helper?** Here it doesn't, since it misses no
+  savings. One that saves 100,000 for 99,000 of upkeep stays, though its twin has no upkeep. The
+  alternative is to credit the upkeep that a build would end, which rule 4 would have to allow.
+- **Is it enough to weigh builds against their victims one at a time?** Here it is, so rule 5 is only
+  kept for each build against each victim. Rarely, several builds together are worth less than a
+  victim, or one is worth less than some mix of victims. Ruling that out takes a full search.
 
 ## Rules that must always hold
 1. My built and pending helpers never take more space than my budget.
@@ -25,8 +35,8 @@ None.
 - Advice counts as followed once it's returned, and isn't taken back, even if a later list makes it
   useless. A pending helper is never dropped for another. Asking again at once returns nothing.
 - A build needs some net savings, even if it's free. Savings that equal its cost are enough, but a
-  tie with the helpers that it would displace goes to them. At the end of the list, a free helper
-  only has to save something, and as much as its upkeep.
+  tie with the helpers that it would displace goes to them, unless it saves all that they do. At the
+  end of the list, a free helper only has to save something, and as much as its upkeep.
 - The build that gains the most goes first, and the smaller one if two gain the same.
 - A draft's faults are corrected one at a time. Of the builds and helpers that don't repay their
   cost, the one that falls the furthest short is left out first.
@@ -41,6 +51,7 @@ None.
 - A build that was left out is tried again by itself, if it fits or if the list builds nothing else.
 - In a corrected list, a burden that there's room for is dropped for upkeep, and a helper that
   wouldn't be a burden is dropped for space.
+- A burden stays for now if dropping it would bring back a victim that loses more.
 - Credit is never given back, so a canceled build or a dropped helper has to be earned again.
   Adopting a helper uses up its missed savings, as a build does.
 - A pending build can be canceled even if it's pinned, since there's nothing to drop yet.

@@ -65,29 +65,34 @@ A call that can't be done fails with a `Refusal`, such as `:unknown_helper(name)
   something that the other built and pending helpers wouldn't, and enough to cover its upkeep and
   its build cost. A build of several helpers also covers their upkeep and their costs together. One
   that wouldn't is left out: it's given no credit, and nothing is dropped for it.
-- **When space is short,** a build has to repay its own cost and outweigh what it displaces. A built
-  helper is worth what nothing else could save, less its upkeep.
+- **When space is short,** a build has to repay its own cost and outweigh what it displaces, both at
+  its place in the list and at the end. A built helper is worth what nothing else could save, less
+  its upkeep.
 - **A drop is judged by the whole list too.** A helper that there's room for in the end is spared,
-  and stays built with its evidence. If only one of two of the same size can be spared, it's the one
+  and stays built with its evidence. If only one of two of the same size can stay, it's the one
   that's worth more. No list drops a helper and builds it again. Follow a list in order, and you
   never go over the budget.
-- **When upkeep exceeds savings,** a helper is dropped even if there's room for it.
+- **When upkeep exceeds savings,** a helper is dropped even if there's room for it, unless it would
+  earn its keep once the list has been followed.
 
 The search is greedy, so it can miss the best combination. In bench/main.stet, with 1,000 helpers
-and 10,000 kinds of request, `record` takes 0.5 µs, `advise` 0.3 s, and the program 21 MB. With ten
-times as many of both, `advise` took about 40 s. So on a large workload, call it only now and then.
-It works on a copy of the evidence, and searches again if the list has a useless build or a needless
-drop in it. With 1,000 helpers and a full budget, a list of 300 steps takes 1 to 2.5 s.
+and 10,000 kinds of request, `record` takes 0.6 µs, `advise` 0.5 s, and the program 31 MB. With ten
+times as many of both, expect `advise` to take a hundred times as long. So on a large workload, call
+it only now and then. It works on copies of the evidence, and corrects its list if that has a useless
+build or a needless drop in it. With 1,000 helpers and a full budget, a list of 300 steps takes 1 to
+3 s (bench/long_list.stet). Memory grows with the number of different rankings of a request's plans
+that haven't faded away, so noisy costs take more.
 
 ## What's proved
 
 These cover every call that returns or is refused. A program that imports the package proves some of
-them again, which adds about 20 s to its first `stet prove`.
+them again, which adds about 40 s to its first `stet prove`.
 
 **Space and pins**
 - Built and pending helpers never take more space than the budget. The drops always free enough space
-  before a build, a smaller budget or a larger size takes effect.
-- No advice drops a pinned helper, and a built, pinned helper stays built until you unpin it.
+  before a build, a smaller budget or a larger size takes effect. A list from `advise` is within the
+  budget after each step, in the order given.
+- Advice only drops built, unpinned helpers, and a built, pinned one stays built until you unpin it.
 - `set_budget` and `revise` drop nothing that there's room for afterward. Given a known helper,
   they're refused only if the pinned and pending helpers leave too little room.
 - What a list builds is pending, what it drops is absent, and no other helper's status changes.
@@ -102,6 +107,9 @@ them again, which adds about 20 s to its first `stet prove`.
 **Calls**
 - A call that's refused changes nothing. `add`, `finish_build`, `cancel_build`, `adopt` and `discard`
   are accepted whenever the helper's name, status, pin and size allow, and change no other helper.
+- `record`, `pin`, `unpin` and `status` are refused only for an unknown name. `record` changes no
+  helper, `pin` and `unpin` change just that pin, and `advise` changes no size, cost or pin.
+- Asking for advice again at once returns nothing.
 - `advise`, `set_budget` and `revise` never loop forever. That says nothing of how long they take.
 
 ## What's checked at run time
@@ -112,6 +120,7 @@ list which passes keeps them, by the totals over every tally.
   pending helpers, and each of its helpers repays its own.
 - No helper that it dropped for space fits in the space that's left, and it has built no helper that
   it dropped.
+- Any other helper that it dropped, and that fits, would cost more in upkeep than it saved there.
 
 It isn't proved that a call never panics. The proofs rule out a lack of room for a build, or of a victim
 to pick. Indexes, overflow, the names in a list, and a
@@ -122,13 +131,15 @@ helper's status as it's built or dropped are checked as the code runs.
 An adviser that recorded nothing or advised nothing would meet the proofs. So random sessions are
 audited against a model that keeps every request and its credit separately (tests/audit.tests). That
 tests that savings and upkeep are recorded in full and fade on time, that each single request's credit
-is within what it could have saved, that a list stays within the budget at each step in the order
-given, that its builds outweigh what they displace, that a helper which is left out keeps its missed
-savings, and that asking again at once returns nothing. A second model has costs that are small enough
-to round and fade away (core/ledger.tests). Which sets and victims are chosen, which are spared, and
-when a helper is dropped for upkeep, are tested by examples.
+is within what it could have saved, that a list with builds leaves you no worse off, that each build
+outweighs each helper that could have had its space, that no victim is worth more than a helper of
+its size that stays, that a helper's upkeep reaches its build cost before it's dropped for that, and
+that a helper which is left out keeps its missed savings. A second model has costs that are small
+enough to round and fade away (core/ledger.tests). Drawn shops test that a build isn't held back by
+helpers that have nothing to do with it (tests/bystanders.tests), and a script times long lists.
+Which sets and victims are chosen, which partners are spared, and that a burden is dropped, are
+tested by examples.
 
 The audit also tests that no single helper that pays and fits is overlooked. That has rare
-exceptions, which its draws don't reach, where every draft that builds the helper goes on to make it
-useless, or has drops that can't be settled. For example, building it may get its partner dropped
-for upkeep.
+exceptions, which its draws don't reach, where building the helper would break a rule for the rest of
+the list. A later call usually advises it.
