@@ -1,32 +1,29 @@
 # Notes
 
 ## Open questions
-- **Should a rebuild have to repay the upkeep of the helper's earlier life?** Here it does, since a
-  build is charged all recorded upkeep but is only credited with savings that were missed. Take a
-  helper that costs 100, and saves 100 for 50 of upkeep on each request, with a half-life of 1,000.
-  It's built after 2 requests, but after long service and a drop, its rebuild takes 973. Charging
-  only the upkeep since the drop would end that wait, but would loosen rule 3.
-- **Should a duplicate with less upkeep replace a built helper?** Here it doesn't, since it misses no
-  savings. One that saves 100,000 for 99,000 of upkeep stays, though its twin has no upkeep. The
-  alternative is to credit the upkeep that a build would end, which rule 4 would have to allow.
-- **Is it enough to weigh builds against their victims one at a time?** Here it is, so rule 5 is only
-  kept for each build against each victim. Rarely, several builds together are worth less than a
-  victim, or one is worth less than some mix of victims. Ruling that out takes a full search.
+None.
 
 ## Rules that must always hold
 1. My built and pending helpers never take more space than my budget.
 2. A helper that I pinned is never dropped.
-3. I'm only told to build when the savings credited to the build, less its upkeep, cover its cost.
+3. I'm only told to build when the savings credited to the build, less the upkeep that it's charged,
+   cover its cost. It's never charged upkeep from before a helper last became absent.
 4. A request is never credited with more than it could have saved, however many builds draw on it.
 5. I only lose helpers for space to builds that are in the same list, and are worth more than they
    are. I never lose one for space if there's room for it once the whole list has been followed.
 6. A call that's refused changes nothing.
 7. Every build in a list repays its whole cost beside the rest of that list, and each of its helpers
-   repays its own.
+   repays its own, on all the recorded savings and upkeep.
 8. No list tells me both to drop a helper and to build it.
 9. I never lose a helper for upkeep if it would fit and earn its keep once the list has been followed.
+10. No helper is kept in a build's place for savings that it could only bring together with that
+    build.
 
 ## Other rules
+- A build is charged, for each helper, the upkeep since it last became absent, or all of it if it has
+  never been built or pending. That fades like other evidence. A helper that a list spares hasn't
+  become absent.
+- What a built helper is worth, and whether it's a burden, go by all recorded savings and upkeep.
 - Credit is given when a build is recommended. Until then, duplicates all show the savings that they
   missed.
 - A build is a set of helpers, whose savings cover their costs together.

@@ -75,7 +75,15 @@ A call that can't be done fails with a `Refusal`, such as `:unknown_helper(name)
 - **When upkeep exceeds savings,** a helper is dropped even if there's room for it, unless it would
   earn its keep once the list has been followed.
 
-The search is greedy, so it can miss the best combination. In bench/main.stet, with 1,000 helpers
+One list gives all the advice that's due, within these limits:
+- The search is greedy, so it can miss the best combination.
+- A duplicate with less upkeep doesn't replace a built helper, since it misses no savings. Discard
+  the built one yourself.
+- Builds are weighed against their victims one at a time. Rarely, several builds together are worth
+  less than a victim, or one is worth less than some mix of victims.
+- Rarely, a burden or a helper that pays waits for a later call.
+
+In bench/main.stet, with 1,000 helpers
 and 10,000 kinds of request, `record` takes 0.6 µs, `advise` 0.5 s, and the program 31 MB. With ten
 times as many of both, expect `advise` to take a hundred times as long. So on a large workload, call
 it only now and then. It works on copies of the evidence, and corrects its list if that has a useless
