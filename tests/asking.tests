@@ -37,3 +37,15 @@ test "after any change, it takes no further request to get the advice that's due
   prompted.record(query([]))
   expect shop.advise() == prompted.advise()
 }
+
+test "a long list of builds still ends with its drop for upkeep" {
+  var shop = adviser_with(100, [], half_life: 1000)
+  install(edit shop, [("idle", 1, 0)])
+  shop.record(write("idle", 200))
+  for (name, saving) in [("a", 900), ("b", 800), ("c", 700), ("d", 600), ("e", 500)] {
+    shop.add(Helper { name, size: 1, build_cost: 100 })
+    shop.record(query([(name, saving)]))
+  }
+
+  expect advice(edit shop) == "build a, build b, build c, build d, build e, drop idle for upkeep"
+}

@@ -1,7 +1,7 @@
 // Each build, and each of its helpers, has to repay its cost beside the rest of its list.
 
 import adviser { Adviser, Build, Helper, Request, Upkeep }
-import ./setup { advice, adviser_with, build_of, install, query, write }
+import ./setup { advice, adviser_with, build_of, install, query, still_due, write }
 
 // `wide` helps two kinds of request, and each kind has a narrow helper that does better.
 fn wide_and_narrow(budget: Int = 100, narrow_cost: Int = 100) -> Adviser {
@@ -18,7 +18,7 @@ test "a helper that the rest of the list makes useless is left out" {
   record_both_kinds(edit shop)
   expect shop.advise() == [build_of("a", 900), build_of("b", 900)]
   expect shop.status("wide") == :absent and shop.missed_savings(["wide"]) == 0
-  expect shop.space_used() == 20 and shop.advise() == []
+  expect shop.space_used() == 20 and still_due(shop) == []
 }
 
 test "a helper that adds less than its cost is left out, and keeps its missed savings" {
@@ -111,7 +111,7 @@ test "a drop stays in the list if a build that remains needs the space" {
   shop.record(Request { ..query([("c", 900), ("b", 100)]), upkeep: [upkeep] })
   expect advice(edit shop) == "drop d for space, build a, build c"
   expect shop.status("b") == :absent and shop.space_used() == 6
-  expect shop.advise() == []
+  expect still_due(shop) == []
 }
 
 test "a helper isn't built if the list goes on to drop the partner that it needs" {
@@ -128,7 +128,7 @@ test "of two helpers that only make each other useless, one is still built" {
   for narrow in ["c", "d"] { shop.record(query([("twin", 600), (narrow, 900)])) }
   shop.record(query([("wide", 150), ("twin", 150)]))
   expect advice(edit shop) == "build twin, build a, build b, build c, build d"
-  expect shop.advise() == []
+  expect still_due(shop) == []
 }
 
 test "a free helper that adds just its upkeep is built" {
@@ -196,14 +196,14 @@ test "partners that the rest of the list leaves short of their joint cost are le
   var shop = partners_left_with(199)
   expect shop.advise() == [build_of("a", 900), build_of("b", 900)]
   expect shop.status("p") == :absent and shop.status("q") == :absent
-  expect shop.missed_savings(["p", "q"]) == 199 and shop.advise() == []
+  expect shop.missed_savings(["p", "q"]) == 199 and still_due(shop) == []
 }
 
 test "partners that add exactly their joint cost are built" {
   var shop = partners_left_with(200)
   partners = Build { helpers: ["p", "q"], savings: 1400, upkeep: 0, build_cost: 200 }
   expect shop.advise() == [:build(partners), build_of("a", 300), build_of("b", 300)]
-  expect shop.advise() == []
+  expect still_due(shop) == []
 }
 
 test "what partners add has to cover their joint upkeep too" {

@@ -50,3 +50,10 @@ pub fn spend_credit(edit shop: Adviser, name: Str) {
   expect advice(edit shop) == "build {name}"
   shop.cancel_build(name)
 }
+
+// What a fresh search would advise. Without some change, asking again doesn't search.
+pub fn still_due(shop: Adviser) -> List<Advice> {
+  var prompted = copy shop
+  expect prompted.set_budget(shop.budget()) == []
+  prompted.advise()
+}

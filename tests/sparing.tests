@@ -2,7 +2,7 @@
 // stays.
 
 import adviser { Advice, Adviser, Helper }
-import ./setup { advice, adviser_with, build_of, install, query, write }
+import ./setup { advice, adviser_with, build_of, install, query, still_due, write }
 
 // `x` goes first and can make do with the space of `small`, but `y` then needs that of `big`.
 fn small_and_big(
@@ -26,19 +26,19 @@ test "a helper stays if a later drop leaves room for it, even just enough" {
   var shop = small_and_big(y_size: y_size)
   expect shop.advise() == only_big_dropped()
   expect shop.status("small") == :built and shop.space_used() == 4 + y_size
-  expect shop.advise() == []
+  expect still_due(shop) == []
 }
 
 test "a helper is dropped if there's no room for it in the end" {
   var shop = small_and_big(y_size: 7)
   expect advice(edit shop) == "drop small for space, build x, drop big for space, build y"
-  expect shop.space_used() == 9 and shop.advise() == []
+  expect shop.space_used() == 9 and still_due(shop) == []
 }
 
 test "even an idle helper is spared" {
   var shop = small_and_big(small_saving: 0)
   expect shop.advise() == only_big_dropped()
-  expect shop.status("small") == :built and shop.advise() == []
+  expect shop.status("small") == :built and still_due(shop) == []
 }
 
 test "a helper that's spared keeps its evidence" {
@@ -56,7 +56,7 @@ test "of two helpers of the same size, the one that's worth more is spared" {
   install(edit shop, [("other", 2, 150)])
   expect advice(edit shop) == "drop small for space, drop big for space, build x, build y"
   expect shop.status("other") == :built and shop.space_used() == 11
-  expect shop.advise() == []
+  expect still_due(shop) == []
 }
 
 test "a helper that a later build needs is spared, and not built again" {
@@ -65,7 +65,7 @@ test "a helper that a later build needs is spared, and not built again" {
   shop.record(query([("small z", 400)]))
   expect shop.advise() == only_big_dropped() + [build_of("z", 400)]
   expect shop.status("small") == :built and shop.space_used() == 10
-  expect shop.advise() == []
+  expect still_due(shop) == []
 }
 
 test "a helper that's spared lets its partner be built, though that wouldn't repay a rebuild" {
@@ -73,14 +73,14 @@ test "a helper that's spared lets its partner be built, though that wouldn't rep
   shop.add(Helper { name: "z", size: 1, build_cost: 100 })
   shop.record(query([("small z", 150)]))
   expect shop.advise() == only_big_dropped() + [build_of("z", 150)]
-  expect shop.advise() == []
+  expect still_due(shop) == []
 }
 
 test "a build is credited with what it saves beside a helper that's spared" {
   var shop = small_and_big()
   shop.record(query([("small y", 50)]))
   expect shop.advise() == [:drop("big", :for_space), build_of("x", 900), build_of("y", 850)]
-  expect shop.advise() == []
+  expect still_due(shop) == []
 }
 
 test "a helper isn't dropped and built again, even if another has to go in its place" {
@@ -88,7 +88,7 @@ test "a helper isn't dropped and built again, even if another has to go in its p
   install(edit shop, [("small", 2, 100), ("other", 2, 150)])
   for plan in [("x", 900), ("small z", 400)] { shop.record(query([plan])) }
   expect advice(edit shop) == "drop other for space, build x, build z"
-  expect shop.status("small") == :built and shop.advise() == []
+  expect shop.status("small") == :built and still_due(shop) == []
 }
 
 // `a` and `b` only work together. `a` is the cheaper to drop, and `b` is a burden without it.
@@ -108,7 +108,7 @@ test "a build still has to outweigh a helper that's dropped in place of one that
 
   shop.record(query([("rival", 1)]))
   expect advice(edit shop) == "drop b for space, build rival"
-  expect shop.advise() == []
+  expect still_due(shop) == []
 }
 
 test "a build can't outweigh its victim with the gains of an unrelated one" {
@@ -143,7 +143,7 @@ test "a build that can't outweigh its victim doesn't take an unrelated one down 
 test "a helper that there's room for is still dropped if it's a burden" {
   var shop = partners_and_rival(a_cost: 100, rival_saving: 900)
   expect advice(edit shop) == "drop a for upkeep, drop b for upkeep, build rival"
-  expect shop.advise() == []
+  expect still_due(shop) == []
 }
 
 test "a helper stays if a drop for upkeep leaves room for it" {
@@ -155,7 +155,7 @@ test "a helper stays if a drop for upkeep leaves room for it" {
   }
 
   expect advice(edit shop) == "drop burden for upkeep, build x"
-  expect shop.advise() == []
+  expect still_due(shop) == []
 }
 
 // Dropping `p` for upkeep makes room for `idle`, but then it pays to drop `idle` and rebuild `p`.
@@ -171,9 +171,9 @@ fn unsettled_victims(budget: Int) -> Adviser {
 test "a build that pays and fits is advised, though its victims are hard to settle" {
   var shop = unsettled_victims(budget: 4)
   expect advice(edit shop) == "drop p for upkeep, drop q for upkeep, build x"
-  expect shop.advise() == []
+  expect still_due(shop) == []
   shop.record(query([]))
-  expect shop.advise() == []
+  expect still_due(shop) == []
 }
 
 test "a build whose victims are hard to settle doesn't hold up an earlier one" {
@@ -205,7 +205,7 @@ test "what a helper is worth once the others are gone decides whether it's the o
   var shop = spare_and_other(spare_saving, other_saving)
   shop.record(query([("x", 9000)]))
   expect shop.advise() == drops + [build_of("x", 9000)]
-  expect shop.advise() == []
+  expect still_due(shop) == []
 }
 
 test "a helper that was never picked gives way to a victim of its size that's worth more" {
@@ -235,7 +235,7 @@ test "a helper that a later build needs isn't spared at the cost of one that's w
   install(edit shop, [("small", 2, 100), ("other", 2, 600), ("big", 8, 5000)])
   for plan in [("x", 9000), ("y", 8000), ("small z", 400)] { shop.record(query([plan])) }
   expect advice(edit shop) == "drop small for space, drop big for space, build x, build y"
-  expect shop.advise() == []
+  expect still_due(shop) == []
 }
 
 test "what a helper is worth beside a spared partner counts toward its staying" {
@@ -243,7 +243,7 @@ test "what a helper is worth beside a spared partner counts toward its staying" 
   install(edit shop, [("a", 2, 0), ("partner", 1, 0), ("other", 2, 10), ("big", 9, 5000)])
   for plan in [("a partner", 300), ("x", 9000), ("y", 8000)] { shop.record(query([plan])) }
   expect advice(edit shop) == "drop other for space, drop big for space, build x, build y"
-  expect shop.advise() == []
+  expect still_due(shop) == []
 }
 
 test "of two helpers of different sizes that each fit, the one that's worth more is spared" {

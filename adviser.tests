@@ -1,0 +1,61 @@
+// One list gives all the advice that's due. The exception is a list that had to be corrected, which
+// only the adviser's own module can tell.
+
+import random { Rng }
+import ./tests/setup { adviser_with, query, still_due, write }
+
+const helper_count = 12
+
+fn random_name(edit rng: Rng) -> Text { "{rng.below(helper_count)}" }
+
+// Half of the helpers are built, and there's room for a few more.
+fn crowded_shop(edit rng: Rng) -> Adviser {
+  var shop = adviser_with(100, [])
+  for number in 0..helper_count {
+    shop.add(Helper { name: "{number}", size: 1 + rng.below(5), build_cost: rng.below(300) })
+    if number % 2 == 0 { shop.adopt("{number}") }
+  }
+
+  _ = shop.set_budget(shop.space_used() + rng.below(12))
+  shop
+}
+
+// Enough for a long list, with partners, duplicates and burdens in it.
+fn record_evidence(edit rng: Rng, edit shop: Adviser) {
+  for _ in 0..2 * helper_count {
+    (first, second) = (random_name(edit rng), random_name(edit rng))
+    shop.record(match rng.below(3) {
+      0 => query([(first, rng.below(1000))])
+      1 => query([("{first} {second}", rng.below(1000))])
+      else => query([(first, rng.below(1000)), (second, rng.below(1000))])
+    })
+
+    shop.record(write(random_name(edit rng), rng.below(600)))
+  }
+}
+
+fn finish_builds(edit shop: Adviser) {
+  for entry in copy shop.helpers() {
+    if entry.status == :pending { shop.finish_build(entry.helper.name) }
+  }
+}
+
+test "one list gives all the advice that's due, or rarely leaves some after a correction" {
+  set_time_limit(120s)
+  var long_lists = 0, unfinished_lists = 0
+  for seed in 0..3000 {
+    var rng = random.new(seed), shop = crowded_shop(edit rng)
+    for _ in 0..2 {
+      record_evidence(edit rng, edit shop)
+      var drafting = copy shop
+      first_draft = drafting.search(Set())
+      advice = shop.advise()
+      if advice.size > 6 { long_lists += 1 }
+      if advice == first_draft { expect still_due(shop) == [] }
+      if still_due(shop) != [] { unfinished_lists += 1 }
+      finish_builds(edit shop)
+    }
+  }
+
+  expect long_lists >= 200 and unfinished_lists <= 10
+}
