@@ -1,0 +1,80 @@
+// A plan that needs both a build and a helper that's dropped for it counts for neither of them.
+
+import adviser { Adviser, Helper }
+import ./setup { advice, adviser_with, build_of, install, query, still_due }
+
+test "a better index replaces a weaker one, though they'd be best together" {
+  var shop = adviser_with(100, [("cust", 60, 100), ("date", 60, 100)], half_life: 1000)
+  shop.adopt("cust")
+  shop.record(query([("cust", 300), ("date", 600), ("cust date", 950)]))
+  expect shop.advise() == [:drop("cust", :for_space), build_of("date", 300)]
+}
+
+test "a plan that needs both doesn't break a tie" {
+  var shop = adviser_with(10, [("fresh", 10, 100)], half_life: 1000)
+  install(edit shop, [("old", 10, 300)])
+  for plan in [("fresh", 400), ("old fresh", 800)] { shop.record(query([plan])) }
+  expect shop.advise() == []
+  shop.record(query([("fresh", 1)]))
+  expect shop.advise() == [:drop("old", :for_space), build_of("fresh", 401)]
+}
+
+test "a tie goes to a build that saves all that its victim does without it" {
+  var shop = adviser_with(10, [("fresh", 10, 100)])
+  install(edit shop, [("old", 10, 0)])
+  shop.record(query([("old", 300), ("fresh", 400), ("old fresh", 900)]))
+  expect shop.advise() == [:drop("old", :for_space), build_of("fresh", 100)]
+}
+
+test "the best replacement isn't passed over for being its victim's partner" {
+  var shop = adviser_with(10, [("fair", 10, 100), ("best", 10, 100)], half_life: 1000)
+  install(edit shop, [("old", 10, 0)])
+  shop.record(query([("fair", 350), ("best", 750)]))
+  shop.record(query([("old best", 550)]))
+  expect shop.advise() == [:drop("old", :for_space), build_of("best", 750)]
+  shop.finish_build("best")
+  expect shop.advise() == []
+}
+
+test "a plan that pairs a build with a helper that stays still counts" {
+  var shop = adviser_with(20, [("fresh", 10, 100)], half_life: 1000)
+  install(edit shop, [("mate", 10, 0), ("other", 10, 200)])
+  for plan in [("fresh", 600), ("mate fresh", 800)] { shop.record(query([plan])) }
+  expect shop.advise() == [:drop("other", :for_space), build_of("fresh", 1400)]
+}
+
+test "partners replace a helper, though one of them would do better beside it" {
+  var shop = adviser_with(20, [("p", 10, 100), ("q", 10, 100), ("fair", 20, 100)])
+  install(edit shop, [("old", 20, 100)])
+  shop.record(query([("p q", 600), ("old p", 900), ("fair", each(0, 250))]))
+  expect advice(edit shop) == "drop old for space, build p + q"
+}
+
+test "small helpers together replace a large one that has plans with them" {
+  var shop = adviser_with(10, [("a", 5, 100), ("b", 5, 100), ("c", 5, 100)])
+  install(edit shop, [("large", 10, 900)])
+  shop.record(query([("a", 600)]))
+  shop.record(query([("b", 600), (each("large a", "large c"), 2000)]))
+  expect advice(edit shop) == "drop large for space, build a + b"
+}
+
+test "a team forms around a helper that would only pay alone beside its victim" {
+  var shop = adviser_with(3, [("hub", 1, 100), ("a", 1, 10), ("b", 1, 10)])
+  install(edit shop, [("old", 3, 0)])
+  for plan in [("hub a", 100), ("hub b", 100), ("hub old", 500)] { shop.record(query([plan])) }
+  expect advice(edit shop) == "drop old for space, build hub + a + b"
+}
+
+test "a build's idle partners are dropped for it, if there's no room to keep them all" {
+  var shop = adviser_with(15, [("fresh", 10, 100)])
+  install(edit shop, [("p", 5, 0), ("q", 5, 0), ("other", 5, 500)])
+  for plan in [("fresh", 350), ("fresh p q", 1000)] { shop.record(query([plan])) }
+  expect advice(edit shop) == "drop p for space, drop q for space, build fresh"
+}
+
+test "a build's partner is dropped for it, if the other helpers are worth too much" {
+  var shop = adviser_with(20, [("fresh", 10, 100)])
+  install(edit shop, [("partner", 10, 0), ("a", 5, 400), ("b", 5, 900)])
+  shop.record(query([("partner", 5000), ("fresh", 5350), ("fresh partner", 6350)]))
+  expect advice(edit shop) == "drop partner for space, build fresh"
+}
