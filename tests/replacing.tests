@@ -1,7 +1,8 @@
 // A plan that needs both a build and a helper that's dropped for it counts for neither of them.
 
-import adviser { Adviser, Helper }
-import ./setup { advice, adviser_with, build_of, install, query, still_due }
+import adviser { Advice, Adviser, Helper }
+import random { Rng }
+import ./setup { advice, adviser_with, build_of, install, query }
 
 test "a better index replaces a weaker one, though they'd be best together" {
   var shop = adviser_with(100, [("cust", 60, 100), ("date", 60, 100)], half_life: 1000)
@@ -77,4 +78,73 @@ test "a build's partner is dropped for it, if the other helpers are worth too mu
   install(edit shop, [("partner", 10, 0), ("a", 5, 400), ("b", 5, 900)])
   shop.record(query([("partner", 5000), ("fresh", 5350), ("fresh partner", 6350)]))
   expect advice(edit shop) == "drop partner for space, build fresh"
+}
+
+const incumbents: List<Text> = ["a", "b", "c", "d"]
+const newcomers: List<Text> = ["x", "y", "z"]
+
+// One request's plans, each as its helpers' names and what it saves.
+type Plans = List<(Text, Int)>
+
+fn pick(edit rng: Rng, names: [Text]) -> Text { names[rng.below(names.size)] }
+
+fn random_plan(edit rng: Rng, names: [Text]) -> (Text, Int) {
+  (List.filled_by(1 + rng.below(2), _ => pick(edit rng, names)).join(" "), rng.below(1000))
+}
+
+// The incumbents are built, and take the whole budget.
+fn full_shop(edit rng: Rng, most_size: Int) -> Adviser {
+  var shop = adviser_with(100, [])
+  for name in incumbents + newcomers {
+    shop.add(Helper { name, size: 1 + rng.below(most_size), build_cost: 100 })
+  }
+
+  for name in incumbents { shop.adopt(name) }
+  _ = shop.set_budget(shop.space_used())
+  shop
+}
+
+fn advice_after(take shop: Adviser, requests: [Plans]) -> List<Advice> {
+  for plans in requests {
+    shop.record(query(plans.map(((names, saving)) => (names[..], saving))))
+  }
+
+  shop.advise()
+}
+
+fn savings_with(present: [Text], requests: [Plans]) -> Int {
+  requests.sum(plans => {
+    usable = plans.filter(((names, _)) => names.words().all(name => present.has(name)))
+    usable.map(((_, saving)) => saving).max() else 0
+  })
+}
+
+test "a helper replaces another of its size whenever the workload would gain more than it costs" {
+  var rng = random.new(each(0..1000))
+  shop = full_shop(edit rng, most_size: 1)
+  names = incumbents + ["x"]
+  requests = List.filled_by(4, _ => List.filled_by(3, _ => random_plan(edit rng, names)))
+  swaps = incumbents.map(victim => savings_with(names.filter(name => name != victim), requests))
+  gain = (swaps.max() else 0) - savings_with(incumbents, requests)
+  if gain == 100 { return }  // The examples cover ties.
+  expect advice_after(shop, requests).any(step => step is :build(_)) == (gain > 100)
+}
+
+test "plans that pair a build with its victims never leave me with no build" {
+  var rng = random.new(each(0..3000))
+  shop = full_shop(edit rng, most_size: 4)
+  var requests = List<Plans>.filled_by(5, _ => {
+    [random_plan(edit rng, incumbents), random_plan(edit rng, newcomers)]
+  })
+
+  steps = advice_after(shop, requests)
+  at = steps.find_where(step => step is :build(_)) else return
+  :build(build) = steps[at] else return
+  victims = steps[..at].filter_map(step => if step is :drop(name, _) { copy name } else { none })
+  for edit plans in requests {
+    pair = "{pick(edit rng, build.helpers)} {pick(edit rng, victims)}"
+    if rng.below(2) == 0 { plans.push((pair, rng.below(3000))) }
+  }
+
+  expect advice_after(shop, requests).any(step => step is :build(_))
 }
