@@ -67,7 +67,7 @@ A call that can't be done fails with a `Refusal`, such as `:unknown_helper(name)
   that wouldn't is left out: it's given no credit, and nothing is dropped for it.
 - **When space is short,** a build has to repay its own cost and outweigh what it displaces, both at
   its place in the list and at the end. A built helper is worth what nothing else could save, less
-  its upkeep.
+  its upkeep. A plan that needs both the build and a helper that's dropped for it counts for neither.
 - **A drop is judged by the whole list too.** A helper that there's room for in the end is spared,
   and stays built with its evidence. If only one of two of the same size can stay, it's the one
   that's worth more. No list drops a helper and builds it again. Follow a list in order, and you

@@ -10,7 +10,7 @@ import ./core/hindsight
 import ./core/ledger { Ledger, Offer }
 import ./core/lemmas
 import ./core/lineup { Lineup }
-import ./core/planner { Candidate, Planner, Proposal }
+import ./core/planner { Candidate, Pairings, Planner, Proposal }
 import ./core/sparing
 import ./core/teams
 import ./core/units { Id }
@@ -239,9 +239,11 @@ fn Adviser.reconsider(self, edit draft: Draft, edit left_out: Set<Id>) {
   for candidate in draft.outcome.planner().paying(sets).sorted_by(each => -each.surplus()) {
     needs_drop = @catalog.size_of(candidate.helpers) > draft.outcome.catalog.free()
     if needs_drop and draft.advice.any(step => step is :build(_)) { continue }
-    var outcome = copy draft.outcome
-    steps = outcome.start_builds([candidate])
-    @extend(edit draft, steps, outcome, edit left_out)
+    for pairings in Pairings.all {
+      var outcome = copy draft.outcome
+      steps = outcome.start_builds([candidate], pairings)
+      @extend(edit draft, steps, outcome, edit left_out)
+    }
   }
 }
 
@@ -482,12 +484,16 @@ fn Adviser.take_next_steps(edit self, left_out: Set<Id>) -> List<Advice> {
   claim (old self).leads_to(result, self)
   claim terminates
 
-  steps = @start_builds_without(left_out)
+  steps = @start_builds_without(left_out, :counted)
   if not steps.is_empty() { return steps }
-  @drop_helpers(@planner().worst_burdens(), :for_upkeep)
+  burdens = @planner().worst_burdens()
+  if not burdens.is_empty() { return @drop_helpers(burdens, :for_upkeep) }
+
+  // Trying to keep a build's partners may have led to the wrong victims, or to the wrong team.
+  @start_builds_without(left_out, :ignored)
 }
 
-fn Adviser.start_builds_without(edit self, excluded: Set<Id>) -> List<Advice> {
+fn Adviser.start_builds_without(edit self, excluded: Set<Id>, pairings: Pairings) -> List<Advice> {
   claim (old self).leads_to(result, self)
   claim if result.is_empty() { identical(self, old self) }
 
@@ -497,19 +503,19 @@ fn Adviser.start_builds_without(edit self, excluded: Set<Id>) -> List<Advice> {
   // A set that can't fit mustn't count as paying, or no team would be formed around its helpers.
   room = @catalog.most_room()
   sets.retain(helpers => @catalog.size_of(helpers) <= room)
-  paying = @planner().paying(sets)
-  steps = @start_builds(paying)
+  paying = @planner(pairings).paying(sets)
+  steps = @start_builds(paying, pairings)
   if not steps.is_empty() { return steps }
-  @start_builds(@planner().paying(teams.form(@planner(), sets, paying)))
+  @start_builds(@planner(pairings).paying(teams.form(@planner(pairings), sets, paying)), pairings)
 }
 
-fn Adviser.start_builds(edit self, candidates: [Candidate]) -> List<Advice> {
+fn Adviser.start_builds(edit self, candidates: [Candidate], pairings: Pairings) -> List<Advice> {
   claim (old self).leads_to(result, self)
   claim if result.is_empty() { identical(self, old self) }
 
   if candidates.is_empty() { return [] }
   var steps = List<Advice>(), round = @planner().start_round(candidates)
-  while @planner().best_proposal(edit round) is some(proposal) {
+  while @planner(pairings).best_proposal(edit round) is some(proposal) {
     decreases @uncredited()
 
     spec before = self
@@ -535,7 +541,9 @@ fn Adviser.carry_out(edit self, proposal: Proposal) -> List<Advice> {
   drops + [build]
 }
 
-fn Adviser.planner(self) -> Planner { Planner { catalog: @catalog, ledger: @ledger } }
+fn Adviser.planner(self, pairings: Pairings = :counted) -> Planner {
+  Planner { catalog: @catalog, ledger: @ledger, pairings }
+}
 
 fn Adviser.drop_helpers(edit self, ids: [Id], reason: DropReason) -> List<Advice> {
   proved require @catalog.can_drop_all(ids)

@@ -163,6 +163,9 @@ pub fn Catalog.droppable(self) -> List<Id> {
   ids
 }
 
+// The helpers that stay, whatever is built.
+pub fn Catalog.fixed(self) -> Lineup { @held.minus(@droppable()) }
+
 // The most space that a build could have, if every helper that can be dropped were.
 pub fn Catalog.most_room(self) -> Total { @free() + @size_of(@droppable()) }
 

@@ -62,7 +62,7 @@ pub fn worth_sparing(planner: Planner, dropped: [Id]) -> List<Id>? {
     }
   }
 
-  Planner { catalog, ledger } = planner
+  Planner { catalog, ledger, .. } = planner
   var sets = ledger.sets_among(dropped, catalog.held)
   sets.retain(ids => catalog.size_of(ids) <= catalog.free() and not planner.would_be_burden(ids))
   sets.max_by(ids => ledger.worth_beside(ids, catalog.held))
@@ -80,7 +80,7 @@ pub fn outweighed(planner: Planner, builds: [List<Id>], dropped: [Id]) -> Lineup
       and builds.any(helpers => lineup.includes(planner.catalog.held.without(helpers)))
   }
 
-  Planner { catalog, ledger } = planner
+  Planner { catalog, ledger, .. } = planner
   sets = ledger.sets_among(dropped, catalog.held)
   for helpers in builds.sorted_by(helpers => gain(planner, helpers)) {
     rest = catalog.held.minus(helpers)
@@ -88,7 +88,7 @@ pub fn outweighed(planner: Planner, builds: [List<Id>], dropped: [Id]) -> Lineup
     lead = gain(planner, helpers) - ledger.worth_beside(victims, rest)
 
     // A tie goes to the victims, unless the build saves all that they do.
-    if lead < 0 or (lead == 0 and ledger.worth_beside(victims, catalog.held) > 0) {
+    if lead < 0 or (lead == 0 and ledger.loss(victims, rest.plus(victims), catalog.held) > 0) {
       proof lemmas.exchanged(catalog, helpers, victims)
       return rest.plus(victims)
     }
@@ -101,7 +101,7 @@ pub fn outweighed(planner: Planner, builds: [List<Id>], dropped: [Id]) -> Lineup
 fn best_victims(planner: Planner, sets: [List<Id>], lineup: Lineup, room: Total) -> List<Id> {
   claim result.is_empty() or planner.catalog.space_of(result) <= room
 
-  Planner { catalog, ledger } = planner
+  Planner { catalog, ledger, .. } = planner
   fitting = sets.filter(set => catalog.size_of(set) <= room)
   var victims = List<Id>(), worth = Total(0)
   for (_, set) in fitting.map(set => (-ledger.worth_beside(set, lineup), set)).sorted() {

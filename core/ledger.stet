@@ -206,6 +206,13 @@ pub fn Ledger.worth_beside(self, ids: [Id], lineup: Lineup) -> Total {
   @worth(ids, lineup.plus(ids))
 }
 
+// What it would cost to give up these helpers of a lineup for another lineup: the savings that the
+// other can't match, less their upkeep. A plan that neither lineup allows counts for nothing.
+pub fn Ledger.loss(self, ids: [Id], before: Lineup, after: Lineup) -> Total {
+  @sum_tallies(@mentions(ids), tally => max(tally.saving(before) - tally.saving(after), 0))
+    - @upkeep(ids)
+}
+
 pub fn Ledger.saved_by(self, ids: [Id], lineup: Lineup) -> Total {
   claim result == @saving_with(lineup) - @saving_with(lineup.without(ids))
 

@@ -8,7 +8,19 @@ import ./sparing
 import ./units { Id, Total }
 import ./valuation { Valuation }
 
-pub data Planner { catalog: read Catalog, ledger: read Ledger }
+// Whether the choice of builds and victims looks at plans that pair a build with a helper that
+// could be dropped. Either way, a proposal's figures count every plan that's left after its drops.
+pub type Pairings = counted | ignored
+
+pub data Planner { catalog: read Catalog, ledger: read Ledger, pairings: Pairings }
+
+// The held helpers that a build is taken to be able to work with.
+pub fn Planner.partners(self) -> Lineup {
+  match @pairings {
+    :counted => @catalog.held
+    :ignored => @catalog.fixed()
+  }
+}
 
 // The case for building a set of absent helpers.
 pub data Candidate { helpers: List<Id>, savings: Total, upkeep: Total, build_cost: Total }
@@ -58,7 +70,16 @@ fn comes_before(a: Prospect, b: Prospect) -> Bool {
 pub fn Planner.paying(self, sets: Set<List<Id>>) -> List<Candidate> {
   claim every candidate in result { sets.has(candidate.helpers) }
 
-  sets.filter_map(helpers => @justify(helpers, @catalog.held.plus(helpers)))
+  (partners, fixed) = (@partners(), @catalog.fixed())
+  sets.filter_map(helpers => {
+    lineup = partners.plus(helpers)
+    candidate = @appraise(helpers, lineup)
+    if not candidate.pays() { return none }
+    if @each_pays(helpers, lineup) { return candidate }
+
+    // A member that's outdone by a plan with a built helper is needed once that's been dropped.
+    @justify(helpers, fixed.plus(helpers))
+  })
 }
 
 // What's kept from one build to the next while a list of candidates is worked through.
@@ -152,35 +173,42 @@ fn Planner.propose(self, helpers: [Id], droppable: [Id], round: Round) -> Propos
   claim if result is some(proposal) { proposal.candidate.helpers == helpers }
 
   // This is much cheaper than choosing victims, and rules out the duplicates of earlier builds.
-  lineup = @catalog.held.plus(helpers)
-  if not @appraise(helpers, lineup).pays() { return none }
+  if not @appraise(helpers, @partners().plus(helpers)).pays() { return none }
 
   // Victims are valued as if the build were done, so one that it replaces is cheap to drop.
   var valuation = copy round.valuation
-  valuation.set_present(@ledger, helpers, true)
+  match @pairings {
+    :counted => valuation.set_present(@ledger, helpers, true)
+    :ignored => valuation.set_rival(@ledger, @partners(), helpers)
+  }
+
   shortfall = @catalog.size_of(helpers) - @catalog.free()
   victims = try valuation.choose_victims(@catalog, @ledger, droppable, shortfall)
-  loss = max(@ledger.worth(victims, lineup), 0)
 
-  // The build can't count on a victim, or on a burden that it wouldn't rescue.
-  after = lineup.minus(victims)
+  // The build can't count on a victim, and a tie goes to what's already built.
+  after = @catalog.held.plus(helpers).minus(victims)
   prove after == @catalog.held.without(victims).joined_by(helpers)
-  candidate = try @justify(helpers, after)
+  candidate = @appraise(helpers, after)
+  if not candidate.pays() { return none }
+  loss = max(@ledger.loss(victims, @catalog.held, after), 0)
+  if (loss > 0 and loss >= candidate.surplus()) or not @each_pays(helpers, after) { return none }
+
+  // Nor can it count on a burden that it wouldn't rescue.
   doomed = round.burdens.flat_map(group => if @ledger.worth(group, after) < 0 { group } else { [] })
   if doomed.size > 0 and @justify(helpers, after.minus(doomed)) is none { return none }
-
-  // A tie goes to what's already built.
-  if loss > 0 and loss >= candidate.surplus() { return none }
   Proposal { candidate, victims, loss }
 }
 
-// The case for building helpers as part of a lineup, if it repays their cost. Each of them has to
-// add at least its own cost too, or a poor helper could be built on the savings of a good one.
+// The case for building helpers as part of a lineup, if it repays their cost.
 pub fn Planner.justify(self, helpers: [Id], lineup: Lineup) -> Candidate? {
   candidate = @appraise(helpers, lineup)
-  if not candidate.pays() { return none }
-  if helpers.size > 1 and not helpers.all(id => @appraise([id], lineup).pays()) { return none }
-  candidate
+  if candidate.pays() and @each_pays(helpers, lineup) { candidate } else { none }
+}
+
+// Each of several helpers has to add at least its own cost, or a poor one could be built on the
+// savings of a good one.
+fn Planner.each_pays(self, helpers: [Id], lineup: Lineup) -> Bool {
+  helpers.size == 1 or helpers.all(id => @appraise([id], lineup).pays())
 }
 
 pub fn Planner.appraise(self, helpers: [Id], lineup: Lineup) -> Candidate {

@@ -62,7 +62,7 @@ fn grow(planner: Planner, take team: List<Id>, recruits: [List<Id>], room: Total
     (old team).has(id) or recruits.any(helpers => helpers.has(id))
   }
 
-  var lineup = planner.catalog.held.plus(team), spare = room - planner.catalog.size_of(team)
+  var lineup = planner.partners().plus(team), spare = room - planner.catalog.size_of(team)
   for helpers in recruits {
     newcomers = lineup.missing(helpers)
     size = planner.catalog.size_of(newcomers)

@@ -7,23 +7,43 @@ import ./sparing
 import ./tally { Tally }
 import ./units { Id, Total }
 
-// For each helper, `savings` has what nothing else in the lineup could bring.
-pub type Valuation { pub readonly lineup: Lineup, savings: List<Total> }
+// For each helper, `savings` has what nothing else in the lineup could bring. If there's a
+// rival, it leaves out what that would bring too.
+pub type Valuation { pub readonly lineup: Lineup, rival: Lineup? = none, savings: List<Total> }
 
 pub fn Valuation.new(ledger: Ledger, take lineup: Lineup) -> Valuation {
   claim result.lineup == old lineup
 
   var savings = List.filled(lineup.is_present.size, Total(0))
-  for _, tally in ledger.tallies { add_shares(edit savings, tally, lineup, sign: 1) }
+  for _, tally in ledger.tallies { add_shares(edit savings, tally, lineup, floor: 0, sign: 1) }
   Valuation { lineup, savings }
 }
 
-// Only the helpers of a tally's best plan make any difference to it.
-fn add_shares(edit savings: List<Total>, tally: Tally, lineup: Lineup, sign: Int) {
+// Only the helpers of a tally's best plan make any difference to it, and only above the floor.
+fn add_shares(edit savings: List<Total>, tally: Tally, lineup: Lineup, floor: Total, sign: Int) {
   best = tally.lines[tally.best_plan(lineup) else return]
+  if best.saving <= floor { return }
   for id in best.helpers {
-    savings[id] += sign * (best.saving - tally.saving_without(id, lineup))
+    savings[id] += sign * (best.saving - max(tally.saving_without(id, lineup), floor))
   }
+}
+
+fn Valuation.floor(self, tally: Tally) -> Total {
+  if @rival is some(rival) { tally.saving(rival) } else { 0 }
+}
+
+// Values the helpers that may go against a rival lineup, of the kept ones and these absent ones.
+// Those lower the worth of their duplicates, but don't raise that of their partners.
+pub fn Valuation.set_rival(edit self, ledger: Ledger, kept: Lineup, ids: [Id]) {
+  rival = kept.plus(ids)
+  ledger.each_tally(ids, tally => {
+    (before, after) = (@floor(tally), tally.saving(rival))
+    if before == after { return }
+    add_shares(edit @savings, tally, @lineup, before, sign: -1)
+    add_shares(edit @savings, tally, @lineup, after, sign: 1)
+  })
+
+  @rival = rival
 }
 
 // Adds or removes helpers, and revisits only the tallies that name them.
@@ -33,8 +53,9 @@ pub fn Valuation.set_present(edit self, ledger: Ledger, ids: [Id], is_present: B
 
   next = if is_present { @lineup.plus(ids) } else { @lineup.minus(ids) }
   ledger.each_tally(ids, tally => {
-    add_shares(edit @savings, tally, @lineup, sign: -1)
-    add_shares(edit @savings, tally, next, sign: 1)
+    floor = @floor(tally)
+    add_shares(edit @savings, tally, @lineup, floor, sign: -1)
+    add_shares(edit @savings, tally, next, floor, sign: 1)
   })
 
   @lineup = next
