@@ -484,16 +484,12 @@ fn Adviser.take_next_steps(edit self, left_out: Set<Id>) -> List<Advice> {
   claim (old self).leads_to(result, self)
   claim terminates
 
-  steps = @start_builds_without(left_out, :counted)
+  steps = @start_builds_without(left_out)
   if not steps.is_empty() { return steps }
-  burdens = @planner().worst_burdens()
-  if not burdens.is_empty() { return @drop_helpers(burdens, :for_upkeep) }
-
-  // Trying to keep a build's partners may have led to the wrong victims, or to the wrong team.
-  @start_builds_without(left_out, :ignored)
+  @drop_helpers(@planner().worst_burdens(), :for_upkeep)
 }
 
-fn Adviser.start_builds_without(edit self, excluded: Set<Id>, pairings: Pairings) -> List<Advice> {
+fn Adviser.start_builds_without(edit self, excluded: Set<Id>) -> List<Advice> {
   claim (old self).leads_to(result, self)
   claim if result.is_empty() { identical(self, old self) }
 
@@ -503,10 +499,22 @@ fn Adviser.start_builds_without(edit self, excluded: Set<Id>, pairings: Pairings
   // A set that can't fit mustn't count as paying, or no team would be formed around its helpers.
   room = @catalog.most_room()
   sets.retain(helpers => @catalog.size_of(helpers) <= room)
-  paying = @planner(pairings).paying(sets)
-  steps = @start_builds(paying, pairings)
-  if not steps.is_empty() { return steps }
-  @start_builds(@planner(pairings).paying(teams.form(@planner(pairings), sets, paying)), pairings)
+
+  // Trying to keep a build's partners can lead to the wrong victims, or to the wrong team.
+  for pairings in [Pairings.counted, :ignored] {
+    paying = @planner(pairings).paying(sets)
+    steps = @start_builds(paying, pairings)
+    if not steps.is_empty() { return steps }
+    paying_teams = @planner(pairings).paying(teams.form(@planner(pairings), sets, paying))
+    team_steps = @start_builds(paying_teams, pairings)
+    if not team_steps.is_empty() { return team_steps }
+
+    // Only the helpers that pay and were turned down are worth a second look.
+    contenders = Set.of((paying + paying_teams).flat_map(candidate => candidate.helpers))
+    sets.retain(helpers => helpers.any(id => contenders.has(id)))
+  }
+
+  []
 }
 
 fn Adviser.start_builds(edit self, candidates: [Candidate], pairings: Pairings) -> List<Advice> {
