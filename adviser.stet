@@ -38,7 +38,8 @@ pub data Request {
   upkeep: List<Upkeep> = [],
 }
 
-// Helpers to build, and the evidence that repays their cost.
+// Helpers to build, and the evidence that repays their cost. `upkeep` leaves out any from before a
+// helper last became absent.
 pub data Build { helpers: List<Text>, savings: Total, upkeep: Total, build_cost: Total }
 
 pub type DropReason = for_space | for_upkeep
@@ -195,7 +196,11 @@ pub fn Adviser.advise(edit self) -> List<Advice> {
 
   if @is_advised { return [] }
   Draft { advice, outcome } = @best_draft()
+  dropped = outcome.catalog.held.missing(@catalog.droppable())
   self = outcome
+
+  // This waits until the list is final, since a draft may drop a helper and then spare it.
+  @ledger.note_absent(dropped)
   @is_advised = true
   advice
 }
@@ -626,7 +631,12 @@ pub fn Adviser.cancel_build(edit self, name: Str) fails Refusal {
     == (old self).helpers().any(entry => entry.helper.name == name and entry.status == :pending)
   claim if succeeds { sets_status(name, :absent, (old self).helpers(), @helpers()) }
 
-  @catalog.release(@id_with_status(name, :pending))
+  @mark_absent(@id_with_status(name, :pending))
+}
+
+fn Adviser.mark_absent(edit self, id: Id) {
+  @ledger.note_absent([id])
+  @catalog.release(id)
   @is_advised = false
 }
 
@@ -658,8 +668,7 @@ pub fn Adviser.discard(edit self, name: Str) fails Refusal {
 
   id = @id_with_status(name, :built)
   if @catalog.entries[id].is_pinned { fail :pinned(name) }
-  @catalog.release(id)
-  @is_advised = false
+  @mark_absent(id)
 }
 
 // Keeps a helper from being dropped. One that's absent still has to earn its build.
@@ -736,6 +745,7 @@ fn Adviser.make_room(edit self, shortfall: Int, eligible: [Id]) -> List<Advice> 
   victims = @planner().victims_for(shortfall, eligible)
     else fail Refusal.over_budget(Int(shortfall - @catalog.size_of(eligible)))
 
+  @ledger.note_absent(victims)
   @drop_helpers(victims, :for_space)
 }
 
@@ -772,7 +782,7 @@ spec fn savings_reported(advice: [Advice]) -> Int {
 
 spec fn Adviser.has_true_costs(self, build: Build) -> Bool {
   ids = @catalog.ids_named(build.helpers)
-  build.upkeep == @ledger.upkeep_of(ids) and build.build_cost == @catalog.cost_of(ids)
+  build.upkeep == @ledger.due_from(ids) and build.build_cost == @catalog.cost_of(ids)
 }
 
 spec fn builds_are_repaid(advice: [Advice]) -> Bool {

@@ -1,5 +1,6 @@
-// One list gives all the advice that's due. The exception is a list that had to be corrected, which
-// only the adviser's own module can tell.
+// One list gives all the advice that's due. There are two rare exceptions. A helper that it drops
+// is charged less from then on, and so may come back. And a list that had to be corrected, which
+// only the adviser's own module can tell, may leave something for the next.
 
 import random { Rng }
 import ./tests/setup { adviser_with, query, still_due, write }
@@ -40,9 +41,9 @@ fn finish_builds(edit shop: Adviser) {
   }
 }
 
-test "one list gives all the advice that's due, or rarely leaves some after a correction" {
+test "one list gives all the advice that's due, with rare exceptions" {
   set_time_limit(120s)
-  var long_lists = 0, unfinished_lists = 0
+  var long_lists = 0, unfinished_lists = 0, comebacks = 0
   for seed in 0..3000 {
     var rng = random.new(seed), shop = crowded_shop(edit rng)
     for _ in 0..2 {
@@ -51,11 +52,17 @@ test "one list gives all the advice that's due, or rarely leaves some after a co
       first_draft = drafting.search(Set())
       advice = shop.advise()
       if advice.size > 6 { long_lists += 1 }
-      if advice == first_draft { expect still_due(shop) == [] }
-      if still_due(shop) != [] { unfinished_lists += 1 }
+      due = still_due(shop)
+      if rebuilds_a_drop(advice + due) {
+        comebacks += 1
+      } else if due != [] {
+        expect advice != first_draft
+        unfinished_lists += 1
+      }
+
       finish_builds(edit shop)
     }
   }
 
-  expect long_lists >= 200 and unfinished_lists <= 10
+  expect long_lists >= 200 and unfinished_lists <= 10 and comebacks <= 40
 }

@@ -1,5 +1,6 @@
-// Times one long list of advice, with a full budget and much evidence that's new. The argument is
-// the most upkeep that a request charges: 100 is light, and 2000 makes many helpers a burden.
+// Times a long list of advice, with a full budget and much evidence that's new. The argument is the
+// most upkeep that a request charges: 100 is light, and 2000 makes many helpers a burden. A second
+// list follows light upkeep, so that many dropped helpers have the credit for a rebuild.
 
 import adviser { Adviser }
 import random
@@ -14,9 +15,15 @@ fn main() {
     shop.adopt("{rng.below(workload.helpers)}") catch _ {}
   }
 
-  for _ in 0..10_000 { shop.record(workload.random_request(edit rng, most_upkeep)) }
+  for upkeep in [most_upkeep, 100] {
+    for _ in 0..10_000 { shop.record(workload.random_request(edit rng, upkeep)) }
 
-  asked = Clock.monotonic()
-  advice = shop.advise()
-  Console.print("{advice.size} steps advised in {Clock.monotonic() - asked}")
+    asked = Clock.monotonic()
+    advice = shop.advise()
+    Console.print("{advice.size} steps advised in {Clock.monotonic() - asked}")
+    for step in advice {
+      :build(build) = step else continue
+      for name in build.helpers { shop.finish_build(name) }
+    }
+  }
 }

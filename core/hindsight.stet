@@ -47,9 +47,7 @@ fn repays(planner: Planner, ids: [Id]) -> Bool {
 }
 
 // This goes by what the helpers save, since their missed savings have been given as credit.
-fn gain(planner: Planner, ids: [Id]) -> Total {
-  planner.ledger.worth(ids, planner.catalog.held) - planner.catalog.build_cost_of(ids)
-}
+fn gain(planner: Planner, ids: [Id]) -> Total { planner.gain(ids, planner.catalog.held) }
 
 // The dropped helper, or partners, that it's best to spare, of those that fit and are no burden.
 pub fn worth_sparing(planner: Planner, dropped: [Id]) -> List<Id>? {

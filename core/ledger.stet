@@ -14,6 +14,9 @@ pub data Offer { helpers: List<Id>, saving: Cost }
 data Account {
   upkeep: Total = 0,
 
+  // The part of that which a build is charged: all since the helper last became absent.
+  upkeep_due: Total = 0,
+
   // This doesn't fade, so that even a slow drain on a built helper is noticed in the end.
   upkeep_since_built: Total = 0,
 
@@ -24,7 +27,7 @@ data Account {
 pub type Ledger { pub readonly tallies: Map<Shape, Tally> = Map(), accounts: List<Account> = [] }
   claim every entry in @tallies.entry_list() { entry.value.has_shape(entry.key) }
   claim is_index(@accounts, @tallies.entry_list().map(entry => entry.key))
-  claim every account in @accounts { account.upkeep >= 0 }
+  claim every account in @accounts { 0 <= account.upkeep_due <= account.upkeep }
 
 spec fn names(shape: Shape, id: Id) -> Bool { shape.any(helpers => helpers.has(id)) }
 
@@ -71,6 +74,10 @@ pub spec fn Ledger.is_settled(self, held: Lineup) -> Bool {
 pub spec fn Ledger.upkeep_at(self, id: Int) -> Int { @accounts.get(id)?.upkeep else 0 }
 
 pub spec fn Ledger.upkeep_of(self, ids: [Id]) -> Int { ids.sum(id => @upkeep_at(id)) }
+
+pub spec fn Ledger.due_at(self, id: Int) -> Int { @accounts.get(id)?.upkeep_due else 0 }
+
+pub spec fn Ledger.due_from(self, ids: [Id]) -> Int { ids.sum(id => @due_at(id)) }
 
 pub spec fn Ledger.worth_of(self, ids: [Id], lineup: Lineup) -> Int {
   @saving_with(lineup) - @saving_with(lineup.without(ids)) - @upkeep_of(ids)
@@ -124,10 +131,15 @@ fn index_shape(edit accounts: List<Account>, shape: Shape, position: Int) {
 
 pub fn Ledger.charge(edit self, id: Id, upkeep: Cost) {
   @accounts[id].upkeep += upkeep
+  @accounts[id].upkeep_due += upkeep
   @accounts[id].upkeep_since_built += upkeep
 }
 
 pub fn Ledger.note_built(edit self, id: Id) { @accounts[id].upkeep_since_built = 0 }
+
+pub fn Ledger.note_absent(edit self, ids: [Id]) {
+  for id in ids { @accounts[id].upkeep_due = 0 }
+}
 
 pub fn Ledger.upkeep_since_built(self, id: Id) -> Total { @accounts[id].upkeep_since_built }
 
@@ -139,12 +151,14 @@ pub fn Ledger.fade(edit self) {
   }
 
   claim every id: Id { @upkeep_at(id) == (old self).upkeep_at(id) / 2 }
+  claim every id: Id { @due_at(id) == (old self).due_at(id) / 2 }
   claim are_halved(old @tallies, @tallies)
 
   fade_tallies(edit @tallies)
 
   for edit account in @accounts {
     account.upkeep /= 2
+    account.upkeep_due /= 2
     account.mentions.clear()
   }
 
@@ -181,6 +195,13 @@ pub fn Ledger.upkeep(self, ids: [Id]) -> Total {
   claim result == @upkeep_of(ids) and result >= 0
 
   ids.sum(id => @accounts[id].upkeep)
+}
+
+// The upkeep that a build of these helpers is charged.
+pub fn Ledger.upkeep_due(self, ids: [Id]) -> Total {
+  claim result == @due_from(ids) and result >= 0
+
+  ids.sum(id => @accounts[id].upkeep_due)
 }
 
 // The missed savings that a lineup would bring, and wouldn't without these of its helpers.

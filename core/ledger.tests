@@ -20,7 +20,12 @@ test "shapes that have faded away take no memory, and the rest can still be foun
 const helper_sets: List<List<Id>> = [[], [0], [1], [2], [0, 1], [0, 2], [1, 2], [0, 1, 2]]
 
 data PlainPlan { helpers: List<Id>, saving: Int = 0, missed: Int = 0 }
-data PlainLedger { shapes: Map<Shape, List<PlainPlan>> = Map(), upkeep: List<Int> = [0, 0, 0] }
+
+data PlainLedger {
+  shapes: Map<Shape, List<PlainPlan>> = Map(),
+  upkeep: List<Int> = [0, 0, 0],
+  upkeep_due: List<Int> = [0, 0, 0],
+}
 
 fn most(plans: [PlainPlan], lineup: Lineup, amount: fn(PlainPlan) -> Int) -> Int {
   plans.filter(plan => lineup.has_all(plan.helpers)).map(amount).max() else 0
@@ -45,6 +50,7 @@ fn PlainLedger.give_credit(edit self, held: Lineup) {
 
 fn PlainLedger.fade(edit self) {
   for edit upkeep in @upkeep { upkeep >>= 1 }
+  for edit upkeep in @upkeep_due { upkeep >>= 1 }
   for _, edit plans in @shapes {
     for edit plan in plans {
       (plan.saving, plan.missed) = (plan.saving >> 1, plan.missed >> 1)
@@ -65,6 +71,7 @@ fn PlainLedger.expect_same(self, ledger: Ledger, held: Lineup) {
     upkeep = ids.sum(id => @upkeep[id])
     expect ledger.missed_by(ids, lineup) == missed
     expect ledger.upkeep(ids) == upkeep
+    expect ledger.upkeep_due(ids) == ids.sum(id => @upkeep_due[id])
     expect ledger.worth(ids, lineup) == saving - upkeep
   }
 }
@@ -84,6 +91,7 @@ test "a ledger agrees with a plain one as its evidence fades" (seed: u32) {
         upkeep = rng.below(20)
         ledger.charge(id, upkeep)
         model.upkeep[id] += upkeep
+        model.upkeep_due[id] += upkeep
       }
       3 => {
         newcomers = held.missing(ids)
@@ -91,7 +99,11 @@ test "a ledger agrees with a plain one as its evidence fades" (seed: u32) {
         ledger.give_credit(newcomers, held)
         model.give_credit(held)
       }
-      4 | 5 => held = held.minus(ids)
+      4 | 5 => {
+        held = held.minus(ids)
+        ledger.note_absent(ids)
+        for id in ids { model.upkeep_due[id] = 0 }
+      }
       else => {
         offers = List.filled_by(rng.below(4), _ => {
           Offer { helpers: helper_sets[rng.below(helper_sets.size)], saving: 1 + rng.below(12) }

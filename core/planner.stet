@@ -22,7 +22,7 @@ pub fn Planner.partners(self) -> Lineup {
   }
 }
 
-// The case for building a set of absent helpers.
+// The case for building a set of absent helpers. `upkeep` is what the build is charged.
 pub data Candidate { helpers: List<Id>, savings: Total, upkeep: Total, build_cost: Total }
 
 pub fn Candidate.surplus(self) -> Total { @savings - @upkeep - @build_cost }
@@ -38,7 +38,7 @@ fn Proposal.gain(self) -> Total { @candidate.surplus() - @loss }
 pub spec fn Candidate.is_earned(self, catalog: Catalog, ledger: Ledger, victims: [Id]) -> Bool {
   lineup = catalog.held.without(victims).joined_by(@helpers)
   @savings == ledger.missed_with(lineup) - ledger.missed_with(lineup.without(@helpers))
-    and @upkeep == ledger.upkeep_of(@helpers)
+    and @upkeep == ledger.due_from(@helpers)
     and @build_cost == catalog.cost_of(@helpers)
     and @savings - @upkeep >= @build_cost
     and @savings > 0
@@ -75,9 +75,9 @@ pub fn Planner.paying(self, sets: Set<List<Id>>) -> List<Candidate> {
     lineup = partners.plus(helpers)
     candidate = @appraise(helpers, lineup)
     if not candidate.pays() { return none }
-    if @each_pays(helpers, lineup) { return candidate }
+    if @stands_up(helpers, lineup) { return candidate }
 
-    // A member that's outdone by a plan with a built helper is needed once that's been dropped.
+    // A member that a built helper's plan outdoes may be needed once that helper has been dropped.
     @justify(helpers, fixed.plus(helpers))
   })
 }
@@ -191,31 +191,57 @@ fn Planner.propose(self, helpers: [Id], droppable: [Id], round: Round) -> Propos
   candidate = @appraise(helpers, after)
   if not candidate.pays() { return none }
   loss = max(@ledger.loss(victims, @catalog.held, after), 0)
-  if (loss > 0 and loss >= candidate.surplus()) or not @each_pays(helpers, after) { return none }
+  if (loss > 0 and loss >= candidate.surplus()) or not @stands_up(helpers, after) { return none }
 
   // Nor can it count on a burden that it wouldn't rescue.
   doomed = round.burdens.flat_map(group => if @ledger.worth(group, after) < 0 { group } else { [] })
   if doomed.size > 0 and @justify(helpers, after.minus(doomed)) is none { return none }
+
+  // The end of the list would undo a rebuild that only wins by the upkeep that it isn't charged.
+  if @is_forgiven(helpers) and @gain(helpers, after) < @ledger.worth(victims, @catalog.held) {
+    return none
+  }
+
   Proposal { candidate, victims, loss }
 }
 
 // The case for building helpers as part of a lineup, if it repays their cost.
 pub fn Planner.justify(self, helpers: [Id], lineup: Lineup) -> Candidate? {
   candidate = @appraise(helpers, lineup)
-  if candidate.pays() and @each_pays(helpers, lineup) { candidate } else { none }
+  if candidate.pays() and @stands_up(helpers, lineup) { candidate } else { none }
 }
 
-// Each of several helpers has to add at least its own cost, or a poor one could be built on the
-// savings of a good one.
-fn Planner.each_pays(self, helpers: [Id], lineup: Lineup) -> Bool {
-  helpers.size == 1 or helpers.all(id => @appraise([id], lineup).pays())
+// What a build needs besides credit. It has to repay its cost on the whole record, and each of its
+// helpers has to repay its own, or a poor one could be built on the savings of a good one.
+fn Planner.stands_up(self, helpers: [Id], lineup: Lineup) -> Bool {
+  @repays_on_record(helpers, lineup)
+    and (helpers.size == 1 or helpers.all(id => @pays([id], lineup)))
+}
+
+pub fn Planner.pays(self, helpers: [Id], lineup: Lineup) -> Bool {
+  @appraise(helpers, lineup).pays() and @repays_on_record(helpers, lineup)
+}
+
+// A build's credit shows this already, unless there's upkeep that it isn't charged. The end of the
+// list checks it too, but correcting a draft for hundreds of rebuilds would take minutes.
+fn Planner.repays_on_record(self, helpers: [Id], lineup: Lineup) -> Bool {
+  not @is_forgiven(helpers) or @gain(helpers, lineup) >= 0
+}
+
+fn Planner.is_forgiven(self, helpers: [Id]) -> Bool {
+  @ledger.upkeep_due(helpers) < @ledger.upkeep(helpers)
+}
+
+// What these helpers of a lineup gain on the whole record, once they've been paid for.
+pub fn Planner.gain(self, helpers: [Id], lineup: Lineup) -> Total {
+  @ledger.worth(helpers, lineup) - @catalog.build_cost_of(helpers)
 }
 
 pub fn Planner.appraise(self, helpers: [Id], lineup: Lineup) -> Candidate {
   Candidate {
     helpers,
     savings: @ledger.missed_by(helpers, lineup),
-    upkeep: @ledger.upkeep(helpers),
+    upkeep: @ledger.upkeep_due(helpers),
     build_cost: @catalog.build_cost_of(helpers),
   }
 }

@@ -66,7 +66,7 @@ fn grow(planner: Planner, take team: List<Id>, recruits: [List<Id>], room: Total
   for helpers in recruits {
     newcomers = lineup.missing(helpers)
     size = planner.catalog.size_of(newcomers)
-    if size > spare or not planner.appraise(newcomers, lineup.plus(newcomers)).pays() { continue }
+    if size > spare or not planner.pays(newcomers, lineup.plus(newcomers)) { continue }
     lineup = lineup.plus(newcomers)
     spare -= size
     team += newcomers
@@ -74,7 +74,7 @@ fn grow(planner: Planner, take team: List<Id>, recruits: [List<Id>], room: Total
 
   // An early member may have been made redundant by a later one.
   for id in team {
-    if not planner.appraise([id], lineup).pays() { lineup = lineup.minus([id]) }
+    if not planner.pays([id], lineup) { lineup = lineup.minus([id]) }
   }
 
   team.filter(id => lineup.has(id)).sorted()

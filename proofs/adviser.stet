@@ -9,6 +9,7 @@ spec fn Adviser.leads_to(self, advice: [Advice], later: Adviser) -> Bool {
     and @fits_at_each_step(advice)
     and later.catalog.used == @catalog.used + @space_taken(advice)
     and (every id: Id { later.ledger.upkeep_at(id) == @ledger.upkeep_at(id) })
+    and (every id: Id { later.ledger.due_at(id) == @ledger.due_at(id) })
     and savings_reported(advice) == @uncredited() - later.uncredited()
     and every step in advice { @may_advise(step) }
 }

@@ -29,6 +29,9 @@ data Model {
   past: List<PastRequest> = [],
   upkeep_since_built: Map<Text, Int> = Map(),
 
+  // How many requests there had been when each helper last became absent.
+  absent_since: Map<Text, Int> = Map(),
+
   // `revise` only drops other helpers.
   being_revised: Text? = none,
 }
@@ -60,10 +63,16 @@ fn Model.record(edit self, request: Request) {
   }
 }
 
-fn Model.upkeep(self, helpers: [Text]) -> Int {
-  @past.sum(past => {
+fn upkeep_in(requests: [PastRequest], helpers: [Text]) -> Int {
+  requests.sum(past => {
     past.request.upkeep.sum(due => if helpers.has(due.helper) { due.cost } else { 0 }) >> past.fades
   })
+}
+
+fn Model.upkeep(self, helpers: [Text]) -> Int { upkeep_in(@past, helpers) }
+
+fn Model.charge(self, helpers: [Text]) -> Int {
+  helpers.sum(name => upkeep_in(@past[(@absent_since.get(name) else 0)..], [name]))
 }
 
 fn Model.missed(self, helpers: [Text]) -> Int {
@@ -87,12 +96,13 @@ fn Model.hold(edit self, helpers: [Text]) {
 fn Model.release(edit self, name: Str) {
   expect not @pinned.has(name) and not @pending.has(name)
   expect @held.swap_remove(name)
+  @absent_since[name] = @past.size
 }
 
 fn Model.audit_build(edit self, build: Build, victims: [Text]) {
   expect build.helpers.all(name => not @held.has(name))
   expect build.savings == @missed(build.helpers)
-  expect build.upkeep == @upkeep(build.helpers)
+  expect build.upkeep == @charge(build.helpers)
   expect build.build_cost == build.helpers.sum(name => @helpers[name].build_cost)
   expect build.savings - build.upkeep >= build.build_cost
 
@@ -201,7 +211,9 @@ fn Model.expect_outweighed(self, dropped: Str, build: Build) {
 fn Model.expect_nothing_overdue(self) {
   for name, helper in @helpers {
     if @held.has(name) or @used() + helper.size > @budget { continue }
-    expect @missed([name]) - @upkeep([name]) < max(helper.build_cost, 1)
+    is_earned = @missed([name]) - @charge([name]) >= max(helper.build_cost, 1)
+    net_saving = @workload_cost(@held) - @workload_cost(@held.union(Set.of([copy name])))
+    expect not is_earned or net_saving < helper.build_cost
   }
 }
 
@@ -263,6 +275,7 @@ fn take_random_step(edit rng: Rng, edit shop: Adviser, edit model: Model) {
       shop.cancel_build(name)
       model.pending.swap_remove(name)
       model.held.swap_remove(name)
+      model.absent_since[name] = model.past.size
     }
     6 => {
       budget = rng.below(16)

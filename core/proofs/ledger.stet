@@ -59,6 +59,7 @@ spec fn adds_mentions(
 ) -> Bool {
   after.size == before.size and every id, account in before {
     after[id].upkeep == account.upkeep
+      and after[id].upkeep_due == account.upkeep_due
       and after[id].upkeep_since_built == account.upkeep_since_built
       and every at: Int {
         after[id].mentions.has(at)
