@@ -76,11 +76,16 @@ pub type Adviser {
   claim every pub method except [record] { @uncredited() <= (old self).uncredited() }
   // Nothing that the built and pending helpers save is left for a build to be credited with.
   claim @ledger.is_settled(@catalog.held)
+  // Only becoming absent clears what a build would be charged, and nothing clears the whole record.
+  claim every pub method except [record] { @forgives_only_absences(old self) }
 
 // A helper is only built if it would repay its cost within about two half-lives. So choose one that
 // spans a whole cycle of the workload, such as a day's requests.
 pub fn Adviser.new(budget: Space, half_life: HalfLife) -> Adviser {
   claim result.budget() == budget and result.uncredited() == 0
+  claim every id: Id {
+    result.ledger.upkeep_at(id) == 0 and result.ledger.due_at(id) == 0
+  }
 
   Adviser { catalog: Catalog.new(budget), ledger: Ledger.new(), half_life }
 }
@@ -133,6 +138,16 @@ pub fn Adviser.record(edit self, request: Request) fails Refusal {
   claim @uncredited() <= before
     or any plan in request.plans { @uncredited() <= before + request.cost - plan.cost }
 
+  // Its upkeep is added in full to both figures, after any fading.
+  spec fading = if old @requests_since_fade == old @half_life { 2 } else { 1 }
+  claim if succeeds {
+    every id, entry in @helpers() {
+      added = upkeep_for(entry.helper.name, request.upkeep)
+      @ledger.due_at(id) == (old @ledger).due_at(id) / fading + added
+        and @ledger.upkeep_at(id) == (old @ledger).upkeep_at(id) / fading + added
+    }
+  }
+
   offers = request.plans.filter_map(plan => {
     helpers = @catalog.ids_of(plan.helpers)
     if plan.cost >= request.cost { return none }
@@ -149,7 +164,26 @@ pub fn Adviser.record(edit self, request: Request) fails Refusal {
   @count_request()
   @is_advised = false
   @ledger.record(offers, @catalog.held)
-  for (id, cost) in charges { @ledger.charge(id, cost) }
+  @charge(charges)
+  prove every id, entry in @helpers() {
+    cost_for(id, charges) == upkeep_for(entry.helper.name, request.upkeep)
+  }
+}
+
+fn Adviser.charge(edit self, charges: [(Id, Cost)]) {
+  claim every id: Id {
+    @ledger.due_at(id) == (old @ledger).due_at(id) + cost_for(id, charges)
+      and @ledger.upkeep_at(id) == (old @ledger).upkeep_at(id) + cost_for(id, charges)
+  }
+
+  for at, (id, cost) in charges {
+    invariant every each: Id {
+      @ledger.due_at(each) == (old @ledger).due_at(each) + cost_for(each, charges[..at])
+        and @ledger.upkeep_at(each) == (old @ledger).upkeep_at(each) + cost_for(each, charges[..at])
+    }
+
+    @ledger.charge(id, cost)
+  }
 }
 
 // This comes before a request is recorded, so that the next advice sees all of its savings.
@@ -323,6 +357,7 @@ fn Adviser.correction(self, draft: Draft) -> Lineup? {
   }
 
   builds = @builds_in(advice)
+  prove every helpers in builds { held.holds_all(helpers) and @may_build(helpers) }
   if hindsight.unrepaid(planner, builds) is some(ids) {
     proof lemmas.fewer_helpers(outcome.catalog, held, ids)
     return held.minus(ids)
@@ -340,6 +375,7 @@ fn Adviser.correction(self, draft: Draft) -> Lineup? {
   // Any victim that still fits is a burden, and a rewritten list gives that as its reason.
   if outcome.has_room_for_a_victim(advice) { return held }
 
+  prove @may_return(draft)
   eligible = @catalog.droppable().filter(id => not burdens.has(id))
   traded = sparing.trade_up(outcome.catalog, outcome.ledger, eligible, planner.valuation())
   if traded != held { return traded }
@@ -775,6 +811,23 @@ spec fn keeps_pinned(before: [Entry], after: [Entry]) -> Bool {
 
 // The missed savings that are left to give as credit, whatever is built.
 spec fn Adviser.uncredited(self) -> Int { @ledger.uncredited() }
+
+spec fn cost_for(id: Int, charges: [(Id, Cost)]) -> Int {
+  charges.sum(charge => if charge.0 == id { charge.1 } else { 0 })
+}
+
+spec fn upkeep_for(name: Str, upkeep: [Upkeep]) -> Int {
+  upkeep.sum(each => if each.helper == name { each.cost } else { 0 })
+}
+
+// A helper that has become absent owes no upkeep, and any other owes what it did.
+spec fn Adviser.forgives_only_absences(self, before: Adviser) -> Bool {
+  every id: Id {
+    became_absent = before.catalog.held.holds(id) and not @catalog.held.holds(id)
+    @ledger.due_at(id) == (if became_absent { 0 } else { before.ledger.due_at(id) })
+      and @ledger.upkeep_at(id) == before.ledger.upkeep_at(id)
+  }
+}
 
 spec fn savings_reported(advice: [Advice]) -> Int {
   advice.sum(step => if step is :build(build) { build.savings } else { 0 })

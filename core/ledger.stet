@@ -138,6 +138,12 @@ pub fn Ledger.charge(edit self, id: Id, upkeep: Cost) {
 pub fn Ledger.note_built(edit self, id: Id) { @accounts[id].upkeep_since_built = 0 }
 
 pub fn Ledger.note_absent(edit self, ids: [Id]) {
+  claim every id: Id {
+    @due_at(id) == if ids.has(id) { 0 } else { (old self).due_at(id) }
+  }
+
+  claim every id: Id { @upkeep_at(id) == (old self).upkeep_at(id) }
+
   for id in ids { @accounts[id].upkeep_due = 0 }
 }
 
