@@ -176,14 +176,7 @@ fn Adviser.charge(edit self, charges: [(Id, Cost)]) {
       and @ledger.upkeep_at(id) == (old @ledger).upkeep_at(id) + cost_for(id, charges)
   }
 
-  for at, (id, cost) in charges {
-    invariant every each: Id {
-      @ledger.due_at(each) == (old @ledger).due_at(each) + cost_for(each, charges[..at])
-        and @ledger.upkeep_at(each) == (old @ledger).upkeep_at(each) + cost_for(each, charges[..at])
-    }
-
-    @ledger.charge(id, cost)
-  }
+  for (id, cost) in charges { @ledger.charge(id, cost) }
 }
 
 // This comes before a request is recorded, so that the next advice sees all of its savings.
@@ -769,6 +762,13 @@ pub fn Adviser.revise(edit self, helper: Helper) -> List<Advice> fails Refusal {
   id = @catalog.id_of(helper.name)
   growth = @catalog.entries[id].growth_to(helper.size)
   others = @catalog.droppable().filter(other => other != id)
+
+  // This steadies the proof of when the call is refused.
+  prove @catalog.space_of(others)
+    == @catalog.used
+      - @space_fixed()
+      - if @catalog.entries[id].can_be_dropped() { @catalog.size_at(id) } else { 0 }
+
   drops = if growth > @catalog.free() { @make_room(growth - @catalog.free(), others) } else { [] }
   @catalog.revise(id, helper.size, helper.build_cost)
   @is_advised = false
