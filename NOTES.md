@@ -1,7 +1,11 @@
 # Notes
 
 ## Open questions
-None.
+- **Should a list look ahead to the rebuilds that its own drops make due?** Here it doesn't, since a
+  helper only becomes absent once the list is final. So the next call may rebuild it with a new
+  partner, where sparing it would have been cheaper. That follows 1 in 200 drawn lists, and up to 8
+  drops of a list of 300 steps. Forgiving upkeep in a draft all but ends it, but makes long lists
+  take up to about twice as long.
 
 ## Rules that must always hold
 1. My built and pending helpers never take more space than my budget.
@@ -15,15 +19,17 @@ None.
 7. Every build in a list repays its whole cost beside the rest of that list, and each of its helpers
    repays its own, on all the recorded savings and upkeep.
 8. No list tells me both to drop a helper and to build it.
-9. I never lose a helper for upkeep if it would fit and earn its keep once the list has been followed.
+9. I never lose a helper for upkeep if it would fit and earn its keep once the list has been
+   followed.
 10. No helper is kept in a build's place for savings that it could only bring together with that
     build.
 
 ## Other rules
-- A build is charged, for each helper, the upkeep since it last became absent, or all of it if it has
-  never been built or pending. That fades like other evidence. A helper that a list spares hasn't
-  become absent.
-- What a built helper is worth, and whether it's a burden, go by all recorded savings and upkeep.
+- A helper that has never been built or pending is charged all its upkeep. A canceled build has
+  become absent, and a helper that a list spares hasn't.
+- A rebuild has to outweigh its victims both by its credit and on the whole record.
+- A build first tries to keep its built partners. If none can be advised that way, builds and
+  victims are chosen again as if no plan paired a build with a helper that could be dropped.
 - Credit is given when a build is recommended. Until then, duplicates all show the savings that they
   missed.
 - A build is a set of helpers, whose savings cover their costs together.
@@ -34,7 +40,8 @@ None.
 - A build needs some net savings, even if it's free. Savings that equal its cost are enough, but a
   tie with the helpers that it would displace goes to them, unless it saves all that they do. At the
   end of the list, a free helper only has to save something, and as much as its upkeep.
-- The build that gains the most goes first, and the smaller one if two gain the same.
+- The build that gains the most, by its credit and what it's charged, goes first, and the smaller
+  one if two gain the same.
 - A draft's faults are corrected one at a time. Of the builds and helpers that don't repay their
   cost, the one that falls the furthest short is left out first.
 - At the end of a list, each build is weighed against any of the list's dropped helpers that could

@@ -61,13 +61,16 @@ A call that can't be done fails with a `Refusal`, such as `:unknown_helper(name)
   Each has to add at least its own cost.
 - **Duplicates** all show the savings that they missed, until one is built. That one is given the
   credit, and the others keep only what they'd save on top of it.
+- **A build is charged** each helper's upkeep since it last became absent, and reports that figure.
+  So a helper that you lost can come back as fast as it was first built. All else goes by the whole
+  record, so a burden isn't rebuilt until it has made up its losses and its build cost.
 - **A list is judged as a whole.** Once it has been followed, each helper that it builds saves
-  something that the other built and pending helpers wouldn't, and enough to cover its upkeep and
-  its build cost. A build of several helpers also covers their upkeep and their costs together. One
-  that wouldn't is left out: it's given no credit, and nothing is dropped for it.
+  something that the other built and pending helpers wouldn't, and enough to cover all its recorded
+  upkeep and its build cost. A build of several helpers also covers their upkeep and their costs
+  together. One that wouldn't is left out: it's given no credit, and nothing is dropped for it.
 - **When space is short,** a build has to repay its own cost and outweigh what it displaces, both at
   its place in the list and at the end. A built helper is worth what nothing else could save, less
-  its upkeep. A plan that needs both the build and a helper that's dropped for it counts for neither.
+  its upkeep. A plan that needs both a build and a helper that's dropped for it counts for neither.
 - **A drop is judged by the whole list too.** A helper that there's room for in the end is spared,
   and stays built with its evidence. If only one of two of the same size can stay, it's the one
   that's worth more. No list drops a helper and builds it again. Follow a list in order, and you
@@ -81,15 +84,18 @@ One list gives all the advice that's due, within these limits:
   the built one yourself.
 - Builds are weighed against their victims one at a time. Rarely, several builds together are worth
   less than a victim, or one is worth less than some mix of victims.
-- Rarely, a burden or a helper that pays waits for a later call.
+- Rarely, a burden or a helper that pays waits for a later call. A list of hundreds of steps often
+  leaves a few.
+- A dropped helper's upkeep stops being charged only once its list is final. So the very next call
+  may advise rebuilding it with a new partner.
 
-In bench/main.stet, with 1,000 helpers
-and 10,000 kinds of request, `record` takes 0.6 µs, `advise` 0.5 s, and the program 31 MB. With ten
-times as many of both, expect `advise` to take a hundred times as long. So on a large workload, call
-it only now and then. It works on copies of the evidence, and corrects its list if that has a useless
-build or a needless drop in it. With 1,000 helpers and a full budget, a list of 300 steps takes 1 to
-3 s (bench/long_list.stet). Memory grows with the number of different rankings of a request's plans
-that haven't faded away, so noisy costs take more.
+In bench/main.stet, with 1,000 helpers and 10,000 kinds of request, `record` takes 0.6 µs, `advise`
+0.5 s, and the program 31 MB. With ten times as many of both, expect `advise` to take a hundred
+times as long. So on a large workload, call it only now and then. It works on copies of the
+evidence, and corrects its list if that has a useless build or a needless drop in it. With 1,000
+helpers and a full budget, a list of 300 steps takes 1 to 3 s, and the next, with its rebuilds, up
+to 5 s (bench/long_list.stet). Memory grows with the number of different rankings of a request's
+plans that haven't faded away, so noisy costs take more.
 
 ## What's proved
 
@@ -97,24 +103,29 @@ These cover every call that returns or is refused. A program that imports the pa
 them again, which adds about 40 s to its first `stet prove`.
 
 **Space and pins**
-- Built and pending helpers never take more space than the budget. The drops always free enough space
-  before a build, a smaller budget or a larger size takes effect. A list from `advise` is within the
-  budget after each step, in the order given.
+- Built and pending helpers never take more space than the budget. The drops always free enough
+  space before a build, a smaller budget or a larger size takes effect. A list from `advise` is
+  within the budget after each step, in the order given.
 - Advice only drops built, unpinned helpers, and a built, pinned one stays built until you unpin it.
 - `set_budget` and `revise` drop nothing that there's room for afterward. Given a known helper,
   they're refused only if the pinned and pending helpers leave too little room.
 - What a list builds is pending, what it drops is absent, and no other helper's status changes.
 
-**Credit.** Requests with the same plans in the same ranking share a tally, so these are about totals.
-- The savings that a build reports, less its helpers' recorded upkeep, cover their build costs. The
+**Credit.** Requests with the same plans in the same ranking share a tally, so these are about
+totals.
+- The savings that a build reports, less the upkeep that it's charged, cover its build costs. The
   savings that a list reports add up to exactly the credit that it uses up.
+- A build is charged exactly the upkeep that its helpers owe. A request adds its upkeep to that in
+  full, fading halves it, and only a helper's becoming absent clears it, by whichever call. Nothing
+  but a request changes the whole record of upkeep.
 - Only a request adds credit to give, and no more than its best plan would have saved it. All the
   credit ever given from a tally is within what its requests could have saved.
 - Fading halves savings and upkeep, rounding down, and only forgets a tally that has nothing left.
 
 **Calls**
-- A call that's refused changes nothing. `add`, `finish_build`, `cancel_build`, `adopt` and `discard`
-  are accepted whenever the helper's name, status, pin and size allow, and change no other helper.
+- A call that's refused changes nothing. `add`, `finish_build`, `cancel_build`, `adopt` and
+  `discard` are accepted whenever the helper's name, status, pin and size allow, and change no other
+  helper.
 - `record`, `pin`, `unpin` and `status` are refused only for an unknown name. `record` changes no
   helper, `pin` and `unpin` change just that pin, and `advise` changes no size, cost or pin.
 - Asking for advice again at once returns nothing.
@@ -125,29 +136,34 @@ them again, which adds about 40 s to its first `stet prove`.
 `advise` checks each list for these, and corrects it until it passes. It's proved that a
 list which passes keeps them, by the totals over every tally.
 - Once the list has been followed, each build repays its whole cost beside the other built and
-  pending helpers, and each of its helpers repays its own.
+  pending helpers, and each of its helpers repays its own, on all the recorded savings and upkeep.
 - No helper that it dropped for space fits in the space that's left, and it has built no helper that
   it dropped.
 - Any other helper that it dropped, and that fits, would cost more in upkeep than it saved there.
 
-It isn't proved that a call never panics. The proofs rule out a lack of room for a build, or of a victim
-to pick. Indexes, overflow, the names in a list, and a
-helper's status as it's built or dropped are checked as the code runs.
+It isn't proved that a call never panics. The proofs rule out a lack of room for a build, or of a
+victim to pick. Indexes, overflow, the names in a list, and a helper's status as it's built or
+dropped are checked as the code runs.
 
 ## What's only tested
 
 An adviser that recorded nothing or advised nothing would meet the proofs. So random sessions are
 audited against a model that keeps every request and its credit separately (tests/audit.tests). That
-tests that savings and upkeep are recorded in full and fade on time, that each single request's credit
-is within what it could have saved, that a list with builds leaves you no worse off, that each build
-outweighs each helper that could have had its space, that no victim is worth more than a helper of
-its size that stays, that a helper's upkeep reaches its build cost before it's dropped for that, and
-that a helper which is left out keeps its missed savings. A second model has costs that are small
-enough to round and fade away (core/ledger.tests). Drawn shops test that a build isn't held back by
-helpers that have nothing to do with it (tests/bystanders.tests), and a script times long lists.
-Which sets and victims are chosen, which partners are spared, and that a burden is dropped, are
-tested by examples.
+tests that savings are recorded in full, that evidence fades on time, that each single request's
+credit is within what it could have saved, that a list with builds leaves you no worse off, that
+each build outweighs each helper that could have had its space, that no victim is worth more than a
+helper of its size that stays, that a helper's upkeep reaches its build cost before it's dropped for
+that, and that a helper which is left out keeps its missed savings. A second model has costs that
+are small enough to round and fade away (core/ledger.tests). Drawn shops test that a build isn't
+held back by helpers that have nothing to do with it (tests/bystanders.tests), and a script times
+long lists. Which sets and victims are chosen, which partners are spared, and that a burden is
+dropped, are tested by examples.
+
+Drawn shops also test that a helper replaces one of its size whenever the workload would gain more
+than it costs, and that plans which pair a build with its victims never leave you with no build
+(tests/replacing.tests). Others prompt a second search after each list, which has to find nothing,
+but for a few lists that were corrected or whose dropped helper comes back (adviser.tests).
 
 The audit also tests that no single helper that pays and fits is overlooked. That has rare
-exceptions, which its draws don't reach, where building the helper would break a rule for the rest of
-the list. A later call usually advises it.
+exceptions, which its draws don't reach, where building the helper would break a rule for the rest
+of the list. A later call usually advises it.
