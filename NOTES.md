@@ -1,20 +1,21 @@
 # Notes
 
 ## Open questions
-- **Should a list look ahead to the rebuilds that its own drops make due?** Here it doesn't, since a
-  helper only becomes absent once the list is final. So the next call may rebuild it with a new
-  partner, where sparing it would have been cheaper. That follows 1 in 200 drawn lists, and up to 8
-  drops of a list of 300 steps. Forgiving upkeep in a draft all but ends it, but makes long lists
-  take up to about twice as long.
+- **When reconciling keeps a helper that it found and drops its built partner, does their joint plan
+  use up credit?** Here it doesn't. The drops come before the adoptions, as they do before a build,
+  so the plan keeps what it missed beyond the helpers that stay.
+- **What's the excess when it's too large for `:over_budget` to hold?** Pinned helpers that are found
+  can add up to more than any Int. Here the refusal then gives the largest Int.
 
 ## Rules that must always hold
-1. My built and pending helpers never take more space than my budget.
-2. A helper that I pinned is never dropped.
+1. My built and pending helpers never take more space than my budget, even once I've reconciled, or
+   restored from bytes that anyone made.
+2. A helper that I pinned is never dropped or removed.
 3. I'm only told to build when the savings credited to the build, less the upkeep that it's charged,
    cover its cost. It's never charged upkeep from before a helper last became absent.
 4. A request is never credited with more than it could have saved, however many builds draw on it.
-5. I only lose helpers for space to builds that are in the same list, and are worth more than they
-   are. I never lose one for space if there's room for it once the whole list has been followed.
+5. When I ask for advice, I only lose helpers for space to builds that are in the same list, and are
+   worth more than they are. No call drops one for space if there's room for it afterward.
 6. A call that's refused changes nothing.
 7. Every build in a list repays its whole cost beside the rest of that list, and each of its helpers
    repays its own, on all the recorded savings and upkeep.
@@ -23,6 +24,11 @@
    followed.
 10. No helper is kept in a build's place for savings that it could only bring together with that
     build.
+11. Saving and restoring, at any point and however often, changes no later answer.
+12. No bytes crash a restore. A save that's empty, cut short, lengthened, changed in one byte or of
+    an unknown version is refused.
+13. Restoring, reconciling and removing never add credit to give.
+14. A helper that I removed leaves nothing behind that makes saves or memory grow.
 
 ## Other rules
 - A helper that has never been built or pending is charged all its upkeep. A canceled build has
@@ -68,3 +74,10 @@
 - `adopt` never drops anything, and is refused if the helper doesn't fit. `set_budget` and `revise`
   are refused if dropping every other built, unpinned helper wouldn't be enough.
 - Halving evidence rounds down.
+- A save with a sound checksum is still refused as damaged if its contents contradict each other, or
+  its evidence adds up to more than 2^62 of the largest costs, which later sums could overflow on.
+- Of several unknown names, reconciling reports the one that sorts first. Of several helpers with
+  the wrong status or a pin, it reports the one that was added first. Its drops are in that order.
+- A pinned, pending helper that I don't name when reconciling is canceled, and keeps its pin.
+- A helper that's found and dropped in one call hasn't become absent, so it owes the upkeep it did.
+- Removing a helper also forgets the requests whose other plans have all faded to nothing.
