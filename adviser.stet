@@ -11,6 +11,7 @@ import ./core/ledger { Ledger, Offer }
 import ./core/lemmas
 import ./core/lineup { Lineup }
 import ./core/planner { Candidate, Pairings, Planner, Proposal }
+import ./core/saving { Snapshot }
 import ./core/sparing
 import ./core/teams
 import ./core/units { Id }
@@ -22,6 +23,7 @@ pub type Helper = catalog.Helper
 pub type Status = catalog.Status
 pub type Entry = catalog.Entry
 pub type Refusal = catalog.Refusal
+pub type BadSave = saving.BadSave
 
 // One way to serve a request, and what it would cost if all of these helpers were built.
 pub data Plan { helpers: List<Text>, cost: Cost }
@@ -88,6 +90,36 @@ pub fn Adviser.new(budget: Space, half_life: HalfLife) -> Adviser {
   }
 
   Adviser { catalog: Catalog.new(budget), ledger: Ledger.new(), half_life }
+}
+
+// All that the adviser knows, as bytes for the caller to store.
+pub fn Adviser.save(self) -> List<u8> { saving.encode(@snapshot()) }
+
+// Makes an adviser that answers every later call just as the saved one would have.
+pub fn Adviser.restore(save: [u8]) -> Adviser fails BadSave {
+  Adviser.from_snapshot(saving.decode(save)) else fail :damaged
+}
+
+fn Adviser.snapshot(self) -> Snapshot {
+  Snapshot {
+    budget: @catalog.budget,
+    half_life: @half_life,
+    requests_since_fade: @requests_since_fade,
+    is_advised: @is_advised,
+    entries: @catalog.entries,
+    balances: @ledger.balances(),
+    tallies: @ledger.tally_lines(),
+  }
+}
+
+// Anyone can make a checksum, so nothing in a snapshot is taken on trust.
+fn Adviser.from_snapshot(snapshot: Snapshot) -> Adviser? {
+  Snapshot { requests_since_fade, is_advised, .. } = snapshot
+  half_life = try HalfLife.of(snapshot.half_life)
+  if not (0 <= requests_since_fade <= half_life and snapshot.has_headroom()) { return none }
+  known = try Catalog.restore(snapshot.budget, snapshot.entries)
+  evidence = try Ledger.restore(snapshot.balances, snapshot.tallies, known.held)
+  Adviser { catalog: known, ledger: evidence, half_life, requests_since_fade, is_advised }
 }
 
 pub fn Adviser.budget(self) -> Space { @catalog.budget }

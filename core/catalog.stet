@@ -67,6 +67,21 @@ pub type Catalog {
 
 pub fn Catalog.new(budget: Space) -> Catalog { Catalog { budget } }
 
+// The catalog that has these entries, unless they repeat a name or exceed the budget.
+pub fn Catalog.restore(budget: Space, entries: [Entry]) -> Catalog? {
+  var catalog = Catalog.new(budget)
+  for id, entry in entries {
+    catalog.add(entry.helper) catch _ { return none }
+    catalog.set_pinned(id, entry.is_pinned)
+    if not entry.is_held() { continue }
+    if entry.helper.size > catalog.free() { return none }
+    catalog.reserve(id)
+    if entry.status == :built { catalog.finish(id) }
+  }
+
+  catalog
+}
+
 pub fn Catalog.free(self) -> Space { @budget - @used }
 
 pub fn Catalog.id_of(self, name: Str) -> Id {

@@ -4,7 +4,7 @@ part proofs/ledger
 
 import ./lemmas
 import ./lineup { Lineup }
-import ./tally { Shape, Tally }
+import ./tally { Line, Shape, Tally }
 import ./units { Cost, Id, Total }
 
 // What one of a request's plans would save it.
@@ -23,6 +23,9 @@ data Account {
   // The positions of the tallies that name the helper, in rising order.
   mentions: List<Int> = [],
 }
+
+// An account's figures, as they're saved.
+pub data Balance { upkeep: Total, upkeep_due: Total, upkeep_since_built: Total }
 
 pub type Ledger { pub readonly tallies: Map<Shape, Tally> = Map(), accounts: List<Account> = [] }
   claim every entry in @tallies.entry_list() { entry.value.has_shape(entry.key) }
@@ -85,6 +88,37 @@ pub spec fn Ledger.worth_of(self, ids: [Id], lineup: Lineup) -> Int {
 
 pub fn Ledger.new() -> Ledger { Ledger {} }
 
+pub fn Ledger.balances(self) -> List<Balance> {
+  @accounts.map(account => {
+    Account { upkeep, upkeep_due, upkeep_since_built, .. } = account
+    Balance { upkeep, upkeep_due, upkeep_since_built }
+  })
+}
+
+pub fn Ledger.tally_lines(self) -> List<List<Line>> { @tallies.map((_, tally) => tally.lines) }
+
+// The ledger that has this evidence, unless none could have it beside these held helpers.
+pub fn Ledger.restore(balances: [Balance], tallies: [List<Line>], held: Lineup) -> Ledger? {
+  if balances.size != held.is_present.size { return none }
+  var ledger = Ledger.new()
+  for balance in balances {
+    Balance { upkeep, upkeep_due, upkeep_since_built } = balance
+    if not (0 <= upkeep_due <= upkeep and upkeep_since_built >= 0) { return none }
+    ledger.accounts.push(Account { upkeep, upkeep_due, upkeep_since_built })
+  }
+
+  for lines in tallies {
+    if lines.any(line => line.helpers.any(id => id >= balances.size)) { return none }
+    if lines.any(line => line.missed > 0 and held.has_all(line.helpers)) { return none }
+    tally = try Tally.restore(lines)
+    shape = tally.shape()
+    if ledger.tallies.has(shape) { return none }
+    _ = ledger.open_tally(shape, tally)
+  }
+
+  ledger
+}
+
 // Opens the account of the helper with the next id.
 pub fn Ledger.open_account(edit self) { @accounts.push(Account {}) }
 
@@ -98,14 +132,14 @@ pub fn Ledger.record(edit self, take offers: List<Offer>, held: Lineup) {
   if offers.is_empty() { return }
   offers.sort_by(offer => (-offer.saving, offer.helpers[..]))
   shape: Shape = offers.map(offer => offer.helpers)
-  position = @tallies.position(shape) else @open_tally(shape)
+  position = @tallies.position(shape) else @open_tally(shape, Tally.new(shape))
   @tallies.value_at(position).record(offers.map(offer => offer.saving), held)
 }
 
-fn Ledger.open_tally(edit self, shape: Shape) -> Int {
-  proved require not @tallies.has(shape)
+fn Ledger.open_tally(edit self, shape: Shape, take tally: Tally) -> Int {
+  proved require not @tallies.has(shape) and tally.has_shape(shape)
 
-  position = @tallies.position_or_insert(shape, Tally.new(shape))
+  position = @tallies.position_or_insert(shape, tally)
   index_shape(edit @accounts, shape, position)
   position
 }

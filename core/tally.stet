@@ -74,6 +74,28 @@ pub fn Tally.new(shape: Shape) -> Tally {
   Tally { lines: shape.map(helpers => Line { helpers }) }
 }
 
+// The tally that has these lines, unless no requests could have left them. Its history starts again
+// from the credit that's left to give.
+pub fn Tally.restore(lines: [Line]) -> Tally? {
+  best = try lines.first()
+  if not lines.all(line => 0 <= line.missed <= line.saving and is_rising(line.helpers)) {
+    return none
+  }
+
+  for at in 1..lines.size {
+    (better, line) = (lines[at - 1], lines[at])
+    if line.saving > better.saving or line.missed > better.missed { return none }
+  }
+
+  Tally { lines, history: proof_only(History { possible: best.missed, credited: 0 }) }
+}
+
+fn is_rising(ids: [Id]) -> Bool {
+  every at in 1..ids.size { ids[at - 1] < ids[at] }
+}
+
+pub fn Tally.shape(self) -> Shape { @lines.map(line => line.helpers) }
+
 // The position of the best plan that these helpers allow.
 pub fn Tally.best_plan(self, lineup: Lineup) -> Int? {
   claim result == @best_line(lineup)

@@ -1,6 +1,6 @@
 // Short ways to write advisers and requests in tests.
 
-import adviser { Advice, Adviser, Build, Helper, Plan, Request, Upkeep }
+import adviser { Advice, Adviser, Build, Helper, Plan, Request, Status, Total, Upkeep }
 
 // Each helper is given as its name, its size and its build cost.
 pub fn adviser_with(
@@ -57,3 +57,18 @@ pub fn still_due(shop: Adviser) -> List<Advice> {
   expect prompted.set_budget(shop.budget()) == []
   prompted.advise()
 }
+
+// Each helper has a size of 10 and costs 100 to build. Their names have spaces between them.
+pub fn plain_shop(budget: Int, helpers: Str, half_life: Int = 1000) -> Adviser {
+  var shop = Adviser.new(budget, half_life)
+  for name in names(helpers) { shop.add(plain_helper(name)) }
+  shop
+}
+
+pub fn plain_helper(name: Str) -> Helper { Helper { name, size: 10, build_cost: 100 } }
+
+pub fn missed(shop: Adviser, helpers: Str) -> Total { shop.missed_savings(names(helpers)) }
+
+pub fn statuses(shop: Adviser) -> List<Status> { shop.helpers().map(entry => entry.status) }
+
+pub fn restart(edit shop: Adviser) { shop = Adviser.restore(shop.save()) }

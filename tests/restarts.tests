@@ -1,0 +1,83 @@
+// Saving, and carrying on with the adviser that's restored.
+
+import adviser { Adviser, BadSave, Request, Upkeep }
+import ./setup { advice, build_of, missed, plain_shop, query, restart, statuses, write }
+
+test "evidence fades on time, whenever I restart" {
+  is_restless = each(false, true)
+  var shop = plain_shop(10, "a", half_life: 3)
+  for count, expected in [30, 60, 90, 75, 105] {
+    if is_restless { restart(edit shop) }
+    shop.record(query([("a", 30)]))
+    if is_restless or count == 1 { restart(edit shop) }
+    expect missed(shop, "a") == expected
+    expect shop.advise() == if expected == 105 { [build_of("a", 105)] } else { [] }
+  }
+}
+
+fn busy_shop() -> Adviser {
+  var shop = plain_shop(30, "kept drain fresh")
+  for name in ["kept", "drain"] { shop.adopt(name) }
+  shop.pin("kept")
+  shop.record(Request {
+    cost: 1000,
+    upkeep: [Upkeep { helper: "kept", cost: 500 }, Upkeep { helper: "drain", cost: 60 }],
+  })
+
+  shop.record(query([("fresh", 300)]))
+  expect advice(edit shop) == "build fresh"
+  shop
+}
+
+test "statuses, pins, upkeep and spent credit outlast a restart" {
+  var shop = busy_shop()
+  restart(edit shop)
+  expect statuses(shop) == [:built, :built, :pending]
+  expect shop.helpers().map(entry => entry.is_pinned) == [true, false, false]
+  expect shop.space_used() == 30 and advice(edit shop) == ""
+  shop.record(write("drain", 39))
+  expect advice(edit shop) == ""
+  shop.record(write("drain", 1))
+  expect advice(edit shop) == "drop drain for upkeep"
+  shop.cancel_build("fresh")
+  expect missed(shop, "fresh") == 0
+}
+
+test "a save that's empty, cut short, lengthened or changed in any byte is refused" {
+  save = busy_shop().save()
+  for size in 0..save.size { expect Adviser.restore(save[..size]) fails :damaged }
+  for byte in 0..256 {
+    expect Adviser.restore(save + [u8(byte)]) fails :damaged
+    for at in 0..save.size {
+      var changed = copy save
+      changed[at] = u8(byte)
+      if changed != save { expect Adviser.restore(changed) fails :damaged }
+    }
+  }
+
+  expect Adviser.restore(save).save() == save
+}
+
+test "an adviser with no helpers can be restored" {
+  var shop = plain_shop(0, "", half_life: 1)
+  restart(edit shop)
+  expect shop.helpers().is_empty() and shop.budget() == 0
+}
+
+test "odd names, odd plans and totals beyond 64 bits outlast a restart" {
+  most = Int.max_value()
+  var shop = plain_shop(most, "größe", half_life: most)
+  shop.add(setup.plain_helper(""))
+  for _ in 0..4 {
+    shop.record(query([("größe größe", most), ("größe", most), ("", 1)]))
+  }
+
+  restart(edit shop)
+  expect shop.status("") == :absent and shop.budget() == most
+  expect missed(shop, "größe") == 4 * i128(most - 1)
+}
+
+test "a bad save explains itself" {
+  expect "{BadSave.damaged}" == "the save is damaged"
+  expect "{BadSave.unknown_version(2)}" == "this release can't read a save of version 2"
+}
