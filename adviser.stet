@@ -157,6 +157,15 @@ pub fn Adviser.add(edit self, take helper: Helper) fails Refusal {
   @is_advised = false
 }
 
+// Forgets an absent, unpinned helper for good, with its upkeep and every plan that needs it.
+pub fn Adviser.remove(edit self, name: Str) fails Refusal {
+  id = @id_with_status(name, :absent)
+  if @catalog.entries[id].is_pinned { fail :pinned(name) }
+  @catalog.remove(id)
+  @ledger.close_account(id)
+  @is_advised = false
+}
+
 // Adds a request to the evidence.
 pub fn Adviser.record(edit self, request: Request) fails Refusal {
   claim if fails { identical(self, old self) }

@@ -191,6 +191,16 @@ pub fn Catalog.add(edit self, take helper: Helper) {
   @held.is_present.push(false)
 }
 
+// Forgets a helper. Each later one moves down to fill the gap.
+pub fn Catalog.remove(edit self, id: Id) {
+  require @entries[id].status == :absent, not @entries[id].is_pinned
+
+  @ids.swap_remove(@entries[id].helper.name)
+  _ = @entries.remove(id)
+  _ = @held.is_present.remove(id)
+  for later in id..@entries.size { @ids[@entries[later].helper.name] = later }
+}
+
 pub fn Catalog.set_pinned(edit self, id: Id, is_pinned: Bool) { @entries[id].is_pinned = is_pinned }
 
 pub fn Catalog.set_budget(edit self, budget: Space) {

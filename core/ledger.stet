@@ -122,6 +122,26 @@ pub fn Ledger.restore(balances: [Balance], tallies: [List<Line>], held: Lineup) 
 // Opens the account of the helper with the next id.
 pub fn Ledger.open_account(edit self) { @accounts.push(Account {}) }
 
+// Forgets a helper's upkeep and every plan that needs it. Each later helper's id goes down by one.
+pub fn Ledger.close_account(edit self, id: Id) {
+  tallies = replace(edit @tallies, Map()).values()
+  _ = @accounts.remove(id)
+  for edit account in @accounts { account.mentions = [] }
+  for tally in tallies {
+    rest = tally.without(id)
+    if not rest.has_faded_away() { @add_tally(rest) }
+  }
+}
+
+fn Ledger.add_tally(edit self, take tally: Tally) {
+  shape = tally.shape()
+  if @tallies.position(shape) is some(position) {
+    @tallies.value_at(position).absorb(tally)
+  } else {
+    _ = @open_tally(shape, tally)
+  }
+}
+
 // Records one request. Each offer's helpers have to be sorted, so that equal shapes look alike.
 pub fn Ledger.record(edit self, take offers: List<Offer>, held: Lineup) {
   claim if (old self).is_settled(held) { @is_settled(held) }

@@ -163,6 +163,30 @@ pub fn Tally.give_credit(edit self, lineup: Lineup) -> Total {
   credit
 }
 
+// What's left once a helper is removed: the plans that don't need it, with the figures they have.
+pub fn Tally.without(self, removed: Id) -> Tally {
+  kept = @lines.filter(line => not line.helpers.has(removed))
+  lines = kept.map(line => Line { ..line, helpers: units.renumbered(line.helpers, removed) })
+  Tally { lines, history: @history }
+}
+
+// Takes in the requests of another tally of the same shape.
+pub fn Tally.absorb(edit self, other: Tally) {
+  require other.lines.size == @lines.size
+
+  for at, edit line in @lines {
+    line.saving += other.lines[at].saving
+    line.missed += other.lines[at].missed
+  }
+
+  @history = proof_only(
+    History {
+      possible: @history.possible + other.history.possible,
+      credited: @history.credited + other.history.credited,
+    }
+  )
+}
+
 // Halves the evidence.
 pub fn Tally.fade(edit self) {
   claim @is_half_of(old self)
