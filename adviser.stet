@@ -13,6 +13,7 @@ import ./core/lineup { Lineup }
 import ./core/planner { Candidate, Pairings, Planner, Proposal }
 import ./core/saving { Snapshot }
 import ./core/sparing
+import ./core/survey { Survey }
 import ./core/teams
 import ./core/units { Id }
 
@@ -723,6 +724,12 @@ pub fn Adviser.adopt(edit self, name: Str) fails Refusal {
   id = @id_with_status(name, :absent)
   excess = @catalog.entries[id].helper.size - @catalog.free()
   if excess > 0 { fail :over_budget(excess) }
+  @mark_adopted(id)
+}
+
+fn Adviser.mark_adopted(edit self, id: Id) {
+  proved require @catalog.size_at(id) <= @catalog.free()
+
   @catalog.reserve(id)
   proof ledger.settled_misses_nothing(@ledger, old @catalog.held, @catalog.held.without([id]))
   @ledger.give_credit([id], @catalog.held)
@@ -819,11 +826,53 @@ pub fn Adviser.revise(edit self, helper: Helper) -> List<Advice> fails Refusal {
 fn Adviser.make_room(edit self, shortfall: Int, eligible: [Id]) -> List<Advice> {
   proved require @catalog.can_drop_all(eligible) and eligible.all_distinct(id => id)
 
-  victims = @planner().victims_for(shortfall, eligible)
+  victims = @planner().victims_for(@catalog.held, shortfall, eligible)
     else fail Refusal.over_budget(Int(shortfall - @catalog.size_of(eligible)))
 
   @ledger.note_absent(victims)
   @drop_helpers(victims, :for_space)
+}
+
+// Reports which helpers really exist and which are still being built, as after a restart. The rest
+// become absent. Returns the drops that it takes to fit the budget.
+pub fn Adviser.reconcile(edit self, existing: [Text], building: [Text]) -> List<Advice>
+    fails Refusal {
+  found = Survey.new(@catalog, existing, building)
+  victims = @victims_among(found)
+  kept = found.present.minus(victims)
+
+  // An adoption mustn't be credited for a plan that needs a helper which is going.
+  @release_all_but(kept)
+  @mark_existing(found.existing, kept)
+  @is_advised = false
+  victims.map(id => Advice.drop(@catalog.name_of(id), :for_space))
+}
+
+fn Adviser.victims_among(self, found: Survey) -> List<Id> {
+  eligible = found.droppable(@catalog)
+  shortfall = @catalog.size_of(found.present.members()) - @budget()
+  @planner().victims_for(found.present, shortfall, eligible) else {
+    // Helpers that were absent never had to fit, so their excess may be more than a refusal holds.
+    excess = min(shortfall - @catalog.size_of(eligible), Int.max_value())
+    fail Refusal.over_budget(Int(excess))
+  }
+}
+
+fn Adviser.release_all_but(edit self, kept: Lineup) {
+  for id in 0..@catalog.entries.size {
+    if @catalog.held.has(id) and not kept.has(id) { @mark_absent(id) }
+  }
+}
+
+fn Adviser.mark_existing(edit self, existing: Lineup, kept: Lineup) {
+  for id in 0..@catalog.entries.size {
+    if not (existing.has(id) and kept.has(id)) { continue }
+    match @catalog.entries[id].status {
+      :absent => @mark_adopted(id)
+      :pending => @mark_built(id)
+      :built => {}
+    }
+  }
 }
 
 fn Adviser.id_with_status(self, name: Str, expected: Status) -> Id {

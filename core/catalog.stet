@@ -101,6 +101,12 @@ pub fn Catalog.ids_of(self, names: [Text]) -> List<Id> {
   ids
 }
 
+pub fn Catalog.lineup_of(self, names: [Text]) -> Lineup {
+  var is_present = List.filled(@entries.size, false)
+  for name in names { is_present[@id_of(name)] = true }
+  Lineup { is_present }
+}
+
 pub fn Catalog.name_of(self, id: Id) -> Text { @entries[id].helper.name }
 
 pub fn Catalog.size_of(self, ids: [Id]) -> Total {

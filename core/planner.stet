@@ -146,10 +146,10 @@ pub fn Planner.best_proposal(self, edit round: Round) -> Proposal? {
 
 pub fn Planner.valuation(self) -> Valuation { Valuation.new(@ledger, @catalog.held) }
 
-// The helpers to drop for a shortfall when nothing is to be built, or none if all wouldn't cover
-// it.
-pub fn Planner.victims_for(self, shortfall: Total, eligible: [Id]) -> List<Id>? {
-  proved require @catalog.can_drop_all(eligible) and eligible.all_distinct(id => id)
+// The helpers to drop from a lineup for a shortfall when nothing is to be built, or none if all
+// wouldn't cover it.
+pub fn Planner.victims_for(self, lineup: Lineup, shortfall: Total, eligible: [Id]) -> List<Id>? {
+  proved require lineup.holds_all(eligible) and eligible.all_distinct(id => id)
   claim (result is none) == (@catalog.space_of(eligible) < shortfall)
   claim if result is some(victims) {
     victims.all(id => eligible.has(id)) and @catalog.just_covers(victims, shortfall)
@@ -157,10 +157,10 @@ pub fn Planner.victims_for(self, shortfall: Total, eligible: [Id]) -> List<Id>? 
 
   claim terminates
 
-  picked = try @valuation().choose_victims(@catalog, @ledger, eligible, shortfall)
+  picked = try Valuation.new(@ledger, lineup).choose_victims(@catalog, @ledger, eligible, shortfall)
 
   // A later pick may have made an earlier one worth more than a helper that wasn't picked.
-  rest = @catalog.held.minus(picked)
+  rest = lineup.minus(picked)
   proof lemmas.same_space(@catalog, picked, rest.lacking(eligible))
   sparing.trade_up(@catalog, @ledger, eligible, Valuation.new(@ledger, rest)).missing(eligible)
 }

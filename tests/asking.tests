@@ -1,7 +1,7 @@
 // Asking again returns nothing, until something has changed.
 
 import adviser { Adviser, Helper }
-import ./setup { advice, adviser_with, install, query, write }
+import ./setup { advice, adviser_with, install, query, reconcile, write }
 
 // `rival` is left out, since it needs the space of `partner`, without which `a` doesn't pay.
 fn with_rival_left_out() -> Adviser {
@@ -22,7 +22,7 @@ test "a build that was left out is advised as soon as the budget has room for it
 
 test "after any change, it takes no further request to get the advice that's due" {
   var shop = with_rival_left_out()
-  match each(0..8) {
+  match each(0..10) {
     0 => shop.finish_build("a")
     1 => shop.cancel_build("a")
     2 => shop.adopt("absent")
@@ -30,6 +30,8 @@ test "after any change, it takes no further request to get the advice that's due
     4 => shop.pin("idle")
     5 => shop.unpin("absent")
     6 => _ = shop.set_budget(each(11, 20))
+    7 => _ = reconcile(edit shop, each("idle", "idle partner"), building: "a")
+    8 => shop.remove("rival")
     else => _ = shop.revise(Helper { name: "rival", size: each(0, 10), build_cost: 50 })
   }
 

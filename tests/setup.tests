@@ -72,3 +72,8 @@ pub fn missed(shop: Adviser, helpers: Str) -> Total { shop.missed_savings(names(
 pub fn statuses(shop: Adviser) -> List<Status> { shop.helpers().map(entry => entry.status) }
 
 pub fn restart(edit shop: Adviser) { shop = Adviser.restore(shop.save()) }
+
+// Reconciles, and returns the drops as one line.
+pub fn reconcile(edit shop: Adviser, existing: Str, building: Str = "") -> Text {
+  shop.reconcile(names(existing), names(building)).map(step => "{step}").join(", ")
+}
