@@ -1,7 +1,7 @@
 // Asking again returns nothing, until something has changed.
 
 import adviser { Adviser, Helper }
-import ./setup { advice, adviser_with, install, query, reconcile, write }
+import ./setup { advice, adviser_with, install, plain_shop, query, reconcile, restart, write }
 
 // `rival` is left out, since it needs the space of `partner`, without which `a` doesn't pay.
 fn with_rival_left_out() -> Adviser {
@@ -38,6 +38,20 @@ test "after any change, it takes no further request to get the advice that's due
   var prompted = copy shop
   prompted.record(query([]))
   expect shop.advise() == prompted.advise()
+}
+
+// A list doesn't look ahead to the rebuilds that its own drops make due.
+test "reconciling or removing prompts a fresh search, and a restart doesn't" {
+  var shop = plain_shop(30, "a b c partner unused")
+  for name in ["a", "b", "c"] { shop.adopt(name) }
+  for plan in [("a partner", 700), ("a c", 300), ("a b", 800)] { shop.record(query([plan])) }
+  for request in [write("a", 600), write("b", 800)] { shop.record(request) }
+  expect advice(edit shop) == "drop a for upkeep, drop b for upkeep"
+  restart(edit shop)
+  expect advice(edit shop) == ""
+  if each(false, true) { shop.remove("unused") } else { expect reconcile(edit shop, "c") == "" }
+  restart(edit shop)
+  expect advice(edit shop) == "build a + partner"
 }
 
 test "a long list of builds still ends with its drop for upkeep" {

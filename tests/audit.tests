@@ -1,6 +1,6 @@
 // Audits random sessions against a slow model, which keeps every request and its credit separately.
 
-import adviser { Advice, Adviser, Build, Helper, Plan, Request, Upkeep }
+import adviser { Advice, Adviser, Build, Helper, Plan, Refusal, Request, Upkeep }
 import random { Rng }
 
 const names: List<Text> = ["a", "b", "c", "d", "e", "f"]
@@ -360,4 +360,101 @@ test "crowded lists stand up to an audit" {
   model.budget = model.used()
   expect shop.set_budget(model.budget) == []
   audit_one_list(edit rng, edit shop, edit model, requests: 10 + rng.below(30))
+}
+
+fn Model.forget(edit self, name: Str) {
+  for edit past in @past {
+    past.request.plans.retain(plan => not plan.helpers.has(name))
+    past.request.upkeep.retain(due => due.helper != name)
+  }
+}
+
+// The helper is added again at once, so that later steps can still name it.
+fn audit_removal(name: Str, edit shop: Adviser, edit model: Model) {
+  if model.held.has(name) or model.pinned.has(name) {
+    expect shop.remove(name) fails _
+    return
+  }
+
+  others = shop.helpers().filter(entry => entry.helper.name != name)
+  shop.remove(name)
+  expect shop.helpers() == others
+  model.forget(name)
+  shop.add(model.helpers[name])
+}
+
+fn Model.refusal(self, shop: Adviser, existing: Set<Text>, building: Set<Text>) -> Refusal? {
+  listed = shop.helpers().map(entry => entry.helper.name)
+  for name in listed {
+    if building.has(name) and not @pending.has(name) {
+      return :wrong_status(name, if @held.has(name) { :built } else { :absent })
+    }
+  }
+
+  lost = @held.difference(@pending).difference(existing)
+  for name in listed {
+    if lost.has(name) and @pinned.has(name) { return :pinned(name) }
+  }
+
+  excess = @size_of(existing.intersection(@pinned).union(building)) - @budget
+  if excess > 0 { :over_budget(excess) } else { none }
+}
+
+// Reconciles by the older calls, under a budget that has room for all, and then shrinks that.
+fn drops_by_hand(take shop: Adviser, existing: Set<Text>, building: Set<Text>) -> List<Advice> {
+  budget = shop.budget()
+  _ = shop.set_budget(Int.max_value())
+  for name in names {
+    match (shop.status(name), existing.has(name)) {
+      (:absent, true) => shop.adopt(name)
+      (:pending, true) => shop.finish_build(name)
+      (:pending, false) if not building.has(name) => shop.cancel_build(name)
+      (:built, false) => shop.discard(name)
+      else => {}
+    }
+  }
+
+  shop.set_budget(budget)
+}
+
+fn audit_reconciling(edit rng: Rng, edit shop: Adviser, edit model: Model) {
+  var found = List.filled_by(rng.below(6), _ => random_name(edit rng))
+  found += model.held.keys().filter(_ => rng.below(3) > 0)
+  var unfinished = model.pending.keys().filter(_ => rng.below(3) > 0)
+  if rng.below(10) == 0 { unfinished.push(random_name(edit rng)) }
+  existing = Set.of(found)
+  building = Set.of(unfinished).difference(existing)
+  if model.refusal(shop, existing, building) is some(expected) {
+    expect shop.reconcile(found, unfinished) fails refusal and refusal == expected
+    return
+  }
+
+  drops = drops_by_hand(shop, existing, building)
+  expect shop.reconcile(found, unfinished) == drops
+  victims = names.filter(name => drops.has(:drop(name, :for_space)))
+  kept = existing.union(building).difference(Set.of(victims))
+  for name in model.held.difference(kept) { model.absent_since[name] = model.past.size }
+  model.held = model.held.intersection(kept)
+  model.pending = building
+  model.hold(kept.difference(model.held).keys())
+  model.expect_needed(victims)
+}
+
+// The adviser restarts after every step, and the model never does.
+test "sessions that reconcile, remove and restart stand up to an audit" {
+  var rng = random.new(each(0..500))
+  var (shop, model) = random_start(edit rng, budget: 8, half_life: 5 + rng.below(50))
+  for _ in 0..steps_per_session {
+    match rng.below(15) {
+      0 => audit_reconciling(edit rng, edit shop, edit model)
+      1 => audit_removal(random_name(edit rng), edit shop, edit model)
+      else => take_random_step(edit rng, edit shop, edit model) catch Refusal(_) {}
+    }
+
+    save = shop.save()
+    shop = Adviser.restore(save)
+    expect shop.save() == save
+    model.expect_same_state(shop)
+    for name in names { expect shop.missed_savings([name]) == model.missed([name]) }
+  }
 }

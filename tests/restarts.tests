@@ -1,6 +1,7 @@
 // Saving, and carrying on with the adviser that's restored.
 
 import adviser { Adviser, BadSave, Request, Upkeep }
+import random
 import ./setup { advice, build_of, missed, plain_shop, query, restart, statuses, write }
 
 test "evidence fades on time, whenever I restart" {
@@ -56,6 +57,33 @@ test "a save that's empty, cut short, lengthened or changed in any byte is refus
   }
 
   expect Adviser.restore(save).save() == save
+}
+
+// The savings are round numbers, so that there are many ties, and the workload keeps shifting.
+test "a shop that keeps restarting is given the same advice as one that never does" {
+  var rng = random.new(each(0..50)), steady = plain_shop(30, "0 1 2 3 4 5 6 7", half_life: 7)
+  var restless = copy steady, steps = 0
+  for count in 0..300 {
+    some_names = List.filled_by(4, _ => "{(count / 30 + rng.below(4)) % 8}")
+    [a, b, c, d] = some_names else panic("there are four")
+    for request in [query([(a, 100), (b, 100), ("{c} {d}", 200)]), write(d, 50)] {
+      steady.record(request)
+      restless.record(request)
+      restart(edit restless)
+    }
+
+    for _ in 0..rng.below(3) {
+      expected = steady.advise()
+      expect restless.advise() == expected
+      restart(edit restless)
+      steps += expected.size
+    }
+
+    held = steady.helpers().filter(entry => entry.status != :absent).map(entry => entry.helper.name)
+    expect restless.reconcile(held, []) == steady.reconcile(held, [])
+  }
+
+  expect steps >= 10
 }
 
 test "an adviser with no helpers can be restored" {
