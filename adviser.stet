@@ -73,14 +73,15 @@ pub type Adviser {
 }
   // Any change calls for a fresh search.
   claim every pub method except [advise] { identical(self, old self) or not @is_advised }
-  claim every method except [unpin] { keeps_pinned((old self).helpers(), @helpers()) }
+  // This and the last claim go by position. `remove` shifts those, so it makes its own claims.
+  claim every method except [unpin, remove] { keeps_pinned((old self).helpers(), @helpers()) }
   claim every pub method except [set_budget] { @budget() == (old self).budget() }
   // Only a request adds to the credit that there is to give, so none is ever given back.
   claim every pub method except [record] { @uncredited() <= (old self).uncredited() }
   // Nothing that the built and pending helpers save is left for a build to be credited with.
   claim @ledger.is_settled(@catalog.held)
   // Only becoming absent clears what a build would be charged, and nothing clears the whole record.
-  claim every pub method except [record] { @forgives_only_absences(old self) }
+  claim every pub method except [record, remove] { @forgives_only_absences(old self) }
 
 // A helper is only built if it would repay its cost within about two half-lives. So choose one that
 // spans a whole cycle of the workload, such as a day's requests.
@@ -94,10 +95,19 @@ pub fn Adviser.new(budget: Space, half_life: HalfLife) -> Adviser {
 }
 
 // All that the adviser knows, as bytes for the caller to store.
-pub fn Adviser.save(self) -> List<u8> { saving.encode(@snapshot()) }
+pub fn Adviser.save(self) -> List<u8> {
+  claim saving.holds(result, @snapshot())
+
+  saving.encode(@snapshot())
+}
 
 // Makes an adviser that answers every later call just as the saved one would have.
 pub fn Adviser.restore(save: [u8]) -> Adviser fails BadSave {
+  claim never panics
+  claim every saved: Snapshot {
+    if succeeds and saving.holds(save, saved) { result.snapshot() == saved }
+  }
+
   Adviser.from_snapshot(saving.decode(save)) else fail :damaged
 }
 
@@ -115,6 +125,9 @@ fn Adviser.snapshot(self) -> Snapshot {
 
 // Anyone can make a checksum, so nothing in a snapshot is taken on trust.
 fn Adviser.from_snapshot(snapshot: Snapshot) -> Adviser? {
+  claim never panics
+  claim if result is some(restored) { restored.snapshot() == snapshot }
+
   Snapshot { requests_since_fade, is_advised, .. } = snapshot
   half_life = try HalfLife.of(snapshot.half_life)
   if not (0 <= requests_since_fade <= half_life and snapshot.has_headroom()) { return none }
@@ -160,6 +173,15 @@ pub fn Adviser.add(edit self, take helper: Helper) fails Refusal {
 
 // Forgets an absent, unpinned helper for good, with its upkeep and every plan that needs it.
 pub fn Adviser.remove(edit self, name: Str) fails Refusal {
+  claim if fails { identical(self, old self) }
+  claim succeeds == (old self).helpers()
+    .any(entry => entry.helper.name == name and entry.status == :absent and not entry.is_pinned)
+  claim every id, entry in (old self).helpers() {
+    if succeeds and entry.helper.name == name { @has_lost_only(id, old self) }
+  }
+
+  claim @requests_since_fade == old @requests_since_fade
+
   id = @id_with_status(name, :absent)
   if @catalog.entries[id].is_pinned { fail :pinned(name) }
   @catalog.remove(id)
@@ -837,20 +859,56 @@ fn Adviser.make_room(edit self, shortfall: Int, eligible: [Id]) -> List<Advice> 
 // become absent. Returns the drops that it takes to fit the budget.
 pub fn Adviser.reconcile(edit self, existing: [Text], building: [Text]) -> List<Advice>
     fails Refusal {
+  claim if fails { identical(self, old self) } else { not @is_advised }
+  claim terminates
+  claim succeeds == (old self).can_reconcile(existing, building)
+  claim if succeeds { @has_no_room_for_victims(result) }
+  claim if succeeds {
+    every step in result {
+      step is :drop(name, :for_space)
+        and existing.has(name)
+        and @helpers().any(entry => entry.helper.name == name and not entry.is_pinned)
+    }
+  }
+
+  claim @helpers().size == (old self).helpers().size
+  claim if succeeds {
+    every id, entry in (old self).helpers() {
+      name = entry.helper.name
+      is_dropped = result.has(:drop(name, :for_space))
+      status = if is_dropped { Status.absent } else { survey.reported(name, existing, building) }
+      @helpers()[id] == Entry { ..entry, status }
+    }
+  }
+
   found = Survey.new(@catalog, existing, building)
+  prove found.space_fixed(@catalog) == @space_fixed_by(existing, building)
   victims = @victims_among(found)
   kept = found.present.minus(victims)
+  proof lemmas.space_left(@catalog, found.present, victims)
 
   // An adoption mustn't be credited for a plan that needs a helper which is going.
   @release_all_but(kept)
+  prove @catalog.space_in(kept) == (old @catalog).space_in(kept)
   @mark_existing(found.existing, kept)
+  prove @catalog.held == kept
+  prove @catalog.space_in(kept) == (old @catalog).space_in(kept)
+  proof lemmas.held_space_is_used(@catalog)
   @is_advised = false
   victims.map(id => Advice.drop(@catalog.name_of(id), :for_space))
 }
 
 fn Adviser.victims_among(self, found: Survey) -> List<Id> {
+  proved require found.is_of(@catalog)
+  claim terminates
+  claim fails == (found.space_fixed(@catalog) > @budget())
+  claim if succeeds {
+    @catalog.just_covers(result, @catalog.space_in(found.present) - @budget())
+      and every id in result { found.may_drop(@catalog, id) }
+  }
+
   eligible = found.droppable(@catalog)
-  shortfall = @catalog.size_of(found.present.members()) - @budget()
+  shortfall = @catalog.size_in(found.present) - @budget()
   @planner().victims_for(found.present, shortfall, eligible) else {
     // Helpers that were absent never had to fit, so their excess may be more than a refusal holds.
     excess = min(shortfall - @catalog.size_of(eligible), Int.max_value())
@@ -859,16 +917,35 @@ fn Adviser.victims_among(self, found: Survey) -> List<Id> {
 }
 
 fn Adviser.release_all_but(edit self, kept: Lineup) {
+  claim @forgives_only_absences(old self) and @uncredited() == (old self).uncredited()
+  claim @helpers().size == (old self).helpers().size
+  claim every id, entry in (old self).helpers() {
+    @helpers()[id] == if kept.holds(id) { entry } else { Entry { ..entry, status: :absent } }
+  }
+
   for id in 0..@catalog.entries.size {
     if @catalog.held.has(id) and not kept.has(id) { @mark_absent(id) }
   }
 }
 
 fn Adviser.mark_existing(edit self, existing: Lineup, kept: Lineup) {
+  proved require @catalog.space_in(kept) <= @budget() and kept.includes(@catalog.held)
+  claim @forgives_only_absences(old self) and @uncredited() <= (old self).uncredited()
+  claim @helpers().size == (old self).helpers().size
+  claim every id, entry in (old self).helpers() {
+    is_built = existing.holds(id) and kept.holds(id)
+    @helpers()[id] == if is_built { Entry { ..entry, status: :built } } else { entry }
+  }
+
   for id in 0..@catalog.entries.size {
+    invariant @catalog.space_in(kept) <= @budget() and kept.includes(@catalog.held)
+
     if not (existing.has(id) and kept.has(id)) { continue }
     match @catalog.entries[id].status {
-      :absent => @mark_adopted(id)
+      :absent => {
+        proof lemmas.room_for_the_rest(@catalog, kept, [id])
+        @mark_adopted(id)
+      }
       :pending => @mark_built(id)
       :built => {}
     }
@@ -916,6 +993,16 @@ spec fn Adviser.forgives_only_absences(self, before: Adviser) -> Bool {
     became_absent = before.catalog.held.holds(id) and not @catalog.held.holds(id)
     @ledger.due_at(id) == (if became_absent { 0 } else { before.ledger.due_at(id) })
       and @ledger.upkeep_at(id) == before.ledger.upkeep_at(id)
+  }
+}
+
+// One helper is gone. The rest keep their order, statuses and pins, and both figures for upkeep.
+spec fn Adviser.has_lost_only(self, removed: Int, before: Adviser) -> Bool {
+  @helpers().size == before.helpers().size - 1 and every id, entry in @helpers() {
+    old_id = if id < removed { id } else { id + 1 }
+    entry == before.helpers()[old_id]
+      and @ledger.due_at(id) == before.ledger.due_at(old_id)
+      and @ledger.upkeep_at(id) == before.ledger.upkeep_at(old_id)
   }
 }
 
@@ -998,6 +1085,18 @@ spec fn Adviser.has_room_only_for_burdens(self, advice: [Advice]) -> Bool {
 
 // The space that pinned and pending helpers take.
 spec fn Adviser.space_fixed(self) -> Int { @helpers().sum(entry => entry.space_fixed()) }
+
+spec fn Adviser.can_reconcile(self, existing: [Text], building: [Text]) -> Bool {
+  survey.is_credible(@catalog, existing, building)
+    and @space_fixed_by(existing, building) <= @budget()
+}
+
+// The space of the pinned helpers that exist, and of those that are still being built.
+spec fn Adviser.space_fixed_by(self, existing: [Text], building: [Text]) -> Int {
+  @helpers().sum(entry => {
+    Entry { ..entry, status: survey.reported(entry.helper.name, existing, building) }.space_fixed()
+  })
+}
 
 // What the advice builds is now pending, what it drops is absent, and the rest are as they were.
 spec fn reports_changes(advice: [Advice], before: [Entry], after: [Entry]) -> Bool {

@@ -69,8 +69,13 @@ pub fn Catalog.new(budget: Space) -> Catalog { Catalog { budget } }
 
 // The catalog that has these entries, unless they repeat a name or exceed the budget.
 pub fn Catalog.restore(budget: Space, entries: [Entry]) -> Catalog? {
+  claim never panics
+  claim if result is some(restored) { restored.budget == budget and restored.entries == entries }
+
   var catalog = Catalog.new(budget)
   for id, entry in entries {
+    invariant catalog.entries == entries[..id]
+
     catalog.add(entry.helper) catch _ { return none }
     catalog.set_pinned(id, entry.is_pinned)
     if not entry.is_held() { continue }
@@ -102,6 +107,11 @@ pub fn Catalog.ids_of(self, names: [Text]) -> List<Id> {
 }
 
 pub fn Catalog.lineup_of(self, names: [Text]) -> Lineup {
+  claim succeeds == names.all(name => @entries.any(entry => entry.helper.name == name))
+  claim if succeeds {
+    result.is_present == @entries.map(entry => names.has(entry.helper.name))
+  }
+
   var is_present = List.filled(@entries.size, false)
   for name in names { is_present[@id_of(name)] = true }
   Lineup { is_present }
@@ -113,6 +123,19 @@ pub fn Catalog.size_of(self, ids: [Id]) -> Total {
   claim result == @space_of(ids)
 
   ids.sum(id => Total(@entries[id].helper.size))
+}
+
+pub fn Catalog.size_in(self, lineup: Lineup) -> Total {
+  claim result == @space_in(lineup)
+
+  var size = Total(0)
+  for id, entry in @entries {
+    invariant size == range_list(0, id).sum(at => if lineup.holds(at) { @size_at(at) } else { 0 })
+
+    if lineup.has(id) { size += entry.helper.size }
+  }
+
+  size
 }
 
 pub spec fn Catalog.size_at(self, id: Int) -> Int { @entries.get(id)?.helper.size else 0 }
@@ -201,10 +224,15 @@ pub fn Catalog.add(edit self, take helper: Helper) {
 pub fn Catalog.remove(edit self, id: Id) {
   require @entries[id].status == :absent, not @entries[id].is_pinned
 
-  @ids.swap_remove(@entries[id].helper.name)
   _ = @entries.remove(id)
   _ = @held.is_present.remove(id)
-  for later in id..@entries.size { @ids[@entries[later].helper.name] = later }
+  @ids = Map()
+  for at, entry in @entries {
+    invariant every earlier in 0..at { @ids.get(@entries[earlier].helper.name) == earlier }
+    invariant every name, earlier in @ids { earlier < at and @entries[earlier].helper.name == name }
+
+    @ids[entry.helper.name] = at
+  }
 }
 
 pub fn Catalog.set_pinned(edit self, id: Id, is_pinned: Bool) { @entries[id].is_pinned = is_pinned }

@@ -99,6 +99,13 @@ pub fn Ledger.tally_lines(self) -> List<List<Line>> { @tallies.map((_, tally) =>
 
 // The ledger that has this evidence, unless none could have it beside these held helpers.
 pub fn Ledger.restore(balances: [Balance], tallies: [List<Line>], held: Lineup) -> Ledger? {
+  claim never panics
+  claim if result is some(restored) {
+    restored.is_settled(held)
+      and restored.balances() == balances
+      and restored.tally_lines() == tallies
+  }
+
   if balances.size != held.is_present.size { return none }
   var ledger = Ledger.new()
   for balance in balances {
@@ -108,11 +115,17 @@ pub fn Ledger.restore(balances: [Balance], tallies: [List<Line>], held: Lineup) 
   }
 
   for lines in tallies {
-    if lines.any(line => line.helpers.any(id => id >= balances.size)) { return none }
-    if lines.any(line => line.missed > 0 and held.has_all(line.helpers)) { return none }
+    invariant ledger.accounts.size == balances.size and ledger.is_settled(held)
+
+    for line in lines {
+      if line.helpers.any(id => id >= balances.size) { return none }
+      if line.missed > 0 and line.helpers.all(id => held.has(id)) { return none }
+    }
+
     tally = try Tally.restore(lines)
     shape = tally.shape()
     if ledger.tallies.has(shape) { return none }
+    prove shape.all(helpers => helpers.all(id => id < balances.size))
     _ = ledger.open_tally(shape, tally)
   }
 
@@ -124,16 +137,38 @@ pub fn Ledger.open_account(edit self) { @accounts.push(Account {}) }
 
 // Forgets a helper's upkeep and every plan that needs it. Each later helper's id goes down by one.
 pub fn Ledger.close_account(edit self, id: Id) {
+  claim @uncredited() <= (old self).uncredited()
+  claim every held: Lineup, later: Lineup {
+    if (old self).is_settled(held) and held.closes_up(id, later) { @is_settled(later) }
+  }
+
+  claim every other: Id {
+    old_id = if other < id { other } else { other + 1 }
+    @due_at(other) == (old self).due_at(old_id)
+      and @upkeep_at(other) == (old self).upkeep_at(old_id)
+  }
+
   tallies = replace(edit @tallies, Map()).values()
   _ = @accounts.remove(id)
   for edit account in @accounts { account.mentions = [] }
-  for tally in tallies {
+  for at, tally in tallies {
+    invariant @uncredited() <= tallies[..at].sum(each => each.uncredited())
+
     rest = tally.without(id)
     if not rest.has_faded_away() { @add_tally(rest) }
   }
 }
 
 fn Ledger.add_tally(edit self, take tally: Tally) {
+  claim @uncredited() == (old self).uncredited() + (old tally).uncredited()
+  claim every held: Lineup {
+    if (old self).is_settled(held) and (old tally).is_settled(held) { @is_settled(held) }
+  }
+
+  claim every id: Id {
+    @due_at(id) == (old self).due_at(id) and @upkeep_at(id) == (old self).upkeep_at(id)
+  }
+
   shape = tally.shape()
   if @tallies.position(shape) is some(position) {
     @tallies.value_at(position).absorb(tally)

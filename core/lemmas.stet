@@ -30,13 +30,21 @@ pub proof fn more_helpers(catalog: Catalog, lineup: Lineup, ids: [Id]) {
   }
 }
 
+pub proof fn space_left(catalog: Catalog, lineup: Lineup, removed: [Id]) {
+  require removed.all_distinct(id => id), lineup.holds_all(removed)
+  claim catalog.space_in(lineup.without(removed))
+    == catalog.space_in(lineup) - catalog.space_of(removed)
+
+  sum_by_position(removed, catalog.entries.size, id => catalog.size_at(id))
+}
+
 pub proof fn exchanged(catalog: Catalog, removed: [Id], added: [Id]) {
   require removed.all_distinct(id => id), catalog.held.holds_all(removed)
   claim catalog.space_in(catalog.held.without(removed).joined_by(added))
     <= catalog.used - catalog.space_of(removed) + catalog.space_of(added)
 
-  sum_by_position(removed, catalog.entries.size, id => catalog.size_at(id))
-  prove catalog.space_in(catalog.held.without(removed)) == catalog.used - catalog.space_of(removed)
+  held_space_is_used(catalog)
+  space_left(catalog, catalog.held, removed)
   more_helpers(catalog, catalog.held.without(removed), added)
 }
 

@@ -20,6 +20,13 @@ pub spec fn Lineup.becomes(self, later: Lineup, removed: [Id], added: [Id]) -> B
   }
 }
 
+// The later lineup is this one, renumbered for the removal of a helper.
+pub spec fn Lineup.closes_up(self, removed: Id, later: Lineup) -> Bool {
+  every id, is_present in later.is_present {
+    is_present == @holds(if id < removed { id } else { id + 1 })
+  }
+}
+
 pub fn Lineup.has_all(self, ids: [Id]) -> Bool {
   claim result == @holds_all(ids)
 

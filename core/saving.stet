@@ -34,7 +34,13 @@ pub data Snapshot {
 
 Snapshot is Bytes
 
+pub spec fn holds(save: [u8], snapshot: Snapshot) -> Bool {
+  save.size >= 6 and bytes.spells(save[2..save.size - 4], snapshot)
+}
+
 pub fn encode(snapshot: Snapshot) -> List<u8> {
+  claim holds(result, snapshot)
+
   var save = List<u8>()
   save.put_be16(version)
   save += bytes.encode(snapshot)
@@ -45,6 +51,10 @@ pub fn encode(snapshot: Snapshot) -> List<u8> {
 // The checksum catches any one changed byte. A snapshot has to end just where its bytes do, which
 // catches a save that's cut short or lengthened even if its checksum happens to match.
 pub fn decode(save: [u8]) -> Snapshot fails BadSave {
+  claim every saved: Snapshot {
+    if succeeds and holds(save, saved) { result == saved }
+  }
+
   end = save.size - 4
   if end < 2 or save.be32(end) != crc.crc32(0, save[..end]) { fail :damaged }
   if save.be16(0) is some(found) and found != version { fail :unknown_version(found) }

@@ -77,12 +77,19 @@ pub fn Tally.new(shape: Shape) -> Tally {
 // The tally that has these lines, unless no requests could have left them. Its history starts again
 // from the credit that's left to give.
 pub fn Tally.restore(lines: [Line]) -> Tally? {
+  claim never panics
+  claim if result is some(tally) { tally.lines == lines }
+
   best = try lines.first()
   if not lines.all(line => 0 <= line.missed <= line.saving and is_rising(line.helpers)) {
     return none
   }
 
   for at in 1..lines.size {
+    invariant every done in 0..at {
+      every earlier in 0..done { lines[done].missed <= lines[earlier].missed }
+    }
+
     (better, line) = (lines[at - 1], lines[at])
     if line.saving > better.saving or line.missed > better.missed { return none }
   }
@@ -165,6 +172,11 @@ pub fn Tally.give_credit(edit self, lineup: Lineup) -> Total {
 
 // What's left once a helper is removed: the plans that don't need it, with the figures they have.
 pub fn Tally.without(self, removed: Id) -> Tally {
+  claim result.uncredited() <= @uncredited()
+  claim every held: Lineup, later: Lineup {
+    if @is_settled(held) and held.closes_up(removed, later) { result.is_settled(later) }
+  }
+
   kept = @lines.filter(line => not line.helpers.has(removed))
   lines = kept.map(line => Line { ..line, helpers: units.renumbered(line.helpers, removed) })
   Tally { lines, history: @history }
@@ -173,6 +185,12 @@ pub fn Tally.without(self, removed: Id) -> Tally {
 // Takes in the requests of another tally of the same shape.
 pub fn Tally.absorb(edit self, other: Tally) {
   require other.lines.size == @lines.size
+  claim @lines.size == old @lines.size
+  claim every at, line in old @lines {
+    @lines[at].helpers == line.helpers
+      and @lines[at].saving == line.saving + other.lines[at].saving
+      and @lines[at].missed == line.missed + other.lines[at].missed
+  }
 
   for at, edit line in @lines {
     line.saving += other.lines[at].saving
