@@ -889,7 +889,6 @@ pub fn Adviser.reconcile(edit self, existing: [Text], building: [Text]) -> List<
 
   // An adoption mustn't be credited for a plan that needs a helper which is going.
   @release_all_but(kept)
-  prove @catalog.space_in(kept) == (old @catalog).space_in(kept)
   @mark_existing(found.existing, kept)
   prove @catalog.held == kept
   prove @catalog.space_in(kept) == (old @catalog).space_in(kept)

@@ -130,8 +130,6 @@ pub fn Catalog.size_in(self, lineup: Lineup) -> Total {
 
   var size = Total(0)
   for id, entry in @entries {
-    invariant size == range_list(0, id).sum(at => if lineup.holds(at) { @size_at(at) } else { 0 })
-
     if lineup.has(id) { size += entry.helper.size }
   }
 

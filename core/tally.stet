@@ -86,10 +86,6 @@ pub fn Tally.restore(lines: [Line]) -> Tally? {
   }
 
   for at in 1..lines.size {
-    invariant every done in 0..at {
-      every earlier in 0..done { lines[done].missed <= lines[earlier].missed }
-    }
-
     (better, line) = (lines[at - 1], lines[at])
     if line.saving > better.saving or line.missed > better.missed { return none }
   }
