@@ -35,15 +35,16 @@ pub fn trade_up(
       rivals = eligible.filter(id => valuation.lineup.has(id) and catalog.size_of([id]) == size)
 
       spec before = valuation.lineup
-      valuation.set_present(ledger, [victim], true)
-      spec both = valuation.lineup
-      rival = rivals.min_by(id => valuation.worth(ledger, id)) else victim
-      is_better = ledger.worth([victim], valuation.lineup) > ledger.worth([rival], valuation.lineup)
-      loser = if is_better { rival } else { victim }
-      valuation.set_present(ledger, [loser], false)
-      has_traded = has_traded or is_better
+      var trial = copy valuation
+      trial.set_present(ledger, [victim], true)
+      spec both = trial.lineup
+      loser = rivals.min_by(id => trial.worth(ledger, id)) else continue
+      if not trial.outweighs(ledger, victim, loser) { continue }
+      trial.set_present(ledger, [loser], false)
+      valuation = trial
+      has_traded = true
 
-      // The victim and the loser have the same size, and the loser is worth no more.
+      // The victim and the loser have the same size, and the loser is worth less.
       proof sparing_one(catalog, eligible, victim, before, both)
       proof sparing_one(catalog, eligible, loser, valuation.lineup, both)
       proof worth_lowers_regret(ledger, eligible, victim, before, both)

@@ -63,6 +63,13 @@ pub fn Valuation.set_present(edit self, ledger: Ledger, ids: [Id], is_present: B
 
 pub fn Valuation.worth(self, ledger: Ledger, id: Id) -> Total { @savings[id] - ledger.upkeep([id]) }
 
+// Whether one helper of the lineup is worth more than another, whatever a rival would save. Without
+// a rival, `savings` rules out most pairs far faster than the ledger does.
+pub fn Valuation.outweighs(self, ledger: Ledger, id: Id, other: Id) -> Bool {
+  if @rival is none and @worth(ledger, id) <= @worth(ledger, other) { return false }
+  ledger.worth([id], @lineup) > ledger.worth([other], @lineup)
+}
+
 // A helper, and those of the eligible ones that only repay their upkeep thanks to it. One that
 // doesn't repay its own upkeep stands alone.
 pub fn Valuation.with_dependents(self, ledger: Ledger, id: Id, eligible: [Id]) -> List<Id> {
