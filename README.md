@@ -3,7 +3,8 @@
 A Stet package that decides which indexes or precomputed results (*helpers*) to build and drop as a
 workload shifts. You report what each request would cost with the sets of helpers that could serve
 it. It adds up the savings that you missed, recommends a build once they repay its cost, and drops
-weaker helpers if it needs their space. It does no I/O, and keeps its state in memory.
+weaker helpers if it needs their space. It does no I/O. It keeps its state in memory, and gives you
+that as bytes to store.
 
 ## Start here
 
@@ -44,6 +45,7 @@ demo/main.stet is a longer example. `stet build demo/main.stet -o tmp/demo` buil
 | Call | What it does |
 |-|-|
 | `add(helper)` | Makes a helper known. It starts out absent. |
+| `remove(name)` | Forgets an absent, unpinned helper, with its upkeep and every plan that needs it. |
 | `record(request)` | Adds a request to the evidence. |
 | `advise()` | Returns drops and builds, in order. Dropped helpers become absent, and new ones pending. |
 | `finish_build(name)`, `cancel_build(name)` | Ends a pending build. |
@@ -52,8 +54,34 @@ demo/main.stet is a longer example. `stet build demo/main.stet -o tmp/demo` buil
 | `set_budget(space)`, `revise(helper)` | Changes the budget or a helper's figures, and returns any drops that it takes. |
 | `missed_savings(names)` | Says what a build of those helpers would be credited with now. |
 | `status(name)`, `helpers()`, `space_used()`, `budget()` | Reads the current state. |
+| `save()`, `Adviser.restore(bytes)` | Gives all that the adviser knows as bytes, or makes an adviser from them. |
+| `reconcile(existing, building)` | Reports which helpers are really there, and returns any drops that it takes to fit. |
 
-A call that can't be done fails with a `Refusal`, such as `:unknown_helper(name)`.
+A call that can't be done fails with a `Refusal`, such as `:unknown_helper(name)`. `restore` fails
+with a `BadSave`, which is `:damaged` or `:unknown_version(number)`.
+
+## After a restart
+
+Store `shop.save()` now and then, and before you stop. When you start again:
+
+```stet
+var shop = Adviser.restore(io.read("adviser.save"))
+
+// Ask your database for these names, and first `add` any helper that the adviser doesn't know.
+for advice in shop.reconcile(existing: ["by_customer"], building: []) {
+  Console.print("{advice}")  // Each of these is a drop for space.
+}
+```
+
+- A restored adviser answers just as the saved one would have. A save has its format's version, and
+  a checksum that catches damage but not tampering.
+- `reconcile` makes what exists built, leaves what's still being built pending, and makes the rest
+  absent. If that's over the budget, it drops the weakest unpinned helpers that exist, as
+  `set_budget` would. One that's found and dropped at once is never adopted, and uses up no credit.
+- It's refused for an unknown name, for a helper in `building` that isn't pending, for a built,
+  pinned helper that you don't name, or if the pinned and pending helpers alone don't fit. So if a
+  pinned helper is really gone, `unpin` it first.
+- When a table goes, reconcile without its helpers, and then `remove` them.
 
 ## How it decides
 
@@ -86,8 +114,9 @@ One list gives all the advice that's due, within these limits:
   less than a victim, or one is worth less than some mix of victims.
 - Rarely, a burden or a helper that pays waits for a later call. A list of hundreds of steps often
   leaves a few.
-- A dropped helper's upkeep stops being charged only once its list is final. So the very next call
-  may advise rebuilding it with a new partner.
+- A list doesn't look ahead to the rebuilds that its own drops make due. A dropped helper's upkeep
+  stops being charged only once its list is final, so the very next call may advise rebuilding it
+  with a new partner.
 
 In bench/main.stet, with 1,000 helpers and 10,000 kinds of request, `record` takes 0.6 µs, `advise`
 0.5 s, and the program 31 MB. With ten times as many of both, expect `advise` to take a hundred
@@ -96,6 +125,11 @@ evidence, and corrects its list if that has a useless build or a needless drop i
 helpers and a full budget, a list of 300 steps takes 1 to 3 s, and the next, with its rebuilds, up
 to 5 s (bench/long_list.stet). Memory grows with the number of different rankings of a request's
 plans that haven't faded away, so noisy costs take more.
+
+At the same size, a save is about 0.5 MB, and `save`, `restore` and `remove` each take 4 to 15 ms.
+`reconcile` takes up to 50 ms, even to drop hundreds of helpers (bench/restart.stet). Choosing drops
+is slower when requests have more plans, as it is for `set_budget`: with 12 plans each, drawn from
+1,000 helpers of one size, dropping half of them takes 1.4 s.
 
 ## What's proved
 
@@ -117,9 +151,10 @@ totals.
   savings that a list reports add up to exactly the credit that it uses up.
 - A build is charged exactly the upkeep that its helpers owe. A request adds its upkeep to that in
   full, fading halves it, and only a helper's becoming absent clears it, by whichever call. Nothing
-  but a request changes the whole record of upkeep.
+  but a request changes the whole record of a helper's upkeep, until you remove the helper.
 - Only a request adds credit to give, and no more than its best plan would have saved it. All the
-  credit ever given from a tally is within what its requests could have saved.
+  credit ever given from a tally is within what its requests could have saved. After a restore,
+  that count starts again from the credit that the save had left to give.
 - Fading halves savings and upkeep, rounding down, and only forgets a tally that has nothing left.
 
 **Calls**
@@ -129,7 +164,20 @@ totals.
 - `record`, `pin`, `unpin` and `status` are refused only for an unknown name. `record` changes no
   helper, `pin` and `unpin` change just that pin, and `advise` changes no size, cost or pin.
 - Asking for advice again at once returns nothing.
-- `advise`, `set_budget` and `revise` never loop forever. That says nothing of how long they take.
+- `advise`, `set_budget`, `revise` and `reconcile` never loop forever. That says nothing of how long
+  they take.
+
+**Restarts**
+- No bytes make `restore` panic, or give an adviser that's over its budget.
+- If `restore` accepts what `save` wrote, the new adviser has the same budget, helpers, tallies and
+  upkeep in the same order, is as far from its next fade, and knows whether it has just advised.
+  That every such save is accepted, that later answers are the same, and that a damaged save is
+  refused are only tested.
+- `reconcile` is refused in just the four cases above. Otherwise each helper has the status that you
+  reported, unless it's dropped. Only unpinned helpers that exist are dropped, and none that there's
+  room for afterward. No pin, size, cost or budget changes.
+- `remove` is accepted just for an absent, unpinned helper. The others keep their order, statuses,
+  pins and upkeep, and the count toward the next fade is the same.
 
 ## What's checked at run time
 
@@ -141,7 +189,7 @@ list which passes keeps them, by the totals over every tally.
   it dropped.
 - Any other helper that it dropped, and that fits, would cost more in upkeep than it saved there.
 
-It isn't proved that a call never panics. The proofs rule out a lack of room for a build, or of a
+Only `restore` is proved never to panic. The proofs rule out a lack of room for a build, or of a
 victim to pick. Indexes, overflow, the names in a list, and a helper's status as it's built or
 dropped are checked as the code runs.
 
@@ -163,6 +211,13 @@ Drawn shops also test that a helper replaces one of its size whenever the worklo
 than it costs, and that plans which pair a build with its victims never leave you with no build
 (tests/replacing.tests). Others prompt a second search after each list, which has to find nothing,
 but for a few lists that were corrected or whose dropped helper comes back (adviser.tests).
+
+Other audited sessions reconcile, remove helpers and restart after every step. They test which
+refusal `reconcile` gives, that it drops what a smaller budget would, and what each helper has
+missed afterward. A shop that keeps restarting is compared with one that never does, and every
+one-byte change to a save is tried (tests/restarts.tests). So are forged saves and a kept one of
+version 1 (tests/forgeries.tests). That a removal keeps the other plans' figures, merges tallies and
+leaves nothing in a save is tested in tests/removing.tests.
 
 The audit also tests that no single helper that pays and fits is overlooked. That has rare
 exceptions, which its draws don't reach, where building the helper would break a rule for the rest
