@@ -4,8 +4,8 @@
 - **When reconciling keeps a helper that it found and drops its built partner, does their joint plan
   use up credit?** Here it doesn't. The drops come before the adoptions, as they do before a build,
   so the plan keeps what it missed beyond the helpers that stay.
-- **What's the excess when it's too large for `:over_budget` to hold?** Pinned helpers that are found
-  can add up to more than any Int. Here the refusal then gives the largest Int.
+- **What's the excess when it's too large for `:over_budget` to hold?** Pinned helpers that are
+  found can add up to more than any Int. Here the refusal then gives the largest Int.
 
 ## Rules that must always hold
 1. My built and pending helpers never take more space than my budget, even once I've reconciled, or
