@@ -1,11 +1,9 @@
 # Notes
 
 ## Open questions
-- **When reconciling keeps a helper that it found and drops its built partner, does their joint plan
-  use up credit?** Here it doesn't. The drops come before the adoptions, as they do before a build,
-  so the plan keeps what it missed beyond the helpers that stay.
-- **What's the excess when it's too large for `:over_budget` to hold?** Pinned helpers that are
-  found can add up to more than any Int. Here the refusal then gives the largest Int.
+- **What should a limited list be when the start of the ordinary one would break rule 5, 7 or 9?**
+  It may drop a helper to make room for a build that's held back, or drop one for upkeep that earns
+  its keep without that build. Here the rules win, and the steps that break them are held back too.
 
 ## Rules that must always hold
 1. My built and pending helpers never take more space than my budget, even once I've reconciled, or
@@ -29,6 +27,8 @@
     an unknown version is refused.
 13. Restoring, reconciling and removing never add credit to give.
 14. A helper that I removed leaves nothing behind that makes saves or memory grow.
+15. A limited list never has more builds than my limit.
+16. Only the builds that I'm given use up credit when I ask for advice.
 
 ## Other rules
 - A helper that has never been built or pending is charged all its upkeep. A canceled build has
@@ -42,7 +42,8 @@
 - Pinning a helper doesn't ask for it to be built, since a build needs evidence.
 - The caller says how fast the past is forgotten, by giving a half-life.
 - Advice counts as followed once it's returned, and isn't taken back, even if a later list makes it
-  useless. A pending helper is never dropped for another. Asking again at once returns nothing.
+  useless. A pending helper is never dropped for another. Asking again at once returns nothing,
+  unless a limit held something back.
 - A build needs some net savings, even if it's free. Savings that equal its cost are enough, but a
   tie with the helpers that it would displace goes to them, unless it saves all that they do. At the
   end of the list, a free helper only has to save something, and as much as its upkeep.
@@ -81,3 +82,6 @@
 - A pinned, pending helper that I don't name when reconciling is canceled, and keeps its pin.
 - A helper that's found and dropped in one call hasn't become absent, so it owes the upkeep it did.
 - Removing a helper also forgets the requests whose other plans have all faded to nothing.
+- Reconciling drops before it adopts, so a found helper's plan with a partner that's dropped in the
+  same call uses up no credit.
+- An excess that's too large for `:over_budget` to hold is given as the largest Int.
