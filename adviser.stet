@@ -62,6 +62,9 @@ pub Advice is Shown {
 // How many requests it takes for evidence to count half as much.
 pub type HalfLife = Int where it >= 1
 
+// The most builds that a list may have. A build of several helpers counts as one.
+pub type BuildLimit = Int where it >= 0
+
 pub type Adviser {
   catalog: Catalog,
   ledger: Ledger,
@@ -263,7 +266,10 @@ pub fn Adviser.missed_savings(self, names: [Text]) -> Total fails Refusal {
 
 // Returns what to do now, in order. The adviser takes it that its advice is followed: the helpers
 // to drop become absent, and those to build become pending until `finish_build` or `cancel_build`.
-pub fn Adviser.advise(edit self) -> List<Advice> {
+//
+// A list with more than `max_builds` builds is cut short, but for its drops for upkeep. The steps
+// that are held back don't count as followed, and the next call searches afresh.
+pub fn Adviser.advise(edit self, max_builds: BuildLimit? = none) -> List<Advice> {
   claim builds_are_repaid(result)
   claim savings_reported(result) == (old self).uncredited() - @uncredited()
   claim every step in result {
@@ -282,19 +288,28 @@ pub fn Adviser.advise(edit self) -> List<Advice> {
     @helpers()[id] == Entry { ..entry, status: @helpers()[id].status }
   }
 
-  claim @is_advised and (result.is_empty() or not old @is_advised)
+  claim @is_advised or max_builds is not none
+  claim result.is_empty() or not old @is_advised
   claim terminates
 
   if @is_advised { return [] }
-  Draft { advice, outcome } = @best_draft()
+  var draft = @best_draft(), is_whole = true
+  if max_builds is some(limit) and count_builds(draft.advice) > limit {
+    draft = @shortened(draft.advice, limit)
+    is_whole = false
+  }
+
+  Draft { advice, outcome } = take draft
   dropped = outcome.catalog.held.missing(@catalog.droppable())
   self = outcome
 
   // This waits until the list is final, since a draft may drop a helper and then spare it.
   @ledger.note_absent(dropped)
-  @is_advised = true
+  @is_advised = is_whole
   advice
 }
+
+fn count_builds(advice: [Advice]) -> Int { advice.count(step => step is :build(_)) }
 
 // A list of advice, and the adviser that's left once it has been followed.
 data Draft { advice: List<Advice>, outcome: Adviser }
@@ -514,6 +529,41 @@ fn Adviser.move_to(edit self, lineup: Lineup, draft: [Advice]) -> List<Advice> {
   }
 
   advice
+}
+
+fn Adviser.shortened(self, advice: [Advice], limit: BuildLimit) -> Draft {
+  @followed(portion(advice, limit))
+}
+
+// The start of a list, up to its last build within the limit, and its remaining drops for upkeep.
+fn portion(advice: [Advice], limit: BuildLimit) -> List<Advice> {
+  var steps = List<Advice>(), builds = 0
+  for step in advice {
+    if builds < limit or step is :drop(_, :for_upkeep) { steps.push(step) }
+    if step is :build(_) { builds += 1 }
+  }
+
+  steps
+}
+
+// Takes some of a list's steps, in the order given. Each build is appraised afresh, and passed over
+// unless it fits and pays at its place.
+fn Adviser.followed(self, steps: [Advice]) -> Draft {
+  var advice = List<Advice>(), outcome = copy self
+  for step in steps {
+    match step {
+      :drop(name, reason) => advice += outcome.drop_helpers([@advised_id(name)], reason)
+      :build(build) => {
+        helpers = @advised_ids(build)
+        if @catalog.size_of(helpers) > outcome.catalog.free() { continue }
+        lineup = outcome.catalog.held.plus(helpers)
+        candidate = outcome.planner().justify(helpers, lineup) else continue
+        advice.push(outcome.start_build(candidate))
+      }
+    }
+  }
+
+  Draft { advice, outcome }
 }
 
 fn Adviser.drops_in(self, advice: [Advice], reason: DropReason) -> List<Id> {

@@ -1,6 +1,6 @@
 // Short ways to write advisers and requests in tests.
 
-import adviser { Advice, Adviser, Build, Helper, Plan, Request, Status, Total, Upkeep }
+import adviser { Advice, Adviser, Build, BuildLimit, Helper, Plan, Request, Status, Total, Upkeep }
 
 // Each helper is given as its name, its size and its build cost.
 pub fn adviser_with(
@@ -33,7 +33,9 @@ pub fn build_of(name: Str, savings: Int, build_cost: Int = 100) -> Advice {
 }
 
 // Asks for advice, and returns it as one line. The builds are left pending.
-pub fn advice(edit shop: Adviser) -> Text { shop.advise().map(step => "{step}").join(", ") }
+pub fn advice(edit shop: Adviser, max_builds: BuildLimit? = none) -> Text {
+  shop.advise(max_builds).map(step => "{step}").join(", ")
+}
 
 // Adds and adopts helpers. Each is given as its name, its size and what it has saved.
 pub fn install(edit shop: Adviser, helpers: [(Str, Int, Int)]) {

@@ -1,0 +1,89 @@
+// Asking for only a few builds at a time.
+
+import adviser { Advice, Adviser, Build, Plan, Request, Upkeep }
+import ./setup { advice, build_of, missed, plain_shop, restart, statuses }
+
+fn request_saving(helpers: [Text], saving: Int, upkeep: [Upkeep] = []) -> Request {
+  Request { cost: 1000, plans: [Plan { helpers, cost: 1000 - saving }], upkeep }
+}
+
+// Each saving is on a request of its own.
+fn record_savings(edit shop: Adviser, savings: [(Str, Int)]) {
+  for (name, saving) in savings { shop.record(request_saving([name], saving)) }
+}
+
+fn five_builds_due() -> Adviser {
+  var shop = plain_shop(50, "a b c d e")
+  record_savings(edit shop, [("a", 200), ("b", 300), ("c", 400), ("d", 500), ("e", 600)])
+  shop
+}
+
+test "the builds beyond my limit keep their credit, and come in later lists" {
+  var shop = five_builds_due()
+  expect shop.advise(max_builds: 2) == [build_of("e", 600), build_of("d", 500)]
+  expect statuses(shop) == [:absent, :absent, :absent, :pending, :pending]
+  expect shop.space_used() == 20 and missed(shop, "c") == 400
+  expect shop.advise(max_builds: 2) == [build_of("c", 400), build_of("b", 300)]
+  expect shop.advise() == [build_of("a", 200)]
+  expect shop.advise(max_builds: 2) == [] and shop.advise() == []
+}
+
+test "a list that's within my limit is the ordinary one, and leaves the same save" {
+  var shop = five_builds_due(), ordinary = five_builds_due()
+  given = shop.advise(max_builds: each(5, 1_000_000, Int.max_value()))
+  expect given.map(step => "{step}") == ["build e", "build d", "build c", "build b", "build a"]
+  expect given == ordinary.advise() and shop.save() == ordinary.save()
+}
+
+test "a drop for space is held back with its build" {
+  var shop = plain_shop(20, "weak mid x y")
+  for name in ["weak", "mid"] { shop.adopt(name) }
+  record_savings(edit shop, [("weak", 100), ("mid", 200), ("x", 900), ("y", 800)])
+  expect shop.advise(max_builds: 1) == [:drop("weak", :for_space), build_of("x", 900)]
+  expect shop.status("mid") == :built and missed(shop, "y") == 800
+  expect shop.advise(max_builds: 1) == [:drop("mid", :for_space), build_of("y", 800)]
+}
+
+test "a build of several helpers counts as one" {
+  var shop = plain_shop(30, "p q r")
+  shop.record(request_saving(["p", "q"], 900))
+  record_savings(edit shop, [("r", 300)])
+  partners = Build { helpers: ["p", "q"], savings: 900, upkeep: 0, build_cost: 200 }
+  expect shop.advise(max_builds: 1) == [:build(partners)]
+  expect shop.status("r") == :absent and missed(shop, "r") == 300
+}
+
+test "the drops for upkeep aren't held back, even by a limit of 0" {
+  var shop = plain_shop(30, "drain a b")
+  shop.adopt("drain")
+  shop.record(Request { cost: 1000, upkeep: [Upkeep { helper: "drain", cost: 200 }] })
+  record_savings(edit shop, [("a", 500), ("b", 400)])
+
+  var hurried = copy shop
+  expect advice(edit hurried, max_builds: 1) == "build a, drop drain for upkeep"
+  expect advice(edit shop, max_builds: 0) == "drop drain for upkeep"
+  expect shop.advise() == [build_of("a", 500), build_of("b", 400)]
+}
+
+test "what was held back is still due after a restart, with the upkeep that it owed" {
+  var shop = plain_shop(30, "a b c")
+  record_savings(edit shop, [("a", 900)])
+  shop.record(request_saving(["b"], 400, [Upkeep { helper: "b", cost: 50 }]))
+  record_savings(edit shop, [("c", 300)])
+  expect advice(edit shop, max_builds: 1) == "build a"
+  restart(edit shop)
+  charged = Build { helpers: ["b"], savings: 400, upkeep: 50, build_cost: 100 }
+  expect shop.advise(max_builds: 1) == [:build(charged)]
+  record_savings(edit shop, [("c", 200)])
+  expect shop.advise() == [build_of("c", 500)]
+}
+
+test "a list that's held back whole changes nothing" {
+  var shop = plain_shop(10, "old x")
+  shop.adopt("old")
+  shop.record(request_saving(["old"], 100, [Upkeep { helper: "old", cost: 50 }]))
+  record_savings(edit shop, [("x", 900)])
+  before = shop.save()
+  expect shop.advise(max_builds: 0) == [] and shop.save() == before
+  expect advice(edit shop) == "drop old for space, build x"
+}
