@@ -405,8 +405,9 @@ fn Adviser.corrected(self, take draft: Draft, edit left_out: Set<Id>) -> Draft? 
   none
 }
 
-// If a draft has a fault, returns the helpers that it should end up with instead.
-fn Adviser.correction(self, draft: Draft) -> Lineup? {
+// If a draft has a fault, returns the helpers that it should end up with instead. One that's cut
+// short is only held to the rules that must always hold, so that it stays close to the whole list.
+fn Adviser.correction(self, draft: Draft, is_cut_short: Bool = false) -> Lineup? {
   proved require @leads_to(draft.advice, draft.outcome)
   claim if result is some(lineup) { @catalog.can_reach(lineup) } else { @may_return(draft) }
   claim terminates
@@ -439,7 +440,7 @@ fn Adviser.correction(self, draft: Draft) -> Lineup? {
   burdens = @drops_in(advice, :for_upkeep)
   dropped = @drops_in(advice, :for_space) + burdens
   if dropped.is_empty() { return none }
-  if hindsight.worth_sparing(planner, dropped) is some(ids) {
+  if hindsight.worth_sparing(planner, dropped, is_cut_short) is some(ids) {
     proof lemmas.more_helpers(outcome.catalog, held, ids)
     return held.plus(ids)
   }
@@ -448,9 +449,11 @@ fn Adviser.correction(self, draft: Draft) -> Lineup? {
   if outcome.has_room_for_a_victim(advice) { return held }
 
   prove @may_return(draft)
-  eligible = @catalog.droppable().filter(id => not burdens.has(id))
-  traded = sparing.trade_up(outcome.catalog, outcome.ledger, eligible, planner.valuation())
-  if traded != held { return traded }
+  if not is_cut_short {
+    eligible = @catalog.droppable().filter(id => not burdens.has(id))
+    traded = sparing.trade_up(outcome.catalog, outcome.ledger, eligible, planner.valuation())
+    if traded != held { return traded }
+  }
 
   hindsight.outweighed(planner, builds, dropped)
 }
@@ -480,6 +483,13 @@ fn Adviser.rewritten(self, advice: [Advice], lineup: Lineup) -> Draft {
 
   var outcome = copy self
   kept = outcome.move_to(lineup, advice)
+  @with_true_reasons(kept, outcome)
+}
+
+fn Adviser.with_true_reasons(self, kept: [Advice], take outcome: Adviser) -> Draft {
+  proved require @leads_to(kept, outcome)
+  claim @leads_to(result.advice, result.outcome)
+
   reworded = kept.map(step => outcome.with_true_reason(step))
   prove every entry in @helpers() { status_after(reworded, entry) == status_after(kept, entry) }
   prove savings_reported(reworded) == savings_reported(kept)
@@ -532,7 +542,7 @@ fn Adviser.move_to(edit self, lineup: Lineup, draft: [Advice]) -> List<Advice> {
 }
 
 fn Adviser.shortened(self, advice: [Advice], limit: BuildLimit) -> Draft {
-  @followed(portion(advice, limit))
+  @mended(portion(advice, limit))
 }
 
 // The start of a list, up to its last build within the limit, and its remaining drops for upkeep.
@@ -544,6 +554,61 @@ fn portion(advice: [Advice], limit: BuildLimit) -> List<Advice> {
   }
 
   steps
+}
+
+// A step may only have been right beside one that's held back, and then it's held back too.
+fn Adviser.mended(self, steps: [Advice]) -> Draft {
+  var draft = @followed(steps)
+
+  // Each pass holds back at least one step.
+  for _ in steps {
+    lineup = @clash(draft) else return draft
+    draft = @cut_down(draft.advice, lineup)
+  }
+
+  Draft { advice: [], outcome: self }
+}
+
+// If part of a list breaks a rule by itself, returns the helpers that it should end up with
+// instead. Drops are given up before builds are, since a build may need the helper that's spared.
+fn Adviser.clash(self, draft: Draft) -> Lineup? {
+  Draft { advice, outcome } = draft
+  (planner, held) = (outcome.planner(), outcome.catalog.held)
+  victims = @drops_in(advice, :for_space)
+
+  // A corrected list starts with the victims of all its builds, too many to spare one at a time.
+  if outcome.has_room_for_a_victim(advice) {
+    crowded = held.plus(victims)
+    shortfall = @catalog.size_of(victims) - outcome.catalog.free()
+    needed = planner.victims_for(crowded, shortfall, victims) else panic("they made room before")
+    return crowded.minus(needed)
+  }
+
+  dropped = victims + @drops_in(advice, :for_upkeep)
+  if hindsight.worth_sparing(planner, dropped, is_cut_short: true) is some(ids) {
+    return held.plus(ids)
+  }
+
+  if @correction(draft, is_cut_short: true) is some(lineup) { return lineup }
+  if victims.is_empty() { return none }
+  hindsight.outweighed_together(planner, @builds_in(advice), dropped)
+}
+
+// Keeps the steps that lead to a lineup. They stay in order, unless a build then needs a later
+// drop.
+fn Adviser.cut_down(self, advice: [Advice], lineup: Lineup) -> Draft {
+  steps = advice.filter(step => match step {
+    :build(build) => lineup.has_all(@advised_ids(build))
+    :drop(name, _) => not lineup.has(@advised_id(name))
+  })
+
+  var draft = @followed(steps)
+  if draft.advice.size < steps.size {
+    draft = @followed(steps.sorted_by(step => step is :build(_)))
+  }
+
+  Draft { advice: kept, outcome } = take draft
+  @with_true_reasons(kept, outcome)
 }
 
 // Takes some of a list's steps, in the order given. Each build is appraised afresh, and passed over

@@ -49,8 +49,9 @@ fn repays(planner: Planner, ids: [Id]) -> Bool {
 // This goes by what the helpers save, since their missed savings have been given as credit.
 fn gain(planner: Planner, ids: [Id]) -> Total { planner.gain(ids, planner.catalog.held) }
 
-// The dropped helper, or partners, that it's best to spare, of those that fit and are no burden.
-pub fn worth_sparing(planner: Planner, dropped: [Id]) -> List<Id>? {
+// The dropped helper, or partners, that it's best to spare, of those that fit and are no burden. In
+// a list that's cut short, one isn't spared just to stand in for a pending duplicate.
+pub fn worth_sparing(planner: Planner, dropped: [Id], is_cut_short: Bool) -> List<Id>? {
   claim if result is some(ids) {
     planner.catalog.space_of(ids) <= planner.catalog.free()
   } else {
@@ -62,8 +63,21 @@ pub fn worth_sparing(planner: Planner, dropped: [Id]) -> List<Id>? {
 
   Planner { catalog, ledger, .. } = planner
   var sets = ledger.sets_among(dropped, catalog.held)
-  sets.retain(ids => catalog.size_of(ids) <= catalog.free() and not planner.would_be_burden(ids))
+  if is_cut_short { sets += dropped.map(id => with_partners(id, sets)) }
+  sets.retain(ids => {
+    if catalog.size_of(ids) > catalog.free() { return false }
+    if is_cut_short { return ledger.worth_beside(ids, catalog.held) >= 0 }
+    not planner.would_be_burden(ids)
+  })
+
   sets.max_by(ids => ledger.worth_beside(ids, catalog.held))
+}
+
+// Helpers that were dropped to make room may only earn their keep from several plans at once.
+fn with_partners(id: Id, sets: [List<Id>]) -> List<Id> {
+  var ids = sets.filter(set => set.has(id)).join([]).sorted()
+  ids.dedup()
+  ids
 }
 
 // Finds the weakest build that doesn't outweigh the dropped helpers which could have its space, and
@@ -93,6 +107,19 @@ pub fn outweighed(planner: Planner, builds: [List<Id>], dropped: [Id]) -> Lineup
   }
 
   none
+}
+
+// The same for the two weakest builds together, then the three weakest, and so on. They may share
+// the space of a victim that only a build which was held back could outweigh.
+pub fn outweighed_together(planner: Planner, builds: [List<Id>], dropped: [Id]) -> Lineup? {
+  ranked = builds.sorted_by(helpers => gain(planner, helpers))
+  var groups = List<List<Id>>(), weakest = List<Id>()
+  for at, helpers in ranked {
+    for id in helpers { weakest.push_unique(id) }
+    if at > 0 { groups.push(weakest) }
+  }
+
+  outweighed(planner, groups, dropped)
 }
 
 // Fills the room beside a lineup with those of the sets that add something, the best first.

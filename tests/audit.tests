@@ -2,6 +2,7 @@
 
 import adviser { Advice, Adviser, Build, Helper, Plan, Refusal, Request, Upkeep }
 import random { Rng }
+import ./setup { still_due }
 
 const names: List<Text> = ["a", "b", "c", "d", "e", "f"]
 const steps_per_session = 200
@@ -34,6 +35,9 @@ data Model {
 
   // `revise` only drops other helpers.
   being_revised: Text? = none,
+
+  // A list that's cut short keeps to the ordinary list's victims.
+  is_cut_short: Bool = false,
 }
 
 fn cost_with(request: Request, present: Set<Text>) -> Int {
@@ -118,6 +122,14 @@ fn Model.expect_needed(self, victims: [Text]) {
   expect victims.all(name => @used() + @helpers[name].size > @budget)
 }
 
+fn builds_of(advice: [Advice]) -> List<Build> {
+  advice.filter_map(step => if step is :build(build) { build } else { none })
+}
+
+fn drops_of(advice: [Advice]) -> List<Text> {
+  advice.filter_map(step => if step is :drop(name, _) { copy name } else { none })
+}
+
 fn Model.audit(edit self, advice: [Advice]) {
   cost_before = @workload_cost(@held)
 
@@ -130,8 +142,7 @@ fn Model.audit(edit self, advice: [Advice]) {
 
   expect @follow(advice[first_build..]).is_empty()
   for name in unexplained { expect @is_better_without(Set.of([copy name])) }
-  dropped = advice.filter_map(step => if step is :drop(name, _) { copy name } else { none })
-  for step in advice { @audit_in_hindsight(step, dropped) }
+  for step in advice { @audit_in_hindsight(step, drops_of(advice)) }
 
   build_costs =
     advice.filter_map(step => if step is :build(build) { build.build_cost } else { none })
@@ -179,7 +190,7 @@ fn Model.audit_in_hindsight(self, step: Advice, dropped: [Text]) {
       expect not @held.has(name)
       if reason == :for_space {
         @expect_needed([name])
-        @expect_weakest_of_its_size(name)
+        if not @is_cut_short { @expect_weakest_of_its_size(name) }
       }
     }
   }
@@ -324,13 +335,16 @@ test "all advice stands up to an audit" (seed: u32, half_life: HalfLife) {
   }
 }
 
-fn audit_one_list(edit rng: Rng, edit shop: Adviser, edit model: Model, requests: Int) {
+fn record_requests(edit rng: Rng, edit shop: Adviser, edit model: Model, requests: Int) {
   for _ in 0..requests {
     request = random_request(edit rng)
     shop.record(request)
     model.record(request)
   }
+}
 
+fn audit_one_list(edit rng: Rng, edit shop: Adviser, edit model: Model, requests: Int) {
+  record_requests(edit rng, edit shop, edit model, requests)
   audit_advice(edit shop, edit model)
   model.expect_same_state(shop)
 }
@@ -348,9 +362,8 @@ test "long lists stand up to an audit" {
   audit_one_list(edit rng, edit shop, edit model, requests: 4 + rng.below(20))
 }
 
-// Here the budget starts out full, so nearly every build needs a drop.
-test "crowded lists stand up to an audit" {
-  var rng = random.new(each(0..3000))
+// The budget starts out full, so nearly every build needs a drop.
+fn crowded_start(edit rng: Rng) -> (Adviser, Model) {
   var (shop, model) = random_start(edit rng, budget: 20, half_life: 10)
   for name in names[..2 + rng.below(3)] {
     shop.adopt(name)
@@ -359,6 +372,12 @@ test "crowded lists stand up to an audit" {
 
   model.budget = model.used()
   expect shop.set_budget(model.budget) == []
+  (shop, model)
+}
+
+test "crowded lists stand up to an audit" {
+  var rng = random.new(each(0..3000))
+  var (shop, model) = crowded_start(edit rng)
   audit_one_list(edit rng, edit shop, edit model, requests: 10 + rng.below(30))
 }
 
@@ -456,5 +475,117 @@ test "sessions that reconcile, remove and restart stand up to an audit" {
     expect shop.save() == save
     model.expect_same_state(shop)
     for name in names { expect shop.missed_savings([name]) == model.missed([name]) }
+  }
+}
+
+// The ticket's words: the start of a list, and its remaining drops for upkeep.
+fn cut_short(ordinary: [Advice], limit: Int) -> List<Advice> {
+  places = List.filled_by(ordinary.size, at => at).filter(at => ordinary[at] is :build(_))
+  end = if limit == 0 { 0 } else { places[limit - 1] + 1 }
+  ordinary[..end] + ordinary[end..].filter(step => step is :drop(_, :for_upkeep))
+}
+
+fn subsets(items: [Text]) -> List<Set<Text>> {
+  var found: List<Set<Text>> = [Set()]
+  for item in items {
+    found += found.map(subset => subset.union(Set.of([copy item])))
+  }
+
+  found
+}
+
+// Whether following these steps would break rule 5, 7 or 9 of NOTES.md. A build that ties with
+// its victims may be advised or not, since that depends on whether it saves all that they do.
+fn Model.would_break_a_rule(self, steps: [Advice], counts_ties: Bool) -> Bool {
+  builds = builds_of(steps)
+  built = builds.flat_map(build => build.helpers)
+  after = @held.difference(Set.of(drops_of(steps))).union(Set.of(built))
+  for step in steps {
+    if step is :drop(name, :for_space) and @size_of(after) + @helpers[name].size <= @budget {
+      return true
+    }
+  }
+
+  for helpers in builds.map(build => build.helpers) + built.map(name => [name]) {
+    net_saving = @workload_cost(after.difference(Set.of(helpers))) - @workload_cost(after)
+    if net_saving + @upkeep(helpers) <= 0 or net_saving < @cost_of(Set.of(helpers)) { return true }
+  }
+
+  // I'd do as well to keep some of the dropped helpers, in place of whichever builds that takes.
+  for spared in subsets(drops_of(steps)).filter(subset => not subset.is_empty()) {
+    for leaders in subsets(builds.map(build => build.helpers[0])) {
+      left_out = builds.filter(build => leaders.has(build.helpers[0]))
+      skipped = Set.of(left_out.flat_map(build => build.helpers))
+      instead = after.difference(skipped).union(spared)
+      if @size_of(instead) > @budget { continue }
+      lead = @workload_cost(instead) - @workload_cost(after) - @cost_of(skipped)
+      if lead < 0 or (lead == 0 and (counts_ties or skipped.is_empty())) { return true }
+    }
+  }
+
+  false
+}
+
+fn Model.cost_of(self, helpers: Set<Text>) -> Int {
+  helpers.keys().sum(name => @helpers[name].build_cost)
+}
+
+// Returns whether the list had to differ from the ticket's words.
+fn audit_limited_advice(edit shop: Adviser, edit model: Model, limit: Int) -> Bool {
+  var unlimited = copy shop
+  ordinary = unlimited.advise()
+  given = shop.advise(max_builds: limit)
+  if builds_of(ordinary).size <= limit {
+    expect given == ordinary and shop.save() == unlimited.save()
+    model.audit(given)
+    return false
+  }
+
+  start = cut_short(ordinary, limit)
+  expect given == start or model.would_break_a_rule(start, counts_ties: true)
+  expect not model.would_break_a_rule(given, counts_ties: false)
+  expect builds_of(given).size <= limit
+  expect builds_of(given).all(build => builds_of(ordinary).any(due => due.helpers == build.helpers))
+  expect drops_of(given).all(name => drops_of(ordinary).has(name))
+
+  model.is_cut_short = true
+  model.audit(given)
+  model.is_cut_short = false
+  model.expect_same_state(shop)
+  for name in names { expect shop.missed_savings([name]) == model.missed([name]) }
+
+  var asked_again = copy shop
+  expect asked_again.advise() == still_due(shop)
+  given != start
+}
+
+test "a crowded list stands up to an audit at every limit" {
+  set_time_limit(120s)
+  var mended_lists = 0
+  for seed in 0..10_000 {
+    var rng = random.new(seed)
+    var (shop, model) = crowded_start(edit rng)
+    record_requests(edit rng, edit shop, edit model, requests: 10 + rng.below(30))
+    for limit in 0..=builds_of(still_due(shop)).size {
+      var limited = copy shop, follower = copy model
+      if audit_limited_advice(edit limited, edit follower, limit) { mended_lists += 1 }
+    }
+  }
+
+  expect mended_lists >= 50
+}
+
+test "sessions that mix limited and ordinary calls stand up to an audit" {
+  var rng = random.new(each(0..500))
+  var (shop, model) = random_start(edit rng, budget: 8, half_life: 5 + rng.below(50))
+  for _ in 0..steps_per_session {
+    if rng.below(10) == 0 {
+      _ = audit_limited_advice(edit shop, edit model, limit: rng.below(3))
+      shop = Adviser.restore(shop.save())
+    } else {
+      take_random_step(edit rng, edit shop, edit model) catch Refusal(_) {}
+    }
+
+    model.expect_same_state(shop)
   }
 }

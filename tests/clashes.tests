@@ -1,0 +1,84 @@
+// The start of a list may break a rule that the whole list keeps. Then more is held back.
+
+import adviser { Adviser }
+import ./setup { advice, adviser_with, build_of, install, missed, query, still_due, write }
+
+fn whole_list(shop: Adviser) -> Text { still_due(shop).map(step => "{step}").join(", ") }
+
+fn record_each(edit shop: Adviser, plans: [(Str, Int)]) {
+  for plan in plans { shop.record(query([plan])) }
+}
+
+test "of the drops that open a list, I only get those that my builds need" {
+  var shop = adviser_with(12, [("x", 4, 100), ("y", 5, 100)])
+  install(edit shop, [("small", 2, 100), ("big", 8, 500), ("other", 2, 150)])
+  record_each(edit shop, [("x", 900), ("y", 800)])
+  expect whole_list(shop) == "drop small for space, drop big for space, build x, build y"
+  expect advice(edit shop, max_builds: 0) == ""
+  expect advice(edit shop, max_builds: 1) == "drop big for space, build x"
+  expect advice(edit shop, max_builds: 1) == "drop small for space, build y"
+}
+
+test "a victim stays if a later drop for upkeep leaves room for it" {
+  var shop = adviser_with(20, [("costly", 10, 1000), ("x", 10, 100), ("y", 5, 100)])
+  shop.adopt("costly")
+  install(edit shop, [("drain", 5, 0)])
+  for request in [write("costly", 300), write("drain", 100)] { shop.record(request) }
+  record_each(edit shop, [("x", 900), ("y", 800)])
+  expect whole_list(shop) == "drop costly for space, build x, build y, drop drain for upkeep"
+  expect advice(edit shop, max_builds: 1) == "drop drain for upkeep, build x"
+}
+
+test "a helper isn't dropped for upkeep while the partner that it needs stays" {
+  var shop = adviser_with(11, [("x", 0, 100), ("y", 10, 100)])
+  install(edit shop, [("partner", 10, 0), ("needy", 1, 0), ("drain", 0, 0)])
+  for request in [write("needy", 200), write("drain", 100)] { shop.record(request) }
+  record_each(edit shop, [("needy partner", 400), ("x", 900), ("y", 800)])
+  expect whole_list(shop)
+    == "build x, drop partner for space, build y, drop needy for upkeep, drop drain for upkeep"
+
+  var idle = copy shop
+  expect advice(edit idle, max_builds: 0) == "drop drain for upkeep"
+  expect advice(edit shop, max_builds: 1) == "build x, drop drain for upkeep"
+}
+
+test "helpers aren't dropped for upkeep if they earn their keep from several plans together" {
+  var shop = adviser_with(3, [("x", 3, 100)])
+  install(edit shop, [("a", 1, 0), ("b", 1, 0), ("hub", 1, 0)])
+  for request in [write("a", 100), write("b", 100), write("hub", 300)] { shop.record(request) }
+  record_each(edit shop, [("a hub", 300), ("b hub", 300), ("x", 900)])
+  expect advice(edit shop, max_builds: 0) == ""
+}
+
+// Once `a` and `b` are built, `wide` only saves anything together with `partner`.
+test "a build is held back if it wouldn't repay its cost without one that's held back" {
+  var shop =
+    adviser_with(10, [("wide", 0, 100), ("a", 0, 100), ("b", 0, 100), ("partner", 10, 100)])
+  install(edit shop, [("old", 10, 0)])
+  shop.record(query([("old", 400), ("a", 400)]))
+  for narrow in ["a", "b"] { shop.record(query([("wide", 600), (narrow, 900)])) }
+  record_each(edit shop, [("wide partner", 250)])
+  expect whole_list(shop) == "build wide, build a, build b, drop old for space, build partner"
+  expect shop.advise(max_builds: 3) == [build_of("a", 900), build_of("b", 900)]
+  expect missed(shop, "wide partner") == 250
+}
+
+// The first builds could each have had the space of an idle helper, but `last` needs that of `big`.
+fn sharing_a_victim(first_saving: Int) -> Adviser {
+  var shop = adviser_with(12, [("x", 1, 100), ("y", 1, 100), ("last", 8, 100), ("free", 0, 100)])
+  install(edit shop, [("idle", 2, 0), ("big", 10, 1000)])
+  record_each(edit shop, [("free", 9000), ("x", first_saving), ("y", 600), ("last", 1200)])
+  expect whole_list(shop) == "drop big for space, build free, build x, build y, build last"
+  shop
+}
+
+test "a helper isn't dropped for builds that are worth no more, alone or together" {
+  var shop = sharing_a_victim(first_saving: 600)
+  expect shop.advise(max_builds: each(2, 3)) == [build_of("free", 9000)]
+  expect shop.status("big") == :built and missed(shop, "x") == 600
+}
+
+test "a helper is dropped for builds that are worth more together" {
+  var shop = sharing_a_victim(first_saving: 601)
+  expect advice(edit shop, max_builds: 3) == "drop big for space, build free, build x, build y"
+}
