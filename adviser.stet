@@ -541,16 +541,31 @@ fn Adviser.move_to(edit self, lineup: Lineup, draft: [Advice]) -> List<Advice> {
   advice
 }
 
+// If none of a list's first builds can be given, the next ones are tried. Otherwise each call might
+// find the same list again, and never get past its start.
 fn Adviser.shortened(self, advice: [Advice], limit: BuildLimit) -> Draft {
-  @mended(portion(advice, limit))
+  start = @mended(portion(advice, skipped: 0, limit))
+  if limit == 0 or count_builds(start.advice) > 0 { return start }
+  for skipped in limit..count_builds(advice) by limit {
+    later = @mended(portion(advice, skipped, limit))
+    if count_builds(later.advice) > 0 { return later }
+  }
+
+  start
 }
 
-// The start of a list, up to its last build within the limit, and its remaining drops for upkeep.
-fn portion(advice: [Advice], limit: BuildLimit) -> List<Advice> {
-  var steps = List<Advice>(), builds = 0
+// The builds that follow the skipped ones, up to the limit, with the drops that come before the
+// last of them and the remaining drops for upkeep.
+fn portion(advice: [Advice], skipped: Int, limit: BuildLimit) -> List<Advice> {
+  var steps = List<Advice>(), place = -skipped
   for step in advice {
-    if builds < limit or step is :drop(_, :for_upkeep) { steps.push(step) }
-    if step is :build(_) { builds += 1 }
+    is_kept = match step {
+      :build(_) => 0 <= place < limit
+      :drop(_, reason) => place < limit or reason == :for_upkeep
+    }
+
+    if is_kept { steps.push(step) }
+    if step is :build(_) { place += 1 }
   }
 
   steps

@@ -82,3 +82,16 @@ test "a helper is dropped for builds that are worth more together" {
   var shop = sharing_a_victim(first_saving: 601)
   expect advice(edit shop, max_builds: 3) == "drop big for space, build free, build x, build y"
 }
+
+test "first builds that can't be given don't hold up the rest for good" {
+  var shop = sharing_a_victim(first_saving: 600)
+  expect advice(edit shop, max_builds: 1) == "build free"
+  expect whole_list(shop) == "drop big for space, build x, build y, build last"
+
+  var patient = copy shop
+  expect advice(edit patient, max_builds: 2) == "drop big for space, build last"
+  expect advice(edit shop, max_builds: 1) == "drop big for space, build last"
+  expect advice(edit shop, max_builds: 1) == "build x"
+  expect advice(edit shop, max_builds: 1) == "build y"
+  expect advice(edit shop, max_builds: 1) == "" and shop.status("idle") == :built
+}
