@@ -109,14 +109,18 @@ pub fn outweighed(planner: Planner, builds: [List<Id>], dropped: [Id]) -> Lineup
   none
 }
 
-// The same for the two weakest builds together, then the three weakest, and so on. They may share
-// the space of a victim that only a build which was held back could outweigh.
+// The same for several builds together, which may share the space of a victim that only a build
+// which was held back could outweigh. The groups are as many of the weakest builds as it takes to
+// make room for each dropped helper, and then all the builds.
 pub fn outweighed_together(planner: Planner, builds: [List<Id>], dropped: [Id]) -> Lineup? {
-  ranked = builds.sorted_by(helpers => gain(planner, helpers))
+  catalog = planner.catalog
   var groups = List<List<Id>>(), weakest = List<Id>()
-  for at, helpers in ranked {
+  for at, helpers in builds.sorted_by(helpers => gain(planner, helpers)) {
+    room = catalog.free() + catalog.size_of(weakest)
+    more_room = room + catalog.size_of(helpers)
     for id in helpers { weakest.push_unique(id) }
-    if at > 0 { groups.push(weakest) }
+    makes_room = dropped.any(id => room < catalog.size_of([id]) <= more_room)
+    if at > 0 and (makes_room or at == builds.size - 1) { groups.push(weakest) }
   }
 
   outweighed(planner, groups, dropped)
