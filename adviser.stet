@@ -270,6 +270,7 @@ pub fn Adviser.missed_savings(self, names: [Text]) -> Total fails Refusal {
 // A list with more than `max_builds` builds is cut short, but for its drops for upkeep. The steps
 // that are held back don't count as followed, and the next call searches afresh.
 pub fn Adviser.advise(edit self, max_builds: BuildLimit? = none) -> List<Advice> {
+  claim if max_builds is some(limit) { builds_among(result) <= limit }
   claim builds_are_repaid(result)
   claim savings_reported(result) == (old self).uncredited() - @uncredited()
   claim every step in result {
@@ -489,6 +490,7 @@ fn Adviser.rewritten(self, advice: [Advice], lineup: Lineup) -> Draft {
 fn Adviser.with_true_reasons(self, kept: [Advice], take outcome: Adviser) -> Draft {
   proved require @leads_to(kept, outcome)
   claim @leads_to(result.advice, result.outcome)
+  claim builds_among(result.advice) == builds_among(kept)
 
   reworded = kept.map(step => outcome.with_true_reason(step))
   prove every entry in @helpers() { status_after(reworded, entry) == status_after(kept, entry) }
@@ -544,6 +546,9 @@ fn Adviser.move_to(edit self, lineup: Lineup, draft: [Advice]) -> List<Advice> {
 // If none of a list's first builds can be given, the next ones are tried. Otherwise each call might
 // find the same list again, and never get past its start.
 fn Adviser.shortened(self, advice: [Advice], limit: BuildLimit) -> Draft {
+  claim @may_return(result) and builds_among(result.advice) <= limit
+  claim terminates
+
   start = @mended(portion(advice, skipped: 0, limit))
   if limit == 0 or count_builds(start.advice) > 0 { return start }
   for skipped in limit..count_builds(advice) by limit {
@@ -557,8 +562,12 @@ fn Adviser.shortened(self, advice: [Advice], limit: BuildLimit) -> Draft {
 // The builds that follow the skipped ones, up to the limit, with the drops that come before the
 // last of them and the remaining drops for upkeep.
 fn portion(advice: [Advice], skipped: Int, limit: BuildLimit) -> List<Advice> {
+  claim builds_among(result) <= limit
+
   var steps = List<Advice>(), place = -skipped
   for step in advice {
+    invariant builds_among(steps) <= max(min(place, limit), 0)
+
     is_kept = match step {
       :build(_) => 0 <= place < limit
       :drop(_, reason) => place < limit or reason == :for_upkeep
@@ -573,10 +582,16 @@ fn portion(advice: [Advice], skipped: Int, limit: BuildLimit) -> List<Advice> {
 
 // A step may only have been right beside one that's held back, and then it's held back too.
 fn Adviser.mended(self, steps: [Advice]) -> Draft {
+  claim @may_return(result) and builds_among(result.advice) <= builds_among(steps)
+  claim terminates
+
   var draft = @followed(steps)
 
   // Each pass holds back at least one step.
   for _ in steps {
+    invariant @leads_to(draft.advice, draft.outcome)
+    invariant builds_among(draft.advice) <= builds_among(steps)
+
     lineup = @clash(draft) else return draft
     draft = @cut_down(draft.advice, lineup)
   }
@@ -587,6 +602,10 @@ fn Adviser.mended(self, steps: [Advice]) -> Draft {
 // If part of a list breaks a rule by itself, returns the helpers that it should end up with
 // instead. Drops are given up before builds are, since a build may need the helper that's spared.
 fn Adviser.clash(self, draft: Draft) -> Lineup? {
+  proved require @leads_to(draft.advice, draft.outcome)
+  claim if result is none { @may_return(draft) }
+  claim terminates
+
   Draft { advice, outcome } = draft
   (planner, held) = (outcome.planner(), outcome.catalog.held)
   victims = @drops_in(advice, :for_space)
@@ -612,6 +631,9 @@ fn Adviser.clash(self, draft: Draft) -> Lineup? {
 // Keeps the steps that lead to a lineup. They stay in order, unless a build then needs a later
 // drop.
 fn Adviser.cut_down(self, advice: [Advice], lineup: Lineup) -> Draft {
+  claim @leads_to(result.advice, result.outcome)
+  claim builds_among(result.advice) <= builds_among(advice)
+
   steps = advice.filter(step => match step {
     :build(build) => lineup.has_all(@advised_ids(build))
     :drop(name, _) => not lineup.has(@advised_id(name))
@@ -626,24 +648,44 @@ fn Adviser.cut_down(self, advice: [Advice], lineup: Lineup) -> Draft {
   @with_true_reasons(kept, outcome)
 }
 
-// Takes some of a list's steps, in the order given. Each build is appraised afresh, and passed over
-// unless it fits and pays at its place.
+// Takes some of a list's steps, in the order given.
 fn Adviser.followed(self, steps: [Advice]) -> Draft {
+  claim @leads_to(result.advice, result.outcome)
+  claim builds_among(result.advice) <= builds_among(steps)
+
   var advice = List<Advice>(), outcome = copy self
-  for step in steps {
-    match step {
-      :drop(name, reason) => advice += outcome.drop_helpers([@advised_id(name)], reason)
-      :build(build) => {
-        helpers = @advised_ids(build)
-        if @catalog.size_of(helpers) > outcome.catalog.free() { continue }
-        lineup = outcome.catalog.held.plus(helpers)
-        candidate = outcome.planner().justify(helpers, lineup) else continue
-        advice.push(outcome.start_build(candidate))
-      }
-    }
+  for at, step in steps {
+    invariant @leads_to(advice, outcome)
+    invariant builds_among(advice) <= builds_among(steps[..at])
+
+    spec before = outcome
+    taken = outcome.take_step(step)
+    proof joined(self, advice, before, taken, outcome)
+    advice += taken
   }
 
   Draft { advice, outcome }
+}
+
+// A build is appraised afresh, and passed over unless it fits and pays now.
+fn Adviser.take_step(edit self, step: Advice) -> List<Advice> {
+  claim (old self).leads_to(result, self)
+  claim builds_among(result) <= if step is :build(_) { 1 } else { 0 }
+
+  match step {
+    :drop(name, reason) => {
+      id = @advised_id(name)
+      if not @catalog.entries[id].can_be_dropped() { panic("a list drops a built helper once") }
+      @drop_helpers([id], reason)
+    }
+    :build(build) => {
+      helpers = @advised_ids(build)
+      if @catalog.size_of(helpers) > @catalog.free() { return [] }
+      candidate = @planner().justify(helpers, @catalog.held.plus(helpers)) else return []
+      prove @catalog.held.without([]) == @catalog.held
+      [@start_build(candidate)]
+    }
+  }
 }
 
 fn Adviser.drops_in(self, advice: [Advice], reason: DropReason) -> List<Id> {
@@ -1134,6 +1176,8 @@ spec fn Adviser.has_lost_only(self, removed: Int, before: Adviser) -> Bool {
       and @ledger.upkeep_at(id) == before.ledger.upkeep_at(old_id)
   }
 }
+
+spec fn builds_among(advice: [Advice]) -> Int { advice.count(step => step is :build(_)) }
 
 spec fn savings_reported(advice: [Advice]) -> Int {
   advice.sum(step => if step is :build(build) { build.savings } else { 0 })

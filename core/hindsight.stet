@@ -113,6 +113,8 @@ pub fn outweighed(planner: Planner, builds: [List<Id>], dropped: [Id]) -> Lineup
 // which was held back could outweigh. The groups are as many of the weakest builds as it takes to
 // make room for each dropped helper, and then all the builds.
 pub fn outweighed_together(planner: Planner, builds: [List<Id>], dropped: [Id]) -> Lineup? {
+  proved require every helpers in builds { planner.catalog.held.holds_all(helpers) }
+
   catalog = planner.catalog
   var groups = List<List<Id>>(), weakest = List<Id>()
   for at, helpers in builds.sorted_by(helpers => gain(planner, helpers)) {
