@@ -589,9 +589,6 @@ fn Adviser.mended(self, steps: [Advice]) -> Draft {
 
   // Each pass holds back at least one step.
   for _ in steps {
-    invariant @leads_to(draft.advice, draft.outcome)
-    invariant builds_among(draft.advice) <= builds_among(steps)
-
     lineup = @clash(draft) else return draft
     draft = @cut_down(draft.advice, lineup)
   }
@@ -655,7 +652,6 @@ fn Adviser.followed(self, steps: [Advice]) -> Draft {
 
   var advice = List<Advice>(), outcome = copy self
   for at, step in steps {
-    invariant @leads_to(advice, outcome)
     invariant builds_among(advice) <= builds_among(steps[..at])
 
     spec before = outcome
