@@ -4,6 +4,8 @@
 - **What should a limited list be when the start of the ordinary one would break rule 5, 7 or 9?**
   It may drop a helper to make room for a build that's held back, or drop one for upkeep that earns
   its keep without that build. Here the rules win, and the steps that break them are held back too.
+- **What if that leaves no build at all?** Each call would find the same list, and never get past
+  its start. So here the list's next builds are given instead, up to the limit.
 
 ## Rules that must always hold
 1. My built and pending helpers never take more space than my budget, even once I've reconciled, or
@@ -82,6 +84,14 @@
 - A pinned, pending helper that I don't name when reconciling is canceled, and keeps its pin.
 - A helper that's found and dropped in one call hasn't become absent, so it owes the upkeep it did.
 - Removing a helper also forgets the requests whose other plans have all faded to nothing.
+- A limited list only builds and drops helpers that the ordinary one does, so a victim isn't traded
+  for another helper of its size. Of those victims, the weakest that make enough room are dropped.
+- When a limited list would break a rule, it gives up drops before builds, and holds a build back
+  whole. The rest keep their order, unless a build needs the space of a later drop, and then the
+  drops come first. Its builds' savings and its drops' reasons are those of the list that I get.
+- A limited list that drops for space also weighs its builds together against what it drops.
+- A limited list doesn't hold back a drop for upkeep just so that the helper can stand in for a
+  pending duplicate, unless it's being mended for another reason.
 - Reconciling drops before it adopts, so a found helper's plan with a partner that's dropped in the
   same call uses up no credit.
 - An excess that's too large for `:over_budget` to hold is given as the largest Int.

@@ -48,6 +48,7 @@ demo/main.stet is a longer example. `stet build demo/main.stet -o tmp/demo` buil
 | `remove(name)` | Forgets an absent, unpinned helper, with its upkeep and every plan that needs it. |
 | `record(request)` | Adds a request to the evidence. |
 | `advise()` | Returns drops and builds, in order. Dropped helpers become absent, and new ones pending. |
+| `advise(max_builds: 2)` | The same, with no more builds than that. The rest is held back for a later call. |
 | `finish_build(name)`, `cancel_build(name)` | Ends a pending build. |
 | `adopt(name)`, `discard(name)` | Adds or drops a built helper by your own choice. |
 | `pin(name)`, `unpin(name)` | Protects a helper from being dropped, or stops protecting it. |
@@ -59,6 +60,22 @@ demo/main.stet is a longer example. `stet build demo/main.stet -o tmp/demo` buil
 
 A call that can't be done fails with a `Refusal`, such as `:unknown_helper(name)`. `restore` fails
 with a `BadSave`, which is `:damaged` or `:unknown_version(number)`.
+
+## A few builds at a time
+
+`advise(max_builds: n)` takes any limit from 0 up. A build of several helpers counts as one, and
+drops don't count. If the ordinary list is within the limit, the call is just the ordinary one.
+Otherwise you get that list up to its nth build, and then its remaining drops for upkeep. The other
+steps are held back: their helpers keep their statuses and the upkeep that they owe, and no credit
+is used for them. Your next call, of either kind, searches afresh.
+
+A step may only have been right beside one that's held back. Then it's held back too:
+- a drop for space that your builds don't need, which is common in a long list;
+- a drop for upkeep of a helper that fits and earns its keep after all;
+- a build that no longer repays its cost, or no longer outweighs its victims.
+
+So you may get fewer builds than your limit. If that leaves none, you get the list's next builds
+instead. Rarely, builds are only worth a victim together, and wait until your limit allows them all.
 
 ## After a restart
 
@@ -106,7 +123,7 @@ for advice in shop.reconcile(existing: ["by_customer"], building: []) {
 - **When upkeep exceeds savings,** a helper is dropped even if there's room for it, unless it would
   earn its keep once the list has been followed.
 
-One list gives all the advice that's due, within these limits:
+An ordinary list gives all the advice that's due, within these limits:
 - The search is greedy, so it can miss the best combination.
 - A duplicate with less upkeep doesn't replace a built helper, since it misses no savings. Discard
   the built one yourself.
@@ -125,6 +142,9 @@ evidence, and corrects its list if that has a useless build or a needless drop i
 helpers and a full budget, a list of 300 steps takes 1 to 3 s, and the next, with its rebuilds, up
 to 5 s (bench/long_list.stet). Memory grows with the number of different rankings of a request's
 plans that haven't faded away, so noisy costs take more.
+
+A limited call works out the whole list first. On those long lists, cutting it short adds up to a
+tenth to the time. Passing over builds that can't be given adds more: about 1 s for 500 of them.
 
 At the same size, a save is about 0.5 MB, and `save`, `restore` and `remove` each take 4 to 15 ms.
 `reconcile` takes up to 50 ms, even to drop hundreds of helpers (bench/restart.stet). Choosing drops
@@ -163,7 +183,10 @@ totals.
   helper.
 - `record`, `pin`, `unpin` and `status` are refused only for an unknown name. `record` changes no
   helper, `pin` and `unpin` change just that pin, and `advise` changes no size, cost or pin.
-- Asking for advice again at once returns nothing.
+- A limited list never has more builds than its limit. All that's said here of a list holds for a
+  limited one too, so only the builds in it use up credit, and a helper that it doesn't name keeps
+  its status and the upkeep that it owes.
+- After a call for advice with no limit, asking again at once returns nothing.
 - `advise`, `set_budget`, `revise` and `reconcile` never loop forever. That says nothing of how long
   they take.
 
@@ -181,7 +204,7 @@ totals.
 
 ## What's checked at run time
 
-`advise` checks each list for these, and corrects it until it passes. It's proved that a
+`advise` checks each list for these, limited or not, and corrects it until it passes. It's proved that a
 list which passes keeps them, by the totals over every tally.
 - Once the list has been followed, each build repays its whole cost beside the other built and
   pending helpers, and each of its helpers repays its own, on all the recorded savings and upkeep.
@@ -218,6 +241,12 @@ missed afterward. A shop that keeps restarting is compared with one that never d
 one-byte change to a save is tried (tests/restarts.tests). So are forged saves and a kept one of
 version 1 (tests/forgeries.tests). That a removal keeps the other plans' figures, merges tallies and
 leaves nothing in a save is tested in tests/removing.tests.
+
+Which steps a limited list has, and that the next call searches afresh, are only tested. The audit
+tries every limit on crowded shops, and mixes both calls in sessions. It tests that a list within
+the limit is the ordinary one and leaves the same save, that any other is the ordinary one cut short
+unless that would break a rule, and that keeping some of its dropped helpers in place of some of its
+builds would be no better. tests/clashes.tests has an example of each step that's held back.
 
 The audit also tests that no single helper that pays and fits is overlooked. That has rare
 exceptions, which its draws don't reach, where building the helper would break a rule for the rest
