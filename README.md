@@ -76,6 +76,8 @@ A step may only have been right beside one that's held back. Then it's held back
 
 So you may get fewer builds than your limit. If that leaves none, you get the list's next builds
 instead. Rarely, builds are only worth a victim together, and wait until your limit allows them all.
+A limited list only drops helpers that the ordinary one does, even if another of the same size is
+weaker without the builds that are held back.
 
 ## After a restart
 
