@@ -158,6 +158,11 @@ is slower when requests have more plans, as it is for `set_budget`: with 12 plan
 These cover every call that returns or is refused. A program that imports the package proves some of
 them again, which adds about 40 s to its first `stet prove`.
 
+What's said of a list holds with or without a limit on builds. The proofs say what a list mustn't
+do, so an empty one would meet them. That a build which is due gets advised, and that the helpers
+dropped for it are the weakest and are worth less than it, are only tested. REVIEWS.md has cases in
+which a limited list gives no build, or doesn't drop the weakest.
+
 **Space and pins**
 - Built and pending helpers never take more space than the budget. The drops always free enough
   space before a build, a smaller budget or a larger size takes effect. A list from `advise` is
@@ -167,16 +172,19 @@ them again, which adds about 40 s to its first `stet prove`.
   they're refused only if the pinned and pending helpers leave too little room.
 - What a list builds is pending, what it drops is absent, and no other helper's status changes.
 
-**Credit.** Requests with the same plans in the same ranking share a tally, so these are about
-totals.
+**Credit** is the missed savings that a build can draw on. Requests with the same plans in the same
+ranking are added up in one *tally*, so the rules on savings are proved of totals, and not of each
+request.
 - The savings that a build reports, less the upkeep that it's charged, cover its build costs. The
-  savings that a list reports add up to exactly the credit that it uses up.
-- A build is charged exactly the upkeep that its helpers owe. A request adds its upkeep to that in
-  full, fading halves it, and only a helper's becoming absent clears it, by whichever call. Nothing
-  but a request changes the whole record of a helper's upkeep, until you remove the helper.
-- Only a request adds credit to give, and no more than its best plan would have saved it. All the
-  credit ever given from a tally is within what its requests could have saved. After a restore,
-  that count starts again from the credit that the save had left to give.
+  upkeep is exactly what its helpers owe.
+- Only the builds that you're given use up credit: the total falls by exactly the savings that they
+  report. That a held-back helper keeps its own missed savings, less any that it shares with those
+  builds, is only tested.
+- A request adds its upkeep in full to what a helper owes. Fading halves that, and it's only cleared
+  when the helper becomes absent. The record of all its upkeep is never cleared until you remove it.
+- Only a request adds credit, and no more than its best plan would have saved it. A tally never
+  gives more credit than its requests could have saved. After a restore, the bound is what it had
+  left in the save, plus what later requests could have saved.
 - Fading halves savings and upkeep, rounding down, and only forgets a tally that has nothing left.
 
 **Calls**
@@ -185,10 +193,10 @@ totals.
   helper.
 - `record`, `pin`, `unpin` and `status` are refused only for an unknown name. `record` changes no
   helper, `pin` and `unpin` change just that pin, and `advise` changes no size, cost or pin.
-- A limited list never has more builds than its limit. All that's said here of a list holds for a
-  limited one too, so only the builds in it use up credit, and a helper that it doesn't name keeps
-  its status and the upkeep that it owes.
-- After a call for advice with no limit, asking again at once returns nothing.
+- A limited list never has more builds than its limit. A helper that it doesn't name keeps its
+  status and the upkeep that it owes.
+- After a call for advice with no limit, asking again at once returns nothing. That call doesn't
+  search, so it doesn't show that nothing more is due.
 - `advise`, `set_budget`, `revise` and `reconcile` never loop forever. That says nothing of how long
   they take.
 
@@ -206,8 +214,9 @@ totals.
 
 ## What's checked at run time
 
-`advise` checks each list for these, limited or not, and corrects it until it passes. It's proved that a
-list which passes keeps them, by the totals over every tally.
+`advise` checks these rules on every list, limited or not, and corrects the list until it passes. If
+it can't, you get a shorter list or an empty one, with no warning. It's proved that any list which
+you get keeps them, on the recorded totals.
 - Once the list has been followed, each build repays its whole cost beside the other built and
   pending helpers, and each of its helpers repays its own, on all the recorded savings and upkeep.
 - No helper that it dropped for space fits in the space that's left, and it has built no helper that
