@@ -65,3 +65,81 @@ build, and each saving is on a request of its own.
    10,000 kinds of request, but its benchmarks' requests each keep to ten helpers. I drew each plan
    of 1 to 3 helpers from all 1,000, of one size, with 400 built and the budget full. With 4 plans a
    request it took about 11 s, and with 12 it took 76 s. A limited call works out that list too.
+
+## 2027-01-08, a second review, at 5a2d3d2
+
+### What I tried
+The first review was mostly of limited lists. This one is of the ordinary call over time, and of the
+victims that `set_budget`, `revise` and `reconcile` choose. My caller isn't committed.
+- 200,000 drawn shops of 3 to 7 helpers, each repeating its requests for 200 rounds. I looked for
+  churn, burdens that stay and builds that never come, in a fifth of them for each of five checks.
+- 40,000 cuts in the budget, 60,000 shops with and without their plans that can't fit, and 20,000
+  shops of overlapping pairs. In 300,000 more, no ordinary list left me worse off.
+- 10,000 sessions that adopt, discard, reconcile and remove, with empty, tied and repeated plans.
+  `missed_savings` always matched a model that keeps each request.
+- A save of a million kinds of request (78 MB), with a 3 MB name and one with a NUL and an emoji. It
+  restored to the same bytes. Removing all of 1,000 helpers left a save of 33 bytes.
+- 13 shops of 1,000 helpers, such as with hundreds of burdens, a helper that every request shares,
+  or sizes from 10^4 to 10^10. The slowest `advise` took 10 s.
+
+### Bugs
+The half-life is 1,000, and each helper costs 100 to build. Helpers are added in the order that
+they're named, and "built" means adopted before any request. A round records each request once, and
+then calls `advise()`. README.md allows that the search can miss the best combination, but each of
+these also goes against a rule that it or NOTES.md gives.
+
+**1. A useful helper is dropped, where dropping just a redundant one would lose nothing.**
+- Input: the budget is 60, and `narrow` (size 10), `wide` (30) and `other` (20) are built. On one
+  request, `narrow` or `wide` saves 900. On another, `other` saves 800. Then `set_budget(30)`.
+- Right answer: drop `wide`. It frees exactly enough and is worth 0, since a helper "is worth what
+  nothing else could save", and the weakest are to go. That's the answer if `wide` is added first.
+- It did: dropped `narrow` and `other`, losing 800 a round, and 20,000 more rounds gave no advice to
+  put that right. `reconcile` picks the same two. If `wide` saves 901, both orders go wrong.
+- With `advise`: keep the budget at 60, and add `fresh` (size 30), with a request of its own. If it
+  saves 1,000, `narrow` and `other` are dropped for it. If it saves 700, there's no advice in 20,000
+  rounds, though it would gain all that in `wide`'s place. README.md says that "a helper replaces
+  one of its size whenever the workload would gain more than it costs".
+
+**2. A plan that can never fit blocks a build for good, if the build also needs a built partner.**
+- Input: the budget is 30. `mate`, `a` and `b` (size 10 each) are built, and `fresh` (20) is absent.
+  On one request, `fresh` with `mate` saves 600, or `fresh` with `a` and `b` saves 900.
+- Right answer: drop `a` and `b`, which save nothing, and build `fresh`. That's the answer if the
+  second plan isn't reported. Rule 10 says that no helper is kept in a build's place for savings
+  that it could only bring together with that build.
+- It did: gave no advice, then or in 20,000 more rounds.
+- Likewise with one victim: `mate` (10) and `old` (20) are built, and `p` and `q` (10 each) are
+  absent. `mate`, `p` and `q` save 600, or `mate`, `old` and `p` save 900.
+
+**3. A useful helper is dropped, and the same call keeps a larger one that it has made useless.**
+- Input: the budget is 80, and `p` (size 30), `q` (30) and `solo` (20) are built. On one request,
+  `p` and `q` together save 900. On another, `solo` saves 500. Then `set_budget(40)`.
+- Right answer: drop `p` and `q`. They can't both stay, and either one alone is the weakest of all.
+- It did: dropped `p` and `solo`, and kept `q`, so nothing saves anything. A round later it advised
+  dropping `q` and paying to build `solo` again. `reconcile`, `revise` and `advise` pick the same
+  two when they need 40 of space. In 210 of the 40,000 drawn cuts, a helper that saved nothing
+  stayed where a useful victim would have fitted.
+
+**4. Partners whose upkeep exceeds their savings are never dropped, if their plans overlap.**
+- Input: the budget is 30, and `a`, `b` and `c` (size 10 each) are built. Each of their three pairs
+  saves 500 on a request of its own. A write has 900 of upkeep for `a`, and 480 each for the others.
+- Right answer: drop all three for upkeep. They save 1,500 and cost 1,860, and any one or two of
+  them lose too. README.md says that helpers which work only together are "weighed against their
+  upkeep as a set". That's the answer if the same upkeep is split evenly.
+- It did: gave no advice, then or in 20,000 more rounds, each 360 worse than having no helpers.
+
+### For the owner to decide
+Each helper here has a size of 10.
+1. **Should a better helper replace one with the same upkeep?** `old` is built. On each request it
+   saves 500 or `new` 750, and each has 300 of upkeep. There's no advice in 20,000 rounds, though
+   the swap would gain 250 in each. `new` is credited only with the 250, and charged the whole 300.
+   That follows from rule 3, but README.md only warns of a duplicate that misses no savings.
+2. **Is a half-life of one cycle enough, as README.md suggests?** `a` is built. A cycle is 50 writes
+   with 80 of upkeep for it, and then 50 requests on which it saves 100. I ask after each half. With
+   a half-life of 100 or 200, it's dropped after the writes and rebuilt after the reads, in all of
+   1,000 cycles. So it loses 4,100 a cycle, where keeping it would gain 1,000. That happened 349
+   times with a half-life of 300, and 7 times with 500.
+3. **Should `revise` be able to drop the helper that grew?** The budget is 20, and `idle` and `best`
+   are built. `best` has saved 90,000, and `idle` nothing. Revising `idle` to size 11 drops `best`.
+4. **Should an idle helper go before one that a build replaces?** The budget is 20, and `old` and
+   `idle` are built. `old` saves 800, or `new` 950. `old` is dropped for `new`, so its savings are
+   lost while `new` is being built, and still lost if that's canceled. `idle` would have made room.
