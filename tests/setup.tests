@@ -67,6 +67,14 @@ pub fn plain_shop(budget: Int, helpers: Str, half_life: Int = 1000) -> Adviser {
   shop
 }
 
+// Each helper is given as its name and its size, and costs 100 to build.
+pub fn shop_of(budget: Int, built: [(Text, Int)] = [], absent: [(Text, Int)] = []) -> Adviser {
+  var shop = Adviser.new(budget, half_life: 1000)
+  for (name, size) in built + absent { shop.add(Helper { name, size, build_cost: 100 }) }
+  for (name, _) in built { shop.adopt(name) }
+  shop
+}
+
 pub fn plain_helper(name: Str) -> Helper { Helper { name, size: 10, build_cost: 100 } }
 
 pub fn missed(shop: Adviser, helpers: Str) -> Total { shop.missed_savings(names(helpers)) }
