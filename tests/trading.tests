@@ -1,6 +1,6 @@
 // No helper stays if I'd be better off with one of the call's victims in its place, or all of them.
 
-import adviser { Adviser }
+import adviser { Advice, Adviser, Helper }
 import ./setup { build_of, query, reconcile, shop_of }
 
 fn record_duplicates(edit shop: Adviser, wide_saving: Int = 900) {
@@ -28,4 +28,30 @@ test "a build takes the place of just the wide one of two duplicates" {
   record_duplicates(edit shop)
   shop.record(query([("fresh", saving)]))
   expect shop.advise() == [:drop("wide", :for_space), build_of("fresh", saving)]
+}
+
+const pair_and_solo: List<(Text, Int)> = [("p", 30), ("q", 30), ("solo", 20)]
+const pair_dropped: List<Advice> = [:drop("p", :for_space), :drop("q", :for_space)]
+
+fn record_pair_and_solo(edit shop: Adviser) {
+  for plan in [("p q", 900), ("solo", 500)] { shop.record(query([plan])) }
+}
+
+test "a smaller budget drops both of a pair that can't stay whole" {
+  var shop = shop_of(80, built: pair_and_solo)
+  record_pair_and_solo(edit shop)
+  expect shop.set_budget(40) == pair_dropped and shop.status("solo") == :built
+}
+
+test "a build takes the place of both of a pair that can't stay whole" {
+  var shop = shop_of(80, built: pair_and_solo, absent: [("fresh", 40)])
+  record_pair_and_solo(edit shop)
+  shop.record(query([("fresh", 2000)]))
+  expect shop.advise() == pair_dropped + [build_of("fresh", 2000)]
+}
+
+test "a helper that grows pushes out both of a pair that can't stay whole" {
+  var shop = shop_of(90, built: pair_and_solo + [("grown", 10)])
+  record_pair_and_solo(edit shop)
+  expect shop.revise(Helper { name: "grown", size: 50, build_cost: 100 }) == pair_dropped
 }
