@@ -130,6 +130,10 @@ fn drops_of(advice: [Advice]) -> List<Text> {
   advice.filter_map(step => if step is :drop(name, _) { copy name } else { none })
 }
 
+fn victims_of(advice: [Advice]) -> List<Text> {
+  advice.filter_map(step => if step is :drop(name, :for_space) { copy name } else { none })
+}
+
 fn Model.audit(edit self, advice: [Advice]) {
   cost_before = @workload_cost(@held)
 
@@ -143,6 +147,9 @@ fn Model.audit(edit self, advice: [Advice]) {
   expect @follow(advice[first_build..]).is_empty()
   for name in unexplained { expect @is_better_without(Set.of([copy name])) }
   for step in advice { @audit_in_hindsight(step, drops_of(advice)) }
+  if not @is_cut_short {
+    expect not @has_better_trade(@held, @droppable(), victims_of(advice))
+  }
 
   build_costs =
     advice.filter_map(step => if step is :build(build) { build.build_cost } else { none })
@@ -188,10 +195,7 @@ fn Model.audit_in_hindsight(self, step: Advice, dropped: [Text]) {
     }
     :drop(name, reason) => {
       expect not @held.has(name)
-      if reason == :for_space {
-        @expect_needed([name])
-        if not @is_cut_short { @expect_weakest_of_its_size(name) }
-      }
+      if reason == :for_space { @expect_needed([name]) }
     }
   }
 }
@@ -203,12 +207,19 @@ fn Model.expect_worth_building(self, helpers: [Text]) {
   expect net_saving >= helpers.sum(name => @helpers[name].build_cost)
 }
 
-fn Model.expect_weakest_of_its_size(self, victim: Str) {
-  for name in @held.difference(@pending).difference(@pinned) {
-    if @helpers[name].size != @helpers[victim].size or @being_revised == name { continue }
-    instead = @held.difference(Set.of([copy name])).union(Set.of([copy victim]))
-    expect @workload_cost(@held) <= @workload_cost(instead)
-  }
+// The helpers that this call may drop, of those that are still built.
+fn Model.droppable(self) -> List<Text> {
+  @held.difference(@pending).difference(@pinned).keys().filter(name => @being_revised != name)
+}
+
+// Whether I'd be better off giving up a helper that stayed for one of the victims, or all of them.
+fn Model.has_better_trade(self, present: Set<Text>, stayed: [Text], victims: [Text]) -> Bool {
+  if victims.is_empty() { return false }
+  choices = victims.map(name => Set.of([name])) + [Set.of(victims)]
+  stayed.any(name => choices.any(regained => {
+    instead = present.difference(Set.of([name])).union(regained)
+    @size_of(instead) <= @budget and @workload_cost(instead) < @workload_cost(present)
+  }))
 }
 
 // If skipping the build would have left room for a dropped helper, that would have been no better.

@@ -1,7 +1,9 @@
 // No helper stays if I'd be better off with one of the call's victims in its place, or all of them.
 
 import adviser { Advice, Adviser, Helper }
+import random
 import ./setup { build_of, query, reconcile, shop_of }
+import ./sketch { built_by, full_sketch, without }
 
 fn record_duplicates(edit shop: Adviser, wide_saving: Int = 900) {
   shop.record(query([("narrow", 900), ("wide", wide_saving)]))
@@ -54,4 +56,18 @@ test "a helper that grows pushes out both of a pair that can't stay whole" {
   var shop = shop_of(90, built: pair_and_solo + [("grown", 10)])
   record_pair_and_solo(edit shop)
   expect shop.revise(Helper { name: "grown", size: 50, build_cost: 100 }) == pair_dropped
+}
+
+test "a build is advised whenever it would gain in the place of one helper, of any size" {
+  var rng = random.new(each(0..5000))
+  var sketch = full_sketch(edit rng, built: 5, absent: 1, most_size: 5)
+  sketch.draw_requests(edit rng, count: 5, most_helpers: 2)
+  (built, fresh) = (sketch.built(), sketch.absent())
+  is_due = built.any(victim => {
+    after = without(built, [victim]) + fresh
+    sketch.fits(after) and sketch.net(after) - sketch.net(built) > sketch.cost_of(fresh)
+  })
+
+  var shop = sketch.shop()
+  if is_due { expect built_by(shop.advise()) == fresh }
 }
