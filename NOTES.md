@@ -1,11 +1,9 @@
 # Notes
 
 ## Open questions
-- **What should a limited list be when the start of the ordinary one would break rule 5, 7 or 9?**
-  It may drop a helper to make room for a build that's held back, or drop one for upkeep that earns
-  its keep without that build. Here the rules win, and the steps that break them are held back too.
-- **What if that leaves no build at all?** Each call would find the same list, and never get past
-  its start. So here the list's next builds are given instead, up to the limit.
+- **Should rule 17 hold when a trade leaves room for a victim that loses more than the trade gained?**
+  Rule 5 then keeps that victim too. Here both rules hold, so in about 1 of 1,300 drawn cuts in the
+  budget I'm worse off than without the trade, until `advise` drops that helper for upkeep.
 
 ## Rules that must always hold
 1. My built and pending helpers never take more space than my budget, even once I've reconciled, or
@@ -31,6 +29,8 @@
 14. A helper that I removed leaves nothing behind that makes saves or memory grow.
 15. A limited list never has more builds than my limit.
 16. Only the builds that I'm given use up credit when I ask for advice.
+17. After a call that drops for space, I wouldn't be better off giving up one helper that stayed, and
+    that the call could have dropped, to get back one of its victims, or all of them, if that fits.
 
 ## Other rules
 - A helper that has never been built or pending is charged all its upkeep. A canceled build has
@@ -55,8 +55,10 @@
   cost, the one that falls the furthest short is left out first.
 - At the end of a list, each build is weighed against any of the list's dropped helpers that could
   have its space, whichever build they were dropped for. The weakest build is weighed first.
-- A helper that's dropped for space is compared with every other of its size that could be dropped,
-  by what each would be worth beside the rest in the end. The one that's worth more stays.
+- For rule 17, victims are the drops for space, and better off means more savings less upkeep, on
+  the whole record. A tie makes no trade. A build that's turned down is weighed again after trades.
+- When a list is corrected or cut short, a helper of a build may count the savings that it takes
+  over from a victim toward its own cost. They're no part of the build's credit.
 - A corrected list starts with its drops, and its builds are credited with what they save after
   those. Builds that no longer pay at their place are tried as one build at the end.
 - The search goes on from a corrected list, up to six times in a call. What it adds is kept unless
@@ -86,6 +88,8 @@
 - Removing a helper also forgets the requests whose other plans have all faded to nothing.
 - A limited list only builds and drops helpers that the ordinary one does, so a victim isn't traded
   for another helper of its size. Of those victims, the weakest that make enough room are dropped.
+- If the start of the ordinary list would break a rule, the steps that break it are held back too.
+  If that leaves no build, I get the list's next builds instead, up to the limit.
 - When a limited list would break a rule, it gives up drops before builds, and holds a build back
   whole. The rest keep their order, unless a build needs the space of a later drop, and then the
   drops come first. Its builds' savings and its drops' reasons are those of the list that I get.

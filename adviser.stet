@@ -12,7 +12,6 @@ import ./core/lemmas
 import ./core/lineup { Lineup }
 import ./core/planner { Candidate, Pairings, Planner, Proposal }
 import ./core/saving { Snapshot }
-import ./core/sparing
 import ./core/survey { Survey }
 import ./core/teams
 import ./core/units { Id }
@@ -438,8 +437,8 @@ fn Adviser.correction(self, draft: Draft, is_cut_short: Bool = false) -> Lineup?
   }
 
   proof all_repaid(outcome, advice)
-  burdens = @drops_in(advice, :for_upkeep)
-  dropped = @drops_in(advice, :for_space) + burdens
+  (victims, burdens) = (@drops_in(advice, :for_space), @drops_in(advice, :for_upkeep))
+  dropped = victims + burdens
   if dropped.is_empty() { return none }
   if hindsight.worth_sparing(planner, dropped, is_cut_short) is some(ids) {
     proof lemmas.more_helpers(outcome.catalog, held, ids)
@@ -450,13 +449,10 @@ fn Adviser.correction(self, draft: Draft, is_cut_short: Bool = false) -> Lineup?
   if outcome.has_room_for_a_victim(advice) { return held }
 
   prove @may_return(draft)
-  if not is_cut_short {
-    eligible = @catalog.droppable().filter(id => not burdens.has(id))
-    traded = sparing.trade_up(outcome.catalog, outcome.ledger, eligible, planner.valuation())
-    if traded != held { return traded }
-  }
-
-  hindsight.outweighed(planner, builds, dropped)
+  if hindsight.outweighed(planner, builds, dropped) is some(lineup) { return lineup }
+  if is_cut_short { return none }
+  traded = planner.traded_up(victims, @catalog.droppable().filter(id => not burdens.has(id)))
+  if traded == held { none } else { traded }
 }
 
 fn rebuilds_a_drop(advice: [Advice]) -> Bool {
@@ -517,6 +513,7 @@ fn Adviser.move_to(edit self, lineup: Lineup, draft: [Advice]) -> List<Advice> {
   proved require @catalog.can_reach(lineup) and every step in draft { @may_advise(step) }
   claim (old self).leads_to(result, self)
 
+  former = copy @catalog.held
   burdens = @drops_in(draft, :for_upkeep)
   var advice = @drop_helpers(lineup.plus(burdens).missing(@catalog.droppable()), :for_space)
   advice += @drop_helpers(lineup.missing(@catalog.droppable()), :for_upkeep)
@@ -528,7 +525,7 @@ fn Adviser.move_to(edit self, lineup: Lineup, draft: [Advice]) -> List<Advice> {
     helpers = @catalog.held.missing(drafted).filter(id => lineup.has(id))
     prove drafted.all_distinct(id => id)  // This steadies the next step.
     prove @catalog.held.lacking(drafted).all_distinct(id => id)
-    candidate = @planner().justify(helpers, @catalog.held.plus(helpers)) else continue
+    candidate = @planner().justify(helpers, @catalog.held.plus(helpers), former) else continue
     prove @catalog.space_in(lineup) == (old @catalog).space_in(lineup)
     proof lemmas.room_for_the_rest(@catalog, lineup, helpers)
 
@@ -655,7 +652,7 @@ fn Adviser.followed(self, steps: [Advice]) -> Draft {
     invariant builds_among(advice) <= builds_among(steps[..at])
 
     spec before = outcome
-    taken = outcome.take_step(step)
+    taken = outcome.take_step(step, former: @catalog.held)
     proof joined(self, advice, before, taken, outcome)
     advice += taken
   }
@@ -664,7 +661,7 @@ fn Adviser.followed(self, steps: [Advice]) -> Draft {
 }
 
 // A build is appraised afresh, and passed over unless it fits and pays now.
-fn Adviser.take_step(edit self, step: Advice) -> List<Advice> {
+fn Adviser.take_step(edit self, step: Advice, former: Lineup) -> List<Advice> {
   claim (old self).leads_to(result, self)
   claim builds_among(result) <= if step is :build(_) { 1 } else { 0 }
 
@@ -677,7 +674,7 @@ fn Adviser.take_step(edit self, step: Advice) -> List<Advice> {
     :build(build) => {
       helpers = @advised_ids(build)
       if @catalog.size_of(helpers) > @catalog.free() { return [] }
-      candidate = @planner().justify(helpers, @catalog.held.plus(helpers)) else return []
+      candidate = @planner().justify(helpers, @catalog.held.plus(helpers), former) else return []
       prove @catalog.held.without([]) == @catalog.held
       [@start_build(candidate)]
     }

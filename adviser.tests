@@ -1,6 +1,7 @@
-// One list gives all the advice that's due. There are two rare exceptions. A helper that it drops
-// is charged less from then on, and so may come back. And a list that had to be corrected, which
-// only the adviser's own module can tell, may leave something for the next.
+// One list gives all the advice that's due. There are three rare exceptions. A helper that it drops
+// is charged less from then on, and so may come back. A burden waits if dropping it would bring
+// back a victim. And a list that had to be corrected, which only the adviser's own module can tell,
+// may leave something for the next.
 
 import random { Rng }
 import ./tests/setup { adviser_with, query, still_due, write }
@@ -41,9 +42,19 @@ fn finish_builds(edit shop: Adviser) {
   }
 }
 
+// What's due is only drops for upkeep, and they'd leave room for one of the list's victims.
+fn keeps_a_victim_out(take shop: Adviser, advice: [Advice], due: [Advice]) -> Bool {
+  for step in due {
+    :drop(name, :for_upkeep) = step else return false
+    shop.discard(name)
+  }
+
+  shop.has_room_for_a_victim(advice)
+}
+
 test "one list gives all the advice that's due, with rare exceptions" {
   set_time_limit(120s)
-  var long_lists = 0, unfinished_lists = 0, comebacks = 0
+  var long_lists = 0, unfinished_lists = 0, comebacks = 0, waiting_burdens = 0
   for seed in 0..3000 {
     var rng = random.new(seed), shop = crowded_shop(edit rng)
     for _ in 0..2 {
@@ -57,12 +68,17 @@ test "one list gives all the advice that's due, with rare exceptions" {
         comebacks += 1
       } else if due != [] {
         expect advice != first_draft
-        unfinished_lists += 1
+        if keeps_a_victim_out(shop, advice, due) {
+          waiting_burdens += 1
+        } else {
+          unfinished_lists += 1
+        }
       }
 
       finish_builds(edit shop)
     }
   }
 
-  expect long_lists >= 200 and unfinished_lists <= 10 and comebacks <= 40
+  expect long_lists >= 200 and comebacks <= 40
+  expect unfinished_lists <= 10 and waiting_burdens <= 10
 }

@@ -144,7 +144,7 @@ pub fn Planner.best_proposal(self, edit round: Round) -> Proposal? {
   none
 }
 
-pub fn Planner.valuation(self) -> Valuation { Valuation.new(@ledger, @catalog.held) }
+fn Planner.valuation(self) -> Valuation { Valuation.new(@ledger, @catalog.held) }
 
 // The helpers to drop from a lineup for a shortfall when nothing is to be built, or none if all
 // wouldn't cover it.
@@ -157,12 +157,17 @@ pub fn Planner.victims_for(self, lineup: Lineup, shortfall: Total, eligible: [Id
 
   claim terminates
 
-  picked = try Valuation.new(@ledger, lineup).choose_victims(@catalog, @ledger, eligible, shortfall)
+  valuation = Valuation.new(@ledger, lineup)
+  picked = try (copy valuation).choose_victims(@catalog, @ledger, eligible, shortfall)
+  sparing.trade_up(@catalog, @ledger, eligible, picked, shortfall, valuation).sorted()
+}
 
-  // A later pick may have made an earlier one worth more than a helper that wasn't picked.
-  rest = lineup.minus(picked)
-  proof lemmas.same_space(@catalog, picked, rest.lacking(eligible))
-  sparing.trade_up(@catalog, @ledger, eligible, Valuation.new(@ledger, rest)).missing(eligible)
+// The held helpers, once any of the eligible ones have been traded for victims that are worth more.
+pub fn Planner.traded_up(self, victims: [Id], eligible: [Id]) -> Lineup {
+  crowded = @catalog.held.plus(victims)
+  shortfall = @catalog.size_of(victims) - @catalog.free()
+  valuation = Valuation.new(@ledger, crowded)
+  crowded.minus(sparing.trade_up(@catalog, @ledger, eligible, victims, shortfall, valuation))
 }
 
 fn Planner.propose(self, helpers: [Id], droppable: [Id], round: Round) -> Proposal? {
@@ -184,7 +189,17 @@ fn Planner.propose(self, helpers: [Id], droppable: [Id], round: Round) -> Propos
 
   shortfall = @catalog.size_of(helpers) - @catalog.free()
   victims = try valuation.choose_victims(@catalog, @ledger, droppable, shortfall)
+  if @weigh(helpers, victims, round) is some(proposal) { return proposal }
 
+  // The end of a list trades the victims of the builds that it has, but this one would be lost.
+  var crowded = copy round.valuation
+  crowded.set_present(@ledger, helpers, true)
+  traded = sparing.trade_up(@catalog, @ledger, droppable, victims, shortfall, crowded)
+  if traded == victims { none } else { @weigh(helpers, traded, round) }
+}
+
+// The proposal to build helpers in the place of these victims, if it's worth making.
+fn Planner.weigh(self, helpers: [Id], victims: [Id], round: Round) -> Proposal? {
   // The build can't count on a victim, and a tie goes to what's already built.
   after = @catalog.held.plus(helpers).minus(victims)
   prove after == @catalog.held.without(victims).joined_by(helpers)
@@ -205,17 +220,29 @@ fn Planner.propose(self, helpers: [Id], droppable: [Id], round: Round) -> Propos
   Proposal { candidate, victims, loss }
 }
 
-// The case for building helpers as part of a lineup, if it repays their cost.
-pub fn Planner.justify(self, helpers: [Id], lineup: Lineup) -> Candidate? {
+// The case for building helpers as part of a lineup, if it repays their cost. When a list is
+// rewritten, `former` has the helpers that were held before its drops.
+pub fn Planner.justify(self, helpers: [Id], lineup: Lineup, former: Lineup? = none) -> Candidate? {
   candidate = @appraise(helpers, lineup)
-  if candidate.pays() and @stands_up(helpers, lineup) { candidate } else { none }
+  if candidate.pays() and @stands_up(helpers, lineup, former) { candidate } else { none }
 }
 
 // What a build needs besides credit. It has to repay its cost on the whole record, and each of its
 // helpers has to repay its own, or a poor one could be built on the savings of a good one.
-fn Planner.stands_up(self, helpers: [Id], lineup: Lineup) -> Bool {
+fn Planner.stands_up(self, helpers: [Id], lineup: Lineup, former: Lineup? = none) -> Bool {
   @repays_on_record(helpers, lineup)
-    and (helpers.size == 1 or helpers.all(id => @pays([id], lineup)))
+    and (helpers.size == 1 or helpers.all(id => @pays_its_share(id, lineup, former)))
+}
+
+// A trade may leave one of a build's helpers to take over from a victim, which brings it no credit.
+fn Planner.pays_its_share(self, id: Id, lineup: Lineup, former: Lineup?) -> Bool {
+  var share = @appraise([id], lineup)
+  if former is some(before) {
+    share.savings += @ledger.loss([id], before, lineup.minus([id]))
+      - @ledger.loss([id], before, lineup)
+  }
+
+  share.pays() and @repays_on_record([id], lineup)
 }
 
 pub fn Planner.pays(self, helpers: [Id], lineup: Lineup) -> Bool {

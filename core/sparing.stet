@@ -2,91 +2,75 @@
 
 import ./catalog { Catalog }
 import ./ledger { Ledger }
-import ./lemmas
 import ./lineup { Lineup }
-import ./units { Id }
+import ./units { Id, Total }
 import ./valuation { Valuation }
 
-// Swaps each eligible helper that a lineup lacks for the weakest one of its size that's there, if
-// it would be worth more.
+// Spares each victim that a shortfall can do without, from the last to the first.
+pub fn still_needed(catalog: Catalog, victims: [Id], shortfall: Total) -> List<Id> {
+  proved require victims.all_distinct(id => id) and catalog.space_of(victims) >= shortfall
+  claim result.all(id => victims.has(id)) and catalog.just_covers(result, shortfall)
+
+  var spared = List<Id>(), room = catalog.size_of(victims) - shortfall
+  for victim in reverse victims {
+    size = catalog.size_of([victim])
+    if size <= room {
+      spared.push(victim)
+      room -= size
+    }
+  }
+
+  victims.filter(id => not spared.has(id))
+}
+
+// Trades helpers that were to stay, each for one victim or for all of them, until no trade gains
+// anything. Returns the victims that are left. The valuation starts out with the victims present.
 pub fn trade_up(
   catalog: Catalog,
   ledger: Ledger,
   eligible: [Id],
+  take victims: List<Id>,
+  shortfall: Total,
   take valuation: Valuation,
-) -> Lineup {
-  proved require eligible.all_distinct(id => id)
-  claim frees_alike(catalog, eligible, old valuation.lineup, result)
+) -> List<Id> {
+  claim result.all(id => eligible.has(id)) and catalog.just_covers(result, shortfall)
   claim terminates
 
+  valuation.set_present(ledger, victims, false)
   loop {
-    decreases regret(ledger, eligible, valuation.lineup)
-    invariant frees_alike(catalog, eligible, old valuation.lineup, valuation.lineup)
+    // A helper that's given up may leave room for more than it was traded for.
+    needed = still_needed(catalog, victims, shortfall)
+    valuation.set_present(ledger, victims.filter(id => not needed.has(id)), true)
+    victims = needed
 
-    spec first_regret = regret(ledger, eligible, valuation.lineup)
     var has_traded = false
-    victims = valuation.lineup.missing(eligible)
-    for at, victim in victims {
-      invariant regret(ledger, eligible, valuation.lineup)
-        <= first_regret - if has_traded { 1 } else { 0 }
-      invariant every later in at..victims.size { not valuation.lineup.holds(victims[later]) }
-
-      size = catalog.size_of([victim])
-      rivals = eligible.filter(id => valuation.lineup.has(id) and catalog.size_of([id]) == size)
-
-      spec before = valuation.lineup
-      var trial = copy valuation
-      trial.set_present(ledger, [victim], true)
-      spec both = trial.lineup
-      loser = rivals.min_by(id => trial.worth(ledger, id)) else continue
-      if not trial.outweighs(ledger, victim, loser) { continue }
-      trial.set_present(ledger, [loser], false)
-      valuation = trial
+    var choices: List<List<Id>> = victims.map(id => [id])
+    if victims.size > 1 { choices.push(copy victims) }
+    for regained in choices {
+      if regained.any(id => valuation.lineup.has(id)) { continue }
+      rest = victims.filter(id => not regained.has(id))
+      gap = shortfall - catalog.size_of(rest)
+      if gap <= 0 { continue }
+      rivals = eligible.filter(id => valuation.lineup.has(id) and catalog.size_of([id]) >= gap)
+      loser = try_trade(ledger, regained, rivals, edit valuation) else continue
+      victims = rest + [loser]
       has_traded = true
-
-      // The victim and the loser have the same size, and the loser is worth less.
-      proof sparing_one(catalog, eligible, victim, before, both)
-      proof sparing_one(catalog, eligible, loser, valuation.lineup, both)
-      proof worth_lowers_regret(ledger, eligible, victim, before, both)
-      prove frees_alike(catalog, eligible, before, valuation.lineup)
     }
 
-    if not has_traded { return valuation.lineup }
+    if not has_traded { return victims }
   }
 }
 
-// The space of the victims that a lineup doesn't spare.
-pub spec fn space_freed(catalog: Catalog, victims: [Id], lineup: Lineup) -> Int {
-  claim result == catalog.space_of(lineup.lacking(victims))
-
-  victims.sum(id => if lineup.holds(id) { 0 } else { catalog.size_at(id) })
-}
-
-// Both lineups free the same space, and the second drops no helper of a size that the first
-// doesn't.
-pub spec fn frees_alike(catalog: Catalog, victims: [Id], before: Lineup, after: Lineup) -> Bool {
-  space_freed(catalog, victims, after) == space_freed(catalog, victims, before)
-    and catalog.space_in(after) == catalog.space_in(before)
-    and after.is_present.size == before.is_present.size
-    and (every id, was_present in before.is_present {
-      victims.has(id) or after.holds(id) == was_present
-    })
-    and every id in victims {
-      after.holds(id) or any other in victims {
-        not before.holds(other) and catalog.size_at(other) == catalog.size_at(id)
-      }
-    }
-}
-
-proof fn sparing_one(catalog: Catalog, victims: [Id], spared: Id, before: Lineup, after: Lineup) {
-  require victims.all_distinct(id => id), victims.has(spared), not before.holds(spared)
-  require before.becomes(after, [], [spared]), after.holds(spared)
-  claim catalog.space_in(after) == catalog.space_in(before) + catalog.size_at(spared) by {
-    lemmas.one_more_helper(catalog, before, spared, after)
-  }
-
-  claim space_freed(catalog, victims, after)
-    == space_freed(catalog, victims, before) - catalog.size_at(spared)
+// Gives up the weakest of some rivals to get back victims, if those would be worth more.
+fn try_trade(ledger: Ledger, regained: [Id], rivals: [Id], edit valuation: Valuation) -> Id? {
+  if rivals.is_empty() { return none }
+  var trial = copy valuation
+  trial.set_present(ledger, regained, true)
+  loser = try rivals.min_by(id => trial.worth(ledger, id))
+  if not trial.outweighs(ledger, regained, loser) { return none }
+  trial.set_present(ledger, [loser], false)
+  valuation = trial
+  loser
 }
 
 // The savings that a lineup goes without, and the upkeep of the victims that it spares.

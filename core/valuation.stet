@@ -63,11 +63,11 @@ pub fn Valuation.set_present(edit self, ledger: Ledger, ids: [Id], is_present: B
 
 pub fn Valuation.worth(self, ledger: Ledger, id: Id) -> Total { @savings[id] - ledger.upkeep([id]) }
 
-// Whether one helper of the lineup is worth more than another, whatever a rival would save. Without
-// a rival, `savings` rules out most pairs far faster than the ledger does.
-pub fn Valuation.outweighs(self, ledger: Ledger, id: Id, other: Id) -> Bool {
-  if @rival is none and @worth(ledger, id) <= @worth(ledger, other) { return false }
-  ledger.worth([id], @lineup) > ledger.worth([other], @lineup)
+// Whether some helpers of the lineup are together worth more than another. For one, `savings` rules
+// out most pairs far faster than the ledger does.
+pub fn Valuation.outweighs(self, ledger: Ledger, ids: [Id], other: Id) -> Bool {
+  if ids is [id] and @worth(ledger, id) <= @worth(ledger, other) { return false }
+  ledger.worth(ids, @lineup) > ledger.worth([other], @lineup)
 }
 
 // A helper, and those of the eligible ones that only repay their upkeep thanks to it. One that
@@ -117,27 +117,7 @@ pub fn Valuation.choose_victims(
   }
 
   // A later pick may have been large enough that an earlier one can stay.
-  var spared = List<Id>()
-  for at, victim in reverse victims {
-    invariant needed <= 0
-    invariant every id in spared { victims[at..].has(id) }
-    invariant needed
-      == shortfall - victims.sum(id => if spared.has(id) { 0 } else { catalog.size_at(id) })
-    invariant every id in victims[at..] { spared.has(id) or needed + catalog.size_at(id) > 0 }
-
-    size = catalog.size_of([victim])
-    if needed + size <= 0 {
-      spared.push(victim)
-      needed += size
-    }
-  }
-
-  if spared.is_empty() { return victims }
-  @set_present(ledger, victims, false)
-  @set_present(ledger, spared, true)
-  prove every id in victims { @lineup.holds(id) == spared.has(id) }
-  prove needed == shortfall - sparing.space_freed(catalog, victims, @lineup)
-  sparing.trade_up(catalog, ledger, victims, self).missing(victims)
+  sparing.still_needed(catalog, victims, shortfall)
 }
 
 // The helper that's worth the least for each unit of needed space that it would free.

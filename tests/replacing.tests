@@ -80,14 +80,15 @@ test "a build's partner is dropped for it, if the other helpers are worth too mu
   expect advice(edit shop) == "drop partner for space, build fresh"
 }
 
-// The first draft keeps `c` for its plan with `z`, and correcting it leaves the builds out.
+// The first draft keeps `c` for its plan with `z`, and correcting it leaves the builds out. The
+// next drops `c`, and then trades `b` for it, though `y` gets no credit for taking over from `b`.
 test "a build that was left out is tried again without regard for its partners" {
   var shop = adviser_with(11, [("y", 1, 100), ("z", 1, 100)])
   install(edit shop, [("a", 1, 0), ("b", 4, 0), ("c", 3, 0), ("d", 3, 275)])
   shop.record(query([("d c", 269), ("z y", 473), ("z c", 913)]))
   shop.record(query([("b a", 625), ("z y", 676)]))
   for plan in [("b c", 32), ("d b", 306)] { shop.record(query([plan])) }
-  expect advice(edit shop) == "drop c for space, build y + z"
+  expect advice(edit shop) == "drop b for space, build y + z"
 }
 
 const incumbents: List<Text> = ["a", "b", "c", "d"]

@@ -101,14 +101,10 @@ fn partners_and_rival(a_cost: Int, rival_saving: Int) -> Adviser {
   shop
 }
 
-test "a build still has to outweigh a helper that's dropped in place of one that's spared" {
-  var shop = partners_and_rival(a_cost: 1000, rival_saving: 500)
-  var tied = copy shop
-  expect advice(edit tied) == "drop a for space, build rival"
-
-  shop.record(query([("rival", 1)]))
-  expect advice(edit shop) == "drop b for space, build rival"
-  expect still_due(shop) == []
+test "a burden stays for now if dropping it would bring back a victim that loses more" {
+  var shop = partners_and_rival(a_cost: 1000, rival_saving: each(500, 501))
+  expect advice(edit shop) == "drop a for space, build rival"
+  expect still_due(shop) == [:drop("b", :for_upkeep)]
 }
 
 test "a build can't outweigh its victim with the gains of an unrelated one" {
