@@ -1,8 +1,8 @@
 // A plan that needs both a build and a helper that's dropped for it counts for neither of them.
 
-import adviser { Advice, Adviser, Helper }
+import adviser { Advice, Adviser, Build, Helper }
 import random { Rng }
-import ./setup { advice, adviser_with, build_of, install, query }
+import ./setup { advice, adviser_with, build_of, install, query, shop_of }
 
 test "a better index replaces a weaker one, though they'd be best together" {
   var shop = adviser_with(100, [("cust", 60, 100), ("date", 60, 100)], half_life: 1000)
@@ -158,4 +158,25 @@ test "plans that pair a build with its victims never leave me with no build" {
   }
 
   expect advice_after(shop, requests).any(step => step is :build(_))
+}
+
+test "a plan that can never fit doesn't block a build that needs another built helper" {
+  var shop = shop_of(30, built: [("mate", 10), ("a", 10), ("b", 10)], absent: [("fresh", 20)])
+  shop.record(query([("fresh mate", 600), ("fresh a b", 900)]))
+  expect shop.advise() == [:drop("a", :for_space), :drop("b", :for_space), build_of("fresh", 600)]
+}
+
+test "a plan with the victim doesn't block partners that need another built helper" {
+  var shop = shop_of(30, built: [("mate", 10), ("old", 20)], absent: [("p", 10), ("q", 10)])
+  shop.record(query([("mate p q", 600), ("mate old p", 900)]))
+  partners = Build { helpers: ["p", "q"], savings: 600, upkeep: 0, build_cost: 200 }
+  expect shop.advise() == [:drop("old", :for_space), :build(partners)]
+}
+
+test "a plan with the victim doesn't block a build whose other victims are worth too much" {
+  var shop = shop_of(7, built: [("a", 2), ("b", 2), ("c", 3)], absent: [("d", 3)])
+  shop.record(query([("b", 500), ("c d", 900)]))
+  shop.record(query([("d", 400)]))
+  shop.record(query([("a c", 850), ("a d", 700)]))
+  expect shop.advise() == [:drop("c", :for_space), build_of("d", 400)]
 }
