@@ -3,6 +3,7 @@
 import adviser { Advice, Adviser, Build, Helper }
 import random { Rng }
 import ./setup { advice, adviser_with, build_of, install, query, shop_of }
+import ./sketch { built_by, dropped_by, full_sketch, pick }
 
 test "a better index replaces a weaker one, though they'd be best together" {
   var shop = adviser_with(100, [("cust", 60, 100), ("date", 60, 100)], half_life: 1000)
@@ -91,13 +92,32 @@ test "a build that was left out is tried again without regard for its partners" 
   expect advice(edit shop) == "drop b for space, build y + z"
 }
 
+test "a plan that can never fit doesn't block a build that needs another built helper" {
+  var shop = shop_of(30, built: [("mate", 10), ("a", 10), ("b", 10)], absent: [("fresh", 20)])
+  shop.record(query([("fresh mate", 600), ("fresh a b", 900)]))
+  expect shop.advise() == [:drop("a", :for_space), :drop("b", :for_space), build_of("fresh", 600)]
+}
+
+test "a plan with the victim doesn't block partners that need another built helper" {
+  var shop = shop_of(30, built: [("mate", 10), ("old", 20)], absent: [("p", 10), ("q", 10)])
+  shop.record(query([("mate p q", 600), ("mate old p", 900)]))
+  partners = Build { helpers: ["p", "q"], savings: 600, upkeep: 0, build_cost: 200 }
+  expect shop.advise() == [:drop("old", :for_space), :build(partners)]
+}
+
+test "a plan with the victim doesn't block a build whose other victims are worth too much" {
+  var shop = shop_of(7, built: [("a", 2), ("b", 2), ("c", 3)], absent: [("d", 3)])
+  shop.record(query([("b", 500), ("c d", 900)]))
+  shop.record(query([("d", 400)]))
+  shop.record(query([("a c", 850), ("a d", 700)]))
+  expect shop.advise() == [:drop("c", :for_space), build_of("d", 400)]
+}
+
 const incumbents: List<Text> = ["a", "b", "c", "d"]
 const newcomers: List<Text> = ["x", "y", "z"]
 
 // One request's plans, each as its helpers' names and what it saves.
 type Plans = List<(Text, Int)>
-
-fn pick(edit rng: Rng, names: [Text]) -> Text { names[rng.below(names.size)] }
 
 fn random_plan(edit rng: Rng, names: [Text]) -> (Text, Int) {
   (List.filled_by(1 + rng.below(2), _ => pick(edit rng, names)).join(" "), rng.below(1000))
@@ -160,23 +180,19 @@ test "plans that pair a build with its victims never leave me with no build" {
   expect advice_after(shop, requests).any(step => step is :build(_))
 }
 
-test "a plan that can never fit doesn't block a build that needs another built helper" {
-  var shop = shop_of(30, built: [("mate", 10), ("a", 10), ("b", 10)], absent: [("fresh", 20)])
-  shop.record(query([("fresh mate", 600), ("fresh a b", 900)]))
-  expect shop.advise() == [:drop("a", :for_space), :drop("b", :for_space), build_of("fresh", 600)]
-}
+test "nor do they if the build needs other built helpers" {
+  var rng = random.new(each(0..10_000))
+  var sketch =
+    full_sketch(edit rng, built: 2 + rng.below(4), absent: 1 + rng.below(3), most_size: 4)
+  sketch.draw_requests(edit rng, count: 1 + rng.below(5), most_helpers: 3)
+  steps = sketch.advice()
+  at = steps.find_where(step => step is :build(_)) else return
+  (built, helpers, victims) = (sketch.built(), built_by(steps[..at + 1]), dropped_by(steps[..at]))
+  for edit plans in sketch.requests {
+    others = List.filled_by(rng.below(3), _ => pick(edit rng, built))
+    pair: List<Text> = [pick(edit rng, helpers), pick(edit rng, victims)]
+    if rng.below(2) == 0 { plans.push((pair + others, rng.below(2000))) }
+  }
 
-test "a plan with the victim doesn't block partners that need another built helper" {
-  var shop = shop_of(30, built: [("mate", 10), ("old", 20)], absent: [("p", 10), ("q", 10)])
-  shop.record(query([("mate p q", 600), ("mate old p", 900)]))
-  partners = Build { helpers: ["p", "q"], savings: 600, upkeep: 0, build_cost: 200 }
-  expect shop.advise() == [:drop("old", :for_space), :build(partners)]
-}
-
-test "a plan with the victim doesn't block a build whose other victims are worth too much" {
-  var shop = shop_of(7, built: [("a", 2), ("b", 2), ("c", 3)], absent: [("d", 3)])
-  shop.record(query([("b", 500), ("c d", 900)]))
-  shop.record(query([("d", 400)]))
-  shop.record(query([("a c", 850), ("a d", 700)]))
-  expect shop.advise() == [:drop("c", :for_space), build_of("d", 400)]
+  expect built_by(sketch.advice()) != []
 }

@@ -1,6 +1,6 @@
 // A small shop with one round of requests, written out so that tests can weigh any lineup by hand.
 
-import adviser { Advice, Adviser, Helper }
+import adviser { Advice, Adviser, BuildLimit, Helper }
 import random { Rng }
 import ./setup { adviser_with, query, write }
 
@@ -52,6 +52,11 @@ pub fn Sketch.shop(self) -> Adviser {
   }
 
   shop
+}
+
+pub fn Sketch.advice(self, max_builds: BuildLimit? = none) -> List<Advice> {
+  var shop = @shop()
+  shop.advise(max_builds)
 }
 
 fn Sketch.total(self, names: [Text], amount: fn(Part) -> Int) -> Int {

@@ -68,6 +68,5 @@ test "a build is advised whenever it would gain in the place of one helper, of a
     sketch.fits(after) and sketch.net(after) - sketch.net(built) > sketch.cost_of(fresh)
   })
 
-  var shop = sketch.shop()
-  if is_due { expect built_by(shop.advise()) == fresh }
+  if is_due { expect built_by(sketch.advice()) == fresh }
 }
