@@ -21,7 +21,7 @@
 9. I never lose a helper for upkeep if it would fit and earn its keep once the list has been
    followed.
 10. No helper is kept in a build's place for savings that it could only bring together with that
-    build.
+    build, even if the build needs another built helper.
 11. Saving and restoring, at any point and however often, changes no later answer.
 12. No bytes crash a restore. A save that's empty, cut short, lengthened, changed in one byte or of
     an unknown version is refused.
@@ -37,7 +37,8 @@
   become absent, and a helper that a list spares hasn't.
 - A rebuild has to outweigh its victims both by its credit and on the whole record.
 - A build first tries to keep its built partners. If none can be advised that way, builds and
-  victims are chosen again as if no plan paired a build with a helper that could be dropped.
+  victims are chosen again as if no plan paired a build with a helper that could be dropped. If
+  that drops a partner, they're chosen once more for each plan that needs it, keeping its helpers.
 - Credit is given when a build is recommended. Until then, duplicates all show the savings that they
   missed.
 - A build is a set of helpers, whose savings cover their costs together.

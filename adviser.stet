@@ -449,10 +449,14 @@ fn Adviser.correction(self, draft: Draft, is_cut_short: Bool = false) -> Lineup?
   if outcome.has_room_for_a_victim(advice) { return held }
 
   prove @may_return(draft)
-  if hindsight.outweighed(planner, builds, dropped) is some(lineup) { return lineup }
-  if is_cut_short { return none }
-  traded = planner.traded_up(victims, @catalog.droppable().filter(id => not burdens.has(id)))
-  if traded == held { none } else { traded }
+
+  // A build is only weighed against its victims once they're the right ones.
+  if not is_cut_short {
+    traded = planner.traded_up(victims, @catalog.droppable().filter(id => not burdens.has(id)))
+    if traded != held { return traded }
+  }
+
+  hindsight.outweighed(planner, builds, dropped)
 }
 
 fn rebuilds_a_drop(advice: [Advice]) -> Bool {
@@ -764,20 +768,29 @@ fn Adviser.start_builds_without(edit self, excluded: Set<Id>) -> List<Advice> {
   sets.retain(helpers => @catalog.size_of(helpers) <= room)
 
   // Trying to keep a build's partners can lead to the wrong victims, or to the wrong team.
+  var untried = List<Candidate>()
   for pairings in [Pairings.counted, :ignored] {
     paying = @planner(pairings).paying(sets)
     steps = @start_builds(paying, pairings)
     if not steps.is_empty() { return steps }
-    paying_teams = @planner(pairings).paying(teams.form(@planner(pairings), sets, paying))
+    paying_teams = teams.form(@planner(pairings), sets, paying)
     team_steps = @start_builds(paying_teams, pairings)
     if not team_steps.is_empty() { return team_steps }
 
     // Only the helpers that pay and were turned down are worth a second look.
-    contenders = Set.of((paying + paying_teams).flat_map(candidate => candidate.helpers))
+    turned_down = paying + paying_teams
+    contenders = Set.of(turned_down.flat_map(candidate => candidate.helpers))
     sets.retain(helpers => helpers.any(id => contenders.has(id)))
+    tried = Set.of(turned_down.map(candidate => candidate.helpers))
+    untried = if pairings == :counted {
+      turned_down
+    } else {
+      untried.filter(each => not tried.has(each.helpers))
+    }
   }
 
-  []
+  // These only pay beside a built partner.
+  @start_builds(untried, :ignored)
 }
 
 fn Adviser.start_builds(edit self, candidates: [Candidate], pairings: Pairings) -> List<Advice> {

@@ -350,6 +350,19 @@ pub fn Ledger.missing_sets(self, held: Lineup) -> Set<List<Id>> {
   sets
 }
 
+// Each plan of a lineup that needs any of these helpers, and has missed savings.
+pub fn Ledger.plans_for(self, ids: [Id], lineup: Lineup) -> Set<List<Id>> {
+  var plans = Set<List<Id>>()
+  @each_tally(ids, tally => {
+    for line in tally.lines {
+      is_due = line.missed > 0 and lineup.has_all(line.helpers)
+      if is_due and line.helpers.any(id => ids.has(id)) { plans.add(line.helpers) }
+    }
+  })
+
+  plans
+}
+
 // Each of these absent helpers, and each set of them that's all that some plan lacks.
 pub fn Ledger.sets_among(self, absent: [Id], held: Lineup) -> List<List<Id>> {
   claim every id in absent { result.has([id]) }

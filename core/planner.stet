@@ -78,7 +78,13 @@ pub fn Planner.paying(self, sets: Set<List<Id>>) -> List<Candidate> {
     if @stands_up(helpers, lineup) { return candidate }
 
     // A member that a built helper's plan outdoes may be needed once that helper has been dropped.
-    @justify(helpers, fixed.plus(helpers))
+    if @justify(helpers, fixed.plus(helpers)) is some(alone) { return alone }
+    for plan in @ledger.plans_for(helpers, lineup) {
+      if not helpers.all(id => plan.has(id)) { continue }
+      if @justify(helpers, fixed.plus(plan)) is some(with_partners) { return with_partners }
+    }
+
+    none
   })
 }
 
@@ -178,24 +184,49 @@ fn Planner.propose(self, helpers: [Id], droppable: [Id], round: Round) -> Propos
   claim if result is some(proposal) { proposal.candidate.helpers == helpers }
 
   // This is much cheaper than choosing victims, and rules out the duplicates of earlier builds.
-  if not @appraise(helpers, @partners().plus(helpers)).pays() { return none }
+  crowded = @catalog.held.plus(helpers)
+  if not @appraise(helpers, crowded).pays() { return none }
 
-  // Victims are valued as if the build were done, so one that it replaces is cheap to drop.
+  victims = try @victims_keeping([], helpers, droppable, round)
+  if @weigh(helpers, victims, round) is some(proposal) { return proposal }
+  match @pairings {
+    // The end of a list trades the victims of the builds that it has, but this one would be lost.
+    :counted => {
+      var valuation = copy round.valuation
+      valuation.set_present(@ledger, helpers, true)
+      shortfall = @catalog.size_of(helpers) - @catalog.free()
+      traded = sparing.trade_up(@catalog, @ledger, droppable, victims, shortfall, valuation)
+      if traded != victims { return @weigh(helpers, traded, round) }
+    }
+
+    // The build may need the partners of one plan, though there's no room for those of all.
+    :ignored => for plan in @ledger.plans_for(helpers, crowded) {
+      if not plan.any(id => victims.has(id)) { continue }
+      others = @victims_keeping(plan, helpers, droppable, round) else continue
+      if @weigh(helpers, others, round) is some(proposal) { return proposal }
+    }
+  }
+
+  none
+}
+
+// Victims are valued as if the build were done, so one that it replaces is cheap to drop.
+fn Planner.victims_keeping(
+  self,
+  kept: [Id],
+  helpers: [Id],
+  droppable: [Id],
+  round: Round,
+) -> List<Id>? {
   var valuation = copy round.valuation
   match @pairings {
     :counted => valuation.set_present(@ledger, helpers, true)
-    :ignored => valuation.set_rival(@ledger, @partners(), helpers)
+    :ignored => valuation.set_rival(@ledger, @partners().plus(kept), helpers)
   }
 
+  eligible = droppable.filter(id => not kept.has(id))
   shortfall = @catalog.size_of(helpers) - @catalog.free()
-  victims = try valuation.choose_victims(@catalog, @ledger, droppable, shortfall)
-  if @weigh(helpers, victims, round) is some(proposal) { return proposal }
-
-  // The end of a list trades the victims of the builds that it has, but this one would be lost.
-  var crowded = copy round.valuation
-  crowded.set_present(@ledger, helpers, true)
-  traded = sparing.trade_up(@catalog, @ledger, droppable, victims, shortfall, crowded)
-  if traded == victims { none } else { @weigh(helpers, traded, round) }
+  valuation.choose_victims(@catalog, @ledger, eligible, shortfall)
 }
 
 // The proposal to build helpers in the place of these victims, if it's worth making.

@@ -1,17 +1,21 @@
 // Finds sets of helpers that are worth building together, though no single plan names them all.
 
+import ./lineup { Lineup }
 import ./planner { Candidate, Planner }
 import ./units { Id, Total }
 
 // `sets` has what each plan lacks, and `paying` has those of them that repay their cost.
-pub fn form(planner: Planner, sets: Set<List<Id>>, paying: [Candidate]) -> Set<List<Id>> {
+pub fn form(planner: Planner, sets: Set<List<Id>>, paying: [Candidate]) -> List<Candidate> {
   claim every team in result {
-    every id in team {
+    every id in team.helpers {
       sets.any(helpers => helpers.has(id)) or paying.any(each => each.helpers.has(id))
     }
   }
 
-  Set.of(around_hubs(planner, sets, paying) + for_gaps(planner, paying))
+  // Whether each member adds its cost is left until the victims are known.
+  partners = planner.partners()
+  teams = Set.of(around_hubs(planner, sets, paying) + for_gaps(planner, paying))
+  teams.map(team => planner.appraise(team, partners.plus(team))).filter(team => team.pays())
 }
 
 // A costly helper may have several partners, of which none would repay it alone.
@@ -33,7 +37,7 @@ fn around_hubs(planner: Planner, sets: Set<List<Id>>, paying: [Candidate]) -> Li
   }
 
   room = planner.catalog.most_room()
-  sets_by_hub.map((hub, recruits) => grow(planner, [hub], recruits, room))
+  sets_by_hub.map((hub, recruits) => grow(planner, planner.partners(), [hub], recruits, room))
 }
 
 spec fn are_from(sets: Set<List<Id>>, sets_by_hub: Map<Id, List<List<Id>>>) -> Bool {
@@ -53,16 +57,33 @@ fn for_gaps(planner: Planner, paying: [Candidate]) -> List<List<Id>> {
     paying.sorted_by(each => F64(catalog.size_of(each.helpers)) / F64(each.surplus() + 1))
   recruits = densest_first.map(candidate => candidate.helpers)
   gaps = Set.of(catalog.droppable().map(id => catalog.free() + catalog.entries[id].helper.size))
-  gaps.map(room => grow(planner, [], recruits, room))
+  partners = planner.partners()
+  gaps.keys().flat_map(room => {
+    team = grow(planner, partners, [], recruits, room)
+
+    // The team may have been chosen for its plans with a helper whose space it's to have.
+    paired = Set.of(planner.ledger.plans_for(team, partners.plus(team)).keys().join([]))
+    victims = paired.keys().filter(id => {
+      catalog.entries[id].can_be_dropped() and catalog.free() + catalog.size_of([id]) == room
+    })
+
+    [team] + victims.map(id => grow(planner, partners.minus([id]), [], recruits, room))
+  })
 }
 
 // Adds each set of recruits in turn, if it fits and adds at least its cost to the team.
-fn grow(planner: Planner, take team: List<Id>, recruits: [List<Id>], room: Total) -> List<Id> {
+fn grow(
+  planner: Planner,
+  partners: Lineup,
+  take team: List<Id>,
+  recruits: [List<Id>],
+  room: Total,
+) -> List<Id> {
   claim every id in result {
     (old team).has(id) or recruits.any(helpers => helpers.has(id))
   }
 
-  var lineup = planner.partners().plus(team), spare = room - planner.catalog.size_of(team)
+  var lineup = partners.plus(team), spare = room - planner.catalog.size_of(team)
   for helpers in recruits {
     newcomers = lineup.missing(helpers)
     size = planner.catalog.size_of(newcomers)

@@ -2,7 +2,7 @@
 
 import adviser { Advice, Adviser, Build, Helper }
 import random { Rng }
-import ./setup { advice, adviser_with, build_of, install, query, shop_of }
+import ./setup { advice, adviser_with, build_of, install, query, shop_of, statuses, write }
 import ./sketch { built_by, dropped_by, full_sketch, pick }
 
 test "a better index replaces a weaker one, though they'd be best together" {
@@ -111,6 +111,32 @@ test "a plan with the victim doesn't block a build whose other victims are worth
   shop.record(query([("d", 400)]))
   shop.record(query([("a c", 850), ("a d", 700)]))
   expect shop.advise() == [:drop("c", :for_space), build_of("d", 400)]
+}
+
+test "a build keeps the partners of a plan that fits, though they're the cheapest to drop" {
+  built: List<(Text, Int)> = [("a", 1), ("p", 1), ("q", 1), ("idle", 1), ("b", 3)]
+  var shop = shop_of(7, built, absent: [("fresh", 5)])
+  shop.record(query([("fresh p q", 400), ("fresh a b", 1800)]))
+  expect built_by(shop.advise()) == ["fresh"]
+  expect statuses(shop) == [:absent, :built, :built, :absent, :absent, :pending]
+}
+
+test "small helpers together replace a large one, though one of them needs a built partner" {
+  var shop = shop_of(7, built: [("large", 5), ("mate", 2)], absent: [("a", 4), ("b", 1)])
+  shop.record(query([("a", 750)]))
+  shop.record(query([("large", 1000)]))
+  shop.record(query([("b mate", 650), ("a large", 1400)]))
+  shop.record(query([("mate", 5000)]))
+  expect advice(edit shop) == "drop large for space, build a + b"
+}
+
+test "a build isn't left out for victims that a trade would spare" {
+  var shop = shop_of(10, built: [("a", 5), ("b", 1), ("c", 4)], absent: [("fresh", 5)])
+  for request in [write("b", 544), write("fresh", 305)] { shop.record(request) }
+  shop.record(query([("b", 404), ("fresh", 492)]))
+  shop.record(query([("fresh c", 758), ("a c", 788)]))
+  shop.record(query([("fresh a", 605), ("fresh b c", 808), ("fresh a b", 1873)]))
+  expect advice(edit shop) == "drop a for space, build fresh"
 }
 
 const incumbents: List<Text> = ["a", "b", "c", "d"]

@@ -108,10 +108,14 @@ test "a burden stays for now if dropping it would bring back a victim that loses
 }
 
 test "a build can't outweigh its victim with the gains of an unrelated one" {
-  var shop = partners_and_rival(a_cost: 1000, rival_saving: 120)
+  var shop = partners_and_rival(a_cost: 1000, rival_saving: 110)
   shop.add(Helper { name: "unrelated", size: 0, build_cost: 100 })
   for request in [write("a", 340), query([("unrelated", 9000)])] { shop.record(request) }
-  expect advice(edit shop) == "build unrelated"
+
+  var tied = copy shop
+  expect advice(edit tied) == "build unrelated"
+  shop.record(query([("rival", 10)]))
+  expect advice(edit shop) == "drop a for space, build unrelated, build rival"
 }
 
 // Neither rival needs the space of `b` by itself, so only the list's total shows the loss.
