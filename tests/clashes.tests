@@ -1,7 +1,8 @@
 // The start of a list may break a rule that the whole list keeps. Then more is held back.
 
-import adviser { Adviser }
+import adviser { Adviser, Helper }
 import ./setup { advice, adviser_with, build_of, install, missed, query, still_due, write }
+import ./sketch { built_by, dropped_by }
 
 fn whole_list(shop: Adviser) -> Text { still_due(shop).map(step => "{step}").join(", ") }
 
@@ -94,4 +95,33 @@ test "first builds that can't be given don't hold up the rest for good" {
   expect advice(edit shop, max_builds: 1) == "build x"
   expect advice(edit shop, max_builds: 1) == "build y"
   expect advice(edit shop, max_builds: 1) == "" and shop.status("idle") == :built
+}
+
+// Each pair is worth 200, and any one `x` fits in the place of any one pair.
+fn pairs_and_rivals(count: Int, rival_saving: Int) -> Adviser {
+  var shop = Adviser.new(budget: 11 * count, half_life: 1000)
+  for i in 0..count {
+    for (name, size) in [("p{i}", 10), ("n{i}", 1), ("x{i}", 10)] {
+      shop.add(Helper { name, size, build_cost: 100 })
+    }
+
+    for name in ["p{i}", "n{i}"] { shop.adopt(name) }
+  }
+
+  for i in 0..count {
+    shop.record(query([("p{i} n{i}", 400)]))
+    shop.record(write("n{i}", 200))
+    shop.record(query([("x{i}", rival_saving)]))
+  }
+
+  shop
+}
+
+test "each build that I'm given costs me one pair, however many are held back" {
+  (count, saving, limit) = (each(34, 12), each(900, 5000), each(1, 2, 3))
+  var shop = pairs_and_rivals(count, saving)
+  given = shop.advise(max_builds: limit)
+  rivals = built_by(given)
+  expect rivals.size == limit and rivals.all(name => given.has(build_of(name, saving)))
+  expect Set.of(dropped_by(given).map(name => copy name[1..])).size == limit
 }
