@@ -37,7 +37,7 @@ data Model {
   being_revised: Text? = none,
 
   // A list that's cut short keeps to the ordinary list's victims.
-  is_cut_short: Bool = false,
+  ordinary_drops: List<Text>? = none,
 }
 
 fn cost_with(request: Request, present: Set<Text>) -> Int {
@@ -147,9 +147,7 @@ fn Model.audit(edit self, advice: [Advice]) {
   expect @follow(advice[first_build..]).is_empty()
   for name in unexplained { expect @is_better_without(Set.of([copy name])) }
   for step in advice { @audit_in_hindsight(step, drops_of(advice)) }
-  if not @is_cut_short {
-    expect not @has_better_trade(@held, @droppable(), victims_of(advice))
-  }
+  expect not @has_better_trade(@held, victims_of(advice))
 
   build_costs =
     advice.filter_map(step => if step is :build(build) { build.build_cost } else { none })
@@ -207,19 +205,21 @@ fn Model.expect_worth_building(self, helpers: [Text]) {
   expect net_saving >= helpers.sum(name => @helpers[name].build_cost)
 }
 
-// The helpers that this call may drop, of those that are still built.
-fn Model.droppable(self) -> List<Text> {
-  @held.difference(@pending).difference(@pinned).keys().filter(name => @being_revised != name)
+fn Model.may_drop(self, name: Str) -> Bool {
+  if @ordinary_drops is some(allowed) { return allowed.has(name) }
+  not @pending.has(name) and not @pinned.has(name) and @being_revised != name
 }
 
 // Whether I'd be better off giving up a helper that stayed for one of the victims, or all of them.
-fn Model.has_better_trade(self, present: Set<Text>, stayed: [Text], victims: [Text]) -> Bool {
+fn Model.has_better_trade(self, present: Set<Text>, victims: [Text]) -> Bool {
   if victims.is_empty() { return false }
   choices = victims.map(name => Set.of([name])) + [Set.of(victims)]
-  stayed.any(name => choices.any(regained => {
-    instead = present.difference(Set.of([name])).union(regained)
-    @size_of(instead) <= @budget and @workload_cost(instead) < @workload_cost(present)
-  }))
+  present.any(
+    name => @may_drop(name) and choices.any(regained => {
+      instead = present.difference(Set.of([name])).union(regained)
+      @size_of(instead) <= @budget and @workload_cost(instead) < @workload_cost(present)
+    })
+  )
 }
 
 // If skipping the build would have left room for a dropped helper, that would have been no better.
@@ -505,7 +505,7 @@ fn subsets(items: [Text]) -> List<Set<Text>> {
   found
 }
 
-// Whether following these steps would break rule 5, 7 or 9 of NOTES.md. A build that ties with
+// Whether following these steps would break rule 5, 7, 9 or 17 of NOTES.md. A build that ties with
 // its victims may be advised or not, since that depends on whether it saves all that they do.
 fn Model.would_break_a_rule(self, steps: [Advice], counts_ties: Bool) -> Bool {
   builds = builds_of(steps)
@@ -517,6 +517,7 @@ fn Model.would_break_a_rule(self, steps: [Advice], counts_ties: Bool) -> Bool {
     }
   }
 
+  if @has_better_trade(after, victims_of(steps)) { return true }
   for helpers in builds.map(build => build.helpers) + built.map(name => [name]) {
     net_saving = @workload_cost(after.difference(Set.of(helpers))) - @workload_cost(after)
     if net_saving + @upkeep(helpers) <= 0 or net_saving < @cost_of(Set.of(helpers)) { return true }
@@ -552,6 +553,7 @@ fn audit_limited_advice(edit shop: Adviser, edit model: Model, limit: Int) -> Bo
     return false
   }
 
+  model.ordinary_drops = drops_of(ordinary)
   start = cut_short(ordinary, limit)
   expect given == start or model.would_break_a_rule(start, counts_ties: true)
   expect not model.would_break_a_rule(given, counts_ties: false)
@@ -559,9 +561,8 @@ fn audit_limited_advice(edit shop: Adviser, edit model: Model, limit: Int) -> Bo
   expect builds_of(given).all(build => builds_of(ordinary).any(due => due.helpers == build.helpers))
   expect drops_of(given).all(name => drops_of(ordinary).has(name))
 
-  model.is_cut_short = true
   model.audit(given)
-  model.is_cut_short = false
+  model.ordinary_drops = none
   model.expect_same_state(shop)
   for name in names { expect shop.missed_savings([name]) == model.missed([name]) }
 

@@ -1,8 +1,9 @@
 // The start of a list may break a rule that the whole list keeps. Then more is held back.
 
 import adviser { Adviser, Helper }
+import random
 import ./setup { advice, adviser_with, build_of, install, missed, query, still_due, write }
-import ./sketch { built_by, dropped_by }
+import ./sketch { Sketch, built_by, dropped_by, full_sketch, without }
 
 fn whole_list(shop: Adviser) -> Text { still_due(shop).map(step => "{step}").join(", ") }
 
@@ -124,4 +125,48 @@ test "each build that I'm given costs me one pair, however many are held back" {
   rivals = built_by(given)
   expect rivals.size == limit and rivals.all(name => given.has(build_of(name, saving)))
   expect Set.of(dropped_by(given).map(name => copy name[1..])).size == limit
+}
+
+// Whether a build would keep every rule by itself, with this victim or with none.
+fn could_be_given(sketch: Sketch, helpers: [Text], victims: [Text]) -> Bool {
+  after = without(sketch.built(), victims) + helpers
+  cost = sketch.cost_of(helpers)
+  sketch.fits(after)
+    and (victims.is_empty() or not sketch.fits(after + victims))
+    and sketch.missed(after) - sketch.upkeep_of(helpers) >= cost
+    and sketch.net(after) - sketch.net(without(after, helpers)) >= cost
+    and sketch.net(after) - sketch.net(sketch.built()) > cost
+    and helpers.all(name => sketch.net(after) - sketch.net(without(after, [name])) >= 100)
+}
+
+// Built pairs of a large helper and a small one with upkeep, and as many rivals for their space.
+fn paired_sketch(edit rng: random.Rng, count: Int) -> Sketch {
+  var sketch = full_sketch(edit rng, built: 2 * count, absent: count, most_size: 2)
+  (built, absent) = (sketch.built(), sketch.absent())
+  for i in 0..count {
+    for large in [i, 2 * count + i] { sketch.parts[large].helper.size += 6 }
+    sketch.budget += 6
+    sketch.parts[count + i].upkeep = 100 + rng.below(200)
+    sketch.requests.push([([built[i], built[count + i]], 300 + rng.below(300))])
+    sketch.requests.push([([absent[i]], 500 + rng.below(500))])
+  }
+
+  sketch
+}
+
+test "a limit gives me a build whenever one of the ordinary list's could be given by itself" {
+  var rng = random.new(each(0..300))
+  var sketch = paired_sketch(edit rng, count: 2 + rng.below(15))
+  sketch.draw_requests(edit rng, count: rng.below(6), most_helpers: 2)
+
+  ordinary = sketch.advice()
+  builds = ordinary.filter_map(step => if step is :build(build) { build.helpers } else { none })
+  is_due = builds.any(helpers => {
+    could_be_given(sketch, helpers, [])
+      or dropped_by(ordinary).any(victim => could_be_given(sketch, helpers, [victim]))
+  })
+
+  for limit in 1..=3 {
+    if is_due { expect built_by(sketch.advice(max_builds: limit)) != [] }
+  }
 }
