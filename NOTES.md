@@ -31,6 +31,8 @@
 16. Only the builds that I'm given use up credit when I ask for advice.
 17. After a call that drops for space, I wouldn't be better off giving up one helper that stayed, and
     that the call could have dropped, to get back one of its victims, or all of them, if that fits.
+18. A limit of 1 or more gives me a build whenever one of the ordinary list's could be given by
+    itself, within these rules, in free space or in the place of one helper that that list drops.
 
 ## Other rules
 - A helper that has never been built or pending is charged all its upkeep. A canceled build has
@@ -87,10 +89,11 @@
 - A pinned, pending helper that I don't name when reconciling is canceled, and keeps its pin.
 - A helper that's found and dropped in one call hasn't become absent, so it owes the upkeep it did.
 - Removing a helper also forgets the requests whose other plans have all faded to nothing.
-- A limited list only builds and drops helpers that the ordinary one does, so a victim isn't traded
-  for another helper of its size. Of those victims, the weakest that make enough room are dropped.
+- A limited list only builds and drops helpers that the ordinary one does, so rule 17 only compares
+  its victims with those, whichever reason the ordinary list gives.
 - If the start of the ordinary list would break a rule, the steps that break it are held back too.
-  If that leaves no build, I get the list's next builds instead, up to the limit.
+  If that leaves no build, I get the list's next builds instead, up to the limit. Failing those, I
+  get its first build that can be given by itself, with the drops for upkeep if it can bear them.
 - When a limited list would break a rule, it gives up drops before builds, and holds a build back
   whole. The rest keep their order, unless a build needs the space of a later drop, and then the
   drops come first. Its builds' savings and its drops' reasons are those of the list that I get.

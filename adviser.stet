@@ -395,8 +395,7 @@ fn Adviser.corrected(self, take draft: Draft, edit left_out: Set<Id>) -> Draft? 
   claim if result is some(sound) { @may_return(sound) }
   claim terminates
 
-  // Nearly every correction takes a helper out of the list, so this many is ample.
-  for _ in 0..=2 * @catalog.entries.size {
+  for _ in 0..=@max_corrections() {
     lineup = @correction(draft) else return draft
     left_out.extend(lineup.missing(@builds_in(draft.advice).join([])))
     draft = @rewritten(draft.advice, lineup)
@@ -404,6 +403,9 @@ fn Adviser.corrected(self, take draft: Draft, edit left_out: Set<Id>) -> Draft? 
 
   none
 }
+
+// Nearly every correction takes a helper out of the list, so this many is ample.
+fn Adviser.max_corrections(self) -> Int { 2 * @catalog.entries.size }
 
 // If a draft has a fault, returns the helpers that it should end up with instead. One that's cut
 // short is only held to the rules that must always hold, so that it stays close to the whole list.
@@ -550,14 +552,41 @@ fn Adviser.shortened(self, advice: [Advice], limit: BuildLimit) -> Draft {
   claim @may_return(result) and builds_among(result.advice) <= limit
   claim terminates
 
-  start = @mended(portion(advice, skipped: 0, limit))
+  eligible = @drops_in(advice, :for_space) + @drops_in(advice, :for_upkeep)
+  start = @mended(portion(advice, skipped: 0, limit), eligible)
   if limit == 0 or count_builds(start.advice) > 0 { return start }
   for skipped in limit..count_builds(advice) by limit {
-    later = @mended(portion(advice, skipped, limit))
+    later = @mended(portion(advice, skipped, limit), eligible)
     if count_builds(later.advice) > 0 { return later }
   }
 
+  // The drops that come with a build in the list, or the builds beside it, may be what ruins it.
+  for step in advice {
+    :build(build) = step else continue
+    if @by_itself(build, start.advice, eligible) is some(lone) { return lone }
+  }
+
   start
+}
+
+// One build with at most one victim, and with these other drops unless they'd rule it out.
+fn Adviser.by_itself(self, build: Build, drops: [Advice], eligible: [Id]) -> Draft? {
+  claim if result is some(draft) { @may_return(draft) and builds_among(draft.advice) <= 1 }
+  claim terminates
+
+  victims = try @planner().lone_victim(@advised_ids(build), eligible)
+  steps = @drops_for_space(victims) + [Advice.build(build)]
+  others = drops.filter(step => step is :drop(name, _) and not victims.has(@advised_id(name)))
+  for attempt in [steps + others, steps] {
+    draft = @mended(attempt, eligible)
+    if count_builds(draft.advice) > 0 { return draft }
+  }
+
+  none
+}
+
+fn Adviser.drops_for_space(self, ids: [Id]) -> List<Advice> {
+  ids.map(id => Advice.drop(@catalog.name_of(id), :for_space))
 }
 
 // The builds that follow the skipped ones, up to the limit, with the drops that come before the
@@ -581,17 +610,16 @@ fn portion(advice: [Advice], skipped: Int, limit: BuildLimit) -> List<Advice> {
   steps
 }
 
-// A step may only have been right beside one that's held back, and then it's held back too.
-fn Adviser.mended(self, steps: [Advice]) -> Draft {
+// A step may only have been right beside one that's held back, and then it's held back too. Its
+// victims may be traded for the eligible helpers, which are those that the whole list drops.
+fn Adviser.mended(self, steps: [Advice], eligible: [Id]) -> Draft {
   claim @may_return(result) and builds_among(result.advice) <= builds_among(steps)
   claim terminates
 
   var draft = @followed(steps)
-
-  // Each pass holds back at least one step.
-  for _ in steps {
-    lineup = @clash(draft) else return draft
-    draft = @cut_down(draft.advice, lineup)
+  for _ in 0..=@max_corrections() {
+    lineup = @clash(draft, eligible) else return draft
+    draft = @cut_down(draft, lineup)
   }
 
   Draft { advice: [], outcome: self }
@@ -599,7 +627,7 @@ fn Adviser.mended(self, steps: [Advice]) -> Draft {
 
 // If part of a list breaks a rule by itself, returns the helpers that it should end up with
 // instead. Drops are given up before builds are, since a build may need the helper that's spared.
-fn Adviser.clash(self, draft: Draft) -> Lineup? {
+fn Adviser.clash(self, draft: Draft, eligible: [Id]) -> Lineup? {
   proved require @leads_to(draft.advice, draft.outcome)
   claim if result is none { @may_return(draft) }
   claim terminates
@@ -616,23 +644,27 @@ fn Adviser.clash(self, draft: Draft) -> Lineup? {
     return crowded.minus(needed)
   }
 
-  dropped = victims + @drops_in(advice, :for_upkeep)
+  burdens = @drops_in(advice, :for_upkeep)
+  dropped = victims + burdens
   if hindsight.worth_sparing(planner, dropped, is_cut_short: true) is some(ids) {
     return held.plus(ids)
   }
 
+  traded = planner.traded_up(victims, eligible.filter(id => not burdens.has(id)))
+  if traded != held { return traded }
   if @correction(draft, is_cut_short: true) is some(lineup) { return lineup }
   if victims.is_empty() { return none }
   hindsight.outweighed_together(planner, @builds_in(advice), dropped)
 }
 
-// Keeps the steps that lead to a lineup. They stay in order, unless a build then needs a later
-// drop.
-fn Adviser.cut_down(self, advice: [Advice], lineup: Lineup) -> Draft {
+// Keeps the steps that lead to a lineup, after any new drops that it takes. They stay in order,
+// unless a build then needs a later drop.
+fn Adviser.cut_down(self, faulty: Draft, lineup: Lineup) -> Draft {
   claim @leads_to(result.advice, result.outcome)
-  claim builds_among(result.advice) <= builds_among(advice)
+  claim builds_among(result.advice) <= builds_among(faulty.advice)
 
-  steps = advice.filter(step => match step {
+  var steps = @drops_for_space(lineup.missing(faulty.outcome.catalog.droppable()))
+  steps += faulty.advice.filter(step => match step {
     :build(build) => lineup.has_all(@advised_ids(build))
     :drop(name, _) => not lineup.has(@advised_id(name))
   })
@@ -1072,7 +1104,7 @@ pub fn Adviser.reconcile(edit self, existing: [Text], building: [Text]) -> List<
   prove @catalog.space_in(kept) == (old @catalog).space_in(kept)
   proof lemmas.held_space_is_used(@catalog)
   @is_advised = false
-  victims.map(id => Advice.drop(@catalog.name_of(id), :for_space))
+  @drops_for_space(victims)
 }
 
 fn Adviser.victims_among(self, found: Survey) -> List<Id> {

@@ -176,6 +176,20 @@ pub fn Planner.traded_up(self, victims: [Id], eligible: [Id]) -> Lineup {
   crowded.minus(sparing.trade_up(@catalog, @ledger, eligible, victims, shortfall, valuation))
 }
 
+// What a build would have to drop if it were the only one: nothing, or the weakest eligible helper
+// that makes enough room. It's none if no such helper would do.
+pub fn Planner.lone_victim(self, helpers: [Id], eligible: [Id]) -> List<Id>? {
+  shortfall = @catalog.size_of(helpers) - @catalog.free()
+  if shortfall <= 0 { return [] }
+  crowded = @catalog.held.plus(helpers)
+  valuation = Valuation.new(@ledger, crowded)
+  large = eligible.filter(id => @catalog.size_of([id]) >= shortfall)
+  least = try large.map(id => valuation.worth(@ledger, id)).min()
+  if least > @gain(helpers, crowded) { return none }
+  weakest = large.filter(id => valuation.worth(@ledger, id) == least)
+  [try weakest.first_where(id => @justify(helpers, crowded.minus([id]), @catalog.held) is not none)]
+}
+
 fn Planner.propose(self, helpers: [Id], droppable: [Id], round: Round) -> Proposal? {
   proved require @catalog.can_drop_all(droppable) and droppable.all_distinct(id => id)
   proved require round.lineup() == @catalog.held

@@ -2,7 +2,7 @@
 
 import adviser { Adviser, Helper }
 import random
-import ./setup { advice, adviser_with, build_of, install, missed, query, still_due, write }
+import ./setup { advice, adviser_with, build_of, install, missed, query, shop_of, still_due, write }
 import ./sketch { Sketch, built_by, dropped_by, full_sketch, without }
 
 fn whole_list(shop: Adviser) -> Text { still_due(shop).map(step => "{step}").join(", ") }
@@ -96,6 +96,17 @@ test "first builds that can't be given don't hold up the rest for good" {
   expect advice(edit shop, max_builds: 1) == "build x"
   expect advice(edit shop, max_builds: 1) == "build y"
   expect advice(edit shop, max_builds: 1) == "" and shop.status("idle") == :built
+}
+
+// Each build comes after both drops, and `y` only pays without `x` if `a` stays.
+test "a build that's ruined by the drops that come before it is given with a victim of its own" {
+  var shop = shop_of(5, built: [("a", 3), ("b", 2)], absent: [("x", 1), ("y", 2)])
+  for request in [write("a", 500), write("b", 300), write("y", 580)] { shop.record(request) }
+  shop.record(query([("x", 450), ("a y", 775)]))
+  shop.record(query([("a x", 230), ("y", 600)]))
+  record_each(edit shop, [("x y", 650), ("a b", 950), ("a", 690)])
+  expect whole_list(shop) == "drop a for space, drop b for upkeep, build x, build y"
+  expect advice(edit shop, max_builds: 1) == "drop b for space, build y"
 }
 
 // Each pair is worth 200, and any one `x` fits in the place of any one pair.
