@@ -1,6 +1,7 @@
 // When a helper is dropped because it costs more than it saves.
 
-import ./setup { advice, adviser_with, install, query, spend_credit, write }
+import adviser { Request, Upkeep }
+import ./setup { advice, adviser_with, install, query, shop_of, spend_credit, write }
 
 test "a helper is dropped once its upkeep exceeds its savings, unless it's pinned" {
   var shop = adviser_with(10, [])
@@ -142,4 +143,20 @@ test "a helper can't earn its build again from a partner that's about to be drop
   shop.record(query([("a spent", 150)]))
   shop.record(write("a", 9000))
   expect advice(edit shop) == "drop a for upkeep"
+}
+
+test "partners whose plans overlap are dropped once they cost more than they save" {
+  upkeep_of_a = each(900, 500)
+  var shop = shop_of(30, built: [("a", 10), ("b", 10), ("c", 10)])
+  for pair in ["a b", "a c", "b c"] { shop.record(query([(pair, 500)])) }
+  shop.record(Request {
+    cost: 10_000,
+    upkeep: [("a", upkeep_of_a), ("b", 480), ("c", 480)].map(((helper, cost)) => Upkeep {
+      helper,
+      cost,
+    }),
+  })
+
+  all_dropped = "drop a for upkeep, drop b for upkeep, drop c for upkeep"
+  expect advice(edit shop) == if upkeep_of_a == 900 { all_dropped } else { "" }
 }
