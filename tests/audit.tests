@@ -3,6 +3,7 @@
 import adviser { Advice, Adviser, Build, Helper, Plan, Refusal, Request, Upkeep }
 import random { Rng }
 import ./setup { still_due }
+import ./sketch { subsets }
 
 const names: List<Text> = ["a", "b", "c", "d", "e", "f"]
 const steps_per_session = 200
@@ -494,15 +495,6 @@ fn cut_short(ordinary: [Advice], limit: Int) -> List<Advice> {
   places = List.filled_by(ordinary.size, at => at).filter(at => ordinary[at] is :build(_))
   end = if limit == 0 { 0 } else { places[limit - 1] + 1 }
   ordinary[..end] + ordinary[end..].filter(step => step is :drop(_, :for_upkeep))
-}
-
-fn subsets(items: [Text]) -> List<Set<Text>> {
-  var found: List<Set<Text>> = [Set()]
-  for item in items {
-    found += found.map(subset => subset.union(Set.of([copy item])))
-  }
-
-  found
 }
 
 // Whether following these steps would break rule 5, 7, 9 or 17 of NOTES.md. A build that ties with

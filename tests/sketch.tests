@@ -98,3 +98,12 @@ pub fn built_by(advice: [Advice]) -> List<Text> {
 pub fn dropped_by(advice: [Advice]) -> List<Text> {
   advice.filter_map(step => if step is :drop(name, _) { copy name } else { none })
 }
+
+pub fn subsets(items: [Text]) -> List<Set<Text>> {
+  var found: List<Set<Text>> = [Set()]
+  for item in items {
+    found += found.map(subset => subset.union(Set.of([copy item])))
+  }
+
+  found
+}

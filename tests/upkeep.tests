@@ -1,7 +1,9 @@
 // When a helper is dropped because it costs more than it saves.
 
 import adviser { Request, Upkeep }
+import random { Rng }
 import ./setup { advice, adviser_with, install, query, shop_of, spend_credit, write }
+import ./sketch { Sketch, dropped_by, full_sketch, pick, subsets, without }
 
 test "a helper is dropped once its upkeep exceeds its savings, unless it's pinned" {
   var shop = adviser_with(10, [])
@@ -159,4 +161,32 @@ test "partners whose plans overlap are dropped once they cost more than they sav
 
   all_dropped = "drop a for upkeep, drop b for upkeep, drop c for upkeep"
   expect advice(edit shop) == if upkeep_of_a == 900 { all_dropped } else { "" }
+}
+
+// All are built, and have had enough upkeep to be dropped. Most plans need two or three of them.
+fn overlapping_partners(edit rng: Rng) -> Sketch {
+  var sketch = full_sketch(edit rng, built: 3 + rng.below(5), absent: 0, most_size: 1)
+  names = sketch.built()
+  for edit part in sketch.parts { part.upkeep = 100 + rng.below(800) }
+  for _ in 0..3 + rng.below(10) {
+    sketch.requests.push(List.filled_by(1 + rng.below(4) / 3, _ => {
+      (List.filled_by(2 + rng.below(4) / 3, _ => pick(edit rng, names)), 200 + rng.below(600))
+    }))
+  }
+
+  sketch
+}
+
+test "what stays never costs more than it saves, and rarely does any part of it" {
+  var missed_parts = 0
+  for seed in 0..5000 {
+    var rng = random.new(seed)
+    sketch = overlapping_partners(edit rng)
+    kept = without(sketch.built(), dropped_by(sketch.advice()))
+    net = sketch.net(kept)
+    expect net >= 0 and net >= sketch.net(sketch.built())
+    if subsets(kept).any(subset => sketch.net(subset.keys()) > net) { missed_parts += 1 }
+  }
+
+  expect missed_parts <= 5
 }
