@@ -76,6 +76,8 @@
 - Savings that a pending helper will bring don't count as missed.
 - A helper is only dropped for upkeep once its own upkeep since it was built has reached its build
   cost, and not while it stands in for a pending duplicate or waits for a pending partner.
+- If no helper is a burden alone or with those that depend on it, the rest are taken away in thought,
+  the weakest first. Those that share requests are dropped as soon as they add up to a loss.
 - An idle helper with no upkeep stays until its space is needed.
 - A plan that's no cheaper than using no helpers is ignored. A name repeated in a plan counts once,
   and one repeated in a request's upkeep is charged each time.

@@ -363,6 +363,19 @@ pub fn Ledger.plans_for(self, ids: [Id], lineup: Lineup) -> Set<List<Id>> {
   plans
 }
 
+// The helpers that a lineup could use for the same requests as this one.
+pub fn Ledger.neighbors(self, id: Id, lineup: Lineup) -> Lineup {
+  var ids = List<Id>()
+  @each_tally([id], tally => {
+    usable = tally.lines.filter(line => lineup.has_all(line.helpers))
+    if usable.any(line => line.helpers.has(id)) {
+      for line in usable { ids.extend(line.helpers) }
+    }
+  })
+
+  Lineup { is_present: List.filled(lineup.is_present.size, false) }.plus(ids)
+}
+
 // Each of these absent helpers, and each set of them that's all that some plan lacks.
 pub fn Ledger.sets_among(self, absent: [Id], held: Lineup) -> List<List<Id>> {
   claim every id in absent { result.has([id]) }

@@ -344,7 +344,12 @@ fn Planner.burdens(self, valuation: Valuation) -> List<List<Id>> {
   built = @catalog.built()
   eligible = @catalog.droppable().filter(id => @has_cost_a_rebuild(id))
   groups = eligible.map(id => valuation.with_dependents(@ledger, id, eligible))
-  groups.filter(group => @is_burden(group, built, @catalog.held))
+  plain = groups.filter(group => @is_burden(group, built, @catalog.held))
+  if not plain.is_empty() { return plain }
+
+  // If their plans overlap, no one helper's going may be enough to show up the others.
+  tangled = (copy valuation).losing_groups(@ledger, eligible)
+  tangled.filter(group => @is_burden(group, built, @catalog.held))
 }
 
 // Whether helpers that have been dropped would be a burden if they were still built.
