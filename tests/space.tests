@@ -1,6 +1,7 @@
 // Which helpers are dropped when space runs out.
 
-import ./setup { advice, adviser_with, install, query, write }
+import adviser { Request, Upkeep }
+import ./setup { advice, adviser_with, build_of, install, query, write }
 
 test "a build has to repay its own cost and outweigh its victim" {
   var shop = adviser_with(10, [("new", 5, 100)])
@@ -105,4 +106,15 @@ test "once one build has made a helper useless, the next drops that one" {
   shop.record(query([("narrow", 300), ("wide", 1200)]))
   shop.record(query([("y", 800)]))
   expect advice(edit shop) == "build wide, drop narrow for space, build y"
+}
+
+test "a build that ends its victim's upkeep goes before one that would keep that victim" {
+  var shop =
+    adviser_with(5, [("a", 2, 10), ("b", 3, 100), ("c", 3, 10), ("d", 2, 300)], half_life: 1000)
+  for name in ["a", "b"] { shop.adopt(name) }
+  shop.record(query([("b d", 900)]))
+  shop.record(Request { ..query([("a c", 600)]), upkeep: [Upkeep { helper: "b", cost: 350 }] })
+  expect shop.advise() is [:drop("b", _), step] and step == build_of("c", 600, build_cost: 10)
+  shop.finish_build("c")
+  expect shop.advise() == []
 }
