@@ -1,7 +1,9 @@
 // Which helpers are dropped when space runs out.
 
 import adviser { Request, Upkeep }
+import random { Rng }
 import ./setup { advice, adviser_with, build_of, install, query, write }
+import ./sketch { Sketch, built_by, full_sketch }
 
 test "a build has to repay its own cost and outweigh its victim" {
   var shop = adviser_with(10, [("new", 5, 100)])
@@ -117,4 +119,32 @@ test "a build that ends its victim's upkeep goes before one that would keep that
   expect shop.advise() is [:drop("b", _), step] and step == build_of("c", 600, build_cost: 10)
   shop.finish_build("c")
   expect shop.advise() == []
+}
+
+// There's only room for one of two new helpers. Each may duplicate a built one, or need it.
+fn two_rivals(edit rng: Rng) -> Sketch {
+  var sketch = full_sketch(edit rng, built: 2, absent: 2, most_size: 1)
+  (built, absent) = (sketch.built(), sketch.absent())
+  for at in 0..2 {
+    for place in [at, 2 + at] { sketch.parts[place].helper.size = 2 + at }
+    sketch.parts[at].upkeep = rng.below(600)
+    sketch.parts[at].helper.build_cost = rng.below(600)
+    (victim, other, rival) = (built[at], built[1 - at], absent[at])
+    sketch.requests.push([([victim], rng.below(600)), ([rival, other], rng.below(1500))])
+  }
+
+  sketch.budget = 5
+  sketch
+}
+
+test "of two builds that rule each other out, I get the one that leaves me better off" {
+  var rng = random.new(each(0..3000))
+  sketch = two_rivals(edit rng)
+  (built, absent) = (sketch.built(), sketch.absent())
+  gains = [0, 1].map(at => sketch.net([absent[at], built[1 - at]]))
+  advised = sketch.advice()
+  at = absent.find_where(name => built_by(advised).has(name)) else return
+
+  // The other build may not have earned its credit yet.
+  if sketch.missed([absent[1 - at], built[at]]) >= 100 { expect gains[at] >= gains[1 - at] }
 }
