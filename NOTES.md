@@ -52,8 +52,9 @@
 - A build needs some net savings, even if it's free. Savings that equal its cost are enough, but a
   tie with the helpers that it would displace goes to them, unless it saves all that they do. At the
   end of the list, a free helper only has to save something, and as much as its upkeep.
-- The build that gains the most, by its credit and what it's charged, goes first, and the smaller
-  one if two gain the same.
+- The build that gains the most goes first, and the smaller one if two gain the same. That goes by
+  its credit, what it's charged, and what its victims save and cost in upkeep. It gains nothing from
+  a burden that would be dropped anyway, and loses the upkeep of one that it keeps.
 - A draft's faults are corrected one at a time. Of the builds and helpers that don't repay their
   cost, the one that falls the furthest short is left out first.
 - At the end of a list, each build is weighed against any of the list's dropped helpers that could

@@ -29,10 +29,8 @@ pub fn Candidate.surplus(self) -> Total { @savings - @upkeep - @build_cost }
 
 pub fn Candidate.pays(self) -> Bool { @savings > @upkeep and @surplus() >= 0 }
 
-// A build, and the helpers to drop to make room for it.
-pub data Proposal { candidate: Candidate, victims: List<Id>, loss: Total }
-
-fn Proposal.gain(self) -> Total { @candidate.surplus() - @loss }
+// A build, the helpers to drop to make room for it, and how much better off that would leave me.
+pub data Proposal { candidate: Candidate, victims: List<Id>, gain: Total }
 
 // The figures are those of the ledger and the catalog, with the victims gone, and cover the cost.
 pub spec fn Candidate.is_earned(self, catalog: Catalog, ledger: Ledger, victims: [Id]) -> Bool {
@@ -62,8 +60,10 @@ data Prospect {
   turn: Int,
 }
 
+// Victims may have more upkeep than savings, so none leads until each has been weighed with its
+// own.
 fn comes_before(a: Prospect, b: Prospect) -> Bool {
-  (-a.gain, a.size, a.helpers[..]) < (-b.gain, b.size, b.helpers[..])
+  (a.turn > 0, -a.gain, a.size, a.helpers[..]) < (b.turn > 0, -b.gain, b.size, b.helpers[..])
 }
 
 // The sets of helpers that would repay their cost if space were free.
@@ -135,7 +135,7 @@ pub fn Planner.best_proposal(self, edit round: Round) -> Proposal? {
 
     helpers = @catalog.held.missing(leader.helpers)
     proposal = @propose(helpers, droppable, round) else continue
-    fresh = @prospect(helpers, proposal.gain(), round.turn)
+    fresh = @prospect(helpers, proposal.gain, round.turn)
     was_stale = leader.turn != round.turn
     if was_stale and round.prospects.peek() is some(rival) and comes_before(rival, fresh) {
       round.prospects.push(fresh, comes_before)
@@ -250,7 +250,7 @@ fn Planner.weigh(self, helpers: [Id], victims: [Id], round: Round) -> Proposal? 
   prove after == @catalog.held.without(victims).joined_by(helpers)
   candidate = @appraise(helpers, after)
   if not candidate.pays() { return none }
-  loss = max(@ledger.loss(victims, @catalog.held, after), 0)
+  loss = @ledger.loss(victims, @catalog.held, after)
   if (loss > 0 and loss >= candidate.surplus()) or not @stands_up(helpers, after) { return none }
 
   // Nor can it count on a burden that it wouldn't rescue.
@@ -262,7 +262,15 @@ fn Planner.weigh(self, helpers: [Id], victims: [Id], round: Round) -> Proposal? 
     return none
   }
 
-  Proposal { candidate, victims, loss }
+  // The upkeep of its victims counts for it, but not that of burdens which would go without it too.
+  relief = @relief(doomed, after) - @relief(round.burdens.join([]), @catalog.held)
+  Proposal { candidate, victims, gain: candidate.surplus() - loss + relief }
+}
+
+// What it would gain to drop any of these helpers that a lineup has.
+fn Planner.relief(self, ids: [Id], lineup: Lineup) -> Total {
+  present = Set.of(ids.filter(id => lineup.has(id))).keys()
+  max(-@ledger.worth(present, lineup), 0)
 }
 
 // The case for building helpers as part of a lineup, if it repays their cost. When a list is
