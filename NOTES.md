@@ -40,7 +40,7 @@
 - A rebuild has to outweigh its victims both by its credit and on the whole record.
 - A build first tries to keep its built partners. If none can be advised that way, builds and
   victims are chosen again as if no plan paired a build with a helper that could be dropped. If
-  that drops a partner, they're chosen once more for each plan that needs it, keeping its helpers.
+  it's turned down again, those victims are traded, and then each plan that they break is kept whole.
 - Credit is given when a build is recommended. Until then, duplicates all show the savings that they
   missed.
 - A build is a set of helpers, whose savings cover their costs together.
@@ -60,7 +60,7 @@
 - At the end of a list, each build is weighed against any of the list's dropped helpers that could
   have its space, whichever build they were dropped for. The weakest build is weighed first.
 - For rule 17, victims are the drops for space, and better off means more savings less upkeep, on
-  the whole record. A tie makes no trade. A build that's turned down is weighed again after trades.
+  the whole record. A tie makes no trade.
 - When a list is corrected or cut short, a helper of a build may count the savings that it takes
   over from a victim toward its own cost. They're no part of the build's credit.
 - A corrected list starts with its drops, and its builds are credited with what they save after

@@ -367,9 +367,9 @@ pub fn Ledger.plans_for(self, ids: [Id], lineup: Lineup) -> Set<List<Id>> {
 pub fn Ledger.neighbors(self, id: Id, lineup: Lineup) -> Lineup {
   var ids = List<Id>()
   @each_tally([id], tally => {
-    usable = tally.lines.filter(line => lineup.has_all(line.helpers))
-    if usable.any(line => line.helpers.has(id)) {
-      for line in usable { ids.extend(line.helpers) }
+    if not tally.lines.any(line => line.helpers.has(id) and lineup.has_all(line.helpers)) { return }
+    for line in tally.lines {
+      if lineup.has_all(line.helpers) { ids.extend(line.helpers) }
     }
   })
 

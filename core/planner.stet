@@ -56,14 +56,12 @@ data Prospect {
   gain: Total,
   size: Total,
 
-  // The turn of its round in which it was appraised, or 0 if that was without its victims.
+  // The turn of its round in which it was appraised, or 0 if it hasn't been.
   turn: Int,
 }
 
-// Victims may have more upkeep than savings, so none leads until each has been weighed with its
-// own.
 fn comes_before(a: Prospect, b: Prospect) -> Bool {
-  (a.turn > 0, -a.gain, a.size, a.helpers[..]) < (b.turn > 0, -b.gain, b.size, b.helpers[..])
+  (-a.gain, a.size, a.helpers[..]) < (-b.gain, b.size, b.helpers[..])
 }
 
 // The sets of helpers that would repay their cost if space were free.
@@ -102,9 +100,11 @@ pub spec fn Round.lineup(self) -> Lineup { @valuation.lineup }
 pub fn Planner.start_round(self, candidates: [Candidate]) -> Round {
   claim result.lineup() == @catalog.held
 
+  // Victims may have more upkeep than savings, so nothing bounds a gain until it has been weighed.
   var prospects = Heap<Prospect>()
   for candidate in candidates {
-    prospects.push(@prospect(candidate.helpers, candidate.surplus(), turn: 0), comes_before)
+    unweighed = Prospect { helpers: candidate.helpers, gain: Total.max_value(), size: 0, turn: 0 }
+    prospects.push(unweighed, comes_before)
   }
 
   valuation = @valuation()
@@ -170,16 +170,15 @@ pub fn Planner.victims_for(self, lineup: Lineup, shortfall: Total, eligible: [Id
 
 // The held helpers, once any of the eligible ones have been traded for victims that are worth more.
 pub fn Planner.traded_up(self, victims: [Id], eligible: [Id]) -> Lineup {
-  crowded = @catalog.held.plus(victims)
   shortfall = @catalog.size_of(victims) - @catalog.free()
-  valuation = Valuation.new(@ledger, crowded)
-  crowded.minus(sparing.trade_up(@catalog, @ledger, eligible, victims, shortfall, valuation))
+  traded = sparing.trade_up(@catalog, @ledger, eligible, victims, shortfall, @valuation())
+  @catalog.held.plus(victims).minus(traded)
 }
 
 // What a build would have to drop if it were the only one: nothing, or the weakest eligible helper
 // that makes enough room. It's none if no such helper would do.
 pub fn Planner.lone_victim(self, helpers: [Id], eligible: [Id]) -> List<Id>? {
-  shortfall = @catalog.size_of(helpers) - @catalog.free()
+  shortfall = @shortfall(helpers)
   if shortfall <= 0 { return [] }
   crowded = @catalog.held.plus(helpers)
   valuation = Valuation.new(@ledger, crowded)
@@ -198,39 +197,70 @@ fn Planner.propose(self, helpers: [Id], droppable: [Id], round: Round) -> Propos
   claim if result is some(proposal) { proposal.candidate.helpers == helpers }
 
   // This is much cheaper than choosing victims, and rules out the duplicates of earlier builds.
-  crowded = @catalog.held.plus(helpers)
-  if not @appraise(helpers, crowded).pays() { return none }
+  at_best = @appraise(helpers, @catalog.held.plus(helpers))
+  if not at_best.pays() { return none }
 
-  victims = try @victims_keeping([], helpers, droppable, round)
-  if @weigh(helpers, victims, round) is some(proposal) { return proposal }
-  match @pairings {
-    // The end of a list trades the victims of the builds that it has, but this one would be lost.
-    :counted => {
-      var valuation = copy round.valuation
-      valuation.set_present(@ledger, helpers, true)
-      shortfall = @catalog.size_of(helpers) - @catalog.free()
-      traded = sparing.trade_up(@catalog, @ledger, droppable, victims, shortfall, valuation)
-      if traded != victims { return @weigh(helpers, traded, round) }
-    }
+  victims = try @choose_victims(helpers, droppable, round)
+  if @weigh(at_best, victims, round) is some(proposal) { return proposal }
 
-    // The build may need the partners of one plan, though there's no room for those of all.
-    :ignored => for plan in @ledger.plans_for(helpers, crowded) {
-      if not plan.any(id => victims.has(id)) { continue }
-      others = @victims_keeping(plan, helpers, droppable, round) else continue
-      if @weigh(helpers, others, round) is some(proposal) { return proposal }
-    }
+  // The other choices of victims are slow to find, so they wait for the second look at a build.
+  if @pairings == :counted { return none }
+  @propose_trade(at_best, victims, droppable, round)
+    else @propose_whole_plan(at_best, victims, droppable, round)
+}
+
+// The end of a list trades the victims of the builds that it has, but one that's turned down for
+// the wrong victims never gets there.
+fn Planner.propose_trade(
+  self,
+  at_best: Candidate,
+  victims: [Id],
+  droppable: [Id],
+  round: Round,
+) -> Proposal? {
+  var valuation = copy round.valuation
+  valuation.set_present(@ledger, at_best.helpers, true)
+  shortfall = @shortfall(at_best.helpers)
+  traded = sparing.trade_up(@catalog, @ledger, droppable, victims, shortfall, valuation)
+  if traded == victims { none } else { @weigh(at_best, traded, round) }
+}
+
+// A build may need the partners of one plan, though there's no room for those of all. So each plan
+// that its cheapest victims would break is kept whole in turn, unless even those cost too much.
+fn Planner.propose_whole_plan(
+  self,
+  at_best: Candidate,
+  victims: [Id],
+  droppable: [Id],
+  round: Round,
+) -> Proposal? {
+  crowded = @catalog.held.plus(at_best.helpers)
+  var plans = @ledger.plans_for(at_best.helpers, crowded)
+  plans.retain(plan => plan.any(id => victims.has(id)))
+  if plans.is_empty()
+      or @ledger.loss(victims, @catalog.held, crowded.minus(victims)) > at_best.surplus() {
+    return none
+  }
+
+  for plan in plans {
+    eligible = droppable.filter(id => not plan.has(id))
+    others = @choose_victims(at_best.helpers, eligible, round, kept: plan) else continue
+    if @weigh(at_best, others, round) is some(proposal) { return proposal }
   }
 
   none
 }
 
-// Victims are valued as if the build were done, so one that it replaces is cheap to drop.
-fn Planner.victims_keeping(
+fn Planner.shortfall(self, helpers: [Id]) -> Total { @catalog.size_of(helpers) - @catalog.free() }
+
+// Victims are valued as if the build were done, so one that it replaces is cheap to drop. Its plans
+// with the kept helpers count, even if other pairings are ignored.
+fn Planner.choose_victims(
   self,
-  kept: [Id],
   helpers: [Id],
-  droppable: [Id],
+  eligible: [Id],
   round: Round,
+  kept: [Id] = [],
 ) -> List<Id>? {
   var valuation = copy round.valuation
   match @pairings {
@@ -238,19 +268,20 @@ fn Planner.victims_keeping(
     :ignored => valuation.set_rival(@ledger, @partners().plus(kept), helpers)
   }
 
-  eligible = droppable.filter(id => not kept.has(id))
-  shortfall = @catalog.size_of(helpers) - @catalog.free()
-  valuation.choose_victims(@catalog, @ledger, eligible, shortfall)
+  valuation.choose_victims(@catalog, @ledger, eligible, @shortfall(helpers))
 }
 
-// The proposal to build helpers in the place of these victims, if it's worth making.
-fn Planner.weigh(self, helpers: [Id], victims: [Id], round: Round) -> Proposal? {
+// The proposal to make a build in the place of these victims, if it's worth making. `at_best` is
+// its case with no victims.
+fn Planner.weigh(self, at_best: Candidate, victims: [Id], round: Round) -> Proposal? {
   // The build can't count on a victim, and a tie goes to what's already built.
+  helpers = at_best.helpers
   after = @catalog.held.plus(helpers).minus(victims)
   prove after == @catalog.held.without(victims).joined_by(helpers)
+  loss = @ledger.loss(victims, @catalog.held, after)
+  if loss > at_best.surplus() { return none }
   candidate = @appraise(helpers, after)
   if not candidate.pays() { return none }
-  loss = @ledger.loss(victims, @catalog.held, after)
   if (loss > 0 and loss >= candidate.surplus()) or not @stands_up(helpers, after) { return none }
 
   // Nor can it count on a burden that it wouldn't rescue.
@@ -331,8 +362,11 @@ pub fn Planner.appraise(self, helpers: [Id], lineup: Lineup) -> Candidate {
 pub fn Planner.worst_burdens(self) -> List<Id> {
   claim @catalog.can_drop_all(result)
 
+  var groups = @burdens(@valuation())
+  if groups.is_empty() { groups = @tangled_burdens() }
+
   var worst = List<Id>(), affected = Set<Id>()
-  for group in @burdens(@valuation()).sorted_by(group => @ledger.worth(group, @catalog.held)) {
+  for group in groups.sorted_by(group => @ledger.worth(group, @catalog.held)) {
     if not group.any(id => affected.has(id)) { worst += group }
 
     // A burden that's passed over goes before any lesser one that it affects.
@@ -349,15 +383,24 @@ pub fn Planner.worst_burdens(self) -> List<Id> {
 fn Planner.burdens(self, valuation: Valuation) -> List<List<Id>> {
   claim every group in result { @catalog.can_drop_all(group) }
 
-  built = @catalog.built()
-  eligible = @catalog.droppable().filter(id => @has_cost_a_rebuild(id))
-  groups = eligible.map(id => valuation.with_dependents(@ledger, id, eligible))
-  plain = groups.filter(group => @is_burden(group, built, @catalog.held))
-  if not plain.is_empty() { return plain }
+  eligible = @may_go_for_upkeep()
+  @burdens_among(eligible.map(id => valuation.with_dependents(@ledger, id, eligible)))
+}
 
-  // If their plans overlap, no one helper's going may be enough to show up the others.
-  tangled = (copy valuation).losing_groups(@ledger, eligible)
-  tangled.filter(group => @is_burden(group, built, @catalog.held))
+// If partners' plans overlap, no one helper's going may be enough to show up the others.
+fn Planner.tangled_burdens(self) -> List<List<Id>> {
+  claim every group in result { @catalog.can_drop_all(group) }
+
+  @burdens_among(@valuation().losing_groups(@ledger, @may_go_for_upkeep()))
+}
+
+fn Planner.may_go_for_upkeep(self) -> List<Id> {
+  @catalog.droppable().filter(id => @has_cost_a_rebuild(id))
+}
+
+fn Planner.burdens_among(self, groups: [List<Id>]) -> List<List<Id>> {
+  built = @catalog.built()
+  groups.filter(group => @is_burden(group, built, @catalog.held))
 }
 
 // Whether helpers that have been dropped would be a burden if they were still built.

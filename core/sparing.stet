@@ -24,7 +24,7 @@ pub fn still_needed(catalog: Catalog, victims: [Id], shortfall: Total) -> List<I
 }
 
 // Trades helpers that were to stay, each for one victim or for all of them, until no trade gains
-// anything. Returns the victims that are left. The valuation starts out with the victims present.
+// anything. Returns the victims that are left.
 pub fn trade_up(
   catalog: Catalog,
   ledger: Ledger,
@@ -36,12 +36,10 @@ pub fn trade_up(
   claim result.all(id => eligible.has(id)) and catalog.just_covers(result, shortfall)
   claim terminates
 
-  valuation.set_present(ledger, victims, false)
   loop {
     // A helper that's given up may leave room for more than it was traded for.
-    needed = still_needed(catalog, victims, shortfall)
-    valuation.set_present(ledger, victims.filter(id => not needed.has(id)), true)
-    victims = needed
+    victims = still_needed(catalog, victims, shortfall)
+    valuation.set_victims(ledger, eligible, victims)
 
     var has_traded = false
     var choices: List<List<Id>> = victims.map(id => [id])

@@ -112,11 +112,6 @@ pub fn Tally.saving(self, lineup: Lineup) -> Total {
   if @best_plan(lineup) is some(at) { @lines[at].saving } else { 0 }
 }
 
-pub fn Tally.saving_without(self, id: Id, lineup: Lineup) -> Total {
-  @lines.first_where(line => lineup.has_all(line.helpers) and not line.helpers.has(id))?.saving
-    else 0
-}
-
 pub fn Tally.missed(self, lineup: Lineup) -> Total {
   claim result == @missed_with(lineup)
 

@@ -21,10 +21,14 @@ pub fn Valuation.new(ledger: Ledger, take lineup: Lineup) -> Valuation {
 
 // Only the helpers of a tally's best plan make any difference to it, and only above the floor.
 fn add_shares(edit savings: List<Total>, tally: Tally, lineup: Lineup, floor: Total, sign: Int) {
-  best = tally.lines[tally.best_plan(lineup) else return]
+  at = tally.best_plan(lineup) else return
+  best = tally.lines[at]
   if best.saving <= floor { return }
   for id in best.helpers {
-    savings[id] += sign * (best.saving - max(tally.saving_without(id, lineup), floor))
+    next = tally.lines[at + 1..].first_where(
+      line => lineup.has_all(line.helpers) and not line.helpers.has(id)
+    )
+    savings[id] += sign * (best.saving - max(next?.saving else 0, floor))
   }
 }
 
@@ -59,6 +63,12 @@ pub fn Valuation.set_present(edit self, ledger: Ledger, ids: [Id], is_present: B
   })
 
   @lineup = next
+}
+
+// Makes the victims absent, and the rest of the eligible helpers present.
+pub fn Valuation.set_victims(edit self, ledger: Ledger, eligible: [Id], victims: [Id]) {
+  @set_present(ledger, @lineup.missing(eligible).filter(id => not victims.has(id)), true)
+  @set_present(ledger, victims.filter(id => @lineup.has(id)), false)
 }
 
 pub fn Valuation.worth(self, ledger: Ledger, id: Id) -> Total { @savings[id] - ledger.upkeep([id]) }
@@ -157,10 +167,13 @@ fn Valuation.weakest(self, catalog: Catalog, ledger: Ledger, eligible: [Id], nee
   proved require any id in eligible { @lineup.holds(id) and catalog.size_at(id) > 0 }
   claim eligible.has(result) and @lineup.holds(result) and catalog.size_at(result) > 0
 
-  remaining = eligible.filter(id => @lineup.has(id) and catalog.size_of([id]) > 0)
-  weakest = remaining.min_by(id => {
-    F64(@worth(ledger, id)) / F64(min(catalog.size_of([id]), needed))
-  })
+  var weakest: Id? = none, least = 0.0
+  for id in eligible {
+    size = catalog.entries[id].helper.size
+    if size == 0 or not @lineup.has(id) { continue }
+    density = F64(@worth(ledger, id)) / if size < needed { F64(size) } else { F64(needed) }
+    if weakest is none or density < least { (weakest, least) = (id, density) }
+  }
 
   // The callers' proofs rule out the panic.
   prove weakest is not none
