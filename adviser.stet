@@ -439,8 +439,8 @@ fn Adviser.correction(self, draft: Draft, is_cut_short: Bool = false) -> Lineup?
   }
 
   proof all_repaid(outcome, advice)
-  (victims, burdens) = (@drops_in(advice, :for_space), @drops_in(advice, :for_upkeep))
-  dropped = victims + burdens
+  burdens = @drops_in(advice, :for_upkeep)
+  dropped = @drops_in(advice, :for_space) + burdens
   if dropped.is_empty() { return none }
   if hindsight.worth_sparing(planner, dropped, is_cut_short) is some(ids) {
     proof lemmas.more_helpers(outcome.catalog, held, ids)
@@ -454,7 +454,7 @@ fn Adviser.correction(self, draft: Draft, is_cut_short: Bool = false) -> Lineup?
 
   // A build is only weighed against its victims once they're the right ones.
   if not is_cut_short {
-    traded = planner.traded_up(victims, @catalog.droppable().filter(id => not burdens.has(id)))
+    traded = planner.traded_up(@catalog.droppable().filter(id => not burdens.has(id)))
     if traded != held { return traded }
   }
 
@@ -586,6 +586,9 @@ fn Adviser.by_itself(self, build: Build, drops: [Advice], eligible: [Id]) -> Dra
 }
 
 fn Adviser.drops_for_space(self, ids: [Id]) -> List<Advice> {
+  claim builds_among(result) == 0 and result.size == ids.size
+  claim every at, step in result { step == :drop(@catalog.name_of(ids[at]), :for_space) }
+
   ids.map(id => Advice.drop(@catalog.name_of(id), :for_space))
 }
 
@@ -650,11 +653,20 @@ fn Adviser.clash(self, draft: Draft, eligible: [Id]) -> Lineup? {
     return held.plus(ids)
   }
 
-  traded = planner.traded_up(victims, eligible.filter(id => not burdens.has(id)))
+  tradable = @catalog.droppable().filter(id => eligible.has(id) and not burdens.has(id))
+  traded = planner.traded_up(tradable)
   if traded != held { return traded }
   if @correction(draft, is_cut_short: true) is some(lineup) { return lineup }
   if victims.is_empty() { return none }
-  hindsight.outweighed_together(planner, @builds_in(advice), dropped)
+  builds = @builds_in(advice)
+  prove every names: List<Text> {
+    outcome.catalog.ids_named(names) == @catalog.ids_named(names)
+  } by {
+    catalog.same_ids(@catalog, outcome.catalog, names)
+  }
+
+  prove every helpers in builds { held.holds_all(helpers) }
+  hindsight.outweighed_together(planner, builds, dropped)
 }
 
 // Keeps the steps that lead to a lineup, after any new drops that it takes. They stay in order,
@@ -669,6 +681,7 @@ fn Adviser.cut_down(self, faulty: Draft, lineup: Lineup) -> Draft {
     :drop(name, _) => not lineup.has(@advised_id(name))
   })
 
+  prove builds_among(steps) <= builds_among(faulty.advice)
   var draft = @followed(steps)
   if draft.advice.size < steps.size {
     draft = @followed(steps.sorted_by(step => step is :build(_)))

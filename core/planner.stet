@@ -168,11 +168,23 @@ pub fn Planner.victims_for(self, lineup: Lineup, shortfall: Total, eligible: [Id
   sparing.trade_up(@catalog, @ledger, eligible, picked, shortfall, valuation).sorted()
 }
 
-// The held helpers, once any of the eligible ones have been traded for victims that are worth more.
-pub fn Planner.traded_up(self, victims: [Id], eligible: [Id]) -> Lineup {
-  shortfall = @catalog.size_of(victims) - @catalog.free()
-  traded = sparing.trade_up(@catalog, @ledger, eligible, victims, shortfall, @valuation())
-  @catalog.held.plus(victims).minus(traded)
+// The held helpers, once any eligible ones have been traded for absent ones that are worth more.
+pub fn Planner.traded_up(self, eligible: [Id]) -> Lineup {
+  proved require eligible.all_distinct(id => id)
+  claim @catalog.space_in(result) <= @catalog.budget
+  claim every id: Id {
+    eligible.has(id) or result.holds(id) == @catalog.held.holds(id)
+  }
+
+  claim terminates
+
+  victims = @catalog.held.missing(eligible)
+  traded = sparing.trade_up(@catalog, @ledger, eligible, victims, @shortfall(victims), @valuation())
+  crowded = @catalog.held.plus(victims)
+  proof lemmas.held_space_is_used(@catalog)
+  proof lemmas.more_helpers(@catalog, @catalog.held, victims)
+  proof lemmas.space_left(@catalog, crowded, traded)
+  crowded.minus(traded)
 }
 
 // What a build would have to drop if it were the only one: nothing, or the weakest eligible helper
@@ -189,10 +201,16 @@ pub fn Planner.lone_victim(self, helpers: [Id], eligible: [Id]) -> List<Id>? {
   [try weakest.first_where(id => @justify(helpers, crowded.minus([id]), @catalog.held) is not none)]
 }
 
+// The helpers are absent, the eligible ones can be dropped, and the round is up to date.
+spec fn Planner.may_propose(self, helpers: [Id], eligible: [Id], round: Round) -> Bool {
+  @catalog.can_drop_all(eligible)
+    and eligible.all_distinct(id => id)
+    and round.lineup() == @catalog.held
+    and every id in helpers { not @catalog.held.holds(id) }
+}
+
 fn Planner.propose(self, helpers: [Id], droppable: [Id], round: Round) -> Proposal? {
-  proved require @catalog.can_drop_all(droppable) and droppable.all_distinct(id => id)
-  proved require round.lineup() == @catalog.held
-  proved require every id in helpers { not @catalog.held.holds(id) }
+  proved require @may_propose(helpers, droppable, round)
   claim if result is some(proposal) { proposal.is_sound(@catalog, @ledger) }
   claim if result is some(proposal) { proposal.candidate.helpers == helpers }
 
@@ -218,6 +236,17 @@ fn Planner.propose_trade(
   droppable: [Id],
   round: Round,
 ) -> Proposal? {
+  proved require @may_propose(at_best.helpers, droppable, round)
+  proved require sparing.will_do(
+    @catalog,
+    droppable,
+    victims,
+    @catalog.space_of(at_best.helpers) - @catalog.free(),
+  )
+  claim if result is some(proposal) {
+    proposal.is_sound(@catalog, @ledger) and proposal.candidate.helpers == at_best.helpers
+  }
+
   var valuation = copy round.valuation
   valuation.set_present(@ledger, at_best.helpers, true)
   shortfall = @shortfall(at_best.helpers)
@@ -234,6 +263,11 @@ fn Planner.propose_whole_plan(
   droppable: [Id],
   round: Round,
 ) -> Proposal? {
+  proved require @may_propose(at_best.helpers, droppable, round)
+  claim if result is some(proposal) {
+    proposal.is_sound(@catalog, @ledger) and proposal.candidate.helpers == at_best.helpers
+  }
+
   crowded = @catalog.held.plus(at_best.helpers)
   var plans = @ledger.plans_for(at_best.helpers, crowded)
   plans.retain(plan => plan.any(id => victims.has(id)))
@@ -262,6 +296,12 @@ fn Planner.choose_victims(
   round: Round,
   kept: [Id] = [],
 ) -> List<Id>? {
+  proved require @may_propose(helpers, eligible, round)
+  claim if result is some(victims) {
+    victims.all(id => eligible.has(id))
+      and @catalog.just_covers(victims, @catalog.space_of(helpers) - @catalog.free())
+  }
+
   var valuation = copy round.valuation
   match @pairings {
     :counted => valuation.set_present(@ledger, helpers, true)
@@ -274,6 +314,13 @@ fn Planner.choose_victims(
 // The proposal to make a build in the place of these victims, if it's worth making. `at_best` is
 // its case with no victims.
 fn Planner.weigh(self, at_best: Candidate, victims: [Id], round: Round) -> Proposal? {
+  proved require every id in at_best.helpers { not @catalog.held.holds(id) }
+  proved require @catalog.can_drop_all(victims)
+  proved require @catalog.just_covers(victims, @catalog.space_of(at_best.helpers) - @catalog.free())
+  claim if result is some(proposal) {
+    proposal.is_sound(@catalog, @ledger) and proposal.candidate.helpers == at_best.helpers
+  }
+
   // The build can't count on a victim, and a tie goes to what's already built.
   helpers = at_best.helpers
   after = @catalog.held.plus(helpers).minus(victims)

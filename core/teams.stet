@@ -57,18 +57,24 @@ fn for_gaps(planner: Planner, paying: [Candidate]) -> List<List<Id>> {
     paying.sorted_by(each => F64(catalog.size_of(each.helpers)) / F64(each.surplus() + 1))
   recruits = densest_first.map(candidate => candidate.helpers)
   gaps = Set.of(catalog.droppable().map(id => catalog.free() + catalog.entries[id].helper.size))
-  partners = planner.partners()
-  gaps.keys().flat_map(room => {
-    team = grow(planner, partners, [], recruits, room)
+  gaps.keys().flat_map(room => for_gap(planner, recruits, room))
+}
 
-    // The team may have been chosen for its plans with a helper whose space it's to have.
-    paired = Set.of(planner.ledger.plans_for(team, partners.plus(team)).keys().join([]))
-    victims = paired.keys().filter(id => {
-      catalog.entries[id].can_be_dropped() and catalog.free() + catalog.size_of([id]) == room
-    })
+// A team may be chosen for its plans with a helper whose space it's to have. So another is formed
+// without each such helper.
+fn for_gap(planner: Planner, recruits: [List<Id>], room: Total) -> List<List<Id>> {
+  claim every team in result {
+    every id in team { recruits.any(helpers => helpers.has(id)) }
+  }
 
-    [team] + victims.map(id => grow(planner, partners.minus([id]), [], recruits, room))
+  (catalog, partners) = (planner.catalog, planner.partners())
+  team = grow(planner, partners, [], recruits, room)
+  paired = Set.of(planner.ledger.plans_for(team, partners.plus(team)).keys().join([]))
+  victims = paired.keys().filter(id => {
+    catalog.entries[id].can_be_dropped() and catalog.free() + catalog.size_of([id]) == room
   })
+
+  [team] + victims.map(id => grow(planner, partners.minus([id]), [], recruits, room))
 }
 
 // Adds each set of recruits in turn, if it fits and adds at least its cost to the team.

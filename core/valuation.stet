@@ -67,6 +67,8 @@ pub fn Valuation.set_present(edit self, ledger: Ledger, ids: [Id], is_present: B
 
 // Makes the victims absent, and the rest of the eligible helpers present.
 pub fn Valuation.set_victims(edit self, ledger: Ledger, eligible: [Id], victims: [Id]) {
+  claim @lineup.lacks_just(victims, eligible)
+
   @set_present(ledger, @lineup.missing(eligible).filter(id => not victims.has(id)), true)
   @set_present(ledger, victims.filter(id => @lineup.has(id)), false)
 }
@@ -102,11 +104,17 @@ pub fn Valuation.losing_groups(take self, ledger: Ledger, eligible: [Id]) -> Lis
   start = copy @lineup
   var clusters = List<Cluster>(), losing = List<List<Id>>()
   for _ in eligible {
+    invariant every cluster in clusters { cluster.helpers.all(id => eligible.has(id)) }
+    invariant every group in losing { group.all(id => eligible.has(id)) }
+
     weakest = eligible.filter(id => @lineup.has(id)).min_by(id => @worth(ledger, id)) else break
     neighbors = ledger.neighbors(weakest, start)
     var joined = Cluster { helpers: [weakest], worth: @worth(ledger, weakest) }
     var apart = List<Cluster>()
     for cluster in take clusters {
+      invariant joined.helpers.all(id => eligible.has(id))
+      invariant every other in apart { other.helpers.all(id => eligible.has(id)) }
+
       if cluster.helpers.any(id => neighbors.has(id)) {
         joined.helpers += cluster.helpers
         joined.worth += cluster.worth
@@ -168,7 +176,15 @@ fn Valuation.weakest(self, catalog: Catalog, ledger: Ledger, eligible: [Id], nee
   claim eligible.has(result) and @lineup.holds(result) and catalog.size_at(result) > 0
 
   var weakest: Id? = none, least = 0.0
-  for id in eligible {
+  for at, id in eligible {
+    invariant if weakest is some(found) {
+      eligible.has(found) and @lineup.holds(found) and catalog.size_at(found) > 0
+    } else {
+      every earlier in eligible[..at] {
+        not @lineup.holds(earlier) or catalog.size_at(earlier) == 0
+      }
+    }
+
     size = catalog.entries[id].helper.size
     if size == 0 or not @lineup.has(id) { continue }
     density = F64(@worth(ledger, id)) / if size < needed { F64(size) } else { F64(needed) }
