@@ -48,15 +48,6 @@ pub proof fn exchanged(catalog: Catalog, removed: [Id], added: [Id]) {
   more_helpers(catalog, catalog.held.without(removed), added)
 }
 
-pub proof fn same_space(catalog: Catalog, ids: [Id], reordered: [Id]) {
-  require ids.all_distinct(id => id), reordered.all_distinct(id => id)
-  require every id: Id { ids.has(id) == reordered.has(id) }
-  claim catalog.space_of(ids) == catalog.space_of(reordered)
-
-  sum_by_position(ids, catalog.entries.size, id => catalog.size_at(id))
-  sum_by_position(reordered, catalog.entries.size, id => catalog.size_at(id))
-}
-
 // If a lineup that has all the held helpers fits, then there's room for any of its others.
 pub proof fn room_for_the_rest(catalog: Catalog, lineup: Lineup, ids: [Id]) {
   require catalog.space_in(lineup) <= catalog.budget, lineup.includes(catalog.held)
