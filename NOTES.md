@@ -1,9 +1,15 @@
 # Notes
 
 ## Open questions
-- **Should rule 17 hold when a trade leaves room for a victim that loses more than the trade gained?**
-  Rule 5 then keeps that victim too. Here both rules hold, so in about 1 of 1,300 drawn cuts in the
-  budget I'm worse off than without the trade, until `advise` drops that helper for upkeep.
+- **Should rule 17 hold when a trade leaves room for a victim that loses more than the trade
+  gained?** Rule 5 then keeps that victim too. Here both rules hold, so in about 1 of 1,300 drawn
+  cuts in the budget I'm worse off than without the trade, until `advise` drops that helper for
+  upkeep.
+- **Which wins if the only victim that a build can pay for would break rule 17?** Trading it away
+  may take the partner that earned the build its credit. Here rules 3 and 17 win over rules 10 and
+  18, and the build waits.
+- **May the greedy search miss a rare case of rule 10?** Ruling them all out would mean trying every
+  set of victims. Here it may, and README.md gives the rate.
 
 ## Rules that must always hold
 1. My built and pending helpers never take more space than my budget, even once I've reconciled, or
@@ -29,18 +35,19 @@
 14. A helper that I removed leaves nothing behind that makes saves or memory grow.
 15. A limited list never has more builds than my limit.
 16. Only the builds that I'm given use up credit when I ask for advice.
-17. After a call that drops for space, I wouldn't be better off giving up one helper that stayed, and
-    that the call could have dropped, to get back one of its victims, or all of them, if that fits.
+17. After a call that drops for space, I wouldn't be better off giving up one helper that stayed,
+    and that the call could have dropped, to get back one of its victims, or all of them, if that
+    fits.
 18. A limit of 1 or more gives me a build whenever one of the ordinary list's could be given by
-    itself, within these rules, in free space or in the place of one helper that that list drops.
+    itself, within these rules, in free space or in the place of one of that list's drops.
 
 ## Other rules
 - A helper that has never been built or pending is charged all its upkeep. A canceled build has
   become absent, and a helper that a list spares hasn't.
 - A rebuild has to outweigh its victims both by its credit and on the whole record.
 - A build first tries to keep its built partners. If none can be advised that way, builds and
-  victims are chosen again as if no plan paired a build with a helper that could be dropped. If
-  it's turned down again, those victims are traded, and then each plan that they break is kept whole.
+  victims are chosen again as if no plan paired a build with a helper that could be dropped. If it's
+  turned down again, those victims are traded, and then each plan that they break is kept whole.
 - Credit is given when a build is recommended. Until then, duplicates all show the savings that they
   missed.
 - A build is a set of helpers, whose savings cover their costs together.
@@ -77,8 +84,9 @@
 - Savings that a pending helper will bring don't count as missed.
 - A helper is only dropped for upkeep once its own upkeep since it was built has reached its build
   cost, and not while it stands in for a pending duplicate or waits for a pending partner.
-- If no helper is a burden alone or with those that depend on it, the rest are taken away in thought,
-  the weakest first. Those that share requests are dropped as soon as they add up to a loss.
+- If no helper is a burden alone or with those that depend on it, the rest are taken away in
+  thought, the weakest first. Those that share requests are dropped as soon as they add up to a
+  loss.
 - An idle helper with no upkeep stays until its space is needed.
 - A plan that's no cheaper than using no helpers is ignored. A name repeated in a plan counts once,
   and one repeated in a request's upkeep is charged each time.

@@ -40,7 +40,10 @@ demo/main.stet is a longer example. `stet build demo/main.stet -o tmp/demo` buil
 - Report plans for built helpers too, or they'll seem useless.
 - Report what a write costs each helper, built or not, in the request's `upkeep`.
 - Evidence halves after every `half_life` requests, so a helper has to repay its build within about
-  twice that many. Choose one that spans a whole cycle of your workload.
+  twice that many. Choose one that spans at least a whole cycle of your workload.
+- One cycle is too short if writes and reads come in turns. With a half-life of one or two cycles, a
+  helper that earned its keep was dropped and rebuilt in each of 200 cycles. With five, that
+  happened 7 times.
 
 | Call | What it does |
 |-|-|
@@ -75,9 +78,14 @@ A step may only have been right beside one that's held back. Then it's held back
 - a build that no longer repays its cost, or no longer outweighs its victims.
 
 So you may get fewer builds than your limit. If that leaves none, you get the list's next builds
-instead. Rarely, builds are only worth a victim together, and wait until your limit allows them all.
-A limited list only drops helpers that the ordinary one does, even if another of the same size is
-weaker without the builds that are held back.
+instead. A limit of 1 or more gives you a build whenever one of the ordinary list's could be given
+by itself, in free space or in the place of one of that list's victims.
+
+A limited list only drops helpers that the ordinary one does. It trades its victims among those, and
+not for any other helper that's weaker without the builds that are held back.
+
+**An empty limited list doesn't mean that nothing is due.** Builds may only be worth a victim
+together, and then wait until your limit allows them all. To tell, call `advise()` on a copy.
 
 ## After a restart
 
@@ -118,32 +126,47 @@ for advice in shop.reconcile(existing: ["by_customer"], building: []) {
 - **When space is short,** a build has to repay its own cost and outweigh what it displaces, both at
   its place in the list and at the end. A built helper is worth what nothing else could save, less
   its upkeep. A plan that needs both a build and a helper that's dropped for it counts for neither.
+  The build that gains the most goes first, counting the upkeep that you'd stop paying.
+- **Victims are traded.** After any call that drops for space, you wouldn't be better off giving up
+  one helper that stayed, and that the call could have dropped, to get back one of its victims, or
+  all of them, if that fits.
 - **A drop is judged by the whole list too.** A helper that there's room for in the end is spared,
-  and stays built with its evidence. If only one of two of the same size can stay, it's the one
-  that's worth more. No list drops a helper and builds it again. Follow a list in order, and you
-  never go over the budget.
+  and stays built with its evidence. No list drops a helper and builds it again. Follow a list in
+  order, and you never go over the budget.
 - **When upkeep exceeds savings,** a helper is dropped even if there's room for it, unless it would
-  earn its keep once the list has been followed.
+  earn its keep once the list has been followed. So are partners, even if their plans overlap.
 
 An ordinary list gives all the advice that's due, within these limits:
-- The search is greedy, so it can miss the best combination.
-- A duplicate with less upkeep doesn't replace a built helper, since it misses no savings. Discard
-  the built one yourself.
+- The search is greedy, so it can miss the best combination. It doesn't trade one helper for just
+  some of the victims, or two helpers for one.
+- Builds are chosen one at a time, and a list doesn't look ahead to the next. So once you've
+  finished a build, the next list may drop it for one that needs its space. In small, crowded shops
+  that were drawn at random, that followed 1 list in 100 that had builds.
+- Partners are judged by taking the weakest away one by one. That can miss a group which loses a
+  little, if it shares requests with a weak helper that pays: in 1 of 8,000 drawn shops of partners.
+- A build is tried with all its built partners, with none, and with those of one plan at a time. In
+  about 1 of 200,000 drawn shops, a plan with one of its victims still hid a build that was due.
+- A better helper only replaces a built one if its lead covers all its own upkeep, as well as its
+  build cost. So a duplicate with less upkeep never does. Discard the built one yourself.
 - Builds are weighed against their victims one at a time. Rarely, several builds together are worth
   less than a victim, or one is worth less than some mix of victims.
 - Rarely, a burden or a helper that pays waits for a later call. A list of hundreds of steps often
-  leaves a few.
+  leaves a few. A burden waits if dropping it would bring back a victim that loses more.
 - A list doesn't look ahead to the rebuilds that its own drops make due. A dropped helper's upkeep
   stops being charged only once its list is final, so the very next call may advise rebuilding it
   with a new partner.
 
 In bench/main.stet, with 1,000 helpers and 10,000 kinds of request, `record` takes 0.6 µs, `advise`
-0.5 s, and the program 31 MB. With ten times as many of both, expect `advise` to take a hundred
+0.6 s, and the program 31 MB. With ten times as many of both, expect `advise` to take a hundred
 times as long. So on a large workload, call it only now and then. It works on copies of the
 evidence, and corrects its list if that has a useless build or a needless drop in it. With 1,000
-helpers and a full budget, a list of 300 steps takes 1 to 3 s, and the next, with its rebuilds, up
-to 5 s (bench/long_list.stet). Memory grows with the number of different rankings of a request's
+helpers and a full budget, a list of 300 steps takes 1 to 4 s, and the next, with its rebuilds, up
+to 6 s (bench/long_list.stet). Memory grows with the number of different rankings of a request's
 plans that haven't faded away, so noisy costs take more.
+
+**Advice is much slower when requests share helpers widely.** In those benchmarks, each request
+keeps to a group of ten helpers. With 1,000 helpers, a full budget, and 10,000 requests of 12 plans
+drawn from all of them, it took 104 s.
 
 A limited call works out the whole list first. On those long lists, cutting it short adds up to a
 tenth to the time. Passing over builds that can't be given adds more: about 1 s for 500 of them.
@@ -160,8 +183,8 @@ them again, which adds about 40 s to its first `stet prove`.
 
 What's said of a list holds with or without a limit on builds. The proofs say what a list mustn't
 do, so an empty one would meet them. That a build which is due gets advised, and that the helpers
-dropped for it are the weakest and are worth less than it, are only tested. REVIEWS.md has cases in
-which a limited list gives no build, or doesn't drop the weakest.
+dropped for it are worth less than it, are only tested. So is the rule on trading victims, for every
+call, and that a limit gives you a build whenever one could be given.
 
 **Space and pins**
 - Built and pending helpers never take more space than the budget. The drops always free enough
@@ -233,18 +256,22 @@ An adviser that recorded nothing or advised nothing would meet the proofs. So ra
 audited against a model that keeps every request and its credit separately (tests/audit.tests). That
 tests that savings are recorded in full, that evidence fades on time, that each single request's
 credit is within what it could have saved, that a list with builds leaves you no worse off, that
-each build outweighs each helper that could have had its space, that no victim is worth more than a
-helper of its size that stays, that a helper's upkeep reaches its build cost before it's dropped for
-that, and that a helper which is left out keeps its missed savings. A second model has costs that
-are small enough to round and fade away (core/ledger.tests). Drawn shops test that a build isn't
-held back by helpers that have nothing to do with it (tests/bystanders.tests), and a script times
-long lists. Which sets and victims are chosen, which partners are spared, and that a burden is
-dropped, are tested by examples.
+each build outweighs each helper that could have had its space, that no trade of a helper for one
+victim or all of them would gain, that a helper's upkeep reaches its build cost before it's dropped
+for that, and that a helper which is left out keeps its missed savings. A second model has costs
+that are small enough to round and fade away (core/ledger.tests). Which sets are chosen, and which
+partners are spared, are tested by examples, and a script times long lists.
 
-Drawn shops also test that a helper replaces one of its size whenever the workload would gain more
-than it costs, and that plans which pair a build with its victims never leave you with no build
-(tests/replacing.tests). Others prompt a second search after each list, which has to find nothing,
-but for a few lists that were corrected or whose dropped helper comes back (adviser.tests).
+Drawn shops test that:
+- a build isn't held back by helpers that have nothing to do with it (tests/bystanders.tests);
+- where there's no upkeep, a helper replaces one of any size whenever the workload would gain more
+  than it costs (tests/trading.tests), and plans that pair a build with its victims don't leave you
+  with no build, even if it needs other built helpers (tests/replacing.tests);
+- of two builds that rule each other out, you get the better one (tests/space.tests);
+- overlapping partners that stay don't cost more than they save (tests/upkeep.tests);
+- a limit gives you a build whenever one could be given by itself (tests/clashes.tests);
+- a second search after a list finds nothing, but for a few lists that were corrected, that left a
+  burden to wait, or whose dropped helper comes back (adviser.tests).
 
 Other audited sessions reconcile, remove helpers and restart after every step. They test which
 refusal `reconcile` gives, that it drops what a smaller budget would, and what each helper has

@@ -86,7 +86,7 @@ pub type Adviser {
   claim every pub method except [record, remove] { @forgives_only_absences(old self) }
 
 // A helper is only built if it would repay its cost within about two half-lives. So choose one that
-// spans a whole cycle of the workload, such as a day's requests.
+// spans a whole cycle of the workload, or several if its writes and reads come in turns.
 pub fn Adviser.new(budget: Space, half_life: HalfLife) -> Adviser {
   claim result.budget() == budget and result.uncredited() == 0
   claim every id: Id {
