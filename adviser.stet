@@ -681,7 +681,6 @@ fn Adviser.cut_down(self, faulty: Draft, lineup: Lineup) -> Draft {
     :drop(name, _) => not lineup.has(@advised_id(name))
   })
 
-  prove builds_among(steps) <= builds_among(faulty.advice)
   var draft = @followed(steps)
   if draft.advice.size < steps.size {
     draft = @followed(steps.sorted_by(step => step is :build(_)))

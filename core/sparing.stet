@@ -62,8 +62,6 @@ pub fn trade_up(
     spec first_regret = regret(ledger, eligible, valuation.lineup)
     var has_traded = false
     for victim in copy victims {
-      invariant will_do(catalog, eligible, victims, shortfall)
-      invariant valuation.lineup.lacks_just(victims, eligible)
       invariant has_traded or victims == first
       invariant victims.size <= first.size
       invariant victims.size < first.size

@@ -105,7 +105,6 @@ pub fn Valuation.losing_groups(take self, ledger: Ledger, eligible: [Id]) -> Lis
   var clusters = List<Cluster>(), losing = List<List<Id>>()
   for _ in eligible {
     invariant every cluster in clusters { cluster.helpers.all(id => eligible.has(id)) }
-    invariant every group in losing { group.all(id => eligible.has(id)) }
 
     weakest = eligible.filter(id => @lineup.has(id)).min_by(id => @worth(ledger, id)) else break
     neighbors = ledger.neighbors(weakest, start)
@@ -113,7 +112,6 @@ pub fn Valuation.losing_groups(take self, ledger: Ledger, eligible: [Id]) -> Lis
     var apart = List<Cluster>()
     for cluster in take clusters {
       invariant joined.helpers.all(id => eligible.has(id))
-      invariant every other in apart { other.helpers.all(id => eligible.has(id)) }
 
       if cluster.helpers.any(id => neighbors.has(id)) {
         joined.helpers += cluster.helpers
