@@ -1,16 +1,5 @@
 # Notes
 
-## Open questions
-- **Should rule 17 hold when a trade leaves room for a victim that loses more than the trade
-  gained?** Rule 5 then keeps that victim too. Here both rules hold, so in about 1 of 1,300 drawn
-  cuts in the budget I'm worse off than without the trade, until `advise` drops that helper for
-  upkeep.
-- **Which wins if the only victim that a build can pay for would break rule 17?** Trading it away
-  may take the partner that earned the build its credit. Here rules 3 and 17 win over rules 10 and
-  18, and the build waits.
-- **May the greedy search miss a rare case of rule 10?** Ruling them all out would mean trying every
-  set of victims. Here it may, and README.md gives the rate.
-
 ## Rules that must always hold
 1. My built and pending helpers never take more space than my budget, even once I've reconciled, or
    restored from bytes that anyone made.
@@ -19,7 +8,8 @@
    cover its cost. It's never charged upkeep from before a helper last became absent.
 4. A request is never credited with more than it could have saved, however many builds draw on it.
 5. When I ask for advice, I only lose helpers for space to builds that are in the same list, and are
-   worth more than they are. No call drops one for space if there's room for it afterward.
+   worth more than they are. No call drops one for space if there's room for it afterward. That holds
+   even if the room comes from a trade under rule 17, and the helper loses more than that gained.
 6. A call that's refused changes nothing.
 7. Every build in a list repays its whole cost beside the rest of that list, and each of its helpers
    repays its own, on all the recorded savings and upkeep.
@@ -27,7 +17,8 @@
 9. I never lose a helper for upkeep if it would fit and earn its keep once the list has been
    followed.
 10. No helper is kept in a build's place for savings that it could only bring together with that
-    build, even if the build needs another built helper.
+    build, even if the build needs another built helper. The search doesn't try every set of
+    victims, so it may miss a rare case of this.
 11. Saving and restoring, at any point and however often, changes no later answer.
 12. No bytes crash a restore. A save that's empty, cut short, lengthened, changed in one byte or of
     an unknown version is refused.
@@ -37,9 +28,10 @@
 16. Only the builds that I'm given use up credit when I ask for advice.
 17. After a call that drops for space, I wouldn't be better off giving up one helper that stayed,
     and that the call could have dropped, to get back one of its victims, or all of them, if that
-    fits.
+    fits. The trade is made even if rule 5 then keeps a helper that leaves me worse off.
 18. A limit of 1 or more gives me a build whenever one of the ordinary list's could be given by
-    itself, within these rules, in free space or in the place of one of that list's drops.
+    itself, within these rules, in free space or in the place of one of that list's drops. Despite
+    this and rule 10, a build waits if a trade would take away the partner that earned its credit.
 
 ## Other rules
 - A helper that has never been built or pending is charged all its upkeep. A canceled build has
