@@ -181,3 +181,21 @@ test "a limit gives me a build whenever one of the ordinary list's could be give
     if is_due { expect built_by(sketch.advice(max_builds: limit)) != [] }
   }
 }
+
+test "a limited list keeps to the ordinary list's victim, though a far weaker one would do" {
+  var shop = shop_of(21, built: [("weak", 10), ("old", 10)], absent: [("x", 10), ("y", 1)])
+  record_each(edit shop, [("weak", 50), ("x", 6000)])
+  shop.record(query([("old", 5000), ("y", 5500)]))
+  expect shop.advise(max_builds: 1) == [:drop("old", :for_space), build_of("x", 6000)]
+  expect shop.advise(max_builds: 1) == [build_of("y", 500)]
+}
+
+test "builds that are only worth their victim together wait until my limit allows them all" {
+  var shop = shop_of(4, built: [("big", 3), ("idle", 1)], absent: [("x", 1), ("y", 1)])
+  shop.record(query([("big", 400)]))
+  for name in ["x", "y"] { shop.record(query([("big", 500), (name, 500)])) }
+  record_each(edit shop, [("x", 600), ("y", 600)])
+  expect shop.advise(max_builds: 1) == []
+  expect shop.advise(max_builds: 2)
+    == [:drop("big", :for_space), build_of("x", 600), build_of("y", 600)]
+}

@@ -1,7 +1,7 @@
 // Asking for only a few builds at a time.
 
 import adviser { Advice, Adviser, Build, Plan, Request, Upkeep }
-import ./setup { advice, build_of, missed, plain_shop, restart, statuses }
+import ./setup { advice, build_of, missed, plain_shop, restart, statuses, write }
 
 fn request_saving(helpers: [Text], saving: Int, upkeep: [Upkeep] = []) -> Request {
   Request { cost: 1000, plans: [Plan { helpers, cost: 1000 - saving }], upkeep }
@@ -86,4 +86,13 @@ test "a list that's held back whole changes nothing" {
   before = shop.save()
   expect shop.advise(max_builds: 0) == [] and shop.save() == before
   expect advice(edit shop) == "drop old for space, build x"
+}
+
+test "a limit of 0 keeps a burden that the ordinary list drops for space" {
+  var shop = plain_shop(10, "drain x")
+  shop.adopt("drain")
+  shop.record(write("drain", 5000))
+  record_savings(edit shop, [("x", 600)])
+  expect shop.advise(max_builds: 0) == []
+  expect shop.advise(max_builds: 1) == [:drop("drain", :for_space), build_of("x", 600)]
 }

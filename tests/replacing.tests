@@ -1,6 +1,6 @@
 // A plan that needs both a build and a helper that's dropped for it counts for neither of them.
 
-import adviser { Advice, Adviser, Build, Helper }
+import adviser { Advice, Adviser, Build, Helper, Request, Upkeep }
 import random { Rng }
 import ./setup { advice, adviser_with, build_of, install, query, shop_of, statuses, write }
 import ./sketch { built_by, dropped_by, full_sketch, pick }
@@ -137,6 +137,16 @@ test "a build isn't left out for victims that a trade would spare" {
   shop.record(query([("fresh c", 758), ("a c", 788)]))
   shop.record(query([("fresh a", 605), ("fresh b c", 808), ("fresh a b", 1873)]))
   expect advice(edit shop) == "drop a for space, build fresh"
+}
+
+test "a build waits if a trade would take away the partner that earned its credit" {
+  var shop = shop_of(20, built: [("mate", 10), ("idle", 10)], absent: [("fresh", 10)])
+  shop.record(query([("fresh mate", 300)]))
+  upkeep = Upkeep { helper: "mate", cost: 500 }
+  shop.record(Request { ..query([("mate", 900), ("fresh", 950)]), upkeep: [upkeep] })
+  expect shop.advise() == []
+  shop.record(query([("fresh", 50)]))
+  expect shop.advise() == [:drop("mate", :for_space), build_of("fresh", 100)]
 }
 
 const incumbents: List<Text> = ["a", "b", "c", "d"]

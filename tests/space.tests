@@ -2,7 +2,7 @@
 
 import adviser { Request, Upkeep }
 import random { Rng }
-import ./setup { advice, adviser_with, build_of, install, query, write }
+import ./setup { advice, adviser_with, build_of, install, missed, query, shop_of, write }
 import ./sketch { Sketch, built_by, full_sketch }
 
 test "a build has to repay its own cost and outweigh its victim" {
@@ -40,6 +40,15 @@ test "a better helper replaces the one that it duplicates" {
   install(edit shop, [("narrow", 5, 0), ("other", 5, 10)])
   shop.record(query([("narrow", 9000), ("wide", 9100)]))
   expect advice(edit shop) == "drop narrow for space, build wide"
+}
+
+test "a helper goes before its replacement is ready, though an idle one would have made room" {
+  var shop = shop_of(20, built: [("old", 10), ("idle", 10)], absent: [("new", 10)])
+  shop.record(query([("old", 800), ("new", 950)]))
+  expect shop.advise() == [:drop("old", :for_space), build_of("new", 150)]
+  shop.cancel_build("new")
+  expect shop.advise() == []
+  expect missed(shop, "old") == 0 and missed(shop, "new") == 0
 }
 
 test "two duplicates aren't both taken to be spare" {

@@ -2,7 +2,7 @@
 
 import adviser { Advice, Adviser, Helper }
 import random
-import ./setup { build_of, query, reconcile, shop_of }
+import ./setup { build_of, query, reconcile, shop_of, write }
 import ./sketch { built_by, full_sketch, without }
 
 fn record_duplicates(edit shop: Adviser, wide_saving: Int = 900) {
@@ -56,6 +56,15 @@ test "a helper that grows pushes out both of a pair that can't stay whole" {
   var shop = shop_of(90, built: pair_and_solo + [("grown", 10)])
   record_pair_and_solo(edit shop)
   expect shop.revise(Helper { name: "grown", size: 50, build_cost: 100 }) == pair_dropped
+}
+
+test "a trade may leave room for a burden, which stays until I next ask for advice" {
+  var shop = shop_of(80, built: [("drain", 10), ("narrow", 10), ("wide", 40), ("other", 20)])
+  shop.record(write("drain", 1000))
+  shop.record(query([("narrow", 900), ("wide", 900)]))
+  shop.record(query([("other", 950)]))
+  expect shop.set_budget(40) == [:drop("wide", :for_space)]
+  expect shop.advise() == [:drop("drain", :for_upkeep)]
 }
 
 test "a build is advised whenever it would gain in the place of one helper, of any size" {

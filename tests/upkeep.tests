@@ -1,6 +1,6 @@
 // When a helper is dropped because it costs more than it saves.
 
-import adviser { Request, Upkeep }
+import adviser { Build, Request, Upkeep }
 import random { Rng }
 import ./setup { advice, adviser_with, install, query, shop_of, spend_credit, write }
 import ./sketch { Sketch, dropped_by, full_sketch, pick, subsets, without }
@@ -44,6 +44,18 @@ test "a helper stays until its replacement is ready" {
   expect advice(edit shop) == "build wide"
   shop.finish_build("wide")
   expect advice(edit shop) == "drop narrow for upkeep"
+}
+
+test "a replacement's lead has to cover all its upkeep, though the old helper has as much" {
+  var shop = shop_of(20, built: [("old", 10)], absent: [("new", 10)])
+  upkeep = ["old", "new"].map(name => Upkeep { helper: name, cost: 300 })
+  shop.record(Request { ..query([("old", 500), ("new", 899)]), upkeep })
+  expect shop.advise() == []
+  shop.record(query([("new", 1)]))
+  expect shop.advise()
+    == [:build(Build { helpers: ["new"], savings: 400, upkeep: 300, build_cost: 100 })]
+  shop.finish_build("new")
+  expect shop.advise() == [:drop("old", :for_upkeep)]
 }
 
 test "a helper stays while its partner is being built" {
