@@ -80,5 +80,5 @@ test "one list gives all the advice that's due, with rare exceptions" {
   }
 
   expect long_lists >= 200 and comebacks <= 40
-  expect unfinished_lists <= 10 and waiting_burdens <= 15
+  expect unfinished_lists <= 6 and waiting_burdens <= 11
 }
