@@ -3,7 +3,7 @@
 
 pub module
 
-part parts/terms
+part parts/bookkeeping, parts/terms
 part proofs/adviser
 
 import ./core/catalog { Catalog }
@@ -114,31 +114,6 @@ pub fn Adviser.restore(save: [u8]) -> Adviser fails BadSave {
   Adviser.from_snapshot(saving.decode(save)) else fail :damaged
 }
 
-fn Adviser.snapshot(self) -> Snapshot {
-  Snapshot {
-    budget: @catalog.budget,
-    half_life: @half_life,
-    requests_since_fade: @requests_since_fade,
-    is_advised: @is_advised,
-    entries: @catalog.entries,
-    balances: @ledger.balances(),
-    tallies: @ledger.tally_lines(),
-  }
-}
-
-// Anyone can make a checksum, so nothing in a snapshot is taken on trust.
-fn Adviser.from_snapshot(snapshot: Snapshot) -> Adviser? {
-  claim never panics
-  claim if result is some(restored) { restored.snapshot() == snapshot }
-
-  Snapshot { requests_since_fade, is_advised, .. } = snapshot
-  half_life = try HalfLife.of(snapshot.half_life)
-  if not (0 <= requests_since_fade <= half_life and snapshot.has_headroom()) { return none }
-  known = try Catalog.restore(snapshot.budget, snapshot.entries)
-  evidence = try Ledger.restore(snapshot.balances, snapshot.tallies, known.held)
-  Adviser { catalog: known, ledger: evidence, half_life, requests_since_fade, is_advised }
-}
-
 pub fn Adviser.budget(self) -> Space { @catalog.budget }
 
 // The space that built and pending helpers take.
@@ -235,27 +210,6 @@ pub fn Adviser.record(edit self, request: Request) fails Refusal {
   prove every id, entry in @helpers() {
     cost_for(id, charges) == upkeep_for(entry.helper.name, request.upkeep)
   }
-}
-
-fn Adviser.charge(edit self, charges: [(Id, Cost)]) {
-  claim every id: Id {
-    @ledger.due_at(id) == (old @ledger).due_at(id) + cost_for(id, charges)
-      and @ledger.upkeep_at(id) == (old @ledger).upkeep_at(id) + cost_for(id, charges)
-  }
-
-  for (id, cost) in charges { @ledger.charge(id, cost) }
-}
-
-// This comes before a request is recorded, so that the next advice sees all of its savings.
-fn Adviser.count_request(edit self) {
-  claim @uncredited() <= (old self).uncredited()
-
-  if @requests_since_fade == @half_life {
-    @ledger.fade()
-    @requests_since_fade = 0
-  }
-
-  @requests_since_fade += 1
 }
 
 // The savings that a build of these helpers would be credited with now, before upkeep.
@@ -933,12 +887,6 @@ pub fn Adviser.finish_build(edit self, name: Str) fails Refusal {
   @mark_built(@id_with_status(name, :pending))
 }
 
-fn Adviser.mark_built(edit self, id: Id) {
-  @ledger.note_built(id)
-  @catalog.finish(id)
-  @is_advised = false
-}
-
 // Reports that a pending helper won't be built, which frees its space. Its credit stays spent, so a
 // build that keeps failing is only recommended again on new evidence.
 pub fn Adviser.cancel_build(edit self, name: Str) fails Refusal {
@@ -948,12 +896,6 @@ pub fn Adviser.cancel_build(edit self, name: Str) fails Refusal {
   claim if succeeds { sets_status(name, :absent, (old self).helpers(), @helpers()) }
 
   @mark_absent(@id_with_status(name, :pending))
-}
-
-fn Adviser.mark_absent(edit self, id: Id) {
-  @ledger.note_absent([id])
-  @catalog.release(id)
-  @is_advised = false
 }
 
 // Reports that an absent helper exists, though the adviser didn't ask for it.
@@ -970,15 +912,6 @@ pub fn Adviser.adopt(edit self, name: Str) fails Refusal {
   excess = @catalog.entries[id].helper.size - @catalog.free()
   if excess > 0 { fail :over_budget(excess) }
   @mark_adopted(id)
-}
-
-fn Adviser.mark_adopted(edit self, id: Id) {
-  proved require @catalog.size_at(id) <= @catalog.free()
-
-  @catalog.reserve(id)
-  proof ledger.settled_misses_nothing(@ledger, old @catalog.held, @catalog.held.without([id]))
-  @ledger.give_credit([id], @catalog.held)
-  @mark_built(id)
 }
 
 // Drops a built helper by the caller's own choice.
@@ -1068,16 +1001,6 @@ pub fn Adviser.revise(edit self, helper: Helper) -> List<Advice> fails Refusal {
   drops
 }
 
-fn Adviser.make_room(edit self, shortfall: Int, eligible: [Id]) -> List<Advice> {
-  proved require @catalog.can_drop_all(eligible) and eligible.all_distinct(id => id)
-
-  victims = @planner().victims_for(@catalog.held, shortfall, eligible)
-    else fail Refusal.over_budget(Int(shortfall - @catalog.size_of(eligible)))
-
-  @ledger.note_absent(victims)
-  @drop_helpers(victims, :for_space)
-}
-
 // Reports which helpers really exist and which are still being built, as after a restart. The rest
 // become absent. Returns the drops that it takes to fit the budget.
 pub fn Adviser.reconcile(edit self, existing: [Text], building: [Text]) -> List<Advice>
@@ -1118,65 +1041,4 @@ pub fn Adviser.reconcile(edit self, existing: [Text], building: [Text]) -> List<
   proof lemmas.held_space_is_used(@catalog)
   @is_advised = false
   @drops_for_space(victims)
-}
-
-fn Adviser.victims_among(self, found: Survey) -> List<Id> {
-  proved require found.is_of(@catalog)
-  claim terminates
-  claim fails == (found.space_fixed(@catalog) > @budget())
-  claim if succeeds {
-    @catalog.just_covers(result, @catalog.space_in(found.present) - @budget())
-      and every id in result { found.may_drop(@catalog, id) }
-  }
-
-  eligible = found.droppable(@catalog)
-  shortfall = @catalog.size_in(found.present) - @budget()
-  @planner().victims_for(found.present, shortfall, eligible) else {
-    // Helpers that were absent never had to fit, so their excess may be more than a refusal holds.
-    excess = min(shortfall - @catalog.size_of(eligible), Int.max_value())
-    fail Refusal.over_budget(Int(excess))
-  }
-}
-
-fn Adviser.release_all_but(edit self, kept: Lineup) {
-  claim @forgives_only_absences(old self) and @uncredited() == (old self).uncredited()
-  claim @helpers().size == (old self).helpers().size
-  claim every id, entry in (old self).helpers() {
-    @helpers()[id] == if kept.holds(id) { entry } else { Entry { ..entry, status: :absent } }
-  }
-
-  for id in 0..@catalog.entries.size {
-    if @catalog.held.has(id) and not kept.has(id) { @mark_absent(id) }
-  }
-}
-
-fn Adviser.mark_existing(edit self, existing: Lineup, kept: Lineup) {
-  proved require @catalog.space_in(kept) <= @budget() and kept.includes(@catalog.held)
-  claim @forgives_only_absences(old self) and @uncredited() <= (old self).uncredited()
-  claim @helpers().size == (old self).helpers().size
-  claim every id, entry in (old self).helpers() {
-    is_built = existing.holds(id) and kept.holds(id)
-    @helpers()[id] == if is_built { Entry { ..entry, status: :built } } else { entry }
-  }
-
-  for id in 0..@catalog.entries.size {
-    invariant @catalog.space_in(kept) <= @budget() and kept.includes(@catalog.held)
-
-    if not (existing.has(id) and kept.has(id)) { continue }
-    match @catalog.entries[id].status {
-      :absent => {
-        proof lemmas.room_for_the_rest(@catalog, kept, [id])
-        @mark_adopted(id)
-      }
-      :pending => @mark_built(id)
-      :built => {}
-    }
-  }
-}
-
-fn Adviser.id_with_status(self, name: Str, expected: Status) -> Id {
-  id = @catalog.id_of(name)
-  status = @catalog.entries[id].status
-  if status != expected { fail Refusal.wrong_status(name, status) }
-  id
 }
