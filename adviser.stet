@@ -3,7 +3,7 @@
 
 pub module
 
-part parts/bookkeeping, parts/terms
+part parts/bookkeeping, parts/drafts, parts/search, parts/terms
 part proofs/adviser
 
 import ./core/catalog { Catalog }
@@ -264,86 +264,6 @@ pub fn Adviser.advise(edit self, max_builds: BuildLimit? = none) -> List<Advice>
   advice
 }
 
-fn count_builds(advice: [Advice]) -> Int { advice.count(step => step is :build(_)) }
-
-// A list of advice, and the adviser that's left once it has been followed.
-data Draft { advice: List<Advice>, outcome: Adviser }
-
-// A search can take seconds. Any draft that has been corrected will do, so whatever is left after
-// this many searches waits for the next call.
-const max_searches = 6
-
-// A later step can undo the case for an earlier one, so what a search finds has to be corrected.
-// That may free space, or spare a partner, and so make another search worthwhile.
-fn Adviser.best_draft(self) -> Draft {
-  claim @may_return(result)
-  claim terminates
-
-  var draft = Draft { advice: [], outcome: self }, left_out = Set<Id>()
-  for _ in 0..max_searches {
-    var outcome = copy draft.outcome
-    steps = outcome.search(left_out)
-    found = copy draft.advice + steps
-    @extend(edit draft, steps, outcome, edit left_out)
-    @reconsider(edit draft, edit left_out)
-    if draft.advice == found { break }
-  }
-
-  draft
-}
-
-// Tries each build that was left out again, by itself, since what ruined it may have gone too. One
-// that needs a drop can wait for the next call, unless that would start from the same helpers.
-fn Adviser.reconsider(self, edit draft: Draft, edit left_out: Set<Id>) {
-  proved require @may_return(draft)
-  claim @may_return(draft)
-  claim terminates
-
-  if left_out.is_empty() { return }
-  var sets = draft.outcome.ledger.missing_sets(draft.outcome.catalog.held)
-  sets.retain(helpers => helpers.any(id => left_out.has(id)))
-  for candidate in draft.outcome.planner().paying(sets).sorted_by(each => -each.surplus()) {
-    needs_drop = @catalog.size_of(candidate.helpers) > draft.outcome.catalog.free()
-    if needs_drop and draft.advice.any(step => step is :build(_)) { continue }
-    for pairings in Pairings.all {
-      var outcome = copy draft.outcome
-      steps = outcome.start_builds([candidate], pairings)
-      @extend(edit draft, steps, outcome, edit left_out)
-    }
-  }
-}
-
-// Adds steps that lead on from a draft and corrects it, unless that would leave it worse.
-fn Adviser.extend(
-  self,
-  edit draft: Draft,
-  steps: [Advice],
-  take outcome: Adviser,
-  edit left_out: Set<Id>,
-) {
-  proved require @may_return(draft) and draft.outcome.leads_to(steps, outcome)
-  claim @may_return(draft)
-  claim terminates
-
-  if steps.is_empty() { return }
-  proof joined(self, draft.advice, draft.outcome, steps, outcome)
-  already_left_out = left_out.size
-  corrected = @corrected(Draft { advice: draft.advice + steps, outcome }, edit left_out)
-  if corrected is some(longer) and longer.net_savings() >= draft.net_savings() { draft = longer }
-
-  // If no helper was at fault, the next search would only find and lose the same builds.
-  if left_out.size == already_left_out {
-    left_out.extend(draft.outcome.catalog.held.missing(@builds_in(steps).join([])))
-  }
-}
-
-// What the helpers that a draft ends up with would have saved, less their upkeep and its builds.
-fn Draft.net_savings(self) -> Total {
-  held = @outcome.catalog.held
-  build_costs = @advice.sum(step => if step is :build(build) { build.build_cost } else { Total(0) })
-  @outcome.ledger.worth(held.members(), held) - build_costs
-}
-
 // Mends a draft's faults one at a time, and notes the helpers that it leaves out for them.
 fn Adviser.corrected(self, take draft: Draft, edit left_out: Set<Id>) -> Draft? {
   proved require @leads_to(draft.advice, draft.outcome)
@@ -540,13 +460,6 @@ fn Adviser.by_itself(self, build: Build, drops: [Advice], eligible: [Id]) -> Dra
   none
 }
 
-fn Adviser.drops_for_space(self, ids: [Id]) -> List<Advice> {
-  claim builds_among(result) == 0 and result.size == ids.size
-  claim every at, step in result { step == :drop(@catalog.name_of(ids[at]), :for_space) }
-
-  ids.map(id => Advice.drop(@catalog.name_of(id), :for_space))
-}
-
 // The builds that follow the skipped ones, up to the limit, with the drops that come before the
 // last of them and the remaining drops for upkeep.
 fn portion(advice: [Advice], skipped: Int, limit: BuildLimit) -> List<Advice> {
@@ -682,199 +595,6 @@ fn Adviser.take_step(edit self, step: Advice, former: Lineup) -> List<Advice> {
       [@start_build(candidate)]
     }
   }
-}
-
-fn Adviser.drops_in(self, advice: [Advice], reason: DropReason) -> List<Id> {
-  claim result.all_distinct(id => id)
-  claim every id, entry in @helpers() {
-    result.has(id) == advice.has(:drop(entry.helper.name, reason))
-  }
-
-  claim if every step in advice { @may_advise(step) } { @catalog.can_drop_all(result) }
-
-  var ids = List<Id>()
-  for step in advice {
-    if step is :drop(name, given) and given == reason { ids.push_unique(@advised_id(name)) }
-  }
-
-  ids
-}
-
-fn Adviser.builds_in(self, advice: [Advice]) -> List<List<Id>> {
-  claim every ids in result {
-    advice.any(step => step is :build(build) and ids == @catalog.ids_named(build.helpers))
-  }
-
-  claim every step in advice {
-    if step is :build(build) { result.has(@catalog.ids_named(build.helpers)) }
-  }
-
-  claim if every step in advice { step is :drop(_, _) or @may_advise(step) } {
-    every ids in result { ids.all_distinct(id => id) }
-  }
-
-  advice.filter_map(step => if step is :build(build) { @advised_ids(build) } else { none })
-}
-
-fn Adviser.advised_id(self, name: Str) -> Id {
-  @catalog.id_of(name) catch _ { panic("advice only names known helpers") }
-}
-
-fn Adviser.advised_ids(self, build: Build) -> List<Id> {
-  claim result == @catalog.ids_named(build.helpers)
-
-  build.helpers.map(name => @advised_id(name))
-}
-
-fn Adviser.search(edit self, left_out: Set<Id>) -> List<Advice> {
-  claim terminates
-  claim (old self).leads_to(result, self)
-
-  var advice = List<Advice>()
-
-  // A build or a drop changes what the other helpers are worth, so go on until nothing is left.
-  loop {
-    decreases @steps_left()
-
-    spec before = self
-    steps = @take_next_steps(left_out)
-    proof joined(old self, advice, before, steps, self)
-    if steps.is_empty() { return advice }
-    proof steps_run_out(before, steps, self)
-    advice += steps
-  }
-}
-
-// Builds come before drops for upkeep, since a new partner may make a helper worth keeping.
-fn Adviser.take_next_steps(edit self, left_out: Set<Id>) -> List<Advice> {
-  claim (old self).leads_to(result, self)
-  claim terminates
-
-  steps = @start_builds_without(left_out)
-  if not steps.is_empty() { return steps }
-  @drop_helpers(@planner().worst_burdens(), :for_upkeep)
-}
-
-fn Adviser.start_builds_without(edit self, excluded: Set<Id>) -> List<Advice> {
-  claim (old self).leads_to(result, self)
-  claim if result.is_empty() { identical(self, old self) }
-
-  var sets = @ledger.missing_sets(@catalog.held)
-  sets.retain(helpers => not helpers.any(id => excluded.has(id)))
-
-  // A set that can't fit mustn't count as paying, or no team would be formed around its helpers.
-  room = @catalog.most_room()
-  sets.retain(helpers => @catalog.size_of(helpers) <= room)
-
-  // Trying to keep a build's partners can lead to the wrong victims, or to the wrong team.
-  var untried = List<Candidate>()
-  for pairings in [Pairings.counted, :ignored] {
-    paying = @planner(pairings).paying(sets)
-    steps = @start_builds(paying, pairings)
-    if not steps.is_empty() { return steps }
-    paying_teams = teams.form(@planner(pairings), sets, paying)
-    team_steps = @start_builds(paying_teams, pairings)
-    if not team_steps.is_empty() { return team_steps }
-
-    // Only the helpers that pay and were turned down are worth a second look.
-    turned_down = paying + paying_teams
-    contenders = Set.of(turned_down.flat_map(candidate => candidate.helpers))
-    sets.retain(helpers => helpers.any(id => contenders.has(id)))
-    tried = Set.of(turned_down.map(candidate => candidate.helpers))
-    untried = if pairings == :counted {
-      turned_down
-    } else {
-      untried.filter(each => not tried.has(each.helpers))
-    }
-  }
-
-  // These only pay beside a built partner.
-  @start_builds(untried, :ignored)
-}
-
-fn Adviser.start_builds(edit self, candidates: [Candidate], pairings: Pairings) -> List<Advice> {
-  claim (old self).leads_to(result, self)
-  claim if result.is_empty() { identical(self, old self) }
-
-  if candidates.is_empty() { return [] }
-  var steps = List<Advice>(), round = @planner().start_round(candidates)
-  while @planner(pairings).best_proposal(edit round) is some(proposal) {
-    decreases @uncredited()
-
-    spec before = self
-    next = @carry_out(proposal)
-    proof joined(old self, steps, before, next, self)
-    steps += next
-  }
-
-  steps
-}
-
-fn Adviser.carry_out(edit self, proposal: Proposal) -> List<Advice> {
-  proved require proposal.is_sound(@catalog, @ledger)
-  claim (old self).leads_to(result, self) and not result.is_empty()
-  claim @uncredited() < (old self).uncredited()
-  claim (old @catalog.held).becomes(@catalog.held, proposal.victims, proposal.candidate.helpers)
-
-  drops = @drop_helpers(proposal.victims, :for_space)
-  spec emptied = self
-  prove @catalog.held.without([]) == (old @catalog.held).without(proposal.victims)
-  build = @start_build(proposal.candidate)
-  proof joined(old self, drops, emptied, [build], self)
-  drops + [build]
-}
-
-fn Adviser.planner(self, pairings: Pairings = :counted) -> Planner {
-  Planner { catalog: @catalog, ledger: @ledger, pairings }
-}
-
-fn Adviser.drop_helpers(edit self, ids: [Id], reason: DropReason) -> List<Advice> {
-  proved require @catalog.can_drop_all(ids)
-  claim result.size == ids.size
-  claim every at, step in result { step == :drop(@catalog.name_of(ids[at]), reason) }
-  claim @catalog.used == old @catalog.used - (old @catalog).space_of(ids)
-  claim @catalog.entries.size == old @catalog.entries.size
-  claim every id, entry in old @catalog.entries {
-    @catalog.entries[id] == if ids.has(id) { Entry { ..entry, status: :absent } } else { entry }
-  }
-
-  claim (old self).leads_to(result, self)
-  claim (old @catalog.held).becomes(@catalog.held, ids, [])
-
-  var drops = List<Advice>()
-  for id in ids {
-    @catalog.release(id)
-    drops.push(:drop(@catalog.name_of(id), reason))
-  }
-
-  drops
-}
-
-fn Adviser.start_build(edit self, candidate: Candidate) -> Advice {
-  proved require @catalog.space_of(candidate.helpers) <= @catalog.free()
-  proved require candidate.is_earned(@catalog, @ledger, [])
-  claim result is :build(_) and (old self).leads_to([result], self)
-  claim (old @catalog.held).becomes(@catalog.held, [], candidate.helpers)
-
-  Candidate { helpers, savings, upkeep, build_cost } = candidate
-  for at, id in helpers {
-    invariant (old @catalog).space_of(helpers[at..]) <= @catalog.free()
-    invariant @catalog.used == old @catalog.used + (old @catalog).space_of(helpers[..at])
-    invariant helpers[..at].all_distinct(each => each) and (old self).may_build(helpers[..at])
-    invariant every each, entry in old @catalog.entries {
-      @catalog.entries[each].status == if helpers[..at].has(each) { :pending } else { entry.status }
-    }
-
-    @catalog.reserve(id)
-  }
-
-  prove @catalog.held == (old @catalog.held).without([]).joined_by(helpers)
-  proof ledger.settled_misses_nothing(@ledger, old @catalog.held, @catalog.held.without(helpers))
-  @ledger.give_credit(helpers, @catalog.held)
-  names = helpers.map(id => @catalog.name_of(id))
-  prove (old @catalog).ids_named(names) == helpers
-  prove every id, entry in old @catalog.entries { names.has(entry.helper.name) == helpers.has(id) }
-  :build(Build { helpers: names, savings, upkeep, build_cost })
 }
 
 // Reports that a pending helper is ready.

@@ -1,0 +1,169 @@
+// Searches for the ordinary list: all the advice that's due.
+
+part of adviser
+
+// A search can take seconds. Any draft that has been corrected will do, so whatever is left after
+// this many searches waits for the next call.
+const max_searches = 6
+
+// A later step can undo the case for an earlier one, so what a search finds has to be corrected.
+// That may free space, or spare a partner, and so make another search worthwhile.
+fn Adviser.best_draft(self) -> Draft {
+  claim @may_return(result)
+  claim terminates
+
+  var draft = Draft { advice: [], outcome: self }, left_out = Set<Id>()
+  for _ in 0..max_searches {
+    var outcome = copy draft.outcome
+    steps = outcome.search(left_out)
+    found = copy draft.advice + steps
+    @extend(edit draft, steps, outcome, edit left_out)
+    @reconsider(edit draft, edit left_out)
+    if draft.advice == found { break }
+  }
+
+  draft
+}
+
+// Tries each build that was left out again, by itself, since what ruined it may have gone too. One
+// that needs a drop can wait for the next call, unless that would start from the same helpers.
+fn Adviser.reconsider(self, edit draft: Draft, edit left_out: Set<Id>) {
+  proved require @may_return(draft)
+  claim @may_return(draft)
+  claim terminates
+
+  if left_out.is_empty() { return }
+  var sets = draft.outcome.ledger.missing_sets(draft.outcome.catalog.held)
+  sets.retain(helpers => helpers.any(id => left_out.has(id)))
+  for candidate in draft.outcome.planner().paying(sets).sorted_by(each => -each.surplus()) {
+    needs_drop = @catalog.size_of(candidate.helpers) > draft.outcome.catalog.free()
+    if needs_drop and draft.advice.any(step => step is :build(_)) { continue }
+    for pairings in Pairings.all {
+      var outcome = copy draft.outcome
+      steps = outcome.start_builds([candidate], pairings)
+      @extend(edit draft, steps, outcome, edit left_out)
+    }
+  }
+}
+
+// Adds steps that lead on from a draft and corrects it, unless that would leave it worse.
+fn Adviser.extend(
+  self,
+  edit draft: Draft,
+  steps: [Advice],
+  take outcome: Adviser,
+  edit left_out: Set<Id>,
+) {
+  proved require @may_return(draft) and draft.outcome.leads_to(steps, outcome)
+  claim @may_return(draft)
+  claim terminates
+
+  if steps.is_empty() { return }
+  proof joined(self, draft.advice, draft.outcome, steps, outcome)
+  already_left_out = left_out.size
+  corrected = @corrected(Draft { advice: draft.advice + steps, outcome }, edit left_out)
+  if corrected is some(longer) and longer.net_savings() >= draft.net_savings() { draft = longer }
+
+  // If no helper was at fault, the next search would only find and lose the same builds.
+  if left_out.size == already_left_out {
+    left_out.extend(draft.outcome.catalog.held.missing(@builds_in(steps).join([])))
+  }
+}
+
+fn Adviser.search(edit self, left_out: Set<Id>) -> List<Advice> {
+  claim terminates
+  claim (old self).leads_to(result, self)
+
+  var advice = List<Advice>()
+
+  // A build or a drop changes what the other helpers are worth, so go on until nothing is left.
+  loop {
+    decreases @steps_left()
+
+    spec before = self
+    steps = @take_next_steps(left_out)
+    proof joined(old self, advice, before, steps, self)
+    if steps.is_empty() { return advice }
+    proof steps_run_out(before, steps, self)
+    advice += steps
+  }
+}
+
+// Builds come before drops for upkeep, since a new partner may make a helper worth keeping.
+fn Adviser.take_next_steps(edit self, left_out: Set<Id>) -> List<Advice> {
+  claim (old self).leads_to(result, self)
+  claim terminates
+
+  steps = @start_builds_without(left_out)
+  if not steps.is_empty() { return steps }
+  @drop_helpers(@planner().worst_burdens(), :for_upkeep)
+}
+
+fn Adviser.start_builds_without(edit self, excluded: Set<Id>) -> List<Advice> {
+  claim (old self).leads_to(result, self)
+  claim if result.is_empty() { identical(self, old self) }
+
+  var sets = @ledger.missing_sets(@catalog.held)
+  sets.retain(helpers => not helpers.any(id => excluded.has(id)))
+
+  // A set that can't fit mustn't count as paying, or no team would be formed around its helpers.
+  room = @catalog.most_room()
+  sets.retain(helpers => @catalog.size_of(helpers) <= room)
+
+  // Trying to keep a build's partners can lead to the wrong victims, or to the wrong team.
+  var untried = List<Candidate>()
+  for pairings in [Pairings.counted, :ignored] {
+    paying = @planner(pairings).paying(sets)
+    steps = @start_builds(paying, pairings)
+    if not steps.is_empty() { return steps }
+    paying_teams = teams.form(@planner(pairings), sets, paying)
+    team_steps = @start_builds(paying_teams, pairings)
+    if not team_steps.is_empty() { return team_steps }
+
+    // Only the helpers that pay and were turned down are worth a second look.
+    turned_down = paying + paying_teams
+    contenders = Set.of(turned_down.flat_map(candidate => candidate.helpers))
+    sets.retain(helpers => helpers.any(id => contenders.has(id)))
+    tried = Set.of(turned_down.map(candidate => candidate.helpers))
+    untried = if pairings == :counted {
+      turned_down
+    } else {
+      untried.filter(each => not tried.has(each.helpers))
+    }
+  }
+
+  // These only pay beside a built partner.
+  @start_builds(untried, :ignored)
+}
+
+fn Adviser.start_builds(edit self, candidates: [Candidate], pairings: Pairings) -> List<Advice> {
+  claim (old self).leads_to(result, self)
+  claim if result.is_empty() { identical(self, old self) }
+
+  if candidates.is_empty() { return [] }
+  var steps = List<Advice>(), round = @planner().start_round(candidates)
+  while @planner(pairings).best_proposal(edit round) is some(proposal) {
+    decreases @uncredited()
+
+    spec before = self
+    next = @carry_out(proposal)
+    proof joined(old self, steps, before, next, self)
+    steps += next
+  }
+
+  steps
+}
+
+fn Adviser.carry_out(edit self, proposal: Proposal) -> List<Advice> {
+  proved require proposal.is_sound(@catalog, @ledger)
+  claim (old self).leads_to(result, self) and not result.is_empty()
+  claim @uncredited() < (old self).uncredited()
+  claim (old @catalog.held).becomes(@catalog.held, proposal.victims, proposal.candidate.helpers)
+
+  drops = @drop_helpers(proposal.victims, :for_space)
+  spec emptied = self
+  prove @catalog.held.without([]) == (old @catalog.held).without(proposal.victims)
+  build = @start_build(proposal.candidate)
+  proof joined(old self, drops, emptied, [build], self)
+  drops + [build]
+}
