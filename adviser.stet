@@ -6,12 +6,13 @@ pub module
 part parts/bookkeeping, parts/drafts, parts/limiting, parts/repair, parts/search, parts/terms
 part proofs/adviser
 
+import ./core/appraiser { Appraiser, Candidate }
 import ./core/catalog { Catalog }
 import ./core/hindsight
 import ./core/ledger { Ledger, Offer }
 import ./core/lemmas
 import ./core/lineup { Lineup }
-import ./core/planner { Candidate, Pairings, Planner, Proposal }
+import ./core/planner { Pairings, Planner, Proposal }
 import ./core/saving { Snapshot }
 import ./core/survey { Survey }
 import ./core/teams

@@ -47,7 +47,9 @@ fn repays(planner: Planner, ids: [Id]) -> Bool {
 }
 
 // This goes by what the helpers save, since their missed savings have been given as credit.
-fn gain(planner: Planner, ids: [Id]) -> Total { planner.gain(ids, planner.catalog.held) }
+fn gain(planner: Planner, ids: [Id]) -> Total {
+  planner.appraiser().gain(ids, planner.catalog.held)
+}
 
 // The dropped helper, or partners, that it's best to spare, of those that fit and are no burden. In
 // a list that's cut short, one isn't spared just to stand in for a pending duplicate.

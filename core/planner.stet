@@ -1,5 +1,6 @@
 // Chooses what to do next. It only reads the catalog and the ledger.
 
+import ./appraiser { Appraiser, Candidate }
 import ./catalog { Catalog }
 import ./ledger { Ledger }
 import ./lemmas
@@ -14,6 +15,8 @@ pub type Pairings = counted | ignored
 
 pub data Planner { catalog: read Catalog, ledger: read Ledger, pairings: Pairings }
 
+pub fn Planner.appraiser(self) -> Appraiser { Appraiser { catalog: @catalog, ledger: @ledger } }
+
 // The held helpers that a build is taken to be able to work with.
 pub fn Planner.partners(self) -> Lineup {
   match @pairings {
@@ -22,26 +25,8 @@ pub fn Planner.partners(self) -> Lineup {
   }
 }
 
-// The case for building a set of absent helpers. `upkeep` is what the build is charged.
-pub data Candidate { helpers: List<Id>, savings: Total, upkeep: Total, build_cost: Total }
-
-pub fn Candidate.surplus(self) -> Total { @savings - @upkeep - @build_cost }
-
-pub fn Candidate.pays(self) -> Bool { @savings > @upkeep and @surplus() >= 0 }
-
 // A build, the helpers to drop to make room for it, and how much better off that would leave me.
 pub data Proposal { candidate: Candidate, victims: List<Id>, gain: Total }
-
-// The figures are those of the ledger and the catalog, with the victims gone, and cover the cost.
-pub spec fn Candidate.is_earned(self, catalog: Catalog, ledger: Ledger, victims: [Id]) -> Bool {
-  lineup = catalog.held.without(victims).joined_by(@helpers)
-  @savings == ledger.missed_with(lineup) - ledger.missed_with(lineup.without(@helpers))
-    and @upkeep == ledger.due_from(@helpers)
-    and @build_cost == catalog.cost_of(@helpers)
-    and @savings - @upkeep >= @build_cost
-    and @savings > 0
-    and @helpers.size > 0
-}
 
 // The build is earned, and its victims may be dropped and free just enough space for it.
 pub spec fn Proposal.is_sound(self, catalog: Catalog, ledger: Ledger) -> Bool {
@@ -62,28 +47,6 @@ data Prospect {
 
 fn comes_before(a: Prospect, b: Prospect) -> Bool {
   (-a.gain, a.size, a.helpers[..]) < (-b.gain, b.size, b.helpers[..])
-}
-
-// The sets of helpers that would repay their cost if space were free.
-pub fn Planner.paying(self, sets: Set<List<Id>>) -> List<Candidate> {
-  claim every candidate in result { sets.has(candidate.helpers) }
-
-  (partners, fixed) = (@partners(), @catalog.fixed())
-  sets.filter_map(helpers => {
-    lineup = partners.plus(helpers)
-    candidate = @appraise(helpers, lineup)
-    if not candidate.pays() { return none }
-    if @stands_up(helpers, lineup) { return candidate }
-
-    // A member that a built helper's plan outdoes may be needed once that helper has been dropped.
-    if @justify(helpers, fixed.plus(helpers)) is some(alone) { return alone }
-    for plan in @ledger.plans_for(helpers, lineup) {
-      if not helpers.all(id => plan.has(id)) { continue }
-      if @justify(helpers, fixed.plus(plan)) is some(with_partners) { return with_partners }
-    }
-
-    none
-  })
 }
 
 // What's kept from one build to the next while a list of candidates is worked through.
@@ -196,9 +159,13 @@ pub fn Planner.lone_victim(self, helpers: [Id], eligible: [Id]) -> List<Id>? {
   valuation = Valuation.new(@ledger, crowded)
   large = eligible.filter(id => @catalog.size_of([id]) >= shortfall)
   least = try large.map(id => valuation.worth(@ledger, id)).min()
-  if least > @gain(helpers, crowded) { return none }
+  if least > @appraiser().gain(helpers, crowded) { return none }
   weakest = large.filter(id => valuation.worth(@ledger, id) == least)
-  [try weakest.first_where(id => @justify(helpers, crowded.minus([id]), @catalog.held) is not none)]
+  [
+    try weakest.first_where(
+      id => @appraiser().justify(helpers, crowded.minus([id]), @catalog.held) is not none
+    ),
+  ]
 }
 
 // The helpers are absent, the eligible ones can be dropped, and the round is up to date.
@@ -215,7 +182,7 @@ fn Planner.propose(self, helpers: [Id], droppable: [Id], round: Round) -> Propos
   claim if result is some(proposal) { proposal.candidate.helpers == helpers }
 
   // This is much cheaper than choosing victims, and rules out the duplicates of earlier builds.
-  at_best = @appraise(helpers, @catalog.held.plus(helpers))
+  at_best = @appraiser().appraise(helpers, @catalog.held.plus(helpers))
   if not at_best.pays() { return none }
 
   victims = try @choose_victims(helpers, droppable, round)
@@ -327,16 +294,19 @@ fn Planner.weigh(self, at_best: Candidate, victims: [Id], round: Round) -> Propo
   prove after == @catalog.held.without(victims).joined_by(helpers)
   loss = @ledger.loss(victims, @catalog.held, after)
   if loss > at_best.surplus() { return none }
-  candidate = @appraise(helpers, after)
+  candidate = @appraiser().appraise(helpers, after)
   if not candidate.pays() { return none }
-  if (loss > 0 and loss >= candidate.surplus()) or not @stands_up(helpers, after) { return none }
+  if (loss > 0 and loss >= candidate.surplus()) or not @appraiser().stands_up(helpers, after) {
+    return none
+  }
 
   // Nor can it count on a burden that it wouldn't rescue.
   doomed = round.burdens.flat_map(group => if @ledger.worth(group, after) < 0 { group } else { [] })
-  if doomed.size > 0 and @justify(helpers, after.minus(doomed)) is none { return none }
+  if doomed.size > 0 and @appraiser().justify(helpers, after.minus(doomed)) is none { return none }
 
   // The end of the list would undo a rebuild that only wins by the upkeep that it isn't charged.
-  if @is_forgiven(helpers) and @gain(helpers, after) < @ledger.worth(victims, @catalog.held) {
+  if @appraiser().is_forgiven(helpers)
+      and @appraiser().gain(helpers, after) < @ledger.worth(victims, @catalog.held) {
     return none
   }
 
@@ -349,59 +319,6 @@ fn Planner.weigh(self, at_best: Candidate, victims: [Id], round: Round) -> Propo
 fn Planner.relief(self, ids: [Id], lineup: Lineup) -> Total {
   present = Set.of(ids.filter(id => lineup.has(id))).keys()
   max(-@ledger.worth(present, lineup), 0)
-}
-
-// The case for building helpers as part of a lineup, if it repays their cost. When a list is
-// rewritten, `former` has the helpers that were held before its drops.
-pub fn Planner.justify(self, helpers: [Id], lineup: Lineup, former: Lineup? = none) -> Candidate? {
-  candidate = @appraise(helpers, lineup)
-  if candidate.pays() and @stands_up(helpers, lineup, former) { candidate } else { none }
-}
-
-// What a build needs besides credit. It has to repay its cost on the whole record, and each of its
-// helpers has to repay its own, or a poor one could be built on the savings of a good one.
-fn Planner.stands_up(self, helpers: [Id], lineup: Lineup, former: Lineup? = none) -> Bool {
-  @repays_on_record(helpers, lineup)
-    and (helpers.size == 1 or helpers.all(id => @pays_its_share(id, lineup, former)))
-}
-
-// A trade may leave one of a build's helpers to take over from a victim, which brings it no credit.
-fn Planner.pays_its_share(self, id: Id, lineup: Lineup, former: Lineup?) -> Bool {
-  var share = @appraise([id], lineup)
-  if former is some(before) {
-    share.savings += @ledger.loss([id], before, lineup.minus([id]))
-      - @ledger.loss([id], before, lineup)
-  }
-
-  share.pays() and @repays_on_record([id], lineup)
-}
-
-pub fn Planner.pays(self, helpers: [Id], lineup: Lineup) -> Bool {
-  @appraise(helpers, lineup).pays() and @repays_on_record(helpers, lineup)
-}
-
-// A build's credit shows this already, unless there's upkeep that it isn't charged. The end of the
-// list checks it too, but correcting a draft for hundreds of rebuilds would take minutes.
-fn Planner.repays_on_record(self, helpers: [Id], lineup: Lineup) -> Bool {
-  not @is_forgiven(helpers) or @gain(helpers, lineup) >= 0
-}
-
-fn Planner.is_forgiven(self, helpers: [Id]) -> Bool {
-  @ledger.upkeep_due(helpers) < @ledger.upkeep(helpers)
-}
-
-// What these helpers of a lineup gain on the whole record, once they've been paid for.
-pub fn Planner.gain(self, helpers: [Id], lineup: Lineup) -> Total {
-  @ledger.worth(helpers, lineup) - @catalog.build_cost_of(helpers)
-}
-
-pub fn Planner.appraise(self, helpers: [Id], lineup: Lineup) -> Candidate {
-  Candidate {
-    helpers,
-    savings: @ledger.missed_by(helpers, lineup),
-    upkeep: @ledger.upkeep_due(helpers),
-    build_cost: @catalog.build_cost_of(helpers),
-  }
 }
 
 // The helpers to drop for upkeep next, the worst first. Each drop changes what the helpers for the

@@ -1,11 +1,16 @@
 // Finds sets of helpers that are worth building together, though no single plan names them all.
 
+import ./appraiser { Appraiser, Candidate }
 import ./lineup { Lineup }
-import ./planner { Candidate, Planner }
 import ./units { Id, Total }
 
 // `sets` has what each plan lacks, and `paying` has those of them that repay their cost.
-pub fn form(planner: Planner, sets: Set<List<Id>>, paying: [Candidate]) -> List<Candidate> {
+pub fn form(
+  appraiser: Appraiser,
+  partners: Lineup,
+  sets: Set<List<Id>>,
+  paying: [Candidate],
+) -> List<Candidate> {
   claim every team in result {
     every id in team.helpers {
       sets.any(helpers => helpers.has(id)) or paying.any(each => each.helpers.has(id))
@@ -13,13 +18,18 @@ pub fn form(planner: Planner, sets: Set<List<Id>>, paying: [Candidate]) -> List<
   }
 
   // Whether each member adds its cost is left until the victims are known.
-  partners = planner.partners()
-  teams = Set.of(around_hubs(planner, sets, paying) + for_gaps(planner, paying))
-  teams.map(team => planner.appraise(team, partners.plus(team))).filter(team => team.pays())
+  teams =
+    Set.of(around_hubs(appraiser, partners, sets, paying) + for_gaps(appraiser, partners, paying))
+  teams.map(team => appraiser.appraise(team, partners.plus(team))).filter(team => team.pays())
 }
 
 // A costly helper may have several partners, of which none would repay it alone.
-fn around_hubs(planner: Planner, sets: Set<List<Id>>, paying: [Candidate]) -> List<List<Id>> {
+fn around_hubs(
+  appraiser: Appraiser,
+  partners: Lineup,
+  sets: Set<List<Id>>,
+  paying: [Candidate],
+) -> List<List<Id>> {
   claim every team in result {
     every id in team { sets.any(helpers => helpers.has(id)) }
   }
@@ -36,8 +46,8 @@ fn around_hubs(planner: Planner, sets: Set<List<Id>>, paying: [Candidate]) -> Li
     }
   }
 
-  room = planner.catalog.most_room()
-  sets_by_hub.map((hub, recruits) => grow(planner, planner.partners(), [hub], recruits, room))
+  room = appraiser.catalog.most_room()
+  sets_by_hub.map((hub, recruits) => grow(appraiser, partners, [hub], recruits, room))
 }
 
 spec fn are_from(sets: Set<List<Id>>, sets_by_hub: Map<Id, List<List<Id>>>) -> Bool {
@@ -47,39 +57,44 @@ spec fn are_from(sets: Set<List<Id>>, sets_by_hub: Map<Id, List<List<Id>>>) -> B
 }
 
 // Several small helpers may outweigh a large one that's built, though none of them does alone.
-fn for_gaps(planner: Planner, paying: [Candidate]) -> List<List<Id>> {
+fn for_gaps(appraiser: Appraiser, partners: Lineup, paying: [Candidate]) -> List<List<Id>> {
   claim every team in result {
     every id in team { paying.any(each => each.helpers.has(id)) }
   }
 
-  catalog = planner.catalog
+  catalog = appraiser.catalog
   densest_first =
     paying.sorted_by(each => F64(catalog.size_of(each.helpers)) / F64(each.surplus() + 1))
   recruits = densest_first.map(candidate => candidate.helpers)
   gaps = Set.of(catalog.droppable().map(id => catalog.free() + catalog.entries[id].helper.size))
-  gaps.keys().flat_map(room => for_gap(planner, recruits, room))
+  gaps.keys().flat_map(room => for_gap(appraiser, partners, recruits, room))
 }
 
 // A team may be chosen for its plans with a helper whose space it's to have. So another is formed
 // without each such helper.
-fn for_gap(planner: Planner, recruits: [List<Id>], room: Total) -> List<List<Id>> {
+fn for_gap(
+  appraiser: Appraiser,
+  partners: Lineup,
+  recruits: [List<Id>],
+  room: Total,
+) -> List<List<Id>> {
   claim every team in result {
     every id in team { recruits.any(helpers => helpers.has(id)) }
   }
 
-  (catalog, partners) = (planner.catalog, planner.partners())
-  team = grow(planner, partners, [], recruits, room)
-  paired = Set.of(planner.ledger.plans_for(team, partners.plus(team)).keys().join([]))
+  Appraiser { catalog, ledger } = appraiser
+  team = grow(appraiser, partners, [], recruits, room)
+  paired = Set.of(ledger.plans_for(team, partners.plus(team)).keys().join([]))
   victims = paired.keys().filter(id => {
     catalog.entries[id].can_be_dropped() and catalog.free() + catalog.size_of([id]) == room
   })
 
-  [team] + victims.map(id => grow(planner, partners.minus([id]), [], recruits, room))
+  [team] + victims.map(id => grow(appraiser, partners.minus([id]), [], recruits, room))
 }
 
 // Adds each set of recruits in turn, if it fits and adds at least its cost to the team.
 fn grow(
-  planner: Planner,
+  appraiser: Appraiser,
   partners: Lineup,
   take team: List<Id>,
   recruits: [List<Id>],
@@ -89,11 +104,11 @@ fn grow(
     (old team).has(id) or recruits.any(helpers => helpers.has(id))
   }
 
-  var lineup = partners.plus(team), spare = room - planner.catalog.size_of(team)
+  var lineup = partners.plus(team), spare = room - appraiser.catalog.size_of(team)
   for helpers in recruits {
     newcomers = lineup.missing(helpers)
-    size = planner.catalog.size_of(newcomers)
-    if size > spare or not planner.pays(newcomers, lineup.plus(newcomers)) { continue }
+    size = appraiser.catalog.size_of(newcomers)
+    if size > spare or not appraiser.pays(newcomers, lineup.plus(newcomers)) { continue }
     lineup = lineup.plus(newcomers)
     spare -= size
     team += newcomers
@@ -101,7 +116,7 @@ fn grow(
 
   // An early member may have been made redundant by a later one.
   for id in team {
-    if not planner.pays([id], lineup) { lineup = lineup.minus([id]) }
+    if not appraiser.pays([id], lineup) { lineup = lineup.minus([id]) }
   }
 
   team.filter(id => lineup.has(id)).sorted()

@@ -12,6 +12,8 @@ fn Draft.net_savings(self) -> Total {
   @outcome.ledger.worth(held.members(), held) - build_costs
 }
 
+fn Adviser.appraiser(self) -> Appraiser { Appraiser { catalog: @catalog, ledger: @ledger } }
+
 fn Adviser.planner(self, pairings: Pairings = :counted) -> Planner {
   Planner { catalog: @catalog, ledger: @ledger, pairings }
 }

@@ -35,7 +35,8 @@ fn Adviser.reconsider(self, edit draft: Draft, edit left_out: Set<Id>) {
   if left_out.is_empty() { return }
   var sets = draft.outcome.ledger.missing_sets(draft.outcome.catalog.held)
   sets.retain(helpers => helpers.any(id => left_out.has(id)))
-  for candidate in draft.outcome.planner().paying(sets).sorted_by(each => -each.surplus()) {
+  paying = draft.outcome.appraiser().paying(sets, partners: draft.outcome.catalog.held)
+  for candidate in paying.sorted_by(each => -each.surplus()) {
     needs_drop = @catalog.size_of(candidate.helpers) > draft.outcome.catalog.free()
     if needs_drop and draft.advice.any(step => step is :build(_)) { continue }
     for pairings in Pairings.all {
@@ -113,10 +114,11 @@ fn Adviser.start_builds_without(edit self, excluded: Set<Id>) -> List<Advice> {
   // Trying to keep a build's partners can lead to the wrong victims, or to the wrong team.
   var untried = List<Candidate>()
   for pairings in [Pairings.counted, :ignored] {
-    paying = @planner(pairings).paying(sets)
+    partners = @planner(pairings).partners()
+    paying = @appraiser().paying(sets, partners)
     steps = @start_builds(paying, pairings)
     if not steps.is_empty() { return steps }
-    paying_teams = teams.form(@planner(pairings), sets, paying)
+    paying_teams = teams.form(@appraiser(), partners, sets, paying)
     team_steps = @start_builds(paying_teams, pairings)
     if not team_steps.is_empty() { return team_steps }
 
