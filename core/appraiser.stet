@@ -1,4 +1,9 @@
 // Works out whether a build would repay its cost. It takes no account of space.
+//
+// There are three tests, and each includes the one before it:
+// - `credit_covers_cost` looks only at the build's credit, and the upkeep that it's charged.
+// - `pays_as_a_whole` also looks at the whole record, which may have upkeep that isn't charged.
+// - `pays_in_every_part` also asks that of each helper by itself. A build has to pass this one.
 
 import ./catalog { Catalog }
 import ./ledger { Ledger }
@@ -12,7 +17,7 @@ pub data Candidate { helpers: List<Id>, savings: Total, upkeep: Total, build_cos
 
 pub fn Candidate.surplus(self) -> Total { @savings - @upkeep - @build_cost }
 
-pub fn Candidate.pays(self) -> Bool { @savings > @upkeep and @surplus() >= 0 }
+pub fn Candidate.credit_covers_cost(self) -> Bool { @savings > @upkeep and @surplus() >= 0 }
 
 // The figures are those of the ledger and the catalog, with the victims gone, and cover the cost.
 pub spec fn Candidate.is_earned(self, catalog: Catalog, ledger: Ledger, victims: [Id]) -> Bool {
@@ -35,52 +40,60 @@ pub fn Appraiser.appraise(self, helpers: [Id], lineup: Lineup) -> Candidate {
 }
 
 // What these helpers of a lineup gain on the whole record, once they've been paid for.
-pub fn Appraiser.gain(self, helpers: [Id], lineup: Lineup) -> Total {
+pub fn Appraiser.gain_on_record(self, helpers: [Id], lineup: Lineup) -> Total {
   @ledger.worth(helpers, lineup) - @catalog.build_cost_of(helpers)
 }
 
+// Whether these helpers have recorded upkeep that a build of them isn't charged.
 pub fn Appraiser.is_forgiven(self, helpers: [Id]) -> Bool {
   @ledger.upkeep_due(helpers) < @ledger.upkeep(helpers)
 }
 
-// A build's credit shows this already, unless there's upkeep that it isn't charged. The end of the
-// list checks it too, but correcting a draft for hundreds of rebuilds would take minutes.
-fn Appraiser.repays_on_record(self, helpers: [Id], lineup: Lineup) -> Bool {
-  not @is_forgiven(helpers) or @gain(helpers, lineup) >= 0
+// Credit is enough to show this, unless some upkeep is forgiven. The end of the list checks it too,
+// but repairing a draft for hundreds of rebuilds would take minutes.
+pub fn Appraiser.pays_as_a_whole(self, candidate: Candidate, lineup: Lineup) -> Bool {
+  candidate.credit_covers_cost()
+    and (not @is_forgiven(candidate.helpers) or @gain_on_record(candidate.helpers, lineup) >= 0)
 }
 
-pub fn Appraiser.pays(self, helpers: [Id], lineup: Lineup) -> Bool {
-  @appraise(helpers, lineup).pays() and @repays_on_record(helpers, lineup)
+// Each helper has to repay its own cost, or a poor one could be built on the savings of a good one.
+pub fn Appraiser.pays_in_every_part(self, candidate: Candidate, lineup: Lineup) -> Bool {
+  @pays_by_shares(candidate, lineup, id => @appraise([id], lineup))
 }
 
-// The case for building helpers as part of a lineup, if it repays their cost. When a list is
-// rewritten, `former` has the helpers that were held before its drops.
-pub fn Appraiser.justify(
+fn Appraiser.pays_by_shares(
+  self,
+  whole: Candidate,
+  lineup: Lineup,
+  share_of: fn(Id) -> Candidate,
+) -> Bool {
+  if not @pays_as_a_whole(whole, lineup) { return false }
+  whole.helpers.size == 1 or whole.helpers.all(id => @pays_as_a_whole(share_of(id), lineup))
+}
+
+// The case for building helpers as part of a lineup, if it pays in every part.
+pub fn Appraiser.paying_case(self, helpers: [Id], lineup: Lineup) -> Candidate? {
+  candidate = @appraise(helpers, lineup)
+  if @pays_in_every_part(candidate, lineup) { candidate } else { none }
+}
+
+// The same, once helpers have been dropped from a former lineup. A trade may leave one of a build's
+// helpers to take over from a victim. That brings no credit, but counts toward its own cost.
+pub fn Appraiser.paying_case_after_drops(
   self,
   helpers: [Id],
   lineup: Lineup,
-  former: Lineup? = none,
+  former: Lineup,
 ) -> Candidate? {
   candidate = @appraise(helpers, lineup)
-  if candidate.pays() and @stands_up(helpers, lineup, former) { candidate } else { none }
-}
+  pays = @pays_by_shares(candidate, lineup, id => {
+    var share = @appraise([id], lineup)
+    share.savings += @ledger.loss([id], former, lineup.minus([id]))
+      - @ledger.loss([id], former, lineup)
+    share
+  })
 
-// What a build needs besides credit. It has to repay its cost on the whole record, and each of its
-// helpers has to repay its own, or a poor one could be built on the savings of a good one.
-pub fn Appraiser.stands_up(self, helpers: [Id], lineup: Lineup, former: Lineup? = none) -> Bool {
-  @repays_on_record(helpers, lineup)
-    and (helpers.size == 1 or helpers.all(id => @pays_its_share(id, lineup, former)))
-}
-
-// A trade may leave one of a build's helpers to take over from a victim, which brings it no credit.
-fn Appraiser.pays_its_share(self, id: Id, lineup: Lineup, former: Lineup?) -> Bool {
-  var share = @appraise([id], lineup)
-  if former is some(before) {
-    share.savings += @ledger.loss([id], before, lineup.minus([id]))
-      - @ledger.loss([id], before, lineup)
-  }
-
-  share.pays() and @repays_on_record([id], lineup)
+  if pays { candidate } else { none }
 }
 
 // The sets of helpers that would repay their cost beside these partners, if space were free.
@@ -91,14 +104,14 @@ pub fn Appraiser.paying(self, sets: Set<List<Id>>, partners: Lineup) -> List<Can
   sets.filter_map(helpers => {
     lineup = partners.plus(helpers)
     candidate = @appraise(helpers, lineup)
-    if not candidate.pays() { return none }
-    if @stands_up(helpers, lineup) { return candidate }
+    if not candidate.credit_covers_cost() { return none }
+    if @pays_in_every_part(candidate, lineup) { return candidate }
 
     // A member that a built helper's plan outdoes may be needed once that helper has been dropped.
-    if @justify(helpers, fixed.plus(helpers)) is some(alone) { return alone }
+    if @paying_case(helpers, fixed.plus(helpers)) is some(alone) { return alone }
     for plan in @ledger.plans_for(helpers, lineup) {
       if not helpers.all(id => plan.has(id)) { continue }
-      if @justify(helpers, fixed.plus(plan)) is some(with_partners) { return with_partners }
+      if @paying_case(helpers, fixed.plus(plan)) is some(with_partners) { return with_partners }
     }
 
     none

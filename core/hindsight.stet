@@ -48,7 +48,7 @@ fn repays(planner: Planner, ids: [Id]) -> Bool {
 
 // This goes by what the helpers save, since their missed savings have been given as credit.
 fn gain(planner: Planner, ids: [Id]) -> Total {
-  planner.appraiser().gain(ids, planner.catalog.held)
+  planner.appraiser().gain_on_record(ids, planner.catalog.held)
 }
 
 // The dropped helper, or partners, that it's best to spare, of those that fit and are no burden. In

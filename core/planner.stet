@@ -25,8 +25,14 @@ pub fn Planner.partners(self) -> Lineup {
   }
 }
 
-// A build, the helpers to drop to make room for it, and how much better off that would leave me.
-pub data Proposal { candidate: Candidate, victims: List<Id>, gain: Total }
+// A build, and the helpers to drop to make room for it.
+pub data Proposal {
+  candidate: Candidate,
+  victims: List<Id>,
+
+  // What builds are ranked by: the surplus of its credit, less what its victims are worth.
+  priority: Total,
+}
 
 // The build is earned, and its victims may be dropped and free just enough space for it.
 pub spec fn Proposal.is_sound(self, catalog: Catalog, ledger: Ledger) -> Bool {
@@ -35,10 +41,10 @@ pub spec fn Proposal.is_sound(self, catalog: Catalog, ledger: Ledger) -> Bool {
     and catalog.just_covers(@victims, catalog.space_of(@candidate.helpers) - catalog.free())
 }
 
-// A set of helpers that's waiting to be considered, and what it was last estimated to gain.
+// A set of helpers that's waiting to be considered, and the last estimate of its priority.
 data Prospect {
   helpers: List<Id>,
-  gain: Total,
+  priority: Total,
   size: Total,
 
   // The turn of its round in which it was appraised, or 0 if it hasn't been.
@@ -46,7 +52,7 @@ data Prospect {
 }
 
 fn comes_before(a: Prospect, b: Prospect) -> Bool {
-  (-a.gain, a.size, a.helpers[..]) < (-b.gain, b.size, b.helpers[..])
+  (-a.priority, a.size, a.helpers[..]) < (-b.priority, b.size, b.helpers[..])
 }
 
 // What's kept from one build to the next while a list of candidates is worked through.
@@ -63,10 +69,16 @@ pub spec fn Round.lineup(self) -> Lineup { @valuation.lineup }
 pub fn Planner.start_round(self, candidates: [Candidate]) -> Round {
   claim result.lineup() == @catalog.held
 
-  // Victims may have more upkeep than savings, so nothing bounds a gain until it has been weighed.
+  // Victims may have more upkeep than savings, so a priority has no bound until it's weighed.
   var prospects = Heap<Prospect>()
   for candidate in candidates {
-    unweighed = Prospect { helpers: candidate.helpers, gain: Total.max_value(), size: 0, turn: 0 }
+    unweighed = Prospect {
+      helpers: candidate.helpers,
+      priority: Total.max_value(),
+      size: 0,
+      turn: 0,
+    }
+
     prospects.push(unweighed, comes_before)
   }
 
@@ -75,11 +87,11 @@ pub fn Planner.start_round(self, candidates: [Candidate]) -> Round {
   Round { prospects, valuation, burdens }
 }
 
-fn Planner.prospect(self, helpers: [Id], gain: Total, turn: Int) -> Prospect {
-  Prospect { helpers, gain, size: @catalog.size_of(helpers), turn }
+fn Planner.prospect(self, helpers: [Id], priority: Total, turn: Int) -> Prospect {
+  Prospect { helpers, priority, size: @catalog.size_of(helpers), turn }
 }
 
-// Takes out the prospect that gains the most, if any still repays its cost and is worth the space.
+// Takes out the prospect that ranks first, if any still repays its cost and is worth the space.
 // Estimates go stale as builds start, so the leader is appraised afresh, and has to stay ahead.
 // The caller has to carry out each proposal before it asks for the next.
 pub fn Planner.best_proposal(self, edit round: Round) -> Proposal? {
@@ -98,7 +110,7 @@ pub fn Planner.best_proposal(self, edit round: Round) -> Proposal? {
 
     helpers = @catalog.held.missing(leader.helpers)
     proposal = @propose(helpers, droppable, round) else continue
-    fresh = @prospect(helpers, proposal.gain, round.turn)
+    fresh = @prospect(helpers, proposal.priority, round.turn)
     was_stale = leader.turn != round.turn
     if was_stale and round.prospects.peek() is some(rival) and comes_before(rival, fresh) {
       round.prospects.push(fresh, comes_before)
@@ -159,11 +171,12 @@ pub fn Planner.lone_victim(self, helpers: [Id], eligible: [Id]) -> List<Id>? {
   valuation = Valuation.new(@ledger, crowded)
   large = eligible.filter(id => @catalog.size_of([id]) >= shortfall)
   least = try large.map(id => valuation.worth(@ledger, id)).min()
-  if least > @appraiser().gain(helpers, crowded) { return none }
+  if least > @appraiser().gain_on_record(helpers, crowded) { return none }
   weakest = large.filter(id => valuation.worth(@ledger, id) == least)
   [
     try weakest.first_where(
-      id => @appraiser().justify(helpers, crowded.minus([id]), @catalog.held) is not none
+      id => @appraiser().paying_case_after_drops(helpers, crowded.minus([id]), @catalog.held)
+        is not none
     ),
   ]
 }
@@ -183,7 +196,7 @@ fn Planner.propose(self, helpers: [Id], droppable: [Id], round: Round) -> Propos
 
   // This is much cheaper than choosing victims, and rules out the duplicates of earlier builds.
   at_best = @appraiser().appraise(helpers, @catalog.held.plus(helpers))
-  if not at_best.pays() { return none }
+  if not at_best.credit_covers_cost() { return none }
 
   victims = try @choose_victims(helpers, droppable, round)
   if @weigh(at_best, victims, round) is some(proposal) { return proposal }
@@ -295,24 +308,24 @@ fn Planner.weigh(self, at_best: Candidate, victims: [Id], round: Round) -> Propo
   loss = @ledger.loss(victims, @catalog.held, after)
   if loss > at_best.surplus() { return none }
   candidate = @appraiser().appraise(helpers, after)
-  if not candidate.pays() { return none }
-  if (loss > 0 and loss >= candidate.surplus()) or not @appraiser().stands_up(helpers, after) {
-    return none
-  }
+  if loss > 0 and loss >= candidate.surplus() { return none }
+  if not @appraiser().pays_in_every_part(candidate, after) { return none }
 
   // Nor can it count on a burden that it wouldn't rescue.
   doomed = round.burdens.flat_map(group => if @ledger.worth(group, after) < 0 { group } else { [] })
-  if doomed.size > 0 and @appraiser().justify(helpers, after.minus(doomed)) is none { return none }
+  if doomed.size > 0 and @appraiser().paying_case(helpers, after.minus(doomed)) is none {
+    return none
+  }
 
   // The end of the list would undo a rebuild that only wins by the upkeep that it isn't charged.
   if @appraiser().is_forgiven(helpers)
-      and @appraiser().gain(helpers, after) < @ledger.worth(victims, @catalog.held) {
+      and @appraiser().gain_on_record(helpers, after) < @ledger.worth(victims, @catalog.held) {
     return none
   }
 
   // The upkeep of its victims counts for it, but not that of burdens which would go without it too.
   relief = @relief(doomed, after) - @relief(round.burdens.join([]), @catalog.held)
-  Proposal { candidate, victims, gain: candidate.surplus() - loss + relief }
+  Proposal { candidate, victims, priority: candidate.surplus() - loss + relief }
 }
 
 // What it would gain to drop any of these helpers that a lineup has.

@@ -20,7 +20,8 @@ pub fn form(
   // Whether each member adds its cost is left until the victims are known.
   teams =
     Set.of(around_hubs(appraiser, partners, sets, paying) + for_gaps(appraiser, partners, paying))
-  teams.map(team => appraiser.appraise(team, partners.plus(team))).filter(team => team.pays())
+  candidates = teams.map(team => appraiser.appraise(team, partners.plus(team)))
+  candidates.filter(team => team.credit_covers_cost())
 }
 
 // A costly helper may have several partners, of which none would repay it alone.
@@ -108,15 +109,18 @@ fn grow(
   for helpers in recruits {
     newcomers = lineup.missing(helpers)
     size = appraiser.catalog.size_of(newcomers)
-    if size > spare or not appraiser.pays(newcomers, lineup.plus(newcomers)) { continue }
-    lineup = lineup.plus(newcomers)
+    if size > spare { continue }
+    larger = lineup.plus(newcomers)
+    if not appraiser.pays_as_a_whole(appraiser.appraise(newcomers, larger), larger) { continue }
+    lineup = larger
     spare -= size
     team += newcomers
   }
 
   // An early member may have been made redundant by a later one.
   for id in team {
-    if not appraiser.pays([id], lineup) { lineup = lineup.minus([id]) }
+    share = appraiser.appraise([id], lineup)
+    if not appraiser.pays_as_a_whole(share, lineup) { lineup = lineup.minus([id]) }
   }
 
   team.filter(id => lineup.has(id)).sorted()

@@ -171,7 +171,8 @@ fn Adviser.take_step(edit self, step: Advice, former: Lineup) -> List<Advice> {
     :build(build) => {
       helpers = @advised_ids(build)
       if @catalog.size_of(helpers) > @catalog.free() { return [] }
-      candidate = @appraiser().justify(helpers, @catalog.held.plus(helpers), former) else return []
+      candidate = @appraiser().paying_case_after_drops(helpers, @catalog.held.plus(helpers), former)
+        else return []
       prove @catalog.held.without([]) == @catalog.held
       [@start_build(candidate)]
     }

@@ -144,7 +144,8 @@ fn Adviser.move_to(edit self, lineup: Lineup, draft: [Advice]) -> List<Advice> {
     helpers = @catalog.held.missing(drafted).filter(id => lineup.has(id))
     prove drafted.all_distinct(id => id)  // This steadies the next step.
     prove @catalog.held.lacking(drafted).all_distinct(id => id)
-    candidate = @appraiser().justify(helpers, @catalog.held.plus(helpers), former) else continue
+    candidate = @appraiser().paying_case_after_drops(helpers, @catalog.held.plus(helpers), former)
+      else continue
     prove @catalog.space_in(lineup) == (old @catalog).space_in(lineup)
     proof lemmas.room_for_the_rest(@catalog, lineup, helpers)
 
