@@ -7,6 +7,7 @@ part parts/bookkeeping, parts/drafts, parts/limiting, parts/repair, parts/search
 part proofs/adviser
 
 import ./core/appraiser { Appraiser, Candidate }
+import ./core/burdens { worst_burdens, would_be_burden }
 import ./core/catalog { Catalog }
 import ./core/hindsight
 import ./core/ledger { Ledger, Offer }

@@ -1,5 +1,6 @@
 // Finds the faults in a list of advice. The planner is the one that's left once it's been followed.
 
+import ./burdens { would_be_burden }
 import ./lemmas
 import ./lineup { Lineup }
 import ./planner { Planner }
@@ -69,7 +70,7 @@ pub fn worth_sparing(planner: Planner, dropped: [Id], is_cut_short: Bool) -> Lis
   sets.retain(ids => {
     if catalog.size_of(ids) > catalog.free() { return false }
     if is_cut_short { return ledger.worth_beside(ids, catalog.held) >= 0 }
-    not planner.would_be_burden(ids)
+    not would_be_burden(catalog, ledger, ids)
   })
 
   sets.max_by(ids => ledger.worth_beside(ids, catalog.held))

@@ -1,6 +1,7 @@
 // Chooses what to do next. It only reads the catalog and the ledger.
 
 import ./appraiser { Appraiser, Candidate }
+import ./burdens { plain_burdens }
 import ./catalog { Catalog }
 import ./ledger { Ledger }
 import ./lemmas
@@ -83,7 +84,7 @@ pub fn Planner.start_round(self, candidates: [Candidate]) -> Round {
   }
 
   valuation = @valuation()
-  burdens = @burdens(valuation)
+  burdens = plain_burdens(@catalog, @ledger, valuation)
   Round { prospects, valuation, burdens }
 }
 
@@ -332,69 +333,4 @@ fn Planner.weigh(self, at_best: Candidate, victims: [Id], round: Round) -> Propo
 fn Planner.relief(self, ids: [Id], lineup: Lineup) -> Total {
   present = Set.of(ids.filter(id => lineup.has(id))).keys()
   max(-@ledger.worth(present, lineup), 0)
-}
-
-// The helpers to drop for upkeep next, the worst first. Each drop changes what the helpers for the
-// same requests are worth, so those are left to be judged again.
-pub fn Planner.worst_burdens(self) -> List<Id> {
-  claim @catalog.can_drop_all(result)
-
-  var groups = @burdens(@valuation())
-  if groups.is_empty() { groups = @tangled_burdens() }
-
-  var worst = List<Id>(), affected = Set<Id>()
-  for group in groups.sorted_by(group => @ledger.worth(group, @catalog.held)) {
-    if not group.any(id => affected.has(id)) { worst += group }
-
-    // A burden that's passed over goes before any lesser one that it affects.
-    affected.extend(group)
-    @ledger.each_tally(group, tally => {
-      for line in tally.lines { affected.extend(line.helpers) }
-    })
-  }
-
-  worst
-}
-
-// A burden is one helper, or partners that each seem to earn their keep from the same savings.
-fn Planner.burdens(self, valuation: Valuation) -> List<List<Id>> {
-  claim every group in result { @catalog.can_drop_all(group) }
-
-  eligible = @may_go_for_upkeep()
-  @burdens_among(eligible.map(id => valuation.with_dependents(@ledger, id, eligible)))
-}
-
-// If partners' plans overlap, no one helper's going may be enough to show up the others.
-fn Planner.tangled_burdens(self) -> List<List<Id>> {
-  claim every group in result { @catalog.can_drop_all(group) }
-
-  @burdens_among(@valuation().losing_groups(@ledger, @may_go_for_upkeep()))
-}
-
-fn Planner.may_go_for_upkeep(self) -> List<Id> {
-  @catalog.droppable().filter(id => @has_cost_a_rebuild(id))
-}
-
-fn Planner.burdens_among(self, groups: [List<Id>]) -> List<List<Id>> {
-  built = @catalog.built()
-  groups.filter(group => @is_burden(group, built, @catalog.held))
-}
-
-// Whether helpers that have been dropped would be a burden if they were still built.
-pub fn Planner.would_be_burden(self, ids: [Id]) -> Bool {
-  claim if result { @ledger.worth_of(ids, @catalog.held.joined_by(ids)) < 0 }
-
-  @is_burden(ids, @catalog.built().plus(ids), @catalog.held.plus(ids))
-}
-
-fn Planner.is_burden(self, group: [Id], built: Lineup, held: Lineup) -> Bool {
-  if not group.all(id => @has_cost_a_rebuild(id)) { return false }
-
-  // It may be standing in for a pending duplicate, or waiting for a pending partner.
-  @ledger.worth(group, built) < 0 and @ledger.worth(group, held) < 0
-}
-
-// Until a helper's upkeep has cost as much as a rebuild would, keeping it is the cheaper mistake.
-fn Planner.has_cost_a_rebuild(self, id: Id) -> Bool {
-  @ledger.upkeep_since_built(id) >= @catalog.build_cost_of([id])
 }

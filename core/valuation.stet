@@ -82,53 +82,6 @@ pub fn Valuation.outweighs(self, ledger: Ledger, ids: [Id], other: Id) -> Bool {
   ledger.worth(ids, @lineup) > ledger.worth([other], @lineup)
 }
 
-// A helper, and those of the eligible ones that only repay their upkeep thanks to it. One that
-// doesn't repay its own upkeep stands alone.
-pub fn Valuation.with_dependents(self, ledger: Ledger, id: Id, eligible: [Id]) -> List<Id> {
-  claim every member in result { member == id or eligible.has(member) }
-
-  if @worth(ledger, id) < 0 { return [id] }
-  var without = copy self
-  without.set_present(ledger, [id], false)
-  eligible.filter(other => other == id or without.worth(ledger, other) < 0 <= @worth(ledger, other))
-}
-
-// Helpers that share requests, and what they were worth together when they were taken away.
-data Cluster { helpers: List<Id>, worth: Total }
-
-// Takes the eligible helpers away one by one, the weakest first, and returns the groups of them
-// that share requests and turn out to be worth less than nothing.
-pub fn Valuation.losing_groups(take self, ledger: Ledger, eligible: [Id]) -> List<List<Id>> {
-  claim every group in result { group.all(id => eligible.has(id)) }
-
-  start = copy @lineup
-  var clusters = List<Cluster>(), losing = List<List<Id>>()
-  for _ in eligible {
-    invariant every cluster in clusters { cluster.helpers.all(id => eligible.has(id)) }
-
-    weakest = eligible.filter(id => @lineup.has(id)).min_by(id => @worth(ledger, id)) else break
-    neighbors = ledger.neighbors(weakest, start)
-    var joined = Cluster { helpers: [weakest], worth: @worth(ledger, weakest) }
-    var apart = List<Cluster>()
-    for cluster in take clusters {
-      invariant joined.helpers.all(id => eligible.has(id))
-
-      if cluster.helpers.any(id => neighbors.has(id)) {
-        joined.helpers += cluster.helpers
-        joined.worth += cluster.worth
-      } else {
-        apart.push(cluster)
-      }
-    }
-
-    clusters = apart
-    if joined.worth < 0 { losing.push(joined.helpers.sorted()) } else { clusters.push(joined) }
-    @set_present(ledger, [weakest], false)
-  }
-
-  losing
-}
-
 // Picks weak helpers whose space makes up a shortfall, or returns none if all of them wouldn't.
 pub fn Valuation.choose_victims(
   take self,

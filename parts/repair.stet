@@ -121,7 +121,7 @@ fn Adviser.with_true_reason(self, step: Advice) -> Advice {
     or (step is :drop(dropped, _) and result is :drop(name, _) and name == dropped)
 
   :drop(name, _) = step else return step
-  if not @planner().would_be_burden([@advised_id(name)]) { return :drop(name, :for_space) }
+  if not would_be_burden(@catalog, @ledger, [@advised_id(name)]) { return :drop(name, :for_space) }
   if @has_room_for(name) { :drop(name, :for_upkeep) } else { step }
 }
 

@@ -97,7 +97,7 @@ fn Adviser.take_next_steps(edit self, left_out: Set<Id>) -> List<Advice> {
 
   steps = @start_builds_without(left_out)
   if not steps.is_empty() { return steps }
-  @drop_helpers(@planner().worst_burdens(), :for_upkeep)
+  @drop_helpers(worst_burdens(@catalog, @ledger), :for_upkeep)
 }
 
 fn Adviser.start_builds_without(edit self, excluded: Set<Id>) -> List<Advice> {
