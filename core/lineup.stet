@@ -48,6 +48,16 @@ pub fn Lineup.members(self) -> List<Id> {
   List<Id>.filled_by(@is_present.size, id => id).filter(id => @has(id))
 }
 
+// The helpers that are in just one of two lineups.
+pub fn Lineup.differences(self, other: Lineup) -> List<Id> {
+  var ids = List<Id>()
+  for id, is_present in @is_present {
+    if is_present != other.has(id) { ids.push(id) }
+  }
+
+  ids
+}
+
 pub fn Lineup.missing(self, ids: [Id]) -> List<Id> {
   claim result == @lacking(ids)
 

@@ -6,9 +6,9 @@ import ./catalog { Catalog }
 import ./ledger { Ledger }
 import ./lemmas
 import ./lineup { Lineup }
-import ./sparing
 import ./units { Id, Total }
 import ./valuation { Valuation }
+import ./victims { Shortage }
 
 // Whether the choice of builds and victims looks at plans that pair a build with a helper that
 // could be dropped. Either way, a proposal's figures count every plan that's left after its drops.
@@ -140,8 +140,8 @@ pub fn Planner.victims_for(self, lineup: Lineup, shortfall: Total, eligible: [Id
   claim terminates
 
   valuation = Valuation.new(@ledger, lineup)
-  picked = try (copy valuation).choose_victims(@catalog, @ledger, eligible, shortfall)
-  sparing.trade_up(@catalog, @ledger, eligible, picked, shortfall, valuation).sorted()
+  shortage = Shortage { catalog: @catalog, ledger: @ledger, crowded: lineup, eligible, shortfall }
+  shortage.trade_up(try shortage.pick_weakest(valuation), valuation).sorted()
 }
 
 // The held helpers, once any eligible ones have been traded for absent ones that are worth more.
@@ -155,7 +155,7 @@ pub fn Planner.traded_up(self, eligible: [Id]) -> Lineup {
   claim terminates
 
   victims = @catalog.held.missing(eligible)
-  traded = sparing.trade_up(@catalog, @ledger, eligible, victims, @shortfall(victims), @valuation())
+  traded = @shortage(victims, eligible).trade_up(victims, @valuation())
   crowded = @catalog.held.plus(victims)
   proof lemmas.held_space_is_used(@catalog)
   proof lemmas.more_helpers(@catalog, @catalog.held, victims)
@@ -166,9 +166,8 @@ pub fn Planner.traded_up(self, eligible: [Id]) -> Lineup {
 // What a build would have to drop if it were the only one: nothing, or the weakest eligible helper
 // that makes enough room. It's none if no such helper would do.
 pub fn Planner.lone_victim(self, helpers: [Id], eligible: [Id]) -> List<Id>? {
-  shortfall = @shortfall(helpers)
+  Shortage { crowded, shortfall, .. } = @shortage(helpers, eligible)
   if shortfall <= 0 { return [] }
-  crowded = @catalog.held.plus(helpers)
   valuation = Valuation.new(@ledger, crowded)
   large = eligible.filter(id => @catalog.size_of([id]) >= shortfall)
   least = try large.map(id => valuation.worth(@ledger, id)).min()
@@ -218,20 +217,15 @@ fn Planner.propose_trade(
   round: Round,
 ) -> Proposal? {
   proved require @may_propose(at_best.helpers, droppable, round)
-  proved require sparing.will_do(
-    @catalog,
-    droppable,
-    victims,
-    @catalog.space_of(at_best.helpers) - @catalog.free(),
-  )
+  proved require victims.all(id => droppable.has(id))
+  proved require @catalog.just_covers(victims, @catalog.space_of(at_best.helpers) - @catalog.free())
   claim if result is some(proposal) {
     proposal.is_sound(@catalog, @ledger) and proposal.candidate.helpers == at_best.helpers
   }
 
   var valuation = copy round.valuation
   valuation.set_present(@ledger, at_best.helpers, true)
-  shortfall = @shortfall(at_best.helpers)
-  traded = sparing.trade_up(@catalog, @ledger, droppable, victims, shortfall, valuation)
+  traded = @shortage(at_best.helpers, droppable).trade_up(victims, valuation)
   if traded == victims { none } else { @weigh(at_best, traded, round) }
 }
 
@@ -266,7 +260,9 @@ fn Planner.propose_whole_plan(
   none
 }
 
-fn Planner.shortfall(self, helpers: [Id]) -> Total { @catalog.size_of(helpers) - @catalog.free() }
+fn Planner.shortage(self, helpers: [Id], eligible: [Id]) -> Shortage {
+  Shortage.from_adding(@catalog, @ledger, helpers, eligible)
+}
 
 // Victims are valued as if the build were done, so one that it replaces is cheap to drop. Its plans
 // with the kept helpers count, even if other pairings are ignored.
@@ -289,7 +285,7 @@ fn Planner.choose_victims(
     :ignored => valuation.set_rival(@ledger, @partners().plus(kept), helpers)
   }
 
-  valuation.choose_victims(@catalog, @ledger, eligible, @shortfall(helpers))
+  @shortage(helpers, eligible).pick_weakest(valuation)
 }
 
 // The proposal to make a build in the place of these victims, if it's worth making. `at_best` is

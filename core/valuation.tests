@@ -19,6 +19,9 @@ test "a valuation that's kept up to date agrees with the ledger" (
   var valuation = Valuation.new(evidence, nothing.plus([0, 1]))
   for (pair, is_present) in changes {
     valuation.set_present(evidence, pair.ids(), is_present)
+    var direct = Valuation.new(evidence, nothing.plus([0, 1]))
+    direct.set_lineup(evidence, valuation.lineup)
+    expect direct.savings == valuation.savings
     for id in 0..4 {
       expect valuation.savings[id] == evidence.worth([id], valuation.lineup)
     }
