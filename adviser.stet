@@ -18,6 +18,7 @@ import ./core/saving { Snapshot }
 import ./core/survey { Survey }
 import ./core/teams
 import ./core/units { Id }
+import ./core/victims { Shortage, lone_victim }
 
 pub type Cost = units.Cost
 pub type Space = units.Space
@@ -418,7 +419,9 @@ pub fn Adviser.reconcile(edit self, existing: [Text], building: [Text]) -> List<
 
   found = Survey.new(@catalog, existing, building)
   prove found.space_fixed(@catalog) == @space_fixed_by(existing, building)
-  victims = @victims_among(found)
+  eligible = found.droppable(@catalog)
+  shortfall = @catalog.size_in(found.present) - @budget()
+  victims = @shortage(found.present, eligible, shortfall).choose_victims()
   kept = found.present.minus(victims)
   proof lemmas.space_left(@catalog, found.present, victims)
 

@@ -37,11 +37,6 @@ pub spec fn Lineup.holds_all(self, ids: [Id]) -> Bool {
   every id in ids { @holds(id) }
 }
 
-// Of the eligible helpers, the lineup has all but the victims.
-pub spec fn Lineup.lacks_just(self, victims: [Id], eligible: [Id]) -> Bool {
-  every id in eligible { id < @is_present.size and @holds(id) != victims.has(id) }
-}
-
 pub fn Lineup.members(self) -> List<Id> {
   claim result.all_distinct(id => id)
 

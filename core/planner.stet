@@ -128,22 +128,6 @@ pub fn Planner.best_proposal(self, edit round: Round) -> Proposal? {
 
 fn Planner.valuation(self) -> Valuation { Valuation.new(@ledger, @catalog.held) }
 
-// The helpers to drop from a lineup for a shortfall when nothing is to be built, or none if all
-// wouldn't cover it.
-pub fn Planner.victims_for(self, lineup: Lineup, shortfall: Total, eligible: [Id]) -> List<Id>? {
-  proved require lineup.holds_all(eligible) and eligible.all_distinct(id => id)
-  claim (result is none) == (@catalog.space_of(eligible) < shortfall)
-  claim if result is some(victims) {
-    victims.all(id => eligible.has(id)) and @catalog.just_covers(victims, shortfall)
-  }
-
-  claim terminates
-
-  valuation = Valuation.new(@ledger, lineup)
-  shortage = Shortage { catalog: @catalog, ledger: @ledger, crowded: lineup, eligible, shortfall }
-  shortage.trade_up(try shortage.pick_weakest(valuation), valuation).sorted()
-}
-
 // The held helpers, once any eligible ones have been traded for absent ones that are worth more.
 pub fn Planner.traded_up(self, eligible: [Id]) -> Lineup {
   proved require eligible.all_distinct(id => id)
@@ -163,24 +147,6 @@ pub fn Planner.traded_up(self, eligible: [Id]) -> Lineup {
   crowded.minus(traded)
 }
 
-// What a build would have to drop if it were the only one: nothing, or the weakest eligible helper
-// that makes enough room. It's none if no such helper would do.
-pub fn Planner.lone_victim(self, helpers: [Id], eligible: [Id]) -> List<Id>? {
-  Shortage { crowded, shortfall, .. } = @shortage(helpers, eligible)
-  if shortfall <= 0 { return [] }
-  valuation = Valuation.new(@ledger, crowded)
-  large = eligible.filter(id => @catalog.size_of([id]) >= shortfall)
-  least = try large.map(id => valuation.worth(@ledger, id)).min()
-  if least > @appraiser().gain_on_record(helpers, crowded) { return none }
-  weakest = large.filter(id => valuation.worth(@ledger, id) == least)
-  [
-    try weakest.first_where(
-      id => @appraiser().paying_case_after_drops(helpers, crowded.minus([id]), @catalog.held)
-        is not none
-    ),
-  ]
-}
-
 // The helpers are absent, the eligible ones can be dropped, and the round is up to date.
 spec fn Planner.may_propose(self, helpers: [Id], eligible: [Id], round: Round) -> Bool {
   @catalog.can_drop_all(eligible)
@@ -198,7 +164,7 @@ fn Planner.propose(self, helpers: [Id], droppable: [Id], round: Round) -> Propos
   at_best = @appraiser().appraise(helpers, @catalog.held.plus(helpers))
   if not at_best.credit_covers_cost() { return none }
 
-  victims = try @choose_victims(helpers, droppable, round)
+  victims = try @shortage(helpers, droppable).pick_weakest(@valuation_beside(helpers, round))
   if @weigh(at_best, victims, round) is some(proposal) { return proposal }
 
   // The other choices of victims are slow to find, so they wait for the second look at a build.
@@ -253,7 +219,8 @@ fn Planner.propose_whole_plan(
 
   for plan in plans {
     eligible = droppable.filter(id => not plan.has(id))
-    others = @choose_victims(at_best.helpers, eligible, round, kept: plan) else continue
+    valuation = @valuation_beside(at_best.helpers, round, kept: plan)
+    others = @shortage(at_best.helpers, eligible).pick_weakest(valuation) else continue
     if @weigh(at_best, others, round) is some(proposal) { return proposal }
   }
 
@@ -266,26 +233,14 @@ fn Planner.shortage(self, helpers: [Id], eligible: [Id]) -> Shortage {
 
 // Victims are valued as if the build were done, so one that it replaces is cheap to drop. Its plans
 // with the kept helpers count, even if other pairings are ignored.
-fn Planner.choose_victims(
-  self,
-  helpers: [Id],
-  eligible: [Id],
-  round: Round,
-  kept: [Id] = [],
-) -> List<Id>? {
-  proved require @may_propose(helpers, eligible, round)
-  claim if result is some(victims) {
-    victims.all(id => eligible.has(id))
-      and @catalog.just_covers(victims, @catalog.space_of(helpers) - @catalog.free())
-  }
-
+fn Planner.valuation_beside(self, helpers: [Id], round: Round, kept: [Id] = []) -> Valuation {
   var valuation = copy round.valuation
   match @pairings {
     :counted => valuation.set_present(@ledger, helpers, true)
     :ignored => valuation.set_rival(@ledger, @partners().plus(kept), helpers)
   }
 
-  @shortage(helpers, eligible).pick_weakest(valuation)
+  valuation
 }
 
 // The proposal to make a build in the place of these victims, if it's worth making. `at_best` is

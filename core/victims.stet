@@ -1,7 +1,8 @@
 // Chooses victims: the helpers to drop when space is short. The weakest are picked one by one, and
 // then traded for any helpers that turn out to be weaker.
 
-import ./catalog { Catalog }
+import ./appraiser { Appraiser }
+import ./catalog { Catalog, Refusal }
 import ./ledger { Ledger }
 import ./lineup { Lineup }
 import ./units { Id, Total }
@@ -41,6 +42,45 @@ pub spec fn Shortage.is_met_by(self, victims: [Id]) -> Bool {
   victims.all(id => @eligible.has(id))
     and victims.all_distinct(id => id)
     and @catalog.space_of(victims) >= @shortfall
+}
+
+// The victims, in the order that they were added. It's refused if all that are eligible wouldn't
+// do.
+pub fn Shortage.choose_victims(self) -> List<Id> fails Refusal {
+  proved require @is_valid()
+  claim fails == (@catalog.space_of(@eligible) < @shortfall)
+  claim if succeeds {
+    result.all(id => @eligible.has(id)) and @catalog.just_covers(result, @shortfall)
+  }
+
+  claim terminates
+
+  valuation = Valuation.new(@ledger, @crowded)
+  picked = @pick_weakest(valuation) else {
+    // Helpers that were absent never had to fit, so their excess may be more than a refusal holds.
+    excess = min(@shortfall - @catalog.size_of(@eligible), Int.max_value())
+    fail :over_budget(Int(excess))
+  }
+
+  @trade_up(picked, valuation).sorted()
+}
+
+// What a build would have to drop if it were the only one: nothing, or the weakest eligible helper
+// that makes enough room. It's none if no such helper would do.
+pub fn lone_victim(appraiser: Appraiser, helpers: [Id], eligible: [Id]) -> List<Id>? {
+  Appraiser { catalog, ledger } = appraiser
+  Shortage { crowded, shortfall, .. } = Shortage.from_adding(catalog, ledger, helpers, eligible)
+  if shortfall <= 0 { return [] }
+  valuation = Valuation.new(ledger, crowded)
+  large = eligible.filter(id => catalog.size_of([id]) >= shortfall)
+  least = try large.map(id => valuation.worth(ledger, id)).min()
+  if least > appraiser.gain_on_record(helpers, crowded) { return none }
+  for id in large.filter(id => valuation.worth(ledger, id) == least) {
+    after = crowded.minus([id])
+    if appraiser.paying_case_after_drops(helpers, after, catalog.held) is not none { return [id] }
+  }
+
+  none
 }
 
 // Picks weak helpers whose space makes up the shortfall, or returns none if all of them wouldn't.

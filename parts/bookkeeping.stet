@@ -76,32 +76,16 @@ fn Adviser.mark_adopted(edit self, id: Id) {
   @mark_built(id)
 }
 
+fn Adviser.shortage(self, take crowded: Lineup, eligible: [Id], shortfall: Total) -> Shortage {
+  Shortage { catalog: @catalog, ledger: @ledger, crowded, eligible, shortfall }
+}
+
 fn Adviser.make_room(edit self, shortfall: Int, eligible: [Id]) -> List<Advice> {
   proved require @catalog.can_drop_all(eligible) and eligible.all_distinct(id => id)
 
-  victims = @planner().victims_for(@catalog.held, shortfall, eligible)
-    else fail Refusal.over_budget(Int(shortfall - @catalog.size_of(eligible)))
-
+  victims = @shortage(@catalog.held, eligible, shortfall).choose_victims()
   @ledger.note_absent(victims)
   @drop_helpers(victims, :for_space)
-}
-
-fn Adviser.victims_among(self, found: Survey) -> List<Id> {
-  proved require found.is_of(@catalog)
-  claim terminates
-  claim fails == (found.space_fixed(@catalog) > @budget())
-  claim if succeeds {
-    @catalog.just_covers(result, @catalog.space_in(found.present) - @budget())
-      and every id in result { found.may_drop(@catalog, id) }
-  }
-
-  eligible = found.droppable(@catalog)
-  shortfall = @catalog.size_in(found.present) - @budget()
-  @planner().victims_for(found.present, shortfall, eligible) else {
-    // Helpers that were absent never had to fit, so their excess may be more than a refusal holds.
-    excess = min(shortfall - @catalog.size_of(eligible), Int.max_value())
-    fail Refusal.over_budget(Int(excess))
-  }
 }
 
 fn Adviser.release_all_but(edit self, kept: Lineup) {

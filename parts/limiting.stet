@@ -30,7 +30,7 @@ fn Adviser.by_itself(self, build: Build, drops: [Advice], eligible: [Id]) -> Dra
   claim if result is some(draft) { @may_return(draft) and builds_among(draft.advice) <= 1 }
   claim terminates
 
-  victims = try @planner().lone_victim(@advised_ids(build), eligible)
+  victims = try lone_victim(@appraiser(), @advised_ids(build), eligible)
   steps = @drops_for_space(victims) + [Advice.build(build)]
   others = drops.filter(step => step is :drop(name, _) and not victims.has(@advised_id(name)))
   for attempt in [steps + others, steps] {
@@ -90,10 +90,9 @@ fn Adviser.clash(self, draft: Draft, eligible: [Id]) -> Lineup? {
 
   // A corrected list starts with the victims of all its builds, too many to spare one at a time.
   if outcome.has_room_for_a_victim(advice) {
-    crowded = held.plus(victims)
-    shortfall = @catalog.size_of(victims) - outcome.catalog.free()
-    needed = planner.victims_for(crowded, shortfall, victims) else panic("they made room before")
-    return crowded.minus(needed)
+    shortage = Shortage.from_adding(outcome.catalog, outcome.ledger, victims, eligible: victims)
+    needed = shortage.choose_victims() catch _ { panic("they made room before") }
+    return shortage.crowded.minus(needed)
   }
 
   burdens = @drops_in(advice, :for_upkeep)
