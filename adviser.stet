@@ -9,7 +9,7 @@ part proofs/adviser
 import ./core/appraiser { Appraiser, Candidate }
 import ./core/burdens { worst_burdens, would_be_burden }
 import ./core/catalog { Catalog }
-import ./core/hindsight
+import ./core/hindsight { Hindsight }
 import ./core/ledger { Ledger, Offer }
 import ./core/lemmas
 import ./core/lineup { Lineup }

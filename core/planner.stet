@@ -4,7 +4,6 @@ import ./appraiser { Appraiser, Candidate }
 import ./burdens { plain_burdens }
 import ./catalog { Catalog }
 import ./ledger { Ledger }
-import ./lemmas
 import ./lineup { Lineup }
 import ./units { Id, Total }
 import ./valuation { Valuation }
@@ -127,25 +126,6 @@ pub fn Planner.best_proposal(self, edit round: Round) -> Proposal? {
 }
 
 fn Planner.valuation(self) -> Valuation { Valuation.new(@ledger, @catalog.held) }
-
-// The held helpers, once any eligible ones have been traded for absent ones that are worth more.
-pub fn Planner.traded_up(self, eligible: [Id]) -> Lineup {
-  proved require eligible.all_distinct(id => id)
-  claim @catalog.space_in(result) <= @catalog.budget
-  claim every id: Id {
-    eligible.has(id) or result.holds(id) == @catalog.held.holds(id)
-  }
-
-  claim terminates
-
-  victims = @catalog.held.missing(eligible)
-  traded = @shortage(victims, eligible).trade_up(victims, @valuation())
-  crowded = @catalog.held.plus(victims)
-  proof lemmas.held_space_is_used(@catalog)
-  proof lemmas.more_helpers(@catalog, @catalog.held, victims)
-  proof lemmas.space_left(@catalog, crowded, traded)
-  crowded.minus(traded)
-}
 
 // The helpers are absent, the eligible ones can be dropped, and the round is up to date.
 spec fn Planner.may_propose(self, helpers: [Id], eligible: [Id], round: Round) -> Bool {

@@ -70,51 +70,11 @@ fn Adviser.mended(self, steps: [Advice], eligible: [Id]) -> Draft {
 
   var draft = @followed(steps)
   for _ in 0..=@max_corrections() {
-    lineup = @clash(draft, eligible) else return draft
+    lineup = @limited_remedy(draft, eligible) else return draft
     draft = @cut_down(draft, lineup)
   }
 
   Draft { advice: [], outcome: self }
-}
-
-// If part of a list breaks a rule by itself, returns the helpers that it should end up with
-// instead. Drops are given up before builds are, since a build may need the helper that's spared.
-fn Adviser.clash(self, draft: Draft, eligible: [Id]) -> Lineup? {
-  proved require @leads_to(draft.advice, draft.outcome)
-  claim if result is none { @may_return(draft) }
-  claim terminates
-
-  Draft { advice, outcome } = draft
-  (planner, held) = (outcome.planner(), outcome.catalog.held)
-  victims = @drops_in(advice, :for_space)
-
-  // A corrected list starts with the victims of all its builds, too many to spare one at a time.
-  if outcome.has_room_for_a_victim(advice) {
-    shortage = Shortage.from_adding(outcome.catalog, outcome.ledger, victims, eligible: victims)
-    needed = shortage.choose_victims() catch _ { panic("they made room before") }
-    return shortage.crowded.minus(needed)
-  }
-
-  burdens = @drops_in(advice, :for_upkeep)
-  dropped = victims + burdens
-  if hindsight.worth_sparing(planner, dropped, is_cut_short: true) is some(ids) {
-    return held.plus(ids)
-  }
-
-  tradable = @catalog.droppable().filter(id => eligible.has(id) and not burdens.has(id))
-  traded = planner.traded_up(tradable)
-  if traded != held { return traded }
-  if @correction(draft, is_cut_short: true) is some(lineup) { return lineup }
-  if victims.is_empty() { return none }
-  builds = @builds_in(advice)
-  prove every names: List<Text> {
-    outcome.catalog.ids_named(names) == @catalog.ids_named(names)
-  } by {
-    catalog.same_ids(@catalog, outcome.catalog, names)
-  }
-
-  prove every helpers in builds { held.holds_all(helpers) }
-  hindsight.outweighed_together(planner, builds, dropped)
 }
 
 // Keeps the steps that lead to a lineup, after any new drops that it takes. They stay in order,

@@ -9,7 +9,7 @@ fn Adviser.corrected(self, take draft: Draft, edit left_out: Set<Id>) -> Draft? 
   claim terminates
 
   for _ in 0..=@max_corrections() {
-    lineup = @correction(draft) else return draft
+    lineup = @ordinary_remedy(draft) else return draft
     left_out.extend(lineup.missing(@builds_in(draft.advice).join([])))
     draft = @rewritten(draft.advice, lineup)
   }
@@ -20,58 +20,86 @@ fn Adviser.corrected(self, take draft: Draft, edit left_out: Set<Id>) -> Draft? 
 // Nearly every correction takes a helper out of the list, so this many is ample.
 fn Adviser.max_corrections(self) -> Int { 2 * @catalog.entries.size }
 
-// If a draft has a fault, returns the helpers that it should end up with instead. One that's cut
-// short is only held to the rules that must always hold, so that it stays close to the whole list.
-fn Adviser.correction(self, draft: Draft, is_cut_short: Bool = false) -> Lineup? {
+// If an ordinary list has a fault, returns the helpers that it should end up with instead.
+fn Adviser.ordinary_remedy(self, draft: Draft) -> Lineup? {
   proved require @leads_to(draft.advice, draft.outcome)
   claim if result is some(lineup) { @catalog.can_reach(lineup) } else { @may_return(draft) }
   claim terminates
 
+  // In a rewritten list, such a helper just stays.
   Draft { advice, outcome } = draft
-  planner = outcome.planner()
-  held = outcome.catalog.held
-  proof lemmas.held_space_is_used(outcome.catalog)
-  prove every lineup: Lineup {
-    @catalog.space_in(lineup) == outcome.catalog.space_in(lineup)
+  if rebuilds_a_drop(advice) { return outcome.catalog.held }
+
+  review = @hindsight(draft)
+  if review.leave_out_unrepaid() is some(lineup) { return lineup }
+  if review.spare_non_burden() is some(lineup) { return lineup }
+
+  // Any victim that still fits is a burden, and a rewritten list gives that as its reason.
+  if outcome.has_room_for_a_victim(advice) { return outcome.catalog.held }
+
+  // A build is only weighed against its victims once they're the right ones.
+  review.trade_victims(@catalog.droppable()) else review.undo_outweighed_build()
+}
+
+// The same for a limited list, which may only drop the eligible helpers. It gives up drops before
+// builds, since a build may need the helper that's spared.
+fn Adviser.limited_remedy(self, draft: Draft, eligible: [Id]) -> Lineup? {
+  proved require @leads_to(draft.advice, draft.outcome)
+  claim if result is none { @may_return(draft) }
+  claim terminates
+
+  Draft { advice, outcome } = draft
+  if rebuilds_a_drop(advice) { return outcome.catalog.held }
+
+  // The ordinary list may start with the victims of all its builds, too many to spare one by one.
+  review = @hindsight(draft)
+  if outcome.has_room_for_a_victim(advice) { return review.spare_needless_victims() }
+
+  review.spare_earner()
+    else review.trade_victims(@catalog.droppable().filter(id => eligible.has(id)))
+    else review.leave_out_unrepaid()
+    else review.undo_outweighed_build()
+    else review.undo_outweighed_group()
+}
+
+fn Adviser.hindsight(self, draft: Draft) -> Hindsight {
+  proved require @leads_to(draft.advice, draft.outcome) and builds_nothing_it_drops(draft.advice)
+  claim every helpers in result.builds {
+    helpers.all_distinct(id => id)
+      and result.catalog.held.holds_all(helpers)
+      and @may_build(helpers)
   }
 
-  // In a rewritten list, such a helper just stays.
-  if rebuilds_a_drop(advice) { return held }
+  claim every lineup: Lineup {
+    result.fits(lineup) == (@catalog.space_in(lineup) <= @budget())
+  }
 
+  claim if result.is_all_repaid() and result.has_room_only_for_losers() {
+    @may_return(draft) or not draft.outcome.has_no_room_for_victims(draft.advice)
+  }
+
+  Draft { advice, outcome } = draft
   prove every names: List<Text> {
     outcome.catalog.ids_named(names) == @catalog.ids_named(names)
   } by {
     catalog.same_ids(@catalog, outcome.catalog, names)
   }
 
-  builds = @builds_in(advice)
-  prove every helpers in builds { held.holds_all(helpers) and @may_build(helpers) }
-  if hindsight.unrepaid(planner, builds) is some(ids) {
-    proof lemmas.fewer_helpers(outcome.catalog, held, ids)
-    return held.minus(ids)
+  review = Hindsight {
+    catalog: outcome.catalog,
+    ledger: outcome.ledger,
+    builds: @builds_in(advice),
+    victims: @drops_in(advice, :for_space),
+    burdens: @drops_in(advice, :for_upkeep),
   }
 
-  proof all_repaid(outcome, advice)
-  burdens = @drops_in(advice, :for_upkeep)
-  dropped = @drops_in(advice, :for_space) + burdens
-  if dropped.is_empty() { return none }
-  if hindsight.worth_sparing(planner, dropped, is_cut_short) is some(ids) {
-    proof lemmas.more_helpers(outcome.catalog, held, ids)
-    return held.plus(ids)
+  prove if review.is_all_repaid() {
+    outcome.every_helper_repays(advice) and outcome.every_build_repays(advice)
+  } by {
+    all_repaid(outcome, advice, review)
   }
 
-  // Any victim that still fits is a burden, and a rewritten list gives that as its reason.
-  if outcome.has_room_for_a_victim(advice) { return held }
-
-  prove @may_return(draft)
-
-  // A build is only weighed against its victims once they're the right ones.
-  if not is_cut_short {
-    traded = planner.traded_up(@catalog.droppable().filter(id => not burdens.has(id)))
-    if traded != held { return traded }
-  }
-
-  hindsight.outweighed(planner, builds, dropped)
+  review
 }
 
 fn rebuilds_a_drop(advice: [Advice]) -> Bool {

@@ -92,12 +92,12 @@ proof fn steps_run_out(start: Adviser, advice: [Advice], end: Adviser) {
   prove savings_reported(advice) >= if advice[0] is :build(_) { 1 } else { 0 }
 }
 
-proof fn all_repaid(adviser: Adviser, advice: [Advice]) {
+proof fn all_repaid(adviser: Adviser, advice: [Advice], review: Hindsight) {
+  require identical(review.catalog, adviser.catalog), identical(review.ledger, adviser.ledger)
   require every step in advice {
     if step is :build(build) {
       ids = adviser.catalog.ids_named(build.helpers)
-      hindsight.is_repaid(adviser.planner(), ids)
-        and every id in ids { hindsight.is_repaid(adviser.planner(), [id]) }
+      review.is_repaid(ids) and every id in ids { review.is_repaid([id]) }
     }
   }
 
