@@ -251,9 +251,9 @@ pub fn Adviser.advise(edit self, max_builds: BuildLimit? = none) -> List<Advice>
   claim terminates
 
   if @is_advised { return [] }
-  var draft = @best_draft(), is_whole = true
+  var draft = @ordinary_list(), is_whole = true
   if max_builds is some(limit) and count_builds(draft.advice) > limit {
-    draft = @shortened(draft.advice, limit)
+    draft = @limited_list(draft.advice, limit)
     is_whole = false
   }
 

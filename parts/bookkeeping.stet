@@ -123,3 +123,10 @@ fn Adviser.mark_existing(edit self, existing: Lineup, kept: Lineup) {
     }
   }
 }
+
+fn Adviser.drops_for_space(self, ids: [Id]) -> List<Advice> {
+  claim builds_among(result) == 0 and result.size == ids.size
+  claim every at, step in result { step == :drop(@catalog.name_of(ids[at]), :for_space) }
+
+  ids.map(id => Advice.drop(@catalog.name_of(id), :for_space))
+}

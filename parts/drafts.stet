@@ -5,6 +5,15 @@ part of adviser
 // A list of advice, and the adviser that's left once it has been followed.
 data Draft { advice: List<Advice>, outcome: Adviser }
 
+// A step that's still to be taken. Unlike advice, a build has no figures yet.
+type Move = build(List<Id>) | drop(Id, DropReason)
+
+fn drop_moves(ids: [Id], reason: DropReason) -> List<Move> {
+  claim build_moves(result) == 0
+
+  ids.map(id => Move.drop(id, reason))
+}
+
 // What the helpers that a draft ends up with would have saved, less their upkeep and its builds.
 fn Draft.net_savings(self) -> Total {
   held = @outcome.catalog.held
@@ -19,6 +28,15 @@ fn Adviser.planner(self, pairings: Pairings = :counted) -> Planner {
 }
 
 fn count_builds(advice: [Advice]) -> Int { advice.count(step => step is :build(_)) }
+
+fn Adviser.moves_in(self, advice: [Advice]) -> List<Move> {
+  claim build_moves(result) == builds_among(advice)
+
+  advice.map(step => match step {
+    :build(build) => Move.build(@advised_ids(build))
+    :drop(name, reason) => Move.drop(@advised_id(name), reason)
+  })
+}
 
 fn Adviser.drops_in(self, advice: [Advice], reason: DropReason) -> List<Id> {
   claim result.all_distinct(id => id)
@@ -62,11 +80,43 @@ fn Adviser.advised_ids(self, build: Build) -> List<Id> {
   build.helpers.map(name => @advised_id(name))
 }
 
-fn Adviser.drops_for_space(self, ids: [Id]) -> List<Advice> {
-  claim builds_among(result) == 0 and result.size == ids.size
-  claim every at, step in result { step == :drop(@catalog.name_of(ids[at]), :for_space) }
+// Makes these moves in order, on a copy. Each build is appraised afresh at its place, and is passed
+// over unless it fits and pays there.
+fn Adviser.replay(self, moves: [Move]) -> Draft {
+  claim @leads_to(result.advice, result.outcome)
+  claim builds_among(result.advice) <= build_moves(moves)
 
-  ids.map(id => Advice.drop(@catalog.name_of(id), :for_space))
+  var advice = List<Advice>(), outcome = copy self
+  for at, move in moves {
+    invariant builds_among(advice) <= build_moves(moves[..at])
+
+    spec before = outcome
+    taken = outcome.make_move(move, former: @catalog.held)
+    proof joined(self, advice, before, taken, outcome)
+    advice += taken
+  }
+
+  Draft { advice, outcome }
+}
+
+fn Adviser.make_move(edit self, move: Move, former: Lineup) -> List<Advice> {
+  claim (old self).leads_to(result, self)
+  claim builds_among(result) <= if move is :build(_) { 1 } else { 0 }
+
+  match move {
+    :drop(id, reason) => {
+      if not @catalog.entries[id].can_be_dropped() { panic("a list drops a built helper once") }
+      @drop_helpers([id], reason)
+    }
+    :build(wanted) => {
+      helpers = @catalog.held.missing(wanted)
+      if @catalog.size_of(helpers) > @catalog.free() { return [] }
+      lineup = @catalog.held.plus(helpers)
+      candidate = @appraiser().paying_case_after_drops(helpers, lineup, former) else return []
+      prove @catalog.held.without([]) == @catalog.held
+      [@start_build(candidate)]
+    }
+  }
 }
 
 fn Adviser.drop_helpers(edit self, ids: [Id], reason: DropReason) -> List<Advice> {

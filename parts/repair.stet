@@ -1,24 +1,52 @@
-// Repairs a draft in which one step undoes the case for another.
+// Repairs a draft in which one step undoes the case for another. It finds the first fault, rewrites
+// the list to end up with the helpers that would remedy it, and looks again.
 
 part of adviser
 
-// Mends a draft's faults one at a time, and notes the helpers that it leaves out for them.
-fn Adviser.corrected(self, take draft: Draft, edit left_out: Set<Id>) -> Draft? {
-  proved require @leads_to(draft.advice, draft.outcome)
-  claim if result is some(sound) { @may_return(sound) }
-  claim terminates
+// A limited list comes with the helpers that it may drop: those that the ordinary one does.
+type ListKind = ordinary | limited(List<Id>)
 
-  for _ in 0..=@max_corrections() {
-    lineup = @ordinary_remedy(draft) else return draft
-    left_out.extend(lineup.missing(@builds_in(draft.advice).join([])))
-    draft = @rewritten(draft.advice, lineup)
-  }
+data Repair {
+  // The draft once it has no faults, or none if they never came to an end.
+  sound: Draft?,
 
-  none
+  // The helpers whose builds were left out along the way.
+  left_out: List<Id>,
 }
 
-// Nearly every correction takes a helper out of the list, so this many is ample.
-fn Adviser.max_corrections(self) -> Int { 2 * @catalog.entries.size }
+fn Adviser.repair(self, take draft: Draft, kind: ListKind) -> Repair {
+  proved require @leads_to(draft.advice, draft.outcome)
+
+  spec most_builds = builds_among(old draft.advice)
+  claim if result.sound is some(sound) {
+    @may_return(sound) and (kind is :ordinary or builds_among(sound.advice) <= most_builds)
+  }
+
+  claim terminates
+
+  // Nearly every remedy takes a helper out of the list, so this many are ample.
+  var left_out = List<Id>()
+  for _ in 0..=2 * @catalog.entries.size {
+    invariant @leads_to(draft.advice, draft.outcome)
+    invariant kind is :ordinary or builds_among(draft.advice) <= most_builds
+
+    remedy = match kind {
+      :ordinary => @ordinary_remedy(draft)
+      :limited(eligible) => @limited_remedy(draft, eligible)
+    }
+
+    lineup = remedy else return Repair { sound: draft, left_out }
+    left_out += lineup.missing(@builds_in(draft.advice).join([]))
+    Draft { advice, outcome } = match kind {
+      :ordinary => @rewrite_ordinary(draft, lineup)
+      :limited(_) => @rewrite_limited(draft, lineup)
+    }
+
+    draft = @with_true_reasons(advice, outcome)
+  }
+
+  Repair { sound: none, left_out }
+}
 
 // If an ordinary list has a fault, returns the helpers that it should end up with instead.
 fn Adviser.ordinary_remedy(self, draft: Draft) -> Lineup? {
@@ -121,13 +149,39 @@ fn Adviser.has_room_for(self, name: Str) -> Bool {
   @catalog.entries[@advised_id(name)].helper.size <= @catalog.free()
 }
 
-fn Adviser.rewritten(self, advice: [Advice], lineup: Lineup) -> Draft {
-  proved require @catalog.can_reach(lineup) and every step in advice { @may_advise(step) }
+// The drops all come first, since an early build may now need the space of a late one. So builds
+// are credited with what they save after those. Any that no longer pay at their place may need each
+// other, so they're tried once more as one build at the end.
+fn Adviser.rewrite_ordinary(self, faulty: Draft, lineup: Lineup) -> Draft {
+  proved require @catalog.can_reach(lineup)  // So no build is passed over for lack of room.
   claim @leads_to(result.advice, result.outcome)
 
-  var outcome = copy self
-  kept = outcome.move_to(lineup, advice)
-  @with_true_reasons(kept, outcome)
+  burdens = @drops_in(faulty.advice, :for_upkeep)
+  dropped = lineup.missing(@catalog.droppable())
+  var moves = drop_moves(dropped.filter(id => not burdens.has(id)), :for_space)
+  moves += drop_moves(dropped.filter(id => burdens.has(id)), :for_upkeep)
+  for helpers in @builds_in(faulty.advice) + [lineup.members()] {
+    moves.push(:build(helpers.filter(id => lineup.has(id))))
+  }
+
+  @replay(moves)
+}
+
+// This stays close to the ordinary list. A build is kept or held back whole, and the steps keep
+// their order after any new drops, unless a build then needs the space of a later drop.
+fn Adviser.rewrite_limited(self, faulty: Draft, lineup: Lineup) -> Draft {
+  claim @leads_to(result.advice, result.outcome)
+  claim builds_among(result.advice) <= builds_among(faulty.advice)
+
+  var moves = drop_moves(lineup.missing(faulty.outcome.catalog.droppable()), :for_space)
+  moves += @moves_in(faulty.advice).filter(move => match move {
+    :build(helpers) => lineup.has_all(helpers)
+    :drop(id, _) => not lineup.has(id)
+  })
+
+  in_order = @replay(moves)
+  if in_order.advice.size == moves.size { return in_order }
+  @replay(moves.sorted_by(move => move is :build(_)))
 }
 
 fn Adviser.with_true_reasons(self, kept: [Advice], take outcome: Adviser) -> Draft {
@@ -151,39 +205,4 @@ fn Adviser.with_true_reason(self, step: Advice) -> Advice {
   :drop(name, _) = step else return step
   if not would_be_burden(@catalog, @ledger, [@advised_id(name)]) { return :drop(name, :for_space) }
   if @has_room_for(name) { :drop(name, :for_upkeep) } else { step }
-}
-
-// Takes those of a draft's steps that lead to a lineup. The drops all come first, since an early
-// build may now need the space of a late one. Each build is appraised afresh. Those that no longer
-// pay at their place may need each other, so they're tried once more as one build at the end.
-fn Adviser.move_to(edit self, lineup: Lineup, draft: [Advice]) -> List<Advice> {
-  proved require @catalog.can_reach(lineup) and every step in draft { @may_advise(step) }
-  claim (old self).leads_to(result, self)
-
-  former = copy @catalog.held
-  burdens = @drops_in(draft, :for_upkeep)
-  var advice = @drop_helpers(lineup.plus(burdens).missing(@catalog.droppable()), :for_space)
-  advice += @drop_helpers(lineup.missing(@catalog.droppable()), :for_upkeep)
-
-  for drafted in @builds_in(draft) + [lineup.members()] {
-    invariant lineup.includes(@catalog.held)
-    invariant (old self).leads_to(advice, self)
-
-    helpers = @catalog.held.missing(drafted).filter(id => lineup.has(id))
-    prove drafted.all_distinct(id => id)  // This steadies the next step.
-    prove @catalog.held.lacking(drafted).all_distinct(id => id)
-    candidate = @appraiser().paying_case_after_drops(helpers, @catalog.held.plus(helpers), former)
-      else continue
-    prove @catalog.space_in(lineup) == (old @catalog).space_in(lineup)
-    proof lemmas.room_for_the_rest(@catalog, lineup, helpers)
-
-    // The drops have all been made, so the build is appraised with no victims.
-    prove @catalog.held.without([]) == @catalog.held
-    spec before = self
-    build = @start_build(candidate)
-    proof joined(old self, advice, before, [build], self)
-    advice.push(build)
-  }
-
-  advice
 }

@@ -2,13 +2,13 @@
 
 part of adviser
 
-// A search can take seconds. Any draft that has been corrected will do, so whatever is left after
+// A search can take seconds. Any draft that has been repaired will do, so whatever is left after
 // this many searches waits for the next call.
 const max_searches = 6
 
-// A later step can undo the case for an earlier one, so what a search finds has to be corrected.
+// A later step can undo the case for an earlier one, so what a search finds has to be repaired.
 // That may free space, or spare a partner, and so make another search worthwhile.
-fn Adviser.best_draft(self) -> Draft {
+fn Adviser.ordinary_list(self) -> Draft {
   claim @may_return(result)
   claim terminates
 
@@ -47,7 +47,7 @@ fn Adviser.reconsider(self, edit draft: Draft, edit left_out: Set<Id>) {
   }
 }
 
-// Adds steps that lead on from a draft and corrects it, unless that would leave it worse.
+// Adds steps that lead on from a draft and repairs it, unless that would leave it worse.
 fn Adviser.extend(
   self,
   edit draft: Draft,
@@ -62,8 +62,10 @@ fn Adviser.extend(
   if steps.is_empty() { return }
   proof joined(self, draft.advice, draft.outcome, steps, outcome)
   already_left_out = left_out.size
-  corrected = @corrected(Draft { advice: draft.advice + steps, outcome }, edit left_out)
-  if corrected is some(longer) and longer.net_savings() >= draft.net_savings() { draft = longer }
+  Repair { sound, left_out: at_fault } =
+    @repair(Draft { advice: draft.advice + steps, outcome }, :ordinary)
+  left_out.extend(at_fault)
+  if sound is some(longer) and longer.net_savings() >= draft.net_savings() { draft = longer }
 
   // If no helper was at fault, the next search would only find and lose the same builds.
   if left_out.size == already_left_out {

@@ -43,6 +43,8 @@ spec fn Adviser.may_build(self, ids: [Id]) -> Bool {
   }
 }
 
+spec fn build_moves(moves: [Move]) -> Int { moves.count(move => move is :build(_)) }
+
 proof fn joined(start: Adviser, first: [Advice], middle: Adviser, second: [Advice], end: Adviser) {
   require start.leads_to(first, middle), middle.leads_to(second, end)
   claim start.leads_to(first + second, end)
