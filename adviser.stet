@@ -13,7 +13,7 @@ import ./core/hindsight { Hindsight }
 import ./core/ledger { Ledger, Offer }
 import ./core/lemmas
 import ./core/lineup { Lineup }
-import ./core/planner { Pairings, Planner, Proposal }
+import ./core/planner { Look, Planner, Proposal }
 import ./core/saving { Snapshot }
 import ./core/survey { Survey }
 import ./core/teams

@@ -9,20 +9,24 @@ import ./units { Id, Total }
 import ./valuation { Valuation }
 import ./victims { Shortage }
 
-// Whether the choice of builds and victims looks at plans that pair a build with a helper that
-// could be dropped. Either way, a proposal's figures count every plan that's left after its drops.
-pub type Pairings = counted | ignored
+// Trying to keep a build's partners can lead to the wrong victims, or to the wrong team. So if a
+// first look advises nothing, the builds that it turned down get a second.
+// - `counts_pairings`: builds and victims are chosen with an eye to the plans that pair a build
+//   with a helper that could be dropped. A proposal's figures always count each plan that its drops
+//   leave.
+// - `tries_other_victims`: if the weakest victims won't do, others are tried, which is slow.
+pub table Look | counts_pairings: Bool | tries_other_victims: Bool {
+  first        | true                  | false
+  second       | false                 | true
+}
 
-pub data Planner { catalog: read Catalog, ledger: read Ledger, pairings: Pairings }
+pub data Planner { catalog: read Catalog, ledger: read Ledger, look: Look }
 
 pub fn Planner.appraiser(self) -> Appraiser { Appraiser { catalog: @catalog, ledger: @ledger } }
 
 // The held helpers that a build is taken to be able to work with.
-pub fn Planner.partners(self) -> Lineup {
-  match @pairings {
-    :counted => @catalog.held
-    :ignored => @catalog.fixed()
-  }
+pub fn Look.partners(self, catalog: Catalog) -> Lineup {
+  if @counts_pairings { catalog.held } else { catalog.fixed() }
 }
 
 // A build, and the helpers to drop to make room for it.
@@ -147,8 +151,7 @@ fn Planner.propose(self, helpers: [Id], droppable: [Id], round: Round) -> Propos
   victims = try @shortage(helpers, droppable).pick_weakest(@valuation_beside(helpers, round))
   if @weigh(at_best, victims, round) is some(proposal) { return proposal }
 
-  // The other choices of victims are slow to find, so they wait for the second look at a build.
-  if @pairings == :counted { return none }
+  if not @look.tries_other_victims { return none }
   @propose_trade(at_best, victims, droppable, round)
     else @propose_whole_plan(at_best, victims, droppable, round)
 }
@@ -215,9 +218,10 @@ fn Planner.shortage(self, helpers: [Id], eligible: [Id]) -> Shortage {
 // with the kept helpers count, even if other pairings are ignored.
 fn Planner.valuation_beside(self, helpers: [Id], round: Round, kept: [Id] = []) -> Valuation {
   var valuation = copy round.valuation
-  match @pairings {
-    :counted => valuation.set_present(@ledger, helpers, true)
-    :ignored => valuation.set_rival(@ledger, @partners().plus(kept), helpers)
+  if @look.counts_pairings {
+    valuation.set_present(@ledger, helpers, true)
+  } else {
+    valuation.set_rival(@ledger, @look.partners(@catalog).plus(kept), helpers)
   }
 
   valuation

@@ -23,8 +23,8 @@ fn Draft.net_savings(self) -> Total {
 
 fn Adviser.appraiser(self) -> Appraiser { Appraiser { catalog: @catalog, ledger: @ledger } }
 
-fn Adviser.planner(self, pairings: Pairings = :counted) -> Planner {
-  Planner { catalog: @catalog, ledger: @ledger, pairings }
+fn Adviser.planner(self, look: Look) -> Planner {
+  Planner { catalog: @catalog, ledger: @ledger, look }
 }
 
 fn count_builds(advice: [Advice]) -> Int { advice.count(step => step is :build(_)) }

@@ -39,9 +39,9 @@ fn Adviser.reconsider(self, edit draft: Draft, edit left_out: Set<Id>) {
   for candidate in paying.sorted_by(each => -each.surplus()) {
     needs_drop = @catalog.size_of(candidate.helpers) > draft.outcome.catalog.free()
     if needs_drop and draft.advice.any(step => step is :build(_)) { continue }
-    for pairings in Pairings.all {
+    for look in Look.all {
       var outcome = copy draft.outcome
-      steps = outcome.start_builds([candidate], pairings)
+      steps = outcome.start_builds([candidate], look)
       @extend(edit draft, steps, outcome, edit left_out)
     }
   }
@@ -97,56 +97,60 @@ fn Adviser.take_next_steps(edit self, left_out: Set<Id>) -> List<Advice> {
   claim (old self).leads_to(result, self)
   claim terminates
 
-  steps = @start_builds_without(left_out)
+  steps = @start_due_builds(left_out)
   if not steps.is_empty() { return steps }
   @drop_helpers(worst_burdens(@catalog, @ledger), :for_upkeep)
 }
 
-fn Adviser.start_builds_without(edit self, excluded: Set<Id>) -> List<Advice> {
+fn Adviser.start_due_builds(edit self, left_out: Set<Id>) -> List<Advice> {
   claim (old self).leads_to(result, self)
   claim if result.is_empty() { identical(self, old self) }
 
   var sets = @ledger.missing_sets(@catalog.held)
-  sets.retain(helpers => not helpers.any(id => excluded.has(id)))
+  sets.retain(helpers => not helpers.any(id => left_out.has(id)))
 
   // A set that can't fit mustn't count as paying, or no team would be formed around its helpers.
   room = @catalog.most_room()
   sets.retain(helpers => @catalog.size_of(helpers) <= room)
+  first = @take_look(sets, :first)
+  if not first.steps.is_empty() { return first.steps }
 
-  // Trying to keep a build's partners can lead to the wrong victims, or to the wrong team.
-  var untried = List<Candidate>()
-  for pairings in [Pairings.counted, :ignored] {
-    partners = @planner(pairings).partners()
-    paying = @appraiser().paying(sets, partners)
-    steps = @start_builds(paying, pairings)
-    if not steps.is_empty() { return steps }
-    paying_teams = teams.form(@appraiser(), partners, sets, paying)
-    team_steps = @start_builds(paying_teams, pairings)
-    if not team_steps.is_empty() { return team_steps }
+  // Only the helpers that pay and were turned down are worth a second look.
+  contenders = Set.of(first.turned_down.flat_map(candidate => candidate.helpers))
+  sets.retain(helpers => helpers.any(id => contenders.has(id)))
+  second = @take_look(sets, :second)
+  if not second.steps.is_empty() { return second.steps }
 
-    // Only the helpers that pay and were turned down are worth a second look.
-    turned_down = paying + paying_teams
-    contenders = Set.of(turned_down.flat_map(candidate => candidate.helpers))
-    sets.retain(helpers => helpers.any(id => contenders.has(id)))
-    tried = Set.of(turned_down.map(candidate => candidate.helpers))
-    untried = if pairings == :counted {
-      turned_down
-    } else {
-      untried.filter(each => not tried.has(each.helpers))
-    }
-  }
-
-  // These only pay beside a built partner.
-  @start_builds(untried, :ignored)
+  // That passed over the builds which only pay beside a partner that could be dropped.
+  tried_twice = Set.of(second.turned_down.map(candidate => candidate.helpers))
+  @start_builds(first.turned_down.filter(each => not tried_twice.has(each.helpers)), :second)
 }
 
-fn Adviser.start_builds(edit self, candidates: [Candidate], pairings: Pairings) -> List<Advice> {
+// The steps that a look took, or if there were none, the builds that paid but were turned down.
+data Findings { steps: List<Advice> = [], turned_down: List<Candidate> = [] }
+
+// Starts those of the sets that are worth building, or else teams of them.
+fn Adviser.take_look(edit self, sets: Set<List<Id>>, look: Look) -> Findings {
+  claim (old self).leads_to(result.steps, self)
+  claim if result.steps.is_empty() { identical(self, old self) }
+
+  partners = look.partners(@catalog)
+  paying = @appraiser().paying(sets, partners)
+  steps = @start_builds(paying, look)
+  if not steps.is_empty() { return Findings { steps } }
+  paying_teams = teams.form(@appraiser(), partners, sets, paying)
+  team_steps = @start_builds(paying_teams, look)
+  if not team_steps.is_empty() { return Findings { steps: team_steps } }
+  Findings { turned_down: paying + paying_teams }
+}
+
+fn Adviser.start_builds(edit self, candidates: [Candidate], look: Look) -> List<Advice> {
   claim (old self).leads_to(result, self)
   claim if result.is_empty() { identical(self, old self) }
 
   if candidates.is_empty() { return [] }
-  var steps = List<Advice>(), round = @planner().start_round(candidates)
-  while @planner(pairings).best_proposal(edit round) is some(proposal) {
+  var steps = List<Advice>(), round = @planner(look).start_round(candidates)
+  while @planner(look).best_proposal(edit round) is some(proposal) {
     decreases @uncredited()
 
     spec before = self
