@@ -13,7 +13,8 @@ import ./core/hindsight { Hindsight }
 import ./core/ledger { Ledger, Offer }
 import ./core/lemmas
 import ./core/lineup { Lineup }
-import ./core/planner { Look, Planner, Proposal }
+import ./core/proposals { Look, Proposal }
+import ./core/ranking { Round }
 import ./core/saving { Snapshot }
 import ./core/survey { Survey }
 import ./core/teams

@@ -23,10 +23,6 @@ fn Draft.net_savings(self) -> Total {
 
 fn Adviser.appraiser(self) -> Appraiser { Appraiser { catalog: @catalog, ledger: @ledger } }
 
-fn Adviser.planner(self, look: Look) -> Planner {
-  Planner { catalog: @catalog, ledger: @ledger, look }
-}
-
 fn count_builds(advice: [Advice]) -> Int { advice.count(step => step is :build(_)) }
 
 fn Adviser.moves_in(self, advice: [Advice]) -> List<Move> {

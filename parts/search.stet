@@ -149,8 +149,8 @@ fn Adviser.start_builds(edit self, candidates: [Candidate], look: Look) -> List<
   claim if result.is_empty() { identical(self, old self) }
 
   if candidates.is_empty() { return [] }
-  var steps = List<Advice>(), round = @planner(look).start_round(candidates)
-  while @planner(look).best_proposal(edit round) is some(proposal) {
+  var steps = List<Advice>(), round = Round.new(@catalog, @ledger, candidates, look)
+  while round.best_proposal(@catalog, @ledger) is some(proposal) {
     decreases @uncredited()
 
     spec before = self

@@ -1,7 +1,6 @@
-// Chooses what to do next. It only reads the catalog and the ledger.
+// Weighs a build against the helpers that would have to go for it.
 
 import ./appraiser { Appraiser, Candidate }
-import ./burdens { plain_burdens }
 import ./catalog { Catalog }
 import ./ledger { Ledger }
 import ./lineup { Lineup }
@@ -19,10 +18,6 @@ pub table Look | counts_pairings: Bool | tries_other_victims: Bool {
   first        | true                  | false
   second       | false                 | true
 }
-
-pub data Planner { catalog: read Catalog, ledger: read Ledger, look: Look }
-
-pub fn Planner.appraiser(self) -> Appraiser { Appraiser { catalog: @catalog, ledger: @ledger } }
 
 // The held helpers that a build is taken to be able to work with.
 pub fn Look.partners(self, catalog: Catalog) -> Lineup {
@@ -45,102 +40,30 @@ pub spec fn Proposal.is_sound(self, catalog: Catalog, ledger: Ledger) -> Bool {
     and catalog.just_covers(@victims, catalog.space_of(@candidate.helpers) - catalog.free())
 }
 
-// A set of helpers that's waiting to be considered, and the last estimate of its priority.
-data Prospect {
-  helpers: List<Id>,
-  priority: Total,
-  size: Total,
+pub data Proposer {
+  catalog: read Catalog,
+  ledger: read Ledger,
+  look: Look,
 
-  // The turn of its round in which it was appraised, or 0 if it hasn't been.
-  turn: Int,
+  // These are of the held helpers, and are kept since they're slow to work out for each build.
+  droppable: [Id],
+  valuation: read Valuation,
+  burdens: [List<Id>],
 }
 
-fn comes_before(a: Prospect, b: Prospect) -> Bool {
-  (-a.priority, a.size, a.helpers[..]) < (-b.priority, b.size, b.helpers[..])
-}
+fn Proposer.appraiser(self) -> Appraiser { Appraiser { catalog: @catalog, ledger: @ledger } }
 
-// What's kept from one build to the next while a list of candidates is worked through.
-pub type Round {
-  prospects: Heap<Prospect>,
-  valuation: Valuation,
-  burdens: List<List<Id>>,
-  turn: Int = 0,
-}
-
-// The helpers that the round takes to be held when it values victims.
-pub spec fn Round.lineup(self) -> Lineup { @valuation.lineup }
-
-pub fn Planner.start_round(self, candidates: [Candidate]) -> Round {
-  claim result.lineup() == @catalog.held
-
-  // Victims may have more upkeep than savings, so a priority has no bound until it's weighed.
-  var prospects = Heap<Prospect>()
-  for candidate in candidates {
-    unweighed = Prospect {
-      helpers: candidate.helpers,
-      priority: Total.max_value(),
-      size: 0,
-      turn: 0,
-    }
-
-    prospects.push(unweighed, comes_before)
-  }
-
-  valuation = @valuation()
-  burdens = plain_burdens(@catalog, @ledger, valuation)
-  Round { prospects, valuation, burdens }
-}
-
-fn Planner.prospect(self, helpers: [Id], priority: Total, turn: Int) -> Prospect {
-  Prospect { helpers, priority, size: @catalog.size_of(helpers), turn }
-}
-
-// Takes out the prospect that ranks first, if any still repays its cost and is worth the space.
-// Estimates go stale as builds start, so the leader is appraised afresh, and has to stay ahead.
-// The caller has to carry out each proposal before it asks for the next.
-pub fn Planner.best_proposal(self, edit round: Round) -> Proposal? {
-  proved require round.lineup() == @catalog.held
-  claim terminates
-  claim if result is some(proposal) {
-    proposal.is_sound(@catalog, @ledger)
-      and @catalog.held.becomes(round.lineup(), proposal.victims, proposal.candidate.helpers)
-  }
-
-  droppable = @catalog.droppable()
-  round.turn += 1
-  while round.prospects.pop(comes_before) is some(leader) {
-    // A prospect is put back at most once in each turn.
-    decreases round.prospects.items().sum(each => if each.turn == round.turn { 1 } else { 2 })
-
-    helpers = @catalog.held.missing(leader.helpers)
-    proposal = @propose(helpers, droppable, round) else continue
-    fresh = @prospect(helpers, proposal.priority, round.turn)
-    was_stale = leader.turn != round.turn
-    if was_stale and round.prospects.peek() is some(rival) and comes_before(rival, fresh) {
-      round.prospects.push(fresh, comes_before)
-      continue
-    }
-
-    round.valuation.set_present(@ledger, proposal.victims, false)
-    round.valuation.set_present(@ledger, helpers, true)
-    return proposal
-  }
-
-  none
-}
-
-fn Planner.valuation(self) -> Valuation { Valuation.new(@ledger, @catalog.held) }
-
-// The helpers are absent, the eligible ones can be dropped, and the round is up to date.
-spec fn Planner.may_propose(self, helpers: [Id], eligible: [Id], round: Round) -> Bool {
-  @catalog.can_drop_all(eligible)
-    and eligible.all_distinct(id => id)
-    and round.lineup() == @catalog.held
+// The helpers are absent, and the proposer is up to date.
+pub spec fn Proposer.may_propose(self, helpers: [Id]) -> Bool {
+  @catalog.can_drop_all(@droppable)
+    and @droppable.all_distinct(id => id)
+    and @valuation.lineup == @catalog.held
     and every id in helpers { not @catalog.held.holds(id) }
 }
 
-fn Planner.propose(self, helpers: [Id], droppable: [Id], round: Round) -> Proposal? {
-  proved require @may_propose(helpers, droppable, round)
+// The proposal to build these helpers, if they repay their cost and are worth their space.
+pub fn Proposer.propose(self, helpers: [Id]) -> Proposal? {
+  proved require @may_propose(helpers)
   claim if result is some(proposal) { proposal.is_sound(@catalog, @ledger) }
   claim if result is some(proposal) { proposal.candidate.helpers == helpers }
 
@@ -148,46 +71,32 @@ fn Planner.propose(self, helpers: [Id], droppable: [Id], round: Round) -> Propos
   at_best = @appraiser().appraise(helpers, @catalog.held.plus(helpers))
   if not at_best.credit_covers_cost() { return none }
 
-  victims = try @shortage(helpers, droppable).pick_weakest(@valuation_beside(helpers, round))
-  if @weigh(at_best, victims, round) is some(proposal) { return proposal }
-
+  victims = try @shortage(helpers, @droppable).pick_weakest(@valuation_beside(helpers))
+  if @weigh(at_best, victims) is some(proposal) { return proposal }
   if not @look.tries_other_victims { return none }
-  @propose_trade(at_best, victims, droppable, round)
-    else @propose_whole_plan(at_best, victims, droppable, round)
+  @propose_trade(at_best, victims) else @propose_whole_plan(at_best, victims)
 }
 
 // The end of a list trades the victims of the builds that it has, but one that's turned down for
 // the wrong victims never gets there.
-fn Planner.propose_trade(
-  self,
-  at_best: Candidate,
-  victims: [Id],
-  droppable: [Id],
-  round: Round,
-) -> Proposal? {
-  proved require @may_propose(at_best.helpers, droppable, round)
-  proved require victims.all(id => droppable.has(id))
+fn Proposer.propose_trade(self, at_best: Candidate, victims: [Id]) -> Proposal? {
+  proved require @may_propose(at_best.helpers)
+  proved require victims.all(id => @droppable.has(id))
   proved require @catalog.just_covers(victims, @catalog.space_of(at_best.helpers) - @catalog.free())
   claim if result is some(proposal) {
     proposal.is_sound(@catalog, @ledger) and proposal.candidate.helpers == at_best.helpers
   }
 
-  var valuation = copy round.valuation
+  var valuation = copy @valuation
   valuation.set_present(@ledger, at_best.helpers, true)
-  traded = @shortage(at_best.helpers, droppable).trade_up(victims, valuation)
-  if traded == victims { none } else { @weigh(at_best, traded, round) }
+  traded = @shortage(at_best.helpers, @droppable).trade_up(victims, valuation)
+  if traded == victims { none } else { @weigh(at_best, traded) }
 }
 
 // A build may need the partners of one plan, though there's no room for those of all. So each plan
 // that its cheapest victims would break is kept whole in turn, unless even those cost too much.
-fn Planner.propose_whole_plan(
-  self,
-  at_best: Candidate,
-  victims: [Id],
-  droppable: [Id],
-  round: Round,
-) -> Proposal? {
-  proved require @may_propose(at_best.helpers, droppable, round)
+fn Proposer.propose_whole_plan(self, at_best: Candidate, victims: [Id]) -> Proposal? {
+  proved require @may_propose(at_best.helpers)
   claim if result is some(proposal) {
     proposal.is_sound(@catalog, @ledger) and proposal.candidate.helpers == at_best.helpers
   }
@@ -201,23 +110,23 @@ fn Planner.propose_whole_plan(
   }
 
   for plan in plans {
-    eligible = droppable.filter(id => not plan.has(id))
-    valuation = @valuation_beside(at_best.helpers, round, kept: plan)
+    eligible = @droppable.filter(id => not plan.has(id))
+    valuation = @valuation_beside(at_best.helpers, kept: plan)
     others = @shortage(at_best.helpers, eligible).pick_weakest(valuation) else continue
-    if @weigh(at_best, others, round) is some(proposal) { return proposal }
+    if @weigh(at_best, others) is some(proposal) { return proposal }
   }
 
   none
 }
 
-fn Planner.shortage(self, helpers: [Id], eligible: [Id]) -> Shortage {
+fn Proposer.shortage(self, helpers: [Id], eligible: [Id]) -> Shortage {
   Shortage.from_adding(@catalog, @ledger, helpers, eligible)
 }
 
 // Victims are valued as if the build were done, so one that it replaces is cheap to drop. Its plans
 // with the kept helpers count, even if other pairings are ignored.
-fn Planner.valuation_beside(self, helpers: [Id], round: Round, kept: [Id] = []) -> Valuation {
-  var valuation = copy round.valuation
+fn Proposer.valuation_beside(self, helpers: [Id], kept: [Id] = []) -> Valuation {
+  var valuation = copy @valuation
   if @look.counts_pairings {
     valuation.set_present(@ledger, helpers, true)
   } else {
@@ -229,7 +138,7 @@ fn Planner.valuation_beside(self, helpers: [Id], round: Round, kept: [Id] = []) 
 
 // The proposal to make a build in the place of these victims, if it's worth making. `at_best` is
 // its case with no victims.
-fn Planner.weigh(self, at_best: Candidate, victims: [Id], round: Round) -> Proposal? {
+fn Proposer.weigh(self, at_best: Candidate, victims: [Id]) -> Proposal? {
   proved require every id in at_best.helpers { not @catalog.held.holds(id) }
   proved require @catalog.can_drop_all(victims)
   proved require @catalog.just_covers(victims, @catalog.space_of(at_best.helpers) - @catalog.free())
@@ -248,7 +157,7 @@ fn Planner.weigh(self, at_best: Candidate, victims: [Id], round: Round) -> Propo
   if not @appraiser().pays_in_every_part(candidate, after) { return none }
 
   // Nor can it count on a burden that it wouldn't rescue.
-  doomed = round.burdens.flat_map(group => if @ledger.worth(group, after) < 0 { group } else { [] })
+  doomed = @burdens.flat_map(group => if @ledger.worth(group, after) < 0 { group } else { [] })
   if doomed.size > 0 and @appraiser().paying_case(helpers, after.minus(doomed)) is none {
     return none
   }
@@ -260,12 +169,12 @@ fn Planner.weigh(self, at_best: Candidate, victims: [Id], round: Round) -> Propo
   }
 
   // The upkeep of its victims counts for it, but not that of burdens which would go without it too.
-  relief = @relief(doomed, after) - @relief(round.burdens.join([]), @catalog.held)
+  relief = @relief(doomed, after) - @relief(@burdens.join([]), @catalog.held)
   Proposal { candidate, victims, priority: candidate.surplus() - loss + relief }
 }
 
 // What it would gain to drop any of these helpers that a lineup has.
-fn Planner.relief(self, ids: [Id], lineup: Lineup) -> Total {
+fn Proposer.relief(self, ids: [Id], lineup: Lineup) -> Total {
   present = Set.of(ids.filter(id => lineup.has(id))).keys()
   max(-@ledger.worth(present, lineup), 0)
 }
