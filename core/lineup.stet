@@ -43,11 +43,17 @@ pub fn Lineup.members(self) -> List<Id> {
   List<Id>.filled_by(@is_present.size, id => id).filter(id => @has(id))
 }
 
-// The helpers that are in just one of two lineups.
+// The helpers that are in just one of two lineups. There are usually few, so it's much faster to
+// compare a block at a time.
 pub fn Lineup.differences(self, other: Lineup) -> List<Id> {
+  block_size = 64
   var ids = List<Id>()
-  for id, is_present in @is_present {
-    if is_present != other.has(id) { ids.push(id) }
+  for start in 0..@is_present.size by block_size {
+    end = min(start + block_size, @is_present.size)
+    if @is_present[start..end] == other.is_present[start..end] { continue }
+    for id in start..end {
+      if @has(id) != other.has(id) { ids.push(id) }
+    }
   }
 
   ids

@@ -176,7 +176,6 @@ pub fn Shortage.trade_up(self, picked: [Id], take valuation: Valuation) -> List<
   claim terminates
 
   var victims = @still_needed(picked)
-  valuation.set_lineup(@ledger, @crowded.minus(victims))
   loop {
     decreases (victims.size, @regret_of(victims))
     invariant victims.all(id => @eligible.has(id)) and @catalog.just_covers(victims, @shortfall)
@@ -193,18 +192,17 @@ fn Shortage.trade_each(self, start: [Id], edit valuation: Valuation) -> List<Id>
   proved require @is_valid() and @is_met_by(start)
   claim if result is some(traded) { @is_met_by(traded) and @is_progress(start, traded) }
 
+  valuation.set_lineup(@ledger, @crowded.minus(start))
   var victims = copy start, has_traded = false
   for victim in start {
     invariant @is_met_by(victims)
     invariant if has_traded { @is_progress(start, victims) } else { victims == start }
 
-    victims = @trade(victims, regained: [victim], valuation) else continue
-    valuation.set_lineup(@ledger, @crowded.minus(victims))
+    victims = @trade(victims, regained: [victim], edit valuation) else continue
     has_traded = true
   }
 
-  if victims.size > 1 and @trade(victims, regained: victims, valuation) is some(lone) {
-    valuation.set_lineup(@ledger, @crowded.minus(lone))
+  if victims.size > 1 and @trade(victims, regained: victims, edit valuation) is some(lone) {
     return lone
   }
 
@@ -213,14 +211,13 @@ fn Shortage.trade_each(self, start: [Id], edit valuation: Valuation) -> List<Id>
 
 // Gets back some victims that there's no room for, if they'd be worth more than the weakest helper
 // that could make it. Returns the other victims, followed by that helper.
-fn Shortage.trade(self, victims: [Id], regained: [Id], valuation: Valuation) -> List<Id>? {
+fn Shortage.trade(self, victims: [Id], regained: [Id], edit valuation: Valuation) -> List<Id>? {
   proved require @is_valid() and @is_met_by(victims)
   proved require regained.size == 1 or (regained.size > 1 and regained == victims)
   claim if result is some(traded) { @is_met_by(traded) and @is_progress(victims, traded) }
 
   if not regained.all(id => victims.has(id)) { return none }
-  rest = victims.filter(id => not regained.has(id))
-  gap = @shortfall - @catalog.size_of(rest)
+  gap = @shortfall - @catalog.size_of(victims) + @catalog.size_of(regained)
   if gap <= 0 { return none }
   staying = @crowded.minus(victims)
   rivals = @eligible.filter(id => staying.has(id) and @catalog.size_of([id]) >= gap)
@@ -230,7 +227,7 @@ fn Shortage.trade(self, victims: [Id], regained: [Id], valuation: Valuation) -> 
   trial.set_lineup(@ledger, staying.plus(regained))
   loser = try rivals.min_by(id => trial.worth(@ledger, id))
   if not trial.outweighs(@ledger, regained, loser) { return none }
-  traded = rest + [loser]
+  traded = victims.filter(id => not regained.has(id)) + [loser]
 
   // Either there are fewer victims, or one has been traded for a helper that's worth less.
   prove if regained.size > 1 { traded.size == 1 }
@@ -239,6 +236,9 @@ fn Shortage.trade(self, victims: [Id], regained: [Id], valuation: Valuation) -> 
     worth_lowers_regret(@ledger, @eligible, loser, @crowded.without(traded), trial.lineup)
   }
 
+  // The next trade starts from here, so it has less to value again.
+  valuation = trial
+  valuation.set_present(@ledger, [loser], false)
   traded
 }
 
