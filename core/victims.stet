@@ -228,6 +228,7 @@ fn Shortage.trade(self, victims: [Id], regained: [Id], edit valuation: Valuation
   loser = try rivals.min_by(id => trial.worth(@ledger, id))
   if not trial.outweighs(@ledger, regained, loser) { return none }
   traded = victims.filter(id => not regained.has(id)) + [loser]
+  proof space_regained(@catalog, victims, regained)
 
   // Either there are fewer victims, or one has been traded for a helper that's worth less.
   prove if regained.size > 1 { traded.size == 1 }
@@ -272,4 +273,11 @@ proof fn worth_lowers_regret(
     == regret(ledger, eligible, before) - ledger.worth_of([spared], after)
 
   prove after.without([spared]) == before
+}
+
+proof fn space_regained(catalog: Catalog, victims: [Id], regained: [Id]) {
+  require victims.all_distinct(id => id), regained.all(id => victims.has(id))
+  require regained.size == 1 or regained == victims
+  claim catalog.space_of(victims.filter(id => not regained.has(id)))
+    == catalog.space_of(victims) - catalog.space_of(regained)
 }

@@ -66,7 +66,8 @@ fn Adviser.ordinary_remedy(self, draft: Draft) -> Lineup? {
   if outcome.has_room_for_a_victim(advice) { return outcome.catalog.held }
 
   // A build is only weighed against its victims once they're the right ones.
-  review.trade_victims(@catalog.droppable()) else review.undo_outweighed_build()
+  if review.trade_victims(@catalog.droppable()) is some(lineup) { return lineup }
+  review.undo_outweighed_build()
 }
 
 // The same for a limited list, which may only drop the eligible helpers. It gives up drops before
@@ -100,6 +101,10 @@ fn Adviser.hindsight(self, draft: Draft) -> Hindsight {
 
   claim every lineup: Lineup {
     result.fits(lineup) == (@catalog.space_in(lineup) <= @budget())
+  }
+
+  claim every lineup: Lineup {
+    if result.fits(lineup) and result.loses_only_builds(lineup) { @catalog.can_reach(lineup) }
   }
 
   claim if result.is_all_repaid() and result.has_room_only_for_losers() {
