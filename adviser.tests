@@ -4,7 +4,7 @@
 // may leave something for the next.
 
 import random { Rng }
-import ./tests/setup { adviser_with, query, still_due, write }
+import ./tests/setup { query, shop_of, still_due, write }
 
 const helper_count = 12
 
@@ -12,7 +12,7 @@ fn random_name(edit rng: Rng) -> Text { "{rng.below(helper_count)}" }
 
 // Half of the helpers are built, and there's room for a few more.
 fn crowded_shop(edit rng: Rng) -> Adviser {
-  var shop = adviser_with(100, [])
+  var shop = shop_of(100, [])
   for number in 0..helper_count {
     shop.add(Helper { name: "{number}", size: 1 + rng.below(5), build_cost: rng.below(300) })
     if number % 2 == 0 { shop.adopt("{number}") }

@@ -1,11 +1,11 @@
 // Asking again returns nothing, until something has changed.
 
 import adviser { Adviser, Helper }
-import ./setup { advice, adviser_with, install, plain_shop, query, reconcile, restart, write }
+import ./setup { advice, helper, install, plain_helpers, query, reconcile, restart, shop_of, write }
 
 // `rival` is left out, since it needs the space of `partner`, without which `a` doesn't pay.
 fn with_rival_left_out() -> Adviser {
-  var shop = adviser_with(10, [("a", 0, 100), ("rival", 10, 100), ("absent", 0, 100)])
+  var shop = shop_of(10, [helper("a", 0), helper("rival"), helper("absent", 0)])
   install(edit shop, [("partner", 10, 0), ("idle", 0, 0)])
   for plan in [("a partner", 100), ("rival", 60), ("a rival", 60)] { shop.record(query([plan])) }
   shop.record(write("partner", 90))
@@ -42,8 +42,7 @@ test "after any change, it takes no further request to get the advice that's due
 
 // A list doesn't look ahead to the rebuilds that its own drops make due.
 test "reconciling or removing prompts a fresh search, and a restart doesn't" {
-  var shop = plain_shop(30, "a b c partner unused")
-  for name in ["a", "b", "c"] { shop.adopt(name) }
+  var shop = shop_of(30, plain_helpers("a b c partner unused"), built: "a b c")
   for plan in [("a partner", 700), ("a c", 300), ("a b", 800)] { shop.record(query([plan])) }
   for request in [write("a", 600), write("b", 800)] { shop.record(request) }
   expect advice(edit shop) == "drop a for upkeep, drop b for upkeep"
@@ -55,7 +54,7 @@ test "reconciling or removing prompts a fresh search, and a restart doesn't" {
 }
 
 test "a long list of builds still ends with its drop for upkeep" {
-  var shop = adviser_with(100, [], half_life: 1000)
+  var shop = shop_of(100, [])
   install(edit shop, [("idle", 1, 0)])
   shop.record(write("idle", 200))
   for (name, saving) in [("a", 900), ("b", 800), ("c", 700), ("d", 600), ("e", 500)] {

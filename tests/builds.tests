@@ -1,10 +1,10 @@
 // When builds are recommended, with room to spare or nothing to drop.
 
 import adviser { Build }
-import ./setup { advice, adviser_with, query, spend_credit, write }
+import ./setup { advice, helper, query, shop_of, spend_credit, write }
 
 test "a build is recommended once, as soon as savings less upkeep cover its cost" {
-  var shop = adviser_with(10, [("a", 4, 100)])
+  var shop = shop_of(10, [helper("a", 4)])
   shop.record(write("a", 20))
   shop.record(query([("a", 119)]))
   expect advice(edit shop) == ""
@@ -21,7 +21,7 @@ test "a build is recommended once, as soon as savings less upkeep cover its cost
 }
 
 test "a canceled build has to be earned again" {
-  var shop = adviser_with(10, [("a", 4, 100)])
+  var shop = shop_of(10, [helper("a", 4)])
   shop.record(query([("a", 500)]))
   expect advice(edit shop) == "build a"
   shop.cancel_build("a")
@@ -32,7 +32,7 @@ test "a canceled build has to be earned again" {
 }
 
 test "neither a pin nor a free build stands in for evidence" {
-  var shop = adviser_with(10, [("pinned", 1, 100), ("free", 0, 0)])
+  var shop = shop_of(10, [helper("pinned", 1), helper("free", 0, cost: 0)])
   shop.pin("pinned")
   shop.record(query([("free", 5)]))
   shop.record(write("free", 5))
@@ -40,7 +40,7 @@ test "neither a pin nor a free build stands in for evidence" {
 }
 
 test "partners are built together, once they repay both costs" {
-  var shop = adviser_with(10, [("a", 5, 10), ("b", 5, 100)])
+  var shop = shop_of(10, [helper("a", 5, cost: 10), helper("b", 5)])
   shop.record(query([("a b", 109)]))
   expect advice(edit shop) == ""
   shop.record(query([("b a", 1)]))
@@ -48,13 +48,13 @@ test "partners are built together, once they repay both costs" {
 }
 
 test "neither partner is built if they don't both fit" {
-  var shop = adviser_with(9, [("a", 5, 10), ("b", 5, 10)])
+  var shop = shop_of(9, [helper("a", 5, cost: 10), helper("b", 5, cost: 10)])
   shop.record(query([("a b", 1000)]))
   expect advice(edit shop) == ""
 }
 
 test "of equal duplicates only the smaller is built, and without delay" {
-  var shop = adviser_with(10, [("large", 3, 100), ("small", 2, 100)])
+  var shop = shop_of(10, [helper("large", 3), helper("small", 2)])
   shop.record(query([("large", 100), ("small", 100)]))
   expect advice(edit shop) == "build small"
   shop.record(query([("large", 9099), ("small", 9000)]))
@@ -62,27 +62,31 @@ test "of equal duplicates only the smaller is built, and without delay" {
 }
 
 test "a general helper that's always second best still gathers savings" {
-  var shop = adviser_with(10, [("a", 1, 100), ("b", 1, 100), ("general", 1, 100)])
+  var shop = shop_of(10, [helper("a", 1), helper("b", 1), helper("general", 1)])
   shop.record(query([("a", 60), ("general", 50)]))
   shop.record(query([("b", 60), ("general", 50)]))
   expect advice(edit shop) == "build general"
 }
 
 test "a poor helper isn't built on the savings of good ones" {
-  var shop = adviser_with(10, [("a", 1, 100), ("b", 1, 100), ("poor", 1, 100)])
+  var shop = shop_of(10, [helper("a", 1), helper("b", 1), helper("poor", 1)])
   for plan in [("a", 900), ("b", 800), ("a b poor", 99)] { shop.record(query([plan])) }
   expect advice(edit shop) == "build a, build b"
 }
 
 test "the largest sizes and build costs add up exactly" {
   most = Int.max_value()
-  var shop = adviser_with(most, [("a", most, most), ("b", most, most), ("c", 0, most)])
+  var shop = shop_of(most, [
+    helper("a", most, cost: most),
+    helper("b", most, cost: most),
+    helper("c", 0, cost: most),
+  ])
   for _ in 0..2 { shop.record(query([("a b", most), ("a c", most)])) }
   expect advice(edit shop) == "build a + c"
 }
 
 test "a helper whose credit is spent isn't built again on the savings of good ones" {
-  var shop = adviser_with(10, [("a", 1, 100), ("b", 1, 100), ("spent", 1, 100)])
+  var shop = shop_of(10, [helper("a", 1), helper("b", 1), helper("spent", 1)])
   spend_credit(edit shop, "spent")
   for plan in [("a", 900), ("b", 800), ("a b spent", 99)] { shop.record(query([plan])) }
   expect advice(edit shop) == "build a, build b"

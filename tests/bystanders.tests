@@ -2,7 +2,7 @@
 
 import adviser { Adviser, Helper }
 import random { Rng }
-import ./setup { adviser_with, build_of, install, query, write }
+import ./setup { build_of, helper, install, query, shop_of, write }
 
 const names: List<Text> = ["a", "b", "c", "d", "e"]
 
@@ -10,7 +10,7 @@ fn random_name(edit rng: Rng) -> Text { names[rng.below(names.size)] }
 
 // Partners with much upkeep and a full budget, which often makes for a faulty draft.
 fn tangled_shop(edit rng: Rng) -> Adviser {
-  var shop = adviser_with(100, [])
+  var shop = shop_of(100, [])
   for name in names {
     shop.add(Helper { name, size: rng.below(4), build_cost: rng.below(500) })
   }
@@ -37,7 +37,7 @@ test "a build that outweighs its own victim is advised, whatever else is in the 
 
 test "a plan that could never fit makes no difference to the advice" {
   var rng = random.new(each(0..500))
-  var shop = adviser_with(10, [("huge", 11, 100), ("hub", 1, rng.below(1000))])
+  var shop = shop_of(10, [helper("huge", 11), helper("hub", 1, cost: rng.below(1000))])
   for name in names {
     shop.add(Helper { name, size: rng.below(4), build_cost: rng.below(100) })
     shop.record(query([("hub {name}", rng.below(300)), (name, rng.below(100))]))

@@ -1,9 +1,9 @@
 // Adding, adopting, pinning and discarding helpers.
 
 import adviser { Adviser, Helper, Refusal }
-import ./setup { adviser_with }
+import ./setup { helper, shop_of }
 
-fn with_two_helpers(budget: Int) -> Adviser { adviser_with(budget, [("a", 6, 100), ("b", 4, 100)]) }
+fn with_two_helpers(budget: Int) -> Adviser { shop_of(budget, [helper("a", 6), helper("b", 4)]) }
 
 test "a helper is known by one name, and starts out absent" {
   var shop = with_two_helpers(10)

@@ -2,7 +2,7 @@
 
 import adviser { Adviser, Helper }
 import random
-import ./setup { advice, adviser_with, build_of, install, missed, query, shop_of, still_due, write }
+import ./setup { advice, build_of, helper, install, missed, query, shop_of, still_due, write }
 import ./sketch { Sketch, built_by, dropped_by, full_sketch, without }
 
 fn whole_list(shop: Adviser) -> Text { still_due(shop).map(step => "{step}").join(", ") }
@@ -12,7 +12,7 @@ fn record_each(edit shop: Adviser, plans: [(Str, Int)]) {
 }
 
 test "of the drops that open a list, I only get those that my builds need" {
-  var shop = adviser_with(12, [("x", 4, 100), ("y", 5, 100)])
+  var shop = shop_of(12, [helper("x", 4), helper("y", 5)])
   install(edit shop, [("small", 2, 100), ("big", 8, 500), ("other", 2, 150)])
   record_each(edit shop, [("x", 900), ("y", 800)])
   expect whole_list(shop) == "drop small for space, drop big for space, build x, build y"
@@ -22,8 +22,8 @@ test "of the drops that open a list, I only get those that my builds need" {
 }
 
 test "a victim stays if a later drop for upkeep leaves room for it" {
-  var shop = adviser_with(20, [("costly", 10, 1000), ("x", 10, 100), ("y", 5, 100)])
-  shop.adopt("costly")
+  var shop =
+    shop_of(20, [helper("costly", cost: 1000), helper("x"), helper("y", 5)], built: "costly")
   install(edit shop, [("drain", 5, 0)])
   for request in [write("costly", 300), write("drain", 100)] { shop.record(request) }
   record_each(edit shop, [("x", 900), ("y", 800)])
@@ -32,7 +32,7 @@ test "a victim stays if a later drop for upkeep leaves room for it" {
 }
 
 test "a helper isn't dropped for upkeep while the partner that it needs stays" {
-  var shop = adviser_with(11, [("x", 0, 100), ("y", 10, 100)])
+  var shop = shop_of(11, [helper("x", 0), helper("y")])
   install(edit shop, [("partner", 10, 0), ("needy", 1, 0), ("drain", 0, 0)])
   for request in [write("needy", 200), write("drain", 100)] { shop.record(request) }
   record_each(edit shop, [("needy partner", 400), ("x", 900), ("y", 800)])
@@ -45,7 +45,7 @@ test "a helper isn't dropped for upkeep while the partner that it needs stays" {
 }
 
 test "helpers aren't dropped for upkeep if they earn their keep from several plans together" {
-  var shop = adviser_with(3, [("x", 3, 100)])
+  var shop = shop_of(3, [helper("x", 3)])
   install(edit shop, [("a", 1, 0), ("b", 1, 0), ("hub", 1, 0)])
   for request in [write("a", 100), write("b", 100), write("hub", 300)] { shop.record(request) }
   record_each(edit shop, [("a hub", 300), ("b hub", 300), ("x", 900)])
@@ -54,8 +54,7 @@ test "helpers aren't dropped for upkeep if they earn their keep from several pla
 
 // Once `a` and `b` are built, `wide` only saves anything together with `partner`.
 test "a build is held back if it wouldn't repay its cost without one that's held back" {
-  var shop =
-    adviser_with(10, [("wide", 0, 100), ("a", 0, 100), ("b", 0, 100), ("partner", 10, 100)])
+  var shop = shop_of(10, [helper("wide", 0), helper("a", 0), helper("b", 0), helper("partner")])
   install(edit shop, [("old", 10, 0)])
   shop.record(query([("old", 400), ("a", 400)]))
   for narrow in ["a", "b"] { shop.record(query([("wide", 600), (narrow, 900)])) }
@@ -67,7 +66,7 @@ test "a build is held back if it wouldn't repay its cost without one that's held
 
 // The first builds could each have had the space of an idle helper, but `last` needs that of `big`.
 fn sharing_a_victim(first_saving: Int) -> Adviser {
-  var shop = adviser_with(12, [("x", 1, 100), ("y", 1, 100), ("last", 8, 100), ("free", 0, 100)])
+  var shop = shop_of(12, [helper("x", 1), helper("y", 1), helper("last", 8), helper("free", 0)])
   install(edit shop, [("idle", 2, 0), ("big", 10, 1000)])
   record_each(edit shop, [("free", 9000), ("x", first_saving), ("y", 600), ("last", 1200)])
   expect whole_list(shop) == "drop big for space, build free, build x, build y, build last"
@@ -100,7 +99,8 @@ test "first builds that can't be given don't hold up the rest for good" {
 
 // Each build comes after both drops, and `y` only pays without `x` if `a` stays.
 test "a build that's ruined by the drops that come before it is given with a victim of its own" {
-  var shop = shop_of(5, built: [("a", 3), ("b", 2)], absent: [("x", 1), ("y", 2)])
+  var shop =
+    shop_of(5, [helper("a", 3), helper("b", 2), helper("x", 1), helper("y", 2)], built: "a b")
   for request in [write("a", 500), write("b", 300), write("y", 580)] { shop.record(request) }
   shop.record(query([("x", 450), ("a y", 775)]))
   shop.record(query([("a x", 230), ("y", 600)]))
@@ -183,7 +183,8 @@ test "a limit gives me a build whenever one of the ordinary list's could be give
 }
 
 test "a limited list keeps to the ordinary list's victim, though a far weaker one would do" {
-  var shop = shop_of(21, built: [("weak", 10), ("old", 10)], absent: [("x", 10), ("y", 1)])
+  var shop =
+    shop_of(21, [helper("weak"), helper("old"), helper("x"), helper("y", 1)], built: "weak old")
   record_each(edit shop, [("weak", 50), ("x", 6000)])
   shop.record(query([("old", 5000), ("y", 5500)]))
   expect shop.advise(max_builds: 1) == [:drop("old", :for_space), build_of("x", 6000)]
@@ -191,7 +192,11 @@ test "a limited list keeps to the ordinary list's victim, though a far weaker on
 }
 
 test "builds that are only worth their victim together wait until my limit allows them all" {
-  var shop = shop_of(4, built: [("big", 3), ("idle", 1)], absent: [("x", 1), ("y", 1)])
+  var shop = shop_of(
+    4,
+    [helper("big", 3), helper("idle", 1), helper("x", 1), helper("y", 1)],
+    built: "big idle",
+  )
   shop.record(query([("big", 400)]))
   for name in ["x", "y"] { shop.record(query([("big", 500), (name, 500)])) }
   record_each(edit shop, [("x", 600), ("y", 600)])

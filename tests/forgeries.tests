@@ -5,11 +5,11 @@ import codec
 import crc
 import random
 import ../core/saving { Snapshot }
-import ./setup { advice, plain_shop, query, still_due, write }
+import ./setup { advice, plain_helpers, query, shop_of, still_due, write }
 
 // `a` is built and pinned, `b` is pending, and `c` and `d` are absent.
 fn honest_save() -> List<u8> {
-  var shop = plain_shop(20, "a b c d", half_life: 5)
+  var shop = shop_of(20, plain_helpers("a b c d"), half_life: 5)
   shop.adopt("a")
   shop.pin("a")
   shop.record(query([("c d", 90), ("c", 50), ("a", 10)]))

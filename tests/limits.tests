@@ -1,7 +1,7 @@
 // Asking for only a few builds at a time.
 
-import adviser { Advice, Adviser, Build, Plan, Request, Upkeep }
-import ./setup { advice, build_of, missed, plain_shop, restart, statuses, write }
+import adviser { Adviser, Build, Plan, Request, Upkeep }
+import ./setup { advice, build_of, missed, plain_helpers, restart, shop_of, statuses, write }
 
 fn request_saving(helpers: [Text], saving: Int, upkeep: [Upkeep] = []) -> Request {
   Request { cost: 1000, plans: [Plan { helpers, cost: 1000 - saving }], upkeep }
@@ -13,7 +13,7 @@ fn record_savings(edit shop: Adviser, savings: [(Str, Int)]) {
 }
 
 fn five_builds_due() -> Adviser {
-  var shop = plain_shop(50, "a b c d e")
+  var shop = shop_of(50, plain_helpers("a b c d e"))
   record_savings(edit shop, [("a", 200), ("b", 300), ("c", 400), ("d", 500), ("e", 600)])
   shop
 }
@@ -36,8 +36,7 @@ test "a list that's within my limit is the ordinary one, and leaves the same sav
 }
 
 test "a drop for space is held back with its build" {
-  var shop = plain_shop(20, "weak mid x y")
-  for name in ["weak", "mid"] { shop.adopt(name) }
+  var shop = shop_of(20, plain_helpers("weak mid x y"), built: "weak mid")
   record_savings(edit shop, [("weak", 100), ("mid", 200), ("x", 900), ("y", 800)])
   expect shop.advise(max_builds: 1) == [:drop("weak", :for_space), build_of("x", 900)]
   expect shop.status("mid") == :built and missed(shop, "y") == 800
@@ -45,7 +44,7 @@ test "a drop for space is held back with its build" {
 }
 
 test "a build of several helpers counts as one" {
-  var shop = plain_shop(30, "p q r")
+  var shop = shop_of(30, plain_helpers("p q r"))
   shop.record(request_saving(["p", "q"], 900))
   record_savings(edit shop, [("r", 300)])
   partners = Build { helpers: ["p", "q"], savings: 900, upkeep: 0, build_cost: 200 }
@@ -54,8 +53,7 @@ test "a build of several helpers counts as one" {
 }
 
 test "the drops for upkeep aren't held back, even by a limit of 0" {
-  var shop = plain_shop(30, "drain a b")
-  shop.adopt("drain")
+  var shop = shop_of(30, plain_helpers("drain a b"), built: "drain")
   shop.record(Request { cost: 1000, upkeep: [Upkeep { helper: "drain", cost: 200 }] })
   record_savings(edit shop, [("a", 500), ("b", 400)])
 
@@ -66,7 +64,7 @@ test "the drops for upkeep aren't held back, even by a limit of 0" {
 }
 
 test "what was held back is still due after a restart, with the upkeep that it owed" {
-  var shop = plain_shop(30, "a b c")
+  var shop = shop_of(30, plain_helpers("a b c"))
   record_savings(edit shop, [("a", 900)])
   shop.record(request_saving(["b"], 400, [Upkeep { helper: "b", cost: 50 }]))
   record_savings(edit shop, [("c", 300)])
@@ -79,8 +77,7 @@ test "what was held back is still due after a restart, with the upkeep that it o
 }
 
 test "a list that's held back whole changes nothing" {
-  var shop = plain_shop(10, "old x")
-  shop.adopt("old")
+  var shop = shop_of(10, plain_helpers("old x"), built: "old")
   shop.record(request_saving(["old"], 100, [Upkeep { helper: "old", cost: 50 }]))
   record_savings(edit shop, [("x", 900)])
   before = shop.save()
@@ -89,8 +86,7 @@ test "a list that's held back whole changes nothing" {
 }
 
 test "a limit of 0 keeps a burden that the ordinary list drops for space" {
-  var shop = plain_shop(10, "drain x")
-  shop.adopt("drain")
+  var shop = shop_of(10, plain_helpers("drain x"), built: "drain")
   shop.record(write("drain", 5000))
   record_savings(edit shop, [("x", 600)])
   expect shop.advise(max_builds: 0) == []

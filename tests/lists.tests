@@ -1,12 +1,12 @@
 // Each build, and each of its helpers, has to repay its cost beside the rest of its list.
 
 import adviser { Adviser, Build, Helper, Request, Upkeep }
-import ./setup { advice, adviser_with, build_of, install, query, still_due, write }
+import ./setup { advice, build_of, helper, install, query, shop_of, still_due, write }
 
 // `wide` helps two kinds of request, and each kind has a narrow helper that does better.
 fn wide_and_narrow(budget: Int = 100, narrow_cost: Int = 100) -> Adviser {
-  helpers = [("wide", 10, 100), ("a", 10, narrow_cost), ("b", 10, narrow_cost)]
-  adviser_with(budget, helpers, half_life: 1000)
+  helpers = [helper("wide"), helper("a", cost: narrow_cost), helper("b", cost: narrow_cost)]
+  shop_of(budget, helpers)
 }
 
 fn record_both_kinds(edit shop: Adviser) {
@@ -65,7 +65,7 @@ test "nothing is dropped to make room for a helper that's left out" {
 
 // `wide` needs the space of `old`, and the narrow helpers then take most of its savings.
 fn wide_against_old(wide_saving: Int) -> Adviser {
-  var shop = adviser_with(12, [("wide", 10, 100), ("a", 1, 100), ("b", 1, 100)])
+  var shop = shop_of(12, [helper("wide"), helper("a", 1), helper("b", 1)])
   install(edit shop, [("old", 10, 350)])
   record_both_kinds(edit shop)
   shop.record(query([("wide", wide_saving)]))
@@ -102,9 +102,13 @@ test "advice from an earlier call isn't taken back" {
 }
 
 test "a drop stays in the list if a build that remains needs the space" {
-  helpers = [("a", 1, 90), ("b", 2, 50), ("c", 5, 60), ("d", 5, 60)]
-  var shop = adviser_with(9, helpers, half_life: 1000)
-  shop.adopt("d")
+  helpers = [
+    helper("a", 1, cost: 90),
+    helper("b", 2, cost: 50),
+    helper("c", 5, cost: 60),
+    helper("d", 5, cost: 60),
+  ]
+  var shop = shop_of(9, helpers, built: "d")
   shop.record(query([("a", 1000), ("b c", 500)]))
   shop.record(query([("a c", 200), ("d", 800)]))
   upkeep = Upkeep { helper: "a", cost: 200 }
@@ -115,7 +119,7 @@ test "a drop stays in the list if a build that remains needs the space" {
 }
 
 test "a helper isn't built if the list goes on to drop the partner that it needs" {
-  var shop = adviser_with(10, [("a", 0, 100), ("b", 5, 100), ("c", 5, 100)])
+  var shop = shop_of(10, [helper("a", 0), helper("b", 5), helper("c", 5)])
   install(edit shop, [("partner", 10, 1000)])
   for plan in [("a partner", 150), ("b", 800), ("c", 800)] { shop.record(query([plan])) }
   expect advice(edit shop) == "drop partner for space, build b + c"
@@ -141,7 +145,7 @@ test "a free helper that adds just its upkeep is built" {
 }
 
 test "a helper isn't built for a lead that has faded away" {
-  var shop = adviser_with(10, [("a", 1, 0), ("b", 1, 100)], half_life: 2)
+  var shop = shop_of(10, [helper("a", 1, cost: 0), helper("b", 1)], half_life: 2)
   install(edit shop, [("old", 1, 0)])
   shop.record(query([("a", 11), ("b", 10), ("old", 9)]))
   shop.record(query([]))
@@ -151,7 +155,7 @@ test "a helper isn't built for a lead that has faded away" {
 
 // `rival` only pays with `a`, and it needs the space of `partner`, without which `a` doesn't pay.
 test "a build that would ruin the helper it depends on stays out until the next request" {
-  var shop = adviser_with(10, [("a", 0, 100), ("rival", 10, 100)])
+  var shop = shop_of(10, [helper("a", 0), helper("rival")])
   install(edit shop, [("partner", 10, 0)])
   for plan in [("a partner", 100), ("rival", 60), ("a rival", 60)] { shop.record(query([plan])) }
   shop.record(write("partner", 90))
@@ -163,8 +167,11 @@ test "a build that would ruin the helper it depends on stays out until the next 
 
 // With `a`, `partner` earns its keep, though `partner` and `other` still lose money together.
 test "building a helper doesn't get its partner dropped early for upkeep" {
-  var shop = adviser_with(10, [("a", 1, 50), ("partner", 1, 200), ("other", 1, 10)])
-  for name in ["partner", "other"] { shop.adopt(name) }
+  var shop = shop_of(
+    10,
+    [helper("a", 1, cost: 50), helper("partner", 1, cost: 200), helper("other", 1, cost: 10)],
+    built: "partner other",
+  )
   for plan in [("partner other", 100), ("a partner", 60)] { shop.record(query([plan])) }
   shop.record(write("partner", 150))
   shop.record(write("other", 95))
@@ -185,8 +192,8 @@ test "a useless helper's duplicates don't take its place" {
 
 // `p` and `q` only work together. Narrow helpers outdo them on all but one kind of request.
 fn partners_left_with(saving: Int) -> Adviser {
-  helpers = [("p", 10, 100), ("q", 10, 100), ("a", 10, 100), ("b", 10, 100)]
-  var shop = adviser_with(100, helpers, half_life: 1000)
+  helpers = [helper("p"), helper("q"), helper("a"), helper("b")]
+  var shop = shop_of(100, helpers)
   for narrow in ["a", "b"] { shop.record(query([("p q", 600), (narrow, 900)])) }
   shop.record(query([("p q", saving)]))
   shop

@@ -2,7 +2,7 @@
 // its cost on the whole record.
 
 import adviser { Advice, Adviser, Build, Helper, Request, Upkeep }
-import ./setup { advice, adviser_with, install, query, write }
+import ./setup { advice, helper, install, query, shop_of, write }
 
 fn use_of_a(saving: Int, upkeep: Int) -> Request {
   Request { ..query([("a", saving)]), upkeep: [Upkeep { helper: "a", cost: upkeep }] }
@@ -13,7 +13,7 @@ fn build_a(savings: Int, upkeep: Int) -> Advice {
 }
 
 fn with_a_built(half_life: Int = 1000) -> Adviser {
-  var shop = adviser_with(10, [("a", 10, 100)], half_life)
+  var shop = shop_of(10, [helper("a")], half_life: half_life)
   shop.adopt("a")
   shop
 }
@@ -45,7 +45,7 @@ test "a helper comes back as soon as it would first be built, however it was los
 }
 
 test "a canceled build isn't charged again for the upkeep before it was canceled" {
-  var shop = adviser_with(10, [("a", 10, 100)], half_life: 1000)
+  var shop = shop_of(10, [helper("a")])
   shop.record(use_of_a(200, upkeep: 50))
   expect shop.advise() == [build_a(200, upkeep: 50)]
   shop.record(write("a", 20))

@@ -1,11 +1,10 @@
 // Telling the adviser which helpers are really there.
 
 import adviser { Adviser, Build }
-import ./setup { advice, adviser_with, missed, plain_shop, query, reconcile, statuses, write }
+import ./setup { advice, helper, missed, plain_helpers, query, reconcile, shop_of, statuses, write }
 
 test "builds that finished, died or go on, and helpers that were lost or found" {
-  var shop = plain_shop(40, "lost done slow failed found twin")
-  shop.adopt("lost")
+  var shop = shop_of(40, plain_helpers("lost done slow failed found twin"), built: "lost")
   for name in ["done", "slow", "failed"] { shop.record(query([(name, 300)])) }
   expect advice(edit shop) == "build done, build slow, build failed"
   shop.record(query([("lost found", 900), ("twin", 500), ("found", 100)]))
@@ -20,8 +19,7 @@ test "builds that finished, died or go on, and helpers that were lost or found" 
 }
 
 fn full_shop() -> Adviser {
-  var shop = plain_shop(20, "weak mid strong stray twin")
-  for name in ["weak", "mid"] { shop.adopt(name) }
+  var shop = shop_of(20, plain_helpers("weak mid strong stray twin"), built: "weak mid")
   for plan in [("weak", 200), ("mid", 400), ("strong", 900)] { shop.record(query([plan])) }
   shop.record(query([("stray", 150), ("twin", 120)]))
   shop
@@ -43,8 +41,7 @@ test "a pinned helper that's found is adopted, however weak" {
 }
 
 test "the first refusal that applies is given, and changes nothing" {
-  var shop = plain_shop(15, "p q r")
-  shop.adopt("p")
+  var shop = shop_of(15, plain_helpers("p q r"), built: "p")
   for name in ["p", "q"] { shop.pin(name) }
   expect advice(edit shop) == ""
   save = shop.save()
@@ -59,7 +56,7 @@ test "the first refusal that applies is given, and changes nothing" {
 }
 
 test "a pending helper can only be dropped once it exists, and a pinned one can still die" {
-  var shop = plain_shop(10, "slow pinned")
+  var shop = shop_of(10, plain_helpers("slow pinned"))
   shop.record(query([("slow", 300)]))
   expect advice(edit shop) == "build slow"
   shop.pin("pinned")
@@ -74,8 +71,7 @@ test "a pending helper can only be dropped once it exists, and a pinned one can 
 }
 
 test "a helper that's found and dropped still owes its upkeep, and one that's lost doesn't" {
-  var shop = plain_shop(10, "lost stray strong")
-  shop.adopt("lost")
+  var shop = shop_of(10, plain_helpers("lost stray strong"), built: "lost")
   shop.record(query([("strong", 900)]))
   for name in ["lost", "stray"] { shop.record(write(name, 30)) }
   expect reconcile(edit shop, "stray strong") == "drop stray for space"
@@ -88,8 +84,7 @@ test "a helper that's found and dropped still owes its upkeep, and one that's lo
 }
 
 test "upkeep counts toward a drop from when a helper became built, and reconciling keeps that" {
-  var shop = plain_shop(30, "drain done found")
-  shop.adopt("drain")
+  var shop = shop_of(30, plain_helpers("drain done found"), built: "drain")
   shop.record(query([("done", 100)]))
   expect advice(edit shop) == "build done"
   for name in ["drain", "done", "found"] { shop.record(write(name, 500)) }
@@ -98,8 +93,7 @@ test "upkeep counts toward a drop from when a helper became built, and reconcili
 }
 
 test "helpers are valued beside what's really there" {
-  var shop = plain_shop(20, "lost slow spare copy other")
-  shop.adopt("lost")
+  var shop = shop_of(20, plain_helpers("lost slow spare copy other"), built: "lost")
   shop.record(query([("lost", 300), ("spare", 300)]))
   shop.record(query([("slow", 900), ("copy", 890)]))
   shop.record(query([("other", 50)]))
@@ -109,8 +103,7 @@ test "helpers are valued beside what's really there" {
 }
 
 test "an adoption isn't credited for a plan that needs a helper which is dropped" {
-  var shop = plain_shop(10, "partner found")
-  shop.adopt("partner")
+  var shop = shop_of(10, plain_helpers("partner found"), built: "partner")
   shop.record(query([("partner found", 900), ("found", 100)]))
   expect reconcile(edit shop, "partner found") == "drop partner for space"
   expect missed(shop, "partner") == 800
@@ -118,7 +111,11 @@ test "an adoption isn't credited for a plan that needs a helper which is dropped
 
 test "the sizes of what's found may add up to more than an Int" {
   most = Int.max_value()
-  var shop = adviser_with(most, [("a", most, 0), ("b", most, 0), ("c", most - 1, 0)])
+  var shop = shop_of(most, [
+    helper("a", most, cost: 0),
+    helper("b", most, cost: 0),
+    helper("c", most - 1, cost: 0),
+  ])
   for name in ["a", "b", "c"] { shop.pin(name) }
   expect reconcile(edit shop, "a c") fails :over_budget(most - 1)
   expect reconcile(edit shop, "a b c") fails :over_budget(most)

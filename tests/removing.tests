@@ -3,14 +3,13 @@
 import adviser { Adviser, Request, Upkeep }
 import random
 import ./setup {
-  advice, build_of, missed, plain_helper, plain_shop, query, restart, statuses, write,
+  advice, build_of, helper, missed, plain_helpers, query, restart, shop_of, statuses, write,
 }
 
 fn listed(shop: Adviser) -> Text { shop.helpers().map(entry => entry.helper.name).join(" ") }
 
 test "only a known, absent and unpinned helper can be removed" {
-  var shop = plain_shop(15, "p q r")
-  shop.adopt("p")
+  var shop = shop_of(15, plain_helpers("p q r"), built: "p")
   for name in ["p", "q"] { shop.pin(name) }
   expect advice(edit shop) == ""
   save = shop.save()
@@ -22,7 +21,7 @@ test "only a known, absent and unpinned helper can be removed" {
 
 test "a removed helper's plans are forgotten, and no credit comes back" {
   is_restless = each(false, true)
-  var shop = plain_shop(30, "gone mate twin")
+  var shop = shop_of(30, plain_helpers("gone mate twin"))
   for step in 0..8 {
     match step {
       0 => shop.record(query([("twin", 700), ("gone", 600)]))
@@ -37,7 +36,7 @@ test "a removed helper's plans are forgotten, and no credit comes back" {
         expect listed(shop) == "mate twin"
         expect missed(shop, "mate") == 50 and missed(shop, "twin") == 100
         expect shop.record(query([("gone", 1)])) fails :unknown_helper("gone")
-        shop.add(plain_helper("gone"))
+        shop.add(helper("gone"))
       }
       6 => {
         expect listed(shop) == "mate twin gone"
@@ -52,8 +51,7 @@ test "a removed helper's plans are forgotten, and no credit comes back" {
 }
 
 test "the later helpers keep their statuses, pins and upkeep" {
-  var shop = plain_shop(30, "gone kept drain fresh")
-  for name in ["kept", "drain"] { shop.adopt(name) }
+  var shop = shop_of(30, plain_helpers("gone kept drain fresh"), built: "kept drain")
   shop.pin("kept")
   shop.record(query([("fresh", 300)]))
   expect advice(edit shop) == "build fresh"
@@ -65,7 +63,7 @@ test "the later helpers keep their statuses, pins and upkeep" {
 }
 
 test "evidence fades when it would have" {
-  var shop = plain_shop(10, "gone a", half_life: 2)
+  var shop = shop_of(10, plain_helpers("gone a"), half_life: 2)
   shop.record(query([("a", 40)]))
   shop.record(query([("gone", 40)]))
   shop.remove("gone")
@@ -74,10 +72,10 @@ test "evidence fades when it would have" {
 }
 
 test "removed helpers don't make saves grow" {
-  var shop = plain_shop(10, "base", half_life: 1_000_000), first_size = 0
+  var shop = shop_of(10, plain_helpers("base"), half_life: 1_000_000), first_size = 0
   for round in 0..10_000 {
     name = "passing{round}"
-    shop.add(plain_helper(name))
+    shop.add(helper(name))
     shop.record(query([(name, 500), ("base", 1)]))
     shop.remove(name)
     if round == 0 { first_size = shop.save().size }
@@ -93,7 +91,8 @@ test "removing a helper that was never built leaves the save of a shop that neve
   known: List<Text> = ["a", "b", "c", "d"]
   gone = known[rng.below(known.size)]
   others = known.filter(name => name != gone)
-  var shop = plain_shop(30, known.join(" ")), unaware = plain_shop(30, others.join(" "))
+  var shop = shop_of(30, plain_helpers(known.join(" ")))
+  var unaware = shop_of(30, plain_helpers(others.join(" ")))
   for adopted in others {
     for _ in 0..20 {
       sets = List.filled_by(3, _ => List.filled_by(2, _ => known[rng.below(known.size)]).join(" "))

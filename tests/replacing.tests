@@ -2,18 +2,17 @@
 
 import adviser { Advice, Adviser, Build, Helper, Request, Upkeep }
 import random { Rng }
-import ./setup { advice, adviser_with, build_of, install, query, shop_of, statuses, write }
+import ./setup { advice, build_of, helper, install, plain_helpers, query, shop_of, statuses, write }
 import ./sketch { built_by, dropped_by, full_sketch, pick }
 
 test "a better index replaces a weaker one, though they'd be best together" {
-  var shop = adviser_with(100, [("cust", 60, 100), ("date", 60, 100)], half_life: 1000)
-  shop.adopt("cust")
+  var shop = shop_of(100, [helper("cust", 60), helper("date", 60)], built: "cust")
   shop.record(query([("cust", 300), ("date", 600), ("cust date", 950)]))
   expect shop.advise() == [:drop("cust", :for_space), build_of("date", 300)]
 }
 
 test "a plan that needs both doesn't break a tie" {
-  var shop = adviser_with(10, [("fresh", 10, 100)], half_life: 1000)
+  var shop = shop_of(10, [helper("fresh")])
   install(edit shop, [("old", 10, 300)])
   for plan in [("fresh", 400), ("old fresh", 800)] { shop.record(query([plan])) }
   expect shop.advise() == []
@@ -22,14 +21,14 @@ test "a plan that needs both doesn't break a tie" {
 }
 
 test "a tie goes to a build that saves all that its victim does without it" {
-  var shop = adviser_with(10, [("fresh", 10, 100)])
+  var shop = shop_of(10, [helper("fresh")])
   install(edit shop, [("old", 10, 0)])
   shop.record(query([("old", 300), ("fresh", 400), ("old fresh", 900)]))
   expect shop.advise() == [:drop("old", :for_space), build_of("fresh", 100)]
 }
 
 test "the best replacement isn't passed over for being its victim's partner" {
-  var shop = adviser_with(10, [("fair", 10, 100), ("best", 10, 100)], half_life: 1000)
+  var shop = shop_of(10, [helper("fair"), helper("best")])
   install(edit shop, [("old", 10, 0)])
   shop.record(query([("fair", 350), ("best", 750)]))
   shop.record(query([("old best", 550)]))
@@ -39,21 +38,21 @@ test "the best replacement isn't passed over for being its victim's partner" {
 }
 
 test "a plan that pairs a build with a helper that stays still counts" {
-  var shop = adviser_with(20, [("fresh", 10, 100)], half_life: 1000)
+  var shop = shop_of(20, [helper("fresh")])
   install(edit shop, [("mate", 10, 0), ("other", 10, 200)])
   for plan in [("fresh", 600), ("mate fresh", 800)] { shop.record(query([plan])) }
   expect shop.advise() == [:drop("other", :for_space), build_of("fresh", 1400)]
 }
 
 test "partners replace a helper, though one of them would do better beside it" {
-  var shop = adviser_with(20, [("p", 10, 100), ("q", 10, 100), ("fair", 20, 100)])
+  var shop = shop_of(20, [helper("p"), helper("q"), helper("fair", 20)])
   install(edit shop, [("old", 20, 100)])
   shop.record(query([("p q", 600), ("old p", 900), ("fair", each(0, 250))]))
   expect advice(edit shop) == "drop old for space, build p + q"
 }
 
 test "small helpers together replace a large one that has plans with them" {
-  var shop = adviser_with(10, [("a", 5, 100), ("b", 5, 100), ("c", 5, 100)])
+  var shop = shop_of(10, [helper("a", 5), helper("b", 5), helper("c", 5)])
   install(edit shop, [("large", 10, 900)])
   shop.record(query([("a", 600)]))
   shop.record(query([("b", 600), (each("large a", "large c"), 2000)]))
@@ -61,21 +60,21 @@ test "small helpers together replace a large one that has plans with them" {
 }
 
 test "a team forms around a helper that would only pay alone beside its victim" {
-  var shop = adviser_with(3, [("hub", 1, 100), ("a", 1, 10), ("b", 1, 10)])
+  var shop = shop_of(3, [helper("hub", 1), helper("a", 1, cost: 10), helper("b", 1, cost: 10)])
   install(edit shop, [("old", 3, 0)])
   for plan in [("hub a", 100), ("hub b", 100), ("hub old", 500)] { shop.record(query([plan])) }
   expect advice(edit shop) == "drop old for space, build hub + a + b"
 }
 
 test "a build's idle partners are dropped for it, if there's no room to keep them all" {
-  var shop = adviser_with(15, [("fresh", 10, 100)])
+  var shop = shop_of(15, [helper("fresh")])
   install(edit shop, [("p", 5, 0), ("q", 5, 0), ("other", 5, 500)])
   for plan in [("fresh", 350), ("fresh p q", 1000)] { shop.record(query([plan])) }
   expect advice(edit shop) == "drop p for space, drop q for space, build fresh"
 }
 
 test "a build's partner is dropped for it, if the other helpers are worth too much" {
-  var shop = adviser_with(20, [("fresh", 10, 100)])
+  var shop = shop_of(20, [helper("fresh")])
   install(edit shop, [("partner", 10, 0), ("a", 5, 400), ("b", 5, 900)])
   shop.record(query([("partner", 5000), ("fresh", 5350), ("fresh partner", 6350)]))
   expect advice(edit shop) == "drop partner for space, build fresh"
@@ -84,7 +83,7 @@ test "a build's partner is dropped for it, if the other helpers are worth too mu
 // The first draft keeps `c` for its plan with `z`, and correcting it leaves the builds out. The
 // next drops `c`, and then trades `b` for it, though `y` gets no credit for taking over from `b`.
 test "a build that was left out is tried again without regard for its partners" {
-  var shop = adviser_with(11, [("y", 1, 100), ("z", 1, 100)])
+  var shop = shop_of(11, [helper("y", 1), helper("z", 1)])
   install(edit shop, [("a", 1, 0), ("b", 4, 0), ("c", 3, 0), ("d", 3, 275)])
   shop.record(query([("d c", 269), ("z y", 473), ("z c", 913)]))
   shop.record(query([("b a", 625), ("z y", 676)]))
@@ -93,20 +92,23 @@ test "a build that was left out is tried again without regard for its partners" 
 }
 
 test "a plan that can never fit doesn't block a build that needs another built helper" {
-  var shop = shop_of(30, built: [("mate", 10), ("a", 10), ("b", 10)], absent: [("fresh", 20)])
+  var shop =
+    shop_of(30, [helper("mate"), helper("a"), helper("b"), helper("fresh", 20)], built: "mate a b")
   shop.record(query([("fresh mate", 600), ("fresh a b", 900)]))
   expect shop.advise() == [:drop("a", :for_space), :drop("b", :for_space), build_of("fresh", 600)]
 }
 
 test "a plan with the victim doesn't block partners that need another built helper" {
-  var shop = shop_of(30, built: [("mate", 10), ("old", 20)], absent: [("p", 10), ("q", 10)])
+  var shop =
+    shop_of(30, [helper("mate"), helper("old", 20), helper("p"), helper("q")], built: "mate old")
   shop.record(query([("mate p q", 600), ("mate old p", 900)]))
   partners = Build { helpers: ["p", "q"], savings: 600, upkeep: 0, build_cost: 200 }
   expect shop.advise() == [:drop("old", :for_space), :build(partners)]
 }
 
 test "a plan with the victim doesn't block a build whose other victims are worth too much" {
-  var shop = shop_of(7, built: [("a", 2), ("b", 2), ("c", 3)], absent: [("d", 3)])
+  var shop =
+    shop_of(7, [helper("a", 2), helper("b", 2), helper("c", 3), helper("d", 3)], built: "a b c")
   shop.record(query([("b", 500), ("c d", 900)]))
   shop.record(query([("d", 400)]))
   shop.record(query([("a c", 850), ("a d", 700)]))
@@ -114,15 +116,20 @@ test "a plan with the victim doesn't block a build whose other victims are worth
 }
 
 test "a build keeps the partners of a plan that fits, though they're the cheapest to drop" {
-  built: List<(Text, Int)> = [("a", 1), ("p", 1), ("q", 1), ("idle", 1), ("b", 3)]
-  var shop = shop_of(7, built, absent: [("fresh", 5)])
+  small = ["a", "p", "q", "idle"].map(name => helper(name, 1))
+  large = [helper("b", 3), helper("fresh", 5)]
+  var shop = shop_of(7, small + large, built: "a p q idle b")
   shop.record(query([("fresh p q", 400), ("fresh a b", 1800)]))
   expect built_by(shop.advise()) == ["fresh"]
   expect statuses(shop) == [:absent, :built, :built, :absent, :absent, :pending]
 }
 
 test "small helpers together replace a large one, though one of them needs a built partner" {
-  var shop = shop_of(7, built: [("large", 5), ("mate", 2)], absent: [("a", 4), ("b", 1)])
+  var shop = shop_of(
+    7,
+    [helper("large", 5), helper("mate", 2), helper("a", 4), helper("b", 1)],
+    built: "large mate",
+  )
   shop.record(query([("a", 750)]))
   shop.record(query([("large", 1000)]))
   shop.record(query([("b mate", 650), ("a large", 1400)]))
@@ -131,7 +138,11 @@ test "small helpers together replace a large one, though one of them needs a bui
 }
 
 test "a build isn't left out for victims that a trade would spare" {
-  var shop = shop_of(10, built: [("a", 5), ("b", 1), ("c", 4)], absent: [("fresh", 5)])
+  var shop = shop_of(
+    10,
+    [helper("a", 5), helper("b", 1), helper("c", 4), helper("fresh", 5)],
+    built: "a b c",
+  )
   for request in [write("b", 544), write("fresh", 305)] { shop.record(request) }
   shop.record(query([("b", 404), ("fresh", 492)]))
   shop.record(query([("fresh c", 758), ("a c", 788)]))
@@ -140,7 +151,7 @@ test "a build isn't left out for victims that a trade would spare" {
 }
 
 test "a build waits if a trade would take away the partner that earned its credit" {
-  var shop = shop_of(20, built: [("mate", 10), ("idle", 10)], absent: [("fresh", 10)])
+  var shop = shop_of(20, plain_helpers("mate idle fresh"), built: "mate idle")
   shop.record(query([("fresh mate", 300)]))
   upkeep = Upkeep { helper: "mate", cost: 500 }
   shop.record(Request { ..query([("mate", 900), ("fresh", 950)]), upkeep: [upkeep] })
@@ -161,7 +172,7 @@ fn random_plan(edit rng: Rng, names: [Text]) -> (Text, Int) {
 
 // The incumbents are built, and take the whole budget.
 fn full_shop(edit rng: Rng, most_size: Int) -> Adviser {
-  var shop = adviser_with(100, [])
+  var shop = shop_of(100, [])
   for name in incumbents + newcomers {
     shop.add(Helper { name, size: 1 + rng.below(most_size), build_cost: 100 })
   }

@@ -1,10 +1,10 @@
 // Changing the budget, or a helper's size.
 
 import adviser { Adviser, Helper }
-import ./setup { advice, adviser_with, install, query }
+import ./setup { advice, helper, install, query, shop_of }
 
 fn full_shop() -> Adviser {
-  var shop = adviser_with(10, [("new", 5, 100)])
+  var shop = shop_of(10, [helper("new", 5)])
   install(edit shop, [("strong", 5, 900), ("weak", 5, 300)])
   shop
 }

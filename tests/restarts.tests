@@ -2,11 +2,13 @@
 
 import adviser { Adviser, BadSave, Request, Upkeep }
 import random
-import ./setup { advice, build_of, missed, plain_shop, query, restart, statuses, write }
+import ./setup {
+  advice, build_of, helper, missed, plain_helpers, query, restart, shop_of, statuses, write,
+}
 
 test "evidence fades on time, whenever I restart" {
   is_restless = each(false, true)
-  var shop = plain_shop(10, "a", half_life: 3)
+  var shop = shop_of(10, plain_helpers("a"), half_life: 3)
   for count, expected in [30, 60, 90, 75, 105] {
     if is_restless { restart(edit shop) }
     shop.record(query([("a", 30)]))
@@ -17,8 +19,7 @@ test "evidence fades on time, whenever I restart" {
 }
 
 fn busy_shop() -> Adviser {
-  var shop = plain_shop(30, "kept drain fresh")
-  for name in ["kept", "drain"] { shop.adopt(name) }
+  var shop = shop_of(30, plain_helpers("kept drain fresh"), built: "kept drain")
   shop.pin("kept")
   shop.record(Request {
     cost: 1000,
@@ -61,7 +62,8 @@ test "a save that's empty, cut short, lengthened or changed in any byte is refus
 
 // The savings are round numbers, so that there are many ties, and the workload keeps shifting.
 test "a shop that keeps restarting is given the same advice as one that never does" {
-  var rng = random.new(each(0..50)), steady = plain_shop(30, "0 1 2 3 4 5 6 7", half_life: 7)
+  var rng = random.new(each(0..50))
+  var steady = shop_of(30, plain_helpers("0 1 2 3 4 5 6 7"), half_life: 7)
   var restless = copy steady, steps = 0
   for count in 0..300 {
     some_names = List.filled_by(4, _ => "{(count / 30 + rng.below(4)) % 8}")
@@ -87,15 +89,15 @@ test "a shop that keeps restarting is given the same advice as one that never do
 }
 
 test "an adviser with no helpers can be restored" {
-  var shop = plain_shop(0, "", half_life: 1)
+  var shop = shop_of(0, [], half_life: 1)
   restart(edit shop)
   expect shop.helpers().is_empty() and shop.budget() == 0
 }
 
 test "odd names, odd plans and totals beyond 64 bits outlast a restart" {
   most = Int.max_value()
-  var shop = plain_shop(most, "größe", half_life: most)
-  shop.add(setup.plain_helper(""))
+  var shop = shop_of(most, plain_helpers("größe"), half_life: most)
+  shop.add(helper(""))
   for _ in 0..4 {
     shop.record(query([("größe größe", most), ("größe", most), ("", 1)]))
   }

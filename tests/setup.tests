@@ -1,17 +1,22 @@
-// Short ways to write advisers and requests in tests.
+// Short ways to write advisers and requests in tests. A shop is an adviser with its helpers, and
+// where one text names several helpers, it has spaces between them.
 
 import adviser { Advice, Adviser, Build, BuildLimit, Helper, Plan, Request, Status, Total, Upkeep }
 
-// Each helper is given as its name, its size and its build cost.
-pub fn adviser_with(
-  budget: Int,
-  helpers: [(Str, Int, Int)],
-  half_life: Int = 1_000_000,
-) -> Adviser {
+// The helpers are added in order, and then those named in `built` are adopted.
+pub fn shop_of(budget: Int, helpers: [Helper], built: Str = "", half_life: Int = 1000) -> Adviser {
   var shop = Adviser.new(budget, half_life)
-  for (name, size, build_cost) in helpers { shop.add(Helper { name, size, build_cost }) }
+  for known in helpers { shop.add(known) }
+  for name in names(built) { shop.adopt(name) }
   shop
 }
+
+pub fn helper(name: Str, size: Int = 10, cost: Int = 100) -> Helper {
+  Helper { name, size, build_cost: cost }
+}
+
+// Helpers of the usual size and cost.
+pub fn plain_helpers(helpers: Str) -> List<Helper> { names(helpers).map(name => helper(name)) }
 
 // Each plan is given as its helpers' names, with spaces between them, and what it saves.
 pub fn query(plans: [(Str, Int)]) -> Request {
@@ -59,23 +64,6 @@ pub fn still_due(shop: Adviser) -> List<Advice> {
   expect prompted.set_budget(shop.budget()) == []
   prompted.advise()
 }
-
-// Each helper has a size of 10 and costs 100 to build. Their names have spaces between them.
-pub fn plain_shop(budget: Int, helpers: Str, half_life: Int = 1000) -> Adviser {
-  var shop = Adviser.new(budget, half_life)
-  for name in names(helpers) { shop.add(plain_helper(name)) }
-  shop
-}
-
-// Each helper is given as its name and its size, and costs 100 to build.
-pub fn shop_of(budget: Int, built: [(Text, Int)] = [], absent: [(Text, Int)] = []) -> Adviser {
-  var shop = Adviser.new(budget, half_life: 1000)
-  for (name, size) in built + absent { shop.add(Helper { name, size, build_cost: 100 }) }
-  for (name, _) in built { shop.adopt(name) }
-  shop
-}
-
-pub fn plain_helper(name: Str) -> Helper { Helper { name, size: 10, build_cost: 100 } }
 
 pub fn missed(shop: Adviser, helpers: Str) -> Total { shop.missed_savings(names(helpers)) }
 

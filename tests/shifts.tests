@@ -1,7 +1,7 @@
 // How advice follows a workload that changes.
 
 import adviser { Adviser, Request }
-import ./setup { advice, adviser_with, query, write }
+import ./setup { advice, helper, query, shop_of, write }
 
 // Repeats some requests, follows the advice after each one, and returns all of that advice.
 fn run(edit shop: Adviser, rounds: Int, requests: [Request]) -> Text {
@@ -21,7 +21,7 @@ fn run(edit shop: Adviser, rounds: Int, requests: [Request]) -> Text {
 }
 
 test "evidence halves after each half-life" {
-  var shop = adviser_with(1, [("a", 1, 1000)], half_life: 2)
+  var shop = shop_of(1, [helper("a", 1, cost: 1000)], half_life: 2)
   var seen = List<i128>()
   for saving in [80, 0, 0, 0, 7] {
     shop.record(query([("a", saving)]))
@@ -32,13 +32,13 @@ test "evidence halves after each half-life" {
 }
 
 test "halving rounds down, for savings and for upkeep" {
-  var shop = adviser_with(1, [("a", 1, 100)], half_life: 2)
+  var shop = shop_of(1, [helper("a", 1)], half_life: 2)
   for request in [query([("a", 221)]), write("a", 21), query([])] { shop.record(request) }
   expect shop.advise() is [:build(build)] and build.savings == 110 and build.upkeep == 10
 }
 
 test "a strong plan keeps its evidence when a weak one for the same request has faded away" {
-  var shop = adviser_with(2, [("strong", 1, 100), ("weak", 1, 100)], half_life: 1)
+  var shop = shop_of(2, [helper("strong", 1), helper("weak", 1)], half_life: 1)
   for request in [query([("strong", 800), ("weak", 1)]), query([])] { shop.record(request) }
   expect shop.missed_savings(["weak"]) == 0 and shop.missed_savings(["strong"]) == 400
   expect advice(edit shop) == "build strong"
@@ -46,7 +46,7 @@ test "a strong plan keeps its evidence when a weak one for the same request has 
 
 test "a helper keeps its evidence when another kind of request is forgotten" {
   upkeep = each(0, 40)
-  var shop = adviser_with(2, [("faint", 1, 100), ("a", 1, 100)], half_life: 3)
+  var shop = shop_of(2, [helper("faint", 1), helper("a", 1)], half_life: 3)
   for request in [query([("faint", 1)]), query([("a", 800)]), write("a", upkeep), query([])] {
     shop.record(request)
   }
@@ -56,18 +56,18 @@ test "a helper keeps its evidence when another kind of request is forgotten" {
 }
 
 test "however long a helper has served, it soon gives way when the workload moves on" {
-  var shop = adviser_with(1, [("a", 1, 100), ("b", 1, 100)], half_life: 20)
+  var shop = shop_of(1, [helper("a", 1), helper("b", 1)], half_life: 20)
   expect run(edit shop, 2000, [query([("a", 50)])]) == "build a"
   expect run(edit shop, 20, [query([("b", 60)])]) == "drop a for space, build b"
 }
 
 test "two close rivals don't keep replacing each other" {
-  var shop = adviser_with(1, [("a", 1, 100), ("b", 1, 100)], half_life: each(7, 20))
+  var shop = shop_of(1, [helper("a", 1), helper("b", 1)], half_life: each(7, 20))
   expect run(edit shop, 1000, [query([("a", 50)]), query([("b", 51)])]) == "build a"
 }
 
 test "a trickle of savings never adds up to a build" {
-  var shop = adviser_with(1, [("a", 1, 100)], half_life: 20)
+  var shop = shop_of(1, [helper("a", 1)], half_life: 20)
   for _ in 0..1000 { shop.record(query([("a", 2)])) }
   expect advice(edit shop) == ""
 }

@@ -2,7 +2,7 @@
 
 import adviser { Advice, Adviser, BuildLimit, Helper }
 import random { Rng }
-import ./setup { adviser_with, query, write }
+import ./setup { query, shop_of, write }
 
 pub data Part { helper: Helper, upkeep: Int = 0, is_built: Bool }
 
@@ -42,7 +42,7 @@ pub fn Sketch.absent(self) -> List<Text> {
 }
 
 pub fn Sketch.shop(self) -> Adviser {
-  var shop = adviser_with(@budget, [])
+  var shop = shop_of(@budget, [])
   for part in @parts { shop.add(part.helper) }
   for name in @built() { shop.adopt(name) }
   for part in @parts { shop.record(write(part.helper.name, part.upkeep)) }

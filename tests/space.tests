@@ -2,11 +2,11 @@
 
 import adviser { Request, Upkeep }
 import random { Rng }
-import ./setup { advice, adviser_with, build_of, install, missed, query, shop_of, write }
+import ./setup { advice, build_of, helper, install, missed, plain_helpers, query, shop_of, write }
 import ./sketch { Sketch, built_by, full_sketch }
 
 test "a build has to repay its own cost and outweigh its victim" {
-  var shop = adviser_with(10, [("new", 5, 100)])
+  var shop = shop_of(10, [helper("new", 5)])
   install(edit shop, [("strong", 5, 900), ("weak", 5, 300)])
   shop.record(query([("new", 400)]))
   expect advice(edit shop) == ""
@@ -16,7 +16,7 @@ test "a build has to repay its own cost and outweigh its victim" {
 }
 
 test "a pinned helper stays, however weak" {
-  var shop = adviser_with(10, [("new", 5, 100), ("huge", 6, 100)])
+  var shop = shop_of(10, [helper("new", 5), helper("huge", 6)])
   install(edit shop, [("strong", 5, 900), ("weak", 5, 0)])
   shop.pin("weak")
   shop.record(query([("huge", 1_000_000)]))
@@ -26,7 +26,7 @@ test "a pinned helper stays, however weak" {
 }
 
 test "a pending helper keeps its space until it's finished" {
-  var shop = adviser_with(5, [("a", 5, 100), ("b", 5, 100)])
+  var shop = shop_of(5, [helper("a", 5), helper("b", 5)])
   shop.record(query([("a", 100)]))
   expect advice(edit shop) == "build a"
   shop.record(query([("b", 9000)]))
@@ -36,14 +36,14 @@ test "a pending helper keeps its space until it's finished" {
 }
 
 test "a better helper replaces the one that it duplicates" {
-  var shop = adviser_with(10, [("wide", 5, 100)])
+  var shop = shop_of(10, [helper("wide", 5)])
   install(edit shop, [("narrow", 5, 0), ("other", 5, 10)])
   shop.record(query([("narrow", 9000), ("wide", 9100)]))
   expect advice(edit shop) == "drop narrow for space, build wide"
 }
 
 test "a helper goes before its replacement is ready, though an idle one would have made room" {
-  var shop = shop_of(20, built: [("old", 10), ("idle", 10)], absent: [("new", 10)])
+  var shop = shop_of(20, plain_helpers("old idle new"), built: "old idle")
   shop.record(query([("old", 800), ("new", 950)]))
   expect shop.advise() == [:drop("old", :for_space), build_of("new", 150)]
   shop.cancel_build("new")
@@ -52,7 +52,7 @@ test "a helper goes before its replacement is ready, though an idle one would ha
 }
 
 test "two duplicates aren't both taken to be spare" {
-  var shop = adviser_with(15, [("new", 10, 100)])
+  var shop = shop_of(15, [helper("new")])
   install(edit shop, [("a", 5, 0), ("twin", 5, 0), ("other", 5, 50)])
   shop.record(query([("a", 9000), ("twin", 9000)]))
   shop.record(query([("new", 500)]))
@@ -60,7 +60,7 @@ test "two duplicates aren't both taken to be spare" {
 }
 
 test "once one partner goes, the other is the cheapest to drop" {
-  var shop = adviser_with(15, [("new", 10, 100)])
+  var shop = shop_of(15, [helper("new")])
   install(edit shop, [("a", 5, 0), ("other", 5, 301), ("partner", 5, 10)])
   shop.record(query([("a partner", 300)]))
   shop.record(query([("new", 500)]))
@@ -68,7 +68,7 @@ test "once one partner goes, the other is the cheapest to drop" {
 }
 
 test "a helper isn't built in place of the partner that it needs" {
-  var shop = adviser_with(5, [("new", 5, 100)])
+  var shop = shop_of(5, [helper("new", 5)])
   install(edit shop, [("partner", 5, 0)])
   shop.record(query([("new partner", 150)]))
   shop.record(write("partner", each(0, 99)))
@@ -76,28 +76,28 @@ test "a helper isn't built in place of the partner that it needs" {
 }
 
 test "nothing is dropped whose space isn't needed" {
-  var shop = adviser_with(11, [("new", 10, 100)])
+  var shop = shop_of(11, [helper("new")])
   install(edit shop, [("weightless", 0, 0), ("tiny", 1, 0), ("large", 10, 50)])
   shop.record(query([("new", 500)]))
   expect advice(edit shop) == "drop large for space, build new"
 }
 
 test "a small need doesn't cost a large helper" {
-  var shop = adviser_with(101, [("new", 1, 100)])
+  var shop = shop_of(101, [helper("new", 1)])
   install(edit shop, [("large", 100, 100), ("small", 1, 5)])
   shop.record(query([("new", 500)]))
   expect advice(edit shop) == "drop small for space, build new"
 }
 
 test "an alternative that fits beats a slightly better one that needs a drop" {
-  var shop = adviser_with(10, [("large", 10, 100), ("small", 5, 100)])
+  var shop = shop_of(10, [helper("large"), helper("small", 5)])
   install(edit shop, [("other", 5, 300)])
   shop.record(query([("large", 1100), ("small", 1000)]))
   expect advice(edit shop) == "build small"
 }
 
 test "once one build has displaced a duplicate, the next doesn't take its twin to be spare" {
-  var shop = adviser_with(15, [("x", 5, 100), ("y", 5, 100)])
+  var shop = shop_of(15, [helper("x", 5), helper("y", 5)])
   install(edit shop, [("a", 5, 0), ("twin", 5, 0), ("other", 5, 50)])
   shop.record(query([("a", 300), ("twin", 300)]))
   for plan in [("x", 900), ("y", 800)] { shop.record(query([plan])) }
@@ -105,14 +105,14 @@ test "once one build has displaced a duplicate, the next doesn't take its twin t
 }
 
 test "once one build has displaced a partner, the next drops the other" {
-  var shop = adviser_with(15, [("x", 5, 100), ("y", 5, 100)])
+  var shop = shop_of(15, [helper("x", 5), helper("y", 5)])
   install(edit shop, [("a", 5, 0), ("partner", 5, 100), ("other", 5, 350)])
   for plan in [("a partner", 300), ("x", 900), ("y", 800)] { shop.record(query([plan])) }
   expect advice(edit shop) == "drop a for space, build x, drop partner for space, build y"
 }
 
 test "once one build has made a helper useless, the next drops that one" {
-  var shop = adviser_with(15, [("wide", 5, 100), ("y", 5, 100)])
+  var shop = shop_of(15, [helper("wide", 5), helper("y", 5)])
   install(edit shop, [("narrow", 5, 0), ("other", 5, 50)])
   shop.record(query([("narrow", 300), ("wide", 1200)]))
   shop.record(query([("y", 800)]))
@@ -120,9 +120,11 @@ test "once one build has made a helper useless, the next drops that one" {
 }
 
 test "a build that ends its victim's upkeep goes before one that would keep that victim" {
-  var shop =
-    adviser_with(5, [("a", 2, 10), ("b", 3, 100), ("c", 3, 10), ("d", 2, 300)], half_life: 1000)
-  for name in ["a", "b"] { shop.adopt(name) }
+  var shop = shop_of(
+    5,
+    [helper("a", 2, cost: 10), helper("b", 3), helper("c", 3, cost: 10), helper("d", 2, cost: 300)],
+    built: "a b",
+  )
   shop.record(query([("b d", 900)]))
   shop.record(Request { ..query([("a c", 600)]), upkeep: [Upkeep { helper: "b", cost: 350 }] })
   expect shop.advise() is [:drop("b", _), step] and step == build_of("c", 600, build_cost: 10)

@@ -2,7 +2,7 @@
 // stays.
 
 import adviser { Advice, Adviser, Helper }
-import ./setup { advice, adviser_with, build_of, install, query, still_due, write }
+import ./setup { advice, build_of, helper, install, query, shop_of, still_due, write }
 
 // `x` goes first and can make do with the space of `small`, but `y` then needs that of `big`.
 fn small_and_big(
@@ -11,7 +11,7 @@ fn small_and_big(
   y_size: Int = 5,
   small_saving: Int = 100,
 ) -> Adviser {
-  var shop = adviser_with(budget, [("x", x_size, 100), ("y", y_size, 100)], half_life: 1000)
+  var shop = shop_of(budget, [helper("x", x_size), helper("y", y_size)])
   install(edit shop, [("small", 2, small_saving), ("big", 8, 500)])
   for plan in [("x", 900), ("y", 800)] { shop.record(query([plan])) }
   shop
@@ -84,7 +84,7 @@ test "a build is credited with what it saves beside a helper that's spared" {
 }
 
 test "a helper isn't dropped and built again, even if another has to go in its place" {
-  var shop = adviser_with(4, [("x", 2, 100), ("z", 0, 100)])
+  var shop = shop_of(4, [helper("x", 2), helper("z", 0)])
   install(edit shop, [("small", 2, 100), ("other", 2, 150)])
   for plan in [("x", 900), ("small z", 400)] { shop.record(query([plan])) }
   expect advice(edit shop) == "drop other for space, build x, build z"
@@ -93,8 +93,8 @@ test "a helper isn't dropped and built again, even if another has to go in its p
 
 // `a` and `b` only work together. `a` is the cheaper to drop, and `b` is a burden without it.
 fn partners_and_rival(a_cost: Int, rival_saving: Int) -> Adviser {
-  var shop = adviser_with(9, [("a", 4, a_cost), ("b", 5, 100), ("rival", 4, 100)])
-  for name in ["a", "b"] { shop.adopt(name) }
+  var shop =
+    shop_of(9, [helper("a", 4, cost: a_cost), helper("b", 5), helper("rival", 4)], built: "a b")
   for plan in [("a b", 500), ("rival", rival_saving)] { shop.record(query([plan])) }
   shop.record(write("a", 150))
   shop.record(write("b", 100))
@@ -147,8 +147,7 @@ test "a helper that there's room for is still dropped if it's a burden" {
 }
 
 test "a helper stays if a drop for upkeep leaves room for it" {
-  var shop = adviser_with(4, [("costly", 2, 1000), ("x", 2, 100)])
-  shop.adopt("costly")
+  var shop = shop_of(4, [helper("costly", 2, cost: 1000), helper("x", 2)], built: "costly")
   install(edit shop, [("burden", 2, 0)])
   for request in [write("costly", 200), write("burden", 100), query([("x", 900)])] {
     shop.record(request)
@@ -160,7 +159,7 @@ test "a helper stays if a drop for upkeep leaves room for it" {
 
 // Dropping `p` for upkeep makes room for `idle`, but then it pays to drop `idle` and rebuild `p`.
 fn unsettled_victims(budget: Int) -> Adviser {
-  var shop = adviser_with(budget, [("x", 2, 100)])
+  var shop = shop_of(budget, [helper("x", 2)])
   install(edit shop, [("idle", 2, 0), ("p", 2, 0), ("q", 0, 0)])
   for plan in [("x", 900), ("p q", 100), ("p q x", 500)] { shop.record(query([plan])) }
   shop.record(write("p", 300))
@@ -187,7 +186,7 @@ test "a build whose victims are hard to settle doesn't hold up an earlier one" {
 
 // `spare` and `other` have the same size. `spare` is worth nothing until `big` is gone.
 fn spare_and_other(spare_saving: Int, other_saving: Int) -> Adviser {
-  var shop = adviser_with(12, [("x", 9, 100)])
+  var shop = shop_of(12, [helper("x", 9)])
   install(edit shop, [("spare", 2, 0), ("other", 2, other_saving), ("big", 8, 500)])
   shop.record(query([("spare", spare_saving), ("big", spare_saving)]))
   shop
@@ -225,13 +224,13 @@ test "a helper that was never picked gives way to a victim of its size that's wo
 }
 
 test "the weaker of two helpers is dropped, even if a float can't tell them apart" {
-  var shop = adviser_with(2, [])
+  var shop = shop_of(2, [])
   install(edit shop, [("strong", 1, (1 << 60) + 1), ("weak", 1, 1 << 60)])
   expect shop.set_budget(1) == [:drop("weak", :for_space)]
 }
 
 test "a helper that a later build needs isn't spared at the cost of one that's worth more" {
-  var shop = adviser_with(12, [("x", 4, 100), ("y", 5, 100), ("z", 1, 100)])
+  var shop = shop_of(12, [helper("x", 4), helper("y", 5), helper("z", 1)])
   install(edit shop, [("small", 2, 100), ("other", 2, 600), ("big", 8, 5000)])
   for plan in [("x", 9000), ("y", 8000), ("small z", 400)] { shop.record(query([plan])) }
   expect advice(edit shop) == "drop small for space, drop big for space, build x, build y"
@@ -239,7 +238,7 @@ test "a helper that a later build needs isn't spared at the cost of one that's w
 }
 
 test "what a helper is worth beside a spared partner counts toward its staying" {
-  var shop = adviser_with(14, [("x", 5, 100), ("y", 6, 100)])
+  var shop = shop_of(14, [helper("x", 5), helper("y", 6)])
   install(edit shop, [("a", 2, 0), ("partner", 1, 0), ("other", 2, 10), ("big", 9, 5000)])
   for plan in [("a partner", 300), ("x", 9000), ("y", 8000)] { shop.record(query([plan])) }
   expect advice(edit shop) == "drop other for space, drop big for space, build x, build y"
@@ -247,7 +246,7 @@ test "what a helper is worth beside a spared partner counts toward its staying" 
 }
 
 test "of two helpers of different sizes that each fit, the one that's worth more is spared" {
-  var shop = adviser_with(13, [("x", 5, 100), ("y", 5, 100)])
+  var shop = shop_of(13, [helper("x", 5), helper("y", 5)])
   install(edit shop, [("small", 2, 100), ("other", 3, 400), ("big", 8, 5000)])
   drops: List<Advice> = [:drop("small", :for_space), :drop("big", :for_space)]
 

@@ -2,7 +2,7 @@
 
 import adviser { Advice, Adviser, Helper }
 import random
-import ./setup { build_of, query, reconcile, shop_of, write }
+import ./setup { build_of, helper, query, reconcile, shop_of, write }
 import ./sketch { built_by, full_sketch, without }
 
 fn record_duplicates(edit shop: Adviser, wide_saving: Int = 900) {
@@ -10,29 +10,29 @@ fn record_duplicates(edit shop: Adviser, wide_saving: Int = 900) {
   shop.record(query([("other", 800)]))
 }
 
-const duplicates: List<(Text, Int)> = [("narrow", 10), ("wide", 30), ("other", 20)]
+const duplicates: List<Helper> = [helper("narrow"), helper("wide", 30), helper("other", 20)]
 
 test "a smaller budget drops just the wide one of two duplicates" {
-  var shop = shop_of(60, built: duplicates)
+  var shop = shop_of(60, duplicates, built: "narrow wide other")
   record_duplicates(edit shop, wide_saving: each(900, 901))
   expect shop.set_budget(30) == [:drop("wide", :for_space)]
 }
 
 test "reconciling drops just the wide one of two duplicates" {
-  var shop = shop_of(30, absent: duplicates)
+  var shop = shop_of(30, duplicates)
   record_duplicates(edit shop)
   expect reconcile(edit shop, "narrow wide other") == "drop wide for space"
 }
 
 test "a build takes the place of just the wide one of two duplicates" {
   saving = each(1000, 700)
-  var shop = shop_of(60, built: duplicates, absent: [("fresh", 30)])
+  var shop = shop_of(60, duplicates + [helper("fresh", 30)], built: "narrow wide other")
   record_duplicates(edit shop)
   shop.record(query([("fresh", saving)]))
   expect shop.advise() == [:drop("wide", :for_space), build_of("fresh", saving)]
 }
 
-const pair_and_solo: List<(Text, Int)> = [("p", 30), ("q", 30), ("solo", 20)]
+const pair_and_solo: List<Helper> = [helper("p", 30), helper("q", 30), helper("solo", 20)]
 const pair_dropped: List<Advice> = [:drop("p", :for_space), :drop("q", :for_space)]
 
 fn record_pair_and_solo(edit shop: Adviser) {
@@ -40,26 +40,30 @@ fn record_pair_and_solo(edit shop: Adviser) {
 }
 
 test "a smaller budget drops both of a pair that can't stay whole" {
-  var shop = shop_of(80, built: pair_and_solo)
+  var shop = shop_of(80, pair_and_solo, built: "p q solo")
   record_pair_and_solo(edit shop)
   expect shop.set_budget(40) == pair_dropped and shop.status("solo") == :built
 }
 
 test "a build takes the place of both of a pair that can't stay whole" {
-  var shop = shop_of(80, built: pair_and_solo, absent: [("fresh", 40)])
+  var shop = shop_of(80, pair_and_solo + [helper("fresh", 40)], built: "p q solo")
   record_pair_and_solo(edit shop)
   shop.record(query([("fresh", 2000)]))
   expect shop.advise() == pair_dropped + [build_of("fresh", 2000)]
 }
 
 test "a helper that grows pushes out both of a pair that can't stay whole" {
-  var shop = shop_of(90, built: pair_and_solo + [("grown", 10)])
+  var shop = shop_of(90, pair_and_solo + [helper("grown")], built: "p q solo grown")
   record_pair_and_solo(edit shop)
   expect shop.revise(Helper { name: "grown", size: 50, build_cost: 100 }) == pair_dropped
 }
 
 test "a trade may leave room for a burden, which stays until I next ask for advice" {
-  var shop = shop_of(80, built: [("drain", 10), ("narrow", 10), ("wide", 40), ("other", 20)])
+  var shop = shop_of(
+    80,
+    [helper("drain"), helper("narrow"), helper("wide", 40), helper("other", 20)],
+    built: "drain narrow wide other",
+  )
   shop.record(write("drain", 1000))
   shop.record(query([("narrow", 900), ("wide", 900)]))
   shop.record(query([("other", 950)]))

@@ -2,11 +2,11 @@
 
 import adviser { Build, Request, Upkeep }
 import random { Rng }
-import ./setup { advice, adviser_with, install, query, shop_of, spend_credit, write }
+import ./setup { advice, helper, install, plain_helpers, query, shop_of, spend_credit, write }
 import ./sketch { Sketch, dropped_by, full_sketch, pick, subsets, without }
 
 test "a helper is dropped once its upkeep exceeds its savings, unless it's pinned" {
-  var shop = adviser_with(10, [])
+  var shop = shop_of(10, [])
   install(edit shop, [("a", 1, 500)])
   shop.record(write("a", 500))
   expect advice(edit shop) == ""
@@ -18,7 +18,7 @@ test "a helper is dropped once its upkeep exceeds its savings, unless it's pinne
 }
 
 test "an idle helper stays until its upkeep since it was built has cost as much as a rebuild" {
-  var shop = adviser_with(10, [("a", 1, 100)], half_life: 5)
+  var shop = shop_of(10, [helper("a", 1)], half_life: 5)
   shop.record(write("a", 1000))
   shop.adopt("a")
   for _ in 0..99 { shop.record(write("a", 1)) }
@@ -28,7 +28,7 @@ test "an idle helper stays until its upkeep since it was built has cost as much 
 }
 
 test "of two built duplicates, only the one with more upkeep is dropped" {
-  var shop = adviser_with(10, [])
+  var shop = shop_of(10, [])
   install(edit shop, [("a", 1, 0), ("twin", 1, 0)])
   shop.record(query([("a", 9000), ("twin", 9000)]))
   shop.record(write("a", 200))
@@ -37,7 +37,7 @@ test "of two built duplicates, only the one with more upkeep is dropped" {
 }
 
 test "a helper stays until its replacement is ready" {
-  var shop = adviser_with(10, [("wide", 1, 100)])
+  var shop = shop_of(10, [helper("wide", 1)])
   install(edit shop, [("narrow", 1, 0)])
   shop.record(query([("narrow", 9000), ("wide", 9500)]))
   shop.record(write("narrow", 200))
@@ -47,7 +47,7 @@ test "a helper stays until its replacement is ready" {
 }
 
 test "a replacement's lead has to cover all its upkeep, though the old helper has as much" {
-  var shop = shop_of(20, built: [("old", 10)], absent: [("new", 10)])
+  var shop = shop_of(20, plain_helpers("old new"), built: "old")
   upkeep = ["old", "new"].map(name => Upkeep { helper: name, cost: 300 })
   shop.record(Request { ..query([("old", 500), ("new", 899)]), upkeep })
   expect shop.advise() == []
@@ -59,7 +59,7 @@ test "a replacement's lead has to cover all its upkeep, though the old helper ha
 }
 
 test "a helper stays while its partner is being built" {
-  var shop = adviser_with(10, [("partner", 1, 100)])
+  var shop = shop_of(10, [helper("partner", 1)])
   install(edit shop, [("a", 1, 0)])
   shop.record(query([("a partner", 9000)]))
   shop.record(write("a", 200))
@@ -69,7 +69,7 @@ test "a helper stays while its partner is being built" {
 }
 
 test "nothing is built that needs a helper which is about to be dropped" {
-  var shop = adviser_with(10, [("partner", 1, 100)])
+  var shop = shop_of(10, [helper("partner", 1)])
   install(edit shop, [("a", 1, 0)])
   shop.record(query([("a partner", 150)]))
   shop.record(write("a", 9000))
@@ -77,7 +77,7 @@ test "nothing is built that needs a helper which is about to be dropped" {
 }
 
 test "a build that pays without a doomed partner reports all the credit that it uses up" {
-  var shop = adviser_with(10, [("partner", 1, 100)])
+  var shop = shop_of(10, [helper("partner", 1)])
   install(edit shop, [("a", 1, 0)])
   shop.record(query([("a partner", 150), ("partner", 120)]))
   shop.record(write("a", 9000))
@@ -85,7 +85,7 @@ test "a build that pays without a doomed partner reports all the credit that it 
 }
 
 test "partners are dropped together once their joint upkeep exceeds their joint savings" {
-  var shop = adviser_with(10, [])
+  var shop = shop_of(10, [])
   install(edit shop, [("a", 1, 0), ("partner", 1, 0), ("other", 1, 1)])
   shop.record(query([("a partner", 1000)]))
   for name in ["a", "partner"] { shop.record(write(name, 500)) }
@@ -95,8 +95,7 @@ test "partners are dropped together once their joint upkeep exceeds their joint 
 }
 
 test "partners that each just break even are dropped, and an idle helper isn't" {
-  var shop = adviser_with(10, [("idle", 1, 0)])
-  shop.adopt("idle")
+  var shop = shop_of(10, [helper("idle", 1, cost: 0)], built: "idle")
   install(edit shop, [("a", 1, 0), ("partner", 1, 0)])
   shop.record(query([("a partner", 1000)]))
   for name in ["a", "partner"] { shop.record(write(name, 1000)) }
@@ -104,7 +103,7 @@ test "partners that each just break even are dropped, and an idle helper isn't" 
 }
 
 test "a partner with no upkeep isn't dropped for the upkeep of the others" {
-  var shop = adviser_with(10, [])
+  var shop = shop_of(10, [])
   install(edit shop, [("hub", 1, 0), ("a", 1, 0), ("b", 1, 0)])
   shop.record(query([("hub a b", 1000)]))
   for name in ["a", "b"] { shop.record(write(name, 600)) }
@@ -112,7 +111,7 @@ test "a partner with no upkeep isn't dropped for the upkeep of the others" {
 }
 
 test "partners stay until the upkeep of each has cost as much as its own rebuild" {
-  var shop = adviser_with(10, [])
+  var shop = shop_of(10, [])
   install(edit shop, [("a", 1, 0), ("partner", 1, 0)])
   for request in [query([("a partner", 1000)]), write("a", 99), write("partner", 950)] {
     shop.record(request)
@@ -124,7 +123,7 @@ test "partners stay until the upkeep of each has cost as much as its own rebuild
 }
 
 test "a helper that would pay alone isn't dropped along with its partners" {
-  var shop = adviser_with(10, [])
+  var shop = shop_of(10, [])
   install(edit shop, [("a", 1, 0), ("b", 1, 0), ("c", 1, 0)])
   shop.record(query([("a b c", 1000)]))
   shop.record(query([("b", 150), ("c", 160)]))
@@ -134,7 +133,7 @@ test "a helper that would pay alone isn't dropped along with its partners" {
 
 test "helpers aren't dropped as the duplicates of others that go too" {
   keepers = each("p", "p q")
-  var shop = adviser_with(10, [])
+  var shop = shop_of(10, [])
   install(edit shop, [("p", 1, 0), ("q", 1, 0), ("a", 1, 0), ("b", 1, 0)])
   shop.record(query([(keepers, 1000), ("a b", 1000)]))
   for (name, upkeep) in [("p", 700), ("a", 600), ("b", 600)] { shop.record(write(name, upkeep)) }
@@ -143,7 +142,7 @@ test "helpers aren't dropped as the duplicates of others that go too" {
 }
 
 test "a helper that just breaks even stays until its replacement is ready" {
-  var shop = adviser_with(10, [("wide", 1, 100)])
+  var shop = shop_of(10, [helper("wide", 1)])
   install(edit shop, [("narrow", 1, 0)])
   shop.record(query([("narrow", 200), ("wide", 900)]))
   shop.record(write("narrow", 200))
@@ -151,7 +150,7 @@ test "a helper that just breaks even stays until its replacement is ready" {
 }
 
 test "a helper can't earn its build again from a partner that's about to be dropped" {
-  var shop = adviser_with(10, [("spent", 1, 100)])
+  var shop = shop_of(10, [helper("spent", 1)])
   spend_credit(edit shop, "spent")
   install(edit shop, [("a", 1, 0)])
   shop.record(query([("a spent", 150)]))
@@ -161,7 +160,7 @@ test "a helper can't earn its build again from a partner that's about to be drop
 
 test "partners whose plans overlap are dropped once they cost more than they save" {
   upkeep_of_a = each(900, 500)
-  var shop = shop_of(30, built: [("a", 10), ("b", 10), ("c", 10)])
+  var shop = shop_of(30, plain_helpers("a b c"), built: "a b c")
   for pair in ["a b", "a c", "b c"] { shop.record(query([(pair, 500)])) }
   shop.record(Request {
     cost: 10_000,
