@@ -4,17 +4,15 @@
 // may leave something for the next.
 
 import random { Rng }
-import ./tests/setup { query, shop_of, still_due, write }
+import ./tests/setup { pick, query, shop_of, still_due, write }
 
-const helper_count = 12
-
-fn random_name(edit rng: Rng) -> Text { "{rng.below(helper_count)}" }
+const names: List<Text> = List.filled_by(12, number => "{number}")
 
 // Half of the helpers are built, and there's room for a few more.
 fn crowded_shop(edit rng: Rng) -> Adviser {
   var shop = shop_of(100, [])
-  for number in 0..helper_count {
-    shop.add(Helper { name: "{number}", size: 1 + rng.below(5), build_cost: rng.below(300) })
+  for number, name in names {
+    shop.add(Helper { name, size: 1 + rng.below(5), build_cost: rng.below(300) })
     if number % 2 == 0 { shop.adopt("{number}") }
   }
 
@@ -24,15 +22,15 @@ fn crowded_shop(edit rng: Rng) -> Adviser {
 
 // Enough for a long list, with partners, duplicates and burdens in it.
 fn record_evidence(edit rng: Rng, edit shop: Adviser) {
-  for _ in 0..2 * helper_count {
-    (first, second) = (random_name(edit rng), random_name(edit rng))
+  for _ in 0..2 * names.size {
+    (first, second) = (pick(edit rng, names), pick(edit rng, names))
     shop.record(match rng.below(3) {
       0 => query([(first, rng.below(1000))])
       1 => query([("{first} {second}", rng.below(1000))])
       else => query([(first, rng.below(1000)), (second, rng.below(1000))])
     })
 
-    shop.record(write(random_name(edit rng), rng.below(600)))
+    shop.record(write(pick(edit rng, names), rng.below(600)))
   }
 }
 

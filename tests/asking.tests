@@ -1,13 +1,15 @@
 // Asking again returns nothing, until something has changed.
 
 import adviser { Adviser, Helper }
-import ./setup { advice, helper, install, plain_helpers, query, reconcile, restart, shop_of, write }
+import ./setup {
+  advice, helper, install, plain_helpers, query, reconcile, record_each, restart, shop_of, write,
+}
 
 // `rival` is left out, since it needs the space of `partner`, without which `a` doesn't pay.
 fn with_rival_left_out() -> Adviser {
   var shop = shop_of(10, [helper("a", 0), helper("rival"), helper("absent", 0)])
   install(edit shop, [("partner", 10, 0), ("idle", 0, 0)])
-  for plan in [("a partner", 100), ("rival", 60), ("a rival", 60)] { shop.record(query([plan])) }
+  record_each(edit shop, [("a partner", 100), ("rival", 60), ("a rival", 60)])
   shop.record(write("partner", 90))
   shop.pin("absent")
   expect advice(edit shop) == "build a"
@@ -43,7 +45,7 @@ test "after any change, it takes no further request to get the advice that's due
 // A list doesn't look ahead to the rebuilds that its own drops make due.
 test "reconciling or removing prompts a fresh search, and a restart doesn't" {
   var shop = shop_of(30, plain_helpers("a b c partner unused"), built: "a b c")
-  for plan in [("a partner", 700), ("a c", 300), ("a b", 800)] { shop.record(query([plan])) }
+  record_each(edit shop, [("a partner", 700), ("a c", 300), ("a b", 800)])
   for request in [write("a", 600), write("b", 800)] { shop.record(request) }
   expect advice(edit shop) == "drop a for upkeep, drop b for upkeep"
   restart(edit shop)

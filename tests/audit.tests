@@ -2,7 +2,7 @@
 
 import adviser { Advice, Adviser, Build, Helper, Plan, Refusal, Request, Upkeep }
 import random { Rng }
-import ./setup { still_due }
+import ./setup { dropped_by, pick, still_due }
 import ./sketch { subsets }
 
 const names: List<Text> = ["a", "b", "c", "d", "e", "f"]
@@ -127,10 +127,6 @@ fn builds_of(advice: [Advice]) -> List<Build> {
   advice.filter_map(step => if step is :build(build) { build } else { none })
 }
 
-fn drops_of(advice: [Advice]) -> List<Text> {
-  advice.filter_map(step => if step is :drop(name, _) { copy name } else { none })
-}
-
 fn victims_of(advice: [Advice]) -> List<Text> {
   advice.filter_map(step => if step is :drop(name, :for_space) { copy name } else { none })
 }
@@ -147,7 +143,7 @@ fn Model.audit(edit self, advice: [Advice]) {
 
   expect @follow(advice[first_build..]).is_empty()
   for name in unexplained { expect @is_better_without(Set.of([copy name])) }
-  for step in advice { @audit_in_hindsight(step, drops_of(advice)) }
+  for step in advice { @audit_in_hindsight(step, dropped_by(advice)) }
   expect not @has_better_trade(@held, victims_of(advice))
 
   build_costs =
@@ -248,20 +244,18 @@ fn Model.expect_same_state(self, shop: Adviser) {
   }
 }
 
-fn random_name(edit rng: Rng) -> Text { names[rng.below(names.size)] }
-
 fn random_helper(edit rng: Rng, name: Str) -> Helper {
   Helper { name, size: rng.below(6), build_cost: rng.below(20) * unit }
 }
 
 fn random_request(edit rng: Rng) -> Request {
   plans = List.filled_by(rng.below(4), _ => {
-    helpers = List.filled_by(rng.below(4), _ => random_name(edit rng))
+    helpers = List.filled_by(rng.below(4), _ => pick(edit rng, names))
     Plan { helpers, cost: rng.below(20) * unit }
   })
 
   upkeep = List.filled_by(rng.below(3), _ => {
-    Upkeep { helper: random_name(edit rng), cost: rng.below(6) * unit }
+    Upkeep { helper: pick(edit rng, names), cost: rng.below(6) * unit }
   })
 
   Request { cost: rng.below(40) * unit, plans, upkeep }
@@ -276,7 +270,7 @@ fn audit_advice(edit shop: Adviser, edit model: Model) {
 
 // A call that's refused fails before it reaches the model.
 fn take_random_step(edit rng: Rng, edit shop: Adviser, edit model: Model) {
-  name = random_name(edit rng)
+  name = pick(edit rng, names)
   match rng.below(30) {
     0 => {
       shop.pin(name)
@@ -449,10 +443,10 @@ fn drops_by_hand(take shop: Adviser, existing: Set<Text>, building: Set<Text>) -
 }
 
 fn audit_reconciling(edit rng: Rng, edit shop: Adviser, edit model: Model) {
-  var found = List.filled_by(rng.below(6), _ => random_name(edit rng))
+  var found = List.filled_by(rng.below(6), _ => pick(edit rng, names))
   found += model.held.keys().filter(_ => rng.below(3) > 0)
   var unfinished = model.pending.keys().filter(_ => rng.below(3) > 0)
-  if rng.below(10) == 0 { unfinished.push(random_name(edit rng)) }
+  if rng.below(10) == 0 { unfinished.push(pick(edit rng, names)) }
   existing = Set.of(found)
   building = Set.of(unfinished).difference(existing)
   if model.refusal(shop, existing, building) is some(expected) {
@@ -478,7 +472,7 @@ test "sessions that reconcile, remove and restart stand up to an audit" {
   for _ in 0..steps_per_session {
     match rng.below(15) {
       0 => audit_reconciling(edit rng, edit shop, edit model)
-      1 => audit_removal(random_name(edit rng), edit shop, edit model)
+      1 => audit_removal(pick(edit rng, names), edit shop, edit model)
       else => take_random_step(edit rng, edit shop, edit model) catch Refusal(_) {}
     }
 
@@ -502,7 +496,7 @@ fn cut_short(ordinary: [Advice], limit: Int) -> List<Advice> {
 fn Model.would_break_a_rule(self, steps: [Advice], counts_ties: Bool) -> Bool {
   builds = builds_of(steps)
   built = builds.flat_map(build => build.helpers)
-  after = @held.difference(Set.of(drops_of(steps))).union(Set.of(built))
+  after = @held.difference(Set.of(dropped_by(steps))).union(Set.of(built))
   for step in steps {
     if step is :drop(name, :for_space) and @size_of(after) + @helpers[name].size <= @budget {
       return true
@@ -516,7 +510,7 @@ fn Model.would_break_a_rule(self, steps: [Advice], counts_ties: Bool) -> Bool {
   }
 
   // I'd do as well to keep some of the dropped helpers, in place of whichever builds that takes.
-  for spared in subsets(drops_of(steps)).filter(subset => not subset.is_empty()) {
+  for spared in subsets(dropped_by(steps)).filter(subset => not subset.is_empty()) {
     for leaders in subsets(builds.map(build => build.helpers[0])) {
       left_out = builds.filter(build => leaders.has(build.helpers[0]))
       skipped = Set.of(left_out.flat_map(build => build.helpers))
@@ -545,13 +539,13 @@ fn audit_limited_advice(edit shop: Adviser, edit model: Model, limit: Int) -> Bo
     return false
   }
 
-  model.ordinary_drops = drops_of(ordinary)
+  model.ordinary_drops = dropped_by(ordinary)
   start = cut_short(ordinary, limit)
   expect given == start or model.would_break_a_rule(start, counts_ties: true)
   expect not model.would_break_a_rule(given, counts_ties: false)
   expect builds_of(given).size <= limit
   expect builds_of(given).all(build => builds_of(ordinary).any(due => due.helpers == build.helpers))
-  expect drops_of(given).all(name => drops_of(ordinary).has(name))
+  expect dropped_by(given).all(name => dropped_by(ordinary).has(name))
 
   model.audit(given)
   model.ordinary_drops = none

@@ -1,7 +1,7 @@
 // When builds are recommended, with room to spare or nothing to drop.
 
 import adviser { Build }
-import ./setup { advice, helper, query, shop_of, spend_credit, write }
+import ./setup { advice, helper, query, record_each, shop_of, spend_credit, write }
 
 test "a build is recommended once, as soon as savings less upkeep cover its cost" {
   var shop = shop_of(10, [helper("a", 4)])
@@ -70,7 +70,7 @@ test "a general helper that's always second best still gathers savings" {
 
 test "a poor helper isn't built on the savings of good ones" {
   var shop = shop_of(10, [helper("a", 1), helper("b", 1), helper("poor", 1)])
-  for plan in [("a", 900), ("b", 800), ("a b poor", 99)] { shop.record(query([plan])) }
+  record_each(edit shop, [("a", 900), ("b", 800), ("a b poor", 99)])
   expect advice(edit shop) == "build a, build b"
 }
 
@@ -88,6 +88,6 @@ test "the largest sizes and build costs add up exactly" {
 test "a helper whose credit is spent isn't built again on the savings of good ones" {
   var shop = shop_of(10, [helper("a", 1), helper("b", 1), helper("spent", 1)])
   spend_credit(edit shop, "spent")
-  for plan in [("a", 900), ("b", 800), ("a b spent", 99)] { shop.record(query([plan])) }
+  record_each(edit shop, [("a", 900), ("b", 800), ("a b spent", 99)])
   expect advice(edit shop) == "build a, build b"
 }

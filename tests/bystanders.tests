@@ -2,11 +2,9 @@
 
 import adviser { Adviser, Helper }
 import random { Rng }
-import ./setup { build_of, helper, install, query, shop_of, write }
+import ./setup { build_of, helper, install, pick, query, shop_of, write }
 
 const names: List<Text> = ["a", "b", "c", "d", "e"]
-
-fn random_name(edit rng: Rng) -> Text { names[rng.below(names.size)] }
 
 // Partners with much upkeep and a full budget, which often makes for a faulty draft.
 fn tangled_shop(edit rng: Rng) -> Adviser {
@@ -19,7 +17,7 @@ fn tangled_shop(edit rng: Rng) -> Adviser {
   _ = shop.set_budget(shop.space_used())
   for name in names { shop.record(write(name, rng.below(500))) }
   for _ in 0..5 {
-    shop.record(query([("{random_name(edit rng)} {random_name(edit rng)}", rng.below(1000))]))
+    shop.record(query([("{pick(edit rng, names)} {pick(edit rng, names)}", rng.below(1000))]))
   }
 
   shop

@@ -2,14 +2,13 @@
 
 import adviser { Adviser, Helper }
 import random
-import ./setup { advice, build_of, helper, install, missed, query, shop_of, still_due, write }
-import ./sketch { Sketch, built_by, dropped_by, full_sketch, without }
+import ./setup {
+  advice, build_of, built_by, dropped_by, helper, install, missed, query, record_each, shop_of,
+  still_due, write,
+}
+import ./sketch { Sketch, full_sketch, without }
 
 fn whole_list(shop: Adviser) -> Text { still_due(shop).map(step => "{step}").join(", ") }
-
-fn record_each(edit shop: Adviser, plans: [(Str, Int)]) {
-  for plan in plans { shop.record(query([plan])) }
-}
 
 test "of the drops that open a list, I only get those that my builds need" {
   var shop = shop_of(12, [helper("x", 4), helper("y", 5)])

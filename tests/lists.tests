@@ -1,7 +1,7 @@
 // Each build, and each of its helpers, has to repay its cost beside the rest of its list.
 
 import adviser { Adviser, Build, Helper, Request, Upkeep }
-import ./setup { advice, build_of, helper, install, query, shop_of, still_due, write }
+import ./setup { advice, build_of, helper, install, query, record_each, shop_of, still_due, write }
 
 // `wide` helps two kinds of request, and each kind has a narrow helper that does better.
 fn wide_and_narrow(budget: Int = 100, narrow_cost: Int = 100) -> Adviser {
@@ -121,7 +121,7 @@ test "a drop stays in the list if a build that remains needs the space" {
 test "a helper isn't built if the list goes on to drop the partner that it needs" {
   var shop = shop_of(10, [helper("a", 0), helper("b", 5), helper("c", 5)])
   install(edit shop, [("partner", 10, 1000)])
-  for plan in [("a partner", 150), ("b", 800), ("c", 800)] { shop.record(query([plan])) }
+  record_each(edit shop, [("a partner", 150), ("b", 800), ("c", 800)])
   expect advice(edit shop) == "drop partner for space, build b + c"
 }
 
@@ -157,7 +157,7 @@ test "a helper isn't built for a lead that has faded away" {
 test "a build that would ruin the helper it depends on stays out until the next request" {
   var shop = shop_of(10, [helper("a", 0), helper("rival")])
   install(edit shop, [("partner", 10, 0)])
-  for plan in [("a partner", 100), ("rival", 60), ("a rival", 60)] { shop.record(query([plan])) }
+  record_each(edit shop, [("a partner", 100), ("rival", 60), ("a rival", 60)])
   shop.record(write("partner", 90))
   expect advice(edit shop) == "build a"
   expect advice(edit shop) == ""
@@ -172,7 +172,7 @@ test "building a helper doesn't get its partner dropped early for upkeep" {
     [helper("a", 1, cost: 50), helper("partner", 1, cost: 200), helper("other", 1, cost: 10)],
     built: "partner other",
   )
-  for plan in [("partner other", 100), ("a partner", 60)] { shop.record(query([plan])) }
+  record_each(edit shop, [("partner other", 100), ("a partner", 60)])
   shop.record(write("partner", 150))
   shop.record(write("other", 95))
   expect shop.advise() == [build_of("a", 60, build_cost: 50)]

@@ -2,7 +2,7 @@
 // its cost on the whole record.
 
 import adviser { Advice, Adviser, Build, Helper, Request, Upkeep }
-import ./setup { advice, helper, install, query, shop_of, write }
+import ./setup { advice, helper, install, query, record_each, shop_of, write }
 
 fn use_of_a(saving: Int, upkeep: Int) -> Request {
   Request { ..query([("a", saving)]), upkeep: [Upkeep { helper: "a", cost: upkeep }] }
@@ -123,6 +123,6 @@ test "a helper that can't be rebuilt yet doesn't spoil a team" {
     shop.add(Helper { name, size: 1, build_cost })
   }
 
-  for plan in [("hub a", 150), ("hub p", 110), ("hub q", 110)] { shop.record(query([plan])) }
+  record_each(edit shop, [("hub a", 150), ("hub p", 110), ("hub q", 110)])
   expect advice(edit shop) == "build hub + p + q"
 }

@@ -1,7 +1,9 @@
 // Telling the adviser which helpers are really there.
 
 import adviser { Adviser, Build }
-import ./setup { advice, helper, missed, plain_helpers, query, reconcile, shop_of, statuses, write }
+import ./setup {
+  advice, helper, missed, plain_helpers, query, reconcile, record_each, shop_of, statuses, write,
+}
 
 test "builds that finished, died or go on, and helpers that were lost or found" {
   var shop = shop_of(40, plain_helpers("lost done slow failed found twin"), built: "lost")
@@ -20,7 +22,7 @@ test "builds that finished, died or go on, and helpers that were lost or found" 
 
 fn full_shop() -> Adviser {
   var shop = shop_of(20, plain_helpers("weak mid strong stray twin"), built: "weak mid")
-  for plan in [("weak", 200), ("mid", 400), ("strong", 900)] { shop.record(query([plan])) }
+  record_each(edit shop, [("weak", 200), ("mid", 400), ("strong", 900)])
   shop.record(query([("stray", 150), ("twin", 120)]))
   shop
 }

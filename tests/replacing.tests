@@ -2,8 +2,11 @@
 
 import adviser { Advice, Adviser, Build, Helper, Request, Upkeep }
 import random { Rng }
-import ./setup { advice, build_of, helper, install, plain_helpers, query, shop_of, statuses, write }
-import ./sketch { built_by, dropped_by, full_sketch, pick }
+import ./setup {
+  advice, build_of, built_by, dropped_by, helper, install, pick, plain_helpers, query, record_each,
+  shop_of, statuses, write,
+}
+import ./sketch { full_sketch }
 
 test "a better index replaces a weaker one, though they'd be best together" {
   var shop = shop_of(100, [helper("cust", 60), helper("date", 60)], built: "cust")
@@ -14,7 +17,7 @@ test "a better index replaces a weaker one, though they'd be best together" {
 test "a plan that needs both doesn't break a tie" {
   var shop = shop_of(10, [helper("fresh")])
   install(edit shop, [("old", 10, 300)])
-  for plan in [("fresh", 400), ("old fresh", 800)] { shop.record(query([plan])) }
+  record_each(edit shop, [("fresh", 400), ("old fresh", 800)])
   expect shop.advise() == []
   shop.record(query([("fresh", 1)]))
   expect shop.advise() == [:drop("old", :for_space), build_of("fresh", 401)]
@@ -40,7 +43,7 @@ test "the best replacement isn't passed over for being its victim's partner" {
 test "a plan that pairs a build with a helper that stays still counts" {
   var shop = shop_of(20, [helper("fresh")])
   install(edit shop, [("mate", 10, 0), ("other", 10, 200)])
-  for plan in [("fresh", 600), ("mate fresh", 800)] { shop.record(query([plan])) }
+  record_each(edit shop, [("fresh", 600), ("mate fresh", 800)])
   expect shop.advise() == [:drop("other", :for_space), build_of("fresh", 1400)]
 }
 
@@ -62,14 +65,14 @@ test "small helpers together replace a large one that has plans with them" {
 test "a team forms around a helper that would only pay alone beside its victim" {
   var shop = shop_of(3, [helper("hub", 1), helper("a", 1, cost: 10), helper("b", 1, cost: 10)])
   install(edit shop, [("old", 3, 0)])
-  for plan in [("hub a", 100), ("hub b", 100), ("hub old", 500)] { shop.record(query([plan])) }
+  record_each(edit shop, [("hub a", 100), ("hub b", 100), ("hub old", 500)])
   expect advice(edit shop) == "drop old for space, build hub + a + b"
 }
 
 test "a build's idle partners are dropped for it, if there's no room to keep them all" {
   var shop = shop_of(15, [helper("fresh")])
   install(edit shop, [("p", 5, 0), ("q", 5, 0), ("other", 5, 500)])
-  for plan in [("fresh", 350), ("fresh p q", 1000)] { shop.record(query([plan])) }
+  record_each(edit shop, [("fresh", 350), ("fresh p q", 1000)])
   expect advice(edit shop) == "drop p for space, drop q for space, build fresh"
 }
 
@@ -87,7 +90,7 @@ test "a build that was left out is tried again without regard for its partners" 
   install(edit shop, [("a", 1, 0), ("b", 4, 0), ("c", 3, 0), ("d", 3, 275)])
   shop.record(query([("d c", 269), ("z y", 473), ("z c", 913)]))
   shop.record(query([("b a", 625), ("z y", 676)]))
-  for plan in [("b c", 32), ("d b", 306)] { shop.record(query([plan])) }
+  record_each(edit shop, [("b c", 32), ("d b", 306)])
   expect advice(edit shop) == "drop b for space, build y + z"
 }
 

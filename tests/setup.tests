@@ -2,6 +2,7 @@
 // where one text names several helpers, it has spaces between them.
 
 import adviser { Advice, Adviser, Build, BuildLimit, Helper, Plan, Request, Status, Total, Upkeep }
+import random { Rng }
 
 // The helpers are added in order, and then those named in `built` are adopted.
 pub fn shop_of(budget: Int, helpers: [Helper], built: Str = "", half_life: Int = 1000) -> Adviser {
@@ -31,6 +32,11 @@ fn names(text: Str) -> List<Text> { text.words().map(word => copy word) }
 
 pub fn write(helper: Str, upkeep: Int) -> Request {
   Request { cost: 0, upkeep: [Upkeep { helper, cost: upkeep }] }
+}
+
+// Each plan is on a request of its own.
+pub fn record_each(edit shop: Adviser, plans: [(Str, Int)]) {
+  for plan in plans { shop.record(query([plan])) }
 }
 
 pub fn build_of(name: Str, savings: Int, build_cost: Int = 100) -> Advice {
@@ -75,3 +81,13 @@ pub fn restart(edit shop: Adviser) { shop = Adviser.restore(shop.save()) }
 pub fn reconcile(edit shop: Adviser, existing: Str, building: Str = "") -> Text {
   shop.reconcile(names(existing), names(building)).map(step => "{step}").join(", ")
 }
+
+pub fn built_by(advice: [Advice]) -> List<Text> {
+  advice.flat_map(step => if step is :build(build) { build.helpers } else { [] })
+}
+
+pub fn dropped_by(advice: [Advice]) -> List<Text> {
+  advice.filter_map(step => if step is :drop(name, _) { copy name } else { none })
+}
+
+pub fn pick(edit rng: Rng, choices: [Text]) -> Text { choices[rng.below(choices.size)] }

@@ -2,7 +2,7 @@
 
 import adviser { Advice, Adviser, BuildLimit, Helper }
 import random { Rng }
-import ./setup { query, shop_of, write }
+import ./setup { pick, query, shop_of, write }
 
 pub data Part { helper: Helper, upkeep: Int = 0, is_built: Bool }
 
@@ -10,8 +10,6 @@ pub data Part { helper: Helper, upkeep: Int = 0, is_built: Bool }
 pub type Plans = List<(List<Text>, Int)>
 
 pub data Sketch { budget: Int, parts: List<Part>, requests: List<Plans> = [] }
-
-pub fn pick(edit rng: Rng, names: [Text]) -> Text { names[rng.below(names.size)] }
 
 // The built helpers take the whole budget. Each helper costs 100 to build.
 pub fn full_sketch(edit rng: Rng, built: Int, absent: Int, most_size: Int) -> Sketch {
@@ -89,14 +87,6 @@ pub fn Sketch.missed(self, present: [Text]) -> Int {
 
 pub fn without(names: [Text], removed: [Text]) -> List<Text> {
   names.filter(name => not removed.has(name))
-}
-
-pub fn built_by(advice: [Advice]) -> List<Text> {
-  advice.flat_map(step => if step is :build(build) { build.helpers } else { [] })
-}
-
-pub fn dropped_by(advice: [Advice]) -> List<Text> {
-  advice.filter_map(step => if step is :drop(name, _) { copy name } else { none })
 }
 
 pub fn subsets(items: [Text]) -> List<Set<Text>> {

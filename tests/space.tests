@@ -2,8 +2,11 @@
 
 import adviser { Request, Upkeep }
 import random { Rng }
-import ./setup { advice, build_of, helper, install, missed, plain_helpers, query, shop_of, write }
-import ./sketch { Sketch, built_by, full_sketch }
+import ./setup {
+  advice, build_of, built_by, helper, install, missed, plain_helpers, query, record_each, shop_of,
+  write,
+}
+import ./sketch { Sketch, full_sketch }
 
 test "a build has to repay its own cost and outweigh its victim" {
   var shop = shop_of(10, [helper("new", 5)])
@@ -100,14 +103,14 @@ test "once one build has displaced a duplicate, the next doesn't take its twin t
   var shop = shop_of(15, [helper("x", 5), helper("y", 5)])
   install(edit shop, [("a", 5, 0), ("twin", 5, 0), ("other", 5, 50)])
   shop.record(query([("a", 300), ("twin", 300)]))
-  for plan in [("x", 900), ("y", 800)] { shop.record(query([plan])) }
+  record_each(edit shop, [("x", 900), ("y", 800)])
   expect advice(edit shop) == "drop a for space, build x, drop other for space, build y"
 }
 
 test "once one build has displaced a partner, the next drops the other" {
   var shop = shop_of(15, [helper("x", 5), helper("y", 5)])
   install(edit shop, [("a", 5, 0), ("partner", 5, 100), ("other", 5, 350)])
-  for plan in [("a partner", 300), ("x", 900), ("y", 800)] { shop.record(query([plan])) }
+  record_each(edit shop, [("a partner", 300), ("x", 900), ("y", 800)])
   expect advice(edit shop) == "drop a for space, build x, drop partner for space, build y"
 }
 

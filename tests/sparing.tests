@@ -2,7 +2,7 @@
 // stays.
 
 import adviser { Advice, Adviser, Helper }
-import ./setup { advice, build_of, helper, install, query, shop_of, still_due, write }
+import ./setup { advice, build_of, helper, install, query, record_each, shop_of, still_due, write }
 
 // `x` goes first and can make do with the space of `small`, but `y` then needs that of `big`.
 fn small_and_big(
@@ -13,7 +13,7 @@ fn small_and_big(
 ) -> Adviser {
   var shop = shop_of(budget, [helper("x", x_size), helper("y", y_size)])
   install(edit shop, [("small", 2, small_saving), ("big", 8, 500)])
-  for plan in [("x", 900), ("y", 800)] { shop.record(query([plan])) }
+  record_each(edit shop, [("x", 900), ("y", 800)])
   shop
 }
 
@@ -86,7 +86,7 @@ test "a build is credited with what it saves beside a helper that's spared" {
 test "a helper isn't dropped and built again, even if another has to go in its place" {
   var shop = shop_of(4, [helper("x", 2), helper("z", 0)])
   install(edit shop, [("small", 2, 100), ("other", 2, 150)])
-  for plan in [("x", 900), ("small z", 400)] { shop.record(query([plan])) }
+  record_each(edit shop, [("x", 900), ("small z", 400)])
   expect advice(edit shop) == "drop other for space, build x, build z"
   expect shop.status("small") == :built and still_due(shop) == []
 }
@@ -95,7 +95,7 @@ test "a helper isn't dropped and built again, even if another has to go in its p
 fn partners_and_rival(a_cost: Int, rival_saving: Int) -> Adviser {
   var shop =
     shop_of(9, [helper("a", 4, cost: a_cost), helper("b", 5), helper("rival", 4)], built: "a b")
-  for plan in [("a b", 500), ("rival", rival_saving)] { shop.record(query([plan])) }
+  record_each(edit shop, [("a b", 500), ("rival", rival_saving)])
   shop.record(write("a", 150))
   shop.record(write("b", 100))
   shop
@@ -161,7 +161,7 @@ test "a helper stays if a drop for upkeep leaves room for it" {
 fn unsettled_victims(budget: Int) -> Adviser {
   var shop = shop_of(budget, [helper("x", 2)])
   install(edit shop, [("idle", 2, 0), ("p", 2, 0), ("q", 0, 0)])
-  for plan in [("x", 900), ("p q", 100), ("p q x", 500)] { shop.record(query([plan])) }
+  record_each(edit shop, [("x", 900), ("p q", 100), ("p q x", 500)])
   shop.record(write("p", 300))
   shop.record(write("q", 500))
   shop
@@ -232,7 +232,7 @@ test "the weaker of two helpers is dropped, even if a float can't tell them apar
 test "a helper that a later build needs isn't spared at the cost of one that's worth more" {
   var shop = shop_of(12, [helper("x", 4), helper("y", 5), helper("z", 1)])
   install(edit shop, [("small", 2, 100), ("other", 2, 600), ("big", 8, 5000)])
-  for plan in [("x", 9000), ("y", 8000), ("small z", 400)] { shop.record(query([plan])) }
+  record_each(edit shop, [("x", 9000), ("y", 8000), ("small z", 400)])
   expect advice(edit shop) == "drop small for space, drop big for space, build x, build y"
   expect still_due(shop) == []
 }
@@ -240,7 +240,7 @@ test "a helper that a later build needs isn't spared at the cost of one that's w
 test "what a helper is worth beside a spared partner counts toward its staying" {
   var shop = shop_of(14, [helper("x", 5), helper("y", 6)])
   install(edit shop, [("a", 2, 0), ("partner", 1, 0), ("other", 2, 10), ("big", 9, 5000)])
-  for plan in [("a partner", 300), ("x", 9000), ("y", 8000)] { shop.record(query([plan])) }
+  record_each(edit shop, [("a partner", 300), ("x", 9000), ("y", 8000)])
   expect advice(edit shop) == "drop other for space, drop big for space, build x, build y"
   expect still_due(shop) == []
 }
@@ -253,7 +253,7 @@ test "of two helpers of different sizes that each fit, the one that's worth more
   var shrinking = copy shop
   expect shrinking.set_budget(3) == drops
 
-  for plan in [("x", 9000), ("y", 8000)] { shop.record(query([plan])) }
+  record_each(edit shop, [("x", 9000), ("y", 8000)])
   expect shop.advise() == drops + [build_of("x", 9000), build_of("y", 8000)]
 }
 

@@ -2,8 +2,8 @@
 
 import adviser { Advice, Adviser, Helper }
 import random
-import ./setup { build_of, helper, query, reconcile, shop_of, write }
-import ./sketch { built_by, full_sketch, without }
+import ./setup { build_of, built_by, helper, query, reconcile, record_each, shop_of, write }
+import ./sketch { full_sketch, without }
 
 fn record_duplicates(edit shop: Adviser, wide_saving: Int = 900) {
   shop.record(query([("narrow", 900), ("wide", wide_saving)]))
@@ -36,7 +36,7 @@ const pair_and_solo: List<Helper> = [helper("p", 30), helper("q", 30), helper("s
 const pair_dropped: List<Advice> = [:drop("p", :for_space), :drop("q", :for_space)]
 
 fn record_pair_and_solo(edit shop: Adviser) {
-  for plan in [("p q", 900), ("solo", 500)] { shop.record(query([plan])) }
+  record_each(edit shop, [("p q", 900), ("solo", 500)])
 }
 
 test "a smaller budget drops both of a pair that can't stay whole" {

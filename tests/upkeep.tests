@@ -2,8 +2,10 @@
 
 import adviser { Build, Request, Upkeep }
 import random { Rng }
-import ./setup { advice, helper, install, plain_helpers, query, shop_of, spend_credit, write }
-import ./sketch { Sketch, dropped_by, full_sketch, pick, subsets, without }
+import ./setup {
+  advice, dropped_by, helper, install, pick, plain_helpers, query, shop_of, spend_credit, write,
+}
+import ./sketch { Sketch, full_sketch, subsets, without }
 
 test "a helper is dropped once its upkeep exceeds its savings, unless it's pinned" {
   var shop = shop_of(10, [])
