@@ -1,12 +1,12 @@
 // A plan that needs both a build and a helper that's dropped for it counts for neither of them.
 
-import adviser { Advice, Adviser, Build, Helper, Request, Upkeep }
-import random { Rng }
+import adviser { Build, Request, Upkeep }
+import random
 import ./setup {
   advice, build_of, built_by, dropped_by, helper, install, pick, plain_helpers, query, record_each,
   shop_of, statuses, write,
 }
-import ./sketch { full_sketch }
+import ./sketch { draw_plan, full_sketch, without }
 
 test "a better index replaces a weaker one, though they'd be best together" {
   var shop = shop_of(100, [helper("cust", 60), helper("date", 60)], built: "cust")
@@ -163,71 +163,38 @@ test "a build waits if a trade would take away the partner that earned its credi
   expect shop.advise() == [:drop("mate", :for_space), build_of("fresh", 100)]
 }
 
-const incumbents: List<Text> = ["a", "b", "c", "d"]
-const newcomers: List<Text> = ["x", "y", "z"]
-
-// One request's plans, each as its helpers' names and what it saves.
-type Plans = List<(Text, Int)>
-
-fn random_plan(edit rng: Rng, names: [Text]) -> (Text, Int) {
-  (List.filled_by(1 + rng.below(2), _ => pick(edit rng, names)).join(" "), rng.below(1000))
-}
-
-// The incumbents are built, and take the whole budget.
-fn full_shop(edit rng: Rng, most_size: Int) -> Adviser {
-  var shop = shop_of(100, [])
-  for name in incumbents + newcomers {
-    shop.add(Helper { name, size: 1 + rng.below(most_size), build_cost: 100 })
-  }
-
-  for name in incumbents { shop.adopt(name) }
-  _ = shop.set_budget(shop.space_used())
-  shop
-}
-
-fn advice_after(take shop: Adviser, requests: [Plans]) -> List<Advice> {
-  for plans in requests {
-    shop.record(query(plans.map(((names, saving)) => (names[..], saving))))
-  }
-
-  shop.advise()
-}
-
-fn savings_with(present: [Text], requests: [Plans]) -> Int {
-  requests.sum(plans => {
-    usable = plans.filter(((names, _)) => names.words().all(name => present.has(name)))
-    usable.map(((_, saving)) => saving).max() else 0
-  })
-}
-
 test "a helper replaces another of its size whenever the workload would gain more than it costs" {
   var rng = random.new(each(0..1000))
-  shop = full_shop(edit rng, most_size: 1)
-  names = incumbents + ["x"]
-  requests = List.filled_by(4, _ => List.filled_by(3, _ => random_plan(edit rng, names)))
-  swaps = incumbents.map(victim => savings_with(names.filter(name => name != victim), requests))
-  gain = (swaps.max() else 0) - savings_with(incumbents, requests)
+  var sketch = full_sketch(edit rng, built: 4, absent: 3, most_size: 1)
+  built = sketch.built()
+  names = built + sketch.absent()[..1]
+  for _ in 0..4 {
+    sketch.requests.push(List.filled_by(3, _ => draw_plan(edit rng, names, most_helpers: 2)))
+  }
+
+  swaps = built.map(victim => sketch.net(without(names, [victim])))
+  gain = (swaps.max() else 0) - sketch.net(built)
   if gain == 100 { return }  // The examples cover ties.
-  expect advice_after(shop, requests).any(step => step is :build(_)) == (gain > 100)
+  expect (built_by(sketch.advice()) != []) == (gain > 100)
 }
 
 test "plans that pair a build with its victims never leave me with no build" {
   var rng = random.new(each(0..3000))
-  shop = full_shop(edit rng, most_size: 4)
-  var requests = List<Plans>.filled_by(5, _ => {
-    [random_plan(edit rng, incumbents), random_plan(edit rng, newcomers)]
-  })
+  var sketch = full_sketch(edit rng, built: 4, absent: 3, most_size: 4)
+  sides = [sketch.built(), sketch.absent()]
+  for _ in 0..5 {
+    sketch.requests.push(sides.map(names => draw_plan(edit rng, names, most_helpers: 2)))
+  }
 
-  steps = advice_after(shop, requests)
+  steps = sketch.advice()
   at = steps.find_where(step => step is :build(_)) else return
-  :build(build) = steps[at] else return
-  victims = steps[..at].filter_map(step => if step is :drop(name, _) { copy name } else { none })
-  for edit plans in requests {
-    pair = "{pick(edit rng, build.helpers)} {pick(edit rng, victims)}"
+  (helpers, victims) = (built_by(steps[..at + 1]), dropped_by(steps[..at]))
+  for edit plans in sketch.requests {
+    pair: List<Text> = [pick(edit rng, helpers), pick(edit rng, victims)]
     if rng.below(2) == 0 { plans.push((pair, rng.below(3000))) }
   }
 
-  expect advice_after(shop, requests).any(step => step is :build(_))
+  expect built_by(sketch.advice()) != []
 }
 
 test "nor do they if the build needs other built helpers" {

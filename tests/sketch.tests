@@ -21,13 +21,15 @@ pub fn full_sketch(edit rng: Rng, built: Int, absent: Int, most_size: Int) -> Sk
   Sketch { budget: parts[..built].sum(part => part.helper.size), parts }
 }
 
+pub fn draw_plan(edit rng: Rng, names: [Text], most_helpers: Int) -> (List<Text>, Int) {
+  (List.filled_by(1 + rng.below(most_helpers), _ => pick(edit rng, names)), rng.below(1000))
+}
+
 // Each request has up to three plans, of up to `most_helpers` each.
 pub fn Sketch.draw_requests(edit self, edit rng: Rng, count: Int, most_helpers: Int) {
   names = @built() + @absent()
   for _ in 0..count {
-    @requests.push(List.filled_by(1 + rng.below(3), _ => {
-      (List.filled_by(1 + rng.below(most_helpers), _ => pick(edit rng, names)), rng.below(1000))
-    }))
+    @requests.push(List.filled_by(1 + rng.below(3), _ => draw_plan(edit rng, names, most_helpers)))
   }
 }
 
