@@ -1,6 +1,6 @@
 // One list gives all the advice that's due. There are three rare exceptions. A helper that it drops
 // is charged less from then on, and so may come back. A burden waits if dropping it would bring
-// back a victim. And a list that had to be corrected, which only the adviser's own module can tell,
+// back a victim. And a list that had to be repaired, which only the adviser's own module can tell,
 // may leave something for the next.
 
 import random { Rng }

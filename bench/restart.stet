@@ -38,7 +38,7 @@ fn main() {
   )
   Console.print("{slowest_reconcile(shop)} ms to reconcile")
 
-  // Each victim is compared with every helper of its size.
+  // A victim is compared with each helper of any size that could make room for it. Now all could.
   for entry in copy shop.helpers() { _ = shop.revise(Helper { ..entry.helper, size: 10 }) }
   Console.print("{slowest_reconcile(shop)} ms to reconcile helpers of one size")
   Console.print("{milliseconds(() => shop.remove("0"))} ms to remove")

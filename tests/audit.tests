@@ -484,15 +484,18 @@ test "sessions that reconcile, remove and restart stand up to an audit" {
   }
 }
 
-// The ticket's words: the start of a list, and its remaining drops for upkeep.
+// What a limit gives unless that would break a rule: the ordinary list up to its last allowed
+// build, and then its remaining drops for upkeep.
 fn cut_short(ordinary: [Advice], limit: Int) -> List<Advice> {
   places = List.filled_by(ordinary.size, at => at).filter(at => ordinary[at] is :build(_))
   end = if limit == 0 { 0 } else { places[limit - 1] + 1 }
   ordinary[..end] + ordinary[end..].filter(step => step is :drop(_, :for_upkeep))
 }
 
-// Whether following these steps would break rule 5, 7, 9 or 17 of NOTES.md. A build that ties with
-// its victims may be advised or not, since that depends on whether it saves all that they do.
+// Whether following these steps would drop a helper for space though there's room for it, pass up a
+// trade that gains, build something that doesn't repay its cost, or drop helpers that I'd do better
+// to keep. A build that ties with its victims may be advised or not, since that depends on whether
+// it saves all that they do.
 fn Model.would_break_a_rule(self, steps: [Advice], counts_ties: Bool) -> Bool {
   builds = builds_of(steps)
   built = builds.flat_map(build => build.helpers)
@@ -528,7 +531,7 @@ fn Model.cost_of(self, helpers: Set<Text>) -> Int {
   helpers.keys().sum(name => @helpers[name].build_cost)
 }
 
-// Returns whether the list had to differ from the ticket's words.
+// Returns whether the list had to differ from the ordinary one cut short.
 fn audit_limited_advice(edit shop: Adviser, edit model: Model, limit: Int) -> Bool {
   var unlimited = copy shop
   ordinary = unlimited.advise()
@@ -559,18 +562,18 @@ fn audit_limited_advice(edit shop: Adviser, edit model: Model, limit: Int) -> Bo
 
 test "a crowded list stands up to an audit at every limit" {
   set_time_limit(120s)
-  var mended_lists = 0
+  var repaired_lists = 0
   for seed in 0..10_000 {
     var rng = random.new(seed)
     var (shop, model) = crowded_start(edit rng)
     record_requests(edit rng, edit shop, edit model, requests: 10 + rng.below(30))
     for limit in 0..=builds_of(still_due(shop)).size {
       var limited = copy shop, follower = copy model
-      if audit_limited_advice(edit limited, edit follower, limit) { mended_lists += 1 }
+      if audit_limited_advice(edit limited, edit follower, limit) { repaired_lists += 1 }
     }
   }
 
-  expect mended_lists >= 50
+  expect repaired_lists >= 50
 }
 
 test "sessions that mix limited and ordinary calls stand up to an audit" {

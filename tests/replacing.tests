@@ -83,7 +83,7 @@ test "a build's partner is dropped for it, if the other helpers are worth too mu
   expect advice(edit shop) == "drop partner for space, build fresh"
 }
 
-// The first draft keeps `c` for its plan with `z`, and correcting it leaves the builds out. The
+// The first draft keeps `c` for its plan with `z`, and repairing it leaves the builds out. The
 // next drops `c`, and then trades `b` for it, though `y` gets no credit for taking over from `b`.
 test "a build that was left out is tried again without regard for its partners" {
   var shop = shop_of(11, [helper("y", 1), helper("z", 1)])
@@ -197,7 +197,7 @@ test "plans that pair a build with its victims never leave me with no build" {
   expect built_by(sketch.advice()) != []
 }
 
-test "nor do they if the build needs other built helpers" {
+test "plans with a build's victims never leave me with no build, even if it needs built partners" {
   var rng = random.new(each(0..10_000))
   var sketch =
     full_sketch(edit rng, built: 2 + rng.below(4), absent: 1 + rng.below(3), most_size: 4)
