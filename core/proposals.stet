@@ -169,6 +169,7 @@ fn Proposer.weigh(self, at_best: Candidate, victims: [Id]) -> Proposal? {
   }
 
   // The upkeep of its victims counts for it, but not that of burdens which would go without it too.
+  // It also loses what would have been gained by dropping a burden that it rescues.
   relief = @relief(doomed, after) - @relief(@burdens.join([]), @catalog.held)
   Proposal { candidate, victims, priority: candidate.surplus() - loss + relief }
 }

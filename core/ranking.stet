@@ -1,4 +1,5 @@
-// Ranks the builds that pay, so that the one which gains the most goes first.
+// Ranks the builds that pay, so that the one which gains the most goes first. A tie goes to the
+// smaller one.
 
 import ./appraiser { Candidate }
 import ./burdens { plain_burdens }

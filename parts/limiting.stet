@@ -1,4 +1,5 @@
-// Cuts the ordinary list short, for a call that has a limit on builds.
+// Cuts the ordinary list short, for a call that has a limit on builds. It tries the list's first
+// builds, then each later batch of them, and then each build by itself.
 
 part of adviser
 

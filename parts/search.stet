@@ -1,4 +1,8 @@
 // Searches for the ordinary list: all the advice that's due.
+//
+// A search greedily takes builds, and then drops for upkeep, until none is left. Its draft is then
+// repaired, and the next search goes on from there. What that adds is kept unless the list would
+// then save less.
 
 part of adviser
 
