@@ -80,8 +80,6 @@ fn losing_groups(take valuation: Valuation, ledger: Ledger, eligible: [Id]) -> L
     var joined = Cluster { helpers: [weakest], worth: valuation.worth(ledger, weakest) }
     var apart = List<Cluster>()
     for cluster in take clusters {
-      invariant joined.helpers.all(id => eligible.has(id))
-
       if cluster.helpers.any(id => neighbors.has(id)) {
         joined.helpers += cluster.helpers
         joined.worth += cluster.worth

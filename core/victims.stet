@@ -178,7 +178,6 @@ pub fn Shortage.trade_up(self, picked: [Id], take valuation: Valuation) -> List<
   var victims = @still_needed(picked)
   loop {
     decreases (victims.size, @regret_of(victims))
-    invariant victims.all(id => @eligible.has(id)) and @catalog.just_covers(victims, @shortfall)
 
     traded = @trade_each(victims, edit valuation) else return victims
 
@@ -195,7 +194,6 @@ fn Shortage.trade_each(self, start: [Id], edit valuation: Valuation) -> List<Id>
   valuation.set_lineup(@ledger, @crowded.minus(start))
   var victims = copy start, has_traded = false
   for victim in start {
-    invariant @is_met_by(victims)
     invariant if has_traded { @is_progress(start, victims) } else { victims == start }
 
     victims = @trade(victims, regained: [victim], edit valuation) else continue

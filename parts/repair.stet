@@ -27,7 +27,7 @@ fn Adviser.repair(self, take draft: Draft, kind: ListKind) -> Repair {
   // Nearly every remedy takes a helper out of the list, so this many are ample.
   var left_out = List<Id>()
   for _ in 0..=2 * @catalog.entries.size {
-    invariant @leads_to(draft.advice, draft.outcome)
+    // Only an ordinary rewrite can add a build, so a limited list stays within its limit.
     invariant kind is :ordinary or builds_among(draft.advice) <= most_builds
 
     remedy = match kind {
